@@ -1,0 +1,23 @@
+// What calls take and return, and why they fail.
+
+// The caller numbers its calls, and each has a larger number than the one before.
+pub type CallId = distinct Int
+
+// This is never reused, and never shown to a caller.
+pub type ObjectId = distinct Int
+
+pub type Kind = root | board
+
+pub data Object { id: ObjectId, kind: Kind }
+
+pub const root = Object { id: ObjectId(0), kind: :root }
+
+// `other` is anything that no method takes, such as a list or a null.
+pub type Value = text(Text) | object(Object) | other
+
+pub data Named { object: Object, name: Text }
+
+pub type Cause = no_such_method(Kind) | wrong_arguments | bad_name | name_taken(Kind)
+
+// `origin` is the call in which things first went wrong.
+pub data Failure { origin: CallId, cause: Cause }
