@@ -19,7 +19,7 @@ fn send(connection: Str, lines: [Str]) -> List<Text> {
 test "clients share the boards" {
   with_server(() => {
     create = `{"id":1,"on":"root","method":"create_board","args":["Launch"]}`
-    expect send("ann", [create]) == [`{"id":1,"ok":{"type":"board","name":"Launch"}}`]
+    expect send("ann", [create]) == [`{"id":1,"ok":{"handle":1,"type":"board","name":"Launch"}}`]
     expect send("bo", [create]) == [
       `{"id":1,"error":{"code":"name_taken","message":"another board has that name","origin":1}}`,
     ]
@@ -32,6 +32,23 @@ test "of clients that create the same board at once, just one succeeds" {
     replies = simulate(only: [], () => tasks.map_index(3, i => send("client-{i}", [create])[0]))
     expect replies.count(reply => reply.contains(`"ok"`)) == 1
     expect replies.count(reply => reply.contains(`"name_taken"`)) == 2
+  })
+}
+
+test "a handle belongs to its connection, until it's released" {
+  with_server(() => {
+    _ = send("ann", [`{"id":1,"on":"root","method":"create_board","args":["Launch"]}`])
+    expect send("bo", [`{"release":1}`]) == [`{"not_released":1,"left":0}`]
+    expect send("ann", [
+      `{"release":1,"count":2}`,
+      `{"release":1}`,
+      `{"id":2,"on":{"handle":1},"method":"name"}`,
+    ])
+      == [
+        `{"not_released":1,"left":1}`,
+        `{"released":1,"left":0}`,
+        `{"id":2,"error":{"code":"no_such_handle","message":"you don't hold handle 1","origin":2}}`,
+      ]
   })
 }
 

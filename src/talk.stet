@@ -1,17 +1,15 @@
 // Handles one connection: it reads each line, parses it, and sends the reply.
 import net
-import shared_state
 import server/listener
-import ./boards { Name }
-import ./state { Shared }
-import ./values { Cause, Failure, Named }
-import ./wire { Reply, Request }
+import ./session { Session }
+import ./wire
 
 const max_line_size = 8 << 10
 
 pub const options: listener.Options = listener.Options { shutdown_timeout: 4s }
 
 pub fn handle_connection(edit connection: listener.Connection) {
+  var session = Session.new()
   loop {
     connection.mark_idle()  // A shutdown doesn't wait for a connection that is between requests.
     line = connection.read_line(max_line_size)
@@ -21,23 +19,8 @@ pub fn handle_connection(edit connection: listener.Connection) {
       return connection.send(wire.encode_goodbye("bad_message", "{e}"))
     }
 
-    connection.send(wire.encode(respond(request)))
+    connection.send(wire.encode(session.receive(request)))
   }
-}
-
-fn respond(request: Request) -> Reply {
-  named = run(request) catch cause {
-    return :failure(request.id, Failure { origin: request.id, cause })
-  }
-
-  :answer(request.id, named)
-}
-
-fn run(request: Request) -> Named fails Cause {
-  if request.method != "create_board" { fail :no_such_method(:root) }
-  [:text(text)] = request.args else fail :wrong_arguments
-  name = Name.of(text) else fail :bad_name
-  shared_state.change(Shared, (state, _) => state.create_board(name))
 }
 
 // The listener calls this whenever a connection ends, unless handle_connection returned normally.

@@ -3,6 +3,9 @@
 // The caller numbers its calls, and each has a larger number than the one before.
 pub type CallId = distinct Int
 
+// What one connection calls an object.
+pub type HandleId = distinct Int
+
 // This is never reused, and never shown to a caller.
 pub type ObjectId = distinct Int
 
@@ -17,7 +20,12 @@ pub type Value = text(Text) | object(Object) | other
 
 pub data Named { object: Object, name: Text }
 
-pub type Cause = no_such_method(Kind) | wrong_arguments | bad_name | name_taken(Kind)
+pub type Cause =
+  | no_such_handle(HandleId)
+  | no_such_method(Kind)
+  | wrong_arguments
+  | bad_name
+  | name_taken(Kind)
 
 // `origin` is the call in which things first went wrong.
 pub data Failure { origin: CallId, cause: Cause }

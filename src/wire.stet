@@ -1,35 +1,58 @@
 // The protocol's messages, each of which is one line of JSON.
 import json
 import ./boards { max_name_size }
-import ./values { CallId, Cause, Failure, Named, Value }
+import ./handles { Count }
+import ./messages { Call, Issued, Operand, Reply, Request }
+import ./values { CallId, Cause, Failure, HandleId, root }
 
 // JavaScript reads any integer up to this one exactly.
-const max_call_id = (1 << 53) - 1
-
-pub data Request { id: CallId, method: Text, args: List<Value> }
-
-pub type Reply = answer(CallId, Named) | failure(CallId, Failure)
+const max_number = (1 << 53) - 1
 
 pub fn parse(line: [u8]) -> Request fails json.Error {
   document = json.parse(line)
   message = document.root()
+  if message.get("release") is some(handle) {
+    message.deny_unknown_names(["release", "count"])
+    count = message.at("count").opt_int(1, max_number) else 1
+    return :release(parse_handle(handle), Count(count))
+  }
+
   message.deny_unknown_names(["id", "on", "method", "args"])
-  if message.at("on").as_text() != "root" { fail message.at("on").error("must be \"root\"") }
-  Request {
-    id: CallId(message.at("id").int(1, max_call_id)),
+  :call(Call {
+    id: parse_call_id(message.at("id")),
+    target: parse_target(message.at("on")),
     method: message.at("method").text(),
     args: message.at("args").opt_list(f: parse_argument) else [],
+  })
+}
+
+fn parse_call_id(node: json.Node) -> CallId fails json.Error { CallId(node.int(1, max_number)) }
+
+fn parse_handle(node: json.Node) -> HandleId fails json.Error { HandleId(node.int(1, max_number)) }
+
+fn parse_target(node: json.Node) -> Operand fails json.Error {
+  if node.as_text() == "root" { :literal(:object(root)) } else { parse_reference(node) }
+}
+
+fn parse_argument(node: json.Node) -> Operand fails json.Error {
+  match node.value() {
+    :object(_) => parse_reference(node)
+    :text(text) => :literal(:text(text))
+    else => :literal(:other)
   }
 }
 
-fn parse_argument(node: json.Node) -> Value fails json.Error {
-  if node.as_text() is some(text) { :text(text) } else { :other }
+fn parse_reference(node: json.Node) -> Operand fails json.Error {
+  node.deny_unknown_names(["handle"])
+  :handle(parse_handle(node.at("handle")))
 }
 
 pub fn encode(reply: Reply) -> Text {
   message = match reply {
-    :answer(id, named) => json.object().put("id", Int(id)).object("ok", describe_object(named))
+    :answer(id, issued) => json.object().put("id", Int(id)).object("ok", describe_object(issued))
     :failure(id, failure) => json.object().put("id", Int(id)).object("error", describe(failure))
+    :released(handle, left) => json.object().put("released", Int(handle)).put("left", left)
+    :not_released(handle, left) => json.object().put("not_released", Int(handle)).put("left", left)
   }
 
   message.finish() + "\n"
@@ -40,8 +63,9 @@ pub fn encode_goodbye(code: Str, message: Str) -> Text {
   json.object().text("closing", code).text("message", message).finish() + "\n"
 }
 
-fn describe_object(named: Named) -> json.Writer {
-  json.object().text("type", named.object.kind.name).text("name", named.name)
+fn describe_object(issued: Issued) -> json.Writer {
+  Issued { handle, kind, name } = issued
+  json.object().put("handle", Int(handle)).text("type", kind.name).text("name", name)
 }
 
 fn describe(failure: Failure) -> json.Writer {
@@ -52,6 +76,7 @@ fn describe(failure: Failure) -> json.Writer {
 // Returns a code for programs, and a message for people.
 fn explain(cause: Cause) -> (Text, Text) {
   match cause {
+    :no_such_handle(handle) => ("no_such_handle", "you don't hold handle {Int(handle)}")
     :no_such_method(kind) => ("no_such_method", "this {kind.name} has no such method")
     :wrong_arguments => ("wrong_type", "the arguments must be (text)")
     :bad_name => ("bad_value", "a name has 1 to {max_name_size} bytes and no control characters")

@@ -1,0 +1,48 @@
+// One connection's handles. Each time an answer mentions an object, the caller is issued one more
+// reference to that object's handle. Counting them makes it safe for a release to cross an answer
+// on the wire: the answer's reference keeps the handle alive.
+import ./values { HandleId, Object }
+
+pub type Count = Int where it >= 1
+
+data Entry { object: Object, references: Count }
+
+pub type Handles {
+  entries: Map<HandleId, Entry> = Map(),
+  by_object: Map<Object, HandleId> = Map(),
+  last: Int = 0,  // Numbers aren't reused, so a stale handle can't reach some other object.
+}
+
+pub fn Handles.new() -> Handles { Handles {} }
+
+pub fn Handles.object(self, handle: HandleId) -> Object? { @entries.get(handle)?.object }
+
+pub fn Handles.references(self, handle: HandleId) -> Int { @entries.get(handle)?.references else 0 }
+
+// Issues one reference to the object, and returns its handle.
+pub fn Handles.issue(edit self, object: Object) -> HandleId {
+  handle = @by_object.get(object) else {
+    @last += 1
+    handle = HandleId(@last)
+    @by_object[object] = handle
+    @entries[handle] = Entry { object, references: 1 }
+    return handle
+  }
+
+  @entries[handle] = Entry { object, references: @references(handle) + 1 }
+  handle
+}
+
+// Returns false, and releases nothing, if the handle has fewer references than that.
+pub fn Handles.release(edit self, handle: HandleId, count: Count) -> Bool {
+  Entry { object, references } = @entries.get(handle) else return false
+  if count > references { return false }
+  if count < references {
+    @entries[handle] = Entry { object, references: references - count }
+  } else {
+    @entries.swap_remove(handle)
+    @by_object.swap_remove(object)
+  }
+
+  true
+}
