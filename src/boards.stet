@@ -8,7 +8,13 @@ pub type Name = Text where 1 <= it.size <= max_name_size and not has_control_cha
 
 fn has_control_character(text: Str) -> Bool { text.bytes.any(byte => byte < ' ' or byte == 127) }
 
-data Row { kind: Kind, name: Text, children: List<ObjectId> = [] }
+data Row {
+  kind: Kind,
+  name: Text,
+  is_done: Bool = false,
+  parent: ObjectId? = none,
+  children: List<ObjectId> = [],
+}
 
 pub type Boards { rows: Table<ObjectId, Row> = Table(), last_id: Int = 0 }
 
@@ -25,16 +31,51 @@ pub fn Boards.named(self, id: ObjectId) -> Named {
   Named { object: Object { id, kind: row.kind }, name: row.name }
 }
 
+pub fn Boards.children(self, id: ObjectId) -> [ObjectId] { @rows.at(id).children }
+
+pub fn Boards.is_done(self, id: ObjectId) -> Bool { @rows.at(id).is_done }
+
 // Returns the first child that has this name.
 pub fn Boards.find(self, parent: ObjectId, name: Str) -> ObjectId? {
   @rows.at(parent).children.first_where(child => @rows.at(child).name == name)
 }
 
 pub fn Boards.add(edit self, parent: ObjectId, kind: Kind, name: Name) -> ObjectId fails Cause {
-  if @find(parent, name) is not none { fail :name_taken(kind) }
+  @check_name_is_free(parent, kind, name)
   @last_id += 1
   id = ObjectId(@last_id)
   @rows.put(id, Row { kind, name })
-  @rows.at_to_edit(parent).children.push(id)
+  @attach(id, parent)
   id
+}
+
+pub fn Boards.rename(edit self, id: ObjectId, name: Name) fails Cause {
+  row = @rows.at(id)
+  if row.name != name and row.parent is some(parent) { @check_name_is_free(parent, row.kind, name) }
+  @rows.at_to_edit(id).name = name
+}
+
+pub fn Boards.set_done(edit self, id: ObjectId, is_done: Bool) {
+  @rows.at_to_edit(id).is_done = is_done
+}
+
+// Puts the card last in the column, even if it's in that column already.
+pub fn Boards.move(edit self, card: ObjectId, column: ObjectId) {
+  @detach(card)
+  @attach(card, column)
+}
+
+// Boards and columns are told apart by their names, but two cards may well have the same one.
+fn Boards.check_name_is_free(self, parent: ObjectId, kind: Kind, name: Str) fails Cause {
+  if kind is :board | :column and @find(parent, name) is not none { fail :name_taken(kind) }
+}
+
+fn Boards.attach(edit self, id: ObjectId, parent: ObjectId) {
+  @rows.at_to_edit(parent).children.push(id)
+  @rows.at_to_edit(id).parent = parent
+}
+
+fn Boards.detach(edit self, id: ObjectId) {
+  parent = @rows.at_to_edit(id).parent.take() else return
+  @rows.at_to_edit(parent).children.retain(child => child != id)
 }

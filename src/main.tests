@@ -42,12 +42,44 @@ test "a handle belongs to its connection, until it's released" {
     expect send("ann", [
       `{"release":1,"count":2}`,
       `{"release":1}`,
-      `{"id":2,"on":{"handle":1},"method":"name"}`,
+      `{"id":2,"on":{"handle":1},"method":"get_name"}`,
     ])
       == [
         `{"not_released":1,"left":1}`,
         `{"released":1,"left":0}`,
         `{"id":2,"error":{"code":"no_such_handle","message":"you don't hold handle 1","origin":2}}`,
+      ]
+  })
+}
+
+test "cards are added, renamed, moved and listed" {
+  with_server(() => {
+    _ = send("ann", [
+      `{"id":1,"on":"root","method":"create_board","args":["Launch"]}`,
+      `{"id":2,"on":{"handle":1},"method":"add_column","args":["To do"]}`,
+      `{"id":3,"on":{"handle":1},"method":"add_column","args":["Done"]}`,
+      `{"id":4,"on":{"handle":2},"method":"add_card","args":["Test"]}`,
+      `{"id":5,"on":{"handle":3},"method":"add_card","args":["Plan"]}`,
+    ])
+    expect send("ann", [
+      `{"id":6,"on":{"handle":4},"method":"move_to","args":[{"handle":3}]}`,
+      `{"id":7,"on":{"handle":4},"method":"rename","args":["Plan"]}`,
+      `{"id":8,"on":{"handle":2},"method":"cards"}`,
+      `{"id":9,"on":{"handle":3},"method":"cards"}`,
+      `{"id":10,"on":{"handle":3},"method":"find_card","args":["Plan"]}`,
+      `{"id":11,"on":{"handle":3},"method":"rename","args":["To do"]}`,
+      `{"id":12,"on":{"handle":3},"method":"rename","args":["Done"]}`,
+      `{"release":5}`,
+    ])
+      == [
+        `{"id":6,"ok":{"handle":4,"type":"card","name":"Test"}}`,
+        `{"id":7,"ok":{"handle":4,"type":"card","name":"Plan"}}`,
+        `{"id":8,"ok":[]}`,
+        `{"id":9,"ok":[{"handle":5,"type":"card","name":"Plan"},{"handle":4,"type":"card","name":"Plan"}]}`,
+        `{"id":10,"ok":{"handle":5,"type":"card","name":"Plan"}}`,
+        `{"id":11,"error":{"code":"name_taken","message":"another column has that name","origin":11}}`,
+        `{"id":12,"ok":{"handle":3,"type":"column","name":"Done"}}`,
+        `{"released":5,"left":2}`,
       ]
   })
 }

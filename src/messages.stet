@@ -1,11 +1,13 @@
 // What a caller and the server say to each other. wire.stet has the spelling.
 import ./handles { Count }
-import ./values { CallId, Failure, HandleId, Kind, Value }
+import ./methods { Method }
+import ./values { Answer, CallId, Failure, HandleId, Kind, Value }
 
 // A call's target, or one of its arguments.
 pub type Operand = literal(Value) | handle(HandleId)
 
-pub data Call { id: CallId, target: Operand, method: Text, args: List<Operand> }
+// `method` is none if no object has a method of the name that was sent.
+pub data Call { id: CallId, target: Operand, method: Method?, args: List<Operand> }
 
 pub type Request = call(Call) | release(HandleId, Count)
 
@@ -13,7 +15,7 @@ pub type Request = call(Call) | release(HandleId, Count)
 pub data Issued { handle: HandleId, kind: Kind, name: Text }
 
 pub type Reply =
-  | answer(CallId, Issued)
+  | answer(CallId, Answer<Issued>)
   | failure(CallId, Failure)
   | released(handle: HandleId, left: Int)
   | not_released(handle: HandleId, left: Int)

@@ -1,10 +1,10 @@
 // One connection's calls and handles. It knows nothing of sockets or JSON.
 import shared_state
-import ./boards { Name }
 import ./handles { Handles }
 import ./messages { Issued, Operand, Reply, Request }
+import ./methods
 import ./state { Shared }
-import ./values { Cause, Failure, Named, root, Value }
+import ./values { Answer, Cause, Failure, Named, Value }
 
 pub type Session { handles: Handles = Handles.new() }
 
@@ -13,11 +13,11 @@ pub fn Session.new() -> Session { Session {} }
 pub fn Session.receive(edit self, request: Request) -> Reply {
   match request {
     :call(call) => {
-      named = @run(call) catch cause {
+      answer = @run(call) catch cause {
         return :failure(call.id, Failure { origin: call.id, cause })
       }
 
-      :answer(call.id, @issue(named))
+      :answer(call.id, @issue_all(answer))
     }
     :release(handle, count) => {
       is_released = @handles.release(handle, count)
@@ -34,13 +34,19 @@ fn Session.resolve(self, operand: Operand) -> Value fails Cause {
   }
 }
 
-fn Session.run(self, call: messages.Call) -> Named fails Cause {
-  :object(target) = @resolve(call.target) else panic("a target is the root or a handle")
-  args = call.args.map(arg => @resolve(arg))
-  if target != root or call.method != "create_board" { fail :no_such_method(target.kind) }
-  [:text(text)] = args else fail :wrong_arguments
-  name = Name.of(text) else fail :bad_name
-  shared_state.change(Shared, (state, _) => state.create_board(name))
+fn Session.run(self, call: messages.Call) -> Answer<Named> fails Cause {
+  target = @resolve(call.target)
+  command = methods.check_call(call.method, target, call.args.map(arg => @resolve(arg)))
+  shared_state.change(Shared, (state, _) => state.perform(command))
+}
+
+fn Session.issue_all(edit self, answer: Answer<Named>) -> Answer<Issued> {
+  match answer {
+    :text(text) => :text(text)
+    :flag(flag) => :flag(flag)
+    :object(named) => :object(@issue(named))
+    :list(objects) => :list(objects.map(named => @issue(named)))
+  }
 }
 
 fn Session.issue(edit self, named: Named) -> Issued {

@@ -9,23 +9,28 @@ pub type HandleId = distinct Int
 // This is never reused, and never shown to a caller.
 pub type ObjectId = distinct Int
 
-pub type Kind = root | board
+pub type Kind = root | board | column | card | checklist | item
 
 pub data Object { id: ObjectId, kind: Kind }
 
 pub const root = Object { id: ObjectId(0), kind: :root }
 
 // `other` is anything that no method takes, such as a list or a null.
-pub type Value = text(Text) | object(Object) | other
+pub type Value = text(Text) | flag(Bool) | object(Object) | other
 
 pub data Named { object: Object, name: Text }
 
+// What a method returns. `T` stands for an object.
+pub type Answer<T> = text(Text) | flag(Bool) | object(T) | list(List<T>)
+
 pub type Cause =
   | no_such_handle(HandleId)
+  | not_an_object
   | no_such_method(Kind)
-  | wrong_arguments
+  | wrong_arguments(signature: Text)
   | bad_name
   | name_taken(Kind)
+  | not_found(Kind)
 
 // `origin` is the call in which things first went wrong.
 pub data Failure { origin: CallId, cause: Cause }

@@ -3,7 +3,8 @@ import json
 import ./boards { max_name_size }
 import ./handles { Count }
 import ./messages { Call, Issued, Operand, Reply, Request }
-import ./values { CallId, Cause, Failure, HandleId, root }
+import ./methods { Method }
+import ./values { Answer, CallId, Cause, Failure, HandleId, root }
 
 // JavaScript reads any integer up to this one exactly.
 const max_number = (1 << 53) - 1
@@ -21,7 +22,7 @@ pub fn parse(line: [u8]) -> Request fails json.Error {
   :call(Call {
     id: parse_call_id(message.at("id")),
     target: parse_target(message.at("on")),
-    method: message.at("method").text(),
+    method: Method.from_name(message.at("method").text()),
     args: message.at("args").opt_list(f: parse_argument) else [],
   })
 }
@@ -38,6 +39,7 @@ fn parse_argument(node: json.Node) -> Operand fails json.Error {
   match node.value() {
     :object(_) => parse_reference(node)
     :text(text) => :literal(:text(text))
+    :bool(flag) => :literal(:flag(flag))
     else => :literal(:other)
   }
 }
@@ -49,7 +51,7 @@ fn parse_reference(node: json.Node) -> Operand fails json.Error {
 
 pub fn encode(reply: Reply) -> Text {
   message = match reply {
-    :answer(id, issued) => json.object().put("id", Int(id)).object("ok", describe_object(issued))
+    :answer(id, answer) => json.object().put("id", Int(id)).raw("ok", encode_answer(answer))
     :failure(id, failure) => json.object().put("id", Int(id)).object("error", describe(failure))
     :released(handle, left) => json.object().put("released", Int(handle)).put("left", left)
     :not_released(handle, left) => json.object().put("not_released", Int(handle)).put("left", left)
@@ -63,9 +65,18 @@ pub fn encode_goodbye(code: Str, message: Str) -> Text {
   json.object().text("closing", code).text("message", message).finish() + "\n"
 }
 
-fn describe_object(issued: Issued) -> json.Writer {
+fn encode_answer(answer: Answer<Issued>) -> Text {
+  match answer {
+    :text(text) => json.quote(text)
+    :flag(flag) => json.encode(flag)
+    :object(issued) => encode_object(issued)
+    :list(objects) => "[{objects.map(encode_object).join(",")}]"
+  }
+}
+
+fn encode_object(issued: Issued) -> Text {
   Issued { handle, kind, name } = issued
-  json.object().put("handle", Int(handle)).text("type", kind.name).text("name", name)
+  json.object().put("handle", Int(handle)).text("type", kind.name).text("name", name).finish()
 }
 
 fn describe(failure: Failure) -> json.Writer {
@@ -77,9 +88,11 @@ fn describe(failure: Failure) -> json.Writer {
 fn explain(cause: Cause) -> (Text, Text) {
   match cause {
     :no_such_handle(handle) => ("no_such_handle", "you don't hold handle {Int(handle)}")
+    :not_an_object => ("wrong_type", "the target isn't an object")
     :no_such_method(kind) => ("no_such_method", "this {kind.name} has no such method")
-    :wrong_arguments => ("wrong_type", "the arguments must be (text)")
+    :wrong_arguments(signature) => ("wrong_type", "the arguments must be {signature}")
     :bad_name => ("bad_value", "a name has 1 to {max_name_size} bytes and no control characters")
     :name_taken(kind) => ("name_taken", "another {kind.name} has that name")
+    :not_found(kind) => ("not_found", "no {kind.name} has that name")
   }
 }

@@ -1,0 +1,71 @@
+// The methods of each kind of object, and the check of a call's types.
+import ./boards { Name }
+import ./values { Cause, Kind, Object, ObjectId, Value }
+
+// A Kind here is that of the child which the method adds or looks for.
+pub type Action = add(Kind) | find(Kind) | list | read_name | rename | move | read_done | set_done
+
+// A method without a receiver belongs to every object but the root.
+pub table Method   | receiver: Kind? | action: Action {
+  create_board     | :root           | :add(:board)
+  open_board       | :root           | :find(:board)
+  boards           | :root           | :list
+  add_column       | :board          | :add(:column)
+  find_column      | :board          | :find(:column)
+  columns          | :board          | :list
+  add_card         | :column         | :add(:card)
+  find_card        | :column         | :find(:card)
+  cards            | :column         | :list
+  attach_checklist | :card           | :add(:checklist)
+  find_checklist   | :card           | :find(:checklist)
+  checklists       | :card           | :list
+  move_to          | :card           | :move
+  add_item         | :checklist      | :add(:item)
+  find_item        | :checklist      | :find(:item)
+  items            | :checklist      | :list
+  is_done          | :item           | :read_done
+  set_done         | :item           | :set_done
+  get_name         | none            | :read_name
+  rename           | none            | :rename
+}
+
+// A call whose types have been checked.
+pub type Command =
+  | add(parent: ObjectId, kind: Kind, name: Name)
+  | find(parent: ObjectId, kind: Kind, name: Name)
+  | list(parent: ObjectId)
+  | read_name(ObjectId)
+  | rename(ObjectId, Name)
+  | move(card: ObjectId, column: ObjectId)
+  | read_done(ObjectId)
+  | set_done(ObjectId, Bool)
+
+pub fn check_call(method: Method?, target: Value, args: [Value]) -> Command fails Cause {
+  :object(Object { id, kind }) = target else fail :not_an_object
+  known = method else fail :no_such_method(kind)
+  if not known.belongs_to(kind) { fail :no_such_method(kind) }
+  match (known.action, args) {
+    (:add(child), [:text(name)]) => :add(id, child, check_name(name))
+    (:find(child), [:text(name)]) => :find(id, child, check_name(name))
+    (:list, []) => :list(id)
+    (:read_name, []) => :read_name(id)
+    (:rename, [:text(name)]) => :rename(id, check_name(name))
+    (:move, [:object(column)]) if column.kind is :column => :move(id, column.id)
+    (:read_done, []) => :read_done(id)
+    (:set_done, [:flag(is_done)]) => :set_done(id, is_done)
+    else => fail :wrong_arguments(signature(known.action))
+  }
+}
+
+fn Method.belongs_to(self, kind: Kind) -> Bool {
+  if @receiver is some(receiver) { kind == receiver } else { kind is not :root }
+}
+
+fn check_name(text: Text) -> Name fails Cause { Name.of(text) else fail :bad_name }
+
+table signature(action: Action) -> Str {
+  :add(_) or :find(_) or :rename    => "(text)"
+  :list or :read_name or :read_done => "()"
+  :move                             => "(column)"
+  :set_done                         => "(boolean)"
+}

@@ -1,0 +1,21 @@
+fn object(kind: Kind) -> Value { :object(Object { id: ObjectId(1), kind }) }
+
+expect check_call(:add_card, object(:column), [:text("a")]) == :add(ObjectId(1), :card, "a")
+expect check_call(:add_card, :text("To do"), [:text("a")]) fails :not_an_object
+expect check_call(:add_card, object(:board), [:text("a")]) fails :no_such_method(:board)
+expect check_call(none, object(:board), []) fails :no_such_method(:board)
+expect check_call(:rename, object(:root), [:text("a")]) fails :no_such_method(:root)
+expect check_call(:add_card, object(:column), []) fails :wrong_arguments("(text)")
+expect check_call(:cards, object(:column), [:other]) fails :wrong_arguments("()")
+expect check_call(:set_done, object(:item), [:text("yes")]) fails :wrong_arguments("(boolean)")
+
+test "a card moves only to a column" {
+  kind = each(Kind.all.filter(kind => kind is not :column))
+  expect check_call(:move_to, object(:card), [object(kind)]) fails :wrong_arguments("(column)")
+}
+
+test "a name has 1 to 256 bytes and no control characters" {
+  _ = check_call(:rename, object(:card), [:text(each("a", "é".repeat(128)))])
+  name = each("", "a".repeat(257), "a\nb", "\x7f")
+  expect check_call(:rename, object(:card), [:text(name)]) fails :bad_name
+}
