@@ -1,5 +1,6 @@
 // These tests run the real main on a simulated network and clock, so a wait takes no time and a
 // race can be repeated.
+import json
 import tasks
 import server/scenarios { checkpoint, send_sigterm, write_bytes }
 
@@ -14,6 +15,154 @@ fn with_server(scenario: fn()) {
 fn send(connection: Str, lines: [Str]) -> List<Text> {
   reply = write_bytes(connection, lines.map(line => "{line}\n").join(""), 1s)
   reply.bytes().utf8_lossy().lines().map(line => "{line}")
+}
+
+fn call(id: Int, on: Str, method: Str, args: Str = "") -> Text {
+  `{"id":` + "{id}" + `,"on":` + on + `,"method":"` + method + `","args":[` + args + "]}"
+}
+
+const root = `"root"`
+
+fn result_of(id: Int) -> Text { json.object().put("result", id).finish() }
+
+fn handle(number: Int) -> Text { json.object().put("handle", number).finish() }
+
+// Shortens an answer to `3 card Ship`, `4 "Ship"` or `5 not_found from 2`.
+fn outline(line: Str) -> Text {
+  message = json.parse(line)
+  id = message.at("id").as_int() else return line
+  if message.root().get("error") is some(error) {
+    return "{id} {error.at("code").text()} from {error.at("origin").int()}"
+  }
+
+  value = message.at("ok")
+  kind = value.at("type").as_text() else return "{id} {value.json()}"
+  "{id} {kind} {value.at("name").text()}"
+}
+
+fn ask(connection: Str, lines: [Str]) -> List<Text> {
+  send(connection, lines).map(line => outline(line))
+}
+
+// Makes a board with two columns. They are results and handles 1, 2 and 3.
+fn set_up(connection: Str) {
+  expect ask(connection, [
+    call(1, root, "create_board", `"Launch"`),
+    call(2, result_of(1), "add_column", `"To do"`),
+    call(3, result_of(1), "add_column", `"Done"`),
+  ]) == ["1 board Launch", "2 column To do", "3 column Done"]
+}
+
+test "a chain of calls takes one round trip" {
+  with_server(() => {
+    set_up("ann")
+    expect ask("bo", [
+      call(1, root, "open_board", `"Launch"`),
+      call(2, result_of(1), "find_column", `"To do"`),
+      call(3, result_of(2), "add_card", `"Ship"`),
+      call(4, result_of(3), "attach_checklist", `"Steps"`),
+    ]) == ["1 board Launch", "2 column To do", "3 card Ship", "4 checklist Steps"]
+  })
+}
+
+test "an object, a text or a boolean that a call returns can be an argument" {
+  with_server(() => {
+    set_up("ann")
+    expect ask("ann", [
+      call(4, result_of(2), "add_card", `"Ship"`),
+      call(5, result_of(4), "move_to", result_of(3)),
+      call(6, result_of(5), "get_name"),
+      call(7, result_of(5), "attach_checklist", result_of(6)),
+      call(8, result_of(7), "add_item", `"Tag"`),
+      call(9, result_of(7), "add_item", `"Push"`),
+      call(10, result_of(8), "set_done", "true"),
+      call(11, result_of(10), "is_done"),
+      call(12, result_of(9), "is_done"),
+      call(13, result_of(9), "set_done", result_of(11)),
+      call(14, result_of(9), "is_done"),
+    ])
+      == [
+        "4 card Ship",
+        "5 card Ship",
+        `6 "Ship"`,
+        "7 checklist Ship",
+        "8 item Tag",
+        "9 item Push",
+        "10 item Tag",
+        "11 true",
+        "12 false",
+        "13 item Push",
+        "14 true",
+      ]
+  })
+}
+
+test "a failure reaches the calls that need its result, with its cause, and no others" {
+  with_server(() => {
+    set_up("ann")
+    expect ask("ann", [
+      call(4, result_of(1), "find_column", `"Doing"`),
+      call(5, result_of(4), "add_card", `"Ship"`),
+      call(6, result_of(5), "attach_checklist", `"Steps"`),
+      call(7, result_of(2), "add_card", `"Plan"`),
+      call(8, result_of(7), "move_to", result_of(4)),
+      call(9, result_of(7), "rename", `"Plan more"`),
+    ])
+      == [
+        "4 not_found from 4", "5 not_found from 4", "6 not_found from 4", "7 card Plan",
+        "8 not_found from 4", "9 card Plan more",
+      ]
+  })
+}
+
+test "a result's type is checked where it's used" {
+  with_server(() => {
+    set_up("ann")
+    expect ask("ann", [
+      call(4, result_of(1), "add_card", `"Ship"`),
+      call(5, result_of(2), "add_card", result_of(3)),
+      call(6, result_of(2), "cards"),
+      call(7, result_of(6), "get_name"),
+      call(8, result_of(2), "add_card", "null"),
+    ])
+      == [
+        "4 no_such_method from 4",
+        "5 wrong_type from 5",
+        "6 []",
+        "7 wrong_type from 7",
+        "8 wrong_type from 8",
+      ]
+  })
+}
+
+test "a call can't name itself, a later call, a forgotten one or another client's" {
+  with_server(() => {
+    set_up("ann")
+    expect ask("bo", [call(2, result_of(1), "get_name")]) == ["2 no_such_result from 2"]
+    expect ask("ann", [
+      call(4, result_of(4), "get_name"),
+      call(5, result_of(6), "get_name"),
+      call(6, result_of(5), "get_name"),
+      `{"forget":[1,2]}`,
+      call(7, result_of(2), "get_name"),
+      call(8, handle(2), "get_name"),
+    ])
+      == [
+        "4 no_such_result from 4",
+        "5 no_such_result from 5",
+        "6 no_such_result from 5",
+        "7 no_such_result from 7",
+        `8 "To do"`,
+      ]
+  })
+}
+
+test "an id that's used again closes the connection" {
+  with_server(() => {
+    set_up("ann")
+    expect send("ann", [call(3, root, "boards"), call(4, root, "boards")])
+      == [`{"closing":"bad_message","message":"a call's id must be larger than the last"}`]
+  })
 }
 
 test "clients share the boards" {

@@ -4,12 +4,15 @@ import ./methods { Method }
 import ./values { Answer, CallId, Failure, HandleId, Kind, Value }
 
 // A call's target, or one of its arguments.
-pub type Operand = literal(Value) | handle(HandleId)
+pub type Operand = literal(Value) | handle(HandleId) | result(CallId)
 
 // `method` is none if no object has a method of the name that was sent.
 pub data Call { id: CallId, target: Operand, method: Method?, args: List<Operand> }
 
-pub type Request = call(Call) | release(HandleId, Count)
+pub type Request = call(Call) | release(HandleId, Count) | forget(List<CallId>)
+
+// A request that can't be answered, and so ends its connection.
+pub type Violation = | id_not_increasing
 
 // One reference to an object.
 pub data Issued { handle: HandleId, kind: Kind, name: Text }

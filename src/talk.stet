@@ -19,7 +19,12 @@ pub fn handle_connection(edit connection: listener.Connection) {
       return connection.send(wire.encode_goodbye("bad_message", "{e}"))
     }
 
-    connection.send(wire.encode(session.receive(request)))
+    receipt = session.receive(request) catch violation {
+      return connection.send(wire.encode_violation(violation))
+    }
+
+    if receipt is some(reply) { connection.send(wire.encode(reply)) }
+    while session.next_reply() is some(reply) { connection.send(wire.encode(reply)) }
   }
 }
 

@@ -25,6 +25,7 @@ pub type Answer<T> = text(Text) | flag(Bool) | object(T) | list(List<T>)
 
 pub type Cause =
   | no_such_handle(HandleId)
+  | no_such_result(CallId)
   | not_an_object
   | no_such_method(Kind)
   | wrong_arguments(signature: Text)

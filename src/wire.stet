@@ -2,7 +2,7 @@
 import json
 import ./boards { max_name_size }
 import ./handles { Count }
-import ./messages { Call, Issued, Operand, Reply, Request }
+import ./messages { Call, Issued, Operand, Reply, Request, Violation }
 import ./methods { Method }
 import ./values { Answer, CallId, Cause, Failure, HandleId, root }
 
@@ -16,6 +16,11 @@ pub fn parse(line: [u8]) -> Request fails json.Error {
     message.deny_unknown_names(["release", "count"])
     count = message.at("count").opt_int(1, max_number) else 1
     return :release(parse_handle(handle), Count(count))
+  }
+
+  if message.get("forget") is some(ids) {
+    message.deny_unknown_names(["forget"])
+    return :forget(ids.list(f: parse_call_id))
   }
 
   message.deny_unknown_names(["id", "on", "method", "args"])
@@ -45,8 +50,13 @@ fn parse_argument(node: json.Node) -> Operand fails json.Error {
 }
 
 fn parse_reference(node: json.Node) -> Operand fails json.Error {
-  node.deny_unknown_names(["handle"])
-  :handle(parse_handle(node.at("handle")))
+  if node.get("handle") is some(handle) {
+    node.deny_unknown_names(["handle"])
+    return :handle(parse_handle(handle))
+  }
+
+  node.deny_unknown_names(["result"])
+  :result(parse_call_id(node.at("result")))
 }
 
 pub fn encode(reply: Reply) -> Text {
@@ -63,6 +73,12 @@ pub fn encode(reply: Reply) -> Text {
 // The last line of a connection that the server ends.
 pub fn encode_goodbye(code: Str, message: Str) -> Text {
   json.object().text("closing", code).text("message", message).finish() + "\n"
+}
+
+pub fn encode_violation(violation: Violation) -> Text {
+  match violation {
+    :id_not_increasing => encode_goodbye("bad_message", "a call's id must be larger than the last")
+  }
 }
 
 fn encode_answer(answer: Answer<Issued>) -> Text {
@@ -88,6 +104,8 @@ fn describe(failure: Failure) -> json.Writer {
 fn explain(cause: Cause) -> (Text, Text) {
   match cause {
     :no_such_handle(handle) => ("no_such_handle", "you don't hold handle {Int(handle)}")
+    :no_such_result(id) =>
+      ("no_such_result", "call {Int(id)} wasn't sent earlier, or was forgotten")
     :not_an_object => ("wrong_type", "the target isn't an object")
     :no_such_method(kind) => ("no_such_method", "this {kind.name} has no such method")
     :wrong_arguments(signature) => ("wrong_type", "the arguments must be {signature}")
