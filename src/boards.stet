@@ -31,6 +31,8 @@ pub fn Boards.named(self, id: ObjectId) -> Named {
   Named { object: Object { id, kind: row.kind }, name: row.name }
 }
 
+pub fn Boards.parent(self, id: ObjectId) -> ObjectId? { @rows.at(id).parent }
+
 pub fn Boards.children(self, id: ObjectId) -> [ObjectId] { @rows.at(id).children }
 
 pub fn Boards.is_done(self, id: ObjectId) -> Bool { @rows.at(id).is_done }

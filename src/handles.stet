@@ -15,6 +15,8 @@ pub type Handles {
 
 pub fn Handles.new() -> Handles { Handles {} }
 
+pub fn Handles.size(self) -> Size { @entries.size }
+
 pub fn Handles.object(self, handle: HandleId) -> Object? { @entries.get(handle)?.object }
 
 pub fn Handles.references(self, handle: HandleId) -> Int { @entries.get(handle)?.references else 0 }

@@ -2,7 +2,7 @@
 // race can be repeated.
 import json
 import tasks
-import server/scenarios { checkpoint, send_sigterm, write_bytes }
+import server/scenarios { checkpoint, send_sigterm, wait, write_bytes }
 
 with scenarios
 
@@ -132,6 +132,109 @@ test "a result's type is checked where it's used" {
         "7 wrong_type from 7",
         "8 wrong_type from 8",
       ]
+  })
+}
+
+test "a chain is held until what it waits for appears, while other chains run" {
+  with_server(() => {
+    set_up("ann")
+    expect ask("bo", [
+      call(1, root, "open_board", `"Launch"`),
+      call(2, result_of(1), "wait_for_column", `"Doing", 60000`),
+      call(3, result_of(2), "add_card", `"Ship"`),
+      call(4, result_of(3), "attach_checklist", `"Steps"`),
+      call(5, result_of(1), "find_column", `"Done"`),
+      call(6, result_of(5), "add_card", `"Plan"`),
+      `{"forget":[1,2,3,4,5,6]}`,
+    ]) == ["1 board Launch", "5 column Done", "6 card Plan"]
+    expect ask("ann", [call(4, result_of(1), "add_column", `"Doing"`)]) == ["4 column Doing"]
+    expect ask("bo", []) == ["2 column Doing", "3 card Ship", "4 checklist Steps"]
+  })
+}
+
+test "a call on a handle doesn't overtake a held call on the promise that it came from" {
+  with_server(() => {
+    set_up("ann")
+    expect ask("ann", [
+      call(4, result_of(2), "wait_for_card", `"Ship", 60000`),
+      call(5, result_of(1), "wait_for_column", `"Doing", 60000`),
+      call(6, result_of(5), "get_name"),
+      call(7, result_of(4), "rename", result_of(6)),
+      call(8, result_of(2), "add_card", `"Ship"`),
+    ]) == ["8 card Ship", "4 card Ship"]
+    expect ask("ann", [call(9, handle(4), "get_name")]) == []
+    expect ask("ann", [call(10, result_of(3), "rename", `"Doing"`)])
+      == ["10 column Doing", "5 column Doing", `6 "Doing"`, "7 card Doing", `9 "Doing"`]
+  })
+}
+
+test "a wait that times out fails its chain, and lets the calls behind it run" {
+  with_server(() => {
+    set_up("ann")
+    expect ask("ann", [
+      call(4, result_of(1), "wait_for_column", `"Later", 60000`),
+      call(5, result_of(1), "wait_for_column", `"Doing", 5000`),
+      call(6, result_of(2), "add_card", `"Ship"`),
+      call(7, result_of(6), "move_to", result_of(5)),
+      call(8, result_of(7), "get_name"),
+      call(9, result_of(6), "get_name"),
+    ]) == ["6 card Ship"]
+    wait(3s)
+    expect ask("ann", []) == []
+    wait(1s)
+    expect ask("ann", [])
+      == ["5 timed_out from 5", "7 timed_out from 5", "8 timed_out from 5", `9 "Ship"`]
+    expect ask("ann", [call(10, result_of(1), "add_column", `"Doing"`)]) == ["10 column Doing"]
+  })
+}
+
+test "every waiter sees a card that's there only for a moment" {
+  with_server(() => {
+    set_up("ann")
+    for name in ["bo", "cy", "gone"] {
+      _ = ask(name, [
+        call(1, root, "open_board", `"Launch"`),
+        call(2, result_of(1), "wait_for_column", `"Done", 0`),
+        call(3, result_of(2), "wait_for_card", `"Ship", 60000`),
+      ])
+    }
+
+    scenarios.close("gone")
+    _ = ask("ann", [
+      call(4, result_of(2), "add_card", `"Ship"`),
+      call(5, result_of(4), "move_to", result_of(3)),
+      call(6, result_of(4), "move_to", result_of(2)),
+    ])
+    expect ask("bo", []) == ["3 card Ship"] and ask("cy", []) == ["3 card Ship"]
+  })
+}
+
+test "a silent client keeps its handles, but one that holds nothing is closed" {
+  with_server(() => {
+    set_up("ann")
+    _ = send("ann", [`{"forget":[1,2,3]}`])
+    _ = send("bo", [`{"forget":[]}`])
+    wait(3h, jumps: 10)
+    expect ask("ann", [call(4, handle(1), "get_name")]) == [`4 "Launch"`]
+    expect send("bo", [])[0].starts_with(`{"closing":"idle"`)
+  })
+}
+
+test "a line that has only partly arrived doesn't delay an answer" {
+  with_server(() => {
+    _ = write_bytes("bo", call(1, root, "wait_for_board", `"Launch", 60000`) + "\n\{", 1s)
+    set_up("ann")
+    expect ask("bo", []) == ["1 board Launch"]
+    expect ask("bo", [`"id":2,"on":{"result":1},"method":"get_name"}`]) == [`2 "Launch"`]
+  })
+}
+
+test "a line may have 8192 bytes, and a longer one closes the connection" {
+  with_server(() => {
+    expect ask("ann", [
+      call(1, root, "boards").pad_end(8192),
+      call(2, root, "boards").pad_end(8193),
+    ]) == ["1 []", `{"closing":"too_long","message":"a line has at most 8192 bytes"}`]
   })
 }
 

@@ -2,19 +2,33 @@
 import ./boards { Name }
 import ./values { Cause, Kind, Object, ObjectId, Value }
 
+pub const max_timeout = 1h
+
 // A Kind here is that of the child which the method adds or looks for.
-pub type Action = add(Kind) | find(Kind) | list | read_name | rename | move | read_done | set_done
+pub type Action =
+  | add(Kind)
+  | find(Kind)
+  | wait(Kind)
+  | list
+  | read_name
+  | rename
+  | move
+  | read_done
+  | set_done
 
 // A method without a receiver belongs to every object but the root.
 pub table Method   | receiver: Kind? | action: Action {
   create_board     | :root           | :add(:board)
   open_board       | :root           | :find(:board)
+  wait_for_board   | :root           | :wait(:board)
   boards           | :root           | :list
   add_column       | :board          | :add(:column)
   find_column      | :board          | :find(:column)
+  wait_for_column  | :board          | :wait(:column)
   columns          | :board          | :list
   add_card         | :column         | :add(:card)
   find_card        | :column         | :find(:card)
+  wait_for_card    | :column         | :wait(:card)
   cards            | :column         | :list
   attach_checklist | :card           | :add(:checklist)
   find_checklist   | :card           | :find(:checklist)
@@ -33,6 +47,7 @@ pub table Method   | receiver: Kind? | action: Action {
 pub type Command =
   | add(parent: ObjectId, kind: Kind, name: Name)
   | find(parent: ObjectId, kind: Kind, name: Name)
+  | wait(parent: ObjectId, kind: Kind, name: Name, timeout: Duration)
   | list(parent: ObjectId)
   | read_name(ObjectId)
   | rename(ObjectId, Name)
@@ -47,6 +62,8 @@ pub fn check_call(method: Method?, target: Value, args: [Value]) -> Command fail
   match (known.action, args) {
     (:add(child), [:text(name)]) => :add(id, child, check_name(name))
     (:find(child), [:text(name)]) => :find(id, child, check_name(name))
+    (:wait(child), [:text(name), :number(ms)]) =>
+      :wait(id, child, check_name(name), check_timeout(ms))
     (:list, []) => :list(id)
     (:read_name, []) => :read_name(id)
     (:rename, [:text(name)]) => :rename(id, check_name(name))
@@ -63,8 +80,14 @@ fn Method.belongs_to(self, kind: Kind) -> Bool {
 
 fn check_name(text: Text) -> Name fails Cause { Name.of(text) else fail :bad_name }
 
+fn check_timeout(ms: Int) -> Duration fails Cause {
+  if not 0 <= ms <= max_timeout.ms() { fail :bad_timeout }
+  Duration.from_ms(ms)
+}
+
 table signature(action: Action) -> Str {
   :add(_) or :find(_) or :rename    => "(text)"
+  :wait(_)                          => "(text, integer)"
   :list or :read_name or :read_done => "()"
   :move                             => "(column)"
   :set_done                         => "(boolean)"

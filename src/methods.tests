@@ -19,3 +19,9 @@ test "a name has 1 to 256 bytes and no control characters" {
   name = each("", "a".repeat(257), "a\nb", "\x7f")
   expect check_call(:rename, object(:card), [:text(name)]) fails :bad_name
 }
+
+test "a wait lasts from no time to an hour" {
+  _ = check_call(:wait_for_card, object(:column), [:text("a"), :number(each(0, 3_600_000))])
+  ms = each(-1, 3_600_001, Int.min_value())
+  expect check_call(:wait_for_card, object(:column), [:text("a"), :number(ms)]) fails :bad_timeout
+}

@@ -1,15 +1,50 @@
 // One connection's calls and handles. It knows nothing of sockets or JSON.
 import shared_state
+import tasks
 import ./handles { Handles }
 import ./messages { Call, Issued, Operand, Reply, Request, Violation }
-import ./methods
+import ./methods { Method }
 import ./pipeline { Input, Pipeline }
 import ./state { Shared }
-import ./values { Answer, CallId, Cause, Failure, Named, Value }
+import ./values { Answer, CallId, Cause, ClientId, Failure, Kind, Named, Value }
+import ./waits { Waiter }
 
-pub type Session { pipeline: Pipeline = Pipeline.new(), handles: Handles = Handles.new() }
+// However the connection ends, even in a panic, this is dropped, and that runs the cleanup.
+unique type Membership { client: ClientId } cleanup leave(client)
 
-pub fn Session.new() -> Session { Session {} }
+fn leave(client: ClientId) {
+  shared_state.change(Shared, (state, _) => state.leave(client))
+}
+
+// A call that has begun, and is waiting for an object to appear.
+data Wait { id: CallId, kind: Kind, deadline: MonotonicTime }
+
+pub unique type Session {
+  member: Membership,
+  pipeline: Pipeline = Pipeline.new(),
+  handles: Handles = Handles.new(),
+  waits: List<Wait> = [],  // by deadline, earliest first
+}
+
+pub fn Session.new() -> Session {
+  client = shared_state.change(Shared, (state, _) => state.join())
+  Session { member: Membership { client } }
+}
+
+// Whether the caller would lose nothing if the connection ended.
+pub fn Session.is_empty(self) -> Bool {
+  @handles.size() == 0 and @pipeline.results.is_empty() and @pipeline.unanswered.is_empty()
+}
+
+// Without another request, `next_reply` has more only after an arrival, or at the next deadline.
+pub fn Session.arrival_signal(self) -> tasks.Notify { state.arrival_signal(@member.client) }
+
+pub fn Session.has_arrival(self) -> Bool {
+  client = @member.client
+  shared_state.read(Shared, state => state.has_arrival(client))
+}
+
+pub fn Session.next_deadline(self) -> MonotonicTime? { @waits.first()?.deadline }
 
 // A call's reply comes from `next_reply`.
 pub fn Session.receive(edit self, request: Request) -> Reply? fails Violation {
@@ -51,21 +86,58 @@ fn Session.resolve(self, id: CallId, operand: Operand) -> Input {
 
 fn broken(id: CallId, cause: Cause) -> Input { :settled(:failure(Failure { origin: id, cause })) }
 
-// Runs the next call that's due, and returns its reply. Returns none when no call is due.
+// Runs the calls that are due until one ends, and returns its reply. Returns none if none can.
 pub fn Session.next_reply(edit self) -> Reply? {
-  match try @pipeline.next() {
-    :reject(id, failure) => @reject(id, failure)
-    :run(id, method, target, args) => {
-      answer = {
-        command = methods.check_call(method, target, args)
-        shared_state.change(Shared, (state, _) => state.perform(command))
-      } catch cause {
-        return @reject(id, Failure { origin: id, cause })
+  loop {
+    // Waits end first, so that the pipeline knows all that it can about which calls share a target.
+    if @end_a_wait() is some(reply) { return reply }
+    match try @pipeline.next() {
+      :reject(id, failure) => return @reject(id, failure)
+      :run(id, method, target, args) => if @run(id, method, target, args) is some(reply) {
+        return reply
       }
-
-      @answer(id, answer)
     }
   }
+}
+
+// Returns none if the call has to wait.
+fn Session.run(edit self, id: CallId, method: Method?, target: Value, args: [Value]) -> Reply? {
+  caller = Waiter { client: @member.client, call: id }
+  progress = {
+    command = methods.check_call(method, target, args)
+    shared_state.change(Shared, (state, tx) => state.perform(edit tx, caller, command))
+  } catch cause {
+    return @reject(id, Failure { origin: id, cause })
+  }
+
+  match progress {
+    :done(answer) => @answer(id, answer)
+    :waiting(kind, timeout) => {
+      deadline = Clock.monotonic() + timeout
+      @waits.insert(@waits.partition_point(wait => wait.deadline <= deadline), Wait {
+        id,
+        kind,
+        deadline,
+      })
+
+      none
+    }
+  }
+}
+
+fn Session.end_a_wait(edit self) -> Reply? {
+  Wait { id, kind, deadline } = try @waits.first()
+  client = @member.client
+  if @has_arrival() {
+    arrival = try shared_state.change(Shared, (state, _) => state.take_arrival(client))
+    @waits.retain(wait => wait.id != arrival.call)
+    return @answer(arrival.call, :object(arrival.found))
+  }
+
+  if Clock.monotonic() < deadline { return none }
+  shared_state.change(Shared, (state, _) => state.stop_waiting(Waiter { client, call: id }))
+  _ = @waits.remove(0)
+  @reject(id, Failure { origin: id, cause: :timed_out(kind) })
 }
 
 fn Session.reject(edit self, id: CallId, failure: Failure) -> Reply {

@@ -1,40 +1,111 @@
-// Handles one connection: it reads each line, parses it, and sends the reply.
+// Handles one connection: it reads requests, and sends each reply as soon as its call has ended.
 import net
-import server/listener
+import tasks
+import server/listener { Connection, EndReason }
 import ./session { Session }
 import ./wire
 
 const max_line_size = 8 << 10
+const batch_size = 64 << 10     // Replies are written once there are this many bytes, or no more.
+const max_read_ahead = 4 << 20  // A caller may send this much before it reads any reply.
 
-pub const options: listener.Options = listener.Options { shutdown_timeout: 4s }
+pub const options: listener.Options = listener.Options {
+  shutdown_timeout: 4s,
+  request_read_timeout: 60s,
+  files_per_connection: 0,
+}
 
-pub fn handle_connection(edit connection: listener.Connection) {
+// The caller broke the protocol. It may be speaking some other one, so its later lines mustn't run.
+data Refused { goodbye: Text }
+
+pub fn handle_connection(edit connection: Connection) {
   var session = Session.new()
   loop {
-    connection.mark_idle()  // A shutdown doesn't wait for a connection that is between requests.
-    line = connection.read_line(max_line_size)
-
-    // A bad line closes the connection, since the client may be speaking some other protocol.
-    request = wire.parse(line) catch e {
-      return connection.send(wire.encode_goodbye("bad_message", "{e}"))
+    catch_up(edit connection, edit session) catch Refused(refused) {
+      return connection.send(refused.goodbye)
     }
 
-    receipt = session.receive(request) catch violation {
-      return connection.send(wire.encode_violation(violation))
-    }
-
-    if receipt is some(reply) { connection.send(wire.encode(reply)) }
-    while session.next_reply() is some(reply) { connection.send(wire.encode(reply)) }
+    wait_for_work(edit connection, session)
   }
 }
 
+// Does all that can be done without more input, and sends the replies.
+fn catch_up(edit connection: Connection, edit session: Session) {
+  loop {
+    var output = ""
+    filled = fill_batch(edit connection, edit session, edit output) catch refused {
+      fail Refused { goodbye: output + refused.goodbye }
+    }
+
+    if not filled { return }
+    connection.send_while_reading(output, max_read_ahead)
+    if not tasks.yield_now() { fail EndReason.draining }
+  }
+}
+
+// Returns false if there was nothing to do.
+fn fill_batch(edit connection: Connection, edit session: Session, edit output: Text) -> Bool
+    fails Refused {
+  while output.size < batch_size {
+    if session.next_reply() is some(reply) {
+      output.add(wire.encode(reply))
+      continue
+    }
+
+    line = take_line(edit connection) else return not output.is_empty()
+    request = wire.parse(line) catch e {
+      fail Refused { goodbye: wire.encode_goodbye("bad_message", "{e}") }
+    }
+
+    receipt = session.receive(request) catch violation {
+      fail Refused { goodbye: wire.encode_violation(violation) }
+    }
+
+    if receipt is some(reply) { output.add(wire.encode(reply)) }
+  }
+
+  true
+}
+
+// Returns none if no whole line has arrived.
+fn take_line(edit connection: Connection) -> List<u8>? fails Refused {
+  (line, rest) = connection.buffered().first_items(max_line_size + 1).cut('\n')
+  if line.size > max_line_size { fail Refused { goodbye: too_long() } }
+  if rest is none { return none }
+  taken = copy line
+  connection.skip(taken.size + 1)
+  taken
+}
+
+fn too_long() -> Text {
+  wire.encode_goodbye("too_long", "a line has at most {max_line_size} bytes")
+}
+
+// A caller that holds anything may be silent for as long as it likes, since its handles have to
+// stay usable. TCP keepalive drops a dead one.
+fn wait_for_work(edit connection: Connection, session: Session) {
+  connection.mark_idle()  // A shutdown doesn't wait for a connection that is between requests.
+  timeout = if session.is_empty() { options.idle_timeout } else { time_to_deadline(session) }
+  event = connection.wait_for_more_input_or(
+    session.arrival_signal(),
+    timeout,
+    () => session.has_arrival(),
+  )
+  if event is :timed_out and session.is_empty() { fail EndReason.idle }
+}
+
+fn time_to_deadline(session: Session) -> Duration {
+  deadline = session.next_deadline() else return forever
+  deadline - Clock.monotonic()
+}
+
 // The listener calls this whenever a connection ends, unless handle_connection returned normally.
-pub fn send_goodbye(socket: net.Conn, reason: listener.EndReason) {
+pub fn send_goodbye(socket: net.Conn, reason: EndReason) {
   goodbye = match reason {
     :full => wire.encode_goodbye("full", "the server has no room for this connection")
     :idle => wire.encode_goodbye("idle", "the connection was silent for too long")
     :draining => wire.encode_goodbye("shutting_down", "the server is shutting down")
-    :too_long => wire.encode_goodbye("too_long", "a line has at most {max_line_size} bytes")
+    :too_long => too_long()
     :stopped(_) | :closed | :aborted => return
   }
 

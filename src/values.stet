@@ -3,6 +3,9 @@
 // The caller numbers its calls, and each has a larger number than the one before.
 pub type CallId = distinct Int
 
+// One connection.
+pub type ClientId = distinct Int
+
 // What one connection calls an object.
 pub type HandleId = distinct Int
 
@@ -16,7 +19,7 @@ pub data Object { id: ObjectId, kind: Kind }
 pub const root = Object { id: ObjectId(0), kind: :root }
 
 // `other` is anything that no method takes, such as a list or a null.
-pub type Value = text(Text) | flag(Bool) | object(Object) | other
+pub type Value = text(Text) | number(Int) | flag(Bool) | object(Object) | other
 
 pub data Named { object: Object, name: Text }
 
@@ -30,8 +33,10 @@ pub type Cause =
   | no_such_method(Kind)
   | wrong_arguments(signature: Text)
   | bad_name
+  | bad_timeout
   | name_taken(Kind)
   | not_found(Kind)
+  | timed_out(Kind)
 
 // `origin` is the call in which things first went wrong.
 pub data Failure { origin: CallId, cause: Cause }

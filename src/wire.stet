@@ -3,7 +3,7 @@ import json
 import ./boards { max_name_size }
 import ./handles { Count }
 import ./messages { Call, Issued, Operand, Reply, Request, Violation }
-import ./methods { Method }
+import ./methods { max_timeout, Method }
 import ./values { Answer, CallId, Cause, Failure, HandleId, root }
 
 // JavaScript reads any integer up to this one exactly.
@@ -45,7 +45,7 @@ fn parse_argument(node: json.Node) -> Operand fails json.Error {
     :object(_) => parse_reference(node)
     :text(text) => :literal(:text(text))
     :bool(flag) => :literal(:flag(flag))
-    else => :literal(:other)
+    else => :literal(if node.as_int() is some(number) { :number(number) } else { :other })
   }
 }
 
@@ -110,7 +110,9 @@ fn explain(cause: Cause) -> (Text, Text) {
     :no_such_method(kind) => ("no_such_method", "this {kind.name} has no such method")
     :wrong_arguments(signature) => ("wrong_type", "the arguments must be {signature}")
     :bad_name => ("bad_value", "a name has 1 to {max_name_size} bytes and no control characters")
+    :bad_timeout => ("bad_value", "a timeout is 0 to {max_timeout.ms()} milliseconds")
     :name_taken(kind) => ("name_taken", "another {kind.name} has that name")
     :not_found(kind) => ("not_found", "no {kind.name} has that name")
+    :timed_out(kind) => ("timed_out", "no {kind.name} with that name appeared in time")
   }
 }

@@ -1,0 +1,48 @@
+// The calls, of all clients, that are waiting for an object to appear.
+import shared_state { KeyQueue, Table, Visitor }
+import ./values { CallId, ClientId, ObjectId }
+
+// A child of `parent` that has this name.
+pub data Sought { parent: ObjectId, name: Text }
+
+pub data Waiter { client: ClientId, call: CallId }
+
+pub type Waits {
+  by_sought: Table<Sought, KeyQueue<Waiter>> = Table(),
+  by_client: Table<ClientId, Table<CallId, Sought>> = Table(),
+}
+
+pub fn Waits.new() -> Waits { Waits {} }
+
+pub fn Waits.visit_tables(edit self, edit visitor: Visitor) {
+  @by_sought.visit_with_rows(edit visitor, (waiters, inner) => waiters.visit(edit inner))
+  @by_client.visit_with_rows(edit visitor, (calls, inner) => calls.visit(edit inner))
+}
+
+pub fn Waits.add(edit self, waiter: Waiter, sought: Sought) {
+  @by_sought.get_or_insert(sought, KeyQueue()).push_back(waiter)
+  @by_client.get_or_insert(waiter.client, Table()).put(waiter.call, sought)
+}
+
+pub fn Waits.remove(edit self, waiter: Waiter) {
+  sought = @by_client.at(waiter.client).at(waiter.call)
+  edit waiters = @by_sought.at_to_edit(sought)
+  waiters.remove(waiter)
+  if waiters.is_empty() { @by_sought.remove(sought) }
+
+  edit calls = @by_client.at_to_edit(waiter.client)
+  calls.remove(waiter.call)
+  if calls.is_empty() { @by_client.remove(waiter.client) }
+}
+
+// Removes and returns the calls that are waiting for this.
+pub fn Waits.take_waiters(edit self, sought: Sought) -> List<Waiter> {
+  waiters = @by_sought.get(sought)?.keys() else []
+  for waiter in waiters { @remove(waiter) }
+  waiters
+}
+
+pub fn Waits.remove_client(edit self, client: ClientId) {
+  calls = @by_client.get(client)?.keys() else []
+  for call in calls { @remove(Waiter { client, call }) }
+}
