@@ -1,4 +1,5 @@
-// The objects that callers share. They form a tree below the root.
+// The objects that callers share. They form a tree below the root. One that's removed from the tree
+// lives on, with all that's in it, for as long as some connection holds it.
 import shared_state { Table, Visitor }
 import ./values { Cause, Kind, Named, Object, ObjectId, root }
 
@@ -14,6 +15,7 @@ data Row {
   is_done: Bool = false,
   parent: ObjectId? = none,
   children: List<ObjectId> = [],
+  holders: Size = 0,
 }
 
 pub type Boards { rows: Table<ObjectId, Row> = Table(), last_id: Int = 0 }
@@ -25,6 +27,9 @@ pub fn Boards.new() -> Boards {
 }
 
 pub fn Boards.visit_tables(edit self, edit visitor: Visitor) { @rows.visit(edit visitor) }
+
+// Counts the objects other than the root.
+pub fn Boards.size(self) -> Int { @rows.size() - 1 }
 
 pub fn Boards.named(self, id: ObjectId) -> Named {
   row = @rows.at(id)
@@ -77,7 +82,26 @@ fn Boards.attach(edit self, id: ObjectId, parent: ObjectId) {
   @rows.at_to_edit(id).parent = parent
 }
 
-fn Boards.detach(edit self, id: ObjectId) {
+// Takes the object out of its parent, if it has one.
+pub fn Boards.detach(edit self, id: ObjectId) {
   parent = @rows.at_to_edit(id).parent.take() else return
   @rows.at_to_edit(parent).children.retain(child => child != id)
+}
+
+pub fn Boards.hold(edit self, id: ObjectId) { @rows.at_to_edit(id).holders += 1 }
+
+pub fn Boards.let_go(edit self, id: ObjectId) {
+  @rows.at_to_edit(id).holders -= 1
+  @free_if_unreachable(id)
+}
+
+fn Boards.free_if_unreachable(edit self, id: ObjectId) {
+  row = @rows.at(id)
+  if row.parent is not none or row.holders > 0 { return }
+  children = copy row.children
+  @rows.remove(id)
+  for child in children {
+    @rows.at_to_edit(child).parent = none
+    @free_if_unreachable(child)
+  }
 }

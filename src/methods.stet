@@ -13,6 +13,7 @@ pub type Action =
   | read_name
   | rename
   | move
+  | remove
   | read_done
   | set_done
 
@@ -41,6 +42,7 @@ pub table Method   | receiver: Kind? | action: Action {
   set_done         | :item           | :set_done
   get_name         | none            | :read_name
   rename           | none            | :rename
+  remove           | none            | :remove
 }
 
 // A call whose types have been checked.
@@ -52,6 +54,7 @@ pub type Command =
   | read_name(ObjectId)
   | rename(ObjectId, Name)
   | move(card: ObjectId, column: ObjectId)
+  | remove(ObjectId)
   | read_done(ObjectId)
   | set_done(ObjectId, Bool)
 
@@ -68,6 +71,7 @@ pub fn check_call(method: Method?, target: Value, args: [Value]) -> Command fail
     (:read_name, []) => :read_name(id)
     (:rename, [:text(name)]) => :rename(id, check_name(name))
     (:move, [:object(column)]) if column.kind is :column => :move(id, column.id)
+    (:remove, []) => :remove(id)
     (:read_done, []) => :read_done(id)
     (:set_done, [:flag(is_done)]) => :set_done(id, is_done)
     else => fail :wrong_arguments(signature(known.action))
@@ -86,9 +90,9 @@ fn check_timeout(ms: Int) -> Duration fails Cause {
 }
 
 table signature(action: Action) -> Str {
-  :add(_) or :find(_) or :rename    => "(text)"
-  :wait(_)                          => "(text, integer)"
-  :list or :read_name or :read_done => "()"
-  :move                             => "(column)"
-  :set_done                         => "(boolean)"
+  :add(_) or :find(_) or :rename               => "(text)"
+  :wait(_)                                     => "(text, integer)"
+  :list or :remove or :read_name or :read_done => "()"
+  :move                                        => "(column)"
+  :set_done                                    => "(boolean)"
 }

@@ -41,7 +41,7 @@ pub fn Pipeline.next(edit self) -> Turn? {
       return turn
     }
 
-    if call.target is :settled(:value(:object(object))) { busy.add(object) }
+    if call.target.object() is some(object) { busy.add(object) }
   }
 
   none
@@ -69,6 +69,10 @@ fn Input.value(self) -> Value? {
   if self is :settled(:value(value)) { value } else { none }
 }
 
+fn Input.object(self) -> Object? {
+  if self is :settled(:value(:object(object))) { object } else { none }
+}
+
 // Hands the outcome of a call that `next` gave out to everything that names it.
 pub fn Pipeline.settle(edit self, id: CallId, outcome: Outcome) {
   @unanswered.swap_remove(id)
@@ -85,3 +89,17 @@ fn Input.fill(edit self, id: CallId, outcome: Outcome) {
 
 // Later calls can't name this result. It makes no difference to those that already have.
 pub fn Pipeline.forget(edit self, id: CallId) { @results.swap_remove(id) }
+
+// Calls `visit` with each object that a held call or a kept result names, in no particular order.
+pub fn Pipeline.each_object(self, visit: fn(Object)) {
+  for _, result in @results {
+    if result.object() is some(object) { visit(object) }
+  }
+
+  for call in @held {
+    if call.target.object() is some(object) { visit(object) }
+    for arg in call.args {
+      if arg.object() is some(object) { visit(object) }
+    }
+  }
+}

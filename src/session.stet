@@ -1,12 +1,12 @@
 // One connection's calls and handles. It knows nothing of sockets or JSON.
 import shared_state
 import tasks
-import ./handles { Handles }
+import ./handles { Count, Handles }
 import ./messages { Call, Issued, Operand, Reply, Request, Violation }
 import ./methods { Method }
 import ./pipeline { Input, Pipeline }
 import ./state { Shared }
-import ./values { Answer, CallId, Cause, ClientId, Failure, Kind, Named, Value }
+import ./values { Answer, CallId, Cause, ClientId, Failure, HandleId, Kind, Named, Object, Value }
 import ./waits { Waiter }
 
 // However the connection ends, even in a panic, this is dropped, and that runs the cleanup.
@@ -23,7 +23,8 @@ pub unique type Session {
   member: Membership,
   pipeline: Pipeline = Pipeline.new(),
   handles: Handles = Handles.new(),
-  waits: List<Wait> = [],  // by deadline, earliest first
+  waits: List<Wait> = [],         // by deadline, earliest first
+  released: Set<Object> = Set(),  // objects that are still held, though they have no handle
 }
 
 pub fn Session.new() -> Session {
@@ -51,14 +52,32 @@ pub fn Session.receive(edit self, request: Request) -> Reply? fails Violation {
   match request {
     :call(call) => @submit(call)
     :forget(ids) => for id in ids { @pipeline.forget(id) }
-    :release(handle, count) => {
-      is_released = @handles.release(handle, count)
-      left = @handles.references(handle)
-      return if is_released { :released(handle, left) } else { :not_released(handle, left) }
-    }
+    :release(handle, count) => return @release(handle, count)
   }
 
   none
+}
+
+fn Session.release(edit self, handle: HandleId, count: Count) -> Reply {
+  object = @handles.object(handle) else return :not_released(handle, 0)
+  if not @handles.release(handle, count) {
+    return :not_released(handle, @handles.references(handle))
+  }
+
+  left = @handles.references(handle)
+  if left == 0 { @released.add(object) }
+  :released(handle, left)
+}
+
+// Lets go of the released objects that no result or held call names. That takes a pass over those,
+// so it's done once for a batch of requests.
+pub fn Session.sweep(edit self) {
+  if @released.is_empty() or @has_arrival() { return }
+  var unused = copy @released
+  @pipeline.each_object(object => unused.swap_remove(object))
+  for object in unused { @released.swap_remove(object) }
+  client = @member.client
+  shared_state.change(Shared, (state, _) => state.let_go(client, unused.map(object => object.id)))
 }
 
 fn Session.submit(edit self, call: Call) fails Violation {
@@ -165,5 +184,6 @@ fn as_value(answer: Answer<Named>) -> Value {
 }
 
 fn Session.issue(edit self, named: Named) -> Issued {
+  @released.swap_remove(named.object)
   Issued { handle: @handles.issue(named.object), kind: named.object.kind, name: named.name }
 }

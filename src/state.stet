@@ -1,6 +1,6 @@
 // The state that all connections share. A change runs on a draft, so if it fails or panics, the
 // state stays as it was and the other connections carry on.
-import shared_state { Queue, SharedState, Table, Tx, Visitor }
+import shared_state { KeyQueue, Queue, SharedState, Table, Tx, Visitor }
 import tasks
 import ./boards { Boards }
 import ./methods { Command }
@@ -14,7 +14,8 @@ pub shared port Shared = SharedState<State>
 // The object that a call was waiting for.
 pub data Arrival { call: CallId, found: Named }
 
-data Client { arrivals: Queue<Arrival> = Queue() }
+// `held` has every object that the connection can still name, by a handle or by a result.
+data Client { arrivals: Queue<Arrival> = Queue(), held: KeyQueue<ObjectId> = KeyQueue() }
 
 pub type State {
   boards: Boards = Boards.new(),
@@ -29,7 +30,10 @@ fn State.visit_tables(edit self, edit visitor: Visitor) {
   @clients.visit_with_rows(edit visitor, Client.visit_tables)
 }
 
-fn Client.visit_tables(edit self, edit visitor: Visitor) { @arrivals.visit(edit visitor) }
+fn Client.visit_tables(edit self, edit visitor: Visitor) {
+  @arrivals.visit(edit visitor)
+  @held.visit(edit visitor)
+}
 
 pub fn new() -> SharedState<State> { shared_state.new(State {}, State.visit_tables) }
 
@@ -40,10 +44,36 @@ pub fn State.join(edit self) -> ClientId {
   client
 }
 
+// A cleanup may run twice, so this does nothing for a client that has left.
 pub fn State.leave(edit self, client: ClientId) {
+  held = @clients.get(client)?.held.keys() else return
+  for id in held { @boards.let_go(id) }
   @waits.remove_client(client)
   @clients.remove(client)
 }
+
+// An object is held in the same change that finds it, so that nobody can free it in between.
+fn State.hand_out(edit self, client: ClientId, id: ObjectId) -> Named {
+  if not @clients.at(client).held.has(id) {
+    @clients.at_to_edit(client).held.push_back(id)
+    @boards.hold(id)
+  }
+
+  @boards.named(id)
+}
+
+// Call this with no arrival pending, since that may be for one of these objects.
+pub fn State.let_go(edit self, client: ClientId, ids: [ObjectId]) {
+  require not @has_arrival(client)
+
+  for id in ids {
+    if not @clients.at(client).held.has(id) { panic("a client lets go of only what it holds") }
+    @clients.at_to_edit(client).held.remove(id)
+    @boards.let_go(id)
+  }
+}
+
+pub fn State.object_count(self) -> Int { @boards.size() }
 
 // A call that's `waiting` ends with an Arrival, or with `stop_waiting`.
 pub type Progress = done(Answer<Named>) | waiting(kind: Kind, timeout: Duration)
@@ -52,7 +82,10 @@ pub type Progress = done(Answer<Named>) | waiting(kind: Kind, timeout: Duration)
 pub fn State.perform(edit self, edit tx: Tx, caller: Waiter, command: Command) -> Progress
     fails Cause {
   id = match command {
-    :list(parent) => return :done(:list(@boards.children(parent).map(id => @boards.named(id))))
+    :list(parent) => {
+      children = copy @boards.children(parent)
+      return :done(:list(children.map(child => @hand_out(caller.client, child))))
+    }
     :read_name(id) => return :done(:text(@boards.named(id).name))
     :read_done(id) => return :done(:flag(@boards.is_done(id)))
     :find(parent, kind, name) => @boards.find(parent, name) else fail :not_found(kind)
@@ -75,21 +108,25 @@ pub fn State.perform(edit self, edit tx: Tx, caller: Waiter, command: Command) -
       @announce(edit tx, card)
       card
     }
+    :remove(id) => {
+      @boards.detach(id)
+      id
+    }
     :set_done(id, is_done) => {
       @boards.set_done(id, is_done)
       id
     }
   }
 
-  :done(:object(@boards.named(id)))
+  :done(:object(@hand_out(caller.client, id)))
 }
 
 // Ends the waits for an object that has a new name or a new place. That happens in the same change,
 // so a waiter can't miss one that's there only for a moment.
 fn State.announce(edit self, edit tx: Tx, id: ObjectId) {
   parent = @boards.parent(id) else return
-  found = @boards.named(id)
-  for waiter in @waits.take_waiters(Sought { parent, name: found.name }) {
+  for waiter in @waits.take_waiters(Sought { parent, name: @boards.named(id).name }) {
+    found = @hand_out(waiter.client, id)
     @clients.at_to_edit(waiter.client).arrivals.push_back(Arrival { call: waiter.call, found })
     tx.wake_all(arrival_signal(waiter.client))
   }

@@ -37,6 +37,7 @@ fn catch_up(edit connection: Connection, edit session: Session) {
       fail Refused { goodbye: output + refused.goodbye }
     }
 
+    session.sweep()
     if not filled { return }
     connection.send_while_reading(output, max_read_ahead)
     if not tasks.yield_now() { fail EndReason.draining }

@@ -1,0 +1,106 @@
+import ./values { root }
+
+with Shared = state.new()
+
+fn object_count() -> Int { shared_state.read(Shared, state => state.object_count()) }
+
+fn text(value: Str) -> Operand { :literal(:text(value)) }
+
+fn result_of(id: Int) -> Operand { :result(CallId(id)) }
+
+fn handle(number: Int) -> Operand { :handle(HandleId(number)) }
+
+// Handles the request as a connection does, and returns the replies.
+fn Session.ask(edit self, request: Request) -> List<Reply> {
+  var replies = List<Reply>()
+  if @receive(request) is some(reply) { replies.push(reply) }
+  while @next_reply() is some(reply) { replies.push(reply) }
+  @sweep()
+  replies
+}
+
+fn Session.call(edit self, target: Operand, method: Method, args: [Operand] = []) -> List<Reply> {
+  id = CallId(Int(@pipeline.last_id) + 1)
+  @ask(:call(Call { id, target, method, args: copy args }))
+}
+
+fn Session.drop_handle(edit self, number: Int, count: Count = 1) {
+  expect @ask(:release(HandleId(number), count)) == [:released(HandleId(number), 0)]
+}
+
+fn Session.forget_all(edit self) { _ = @ask(:forget(@pipeline.results.keys())) }
+
+fn is_text(replies: [Reply], expected: Str) -> Bool {
+  replies.last() is some(:answer(_, :text(found))) and found == expected
+}
+
+// A board, a column and a card are results and handles 1, 2 and 3.
+fn with_card() -> Session {
+  var session = Session.new()
+  _ = session.call(:literal(:object(root)), :create_board, [text("Launch")])
+  _ = session.call(result_of(1), :add_column, [text("To do")])
+  _ = session.call(result_of(2), :add_card, [text("Ship")])
+  session
+}
+
+test "a handle outlives the board that someone else removed" {
+  var ann = with_card()
+  ann.forget_all()
+  ann.drop_handle(1)
+  ann.drop_handle(2)
+  {
+    var bo = Session.new()
+    _ = bo.call(:literal(:object(root)), :open_board, [text("Launch")])
+    _ = bo.call(result_of(1), :remove)
+    expect object_count() == 3
+  }
+
+  expect object_count() == 1
+  expect is_text(ann.call(handle(3), :get_name), "Ship")
+  ann.drop_handle(3)
+  expect object_count() == 0
+}
+
+test "a result keeps its object after the handle is released" {
+  var ann = with_card()
+  _ = ann.call(handle(3), :remove)
+  ann.drop_handle(3, 2)
+  expect is_text(ann.call(result_of(3), :get_name), "Ship")
+  ann.forget_all()
+  expect object_count() == 2
+}
+
+test "a held call keeps its object after the handle is released, and can put it back" {
+  var ann = with_card()
+  _ = ann.call(handle(3), :remove)
+  _ = ann.call(handle(1), :wait_for_column, [text("Doing"), :literal(:number(1000))])
+  _ = ann.call(handle(3), :move_to, [result_of(5)])
+  ann.forget_all()
+  ann.drop_handle(3, 2)
+  _ = ann.call(handle(1), :add_column, [text("Doing")])
+  expect ann.call(result_of(7), :find_card, [text("Ship")]) is [:answer(_, _)]
+}
+
+test "an object that a wait has found is kept until its answer is made" {
+  var ann = with_card()
+  _ = ann.call(handle(2), :wait_for_card, [text("Test"), :literal(:number(1000))])
+  ann.forget_all()
+  _ = ann.receive(:release(HandleId(3), 1))
+  {
+    var bo = Session.new()
+    _ = bo.call(:literal(:object(root)), :open_board, [text("Launch")])
+    _ = bo.call(result_of(1), :find_column, [text("To do")])
+    _ = bo.call(result_of(2), :find_card, [text("Ship")])
+    _ = bo.call(result_of(3), :rename, [text("Test")])
+    _ = bo.call(result_of(3), :remove)
+  }
+
+  ann.sweep()
+  expect ann.next_reply() is some(:answer(_, :object(_)))
+  expect is_text(ann.call(handle(4), :get_name), "Test")
+}
+
+test "what's on a board stays when everyone has left" {
+  _ = with_card()
+  expect object_count() == 3
+}
