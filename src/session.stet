@@ -34,8 +34,10 @@ pub fn Session.new() -> Session {
 
 // Whether the caller would lose nothing if the connection ended.
 pub fn Session.is_empty(self) -> Bool {
-  @handles.size() == 0 and @pipeline.results.is_empty() and @pipeline.unanswered.is_empty()
+  @handles.size() == 0 and @pipeline.results.is_empty() and not @owes_answers()
 }
+
+pub fn Session.owes_answers(self) -> Bool { not @pipeline.unanswered.is_empty() }
 
 // Without another request, `next_reply` has more only after an arrival, or at the next deadline.
 pub fn Session.arrival_signal(self) -> tasks.Notify { state.arrival_signal(@member.client) }

@@ -19,13 +19,19 @@ pub const options: listener.Options = listener.Options {
 data Refused { goodbye: Text }
 
 pub fn handle_connection(edit connection: Connection) {
-  var session = Session.new()
+  var session = Session.new(), has_input_ended = false
   loop {
     catch_up(edit connection, edit session) catch Refused(refused) {
       return connection.send(refused.goodbye)
     }
 
-    wait_for_work(edit connection, session)
+    // A caller that closes its sending side is still owed the answers to what it has sent.
+    if has_input_ended {
+      if not session.owes_answers() { return }
+      wait_without_input(edit connection, session)
+    } else {
+      wait_for_work(edit connection, session) catch :closed { has_input_ended = true }
+    }
   }
 }
 
@@ -93,6 +99,14 @@ fn wait_for_work(edit connection: Connection, session: Session) {
     () => session.has_arrival(),
   )
   if event is :timed_out and session.is_empty() { fail EndReason.idle }
+}
+
+// A shutdown doesn't interrupt this wait, so it's kept short.
+fn wait_without_input(edit connection: Connection, session: Session) {
+  connection.mark_idle()
+  if listener.is_draining() { fail EndReason.draining }
+  timeout = min(time_to_deadline(session), 1s)
+  _ = connection.wait_for(session.arrival_signal(), timeout, () => session.has_arrival())
 }
 
 fn time_to_deadline(session: Session) -> Duration {

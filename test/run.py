@@ -21,10 +21,16 @@ class Client:
     def call(self, on, method, *args):
         self.last_id += 1
         self.unsent.append({"id": self.last_id, "on": on, "method": method, "args": args})
+        return {"result": self.last_id}
 
     def flush(self):
-        self.socket.sendall("".join(json.dumps(each) + "\n" for each in self.unsent).encode())
+        if self.unsent:
+            self.socket.sendall("".join(json.dumps(each) + "\n" for each in self.unsent).encode())
         self.unsent = []
+
+    def close(self):
+        self.lines.close()
+        self.socket.close()
 
     def replies(self, count):
         self.flush()
@@ -39,14 +45,42 @@ def many_clients():
     assert sum("ok" in client.replies(1)[0] for client in clients) == 1
 
 
+def half_closed_client():
+    ann, bo = Client(), Client()
+    ann.call(ann.call("root", "wait_for_board", "Late", 60000), "add_column", "To do")
+    ann.call(ann.call("root", "wait_for_board", "Never", 300), "columns")
+    ann.flush()
+    ann.socket.shutdown(socket.SHUT_WR)
+    assert [reply["error"]["origin"] for reply in ann.replies(2)] == [3, 3]
+    bo.call("root", "create_board", "Late")
+    bo.replies(1)
+    assert [reply["ok"]["name"] for reply in ann.replies(2)] == ["Late", "To do"]
+    assert ann.lines.read() == b""
+
+
+def shutdown_with_waiting_clients(server):
+    clients = [Client(), Client()]
+    for client in clients:
+        client.call("root", "wait_for_board", "Never", 60000)
+        client.call("root", "wait_for_board", "Never", 100)
+        client.flush()
+    clients[0].socket.shutdown(socket.SHUT_WR)
+    assert [client.replies(1)[0]["id"] for client in clients] == [2, 2]
+    server.terminate()
+    assert [client.replies(1)[0]["closing"] for client in clients] == ["shutting_down"] * 2
+    for client in clients:
+        client.close()
+    assert server.wait(10) == 0
+
+
 def main():
     command = [os.environ["PROGRAM"], "--listen", f"127.0.0.1:{PORT}"]
     server = subprocess.Popen(command, stdout=subprocess.PIPE)
     try:
         assert server.stdout.readline().startswith(b"listening on")
         many_clients()
-        server.terminate()
-        assert server.wait(10) == 0
+        half_closed_client()
+        shutdown_with_waiting_clients(server)
     finally:
         server.kill()
 
