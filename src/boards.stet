@@ -1,7 +1,7 @@
 // The objects that callers share. They form a tree below the root. One that's removed from the tree
 // lives on, with all that's in it, for as long as some connection holds it.
 import shared_state { Table, Visitor }
-import ./values { Cause, Kind, Named, Object, ObjectId, root }
+import ./values { Cause, Kind, Limit, Named, Object, ObjectId, root }
 
 pub const max_name_size = 256
 
@@ -49,6 +49,8 @@ pub fn Boards.find(self, parent: ObjectId, name: Str) -> ObjectId? {
 
 pub fn Boards.add(edit self, parent: ObjectId, kind: Kind, name: Name) -> ObjectId fails Cause {
   @check_name_is_free(parent, kind, name)
+  @check_has_room(parent)
+  if @size() >= Limit.objects.max { fail :over_limit(:objects) }
   @last_id += 1
   id = ObjectId(@last_id)
   @rows.put(id, Row { kind, name })
@@ -67,7 +69,8 @@ pub fn Boards.set_done(edit self, id: ObjectId, is_done: Bool) {
 }
 
 // Puts the card last in the column, even if it's in that column already.
-pub fn Boards.move(edit self, card: ObjectId, column: ObjectId) {
+pub fn Boards.move(edit self, card: ObjectId, column: ObjectId) fails Cause {
+  if @parent(card) != column { @check_has_room(column) }
   @detach(card)
   @attach(card, column)
 }
@@ -75,6 +78,10 @@ pub fn Boards.move(edit self, card: ObjectId, column: ObjectId) {
 // Boards and columns are told apart by their names, but two cards may well have the same one.
 fn Boards.check_name_is_free(self, parent: ObjectId, kind: Kind, name: Str) fails Cause {
   if kind is :board | :column and @find(parent, name) is not none { fail :name_taken(kind) }
+}
+
+fn Boards.check_has_room(self, parent: ObjectId) fails Cause {
+  if @children(parent).size >= Limit.children.max { fail :over_limit(:children) }
 }
 
 fn Boards.attach(edit self, id: ObjectId, parent: ObjectId) {

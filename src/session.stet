@@ -1,12 +1,15 @@
 // One connection's calls and handles. It knows nothing of sockets or JSON.
 import shared_state
 import tasks
+import server/config
 import ./handles { Count, Handles }
 import ./messages { Call, Issued, Operand, Reply, Request, Violation }
-import ./methods { Method }
+import ./methods { Command, Method }
 import ./pipeline { Input, Pipeline }
 import ./state { Shared }
-import ./values { Answer, CallId, Cause, ClientId, Failure, HandleId, Kind, Named, Object, Value }
+import ./values {
+  Answer, CallId, Cause, ClientId, Failure, HandleId, Kind, Limit, Named, Object, Value,
+}
 import ./waits { Waiter }
 
 // However the connection ends, even in a panic, this is dropped, and that runs the cleanup.
@@ -85,12 +88,28 @@ pub fn Session.sweep(edit self) {
 fn Session.submit(edit self, call: Call) fails Violation {
   Call { id, target, method, args } = call
   if id <= @pipeline.last_id { fail :id_not_increasing }
-  @pipeline.submit(pipeline.Call {
-    id,
-    method,
-    target: @resolve(id, target),
-    args: args.map(arg => @resolve(id, arg)),
-  })
+
+  // This can't be an ordinary failure, since there's no room to keep it for the calls that follow.
+  if @pipeline.results.size >= Limit.results.max { fail :too_many_results }
+
+  @pipeline.submit(
+    if @limit_on_submitting(call) is some(limit) {
+      pipeline.Call { id, method, target: broken(id, :over_limit(limit)), args: [] }
+    } else {
+      pipeline.Call {
+        id,
+        method,
+        target: @resolve(id, target),
+        args: args.map(arg => @resolve(id, arg)),
+      }
+    }
+  )
+}
+
+fn Session.limit_on_submitting(self, call: Call) -> Limit? {
+  if call.args.size > Limit.arguments.max { return :arguments }
+  if @pipeline.unanswered.size >= Limit.unanswered.max { return :unanswered }
+  none
 }
 
 // Names are looked up as a call arrives, so a later release or forget can't affect it.
@@ -126,6 +145,7 @@ fn Session.run(edit self, id: CallId, method: Method?, target: Value, args: [Val
   caller = Waiter { client: @member.client, call: id }
   progress = {
     command = methods.check_call(method, target, args)
+    @check_has_room(command)
     shared_state.change(Shared, (state, tx) => state.perform(edit tx, caller, command))
   } catch cause {
     return @reject(id, Failure { origin: id, cause })
@@ -144,6 +164,21 @@ fn Session.run(edit self, id: CallId, method: Method?, target: Value, args: [Val
       none
     }
   }
+}
+
+// A caller can always work with the objects that it has. When memory is short it can also find
+// more, one at a time, so as to remove them.
+fn Session.check_has_room(self, command: Command) fails Cause {
+  match command {
+    :read_name(_) | :rename(_, _) | :move(_, _) | :remove(_) | :read_done(_) | :set_done(_, _) =>
+      return
+    :add(_, _, _) | :wait(_, _, _, _) | :list(_) => if not config.has_memory_for_growth() {
+      fail :out_of_memory
+    }
+    :find(_, _, _) => {}
+  }
+
+  if @handles.size() >= Limit.handles.max { fail :over_limit(:handles) }
 }
 
 fn Session.end_a_wait(edit self) -> Reply? {

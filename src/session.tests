@@ -104,3 +104,42 @@ test "what's on a board stays when everyone has left" {
   _ = with_card()
   expect object_count() == 3
 }
+
+fn is_over(replies: [Reply], limit: Limit) -> Bool {
+  replies is [:failure(_, failure)] and failure.cause == :over_limit(limit)
+}
+
+test "a call that's over a quota fails, and the calls that were already held still run" {
+  var ann = with_card(), bo = Session.new()
+  expect is_over(ann.call(handle(1), :rename, List.filled(9, text("a"))), :arguments)
+  _ = ann.call(:literal(:object(root)), :wait_for_board, [text("Next"), :literal(:number(1000))])
+  for _ in 0..999 { expect ann.call(result_of(5), :get_name).is_empty() }
+  expect is_over(ann.call(handle(1), :get_name), :unanswered)
+
+  _ = bo.call(:literal(:object(root)), :create_board, [text("Next")])
+  replies = ann.ask(:forget([]))
+  expect replies.size == 1000 and is_text(replies, "Next")
+  expect is_text(ann.call(handle(1), :get_name), "Launch")
+}
+
+test "a full column takes no more cards, and a card that can't move stays where it was" {
+  var ann = with_card()
+  _ = ann.call(handle(1), :add_column, [text("Full")])
+  for _ in 0..10_000 {
+    expect ann.call(handle(4), :add_card, [text("Filler")]) is [:answer(_, _)]
+    ann.forget_all()
+  }
+
+  expect is_over(ann.call(handle(4), :add_card, [text("One more")]), :children)
+  expect is_over(ann.call(handle(3), :move_to, [handle(4)]), :children)
+  expect ann.call(handle(2), :find_card, [text("Ship")]) is [:answer(_, _)]
+  expect ann.call(handle(5), :move_to, [handle(4)]) is [:answer(_, _)]
+}
+
+test "a caller has to forget results before it has too many" {
+  var ann = with_card()
+  for _ in 3..10_000 { _ = ann.call(handle(1), :get_name) }
+  _ = ann.ask(:forget([CallId(1)]))
+  expect is_text(ann.call(handle(1), :get_name), "Launch")
+  expect ann.call(handle(1), :get_name) fails :too_many_results
+}

@@ -13,6 +13,7 @@ pub const options: listener.Options = listener.Options {
   shutdown_timeout: 4s,
   request_read_timeout: 60s,
   files_per_connection: 0,
+  memory_per_connection: 1 << 20,  // enough for a busy caller, though not for one at every quota
 }
 
 // The caller broke the protocol. It may be speaking some other one, so its later lines mustn't run.
@@ -46,7 +47,6 @@ fn catch_up(edit connection: Connection, edit session: Session) {
     session.sweep()
     if not filled { return }
     connection.send_while_reading(output, max_read_ahead)
-    if not tasks.yield_now() { fail EndReason.draining }
   }
 }
 
@@ -54,6 +54,7 @@ fn catch_up(edit connection: Connection, edit session: Session) {
 fn fill_batch(edit connection: Connection, edit session: Session, edit output: Text) -> Bool
     fails Refused {
   while output.size < batch_size {
+    _ = tasks.yield_now()  // A long batch mustn't hold up other callers.
     if session.next_reply() is some(reply) {
       output.add(wire.encode(reply))
       continue

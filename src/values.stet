@@ -26,6 +26,16 @@ pub data Named { object: Object, name: Text }
 // What a method returns. `T` stands for an object.
 pub type Answer<T> = text(Text) | flag(Bool) | object(T) | list(List<T>)
 
+// The server's quotas. The first two are shared by everyone, and the rest are each connection's.
+pub table Limit | max: Int  | what: Str {
+  objects       | 1_000_000 | "objects on the server"
+  children      | 10_000    | "objects directly in one object"
+  handles       | 100_000   | "handles on a connection"
+  unanswered    | 1_000     | "unanswered calls on a connection"
+  results       | 10_000    | "results that haven't been forgotten"
+  arguments     | 8         | "arguments in a call"
+}
+
 pub type Cause =
   | no_such_handle(HandleId)
   | no_such_result(CallId)
@@ -37,6 +47,8 @@ pub type Cause =
   | name_taken(Kind)
   | not_found(Kind)
   | timed_out(Kind)
+  | over_limit(Limit)
+  | out_of_memory
 
 // `origin` is the call in which things first went wrong.
 pub data Failure { origin: CallId, cause: Cause }

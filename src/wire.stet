@@ -4,7 +4,7 @@ import ./boards { max_name_size }
 import ./handles { Count }
 import ./messages { Call, Issued, Operand, Reply, Request, Violation }
 import ./methods { max_timeout, Method }
-import ./values { Answer, CallId, Cause, Failure, HandleId, root }
+import ./values { Answer, CallId, Cause, Failure, HandleId, Limit, root }
 
 // JavaScript reads any integer up to this one exactly.
 const max_number = (1 << 53) - 1
@@ -78,6 +78,7 @@ pub fn encode_goodbye(code: Str, message: Str) -> Text {
 pub fn encode_violation(violation: Violation) -> Text {
   match violation {
     :id_not_increasing => encode_goodbye("bad_message", "a call's id must be larger than the last")
+    :too_many_results => encode_goodbye("over_limit", describe_limit(:results))
   }
 }
 
@@ -114,5 +115,9 @@ fn explain(cause: Cause) -> (Text, Text) {
     :name_taken(kind) => ("name_taken", "another {kind.name} has that name")
     :not_found(kind) => ("not_found", "no {kind.name} has that name")
     :timed_out(kind) => ("timed_out", "no {kind.name} with that name appeared in time")
+    :over_limit(limit) => ("over_limit", describe_limit(limit))
+    :out_of_memory => ("over_limit", "the server is short of memory")
   }
 }
+
+fn describe_limit(limit: Limit) -> Text { "the limit is {limit.max} {limit.what}" }
