@@ -20,7 +20,7 @@ fn leave(client: ClientId) {
 }
 
 // A call that has begun, and is waiting for an object to appear.
-data Wait { id: CallId, kind: Kind, deadline: MonotonicTime }
+data Wait { id: CallId, target: Object, kind: Kind, deadline: MonotonicTime }
 
 pub unique type Session {
   member: Membership,
@@ -74,12 +74,13 @@ fn Session.release(edit self, handle: HandleId, count: Count) -> Reply {
   :released(handle, left)
 }
 
-// Lets go of the released objects that no result or held call names. That takes a pass over those,
-// so it's done once for a batch of requests.
+// Lets go of the released objects that no result or unanswered call names. That takes a pass over
+// those, so it's done once for a batch of requests.
 pub fn Session.sweep(edit self) {
   if @released.is_empty() or @has_arrival() { return }
   var unused = copy @released
   @pipeline.each_object(object => unused.swap_remove(object))
+  for wait in @waits { unused.swap_remove(wait.target) }
   for object in unused { @released.swap_remove(object) }
   client = @member.client
   shared_state.change(Shared, (state, _) => state.let_go(client, unused.map(object => object.id)))
@@ -154,13 +155,9 @@ fn Session.run(edit self, id: CallId, method: Method?, target: Value, args: [Val
   match progress {
     :done(answer) => @answer(id, answer)
     :waiting(kind, timeout) => {
-      deadline = Clock.monotonic() + timeout
-      @waits.insert(@waits.partition_point(wait => wait.deadline <= deadline), Wait {
-        id,
-        kind,
-        deadline,
-      })
-
+      :object(parent) = target else panic("only an object has methods")
+      wait = Wait { id, target: parent, kind, deadline: Clock.monotonic() + timeout }
+      @waits.insert(@waits.partition_point(other => other.deadline <= wait.deadline), wait)
       none
     }
   }
@@ -182,10 +179,10 @@ fn Session.check_has_room(self, command: Command) fails Cause {
 }
 
 fn Session.end_a_wait(edit self) -> Reply? {
-  Wait { id, kind, deadline } = try @waits.first()
+  Wait { id, kind, deadline, .. } = try @waits.first()
   client = @member.client
   if @has_arrival() {
-    arrival = try shared_state.change(Shared, (state, _) => state.take_arrival(client))
+    arrival = shared_state.change(Shared, (state, _) => state.take_arrival(client))
     @waits.retain(wait => wait.id != arrival.call)
     return @answer(arrival.call, :object(arrival.found))
   }

@@ -81,6 +81,16 @@ test "a held call keeps its object after the handle is released, and can put it 
   expect ann.call(result_of(7), :find_card, [text("Ship")]) is [:answer(_, _)]
 }
 
+test "a wait keeps its target after the handle is released" {
+  var ann = with_card()
+  _ = ann.call(handle(2), :remove)
+  _ = ann.call(handle(2), :wait_for_card, [text("Test"), :literal(:number(1000))])
+  ann.forget_all()
+  ann.drop_handle(2, 2)
+  expect ann.call(handle(3), :rename, [text("Test")]) is [:answer(_, _), :answer(_, _)]
+  expect object_count() == 2
+}
+
 test "an object that a wait has found is kept until its answer is made" {
   var ann = with_card()
   _ = ann.call(handle(2), :wait_for_card, [text("Test"), :literal(:number(1000))])

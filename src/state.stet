@@ -138,8 +138,8 @@ pub fn State.has_arrival(self, client: ClientId) -> Bool {
   not @clients.at(client).arrivals.is_empty()
 }
 
-pub fn State.take_arrival(edit self, client: ClientId) -> Arrival? {
-  @clients.at_to_edit(client).arrivals.pop_front()
+pub fn State.take_arrival(edit self, client: ClientId) -> Arrival {
+  @clients.at_to_edit(client).arrivals.pop_front() else panic("the client has an arrival")
 }
 
 pub fn State.stop_waiting(edit self, waiter: Waiter) { @waits.remove(waiter) }
