@@ -1,0 +1,190 @@
+// Two clients send random requests, both to real sessions and to the model.
+import json
+import random
+import shared_state
+import sim
+import tasks
+import ./model { Caller, Datum, indexes, levels, Model, Source }
+import ./session { Session }
+import ./state { Shared }
+import ./wire
+
+with Shared = state.new()
+
+unique type Client {
+  session: Session,
+  handles: Map<Int, Int> = Map(),  // what each handle stood for, even once it's been released
+  guesses: List<Text> = [],        // the kind of result that each call is likely to have
+  answered: Set<Int> = Set(),
+}
+
+fn new_client() -> Client { Client { session: Session.new() } }
+
+unique type Trial { rng: random.Rng, model: Model = Model {}, clients: List<Client> }
+
+// An operand, as it's sent and as the model sees it.
+data Choice { json: Text, source: Source }
+
+fn literal(json: Str, datum: Datum) -> Choice { Choice { json, source: :given(datum) } }
+
+// Returns none if the handle has been released.
+fn Trial.live_thing(self, who: Int, handle: Int) -> Int? {
+  thing = try @clients[who].handles.get(handle)
+  is_newest = not @clients[who].handles.any((other, its) => its == thing and other > handle)
+  if is_newest and @model.callers[who].references[thing] > 0 { thing } else { none }
+}
+
+// Usually picks a recent result or a handle of the right kind, and now and then anything at all.
+fn Trial.choose(edit self, who: Int, kind: Str) -> Choice? {
+  if kind == "root" { return literal(`"root"`, :thing(0)) }
+  is_wild = @rng.below(12) == 0
+  client = @clients[who]
+  if @rng.below(3) == 0 {
+    handles = client.handles.keys()
+      .filter(handle => is_wild or @model.things[client.handles[handle]].kind == kind)
+    handle = try @rng.choice(handles)
+    source: Source = if @live_thing(who, handle) is some(thing) {
+      :given(:thing(thing))
+    } else {
+      :missing("no_such_handle")
+    }
+
+    return Choice { json: json.object().put("handle", handle).finish(), source }
+  }
+
+  calls = @model.callers[who].calls
+  is_worth_naming = indexes(calls.size).filter(
+    at => is_wild or (client.guesses[at] == kind and calls[at].stage is not :ended(:failed(_, _)))
+  )
+  at = try @rng.choice(is_worth_naming.last_items(4))
+  source: Source = if calls[at].is_kept { :call(at + 1) } else { :missing("no_such_result") }
+  Choice { json: json.object().put("result", at + 1).finish(), source }
+}
+
+fn Trial.choose_name(edit self, who: Int) -> Choice {
+  if @rng.below(3) == 0 and @choose(who, "text") is some(choice) { return choice }
+  name = ["a", "b", "c"][@rng.below(3)]
+  literal(json.quote(name), :text(name))
+}
+
+// Returns a line to send, once it has told the model, or none if the choice led nowhere.
+fn Trial.make_call(edit self, who: Int) -> Text? {
+  level = levels[@rng.below(levels.size)]
+  ms = 500 + 1000 * @rng.below(4)
+  name = @choose_name(who)
+  (kind, method, args, guess): (Text, Text, List<Choice>, Text) = match @rng.below(20) {
+    0..=3 => (level.kind, level.add, [name], level.child)
+    4 | 5 => (level.kind, level.find, [name], level.child)
+    6 | 7 if level.wait != "" =>
+      (level.kind, level.wait, [name, literal("{ms}", :number(ms))], level.child)
+    8 => (level.kind, level.list, [], "list")
+    9 | 10 => (level.child, "rename", [name], level.child)
+    11 | 15 | 16 => (level.child, "remove", [], level.child)
+    12 | 17 | 18 => ("card", "move_to", [try @choose(who, "column")], "card")
+    13 => ("item", "set_done", [@choose(who, "flag") else literal("true", :flag(true))], "item")
+    14 => ("item", "is_done", [], "flag")
+    else => (level.child, "get_name", [], "text")
+  }
+
+  target = try @choose(who, kind)
+  edit calls = @model.callers[who].calls
+  calls.push(model.Sent { method, sources: [target.source] + args.map(arg => arg.source) })
+  @clients[who].guesses.push(guess)
+  message = json.object().put("id", calls.size).raw("on", target.json).text("method", method)
+  message.raw_list("args", args.map(arg => arg.json)).finish()
+}
+
+fn Trial.send(edit self, who: Int, line: Str) -> Text? {
+  wire.encode(try @clients[who].session.receive(wire.parse(line)))
+}
+
+// Asks to release `extra` more references than the client has, or fewer if that's negative.
+fn Trial.release(edit self, who: Int, handle: Int, extra: Int) {
+  thing = @clients[who].handles[handle]
+  held = if @live_thing(who, handle) is none { 0 } else { @model.callers[who].references[thing] }
+  count = max(1, held + extra)
+  reply = @send(who, json.object().put("release", handle).put("count", count).finish())
+  (word, left) = if count <= held { ("released", held - count) } else { ("not_released", held) }
+  expect reply == json.object().put(word, handle).put("left", left).finish() + "\n"
+  @model.callers[who].references[thing] -= held - left
+}
+
+fn Trial.forget(edit self, who: Int, one_in: u8) {
+  ids = indexes(@model.callers[who].calls.size)
+    .map(at => at + 1)
+    .filter(_ => @rng.below(one_in) == 0)
+  for id in ids { @model.callers[who].calls[id - 1].is_kept = false }
+  expect @send(who, json.object().ints("forget", ids).finish()) is none
+}
+
+// The client has exactly the answers that the model gives it, each of them once.
+fn Trial.compare(edit self, who: Int) {
+  @model.run(who)
+  while @clients[who].session.next_reply() is some(reply) {
+    message = json.parse(wire.encode(reply))
+    id = message.at("id").int()
+    expect @clients[who].answered.add(id)
+    :ended(ending) = copy @model.callers[who].calls[id - 1].stage else panic("{id} ended too soon")
+    value = message.at("ok")
+    match ending {
+      :failed(code, origin) => {
+        expect message.at("error").at("code").text() == code
+        expect message.at("error").at("origin").int() == origin
+      }
+      :ok(:text(text)) => expect value.text() == text
+      :ok(:flag(flag)) => expect value.bool() == flag
+      :ok(:number(_)) => panic("no method returns a number")
+      :ok(:thing(thing)) => @compare_object(who, value, thing)
+      :ok(:things(things)) => {
+        expect value.items().count() == things.size
+        for at, thing in things { @compare_object(who, value.item(at), thing) }
+      }
+    }
+  }
+
+  expect @clients[who].answered.size
+    == @model.callers[who].calls.count(sent => sent.stage is :ended(_))
+  @clients[who].session.sweep()
+}
+
+fn Trial.compare_object(edit self, who: Int, value: json.Node, thing: Int) {
+  expect value.at("type").text() == @model.things[thing].kind
+  expect @clients[who].handles.get_or_insert(value.at("handle").int(), thing) == thing
+}
+
+test "sessions agree with the model" (seed: u64) {
+  sim.set_max_delay(0ms)
+  var trial = Trial { rng: random.new(seed), clients: List.filled_by(2, _ => new_client()) }
+  for _ in 0..400 {
+    who = trial.rng.below(2)
+    match trial.rng.below(100) {
+      0 => {
+        trial.clients[who] = new_client()
+        trial.model.callers[who] = Caller {}
+      }
+      1..=3 => {
+        _ = tasks.sleep(1s)
+        trial.model.now_ms += 1000
+      }
+      4..=5 => trial.forget(who, one_in: 3)
+      6..=7 => {
+        // After this, only its unanswered calls keep anything alive.
+        trial.forget(who, one_in: 1)
+        for handle in trial.clients[who].handles.keys() { trial.release(who, handle, 0) }
+      }
+      8..=15 => if trial.rng.choice(trial.clients[who].handles.keys()) is some(handle) {
+        trial.release(who, handle, 1 - trial.rng.below(4))
+      }
+      else => if trial.make_call(who) is some(line) { expect trial.send(who, line) is none }
+    }
+
+    // One client's calls can end the other's waits, and so on, back and forth.
+    trial.compare(who)
+    trial.compare(1 - who)
+    while trial.clients.find_where(client => client.session.has_arrival()) is some(woken) {
+      trial.compare(woken)
+    }
+
+    expect shared_state.read(Shared, state => state.object_count()) == trial.model.collect()
+  }
+}

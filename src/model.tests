@@ -1,0 +1,228 @@
+// A slow, plain model of the server, written from SPEC.md and README.md. It calls nothing of the
+// real code's. It remembers every call and object forever, and works everything out afresh.
+
+// An object is its position in `things`, and the root is 0.
+pub data Thing { kind: Text, name: Text, is_done: Bool = false, children: List<Int> = [] }
+
+pub type Datum = text(Text) | number(Int) | flag(Bool) | thing(Int) | things(List<Int>)
+pub type Ending = ok(Datum) | failed(code: Text, origin: Int)
+
+// A call is its position in `calls`, plus one.
+pub type Source = given(Datum) | call(Int) | missing(code: Text)
+
+pub type Stage = sent | waiting(parent: Int, name: Text, until: Int) | ended(Ending)
+
+// The first source is the target.
+pub data Sent { method: Text, sources: List<Source>, stage: Stage = :sent, is_kept: Bool = true }
+
+pub data Caller { calls: List<Sent> = [], references: Map<Int, Int> = Map() }
+
+pub data Model {
+  things: List<Thing> = [Thing { kind: "root", name: "" }],
+  callers: List<Caller> = [Caller {}, Caller {}],
+  now_ms: Int = 0,
+}
+
+pub data Level { kind: Text, child: Text, add: Text, find: Text, list: Text, wait: Text = "" }
+
+pub const levels: List<Level> = [
+  Level {
+    kind: "root",
+    child: "board",
+    add: "create_board",
+    find: "open_board",
+    list: "boards",
+    wait: "wait_for_board",
+  },
+  Level {
+    kind: "board",
+    child: "column",
+    add: "add_column",
+    find: "find_column",
+    list: "columns",
+    wait: "wait_for_column",
+  },
+  Level {
+    kind: "column",
+    child: "card",
+    add: "add_card",
+    find: "find_card",
+    list: "cards",
+    wait: "wait_for_card",
+  },
+  Level {
+    kind: "card",
+    child: "checklist",
+    add: "attach_checklist",
+    find: "find_checklist",
+    list: "checklists",
+  },
+  Level { kind: "checklist", child: "item", add: "add_item", find: "find_item", list: "items" },
+]
+
+pub fn indexes(size: Size) -> List<Int> { List.filled_by(size, at => at) }
+
+// Runs one caller's calls as far as they can go.
+pub fn Model.run(edit self, who: Int) {
+  for at, sent in copy @callers[who].calls {
+    if sent.stage is :waiting(_, _, until) and until <= @now_ms {
+      @end(who, at, :failed("timed_out", at + 1))
+    }
+  }
+
+  while indexes(@callers[who].calls.size).any(at => @try_call(who, at)) {}
+}
+
+fn Caller.inputs(self, at: Int) -> List<Ending?> {
+  @calls[at].sources.map(source => match source {
+    :given(datum) => some(Ending.ok(datum))
+    :missing(code) => some(Ending.failed(code, at + 1))
+    :call(id) => if @calls[id - 1].stage is :ended(ending) { some(ending) } else { none }
+  })
+}
+
+fn Model.try_call(edit self, who: Int, at: Int) -> Bool {
+  caller = copy @callers[who]
+  if caller.calls[at].stage is not :sent { return false }
+  inputs = caller.inputs(at)
+  for input in inputs {
+    if input is some(:failed(code, origin)) {
+      @end(who, at, :failed(code, origin))
+      return true
+    }
+  }
+
+  var data = List<Datum>()
+  for input in inputs {
+    some(:ok(datum)) = input else return false
+    data.push(datum)
+  }
+
+  for earlier in 0..at {
+    is_held = caller.calls[earlier].stage is :sent
+    if is_held and data[0] is :thing(_) and caller.inputs(earlier)[0] == inputs[0] { return false }
+  }
+
+  match @apply(caller.calls[at].method, data, at + 1) {
+    :ended(ending) => @end(who, at, ending)
+    stage => @callers[who].calls[at].stage = stage
+  }
+
+  @end_satisfied_waits()
+  true
+}
+
+fn Model.end(edit self, who: Int, at: Int, ending: Ending) {
+  @callers[who].calls[at].stage = :ended(ending)
+  if ending is :ok(:thing(thing)) { @callers[who].references.increment(thing) }
+  if ending is :ok(:things(things)) {
+    for thing in things { @callers[who].references.increment(thing) }
+  }
+}
+
+fn Model.end_satisfied_waits(edit self) {
+  for who, caller in copy @callers {
+    for at, sent in caller.calls {
+      if sent.stage is :waiting(parent, name, _) and @child(parent, name) is some(child) {
+        @end(who, at, :ok(:thing(child)))
+      }
+    }
+  }
+}
+
+fn Model.child(self, parent: Int, name: Str) -> Int? {
+  @things[parent].children.first_where(child => @things[child].name == name)
+}
+
+fn Model.take_out(edit self, thing: Int) {
+  for edit other in @things { other.children.retain(child => child != thing) }
+}
+
+fn failed(code: Str, id: Int) -> Stage { :ended(:failed(code, id)) }
+
+fn ok(datum: Datum) -> Stage { :ended(:ok(datum)) }
+
+fn Model.apply(edit self, method: Str, data: [Datum], id: Int) -> Stage {
+  :thing(target) = data[0] else return failed("wrong_type", id)
+  Thing { kind, name: old_name, is_done, children } = copy @things[target]
+  args = data[1..]
+  if levels.first_where(level => level.kind == kind) is some(level) {
+    if method == level.list {
+      return if args.is_empty() { ok(:things(children)) } else { failed("wrong_type", id) }
+    }
+
+    if method == level.wait {
+      [:text(name), :number(ms)] = args else return failed("wrong_type", id)
+      return :waiting(target, name, @now_ms + ms)
+    }
+
+    if method == level.add or method == level.find {
+      [:text(name)] = args else return failed("wrong_type", id)
+      found = @child(target, name)
+      if method == level.find { return ok(:thing(found else return failed("not_found", id))) }
+      if found is not none and (kind == "root" or kind == "board") {
+        return failed("name_taken", id)
+      }
+
+      @things[target].children.push(@things.size)
+      @things.push(Thing { kind: level.child, name })
+      return ok(:thing(@things.size - 1))
+    }
+  }
+
+  if kind == "root" { return failed("no_such_method", id) }
+  match (kind[..], method, args) {
+    (_, "get_name", []) => return ok(:text(old_name))
+    ("item", "is_done", []) => return ok(:flag(is_done))
+    ("item", "set_done", [:flag(flag)]) => @things[target].is_done = flag
+    (_, "remove", []) => @take_out(target)
+    (_, "rename", [:text(name)]) => {
+      parent = @things.find_where(other => other.children.has(target))
+      is_taken = parent is some(at) and @child(at, name) is some(other) and other != target
+      if is_taken and (kind == "board" or kind == "column") { return failed("name_taken", id) }
+      @things[target].name = name
+    }
+    ("card", "move_to", [:thing(column)]) if @things[column].kind == "column" => {
+      @take_out(target)
+      @things[column].children.push(target)
+    }
+    (_, "get_name" | "remove" | "rename", _) => return failed("wrong_type", id)
+    ("item", "is_done" | "set_done", _) | ("card", "move_to", _) => return failed("wrong_type", id)
+    else => return failed("no_such_method", id)
+  }
+
+  ok(:thing(target))
+}
+
+// Empties the objects that nobody can reach, and counts the rest, apart from the root.
+pub fn Model.collect(edit self) -> Int {
+  var reached: List<Int> = [0]
+  for caller in @callers {
+    for thing, count in caller.references {
+      if count > 0 { reached.push_unique(thing) }
+    }
+
+    for at, sent in caller.calls {
+      named = match sent.stage {
+        :ended(ending) => if sent.is_kept { List.filled(1, some(ending)) } else { [] }
+        else => caller.inputs(at)
+      }
+
+      for ending in named {
+        if ending is some(:ok(:thing(thing))) { reached.push_unique(thing) }
+      }
+    }
+  }
+
+  var next = 0
+  while next < reached.size {
+    for child in @things[reached[next]].children { reached.push_unique(child) }
+    next += 1
+  }
+
+  for at, edit thing in @things {
+    if not reached.has(at) { thing.children.clear() }
+  }
+
+  reached.size - 1
+}
