@@ -1,0 +1,40 @@
+test "what isn't a message is refused" {
+  line = each(
+    "",
+    "[]",
+    `{}`,
+    `{"id":0,"on":"root","method":"boards"}`,
+    `{"id":1.5,"on":"root","method":"boards"}`,
+    `{"id":9007199254740992,"on":"root","method":"boards"}`,
+    `{"id":1,"id":2,"on":"root","method":"boards"}`,
+    `{"id":1,"method":"boards"}`,
+    `{"id":1,"on":"board","method":"boards"}`,
+    `{"id":1,"on":{"result":1,"handle":1},"method":"boards"}`,
+    `{"id":1,"on":"root","method":"boards","arguments":[]}`,
+    `{"id":1,"on":"root","method":"open_board","args":"Launch"}`,
+    `{"id":1,"on":"root","method":"open_board","args":[{"name":"Launch"}]}`,
+    `{"release":1,"count":0}`,
+    `{"release":1,"count":-1}`,
+    `{"release":1,"forget":[1]}`,
+    `{"forget":1}`,
+  )
+  expect parse(line) fails _
+}
+
+test "an unknown method or a value that no method takes fails only its own call" {
+  :call(call) = parse(`{"id":1,"on":"root","method":"fly","args":[null,[1],1.5,1e99]}` + "\r")
+    else panic("not a call")
+  expect call.method is none
+  expect call.args == List.filled(4, Operand.literal(:other))
+}
+
+test "no JSON in a call makes the parser panic" (target: json.Sample, args: json.Sample) {
+  message = json.object().put("id", 1).text("method", "rename")
+  _ = parse(message.put("on", target.tree()).put("args", args.tree()).finish()) catch _ { return }
+}
+
+test "a name reads back from one line, whatever is in it" (name: Text) {
+  line = encode(:answer(CallId(1), :object(Issued { handle: HandleId(1), kind: :card, name })))
+  expect line.count("\n") == 1
+  expect json.parse(line).at("ok").at("name").text() == name
+}
