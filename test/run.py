@@ -7,6 +7,7 @@ import json
 import os
 import socket
 import subprocess
+import time
 
 PORT = int(os.environ["PORT"])
 
@@ -22,6 +23,17 @@ class Client:
         self.last_id += 1
         self.unsent.append({"id": self.last_id, "on": on, "method": method, "args": args})
         return {"result": self.last_id}
+
+    def forget_since(self, first_id):
+        self.unsent.append({"forget": list(range(first_id, self.last_id + 1))})
+
+    def ask(self, on, method, *args):
+        self.call(on, method, *args)
+        self.forget_since(self.last_id)
+        return self.replies(1)[0]
+
+    def make(self, on, method, name):
+        return {"handle": self.ask(on, method, name)["ok"]["handle"]}
 
     def flush(self):
         if self.unsent:
@@ -58,6 +70,85 @@ def half_closed_client():
     assert ann.lines.read() == b""
 
 
+def longest_held_chain():
+    ann, bo = Client(), Client()
+    board = ann.call("root", "wait_for_board", "Chain", 60000)
+    for number in range(999):
+        board = ann.call(board, "rename", f"Chain {number}")
+    assert ann.ask("root", "boards")["error"]["code"] == "over_limit"
+    bo.ask("root", "create_board", "Chain")
+    names = [reply["ok"]["name"] for reply in ann.replies(1000)]
+    assert names == ["Chain"] + [f"Chain {number}" for number in range(999)]
+
+
+def many_waiters():
+    clients = [Client() for _ in range(100)]
+    for client in clients:
+        for _ in range(999):
+            client.call("root", "wait_for_board", "Awaited", 60000)
+        assert "ok" in client.ask("root", "boards")
+    Client().ask("root", "create_board", "Awaited")
+    for client in clients:
+        assert {reply["ok"]["name"] for reply in client.replies(999)} == {"Awaited"}
+
+
+def fill(client, column, count, name):
+    """Adds cards in batches, and sends them all before it reads any reply."""
+    for start in range(0, count, 1000):
+        first_id = client.last_id + 1
+        for _ in range(min(1000, count - start)):
+            client.call(column, "add_card", name)
+        client.forget_since(first_id)
+    return client.replies(count)
+
+
+def largest_list():
+    ann, bo = Client(), Client()
+    board = ann.make("root", "create_board", "Wide")
+    column = ann.make(board, "add_column", "Full")
+    name = '"' * 128 + "x" * 128
+    assert all("ok" in reply for reply in fill(ann, column, 3000, name))
+    assert all("ok" in reply for reply in fill(ann, column, 7000, name))
+    assert ann.ask(column, "add_card", name)["error"]["code"] == "over_limit"
+    assert [card["name"] for card in ann.ask(column, "cards")["ok"]] == [name] * 10_000
+
+    # A client that asks for gigabytes and reads none of them holds up nobody else.
+    for _ in range(1000):
+        ann.call(column, "cards")
+    ann.flush()
+    assert "ok" in bo.ask(bo.make("root", "open_board", "Wide"), "remove")
+
+
+def full_server():
+    ann = Client()
+    board = ann.make("root", "create_board", "Huge")
+    filler, added, refusal = None, 0, None
+    for number in range(100):
+        if number % 9 == 0:
+            filler = Client()  # The last one's handles go with its connection.
+            its_board = filler.make("root", "open_board", "Huge")
+        replies = fill(filler, filler.make(its_board, "add_column", f"{number}"), 10_000, "x" * 256)
+        added += sum("ok" in reply for reply in replies)
+        refusal = replies[-1].get("error")
+        if refusal:
+            break
+    assert added > 980_000 and refusal["message"] == "the limit is 1000000 objects on the server"
+    filler.close()
+
+    columns = [{"handle": each["handle"]} for each in ann.ask(board, "columns")["ok"]]
+    for column in columns[:10]:
+        cards = ann.ask(column, "cards")["ok"]
+    assert "100000 handles" in ann.ask(columns[10], "cards")["error"]["message"]
+
+    # Handles still work at the limit, and releasing a removed board makes room again.
+    assert "ok" in ann.ask(board, "remove")
+    assert ann.ask({"handle": cards[0]["handle"]}, "get_name")["ok"] == "x" * 256
+    ann.close()
+    bo, deadline = Client(), time.monotonic() + 30
+    while "error" in bo.ask("root", "create_board", "Roomy"):
+        assert time.monotonic() < deadline
+
+
 def shutdown_with_waiting_clients(server):
     clients = [Client(), Client()]
     for client in clients:
@@ -78,8 +169,11 @@ def main():
     server = subprocess.Popen(command, stdout=subprocess.PIPE)
     try:
         assert server.stdout.readline().startswith(b"listening on")
-        many_clients()
-        half_closed_client()
+        for trial in (many_clients, half_closed_client, longest_held_chain, many_waiters,
+                      largest_list, full_server):
+            started = time.monotonic()
+            trial()
+            print(f"{trial.__name__}: {time.monotonic() - started:.1f} s")
         shutdown_with_waiting_clients(server)
     finally:
         server.kill()
