@@ -1,9 +1,10 @@
 // The objects that callers share. They form a tree below the root. One that's removed from the tree
 // lives on, with all that's in it, for as long as some connection holds it.
-import shared_state { Table, Visitor }
+import shared_state { Queue, Table, Visitor }
 import ./values { Cause, Kind, Limit, Named, Object, ObjectId, root }
 
 pub const max_name_size = 256
+const rows_per_batch = 1000
 
 pub type Name = Text where 1 <= it.size <= max_name_size and not has_control_character(it)
 
@@ -14,11 +15,15 @@ data Row {
   name: Text,
   is_done: Bool = false,
   parent: ObjectId? = none,
-  children: List<ObjectId> = [],
+  children: List<ObjectId> = [],  // Each edit copies this, which `Limit.children` keeps cheap.
   holders: Size = 0,
 }
 
-pub type Boards { rows: Table<ObjectId, Row> = Table(), last_id: Int = 0 }
+pub type Boards {
+  rows: Table<ObjectId, Row> = Table(),
+  garbage: Queue<ObjectId> = Queue(),  // objects that have no parent and no holder
+  last_id: Int = 0,
+}
 
 pub fn Boards.new() -> Boards {
   var boards = Boards {}
@@ -26,7 +31,10 @@ pub fn Boards.new() -> Boards {
   boards
 }
 
-pub fn Boards.visit_tables(edit self, edit visitor: Visitor) { @rows.visit(edit visitor) }
+pub fn Boards.visit_tables(edit self, edit visitor: Visitor) {
+  @rows.visit(edit visitor)
+  @garbage.visit(edit visitor)
+}
 
 // Counts the objects other than the root.
 pub fn Boards.size(self) -> Int { @rows.size() - 1 }
@@ -99,16 +107,28 @@ pub fn Boards.hold(edit self, id: ObjectId) { @rows.at_to_edit(id).holders += 1 
 
 pub fn Boards.let_go(edit self, id: ObjectId) {
   @rows.at_to_edit(id).holders -= 1
-  @free_if_unreachable(id)
+  @discard_if_unreachable(id)
 }
 
-fn Boards.free_if_unreachable(edit self, id: ObjectId) {
+// No method leads from a child to its parent, so such an object can never be found again.
+fn Boards.discard_if_unreachable(edit self, id: ObjectId) {
   row = @rows.at(id)
-  if row.parent is not none or row.holders > 0 { return }
-  children = copy row.children
-  @rows.remove(id)
-  for child in children {
-    @rows.at_to_edit(child).parent = none
-    @free_if_unreachable(child)
+  if row.parent is none and row.holders == 0 { @garbage.push_back(id) }
+}
+
+pub fn Boards.has_garbage(self) -> Bool { not @garbage.is_empty() }
+
+// Does a few milliseconds' work at most, where a whole board could take a second.
+pub fn Boards.free_some_garbage(edit self) {
+  var rows_changed = 0
+  while rows_changed < rows_per_batch and @garbage.pop_front() is some(id) {
+    children = copy @children(id)
+    @rows.remove(id)
+    for child in children {
+      @rows.at_to_edit(child).parent = none
+      @discard_if_unreachable(child)
+    }
+
+    rows_changed += 1 + children.size
   }
 }

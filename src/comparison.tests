@@ -185,6 +185,7 @@ test "sessions agree with the model" (seed: u64) {
       trial.compare(woken)
     }
 
+    state.free_garbage()
     expect shared_state.read(Shared, state => state.object_count()) == trial.model.collect()
   }
 }

@@ -24,6 +24,7 @@ fn main() {
       port => Console.line("listening on {address.line_with_port(port)}"),
       connection => talk.handle_connection(edit connection),
       talk.send_goodbye,
+      background: state.keep_freeing_garbage,
     )
     if not has_listened { tasks.quit(1) }
   }

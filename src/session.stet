@@ -16,7 +16,7 @@ import ./waits { Waiter }
 unique type Membership { client: ClientId } cleanup leave(client)
 
 fn leave(client: ClientId) {
-  shared_state.change(Shared, (state, _) => state.leave(client))
+  shared_state.change(Shared, (state, tx) => state.leave(edit tx, client))
 }
 
 // A call that has begun, and is waiting for an object to appear.
@@ -83,7 +83,8 @@ pub fn Session.sweep(edit self) {
   for wait in @waits { unused.swap_remove(wait.target) }
   for object in unused { @released.swap_remove(object) }
   client = @member.client
-  shared_state.change(Shared, (state, _) => state.let_go(client, unused.map(object => object.id)))
+  ids = unused.map(object => object.id)
+  shared_state.change(Shared, (state, tx) => state.let_go(edit tx, client, ids))
 }
 
 fn Session.submit(edit self, call: Call) fails Violation {

@@ -2,7 +2,10 @@ import ./values { root }
 
 with Shared = state.new()
 
-fn object_count() -> Int { shared_state.read(Shared, state => state.object_count()) }
+fn object_count() -> Int {
+  state.free_garbage()
+  shared_state.read(Shared, state => state.object_count())
+}
 
 fn text(value: Str) -> Operand { :literal(:text(value)) }
 

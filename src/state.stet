@@ -8,6 +8,7 @@ import ./values { Answer, CallId, Cause, ClientId, Kind, Named, ObjectId }
 import ./waits { Sought, Waiter, Waits }
 
 const arrival_added = tasks.Notify.new()
+const garbage_added = tasks.Notify.new()
 
 pub shared port Shared = SharedState<State>
 
@@ -45,11 +46,12 @@ pub fn State.join(edit self) -> ClientId {
 }
 
 // A cleanup may run twice, so this does nothing for a client that has left.
-pub fn State.leave(edit self, client: ClientId) {
+pub fn State.leave(edit self, edit tx: Tx, client: ClientId) {
   held = @clients.get(client)?.held.keys() else return
   for id in held { @boards.let_go(id) }
   @waits.remove_client(client)
   @clients.remove(client)
+  if @boards.has_garbage() { tx.wake_all(garbage_added) }
 }
 
 // An object is held in the same change that finds it, so that nobody can free it in between.
@@ -63,7 +65,7 @@ fn State.hand_out(edit self, client: ClientId, id: ObjectId) -> Named {
 }
 
 // Call this with no arrival pending, since that may be for one of these objects.
-pub fn State.let_go(edit self, client: ClientId, ids: [ObjectId]) {
+pub fn State.let_go(edit self, edit tx: Tx, client: ClientId, ids: [ObjectId]) {
   require not @has_arrival(client)
 
   for id in ids {
@@ -71,6 +73,25 @@ pub fn State.let_go(edit self, client: ClientId, ids: [ObjectId]) {
     @clients.at_to_edit(client).held.remove(id)
     @boards.let_go(id)
   }
+
+  if @boards.has_garbage() { tx.wake_all(garbage_added) }
+}
+
+// Frees the objects that nobody can reach, until it's canceled.
+pub fn keep_freeing_garbage() {
+  while not tasks.is_canceled() and garbage_added.wait_until(forever, has_garbage) {
+    free_garbage()
+  }
+}
+
+pub fn free_garbage() {
+  while has_garbage() and tasks.yield_now() {
+    shared_state.change(Shared, (state, _) => state.boards.free_some_garbage())
+  }
+}
+
+fn has_garbage() -> Bool {
+  shared_state.read(Shared, state => state.boards.has_garbage())
 }
 
 pub fn State.object_count(self) -> Int { @boards.size() }

@@ -3,6 +3,7 @@
 
 PROGRAM has the server's path, and PORT a free port.
 """
+import contextlib
 import json
 import os
 import socket
@@ -144,8 +145,12 @@ def full_server():
     assert "ok" in ann.ask(board, "remove")
     assert ann.ask({"handle": cards[0]["handle"]}, "get_name")["ok"] == "x" * 256
     ann.close()
-    bo, deadline = Client(), time.monotonic() + 30
-    while "error" in bo.ask("root", "create_board", "Roomy"):
+    wait_for_room()
+
+
+def wait_for_room():
+    client, deadline = Client(), time.monotonic() + 30
+    while "error" in client.ask("root", "create_board", "Roomy"):
         assert time.monotonic() < deadline
 
 
@@ -164,19 +169,49 @@ def shutdown_with_waiting_clients(server):
     assert server.wait(10) == 0
 
 
-def main():
+def short_of_memory():
+    ann = Client()
+    ann.make("root", "create_board", "Heavy")
+    refusal = None
+    for number in range(500):
+        filler = Client()
+        column = filler.call(filler.call("root", "open_board", "Heavy"), "add_column", f"{number}")
+        filler.replies(2)
+        refusal = fill(filler, column, 2000, "x" * 256)[-1].get("error")
+        if refusal:
+            break
+        filler.close()
+    assert refusal["message"] == "the server is short of memory"
+    filler.close()
+
+    assert "ok" in ann.ask(ann.make("root", "open_board", "Heavy"), "remove")
+    ann.close()
+    wait_for_room()
+
+
+@contextlib.contextmanager
+def running_server(**settings):
     command = [os.environ["PROGRAM"], "--listen", f"127.0.0.1:{PORT}"]
-    server = subprocess.Popen(command, stdout=subprocess.PIPE)
+    server = subprocess.Popen(command, stdout=subprocess.PIPE, env={**os.environ, **settings})
     try:
         assert server.stdout.readline().startswith(b"listening on")
-        for trial in (many_clients, half_closed_client, longest_held_chain, many_waiters,
-                      largest_list, full_server):
-            started = time.monotonic()
-            trial()
-            print(f"{trial.__name__}: {time.monotonic() - started:.1f} s")
-        shutdown_with_waiting_clients(server)
+        yield server
     finally:
         server.kill()
+        server.wait()
+
+
+def main():
+    with running_server() as server:
+        many_clients()
+        half_closed_client()
+        longest_held_chain()
+        many_waiters()
+        largest_list()
+        full_server()
+        shutdown_with_waiting_clients(server)
+    with running_server(STET_MEMORY=str(128 << 20)):
+        short_of_memory()
 
 
 main()
