@@ -12,17 +12,37 @@ pub type Handles {
   by_object: Map<Object, HandleId> = Map(),
   last: Int = 0,  // Numbers aren't reused, so a stale handle can't reach some other object.
 }
+  claim every handle, _ in @entries { Int(handle) <= @last }
+  claim every object, handle in @by_object { @entries.get(handle)?.object == object }
 
-pub fn Handles.new() -> Handles { Handles {} }
+pub fn Handles.new() -> Handles {
+  claim result.size() == 0
+
+  Handles {}
+}
 
 pub fn Handles.size(self) -> Size { @entries.size }
 
-pub fn Handles.object(self, handle: HandleId) -> Object? { @entries.get(handle)?.object }
+pub fn Handles.object(self, handle: HandleId) -> Object? {
+  // A handle is usable exactly while it has references.
+  claim (result is not none) == (@references(handle) > 0)
+
+  @entries.get(handle)?.object
+}
 
 pub fn Handles.references(self, handle: HandleId) -> Int { @entries.get(handle)?.references else 0 }
 
 // Issues one reference to the object, and returns its handle.
 pub fn Handles.issue(edit self, object: Object) -> HandleId {
+  claim @object(result) == object and @references(result) == (old self).references(result) + 1
+  claim every other: HandleId {
+    other == result or @entries.get(other) == (old @entries).get(other)
+  }
+
+  // No handle, whether it's live or was released long ago, comes to mean something else.
+  claim (old self).object(result) == object or Int(result) > old @last
+  claim @last >= old @last
+
   handle = @by_object.get(object) else {
     @last += 1
     handle = HandleId(@last)
@@ -37,6 +57,17 @@ pub fn Handles.issue(edit self, object: Object) -> HandleId {
 
 // Returns false, and releases nothing, if the handle has fewer references than that.
 pub fn Handles.release(edit self, handle: HandleId, count: Count) -> Bool {
+  claim result == (count <= (old self).references(handle))
+  claim @references(handle) == (old self).references(handle) - if result { count } else { 0 }
+  claim every other: HandleId {
+    other == handle or @entries.get(other) == (old @entries).get(other)
+  }
+
+  claim @last == old @last
+
+  // Nobody loses an object while they still have a reference to it.
+  claim if count != (old self).references(handle) { @object(handle) == (old self).object(handle) }
+
   Entry { object, references } = @entries.get(handle) else return false
   if count > references { return false }
   if count < references {

@@ -59,6 +59,18 @@ pub type Command =
   | set_done(ObjectId, Bool)
 
 pub fn check_call(method: Method?, target: Value, args: [Value]) -> Command fails Cause {
+  claim if succeeds {
+    target is :object(object)
+      and method is some(known)
+      and known.belongs_to(object.kind)
+      and is_well_typed(result, known.action, object.id, args)
+  }
+
+  // Whatever else is wrong, a card never ends up inside anything but a column.
+  claim if succeeds and result is :move(_, _) {
+    target is :object(card) and card.kind is :card and args[0] is :object(to) and to.kind is :column
+  }
+
   :object(Object { id, kind }) = target else fail :not_an_object
   known = method else fail :no_such_method(kind)
   if not known.belongs_to(kind) { fail :no_such_method(kind) }
@@ -75,6 +87,24 @@ pub fn check_call(method: Method?, target: Value, args: [Value]) -> Command fail
     (:read_done, []) => :read_done(id)
     (:set_done, [:flag(is_done)]) => :set_done(id, is_done)
     else => fail :wrong_arguments(signature(known.action))
+  }
+}
+
+// The command does what the action says, to this object, with exactly these arguments.
+spec fn is_well_typed(command: Command, action: Action, on: ObjectId, args: [Value]) -> Bool {
+  match command {
+    :add(id, kind, name) => id == on and action == :add(kind) and args == [:text(name)]
+    :find(id, kind, name) => id == on and action == :find(kind) and args == [:text(name)]
+    :wait(id, kind, name, timeout) =>
+      id == on and action == :wait(kind) and args == [:text(name), :number(timeout.ms())]
+    :list(id) => id == on and action is :list and args.is_empty()
+    :read_name(id) => id == on and action is :read_name and args.is_empty()
+    :rename(id, name) => id == on and action is :rename and args == [:text(name)]
+    :move(id, column) =>
+      id == on and action is :move and args == [:object(Object { id: column, kind: :column })]
+    :remove(id) => id == on and action is :remove and args.is_empty()
+    :read_done(id) => id == on and action is :read_done and args.is_empty()
+    :set_done(id, flag) => id == on and action is :set_done and args == [:flag(flag)]
   }
 }
 

@@ -20,11 +20,46 @@ pub type Pipeline {
   pub readonly results: Map<CallId, Input> = Map(),  // what later calls may still name
   pub readonly last_id: CallId = CallId(0),
 }
+  claim every i in 0..@held.size {
+    every j in 0..i { @held[j].id < @held[i].id }
+  }
+  claim every call in @held { call.id <= @last_id and @unanswered.has(call.id) }
+  claim every id in @unanswered { id <= @last_id }
+
+  // A call waits only for earlier calls that are still to be answered, so it can't be stranded.
+  claim every call in @held { call.is_backed_by(@unanswered) }
+  claim every id, input in @results {
+    if input is :promised(its) { its == id and @unanswered.has(id) }
+  }
+
+spec fn Input.is_backed_by(self, unanswered: Set<CallId>) -> Bool {
+  if self is :promised(id) { unanswered.has(id) }
+}
+
+spec fn Input.precedes(self, later: CallId) -> Bool {
+  if self is :promised(id) { id < later }
+}
+
+spec fn Call.is_backed_by(self, unanswered: Set<CallId>) -> Bool {
+  @target.is_backed_by(unanswered)
+    and @target.precedes(@id)
+    and every arg in @args { arg.is_backed_by(unanswered) and arg.precedes(@id) }
+}
 
 pub fn Pipeline.new() -> Pipeline { Pipeline {} }
 
 pub fn Pipeline.submit(edit self, take call: Call) {
   require call.id > @last_id
+  require @can_supply(call.target) and call.args.all(arg => @can_supply(arg))
+  claim @held == old @held + [old call]
+  claim every id: CallId {
+    @unanswered.has(id) == (id == old call.id or (old @unanswered).has(id))
+  }
+
+  claim @results.get(old call.id) == :promised(old call.id)
+  claim every id: CallId {
+    id == old call.id or @results.get(id) == (old @results).get(id)
+  }
 
   @last_id = call.id
   @unanswered.add(call.id)
@@ -32,10 +67,86 @@ pub fn Pipeline.submit(edit self, take call: Call) {
   @held.push(call)
 }
 
+pub fn Pipeline.can_supply(self, input: Input) -> Bool {
+  if input is :promised(id) { @unanswered.has(id) } else { true }
+}
+
+spec fn Call.needs_failed(self, failure: Failure) -> Bool {
+  @target == :settled(:failure(failure)) or @args.has(:settled(:failure(failure)))
+}
+
+spec fn Call.has_failed_input(self) -> Bool {
+  @target is :settled(:failure(_)) or any arg in @args { arg is :settled(:failure(_)) }
+}
+
+spec fn Call.has_all_inputs(self) -> Bool {
+  @target is :settled(:value(_)) and every arg in @args { arg is :settled(:value(_)) }
+}
+
+// Whether a call that was sent earlier, to the same object, has yet to begin.
+spec fn is_behind(held: [Call], at: Int) -> Bool {
+  held[at].target is :settled(:value(:object(_)))
+    and any earlier in 0..at { held[earlier].target == held[at].target }
+}
+
+spec fn is_due(held: [Call], at: Int) -> Bool {
+  held[at].has_failed_input() or (held[at].has_all_inputs() and not is_behind(held, at))
+}
+
+// A call fails only with the very failure of one of its inputs, and runs only on their values.
+spec fn Turn.is_for(self, call: Call) -> Bool {
+  match self {
+    :reject(id, failure) => id == call.id and call.needs_failed(failure)
+    :run(id, method, target, args) => id == call.id
+      and method == call.method
+      and call.target == :settled(:value(target))
+      and args.size == call.args.size
+      and every at in 0..args.size { call.args[at] == :settled(:value(args[at])) }
+  }
+}
+
 // Takes the earliest call that may begin or has to fail.
 pub fn Pipeline.next(edit self) -> Turn? {
+  claim if result is some(turn) {
+    any at in 0..(old @held).size {
+      turn.is_for((old @held)[at])
+        and is_due(old @held, at)
+        and @held == (old @held)[..at] + (old @held)[at + 1..]
+    }
+  }
+
+  claim if result is none {
+    @held == old @held and every at in 0..@held.size { not is_due(@held, at) }
+  }
+
+  claim identical(self, Pipeline { ..old self, held: @held })
+
+  // No call overtakes an earlier one on its object, and no call is given out twice.
+  claim if result is some(:run(id, _, :object(object), _)) {
+    every call in @held {
+      if call.target == :settled(:value(:object(object))) { call.id > id }
+    }
+  }
+
+  claim if result is some(:run(id, _, _, _) | :reject(id, _)) {
+    every call in @held { call.id != id }
+  }
+
+  // Held calls never just wait for each other. If none can go, some call has begun and not ended.
+  claim if result is none and not @held.is_empty() {
+    any id in @unanswered {
+      every call in @held { call.id != id }
+    }
+  }
+
   var busy = Set<Object>()  // the targets of the earlier calls, which are all still held
   for at, call in @held {
+    invariant every object: Object {
+      busy.has(object) == any j in 0..at { @held[j].target == :settled(:value(:object(object))) }
+    }
+
+    invariant every j in 0..at { not is_due(@held, j) }
+
     if call.turn(busy) is some(turn) {
       _ = @held.remove(at)
       return turn
@@ -49,6 +160,11 @@ pub fn Pipeline.next(edit self) -> Turn? {
 
 // A call fails as soon as one input has, since it will never run. So it needn't wait in line.
 fn Call.turn(self, busy: Set<Object>) -> Turn? {
+  claim if result is some(turn) { turn.is_for(self) }
+  claim (result is not none)
+    == (@has_failed_input()
+      or (@has_all_inputs() and not (@target.object() is some(object) and busy.has(object))))
+
   if @first_failure() is some(failure) { return :reject(@id, failure) }
   :settled(:value(target)) = @target else return none
   if target is :object(object) and busy.has(object) { return none }
@@ -73,13 +189,59 @@ fn Input.object(self) -> Object? {
   if self is :settled(:value(:object(object))) { object } else { none }
 }
 
+spec fn Input.is_filled_from(self, before: Input, id: CallId, outcome: Outcome) -> Bool {
+  if before == :promised(id) { self == :settled(outcome) } else { self == before }
+}
+
+// The inputs that named call `id` now have its outcome, and nothing else has changed.
+spec fn Call.is_filled_from(self, before: Call, id: CallId, outcome: Outcome) -> Bool {
+  @id == before.id
+    and @method == before.method
+    and @args.size == before.args.size
+    and @target.is_filled_from(before.target, id, outcome)
+    and every at in 0..@args.size { @args[at].is_filled_from(before.args[at], id, outcome) }
+}
+
 // Hands the outcome of a call that `next` gave out to everything that names it.
 pub fn Pipeline.settle(edit self, id: CallId, outcome: Outcome) {
+  require @held.all(call => call.id != id)
+  claim @held.size == (old @held).size
+  claim every at in 0..@held.size { @held[at].is_filled_from((old @held)[at], id, outcome) }
+  claim every other: CallId {
+    @unanswered.has(other) == (other != id and (old @unanswered).has(other))
+  }
+
+  claim every other: CallId {
+    other == id or @results.get(other) == (old @results).get(other)
+  }
+
+  claim if (old @results).has(id) {
+    @results.get(id) == :settled(outcome)
+  } else {
+    not @results.has(id)
+  }
+
   @unanswered.swap_remove(id)
   if @results.has(id) { @results[id] = :settled(outcome) }
-  for edit call in @held {
-    call.target.fill(id, outcome)
-    for edit arg in call.args { arg.fill(id, outcome) }
+  for at, edit call in @held {
+    invariant @held.size == (old @held).size
+    invariant every i in 0..at { @held[i].is_filled_from((old @held)[i], id, outcome) }
+    invariant every i in at..@held.size { @held[i] == (old @held)[i] }
+
+    call.fill(id, outcome)
+  }
+}
+
+fn Call.fill(edit self, id: CallId, outcome: Outcome) {
+  claim @is_filled_from(old self, id, outcome)
+
+  @target.fill(id, outcome)
+  for at, edit arg in @args {
+    invariant @args.size == (old @args).size
+    invariant every i in 0..at { @args[i].is_filled_from((old @args)[i], id, outcome) }
+    invariant every i in at..@args.size { @args[i] == (old @args)[i] }
+
+    arg.fill(id, outcome)
   }
 }
 
@@ -88,7 +250,14 @@ fn Input.fill(edit self, id: CallId, outcome: Outcome) {
 }
 
 // Later calls can't name this result. It makes no difference to those that already have.
-pub fn Pipeline.forget(edit self, id: CallId) { @results.swap_remove(id) }
+pub fn Pipeline.forget(edit self, id: CallId) {
+  claim identical(self, Pipeline { ..old self, results: @results })
+  claim every other: CallId {
+    other == id or @results.get(other) == (old @results).get(other)
+  }
+
+  @results.swap_remove(id)
+}
 
 // Calls `visit` with each object that a held call or a kept result names, in no particular order.
 pub fn Pipeline.each_object(self, visit: fn(Object)) {
