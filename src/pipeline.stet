@@ -236,13 +236,7 @@ fn Call.fill(edit self, id: CallId, outcome: Outcome) {
   claim @is_filled_from(old self, id, outcome)
 
   @target.fill(id, outcome)
-  for at, edit arg in @args {
-    invariant @args.size == (old @args).size
-    invariant every i in 0..at { @args[i].is_filled_from((old @args)[i], id, outcome) }
-    invariant every i in at..@args.size { @args[i] == (old @args)[i] }
-
-    arg.fill(id, outcome)
-  }
+  for edit arg in @args { arg.fill(id, outcome) }
 }
 
 fn Input.fill(edit self, id: CallId, outcome: Outcome) {
