@@ -1,5 +1,7 @@
 // Decides when each of one connection's calls may begin. It runs nothing itself: the caller takes a
 // call with `next`, and reports how it ended with `settle`, at once or much later.
+part pipeline_terms
+
 import ./methods { Method }
 import ./values { CallId, Failure, Object, Value }
 
@@ -32,20 +34,6 @@ pub type Pipeline {
     if input is :promised(its) { its == id and @unanswered.has(id) }
   }
 
-spec fn Input.is_backed_by(self, unanswered: Set<CallId>) -> Bool {
-  if self is :promised(id) { unanswered.has(id) }
-}
-
-spec fn Input.precedes(self, later: CallId) -> Bool {
-  if self is :promised(id) { id < later }
-}
-
-spec fn Call.is_backed_by(self, unanswered: Set<CallId>) -> Bool {
-  @target.is_backed_by(unanswered)
-    and @target.precedes(@id)
-    and every arg in @args { arg.is_backed_by(unanswered) and arg.precedes(@id) }
-}
-
 pub fn Pipeline.new() -> Pipeline { Pipeline {} }
 
 pub fn Pipeline.submit(edit self, take call: Call) {
@@ -71,46 +59,13 @@ pub fn Pipeline.can_supply(self, input: Input) -> Bool {
   if input is :promised(id) { @unanswered.has(id) } else { true }
 }
 
-spec fn Call.needs_failed(self, failure: Failure) -> Bool {
-  @target == :settled(:failure(failure)) or @args.has(:settled(:failure(failure)))
-}
-
-spec fn Call.has_failed_input(self) -> Bool {
-  @target is :settled(:failure(_)) or any arg in @args { arg is :settled(:failure(_)) }
-}
-
-spec fn Call.has_all_inputs(self) -> Bool {
-  @target is :settled(:value(_)) and every arg in @args { arg is :settled(:value(_)) }
-}
-
-// Whether a call that was sent earlier, to the same object, has yet to begin.
-spec fn is_behind(held: [Call], at: Int) -> Bool {
-  held[at].target is :settled(:value(:object(_)))
-    and any earlier in 0..at { held[earlier].target == held[at].target }
-}
-
-spec fn is_due(held: [Call], at: Int) -> Bool {
-  held[at].has_failed_input() or (held[at].has_all_inputs() and not is_behind(held, at))
-}
-
-// A call fails only with the very failure of one of its inputs, and runs only on their values.
-spec fn Turn.is_for(self, call: Call) -> Bool {
-  match self {
-    :reject(id, failure) => id == call.id and call.needs_failed(failure)
-    :run(id, method, target, args) => id == call.id
-      and method == call.method
-      and call.target == :settled(:value(target))
-      and args.size == call.args.size
-      and every at in 0..args.size { call.args[at] == :settled(:value(args[at])) }
-  }
-}
-
 // Takes the earliest call that may begin or has to fail.
 pub fn Pipeline.next(edit self) -> Turn? {
   claim if result is some(turn) {
     any at in 0..(old @held).size {
       turn.is_for((old @held)[at])
         and is_due(old @held, at)
+        and (every earlier in 0..at { not is_due(old @held, earlier) })
         and @held == (old @held)[..at] + (old @held)[at + 1..]
     }
   }
@@ -187,19 +142,6 @@ fn Input.value(self) -> Value? {
 
 fn Input.object(self) -> Object? {
   if self is :settled(:value(:object(object))) { object } else { none }
-}
-
-spec fn Input.is_filled_from(self, before: Input, id: CallId, outcome: Outcome) -> Bool {
-  if before == :promised(id) { self == :settled(outcome) } else { self == before }
-}
-
-// The inputs that named call `id` now have its outcome, and nothing else has changed.
-spec fn Call.is_filled_from(self, before: Call, id: CallId, outcome: Outcome) -> Bool {
-  @id == before.id
-    and @method == before.method
-    and @args.size == before.args.size
-    and @target.is_filled_from(before.target, id, outcome)
-    and every at in 0..@args.size { @args[at].is_filled_from(before.args[at], id, outcome) }
 }
 
 // Hands the outcome of a call that `next` gave out to everything that names it.

@@ -1,0 +1,63 @@
+// The terms in which the pipeline's claims are stated. None of this is built into the server.
+part of pipeline
+
+spec fn Input.is_backed_by(self, unanswered: Set<CallId>) -> Bool {
+  if self is :promised(id) { unanswered.has(id) }
+}
+
+spec fn Input.precedes(self, later: CallId) -> Bool {
+  if self is :promised(id) { id < later }
+}
+
+spec fn Call.is_backed_by(self, unanswered: Set<CallId>) -> Bool {
+  @target.is_backed_by(unanswered)
+    and @target.precedes(@id)
+    and every arg in @args { arg.is_backed_by(unanswered) and arg.precedes(@id) }
+}
+
+spec fn Call.has_input_that_failed_with(self, failure: Failure) -> Bool {
+  @target == :settled(:failure(failure)) or @args.has(:settled(:failure(failure)))
+}
+
+spec fn Call.has_failed_input(self) -> Bool {
+  @target is :settled(:failure(_)) or any arg in @args { arg is :settled(:failure(_)) }
+}
+
+spec fn Call.has_all_inputs(self) -> Bool {
+  @target is :settled(:value(_)) and every arg in @args { arg is :settled(:value(_)) }
+}
+
+// Whether a call that was sent earlier, to the same object, has yet to begin.
+spec fn is_behind(held: [Call], at: Int) -> Bool {
+  held[at].target is :settled(:value(:object(_)))
+    and any earlier in 0..at { held[earlier].target == held[at].target }
+}
+
+spec fn is_due(held: [Call], at: Int) -> Bool {
+  held[at].has_failed_input() or (held[at].has_all_inputs() and not is_behind(held, at))
+}
+
+// A call fails only with the very failure of one of its inputs, and runs only on their values.
+spec fn Turn.is_for(self, call: Call) -> Bool {
+  match self {
+    :reject(id, failure) => id == call.id and call.has_input_that_failed_with(failure)
+    :run(id, method, target, args) => id == call.id
+      and method == call.method
+      and call.target == :settled(:value(target))
+      and args.size == call.args.size
+      and every at in 0..args.size { call.args[at] == :settled(:value(args[at])) }
+  }
+}
+
+spec fn Input.is_filled_from(self, before: Input, id: CallId, outcome: Outcome) -> Bool {
+  if before == :promised(id) { self == :settled(outcome) } else { self == before }
+}
+
+// The inputs that named call `id` now have its outcome, and nothing else has changed.
+spec fn Call.is_filled_from(self, before: Call, id: CallId, outcome: Outcome) -> Bool {
+  @id == before.id
+    and @method == before.method
+    and @args.size == before.args.size
+    and @target.is_filled_from(before.target, id, outcome)
+    and every at in 0..@args.size { @args[at].is_filled_from(before.args[at], id, outcome) }
+}
