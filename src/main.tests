@@ -287,6 +287,34 @@ test "of clients that create the same board at once, just one succeeds" {
   })
 }
 
+test "chains that wait for each other's cards all finish, while their board is removed" {
+  with_server(() => {
+    set_up("ann")
+    for i in 0..3 {
+      _ = ask("client-{i}", [
+        call(1, root, "open_board", `"Launch"`),
+        call(2, result_of(1), "find_column", `"To do"`),
+      ])
+    }
+
+    replies = simulate(only: [], () => tasks.map_index(4, i => {
+      if i == 3 { return ask("ann", [call(4, result_of(1), "remove")]) }
+      first = ask("client-{i}", [
+        call(3, result_of(2), "wait_for_card", json.quote("card {(i + 1) % 3}") + ", 60000"),
+        call(4, result_of(3), "attach_checklist", json.quote("by {i}")),
+        call(5, result_of(2), "add_card", json.quote("card {i}")),
+      ])
+      (first + ask("client-{i}", [])).sorted()
+    }))
+
+    for i in 0..3 {
+      expect replies[i] == ["3 card card {(i + 1) % 3}", "4 checklist by {i}", "5 card card {i}"]
+    }
+
+    expect replies[3] == ["4 board Launch"]
+  })
+}
+
 test "a handle belongs to its connection, until it's released" {
   with_server(() => {
     _ = send("ann", [`{"id":1,"on":"root","method":"create_board","args":["Launch"]}`])
