@@ -16,3 +16,32 @@
 5. My handle works, and means the same object, until I've released every reference that I was given
    for it, whatever anyone else does.
 6. While I'm connected, each of my calls gets exactly one answer.
+
+## Other rules that a user would notice
+- Order is kept per connection. It covers calls that name one object in different ways, from the
+  moment that the server knows it's the same one. So a call on a promise that's still open doesn't
+  hold up a call on a handle, even if the promise later turns out to be that object.
+- A call fails as soon as one input has, without waiting for its other inputs or its turn. If
+  several have failed by then, it takes the cause from its target, or else the first such argument.
+- Types are checked when the call's turn comes. A list can't be a target or an argument.
+- A chain isn't a transaction: if a later call fails, the earlier ones stay done.
+- Boards have different names, and so do a board's columns. Other names may repeat, and `find_…`
+  returns the first. Names are compared byte for byte.
+- A new or moved object goes last, and a card may move to another board.
+- A wait ends at once if the object is there, or when one is added, moved or renamed to match. Its
+  time counts from when it begins.
+- A removed object still works, with all that's in it, for anyone who has a handle, a result or an
+  unanswered call that names it. `move_to` puts a removed card back. Once nobody has any of those,
+  it's freed, and its children that are still held no longer have a parent.
+- A call that's over a quota fails with `over_limit`, but one that would be the 10,001st kept result
+  closes the connection. At 100,000 handles only the calls that add, find, wait or list are refused,
+  so the calls that were let in can take a connection past that number.
+- When memory is short, calls that add, wait or list are refused, and the others still work.
+- A connection that holds a handle, a result or an unanswered call may be silent forever. Any other
+  is closed after a minute, as is one that takes a minute to send a line or reads nothing for one.
+- A caller may send 4 MB ahead of the replies that it has read. Beyond that, it has to read.
+- After a caller closes its sending side, its calls still run and are answered. The server can't
+  tell that from a disconnect until it writes, so a departed caller's held calls may still run.
+- A last line with no newline is ignored.
+- When the server closes a connection or shuts down, held calls are dropped unanswered. If a
+  connection breaks or the server shuts down, a call that got no answer may or may not have run.
