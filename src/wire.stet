@@ -37,7 +37,9 @@ fn parse_call_id(node: json.Node) -> CallId fails json.Error { CallId(node.int(1
 fn parse_handle(node: json.Node) -> HandleId fails json.Error { HandleId(node.int(1, max_number)) }
 
 fn parse_target(node: json.Node) -> Operand fails json.Error {
-  if node.as_text() == "root" { :literal(:object(root)) } else { parse_reference(node) }
+  if node.value() is :object(_) { return parse_reference(node) }
+  if node.as_text() != "root" { fail node.error("must be \"root\", a result or a handle") }
+  :literal(:object(root))
 }
 
 fn parse_argument(node: json.Node) -> Operand fails json.Error {
