@@ -94,6 +94,7 @@ fn Session.submit(edit self, call: Call) fails Violation {
   // This can't be an ordinary failure, since there's no room to keep it for the calls that follow.
   if @pipeline.results.size >= Limit.results.max { fail :too_many_results }
 
+  // allow(slow-guard): it goes through at most `Limit.arguments` inputs.
   @pipeline.submit(
     if @limit_on_submitting(call) is some(limit) {
       pipeline.Call { id, method, target: broken(id, :over_limit(limit)), args: [] }
