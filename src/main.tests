@@ -385,3 +385,60 @@ test "a shutdown doesn't wait for an idle client" {
       == [`{"closing":"shutting_down","message":"the server is shutting down"}`]
   })
 }
+
+// Ann has removed the board, and Bo holds only a column of it, which is his result 2.
+fn set_up_removed_board() {
+  set_up("ann")
+  expect ask("bo", [
+    call(1, root, "open_board", `"Launch"`),
+    call(2, result_of(1), "find_column", `"To do"`),
+    `{"forget":[1]}`,
+    `{"release":1}`,
+  ]) == ["1 board Launch", "2 column To do", `{"released":1,"left":0}`]
+  expect ask("ann", [call(4, result_of(1), "remove")]) == ["4 board Launch"]
+}
+
+// A caller can tell, since a column can take another's name only once their board is gone.
+fn is_board_freed(id: Int) -> Bool {
+  replies = ask("bo", [call(id, result_of(2), "rename", `"Done"`)])
+  expect replies == ["{id} column Done"] or replies == ["{id} name_taken from {id}"]
+  replies == ["{id} column Done"]
+}
+
+test "a removed board is freed once a caller that stays connected has released and forgotten it" {
+  release = `{"release":1,"count":2}`
+  forget = `{"forget":[1,4]}`
+  (first, second) = each((release, forget), (forget, release))
+  with_server(() => {
+    set_up_removed_board()
+    _ = send("ann", [first])
+    expect not is_board_freed(3)
+    _ = send("ann", [second])
+    expect is_board_freed(4)
+    expect ask("ann", [call(5, handle(3), "get_name")]) == [`5 "Done"`]
+  })
+}
+
+test "a removed board is freed once the last call that names it has timed out" {
+  with_server(() => {
+    set_up_removed_board()
+    expect send("ann", [
+      call(5, handle(1), "wait_for_column", `"Doing", 5000`),
+      `{"forget":[1,4,5]}`,
+      `{"release":1,"count":2}`,
+    ]) == [`{"released":1,"left":0}`]
+    expect not is_board_freed(3)
+    wait(5s)
+    expect is_board_freed(4)
+  })
+}
+
+test "a removed board is freed once its last holder has left" {
+  with_server(() => {
+    set_up_removed_board()
+    expect not is_board_freed(3)
+    scenarios.close("ann")
+    wait(1s)
+    expect is_board_freed(4)
+  })
+}
