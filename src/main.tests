@@ -22,6 +22,7 @@ fn call(id: Int, on: Str, method: Str, args: Str = "") -> Text {
 }
 
 const root = `"root"`
+const idle = `{"closing":"idle","message":"the connection was silent for too long"}`
 
 fn result_of(id: Int) -> Text { json.object().put("result", id).finish() }
 
@@ -217,6 +218,48 @@ test "a silent client keeps its handles, but one that holds nothing is closed" {
     wait(3h, jumps: 10)
     expect ask("ann", [call(4, handle(1), "get_name")]) == [`4 "Launch"`]
     expect send("bo", [])[0].starts_with(`{"closing":"idle"`)
+  })
+}
+
+test "a silent client keeps a result after it has released its handles" {
+  with_server(() => {
+    expect ask("ann", [call(1, root, "create_board", `"Launch"`), `{"release":1}`])
+      == ["1 board Launch", `{"released":1,"left":0}`]
+    wait(3h, jumps: 10)
+    expect ask("ann", [call(2, result_of(1), "get_name")]) == [`2 "Launch"`]
+  })
+}
+
+test "a silent client that has only an unanswered call gets its answer" {
+  with_server(() => {
+    expect ask("bo", [call(1, root, "wait_for_board", `"Launch", 3600000`), `{"forget":[1]}`]) == []
+    wait(50m, jumps: 10)
+    set_up("ann")
+    expect ask("bo", []) == ["1 board Launch"]
+  })
+}
+
+test "a client is closed a minute after it has let go of everything" {
+  with_server(() => {
+    _ = send("ann", [call(1, root, "create_board", `"Launch"`)])
+    wait(5m, jumps: 10)
+    _ = send("ann", [`{"forget":[1]}`, `{"release":1}`])
+    wait(57s)
+    expect send("ann", []) == []
+    wait(3s)
+    expect send("ann", []) == [idle]
+  })
+}
+
+test "a client that takes a minute to send a line is closed, even if it holds handles" {
+  with_server(() => {
+    set_up("ann")
+    for _ in 0..3 {
+      expect write_bytes("ann", " ", 1s).bytes().is_empty()
+      wait(20s)
+    }
+
+    expect send("ann", []) == [idle]
   })
 }
 
