@@ -14,8 +14,10 @@ with Shared = state.new()
 unique type Client {
   session: Session,
   handles: Map<Int, Int> = Map(),  // what each handle stood for, even once it's been released
+  live: Map<Int, Int> = Map(),     // the handle of each object that it has references to
   guesses: List<Text> = [],        // the kind of result that each call is likely to have
   answered: Set<Int> = Set(),
+  errors: Map<Int, Text> = Map(),  // the error of each call that failed, as it was sent
 }
 
 fn new_client() -> Client { Client { session: Session.new() } }
@@ -30,8 +32,7 @@ fn literal(json: Str, datum: Datum) -> Choice { Choice { json, source: :given(da
 // Returns none if the handle has been released.
 fn Trial.live_thing(self, who: Int, handle: Int) -> Int? {
   thing = try @clients[who].handles.get(handle)
-  is_newest = not @clients[who].handles.any((other, its) => its == thing and other > handle)
-  if is_newest and @model.callers[who].references[thing] > 0 { thing } else { none }
+  if @clients[who].live.get(thing) == handle { thing } else { none }
 }
 
 // Usually picks a recent result or a handle of the right kind, and now and then anything at all.
@@ -107,6 +108,7 @@ fn Trial.release(edit self, who: Int, handle: Int, extra: Int) {
   (word, left) = if count <= held { ("released", held - count) } else { ("not_released", held) }
   expect reply == json.object().put(word, handle).put("left", left).finish() + "\n"
   @model.callers[who].references[thing] -= held - left
+  if count == held { @clients[who].live.swap_remove(thing) }
 }
 
 fn Trial.forget(edit self, who: Int, one_in: u8) {
@@ -124,32 +126,48 @@ fn Trial.compare(edit self, who: Int) {
     message = json.parse(wire.encode(reply))
     id = message.at("id").int()
     expect @clients[who].answered.add(id)
-    :ended(ending) = copy @model.callers[who].calls[id - 1].stage else panic("{id} ended too soon")
+    model.Sent { stage, names, .. } = copy @model.callers[who].calls[id - 1]
+    :ended(ending) = stage else panic("{id} ended too soon")
     value = message.at("ok")
     match ending {
       :failed(code, origin) => {
-        expect message.at("error").at("code").text() == code
-        expect message.at("error").at("origin").int() == origin
+        error = message.at("error")
+        expect error.at("code").text() == code
+        expect error.at("origin").int() == origin
+        @clients[who].errors[id] = error.json()
+        expect @clients[who].errors.get(origin) == error.json()
       }
       :ok(:text(text)) => expect value.text() == text
       :ok(:flag(flag)) => expect value.bool() == flag
       :ok(:number(_)) => panic("no method returns a number")
-      :ok(:thing(thing)) => @compare_object(who, value, thing)
+      :ok(:thing(thing)) => @compare_object(who, value, thing, names[0])
       :ok(:things(things)) => {
         expect value.items().count() == things.size
-        for at, thing in things { @compare_object(who, value.item(at), thing) }
+        for at, thing in things { @compare_object(who, value.item(at), thing, names[at]) }
       }
     }
   }
 
   expect @clients[who].answered.size
     == @model.callers[who].calls.count(sent => sent.stage is :ended(_))
+  expect @clients[who].session.is_empty() == @model.callers[who].has_nothing()
   @clients[who].session.sweep()
 }
 
-fn Trial.compare_object(edit self, who: Int, value: json.Node, thing: Int) {
+fn Trial.compare_object(edit self, who: Int, value: json.Node, thing: Int, name: Str) {
   expect value.at("type").text() == @model.things[thing].kind
-  expect @clients[who].handles.get_or_insert(value.at("handle").int(), thing) == thing
+  expect value.at("name").text() == name
+
+  // An object has one handle at a time, and one that's been released never comes back.
+  handle = value.at("handle").int()
+  edit client = @clients[who]
+  if client.live.get(thing) is some(its) {
+    expect handle == its
+  } else {
+    expect not client.handles.has(handle)
+    client.handles[handle] = thing
+    client.live[thing] = handle
+  }
 }
 
 test "sessions agree with the model" (seed: u64) {

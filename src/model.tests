@@ -12,8 +12,13 @@ pub type Source = given(Datum) | call(Int) | missing(code: Text)
 
 pub type Stage = sent | waiting(parent: Int, name: Text, until: Int) | ended(Ending)
 
-// The first source is the target.
-pub data Sent { method: Text, sources: List<Source>, stage: Stage = :sent, is_kept: Bool = true }
+pub data Sent {
+  method: Text,
+  sources: List<Source>,  // The first is the target.
+  stage: Stage = :sent,
+  names: List<Text> = [],  // what the objects in its answer were called, as it ended
+  is_kept: Bool = true,
+}
 
 pub data Caller { calls: List<Sent> = [], references: Map<Int, Int> = Map() }
 
@@ -114,10 +119,21 @@ fn Model.try_call(edit self, who: Int, at: Int) -> Bool {
 
 fn Model.end(edit self, who: Int, at: Int, ending: Ending) {
   @callers[who].calls[at].stage = :ended(ending)
-  if ending is :ok(:thing(thing)) { @callers[who].references.increment(thing) }
-  if ending is :ok(:things(things)) {
-    for thing in things { @callers[who].references.increment(thing) }
+  given: List<Int> = match ending {
+    :ok(:thing(thing)) => [thing]
+    :ok(:things(things)) => things
+    else => []
   }
+
+  for thing in given {
+    @callers[who].references.increment(thing)
+    @callers[who].calls[at].names.push(@things[thing].name)
+  }
+}
+
+pub fn Caller.has_nothing(self) -> Bool {
+  @references.all((_, count) => count == 0)
+    and @calls.all(sent => sent.stage is :ended(_) and not sent.is_kept)
 }
 
 fn Model.end_satisfied_waits(edit self) {
