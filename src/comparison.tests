@@ -87,12 +87,38 @@ fn Trial.make_call(edit self, who: Int) -> Text? {
     else => (level.child, "get_name", [], "text")
   }
 
-  target = try @choose(who, kind)
+  @record_call(who, try @choose(who, kind), method, args, guess)
+}
+
+fn Trial.record_call(
+  edit self,
+  who: Int,
+  target: Choice,
+  method: Str,
+  args: [Choice],
+  guess: Str,
+) -> Text {
   edit calls = @model.callers[who].calls
   calls.push(model.Sent { method, sources: [target.source] + args.map(arg => arg.source) })
   @clients[who].guesses.push(guess)
   message = json.object().put("id", calls.size).raw("on", target.json).text("method", method)
   message.raw_list("args", args.map(arg => arg.json)).finish()
+}
+
+// Goes from the root down to an item. Single calls at random seldom get as far as a card.
+fn Trial.send_chain(edit self, who: Int) {
+  var target = literal(`"root"`, :thing(0))
+  for level in levels {
+    name = ["a", "b", "c"][@rng.below(3)]
+    args = [literal(json.quote(name), :text(name))]
+    for method in [level.add, level.find] {
+      expect @send(who, @record_call(who, target, method, args, level.child)) is none
+      @compare_both(who)
+    }
+
+    id = @model.callers[who].calls.size
+    target = Choice { json: json.object().put("result", id).finish(), source: :call(id) }
+  }
 }
 
 fn Trial.send(edit self, who: Int, line: Str) -> Text? {
@@ -170,6 +196,18 @@ fn Trial.compare_object(edit self, who: Int, value: json.Node, thing: Int, name:
   }
 }
 
+fn Trial.compare_both(edit self, first: Int) {
+  // One client's calls can end the other's waits, and so on, back and forth.
+  @compare(first)
+  @compare(1 - first)
+  while @clients.find_where(client => client.session.has_arrival()) is some(woken) {
+    @compare(woken)
+  }
+
+  state.free_garbage()
+  expect shared_state.read(Shared, state => state.object_count()) == @model.collect()
+}
+
 test "sessions agree with the model" (seed: u64) {
   sim.set_max_delay(0ms)
   var trial = Trial { rng: random.new(seed), clients: List.filled_by(2, _ => new_client()) }
@@ -193,17 +231,10 @@ test "sessions agree with the model" (seed: u64) {
       8..=15 => if trial.rng.choice(trial.clients[who].handles.keys()) is some(handle) {
         trial.release(who, handle, 1 - trial.rng.below(4))
       }
+      16..=17 => trial.send_chain(who)
       else => if trial.make_call(who) is some(line) { expect trial.send(who, line) is none }
     }
 
-    // One client's calls can end the other's waits, and so on, back and forth.
-    trial.compare(who)
-    trial.compare(1 - who)
-    while trial.clients.find_where(client => client.session.has_arrival()) is some(woken) {
-      trial.compare(woken)
-    }
-
-    state.free_garbage()
-    expect shared_state.read(Shared, state => state.object_count()) == trial.model.collect()
+    trial.compare_both(who)
   }
 }

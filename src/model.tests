@@ -87,8 +87,8 @@ fn Caller.inputs(self, at: Int) -> List<Ending?> {
 }
 
 fn Model.try_call(edit self, who: Int, at: Int) -> Bool {
+  if @callers[who].calls[at].stage is not :sent { return false }
   caller = copy @callers[who]
-  if caller.calls[at].stage is not :sent { return false }
   inputs = caller.inputs(at)
   for input in inputs {
     if input is some(:failed(code, origin)) {
