@@ -14,6 +14,7 @@ pub type Handles {
 }
   claim every handle, _ in @entries { Int(handle) <= @last }
   claim every object, handle in @by_object { @entries.get(handle)?.object == object }
+  claim every handle, entry in @entries { @by_object.get(entry.object) == handle }
 
 pub fn Handles.new() -> Handles {
   claim result.size() == 0
@@ -37,6 +38,11 @@ pub fn Handles.issue(edit self, object: Object) -> HandleId {
   claim @object(result) == object and @references(result) == (old self).references(result) + 1
   claim every other: HandleId {
     other == result or @entries.get(other) == (old @entries).get(other)
+  }
+
+  // An object that has a handle gets that same one.
+  claim every handle: HandleId {
+    if (old self).object(handle) == object { result == handle }
   }
 
   // No handle, whether it's live or was released long ago, comes to mean something else.

@@ -39,7 +39,7 @@ pub fn Pipeline.new() -> Pipeline { Pipeline {} }
 pub fn Pipeline.submit(edit self, take call: Call) {
   require call.id > @last_id
   require @can_supply(call.target) and call.args.all(arg => @can_supply(arg))
-  claim @held == old @held + [old call]
+  claim @held == old @held + [old call] and @last_id == old call.id
   claim every id: CallId {
     @unanswered.has(id) == (id == old call.id or (old @unanswered).has(id))
   }
@@ -147,7 +147,7 @@ fn Input.object(self) -> Object? {
 // Hands the outcome of a call that `next` gave out to everything that names it.
 pub fn Pipeline.settle(edit self, id: CallId, outcome: Outcome) {
   require @held.all(call => call.id != id)
-  claim @held.size == (old @held).size
+  claim @held.size == (old @held).size and @last_id == old @last_id
   claim every at in 0..@held.size { @held[at].is_filled_from((old @held)[at], id, outcome) }
   claim every other: CallId {
     @unanswered.has(other) == (other != id and (old @unanswered).has(other))
@@ -187,6 +187,7 @@ fn Input.fill(edit self, id: CallId, outcome: Outcome) {
 
 // Later calls can't name this result. It makes no difference to those that already have.
 pub fn Pipeline.forget(edit self, id: CallId) {
+  claim not @results.has(id)
   claim identical(self, Pipeline { ..old self, results: @results })
   claim every other: CallId {
     other == id or @results.get(other) == (old @results).get(other)
