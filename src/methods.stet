@@ -66,6 +66,11 @@ pub fn check_call(method: Method?, target: Value, args: [Value]) -> Command fail
       and is_well_typed(result, known.action, object.id, args)
   }
 
+  // No other call is refused.
+  claim if target is :object(object) and method is some(known) and known.belongs_to(object.kind) {
+    succeeds == accepts(known.action, args)
+  }
+
   // Whatever else is wrong, a card never ends up inside anything but a column.
   claim if succeeds and result is :move(_, _) {
     target is :object(card) and card.kind is :card and args[0] is :object(to) and to.kind is :column
@@ -106,6 +111,20 @@ spec fn is_well_typed(command: Command, action: Action, on: ObjectId, args: [Val
     :read_done(id) => id == on and action is :read_done and args.is_empty()
     :set_done(id, flag) => id == on and action is :set_done and args == [:flag(flag)]
   }
+}
+
+spec fn accepts(action: Action, args: [Value]) -> Bool {
+  match action {
+    :add(_) | :find(_) | :rename => args is [:text(name)] and is_name(name)
+    :wait(_) => args is [:text(name), :number(ms)] and is_name(name) and 0 <= ms <= 3_600_000
+    :list | :remove | :read_name | :read_done => args.is_empty()
+    :move => args is [:object(column)] and column.kind is :column
+    :set_done => args is [:flag(_)]
+  }
+}
+
+spec fn is_name(text: [u8]) -> Bool {
+  1 <= text.size <= 256 and every byte in text { byte >= ' ' and byte != 127 }
 }
 
 fn Method.belongs_to(self, kind: Kind) -> Bool {
