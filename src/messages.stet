@@ -3,8 +3,11 @@ import ./handles { Count }
 import ./methods { Method }
 import ./values { Answer, CallId, Failure, HandleId, Kind, Value }
 
+// A caller can't make up an object. Apart from the root, it has only those that it was given.
+pub type Literal = Value where it is not :object(_)
+
 // A call's target, or one of its arguments.
-pub type Operand = literal(Value) | handle(HandleId) | result(CallId)
+pub type Operand = root | literal(Literal) | handle(HandleId) | result(CallId)
 
 // `method` is none if no object has a method of the name that was sent.
 pub data Call { id: CallId, target: Operand, method: Method?, args: List<Operand> }

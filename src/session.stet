@@ -8,7 +8,7 @@ import ./methods { Command, Method }
 import ./pipeline { Input, Pipeline }
 import ./state { Shared }
 import ./values {
-  Answer, CallId, Cause, ClientId, Failure, HandleId, Kind, Limit, Named, Object, Value,
+  Answer, CallId, Cause, ClientId, Failure, HandleId, Kind, Limit, Named, Object, root, Value,
 }
 import ./waits { Waiter }
 
@@ -118,6 +118,7 @@ fn Session.limit_on_submitting(self, call: Call) -> Limit? {
 // Names are looked up as a call arrives, so a later release or forget can't affect it.
 fn Session.resolve(self, id: CallId, operand: Operand) -> Input {
   match operand {
+    :root => :settled(:value(:object(root)))
     :literal(value) => :settled(:value(value))
     :result(earlier) => @pipeline.results.get(earlier) else broken(id, :no_such_result(earlier))
     :handle(handle) => {

@@ -1,5 +1,3 @@
-import ./values { root }
-
 with Shared = state.new()
 
 fn object_count() -> Int {
@@ -40,7 +38,7 @@ fn is_text(replies: [Reply], expected: Str) -> Bool {
 // A board, a column and a card are results and handles 1, 2 and 3.
 fn with_card() -> Session {
   var session = Session.new()
-  _ = session.call(:literal(:object(root)), :create_board, [text("Launch")])
+  _ = session.call(:root, :create_board, [text("Launch")])
   _ = session.call(result_of(1), :add_column, [text("To do")])
   _ = session.call(result_of(2), :add_card, [text("Ship")])
   session
@@ -53,7 +51,7 @@ test "a handle outlives the board that someone else removed" {
   ann.drop_handle(2)
   {
     var bo = Session.new()
-    _ = bo.call(:literal(:object(root)), :open_board, [text("Launch")])
+    _ = bo.call(:root, :open_board, [text("Launch")])
     _ = bo.call(result_of(1), :remove)
     expect object_count() == 3
   }
@@ -101,7 +99,7 @@ test "an object that a wait has found is kept until its answer is made" {
   _ = ann.receive(:release(HandleId(3), 1))
   {
     var bo = Session.new()
-    _ = bo.call(:literal(:object(root)), :open_board, [text("Launch")])
+    _ = bo.call(:root, :open_board, [text("Launch")])
     _ = bo.call(result_of(1), :find_column, [text("To do")])
     _ = bo.call(result_of(2), :find_card, [text("Ship")])
     _ = bo.call(result_of(3), :rename, [text("Test")])
@@ -125,11 +123,11 @@ fn is_over(replies: [Reply], limit: Limit) -> Bool {
 test "a call that's over a quota fails, and the calls that were already held still run" {
   var ann = with_card(), bo = Session.new()
   expect is_over(ann.call(handle(1), :rename, List.filled(9, text("a"))), :arguments)
-  _ = ann.call(:literal(:object(root)), :wait_for_board, [text("Next"), :literal(:number(1000))])
+  _ = ann.call(:root, :wait_for_board, [text("Next"), :literal(:number(1000))])
   for _ in 0..999 { expect ann.call(result_of(5), :get_name).is_empty() }
   expect is_over(ann.call(handle(1), :get_name), :unanswered)
 
-  _ = bo.call(:literal(:object(root)), :create_board, [text("Next")])
+  _ = bo.call(:root, :create_board, [text("Next")])
   replies = ann.ask(:forget([]))
   expect replies.size == 1000 and is_text(replies, "Next")
   expect is_text(ann.call(handle(1), :get_name), "Launch")

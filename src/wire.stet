@@ -4,7 +4,7 @@ import ./boards { max_name_size }
 import ./handles { Count }
 import ./messages { Call, Issued, Operand, Reply, Request, Violation }
 import ./methods { max_timeout, Method }
-import ./values { Answer, CallId, Cause, Failure, HandleId, Limit, root }
+import ./values { Answer, CallId, Cause, Failure, HandleId, Limit }
 
 // JavaScript reads any integer up to this one exactly.
 const max_number = (1 << 53) - 1
@@ -39,7 +39,7 @@ fn parse_handle(node: json.Node) -> HandleId fails json.Error { HandleId(node.in
 fn parse_target(node: json.Node) -> Operand fails json.Error {
   if node.value() is :object(_) { return parse_reference(node) }
   if node.as_text() != "root" { fail node.error("must be \"root\", a result or a handle") }
-  :literal(:object(root))
+  :root
 }
 
 fn parse_argument(node: json.Node) -> Operand fails json.Error {
