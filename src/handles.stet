@@ -31,6 +31,8 @@ pub fn Handles.object(self, handle: HandleId) -> Object? {
   @entries.get(handle)?.object
 }
 
+pub fn Handles.has(self, object: Object) -> Bool { @by_object.has(object) }
+
 pub fn Handles.references(self, handle: HandleId) -> Int { @entries.get(handle)?.references else 0 }
 
 // Issues one reference to the object, and returns its handle.

@@ -1,3 +1,7 @@
+import shared_state
+import ./methods { Method }
+import ./state { Shared }
+
 with Shared = state.new()
 
 fn object_count() -> Int {

@@ -1,0 +1,106 @@
+// Runs one connection's calls on the shared state, and keeps those that have begun to wait.
+import shared_state
+import tasks
+import server/config
+import ./methods { Command, Method }
+import ./state { Shared }
+import ./values { Answer, CallId, Cause, ClientId, Failure, Kind, Limit, Named, Object, Value }
+import ./waits { Waiter }
+
+// However the connection ends, even in a panic, this is dropped, and that runs the cleanup.
+unique type Membership { client: ClientId } cleanup leave(client)
+
+fn leave(client: ClientId) {
+  shared_state.change(Shared, (state, tx) => state.leave(edit tx, client))
+}
+
+// A call that has begun, and is waiting for an object to appear.
+pub data Wait { id: CallId, target: Object, kind: Kind, deadline: MonotonicTime }
+
+pub type Ending = answer(Answer<Named>) | failure(Failure)
+
+pub unique type Runner {
+  member: Membership,
+  pub readonly waits: List<Wait> = [],  // by deadline, earliest first
+}
+
+pub fn Runner.new() -> Runner {
+  client = shared_state.change(Shared, (state, _) => state.join())
+  Runner { member: Membership { client } }
+}
+
+pub fn Runner.arrival_signal(self) -> tasks.Notify { state.arrival_signal(@member.client) }
+
+pub fn Runner.has_arrival(self) -> Bool {
+  client = @member.client
+  shared_state.read(Shared, state => state.has_arrival(client))
+}
+
+// Returns none if the call has to wait.
+pub fn Runner.run(
+  edit self,
+  id: CallId,
+  method: Method?,
+  target: Value,
+  args: [Value],
+  handle_count: Size,
+) -> Ending? {
+  caller = Waiter { client: @member.client, call: id }
+  progress = {
+    command = methods.check_call(method, target, args)
+    check_has_room(command, handle_count)
+    shared_state.change(Shared, (state, tx) => state.perform(edit tx, caller, command))
+  } catch cause {
+    return :failure(Failure { origin: id, cause })
+  }
+
+  match progress {
+    :done(answer) => :answer(answer)
+    :waiting(kind, timeout) => {
+      :object(parent) = target else panic("only an object has methods")
+      wait = Wait { id, target: parent, kind, deadline: Clock.monotonic() + timeout }
+      @waits.insert(@waits.partition_point(other => other.deadline <= wait.deadline), wait)
+      none
+    }
+  }
+}
+
+// A caller can always work with the objects that it has. When memory is short it can also find
+// more, one at a time, so as to remove them.
+fn check_has_room(command: Command, handle_count: Size) fails Cause {
+  match command {
+    :read_name(_) | :rename(_, _) | :move(_, _) | :remove(_) | :read_done(_) | :set_done(_, _) =>
+      return
+    :add(_, _, _) | :wait(_, _, _, _) | :list(_) => if not config.has_memory_for_growth() {
+      fail :out_of_memory
+    }
+    :find(_, _, _) => {}
+  }
+
+  if handle_count >= Limit.handles.max { fail :over_limit(:handles) }
+}
+
+// Returns none if no wait has found its object or run out of time.
+pub fn Runner.end_a_wait(edit self) -> (CallId, Ending)? {
+  Wait { id, kind, deadline, .. } = try @waits.first()
+  client = @member.client
+  if @has_arrival() {
+    arrival = shared_state.change(Shared, (state, _) => state.take_arrival(client))
+    at = @waits.find_where(wait => wait.id == arrival.call)
+      else panic("an arrival is for a call that's waiting")
+    _ = @waits.remove(at)
+    return (arrival.call, :answer(:object(arrival.found)))
+  }
+
+  if Clock.monotonic() < deadline { return none }
+  shared_state.change(Shared, (state, _) => state.stop_waiting(Waiter { client, call: id }))
+  _ = @waits.remove(0)
+  (id, :failure(Failure { origin: id, cause: :timed_out(kind) }))
+}
+
+// Call this with no arrival pending, since that may be for one of these objects.
+pub fn Runner.let_go(self, objects: Set<Object>) {
+  client = @member.client
+  ids = objects.map(object => object.id)
+  shared_state.change(Shared, (state, tx) => state.let_go(edit tx, client, ids))
+}
