@@ -17,7 +17,7 @@ pub type Turn =
   | reject(id: CallId, failure: Failure)
 
 pub type Pipeline {
-  held: List<Call> = [],  // the calls that haven't begun, in the order that they were sent
+  pub readonly held: List<Call> = [],  // the calls that haven't begun, in the order sent
   pub readonly unanswered: Set<CallId> = Set(),
   pub readonly results: Map<CallId, Input> = Map(),  // what later calls may still name
   pub readonly last_id: CallId = CallId(0),
@@ -75,6 +75,10 @@ pub fn Pipeline.next(edit self) -> Turn? {
   }
 
   claim identical(self, Pipeline { ..old self, held: @held })
+  claim if result is some(turn) {
+    (old self).holds(turn.id())
+      and every id: CallId { @holds(id) == ((old self).holds(id) and id != turn.id()) }
+  }
 
   // No call overtakes an earlier one on its object, and no call is given out twice.
   claim if result is some(:run(id, _, :object(object), _)) {
@@ -147,6 +151,7 @@ fn Input.object(self) -> Object? {
 // Hands the outcome of a call that `next` gave out to everything that names it.
 pub fn Pipeline.settle(edit self, id: CallId, outcome: Outcome) {
   require @held.all(call => call.id != id)
+  claim every other: CallId { @holds(other) == (old self).holds(other) }
   claim @held.size == (old @held).size and @last_id == old @last_id
   claim every at in 0..@held.size { @held[at].is_filled_from((old @held)[at], id, outcome) }
   claim every other: CallId {

@@ -1,6 +1,16 @@
 // The terms in which the pipeline's claims are stated. None of this is built into the server.
 part of pipeline
 
+pub spec fn Pipeline.holds(self, id: CallId) -> Bool {
+  any call in @held { call.id == id }
+}
+
+spec fn Turn.id(self) -> CallId {
+  match self {
+    :run(id, _, _, _) | :reject(id, _) => id
+  }
+}
+
 spec fn Input.is_backed_by(self, unanswered: Set<CallId>) -> Bool {
   if self is :promised(id) { unanswered.has(id) }
 }

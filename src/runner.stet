@@ -23,8 +23,19 @@ pub unique type Runner {
   member: Membership,
   pub readonly waits: List<Wait> = [],  // by deadline, earliest first
 }
+  claim every i in 0..@waits.size {
+    every j in 0..i {
+      @waits[j].id != @waits[i].id and @waits[j].deadline <= @waits[i].deadline
+    }
+  }
+
+pub spec fn Runner.is_waiting(self, id: CallId) -> Bool {
+  any wait in @waits { wait.id == id }
+}
 
 pub fn Runner.new() -> Runner {
+  claim result.waits.is_empty()
+
   client = shared_state.change(Shared, (state, _) => state.join())
   Runner { member: Membership { client } }
 }
@@ -45,6 +56,11 @@ pub fn Runner.run(
   args: [Value],
   handle_count: Size,
 ) -> Ending? {
+  proved require not @is_waiting(id)
+  claim every other: CallId {
+    @is_waiting(other) == ((old self).is_waiting(other) or (other == id and result is none))
+  }
+
   caller = Waiter { client: @member.client, call: id }
   progress = {
     command = methods.check_call(method, target, args)
@@ -82,6 +98,13 @@ fn check_has_room(command: Command, handle_count: Size) fails Cause {
 
 // Returns none if no wait has found its object or run out of time.
 pub fn Runner.end_a_wait(edit self) -> (CallId, Ending)? {
+  claim if result is none { @waits == old @waits }
+  claim if result is some((ended, _)) {
+    (old self).is_waiting(ended) and every id: CallId {
+      @is_waiting(id) == ((old self).is_waiting(id) and id != ended)
+    }
+  }
+
   Wait { id, kind, deadline, .. } = try @waits.first()
   client = @member.client
   if @has_arrival() {

@@ -1,4 +1,6 @@
 // One connection's calls and handles. It knows nothing of sockets or JSON.
+part session_terms
+
 import tasks
 import ./handles { Count, Handles }
 import ./messages { Call, Issued, Operand, Reply, Request, Violation }
@@ -12,11 +14,19 @@ pub unique type Session {
   handles: Handles = Handles.new(),
   released: Set<Object> = Set(),  // objects that are still held, though they've lost a handle
 }
+  // No call is lost.
+  claim tracks_calls(@pipeline, @runner, none)
 
 pub fn Session.new() -> Session { Session { runner: Runner.new() } }
 
 // Whether the caller would lose nothing if the connection ended.
 pub fn Session.is_empty(self) -> Bool {
+  claim if result {
+    (every handle: HandleId { @handles.object(handle) is none }) and every id: CallId {
+      not @pipeline.results.has(id) and not @pipeline.unanswered.has(id)
+    }
+  }
+
   @handles.size() == 0 and @pipeline.results.is_empty() and not @owes_answers()
 }
 
@@ -31,6 +41,21 @@ pub fn Session.next_deadline(self) -> MonotonicTime? { @runner.waits.first()?.de
 
 // A call's reply comes from `next_reply`.
 pub fn Session.receive(edit self, request: Request) -> Reply? fails Violation {
+  // A call that's taken in is owed an answer, under an id that no call has had. Nothing else is.
+  claim if succeeds and request is :call(call) {
+    call.id > old @pipeline.last_id and @pipeline.last_id == call.id
+  } else {
+    @pipeline.last_id == old @pipeline.last_id
+  }
+
+  claim every id: CallId {
+    @pipeline.unanswered.has(id)
+      == ((old @pipeline.unanswered).has(id)
+        or (succeeds and request is :call(call) and call.id == id))
+  }
+
+  claim if succeeds { call_of(result) is none }
+
   match request {
     :call(call) => @submit(call)
     :forget(ids) => for id in ids { @pipeline.forget(id) }
@@ -108,6 +133,20 @@ fn broken(id: CallId, cause: Cause) -> Input { :settled(:failure(Failure { origi
 
 // Runs the calls that are due until one ends, and returns its reply. Returns none if none can.
 pub fn Session.next_reply(edit self) -> Reply? {
+  // Only a call that's owed an answer gets one, and only then does it stop being owed one.
+  claim if result is not none {
+    call_of(result) is some(id) and (old @pipeline.unanswered).has(id)
+  }
+
+  claim every id: CallId {
+    @pipeline.unanswered.has(id) == ((old @pipeline.unanswered).has(id) and id != call_of(result))
+  }
+
+  claim @pipeline.last_id == old @pipeline.last_id
+
+  // No answer is kept back, unless some call is waiting for an object, and so has a deadline.
+  claim if result is none and @owes_answers() { @next_deadline() is not none }
+
   (id, ending) = try next_ending(edit @pipeline, edit @runner, @handles.size())
   @pipeline.settle(id, as_outcome(ending))
   match ending {
@@ -121,7 +160,20 @@ fn next_ending(
   edit runner: Runner,
   handle_count: Size,
 ) -> (CallId, Ending)? {
+  proved require tracks_calls(pipeline, runner, none)
+  claim identical(pipeline.unanswered, old pipeline.unanswered)
+  claim identical(pipeline.results, old pipeline.results)
+  claim pipeline.last_id == old pipeline.last_id
+  claim if result is some((id, _)) {
+    pipeline.unanswered.has(id) and tracks_calls(pipeline, runner, id)
+  } else {
+    tracks_calls(pipeline, runner, none)
+      and (pipeline.unanswered.is_empty() or not runner.waits.is_empty())
+  }
+
   loop {
+    invariant tracks_calls(pipeline, runner, none)
+
     // Waits end first, so that the pipeline knows all that it can about which calls share a target.
     if runner.end_a_wait() is some(ended) { return ended }
     match try pipeline.next() {
