@@ -80,6 +80,8 @@ pub fn Pipeline.next(edit self) -> Turn? {
       and every id: CallId { @holds(id) == ((old self).holds(id) and id != turn.id()) }
   }
 
+  claim every call in @held { (old @held).has(call) }
+
   // No call overtakes an earlier one on its object, and no call is given out twice.
   claim if result is some(:run(id, _, :object(object), _)) {
     every call in @held {

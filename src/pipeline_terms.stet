@@ -25,15 +25,15 @@ spec fn Call.is_backed_by(self, unanswered: Set<CallId>) -> Bool {
     and every arg in @args { arg.is_backed_by(unanswered) and arg.precedes(@id) }
 }
 
-spec fn Call.has_input_that_failed_with(self, failure: Failure) -> Bool {
+pub spec fn Call.has_input_that_failed_with(self, failure: Failure) -> Bool {
   @target == :settled(:failure(failure)) or @args.has(:settled(:failure(failure)))
 }
 
-spec fn Call.has_failed_input(self) -> Bool {
+pub spec fn Call.has_failed_input(self) -> Bool {
   @target is :settled(:failure(_)) or any arg in @args { arg is :settled(:failure(_)) }
 }
 
-spec fn Call.has_all_inputs(self) -> Bool {
+pub spec fn Call.has_all_inputs(self) -> Bool {
   @target is :settled(:value(_)) and every arg in @args { arg is :settled(:value(_)) }
 }
 
@@ -43,7 +43,7 @@ spec fn is_behind(held: [Call], at: Int) -> Bool {
     and any earlier in 0..at { held[earlier].target == held[at].target }
 }
 
-spec fn is_due(held: [Call], at: Int) -> Bool {
+pub spec fn is_due(held: [Call], at: Int) -> Bool {
   held[at].has_failed_input() or (held[at].has_all_inputs() and not is_behind(held, at))
 }
 
@@ -64,7 +64,7 @@ spec fn Input.is_filled_from(self, before: Input, id: CallId, outcome: Outcome) 
 }
 
 // The inputs that named call `id` now have its outcome, and nothing else has changed.
-spec fn Call.is_filled_from(self, before: Call, id: CallId, outcome: Outcome) -> Bool {
+pub spec fn Call.is_filled_from(self, before: Call, id: CallId, outcome: Outcome) -> Bool {
   @id == before.id
     and @method == before.method
     and @args.size == before.args.size

@@ -61,6 +61,8 @@ pub fn Runner.run(
     @is_waiting(other) == ((old self).is_waiting(other) or (other == id and result is none))
   }
 
+  claim if result is some(:failure(failure)) { failure.origin == id }
+
   caller = Waiter { client: @member.client, call: id }
   progress = {
     command = methods.check_call(method, target, args)
@@ -104,6 +106,8 @@ pub fn Runner.end_a_wait(edit self) -> (CallId, Ending)? {
       @is_waiting(id) == ((old self).is_waiting(id) and id != ended)
     }
   }
+
+  claim if result is some((ended, :failure(failure))) { failure.origin == ended }
 
   Wait { id, kind, deadline, .. } = try @waits.first()
   client = @member.client

@@ -4,7 +4,7 @@ part session_terms
 import tasks
 import ./handles { Count, Handles }
 import ./messages { Call, Issued, Operand, Reply, Request, Violation }
-import ./pipeline { Input, Outcome, Pipeline }
+import ./pipeline { Input, is_due, Outcome, Pipeline }
 import ./runner { Ending, Runner }
 import ./values { Answer, CallId, Cause, Failure, HandleId, Limit, Named, Object, root }
 
@@ -144,6 +144,37 @@ pub fn Session.next_reply(edit self) -> Reply? {
 
   claim @pipeline.last_id == old @pipeline.last_id
 
+  // A failure is passed on as it was, and no call fails with a cause that none of its inputs had.
+  claim if result is some(reply) {
+    call_of(reply) is some(id)
+      and @outcome_of(reply) is some(outcome)
+      and is_fair(outcome, id, old @pipeline.held)
+  }
+
+  // What the caller is told goes to exactly the inputs that named this call, and to its result.
+  claim if result is some(reply)
+      and call_of(reply) is some(id)
+      and @outcome_of(reply) is some(outcome) {
+    (every call in @pipeline.held {
+      any before in old @pipeline.held { call.is_filled_from(before, id, outcome) }
+    })
+      and if (old @pipeline.results).has(id) {
+        @pipeline.results.get(id) == :settled(outcome)
+      } else {
+        not @pipeline.results.has(id)
+      }
+  }
+
+  claim every id: CallId {
+    id == call_of(result) or @pipeline.results.get(id) == (old @pipeline.results).get(id)
+  }
+
+  // If there's no reply, no call is left that could begin or has to fail.
+  claim if result is none {
+    (every call in @pipeline.held { (old @pipeline.held).has(call) })
+      and every at in 0..@pipeline.held.size { not is_due(@pipeline.held, at) }
+  }
+
   // No answer is kept back, unless some call is waiting for an object, and so has a deadline.
   claim if result is none and @owes_answers() { @next_deadline() is not none }
 
@@ -171,8 +202,16 @@ fn next_ending(
       and (pipeline.unanswered.is_empty() or not runner.waits.is_empty())
   }
 
+  claim every call in pipeline.held { (old pipeline.held).has(call) }
+  claim if result is some((id, ending)) { is_fair(as_outcome(ending), id, old pipeline.held) }
+  claim if result is none {
+    every at in 0..pipeline.held.size { not is_due(pipeline.held, at) }
+  }
+
   loop {
     invariant tracks_calls(pipeline, runner, none)
+    invariant every call in pipeline.held { (old pipeline.held).has(call) }
+    invariant every call in old pipeline.held { pipeline.holds(call.id) or call.has_all_inputs() }
 
     // Waits end first, so that the pipeline knows all that it can about which calls share a target.
     if runner.end_a_wait() is some(ended) { return ended }

@@ -16,3 +16,25 @@ spec fn tracks_calls(pipeline: Pipeline, runner: Runner, ending: CallId?) -> Boo
     }
   }
 }
+
+// What the caller has been told, as the calls that name this result should see it.
+spec fn Session.outcome_of(self, reply: Reply) -> Outcome? {
+  match reply {
+    :failure(_, failure) => :failure(failure)
+    :answer(_, :text(text)) => :value(:text(text))
+    :answer(_, :flag(flag)) => :value(:flag(flag))
+    :answer(_, :object(issued)) => :value(:object(try @handles.object(issued.handle)))
+    :answer(_, :list(_)) => :value(:other)
+    :released(_, _) | :not_released(_, _) => none
+  }
+}
+
+// A call with a failed input ends with that same failure. Any other can fail only in its own name.
+spec fn is_fair(outcome: Outcome, id: CallId, held: [pipeline.Call]) -> Bool {
+  if any call in held { call.id == id and call.has_failed_input() } {
+    outcome is :failure(failure)
+      and any call in held { call.id == id and call.has_input_that_failed_with(failure) }
+  } else {
+    if outcome is :failure(failure) { failure.origin == id }
+  }
+}
