@@ -48,7 +48,7 @@ pub spec fn is_due(held: [Call], at: Int) -> Bool {
 }
 
 // A call fails only with the very failure of one of its inputs, and runs only on their values.
-spec fn Turn.is_for(self, call: Call) -> Bool {
+pub spec fn Turn.is_for(self, call: Call) -> Bool {
   match self {
     :reject(id, failure) => id == call.id and call.has_input_that_failed_with(failure)
     :run(id, method, target, args) => id == call.id

@@ -63,6 +63,11 @@ pub fn Runner.run(
 
   claim if result is some(:failure(failure)) { failure.origin == id }
 
+  // Only a call that has passed the type check gets to the boards.
+  claim before state.State.perform(_, _, _, command) {
+    methods.check_call(method, target, args) returns checked and command == checked
+  }
+
   caller = Waiter { client: @member.client, call: id }
   progress = {
     command = methods.check_call(method, target, args)

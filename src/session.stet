@@ -4,7 +4,7 @@ part session_terms
 import tasks
 import ./handles { Count, Handles }
 import ./messages { Call, Issued, Operand, Reply, Request, Violation }
-import ./pipeline { Input, is_due, Outcome, Pipeline }
+import ./pipeline { Input, is_due, Outcome, Pipeline, Turn }
 import ./runner { Ending, Runner }
 import ./values { Answer, CallId, Cause, Failure, HandleId, Limit, Named, Object, root }
 
@@ -55,6 +55,29 @@ pub fn Session.receive(edit self, request: Request) -> Reply? fails Violation {
   }
 
   claim if succeeds { call_of(result) is none }
+
+  // A call joins the end of the line, and no request changes the calls that were sent before it.
+  claim if succeeds and request is :call(call) {
+    @pipeline.held.last() is some(last)
+      and @pipeline.held == old @pipeline.held + [last]
+      and (old self).takes_in(call, last)
+  } else {
+    @pipeline.held == old @pipeline.held
+  }
+
+  // A result can be named from when its call is sent until it's forgotten.
+  claim every id: CallId {
+    @pipeline.results.get(id) == match request {
+      :call(call) if succeeds and call.id == id => some(Input.promised(id))
+      :forget(ids) if ids.has(id) => none
+      else => (old @pipeline.results).get(id)
+    }
+  }
+
+  // Nothing else ends the connection.
+  claim fails
+    == (request is :call(call)
+      and (call.id <= old @pipeline.last_id or (old @pipeline.results).size >= 10_000))
 
   match request {
     :call(call) => @submit(call)
@@ -144,6 +167,13 @@ pub fn Session.next_reply(edit self) -> Reply? {
 
   claim @pipeline.last_id == old @pipeline.last_id
 
+  // A call runs only on the values of its inputs, and never ahead of an earlier one on its object.
+  claim before Runner.run(_, id, method, target, args, _) {
+    any call in old @pipeline.held { Turn.run(id, method, target, args).is_for(call) }
+  }
+
+  claim took_turns(old @pipeline.held, @pipeline, call_of(result))
+
   // A failure is passed on as it was, and no call fails with a cause that none of its inputs had.
   claim if result is some(reply) {
     call_of(reply) is some(id)
@@ -203,6 +233,7 @@ fn next_ending(
   }
 
   claim every call in pipeline.held { (old pipeline.held).has(call) }
+  claim took_turns(old pipeline.held, pipeline, if result is some((id, _)) { id } else { none })
   claim if result is some((id, ending)) { is_fair(as_outcome(ending), id, old pipeline.held) }
   claim if result is none {
     every at in 0..pipeline.held.size { not is_due(pipeline.held, at) }
@@ -211,7 +242,7 @@ fn next_ending(
   loop {
     invariant tracks_calls(pipeline, runner, none)
     invariant every call in pipeline.held { (old pipeline.held).has(call) }
-    invariant every call in old pipeline.held { pipeline.holds(call.id) or call.has_all_inputs() }
+    invariant took_turns(old pipeline.held, pipeline, none)
 
     // Waits end first, so that the pipeline knows all that it can about which calls share a target.
     if runner.end_a_wait() is some(ended) { return ended }

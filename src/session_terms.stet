@@ -38,3 +38,53 @@ spec fn is_fair(outcome: Outcome, id: CallId, held: [pipeline.Call]) -> Bool {
     if outcome is :failure(failure) { failure.origin == id }
   }
 }
+
+// A call that's no longer held had all its inputs, and no earlier call on its object is still held.
+// Or else one of its inputs had failed, and it's the call that has just `ended`.
+spec fn took_turns(before: [pipeline.Call], after: Pipeline, ended: CallId?) -> Bool {
+  every call in before {
+    if not after.holds(call.id) {
+      if call.has_failed_input() {
+        call.id == ended
+      } else {
+        call.has_all_inputs() and not has_overtaken(call, before, after)
+      }
+    }
+  }
+}
+
+spec fn has_overtaken(call: pipeline.Call, before: [pipeline.Call], after: Pipeline) -> Bool {
+  call.target is :settled(:value(:object(_))) and any other in before {
+    other.id < call.id and other.target == call.target and after.holds(other.id)
+  }
+}
+
+// `held` is the call as it was sent, with its names looked up, unless it's over a quota.
+spec fn Session.takes_in(self, sent: Call, held: pipeline.Call) -> Bool {
+  held.id == sent.id
+    and held.method == sent.method
+    and if sent.args.size > 8 {
+      held.target == own_failure(sent.id, :over_limit(:arguments)) and held.args.is_empty()
+    } else if @pipeline.unanswered.size >= 1000 {
+      held.target == own_failure(sent.id, :over_limit(:unanswered)) and held.args.is_empty()
+    } else {
+      held.target == @meaning(sent.id, sent.target)
+        and held.args.size == sent.args.size
+        and every at in 0..sent.args.size { held.args[at] == @meaning(sent.id, sent.args[at]) }
+    }
+}
+
+spec fn Session.meaning(self, id: CallId, operand: Operand) -> Input {
+  match operand {
+    :root => :settled(:value(:object(root)))
+    :literal(value) => :settled(:value(value))
+    :result(earlier) if @pipeline.results.get(earlier) is some(input) => input
+    :result(earlier) => own_failure(id, :no_such_result(earlier))
+    :handle(handle) if @handles.object(handle) is some(object) => :settled(:value(:object(object)))
+    :handle(handle) => own_failure(id, :no_such_handle(handle))
+  }
+}
+
+spec fn own_failure(origin: CallId, cause: Cause) -> Input {
+  :settled(:failure(Failure { origin, cause }))
+}
