@@ -74,6 +74,13 @@ pub fn Session.receive(edit self, request: Request) -> Reply? fails Violation {
     }
   }
 
+  // Only a release takes references away, and only those that it names.
+  claim if request is :release(handle, count) {
+    succeeds and has_released(old @handles, @handles, handle, count, result)
+  } else {
+    identical(@handles, old @handles)
+  }
+
   // Nothing else ends the connection.
   claim fails
     == (request is :call(call)
@@ -199,6 +206,15 @@ pub fn Session.next_reply(edit self) -> Reply? {
     id == call_of(result) or @pipeline.results.get(id) == (old @pipeline.results).get(id)
   }
 
+  // Each object in an answer is exactly one more reference, to the object that the call returned.
+  claim if result is some(:answer(_, answer)) {
+    has_issued(old @handles, @handles, objects_in(answer))
+      and last next_ending returned some((_, :answer(found)))
+      and refer_to(objects_in(answer), objects_in(found), @handles)
+  } else {
+    identical(@handles, old @handles)
+  }
+
   // If there's no reply, no call is left that could begin or has to fail.
   claim if result is none {
     (every call in @pipeline.held { (old @pipeline.held).has(call) })
@@ -267,11 +283,25 @@ fn as_outcome(ending: Ending) -> Outcome {
 }
 
 fn issue_all(edit handles: Handles, answer: Answer<Named>) -> Answer<Issued> {
+  claim has_issued(old handles, handles, objects_in(result))
+  claim refer_to(objects_in(result), objects_in(answer), handles)
+
   match answer {
     :text(text) => :text(text)
     :flag(flag) => :flag(flag)
     :object(named) => :object(issue(edit handles, named))
-    :list(objects) => :list(objects.map(named => issue(edit handles, named)))
+    :list(objects) => {
+      var issued = List<Issued>()
+      issued.reserve(objects.size)
+      for at, named in objects {
+        invariant has_issued(old handles, handles, issued)
+        invariant refer_to(issued, objects[..at], handles)
+
+        issued.push(issue(edit handles, named))
+      }
+
+      :list(issued)
+    }
   }
 }
 

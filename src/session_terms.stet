@@ -88,3 +88,54 @@ spec fn Session.meaning(self, id: CallId, operand: Operand) -> Input {
 spec fn own_failure(origin: CallId, cause: Cause) -> Input {
   :settled(:failure(Failure { origin, cause }))
 }
+
+spec fn objects_in<T>(answer: Answer<T>) -> [T] {
+  match answer {
+    :object(object) => [object]
+    :list(objects) => objects
+    :text(_) | :flag(_) => []
+  }
+}
+
+// `after` has one more reference for each that was `issued`, and no handle has changed its object.
+spec fn has_issued(before: Handles, after: Handles, issued: [Issued]) -> Bool {
+  every handle: HandleId {
+    after.references(handle)
+        == before.references(handle) + issued.count(each => each.handle == handle)
+      and (before.object(handle) is none or after.object(handle) == before.object(handle))
+  }
+}
+
+// Each reference has its object's type and name, and a handle that leads to that object.
+spec fn refer_to(issued: [Issued], found: [Named], handles: Handles) -> Bool {
+  issued.size == found.size and every at in 0..found.size {
+    handles.object(issued[at].handle) == found[at].object
+      and issued[at].kind == found[at].object.kind
+      and issued[at].name == found[at].name
+  }
+}
+
+// The reply says how many references are left, and the handle works for as long as any are.
+spec fn has_released(
+  before: Handles,
+  after: Handles,
+  handle: HandleId,
+  count: Int,
+  reply: Reply?,
+) -> Bool {
+  had = before.references(handle)
+  left = after.references(handle)
+  is_counted = if count <= had {
+    left == had - count and reply == :released(handle, left)
+  } else {
+    left == had and reply == :not_released(handle, left)
+  }
+
+  is_counted
+    and (left == 0 or after.object(handle) == before.object(handle))
+    and every other: HandleId {
+      other == handle
+        or (after.references(other) == before.references(other)
+          and after.object(other) == before.object(other))
+    }
+}
