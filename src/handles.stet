@@ -31,7 +31,11 @@ pub fn Handles.object(self, handle: HandleId) -> Object? {
   @entries.get(handle)?.object
 }
 
-pub fn Handles.has(self, object: Object) -> Bool { @by_object.has(object) }
+pub fn Handles.has(self, object: Object) -> Bool {
+  claim result == any handle: HandleId { @object(handle) == object }
+
+  @by_object.has(object)
+}
 
 pub fn Handles.references(self, handle: HandleId) -> Int { @entries.get(handle)?.references else 0 }
 
@@ -46,6 +50,8 @@ pub fn Handles.issue(edit self, object: Object) -> HandleId {
   claim every handle: HandleId {
     if (old self).object(handle) == object { result == handle }
   }
+
+  claim every other: Object { @has(other) == (other == object or (old self).has(other)) }
 
   // No handle, whether it's live or was released long ago, comes to mean something else.
   claim (old self).object(result) == object or Int(result) > old @last

@@ -170,6 +170,12 @@ pub fn Pipeline.settle(edit self, id: CallId, outcome: Outcome) {
     not @results.has(id)
   }
 
+  claim every object: Object {
+    if @names(object) {
+      (old self).names(object) or outcome == :value(:object(object))
+    }
+  }
+
   @unanswered.swap_remove(id)
   if @results.has(id) { @results[id] = :settled(outcome) }
   for at, edit call in @held {
@@ -203,16 +209,25 @@ pub fn Pipeline.forget(edit self, id: CallId) {
   @results.swap_remove(id)
 }
 
-// Calls `visit` with each object that a held call or a kept result names, in no particular order.
-pub fn Pipeline.each_object(self, visit: fn(Object)) {
-  for _, result in @results {
-    if result.object() is some(object) { visit(object) }
+// Leaves only the objects that no held call or kept result names.
+pub fn Pipeline.remove_named(self, edit objects: Set<Object>) {
+  claim every object: Object {
+    objects.has(object) == ((old objects).has(object) and not @names(object))
   }
 
-  for call in @held {
-    if call.target.object() is some(object) { visit(object) }
-    for arg in call.args {
-      if arg.object() is some(object) { visit(object) }
-    }
+  for _, input in @results { input.remove_named(edit objects) }
+  for call in @held { call.remove_named(edit objects) }
+}
+
+fn Call.remove_named(self, edit objects: Set<Object>) {
+  claim every object: Object {
+    objects.has(object) == ((old objects).has(object) and not @names(object))
   }
+
+  @target.remove_named(edit objects)
+  for arg in @args { arg.remove_named(edit objects) }
+}
+
+fn Input.remove_named(self, edit objects: Set<Object>) {
+  if @object() is some(object) { objects.swap_remove(object) }
 }

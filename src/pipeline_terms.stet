@@ -5,6 +5,16 @@ pub spec fn Pipeline.holds(self, id: CallId) -> Bool {
   any call in @held { call.id == id }
 }
 
+// Whether a kept result or a held call has this object.
+pub spec fn Pipeline.names(self, object: Object) -> Bool {
+  (any _, input in @results { input == :settled(:value(:object(object))) })
+    or any call in @held { call.names(object) }
+}
+
+spec fn Call.names(self, object: Object) -> Bool {
+  @target == :settled(:value(:object(object))) or @args.has(:settled(:value(:object(object))))
+}
+
 spec fn Turn.id(self) -> CallId {
   match self {
     :run(id, _, _, _) | :reject(id, _) => id

@@ -33,6 +33,10 @@ pub spec fn Runner.is_waiting(self, id: CallId) -> Bool {
   any wait in @waits { wait.id == id }
 }
 
+pub spec fn Runner.waits_on(self, object: Object) -> Bool {
+  any wait in @waits { wait.target == object }
+}
+
 pub fn Runner.new() -> Runner {
   claim result.waits.is_empty()
 
@@ -62,6 +66,10 @@ pub fn Runner.run(
   }
 
   claim if result is some(:failure(failure)) { failure.origin == id }
+
+  claim every object: Object {
+    if @waits_on(object) { (old self).waits_on(object) or target == :object(object) }
+  }
 
   // Only a call that has passed the type check gets to the boards.
   claim before state.State.perform(_, _, _, command) {
@@ -113,6 +121,7 @@ pub fn Runner.end_a_wait(edit self) -> (CallId, Ending)? {
   }
 
   claim if result is some((ended, :failure(failure))) { failure.origin == ended }
+  claim every wait in @waits { (old @waits).has(wait) }
 
   Wait { id, kind, deadline, .. } = try @waits.first()
   client = @member.client
@@ -128,6 +137,15 @@ pub fn Runner.end_a_wait(edit self) -> (CallId, Ending)? {
   shared_state.change(Shared, (state, _) => state.stop_waiting(Waiter { client, call: id }))
   _ = @waits.remove(0)
   (id, :failure(Failure { origin: id, cause: :timed_out(kind) }))
+}
+
+// Leaves only the objects that no call is waiting on.
+pub fn Runner.remove_targets(self, edit objects: Set<Object>) {
+  claim every object: Object {
+    objects.has(object) == ((old objects).has(object) and not @waits_on(object))
+  }
+
+  for wait in @waits { objects.swap_remove(wait.target) }
 }
 
 // Call this with no arrival pending, since that may be for one of these objects.

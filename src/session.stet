@@ -17,6 +17,13 @@ pub unique type Session {
   // No call is lost.
   claim tracks_calls(@pipeline, @runner, none)
 
+  // Whatever a result or an unanswered call names is kept, even once its handle is gone.
+  claim every object: Object {
+    if object != root and is_in_use(object, @pipeline, @runner) {
+      is_kept(object, @handles, @released)
+    }
+  }
+
 pub fn Session.new() -> Session { Session { runner: Runner.new() } }
 
 // Whether the caller would lose nothing if the connection ended.
@@ -81,6 +88,11 @@ pub fn Session.receive(edit self, request: Request) -> Reply? fails Violation {
     identical(@handles, old @handles)
   }
 
+  // An object that loses its handle is left for `sweep`.
+  claim every object: Object {
+    is_kept(object, @handles, @released) == is_kept(object, old @handles, old @released)
+  }
+
   // Nothing else ends the connection.
   claim fails
     == (request is :call(call)
@@ -109,12 +121,30 @@ fn Session.release(edit self, handle: HandleId, count: Count) -> Reply {
 // Lets go of the released objects that no handle, result or unanswered call names. That takes a
 // pass over those, so it's done once for a batch of requests.
 pub fn Session.sweep(edit self) {
+  // It lets go of exactly the objects that it's done with. An arrival may be for one of those.
+  claim before Runner.let_go(_, objects) {
+    last Runner.has_arrival returned false
+      and every object: Object { objects.has(object) == (old self).is_done_with(object) }
+  }
+
+  claim Runner.let_go called or Runner.has_arrival returned true or (old @released).is_empty()
+
+  // It keeps all the others, and nothing else changes.
+  claim every object: Object {
+    is_kept(object, @handles, @released)
+      == (is_kept(object, old @handles, old @released)
+        and not (Runner.let_go called and (old self).is_done_with(object)))
+  }
+
+  claim identical(@pipeline, old @pipeline) and identical(@handles, old @handles)
+  claim @runner.waits == old @runner.waits
+
   if @released.is_empty() or @has_arrival() { return }
   @released.retain(object => not @handles.has(object))
   var unused = copy @released
-  @pipeline.each_object(object => unused.swap_remove(object))
-  for wait in @runner.waits { unused.swap_remove(wait.target) }
-  for object in unused { @released.swap_remove(object) }
+  @pipeline.remove_named(edit unused)
+  @runner.remove_targets(edit unused)
+  @released.retain(object => not unused.has(object))
   @runner.let_go(unused)
 }
 
@@ -172,7 +202,7 @@ pub fn Session.next_reply(edit self) -> Reply? {
     @pipeline.unanswered.has(id) == ((old @pipeline.unanswered).has(id) and id != call_of(result))
   }
 
-  claim @pipeline.last_id == old @pipeline.last_id
+  claim @pipeline.last_id == old @pipeline.last_id and identical(@released, old @released)
 
   // A call runs only on the values of its inputs, and never ahead of an earlier one on its object.
   claim before Runner.run(_, id, method, target, args, _) {
@@ -226,10 +256,14 @@ pub fn Session.next_reply(edit self) -> Reply? {
 
   (id, ending) = try next_ending(edit @pipeline, edit @runner, @handles.size())
   @pipeline.settle(id, as_outcome(ending))
-  match ending {
+  reply: Reply = match ending {
     :failure(failure) => :failure(id, failure)
     :answer(answer) => :answer(id, issue_all(edit @handles, answer))
   }
+
+  // The caller and the calls that were waiting are told the same thing.
+  prove call_of(reply) == id and @outcome_of(reply) == as_outcome(ending)
+  reply
 }
 
 fn next_ending(
@@ -248,6 +282,10 @@ fn next_ending(
       and (pipeline.unanswered.is_empty() or not runner.waits.is_empty())
   }
 
+  claim every object: Object {
+    if is_in_use(object, pipeline, runner) { is_in_use(object, old pipeline, old runner) }
+  }
+
   claim every call in pipeline.held { (old pipeline.held).has(call) }
   claim took_turns(old pipeline.held, pipeline, if result is some((id, _)) { id } else { none })
   claim if result is some((id, ending)) { is_fair(as_outcome(ending), id, old pipeline.held) }
@@ -258,6 +296,10 @@ fn next_ending(
   loop {
     invariant tracks_calls(pipeline, runner, none)
     invariant every call in pipeline.held { (old pipeline.held).has(call) }
+    invariant every object: Object {
+      if runner.waits_on(object) { is_in_use(object, old pipeline, old runner) }
+    }
+
     invariant took_turns(old pipeline.held, pipeline, none)
 
     // Waits end first, so that the pipeline knows all that it can about which calls share a target.
@@ -285,6 +327,15 @@ fn as_outcome(ending: Ending) -> Outcome {
 fn issue_all(edit handles: Handles, answer: Answer<Named>) -> Answer<Issued> {
   claim has_issued(old handles, handles, objects_in(result))
   claim refer_to(objects_in(result), objects_in(answer), handles)
+  claim every object: Object {
+    if (old handles).has(object) { handles.has(object) }
+  }
+
+  claim if answer is :object(named) {
+    handles.has(named.object)
+      and result is :object(issued)
+      and handles.object(issued.handle) == named.object
+  }
 
   match answer {
     :text(text) => :text(text)
@@ -296,6 +347,9 @@ fn issue_all(edit handles: Handles, answer: Answer<Named>) -> Answer<Issued> {
       for at, named in objects {
         invariant has_issued(old handles, handles, issued)
         invariant refer_to(issued, objects[..at], handles)
+        invariant every object: Object {
+          if (old handles).has(object) { handles.has(object) }
+        }
 
         issued.push(issue(edit handles, named))
       }

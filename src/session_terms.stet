@@ -139,3 +139,18 @@ spec fn has_released(
           and after.object(other) == before.object(other))
     }
 }
+
+// Whether a result, or a call that has yet to be answered, has this object.
+spec fn is_in_use(object: Object, pipeline: Pipeline, runner: Runner) -> Bool {
+  pipeline.names(object) or runner.waits_on(object)
+}
+
+// Whether this was handed out to the session, which hasn't let go of it.
+spec fn is_kept(object: Object, handles: Handles, released: Set<Object>) -> Bool {
+  handles.has(object) or released.has(object)
+}
+
+// Whether the session keeps this, though its caller has no way left to name it.
+spec fn Session.is_done_with(self, object: Object) -> Bool {
+  @released.has(object) and not @handles.has(object) and not is_in_use(object, @pipeline, @runner)
+}
