@@ -1,6 +1,9 @@
 // The objects that callers share. They form a tree below the root. One that's removed from the tree
 // lives on, with all that's in it, for as long as some connection holds it.
-import shared_state { Queue, Table, Visitor }
+part boards_terms
+
+import shared_state { Table, Visitor }
+import ./garbage { Garbage }
 import ./values { Cause, Kind, Limit, Named, Object, ObjectId, root }
 
 pub const max_name_size = 256
@@ -20,20 +23,40 @@ data Row {
 }
 
 pub type Boards {
-  rows: Table<ObjectId, Row> = Table(),
-  garbage: Queue<ObjectId> = Queue(),  // objects that have no parent and no holder
-  last_id: Int = 0,
+  rows: Table<ObjectId, Row>,
+  garbage: Garbage = Garbage.new(),  // objects that have no parent and no holder
+  last_id: Size = 0,
 }
+  claim @rows.get(root.id) is some(row) and row.parent is none
+  claim every id: ObjectId {
+    if @rows.has(id) { Int(id) <= @last_id }
+  }
+
+  // Each child exists, and is in just one place.
+  claim every id: ObjectId {
+    if @rows.get(id) is some(row) {
+      (every child in row.children { @rows.get(child)?.parent == id })
+        and every i in 0..row.children.size {
+          every j in 0..i { row.children[j] != row.children[i] }
+        }
+    }
+  }
+
+  claim is_all_garbage(@garbage, @rows)
 
 pub fn Boards.new() -> Boards {
-  var boards = Boards {}
-  boards.rows.put(root.id, Row { kind: :root, name: "" })
-  boards
+  claim every id: ObjectId { result.holders(id) == 0 }
+
+  var rows = Table<ObjectId, Row>()
+  rows.put(root.id, Row { kind: :root, name: "" })
+  Boards { rows }
 }
 
 pub fn Boards.visit_tables(edit self, edit visitor: Visitor) {
+  claim @keeps_all_of(old self)
+
   @rows.visit(edit visitor)
-  @garbage.visit(edit visitor)
+  @garbage.visit_tables(edit visitor)
 }
 
 // Counts the objects other than the root.
@@ -46,41 +69,67 @@ pub fn Boards.named(self, id: ObjectId) -> Named {
 
 pub fn Boards.parent(self, id: ObjectId) -> ObjectId? { @rows.at(id).parent }
 
-pub fn Boards.children(self, id: ObjectId) -> [ObjectId] { @rows.at(id).children }
+pub fn Boards.children(self, id: ObjectId) -> [ObjectId] {
+  claim every child in result { @is_in_use(child) and child != root.id }
+
+  @rows.at(id).children
+}
 
 pub fn Boards.is_done(self, id: ObjectId) -> Bool { @rows.at(id).is_done }
 
 // Returns the first child that has this name.
 pub fn Boards.find(self, parent: ObjectId, name: Str) -> ObjectId? {
+  claim if result is some(child) { @is_in_use(child) and child != root.id }
+
   @rows.at(parent).children.first_where(child => @rows.at(child).name == name)
 }
 
 pub fn Boards.add(edit self, parent: ObjectId, kind: Kind, name: Name) -> ObjectId fails Cause {
+  claim @keeps_all_of(old self)
+  claim if succeeds {
+    @is_in_use(result) and not (old self).has(result) and result != root.id
+  }
+
   @check_name_is_free(parent, kind, name)
   @check_has_room(parent)
   if @size() >= Limit.objects.max { fail :over_limit(:objects) }
   @last_id += 1
   id = ObjectId(@last_id)
-  @rows.put(id, Row { kind, name })
-  @attach(id, parent)
+  @rows.at_to_edit(parent).children.push(id)
+  @rows.put(id, Row { kind, name, parent })
   id
 }
 
 pub fn Boards.rename(edit self, id: ObjectId, name: Name) fails Cause {
+  claim @keeps_all_of(old self)
+
   row = @rows.at(id)
   if row.name != name and row.parent is some(parent) { @check_name_is_free(parent, row.kind, name) }
   @rows.at_to_edit(id).name = name
 }
 
 pub fn Boards.set_done(edit self, id: ObjectId, is_done: Bool) {
+  claim @keeps_all_of(old self)
+
   @rows.at_to_edit(id).is_done = is_done
 }
 
 // Puts the card last in the column, even if it's in that column already.
 pub fn Boards.move(edit self, card: ObjectId, column: ObjectId) fails Cause {
+  proved require @holders(card) > 0 and card != root.id
+  claim @keeps_all_of(old self)
+
   if @parent(card) != column { @check_has_room(column) }
   @detach(card)
   @attach(card, column)
+}
+
+fn Boards.attach(edit self, card: ObjectId, column: ObjectId) {
+  proved require @holders(card) > 0 and card != root.id and @rows.at(card).parent is none
+  claim @keeps_all_of(old self)
+
+  @rows.at_to_edit(column).children.push(card)
+  @rows.at_to_edit(card).parent = column
 }
 
 // Boards and columns are told apart by their names, but two cards may well have the same one.
@@ -92,43 +141,79 @@ fn Boards.check_has_room(self, parent: ObjectId) fails Cause {
   if @children(parent).size >= Limit.children.max { fail :over_limit(:children) }
 }
 
-fn Boards.attach(edit self, id: ObjectId, parent: ObjectId) {
-  @rows.at_to_edit(parent).children.push(id)
-  @rows.at_to_edit(id).parent = parent
-}
-
 // Takes the object out of its parent, if it has one.
 pub fn Boards.detach(edit self, id: ObjectId) {
+  claim @keeps_all_of(old self) and @rows.get(id) is some(row) and row.parent is none
+
   parent = @rows.at_to_edit(id).parent.take() else return
   @rows.at_to_edit(parent).children.retain(child => child != id)
 }
 
-pub fn Boards.hold(edit self, id: ObjectId) { @rows.at_to_edit(id).holders += 1 }
+pub fn Boards.hold(edit self, id: ObjectId) {
+  proved require @is_in_use(id)
+  claim every other: ObjectId {
+    @holders(other) == (old self).holders(other) + Int(other == id)
+  }
+
+  claim every other: ObjectId { @is_in_use(other) == (old self).is_in_use(other) }
+
+  @rows.at_to_edit(id).holders += 1
+}
 
 pub fn Boards.let_go(edit self, id: ObjectId) {
-  @rows.at_to_edit(id).holders -= 1
-  @discard_if_unreachable(id)
+  proved require @holders(id) > 0 and id != root.id
+  claim every other: ObjectId {
+    @holders(other) == (old self).holders(other) - Int(other == id)
+  }
+
+  edit row = @rows.at_to_edit(id)
+  row.holders -= 1
+  if row.is_garbage() { @garbage.add(id) }
 }
 
 // No method leads from a child to its parent, so such an object can never be found again.
-fn Boards.discard_if_unreachable(edit self, id: ObjectId) {
-  row = @rows.at(id)
-  if row.parent is none and row.holders == 0 { @garbage.push_back(id) }
-}
+fn Row.is_garbage(self) -> Bool { @parent is none and @holders == 0 }
 
 pub fn Boards.has_garbage(self) -> Bool { not @garbage.is_empty() }
 
 // Does a few milliseconds' work at most, where a whole board could take a second.
 pub fn Boards.free_some_garbage(edit self) {
+  claim every id: ObjectId { @holders(id) == (old self).holders(id) }
+
   var rows_changed = 0
-  while rows_changed < rows_per_batch and @garbage.pop_front() is some(id) {
-    children = copy @children(id)
-    @rows.remove(id)
-    for child in children {
-      @rows.at_to_edit(child).parent = none
-      @discard_if_unreachable(child)
+  while rows_changed < rows_per_batch and @has_garbage() { rows_changed += @free_one() }
+}
+
+// Returns how many rows it changed.
+fn Boards.free_one(edit self) -> Int {
+  // What's in use isn't freed, and loses none of its children.
+  claim every id: ObjectId {
+    if (old self).is_in_use(id) { @rows.get(id)?.children == (old @rows).get(id)?.children }
+  }
+
+  claim every id: ObjectId { @holders(id) == (old self).holders(id) }
+
+  id = @garbage.take_oldest()
+  children = copy @rows.at(id).children
+  @rows.remove(id)
+  spec before = @rows
+  for at, child in children {
+    invariant is_all_garbage(@garbage, @rows)
+    invariant every other: ObjectId {
+      if before.get(other) is some(was) {
+        @rows.get(other) is some(row)
+          and row.holders == was.holders
+          and row.children == was.children
+          and row.parent == if children[..at].has(other) { none } else { was.parent }
+      } else {
+        not @rows.has(other)
+      }
     }
 
-    rows_changed += 1 + children.size
+    edit row = @rows.at_to_edit(child)
+    row.parent = none
+    if row.is_garbage() { @garbage.add(child) }
   }
+
+  1 + children.size
 }

@@ -150,6 +150,12 @@ pub fn Runner.remove_targets(self, edit objects: Set<Object>) {
 
 // Call this with no arrival pending, since that may be for one of these objects.
 pub fn Runner.let_go(self, objects: Set<Object>) {
+  claim before state.State.let_go(_, _, whose, ids) {
+    whose == @member.client and every id in ids {
+      any object in objects { object.id == id }
+    }
+  }
+
   client = @member.client
   ids = objects.map(object => object.id)
   shared_state.change(Shared, (state, tx) => state.let_go(edit tx, client, ids))

@@ -6,7 +6,7 @@ import ./handles { Count, Handles }
 import ./messages { Call, Issued, Operand, Reply, Request, Violation }
 import ./pipeline { Input, is_due, Outcome, Pipeline, Turn }
 import ./runner { Ending, Runner }
-import ./values { Answer, CallId, Cause, Failure, HandleId, Limit, Named, Object, root }
+import ./values { Answer, CallId, Cause, Failure, HandleId, Limit, Named, Object, objects_in, root }
 
 pub unique type Session {
   runner: Runner,

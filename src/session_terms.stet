@@ -89,14 +89,6 @@ spec fn own_failure(origin: CallId, cause: Cause) -> Input {
   :settled(:failure(Failure { origin, cause }))
 }
 
-spec fn objects_in<T>(answer: Answer<T>) -> [T] {
-  match answer {
-    :object(object) => [object]
-    :list(objects) => objects
-    :text(_) | :flag(_) => []
-  }
-}
-
 // `after` has one more reference for each that was `issued`, and no handle has changed its object.
 spec fn has_issued(before: Handles, after: Handles, issued: [Issued]) -> Bool {
   every handle: HandleId {

@@ -1,10 +1,12 @@
 // The state that all connections share. A change runs on a draft, so if it fails or panics, the
 // state stays as it was and the other connections carry on.
-import shared_state { KeyQueue, Queue, SharedState, Table, Tx, Visitor }
+part state_terms
+
+import shared_state { Queue, SharedState, Table, Tx, Visitor }
 import tasks
 import ./boards { Boards }
 import ./methods { Command }
-import ./values { Answer, CallId, Cause, ClientId, Kind, Named, ObjectId }
+import ./values { Answer, CallId, Cause, ClientId, Kind, Named, ObjectId, objects_in, root }
 import ./waits { Sought, Waiter, Waits }
 
 const arrival_added = tasks.Notify.new()
@@ -16,14 +18,36 @@ pub shared port Shared = SharedState<State>
 pub data Arrival { call: CallId, found: Named }
 
 // `held` has every object that the connection can still name, by a handle or by a result.
-data Client { arrivals: Queue<Arrival> = Queue(), held: KeyQueue<ObjectId> = KeyQueue() }
+data Client { arrivals: Queue<Arrival> = Queue(), held: Table<ObjectId, ()> = Table() }
 
 pub type State {
   boards: Boards = Boards.new(),
   waits: Waits = Waits.new(),
   clients: Table<ClientId, Client> = Table(),
   last_client: Int = 0,
+  holders: ProofOnly<Holders> = proof_only(SpecMap()),
 }
+  claim every client: ClientId {
+    if @clients.has(client) { Int(client) <= @last_client }
+  }
+
+  // An object's count of holders is the number of clients that hold it.
+  claim is_counted(@boards, @holders)
+  claim every id: ObjectId {
+    every client: ClientId {
+      holders_of(@holders, id).has(client) == holds(@clients, client, id)
+    }
+  }
+
+  // Nothing is freed while a client holds it.
+  claim every id: ObjectId {
+    every client: ClientId {
+      if holds(@clients, client, id) { @boards.has(id) }
+    }
+  }
+
+  // Nobody loses a hold, except by letting go or leaving.
+  claim every method except [let_go, leave] { keeps_holds(old @clients, @clients) }
 
 fn State.visit_tables(edit self, edit visitor: Visitor) {
   @boards.visit_tables(edit visitor)
@@ -32,6 +56,8 @@ fn State.visit_tables(edit self, edit visitor: Visitor) {
 }
 
 fn Client.visit_tables(edit self, edit visitor: Visitor) {
+  claim every id: ObjectId { @held.has(id) == (old @held).has(id) }
+
   @arrivals.visit(edit visitor)
   @held.visit(edit visitor)
 }
@@ -47,17 +73,49 @@ pub fn State.join(edit self) -> ClientId {
 
 // A cleanup may run twice, so this does nothing for a client that has left.
 pub fn State.leave(edit self, edit tx: Tx, client: ClientId) {
-  held = @clients.get(client)?.held.keys() else return
-  for id in held { @boards.let_go(id) }
+  claim every other: ClientId {
+    every id: ObjectId {
+      holds(@clients, other, id) == (other != client and holds(old @clients, other, id))
+    }
+  }
+
+  held = (@clients.get(client) else return).held_ids()
+  for at, id in held {
+    invariant is_counted(@boards, @holders)
+    invariant every each: ObjectId {
+      every other: ClientId {
+        holders_of(@holders, each).has(other)
+          == (holds(@clients, other, each) and not (other == client and held[..at].has(each)))
+      }
+    }
+
+    @holders = proof_only(without_holder(@holders, id, client))
+    @boards.let_go(id)
+  }
+
   @waits.remove_client(client)
   @clients.remove(client)
   if @boards.has_garbage() { tx.wake_all(garbage_added) }
 }
 
+fn Client.held_ids(self) -> List<ObjectId> {
+  claim every id: ObjectId { result.has(id) == @held.has(id) }
+  claim every i in 0..result.size {
+    every j in 0..i { result[j] != result[i] }
+  }
+
+  @held.keys()
+}
+
 // An object is held in the same change that finds it, so that nobody can free it in between.
 fn State.hand_out(edit self, client: ClientId, id: ObjectId) -> Named {
+  proved require @boards.is_in_use(id) and id != root.id
+  claim result.object.id == id and holds(@clients, client, id)
+  claim every other: ObjectId { @boards.is_in_use(other) == (old @boards).is_in_use(other) }
+
   if not @clients.at(client).held.has(id) {
-    @clients.at_to_edit(client).held.push_back(id)
+    @clients.at_to_edit(client).held.put(id, ())
+    @holders = proof_only(with_holder(@holders, id, client))
     @boards.hold(id)
   }
 
@@ -67,10 +125,33 @@ fn State.hand_out(edit self, client: ClientId, id: ObjectId) -> Named {
 // Call this with no arrival pending, since that may be for one of these objects.
 pub fn State.let_go(edit self, edit tx: Tx, client: ClientId, ids: [ObjectId]) {
   require not @has_arrival(client)
+  claim every other: ClientId {
+    every id: ObjectId {
+      holds(@clients, other, id)
+        == (holds(old @clients, other, id) and not (other == client and ids.has(id)))
+    }
+  }
 
-  for id in ids {
+  for at, id in ids {
+    invariant is_counted(@boards, @holders)
+    invariant every each: ObjectId {
+      every other: ClientId {
+        holders_of(@holders, each).has(other) == holds(@clients, other, each)
+      }
+    }
+
+    invariant every other: ClientId {
+      every each: ObjectId {
+        holds(@clients, other, each)
+          == (holds(old @clients, other, each) and not (other == client and ids[..at].has(each)))
+      }
+    }
+
     if not @clients.at(client).held.has(id) { panic("a client lets go of only what it holds") }
+    prove holds(@clients, client, id) and holders_of(@holders, id).has(client)
+    prove @boards.holders(id) > 0
     @clients.at_to_edit(client).held.remove(id)
+    @holders = proof_only(without_holder(@holders, id, client))
     @boards.let_go(id)
   }
 
@@ -86,9 +167,11 @@ pub fn keep_freeing_garbage() {
 
 pub fn free_garbage() {
   while has_garbage() and tasks.yield_now() {
-    shared_state.change(Shared, (state, _) => state.boards.free_some_garbage())
+    shared_state.change(Shared, (state, _) => state.free_some_garbage())
   }
 }
+
+fn State.free_some_garbage(edit self) { @boards.free_some_garbage() }
 
 fn has_garbage() -> Bool {
   shared_state.read(Shared, state => state.boards.has_garbage())
@@ -102,11 +185,19 @@ pub type Progress = done(Answer<Named>) | waiting(kind: Kind, timeout: Duration)
 // A method that changes its target returns it, so that a chain can go on from there.
 pub fn State.perform(edit self, edit tx: Tx, caller: Waiter, command: Command) -> Progress
     fails Cause {
+  require @may_use(caller.client, command)
+
+  // The caller holds each object that it's told of.
+  claim if succeeds and result is :done(answer) {
+    every named in objects_in(answer) { holds(@clients, caller.client, named.object.id) }
+  }
+
+  prove every id: ObjectId {
+    if holds(@clients, caller.client, id) { @boards.holders(id) > 0 and id != root.id }
+  }
+
   id = match command {
-    :list(parent) => {
-      children = copy @boards.children(parent)
-      return :done(:list(children.map(child => @hand_out(caller.client, child))))
-    }
+    :list(parent) => return :done(:list(@hand_out_children(caller.client, parent)))
     :read_name(id) => return :done(:text(@boards.named(id).name))
     :read_done(id) => return :done(:flag(@boards.is_done(id)))
     :find(parent, kind, name) => @boards.find(parent, name) else fail :not_found(kind)
@@ -142,11 +233,45 @@ pub fn State.perform(edit self, edit tx: Tx, caller: Waiter, command: Command) -
   :done(:object(@hand_out(caller.client, id)))
 }
 
+// Whether the client holds each object in the command. Anyone may look in the root, or add to it.
+fn State.may_use(self, client: ClientId, command: Command) -> Bool {
+  held = @clients.at(client).held
+  match command {
+    :add(id, _, _) | :find(id, _, _) | :wait(id, _, _, _) | :list(id) =>
+      id == root.id or held.has(id)
+    :read_name(id) | :rename(id, _) | :remove(id) | :read_done(id) | :set_done(id, _) =>
+      held.has(id)
+    :move(card, column) => held.has(card) and held.has(column)
+  }
+}
+
+fn State.hand_out_children(edit self, client: ClientId, parent: ObjectId) -> List<Named> {
+  claim every named in result { holds(@clients, client, named.object.id) }
+
+  children = copy @boards.children(parent)
+  var found = List<Named>()
+  found.reserve(children.size)
+  for child in children {
+    invariant every each in children { @boards.is_in_use(each) }
+    invariant every named in found { holds(@clients, client, named.object.id) }
+    invariant keeps_holds(old @clients, @clients)
+
+    found.push(@hand_out(client, child))
+  }
+
+  found
+}
+
 // Ends the waits for an object that has a new name or a new place. That happens in the same change,
 // so a waiter can't miss one that's there only for a moment.
 fn State.announce(edit self, edit tx: Tx, id: ObjectId) {
+  proved require @boards.is_in_use(id) and id != root.id
+  claim @boards.is_in_use(id)
+
   parent = @boards.parent(id) else return
   for waiter in @waits.take_waiters(Sought { parent, name: @boards.named(id).name }) {
+    invariant @boards.is_in_use(id) and keeps_holds(old @clients, @clients)
+
     found = @hand_out(waiter.client, id)
     @clients.at_to_edit(waiter.client).arrivals.push_back(Arrival { call: waiter.call, found })
     tx.wake_all(arrival_signal(waiter.client))

@@ -26,6 +26,14 @@ pub data Named { object: Object, name: Text }
 // What a method returns. `T` stands for an object.
 pub type Answer<T> = text(Text) | flag(Bool) | object(T) | list(List<T>)
 
+pub spec fn objects_in<T>(answer: Answer<T>) -> [T] {
+  match answer {
+    :object(object) => [object]
+    :list(objects) => objects
+    :text(_) | :flag(_) => []
+  }
+}
+
 // The server's quotas. The first two are shared by everyone, and the rest are each connection's.
 pub table Limit | max: Int  | what: Str {
   objects       | 1_000_000 | "objects on the server"

@@ -1,0 +1,28 @@
+// The terms in which the boards' claims are stated. None of this is built into the server.
+part of boards
+
+pub spec fn Boards.has(self, id: ObjectId) -> Bool { @rows.has(id) }
+
+pub spec fn Boards.holders(self, id: ObjectId) -> Int { @rows.get(id)?.holders else 0 }
+
+// Whether it's the root, is held, or is in something else. Such an object isn't garbage.
+pub spec fn Boards.is_in_use(self, id: ObjectId) -> Bool {
+  @rows.get(id) is some(row) and not is_unreachable(id, row)
+}
+
+spec fn is_unreachable(id: ObjectId, row: Row) -> Bool {
+  id != root.id and row.parent is none and row.holders == 0
+}
+
+spec fn is_all_garbage(garbage: Garbage, rows: Table<ObjectId, Row>) -> Bool {
+  every id: ObjectId {
+    if garbage.has(id) { rows.get(id) is some(row) and is_unreachable(id, row) }
+  }
+}
+
+// No object has been freed, or has gained or lost a holder.
+pub spec fn Boards.keeps_all_of(self, before: Boards) -> Bool {
+  every id: ObjectId {
+    @holders(id) == before.holders(id) and (@has(id) or not before.has(id))
+  }
+}

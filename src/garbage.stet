@@ -1,0 +1,76 @@
+// The objects that are waiting to be freed.
+import shared_state { Queue, Visitor }
+import ./values { ObjectId }
+
+pub type Garbage { queue: Queue<ObjectId> = Queue() }
+  // Nothing is freed twice.
+  claim every i in 0..@queue.size() {
+    every j in 0..i {
+      item_at(@queue, i) is none or item_at(@queue, j) != item_at(@queue, i)
+    }
+  }
+
+// The prover matches on this name, where it loses track of an inlined `get`.
+spec fn item_at(queue: Queue<ObjectId>, at: Int) -> ObjectId? {
+  opaque
+  queue.get(at)
+}
+
+pub spec fn Garbage.has(self, id: ObjectId) -> Bool {
+  any at in 0..@queue.size() { item_at(@queue, at) == id }
+}
+
+pub fn Garbage.new() -> Garbage {
+  claim every id: ObjectId { not result.has(id) }
+
+  Garbage {}
+}
+
+pub fn Garbage.visit_tables(edit self, edit visitor: Visitor) {
+  claim every id: ObjectId {
+    if @has(id) { (old self).has(id) }
+  }
+
+  @queue.visit(edit visitor)
+}
+
+pub fn Garbage.is_empty(self) -> Bool { @queue.is_empty() }
+
+pub fn Garbage.add(edit self, id: ObjectId) {
+  proved require not @has(id)
+  claim every other: ObjectId {
+    if @has(other) { other == id or (old self).has(other) }
+  }
+
+  @queue.push_back(id)
+  prove @queue.size() <= old @queue.size() + 1 and item_at(@queue, old @queue.size()) == id
+  prove every at in 0..old @queue.size() { item_at(@queue, at) == item_at(old @queue, at) }
+}
+
+pub fn Garbage.take_oldest(edit self) -> ObjectId {
+  require not @is_empty()
+  claim (old self).has(result) and not @has(result)
+  claim every id: ObjectId {
+    if @has(id) { (old self).has(id) }
+  }
+
+  id = pop(edit @queue)
+  prove every i in 0..@queue.size() {
+    if item_at(@queue, i) is some(item) {
+      item_at(old @queue, i + 1) == item
+        and item != id
+        and (old self).has(item)
+        and every j in 0..i { item_at(old @queue, j + 1) != item }
+    }
+  }
+
+  id
+}
+
+fn pop(edit queue: Queue<ObjectId>) -> ObjectId {
+  proved require not queue.is_empty()
+  claim item_at(old queue, 0) == result and queue.size() == old queue.size() - 1
+  claim every at in 0..queue.size() { item_at(queue, at) == item_at(old queue, at + 1) }
+
+  queue.pop_front() else panic("the queue isn't empty")
+}
