@@ -263,6 +263,21 @@ test "a client that takes a minute to send a line is closed, even if it holds ha
   })
 }
 
+test "a client that's owed many answers may read nothing for up to a minute" {
+  pause = each(55s, 65s)
+  name = json.quote("x".repeat(256))
+  with_server(() => {
+    var lines: List<Text> = [call(1, root, "wait_for_board", name + ", 60000")]
+    for id in 2..=1000 { lines.push(call(id, result_of(1), "get_name")) }
+    expect send("bo", lines.map(line => line[..])) == []
+    _ = send("ann", [call(1, root, "create_board", name)])
+    wait(pause)
+    reply = write_bytes("bo", "", 1s)
+    expect reply.is_closed() == (pause > 1m)
+    expect (reply.bytes().count(byte => byte == '\n') == 1000) == (pause < 1m)
+  })
+}
+
 test "a line that has only partly arrived doesn't delay an answer" {
   with_server(() => {
     _ = write_bytes("bo", call(1, root, "wait_for_board", `"Launch", 60000`) + "\n\{", 1s)

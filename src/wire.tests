@@ -38,3 +38,23 @@ test "a name reads back from one line, whatever is in it" (name: Text) {
   expect line.count("\n") == 1
   expect json.parse(line).at("ok").at("name").text() == name
 }
+
+test "an id can be as large as 2^53 - 1" {
+  line = `{"id":9007199254740991,"on":{"result":9007199254740990},"method":"get_name"}`
+  expect parse(line) is :call(call) and Int(call.id) == 9_007_199_254_740_991
+}
+
+fn code_of(cause: Cause) -> Text {
+  line = encode(:failure(CallId(2), Failure { origin: CallId(1), cause }))
+  json.parse(line).at("error").at("code").text()
+}
+
+// The other codes are compared with the model.
+test code_of {
+  :bad_name             => "bad_value"
+  :bad_timeout          => "bad_value"
+  :over_limit(:objects) => "over_limit"
+  :out_of_memory        => "over_limit"
+}
+
+expect encode_violation(:too_many_results).starts_with(`{"closing":"over_limit"`)

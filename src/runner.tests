@@ -1,0 +1,51 @@
+import sim
+import ./values { root }
+
+with Shared = state.new()
+
+fn Runner.make(edit self, id: Int, method: Method, target: Value, name: Str) -> Value {
+  some(:answer(:object(named))) =
+    @run(CallId(id), method, target, [:text(name)], 0) else panic("the call returns an object")
+  :object(named.object)
+}
+
+test "at 100,000 handles, only the calls that add, find, wait or list are refused" {
+  var ann = Runner.new()
+  board = ann.make(1, :create_board, :object(root), "Launch")
+  column = ann.make(2, :add_column, board, "To do")
+  card = ann.make(3, :add_card, column, "Ship")
+  item = ann.make(5, :add_item, ann.make(4, :attach_checklist, card, "Steps"), "Tag")
+  calls: List<(Method, Value, List<Value>, Bool)> = [
+    (:add_card, column, [:text("Plan")], true),
+    (:find_card, column, [:text("Ship")], true),
+    (:wait_for_card, column, [:text("Ship"), :number(0)], true),
+    (:cards, column, [], true),
+    (:get_name, card, [], false),
+    (:rename, card, [:text("Plan")], false),
+    (:move_to, card, [column], false),
+    (:remove, card, [], false),
+    (:is_done, item, [], false),
+    (:set_done, item, [:flag(true)], false),
+  ]
+  (method, target, args, is_refused) = calls[each(0..10)]
+  handle_count = each(99_999, 100_000)
+  ending = ann.run(CallId(6), method, target, args, handle_count)
+  if is_refused and handle_count == 100_000 {
+    expect ending == :failure(Failure { origin: CallId(6), cause: :over_limit(:handles) })
+  } else {
+    expect ending is some(:answer(_))
+  }
+}
+
+test "a wait that found its object in time succeeds, even if its connection was busy until later" {
+  sim.set_max_delay(0ms)
+  var ann = Runner.new(), bo = Runner.new()
+  args: List<Value> = [:text("Launch"), :number(1000)]
+  expect ann.run(CallId(1), :wait_for_board, :object(root), args, 0) is none
+  _ = tasks.sleep(999ms)
+  expect ann.end_a_wait() is none
+  _ = bo.make(1, :create_board, :object(root), "Launch")
+  _ = tasks.sleep(1m)
+  expect ann.end_a_wait() is some((_, :answer(:object(named)))) and named.name == "Launch"
+  expect ann.end_a_wait() is none
+}
