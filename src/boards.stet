@@ -86,6 +86,8 @@ pub fn Boards.find(self, parent: ObjectId, name: Str) -> ObjectId? {
 
 pub fn Boards.add(edit self, parent: ObjectId, kind: Kind, name: Name) -> ObjectId fails Cause {
   claim @keeps_all_of(old self)
+  claim if fails { identical(self, old self) }
+  claim if succeeds { @size() <= 1_000_000 }
   claim if succeeds {
     @is_in_use(result) and not (old self).has(result) and result != root.id
   }
@@ -102,6 +104,7 @@ pub fn Boards.add(edit self, parent: ObjectId, kind: Kind, name: Name) -> Object
 
 pub fn Boards.rename(edit self, id: ObjectId, name: Name) fails Cause {
   claim @keeps_all_of(old self)
+  claim if fails { identical(self, old self) }
 
   row = @rows.at(id)
   if row.name != name and row.parent is some(parent) { @check_name_is_free(parent, row.kind, name) }
@@ -118,6 +121,7 @@ pub fn Boards.set_done(edit self, id: ObjectId, is_done: Bool) {
 pub fn Boards.move(edit self, card: ObjectId, column: ObjectId) fails Cause {
   proved require @holders(card) > 0 and card != root.id
   claim @keeps_all_of(old self)
+  claim if fails { identical(self, old self) }
 
   if @parent(card) != column { @check_has_room(column) }
   @detach(card)

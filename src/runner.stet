@@ -99,6 +99,11 @@ pub fn Runner.run(
 // A caller can always work with the objects that it has. When memory is short it can also find
 // more, one at a time, so as to remove them.
 fn check_has_room(command: Command, handle_count: Size) fails Cause {
+  // Only the calls that add, wait or list depend on memory, and each of those does.
+  claim (config.has_memory_for_growth called)
+    == (command is :add(_, _, _) | :wait(_, _, _, _) | :list(_))
+  claim (fails :out_of_memory) == (config.has_memory_for_growth returned false)
+
   match command {
     :read_name(_) | :rename(_, _) | :move(_, _) | :remove(_) | :read_done(_) | :set_done(_, _) =>
       return

@@ -187,6 +187,9 @@ pub fn State.perform(edit self, edit tx: Tx, caller: Waiter, command: Command) -
     fails Cause {
   require @may_use(caller.client, command)
 
+  // A call that fails changes nothing.
+  claim if fails { identical(self, old self) }
+
   // The caller holds each object that it's told of.
   claim if succeeds and result is :done(answer) {
     every named in objects_in(answer) { holds(@clients, caller.client, named.object.id) }

@@ -38,6 +38,11 @@ pub fn handle_connection(edit connection: Connection) {
 
 // Does all that can be done without more input, and sends the replies.
 fn catch_up(edit connection: Connection, edit session: Session) {
+  // It doesn't go back to waiting with an answer unsent, or before it has swept.
+  claim if succeeds {
+    last Session.next_reply returned none and after fill_batch returned _ { Session.sweep called }
+  }
+
   loop {
     var output = ""
     filled = fill_batch(edit connection, edit session, edit output) catch refused {
