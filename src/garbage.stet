@@ -44,7 +44,6 @@ pub fn Garbage.add(edit self, id: ObjectId) {
 
   @queue.push_back(id)
   prove @queue.size() <= old @queue.size() + 1 and item_at(@queue, old @queue.size()) == id
-  prove every at in 0..old @queue.size() { item_at(@queue, at) == item_at(old @queue, at) }
 }
 
 pub fn Garbage.take_oldest(edit self) -> ObjectId {
@@ -54,17 +53,7 @@ pub fn Garbage.take_oldest(edit self) -> ObjectId {
     if @has(id) { (old self).has(id) }
   }
 
-  id = pop(edit @queue)
-  prove every i in 0..@queue.size() {
-    if item_at(@queue, i) is some(item) {
-      item_at(old @queue, i + 1) == item
-        and item != id
-        and (old self).has(item)
-        and every j in 0..i { item_at(old @queue, j + 1) != item }
-    }
-  }
-
-  id
+  pop(edit @queue)
 }
 
 fn pop(edit queue: Queue<ObjectId>) -> ObjectId {

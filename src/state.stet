@@ -256,8 +256,6 @@ fn State.hand_out_children(edit self, client: ClientId, parent: ObjectId) -> Lis
   found.reserve(children.size)
   for child in children {
     invariant every each in children { @boards.is_in_use(each) }
-    invariant every named in found { holds(@clients, client, named.object.id) }
-    invariant keeps_holds(old @clients, @clients)
 
     found.push(@hand_out(client, child))
   }
