@@ -170,6 +170,8 @@ pub fn Boards.let_go(edit self, id: ObjectId) {
     @holders(other) == (old self).holders(other) - Int(other == id)
   }
 
+  claim every other: ObjectId { @has(other) == (old self).has(other) }
+
   edit row = @rows.at_to_edit(id)
   row.holders -= 1
   if row.is_garbage() { @garbage.add(id) }

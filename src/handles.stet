@@ -10,7 +10,7 @@ data Entry { object: Object, references: Count }
 pub type Handles {
   entries: Map<HandleId, Entry> = Map(),
   by_object: Map<Object, HandleId> = Map(),
-  last: Int = 0,  // Numbers aren't reused, so a stale handle can't reach some other object.
+  pub readonly last: Int = 0,  // Numbers aren't reused, so a stale handle can't reach an object.
 }
   claim every handle, _ in @entries { Int(handle) <= @last }
   claim every object, handle in @by_object { @entries.get(handle)?.object == object }

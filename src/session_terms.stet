@@ -89,12 +89,13 @@ spec fn own_failure(origin: CallId, cause: Cause) -> Input {
   :settled(:failure(Failure { origin, cause }))
 }
 
-// `after` has one more reference for each that was `issued`, and no handle has changed its object.
+// `after` has one more reference for each that was `issued`, and no handle, whether it's live
+// or was released, has come to mean something else.
 spec fn has_issued(before: Handles, after: Handles, issued: [Issued]) -> Bool {
-  every handle: HandleId {
+  after.last >= before.last and every handle: HandleId {
     after.references(handle)
         == before.references(handle) + issued.count(each => each.handle == handle)
-      and (before.object(handle) is none or after.object(handle) == before.object(handle))
+      and (after.object(handle) == before.object(handle) or Int(handle) > before.last)
   }
 }
 
@@ -124,6 +125,7 @@ spec fn has_released(
   }
 
   is_counted
+    and after.last == before.last
     and (left == 0 or after.object(handle) == before.object(handle))
     and every other: HandleId {
       other == handle
