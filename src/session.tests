@@ -1,3 +1,4 @@
+import runtime
 import shared_state
 import ./methods { Method }
 import ./state { Shared }
@@ -157,4 +158,15 @@ test "a caller has to forget results before it has too many" {
   _ = ann.ask(:forget([CallId(1)]))
   expect is_text(ann.call(handle(1), :get_name), "Launch")
   expect ann.call(handle(1), :get_name) fails :too_many_results
+}
+
+test "a removed board with many cards is freed while memory is short" {
+  {
+    var ann = with_card()
+    for _ in 0..2000 { _ = ann.call(handle(2), :add_card, [text("Filler")]) }
+    _ = ann.call(handle(1), :remove)
+  }
+
+  runtime.simulate_memory_shortage(true)
+  expect object_count() == 0
 }
