@@ -186,6 +186,9 @@ pub fn Boards.has_garbage(self) -> Bool { not @garbage.is_empty() }
 pub fn Boards.free_some_garbage(edit self) {
   claim every id: ObjectId { @holders(id) == (old self).holders(id) }
 
+  // Freeing is how room is made, and the shared state takes no more rows when memory is short.
+  claim @rows.size() <= old @rows.size() and @garbage.rows() <= old @garbage.rows()
+
   var rows_changed = 0
   while rows_changed < rows_per_batch and @has_garbage() { rows_changed += @free_one() }
 }

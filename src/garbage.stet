@@ -20,6 +20,9 @@ pub spec fn Garbage.has(self, id: ObjectId) -> Bool {
   any at in 0..@queue.size() { item_at(@queue, at) == id }
 }
 
+// How many rows of the shared state this takes up.
+pub spec fn Garbage.rows(self) -> Int { @queue.size() }
+
 pub fn Garbage.new() -> Garbage {
   claim every id: ObjectId { not result.has(id) }
 
