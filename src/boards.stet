@@ -7,7 +7,7 @@ import ./garbage { Garbage }
 import ./values { Cause, Kind, Limit, Named, Object, ObjectId, root }
 
 pub const max_name_size = 256
-const rows_per_batch = 1000
+const steps_per_batch = 1000
 
 pub type Name = Text where 1 <= it.size <= max_name_size and not has_control_character(it)
 
@@ -189,40 +189,25 @@ pub fn Boards.free_some_garbage(edit self) {
   // Freeing is how room is made, and the shared state takes no more rows when memory is short.
   claim @rows.size() <= old @rows.size() and @garbage.rows() <= old @garbage.rows()
 
-  var rows_changed = 0
-  while rows_changed < rows_per_batch and @has_garbage() { rows_changed += @free_one() }
+  for _ in 0..steps_per_batch {
+    if @has_garbage() { @free_a_step() }
+  }
 }
 
-// Returns how many rows it changed.
-fn Boards.free_one(edit self) -> Int {
+// Takes one child out of the first garbage object, or frees that object if it's empty.
+fn Boards.free_a_step(edit self) {
   // What's in use isn't freed, and loses none of its children.
   claim every id: ObjectId {
     if (old self).is_in_use(id) { @rows.get(id)?.children == (old @rows).get(id)?.children }
   }
 
   claim every id: ObjectId { @holders(id) == (old self).holders(id) }
+  claim @rows.size() <= old @rows.size() and @garbage.rows() <= old @garbage.rows()
 
-  id = @garbage.take_oldest()
-  children = copy @rows.at(id).children
-  @rows.remove(id)
-  spec before = @rows
-  for at, child in children {
-    invariant is_all_garbage(@garbage, @rows)
-    invariant every other: ObjectId {
-      if before.get(other) is some(was) {
-        @rows.get(other) is some(row)
-          and row.holders == was.holders
-          and row.children == was.children
-          and row.parent == if children[..at].has(other) { none } else { was.parent }
-      } else {
-        not @rows.has(other)
-      }
-    }
-
-    edit row = @rows.at_to_edit(child)
-    row.parent = none
-    if row.is_garbage() { @garbage.add(child) }
-  }
-
-  1 + children.size
+  id = @garbage.take_first()
+  child = @rows.at_to_edit(id).children.pop() else return @rows.remove(id)
+  @garbage.put_first(id)
+  edit row = @rows.at_to_edit(child)
+  row.parent = none
+  if row.is_garbage() { @garbage.put_first(child) }
 }

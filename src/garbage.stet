@@ -2,12 +2,20 @@
 import shared_state { Queue, Visitor }
 import ./values { ObjectId }
 
-pub type Garbage { queue: Queue<ObjectId> = Queue() }
+pub type Garbage {
+  // What's being taken apart, innermost last. That's at most one object of each kind, so it needs
+  // no rows of the shared state.
+  begun: List<ObjectId> = [],
+  queue: Queue<ObjectId> = Queue(),
+}
   // Nothing is freed twice.
   claim every i in 0..@queue.size() {
     every j in 0..i {
       item_at(@queue, i) is none or item_at(@queue, j) != item_at(@queue, i)
     }
+  }
+  claim every i in 0..@begun.size {
+    not is_queued(@queue, @begun[i]) and every j in 0..i { @begun[j] != @begun[i] }
   }
 
 // The prover matches on this name, where it loses track of an inlined `get`.
@@ -16,9 +24,11 @@ spec fn item_at(queue: Queue<ObjectId>, at: Int) -> ObjectId? {
   queue.get(at)
 }
 
-pub spec fn Garbage.has(self, id: ObjectId) -> Bool {
-  any at in 0..@queue.size() { item_at(@queue, at) == id }
+spec fn is_queued(queue: Queue<ObjectId>, id: ObjectId) -> Bool {
+  any at in 0..queue.size() { item_at(queue, at) == id }
 }
+
+pub spec fn Garbage.has(self, id: ObjectId) -> Bool { @begun.has(id) or is_queued(@queue, id) }
 
 // How many rows of the shared state this takes up.
 pub spec fn Garbage.rows(self) -> Int { @queue.size() }
@@ -37,7 +47,7 @@ pub fn Garbage.visit_tables(edit self, edit visitor: Visitor) {
   @queue.visit(edit visitor)
 }
 
-pub fn Garbage.is_empty(self) -> Bool { @queue.is_empty() }
+pub fn Garbage.is_empty(self) -> Bool { @begun.is_empty() and @queue.is_empty() }
 
 pub fn Garbage.add(edit self, id: ObjectId) {
   proved require not @has(id)
@@ -49,14 +59,24 @@ pub fn Garbage.add(edit self, id: ObjectId) {
   prove @queue.size() <= old @queue.size() + 1 and item_at(@queue, old @queue.size()) == id
 }
 
-pub fn Garbage.take_oldest(edit self) -> ObjectId {
+pub fn Garbage.put_first(edit self, id: ObjectId) {
+  proved require not @has(id)
+  claim every other: ObjectId { @has(other) == (other == id or (old self).has(other)) }
+  claim @rows() == old @rows()
+
+  @begun.push(id)
+}
+
+pub fn Garbage.take_first(edit self) -> ObjectId {
   require not @is_empty()
   claim (old self).has(result) and not @has(result)
   claim every id: ObjectId {
     if @has(id) { (old self).has(id) }
   }
 
-  pop(edit @queue)
+  claim @rows() <= old @rows()
+
+  @begun.pop() else pop(edit @queue)
 }
 
 fn pop(edit queue: Queue<ObjectId>) -> ObjectId {

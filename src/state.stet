@@ -161,7 +161,8 @@ pub fn State.let_go(edit self, edit tx: Tx, client: ClientId, ids: [ObjectId]) {
 // Frees the objects that nobody can reach, until it's canceled.
 pub fn keep_freeing_garbage() {
   while not tasks.is_canceled() and garbage_added.wait_until(forever, has_garbage) {
-    free_garbage()
+    // A panic or a lack of memory in this task itself would end the server.
+    tasks.isolated(free_garbage) catch _ { _ = tasks.sleep(1s) }
   }
 }
 
