@@ -1,0 +1,74 @@
+"""What the scripts share. PROGRAM has the server's path, and PORT a free port."""
+import contextlib
+import json
+import os
+import socket
+import subprocess
+import time
+
+PORT = int(os.environ["PORT"])
+
+
+class Client:
+    def __init__(self):
+        self.socket = socket.create_connection(("127.0.0.1", PORT), timeout=60)
+        self.lines = self.socket.makefile("rb")
+        self.last_id = 0
+        self.unsent = []
+
+    def call(self, on, method, *args):
+        self.last_id += 1
+        self.unsent.append({"id": self.last_id, "on": on, "method": method, "args": args})
+        return {"result": self.last_id}
+
+    def forget_since(self, first_id):
+        self.unsent.append({"forget": list(range(first_id, self.last_id + 1))})
+
+    def ask(self, on, method, *args):
+        self.call(on, method, *args)
+        self.forget_since(self.last_id)
+        return self.replies(1)[0]
+
+    def make(self, on, method, name):
+        return {"handle": self.ask(on, method, name)["ok"]["handle"]}
+
+    def flush(self):
+        if self.unsent:
+            self.socket.sendall("".join(json.dumps(each) + "\n" for each in self.unsent).encode())
+        self.unsent = []
+
+    def close(self):
+        self.lines.close()
+        self.socket.close()
+
+    def replies(self, count):
+        self.flush()
+        return [json.loads(self.lines.readline()) for _ in range(count)]
+
+
+def fill(client, column, count, name):
+    """Adds cards in batches, and sends them all before it reads any reply."""
+    for start in range(0, count, 1000):
+        first_id = client.last_id + 1
+        for _ in range(min(1000, count - start)):
+            client.call(column, "add_card", name)
+        client.forget_since(first_id)
+    return client.replies(count)
+
+
+def wait_for_room():
+    client, deadline = Client(), time.monotonic() + 30
+    while "error" in client.ask("root", "create_board", "Roomy"):
+        assert time.monotonic() < deadline
+
+
+@contextlib.contextmanager
+def running_server(**settings):
+    command = [os.environ["PROGRAM"], "--listen", f"127.0.0.1:{PORT}"]
+    server = subprocess.Popen(command, stdout=subprocess.PIPE, env={**os.environ, **settings})
+    try:
+        assert server.stdout.readline().startswith(b"listening on")
+        yield server
+    finally:
+        server.kill()
+        server.wait()
