@@ -1,35 +1,74 @@
 #!/usr/bin/env python3
 """Runs the built server out of memory."""
+import time
+
 from harness import Client, fill, running_server, wait_for_room
 
+LONG_NAME = "x" * 256
+SHORT_OF_MEMORY = "the server is short of memory"
 
-def small_server():
-    return running_server(STET_MEMORY=str(128 << 20))
+
+def small_server(megabytes):
+    return running_server(STET_MEMORY=str(megabytes << 20))
+
+
+def fill_memory(board, name=LONG_NAME):
+    """Adds columns of 2,000 cards until the server refuses, and returns how many are full."""
+    for number in range(500):
+        filler = Client()
+        column = filler.call(filler.call("root", "open_board", board), "add_column", f"{number}")
+        filler.replies(2)
+        refusal = fill(filler, column, 2000, name)[-1].get("error")
+        filler.close()
+        if refusal:
+            assert refusal["message"] == SHORT_OF_MEMORY
+            return number
+    raise AssertionError("memory never ran short")
+
+
+def remove_board(name):
+    client = Client()
+    assert "ok" in client.ask(client.make("root", "open_board", name), "remove")
+    client.close()
 
 
 def short_of_memory():
     ann = Client()
     ann.make("root", "create_board", "Heavy")
-    refusal = None
-    for number in range(500):
-        filler = Client()
-        column = filler.call(filler.call("root", "open_board", "Heavy"), "add_column", f"{number}")
-        filler.replies(2)
-        refusal = fill(filler, column, 2000, "x" * 256)[-1].get("error")
-        if refusal:
-            break
-        filler.close()
-    assert refusal["message"] == "the server is short of memory"
-    filler.close()
-
+    fill_memory("Heavy")
     assert "ok" in ann.ask(ann.make("root", "open_board", "Heavy"), "remove")
     ann.close()
     wait_for_room()
 
 
+def holder_lets_go(let_go):
+    """Only Ann's 30,000 cards can make room, and she lets go of them once memory is short."""
+    ann = Client()
+    board = ann.make("root", "create_board", "Ann's")
+    for number in range(3):
+        fill(ann, ann.make(board, "add_column", f"{number}"), 10_000, LONG_NAME)
+    assert "ok" in ann.ask(board, "remove")
+
+    bo = Client()
+    heavy = bo.make("root", "create_board", "Heavy")
+    columns = [bo.make(heavy, "add_column", f"Later {number}") for number in range(20)]
+    fill_memory("Heavy")
+    let_go(ann)
+
+    deadline = time.monotonic() + 30
+    for column in columns:
+        added = 0
+        while added < 1000:
+            assert time.monotonic() < deadline, "Ann's cards weren't freed"
+            added += sum("ok" in reply for reply in fill(bo, column, 1000 - added, LONG_NAME))
+            time.sleep(0.05)
+
+
 def main():
-    with small_server():
+    with small_server(128):
         short_of_memory()
+    with small_server(64):
+        holder_lets_go(Client.close)
 
 
 main()
