@@ -22,7 +22,8 @@ class Client:
         return {"result": self.last_id}
 
     def forget_since(self, first_id):
-        self.unsent.append({"forget": list(range(first_id, self.last_id + 1))})
+        ids = list(range(first_id, self.last_id + 1))
+        self.unsent += [{"forget": ids[at:at + 1000]} for at in range(0, len(ids), 1000)]
 
     def ask(self, on, method, *args):
         self.call(on, method, *args)

@@ -42,16 +42,23 @@ def short_of_memory():
 
 
 def holder_lets_go(let_go):
-    """Only Ann's 30,000 cards can make room, and she lets go of them once memory is short."""
+    """Ann holds 29,000 removed cards, in every way that she can. She lets go of them once memory is
+    short, and that has to make room for 25,000 others."""
     ann = Client()
     board = ann.make("root", "create_board", "Ann's")
-    for number in range(3):
-        fill(ann, ann.make(board, "add_column", f"{number}"), 10_000, LONG_NAME)
+    columns = [ann.make(board, "add_column", f"{number}") for number in range(3)]
+    for column in columns[:2]:
+        fill(ann, column, 10_000, LONG_NAME)
+    for _ in range(9000):
+        ann.call(columns[2], "add_card", LONG_NAME)
+    ann.replies(9000)
+    for number in range(999):
+        ann.call("root", "wait_for_board", f"{number}".ljust(256), 3_600_000)
     assert "ok" in ann.ask(board, "remove")
 
     bo = Client()
     heavy = bo.make("root", "create_board", "Heavy")
-    columns = [bo.make(heavy, "add_column", f"Later {number}") for number in range(20)]
+    columns = [bo.make(heavy, "add_column", f"Later {number}") for number in range(25)]
     fill_memory("Heavy")
     let_go(ann)
 
@@ -62,13 +69,33 @@ def holder_lets_go(let_go):
             assert time.monotonic() < deadline, "Ann's cards weren't freed"
             added += sum("ok" in reply for reply in fill(bo, column, 1000 - added, LONG_NAME))
             time.sleep(0.05)
+    if let_go in (release_and_forget, forget_and_release):
+        assert "ok" in ann.ask("root", "open_board", "Heavy")
+
+
+def release_and_forget(client):
+    client.unsent += [{"release": handle} for handle in [1, *range(1, 29_005)]]
+    assert all("released" in reply for reply in client.replies(29_005))
+    client.forget_since(20_000)
+    client.flush()
+
+
+def forget_and_release(client):
+    client.forget_since(20_000)
+    release_and_forget(client)
+
+
+def break_the_protocol(client):
+    client.unsent.append("goodbye")
+    assert client.replies(1)[0]["closing"] == "bad_message"
 
 
 def main():
     with small_server(128):
         short_of_memory()
-    with small_server(64):
-        holder_lets_go(Client.close)
+    for let_go in [Client.close, break_the_protocol, release_and_forget, forget_and_release]:
+        with small_server(64):
+            holder_lets_go(let_go)
 
 
 main()
