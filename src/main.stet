@@ -14,7 +14,7 @@ import ./talk
 // Nothing goes round the functions whose claims say when a call may run and an object may go.
 claim never uses state.State.perform except [runner.Runner.run]
 claim never uses runner.Runner.run except [session.Session.next_reply]
-claim never uses state.State.let_go except [runner.Runner.let_go]
+claim never uses state.State.let_go except [runner.Runner.let_go, state.leave]
 claim never uses runner.Runner.let_go except [session.Session.sweep]
 
 data Options is cli.Cli {

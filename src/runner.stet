@@ -8,11 +8,7 @@ import ./values { Answer, CallId, Cause, ClientId, Failure, Kind, Limit, Named, 
 import ./waits { Waiter }
 
 // However the connection ends, even in a panic, this is dropped, and that runs the cleanup.
-unique type Membership { client: ClientId } cleanup leave(client)
-
-fn leave(client: ClientId) {
-  shared_state.change(Shared, (state, tx) => state.leave(edit tx, client))
-}
+unique type Membership { client: ClientId } cleanup state.leave(client)
 
 // A call that has begun, and is waiting for an object to appear.
 pub data Wait { id: CallId, target: Object, kind: Kind, deadline: MonotonicTime }
@@ -155,13 +151,12 @@ pub fn Runner.remove_targets(self, edit objects: Set<Object>) {
 
 // Call this with no arrival pending, since that may be for one of these objects.
 pub fn Runner.let_go(self, objects: Set<Object>) {
-  claim before state.State.let_go(_, _, whose, ids) {
-    whose == @member.client and every id in ids {
-      any object in objects { object.id == id }
-    }
+  claim before state.State.let_go(_, _, whose, id) {
+    whose == @member.client and any object in objects { object.id == id }
   }
 
   client = @member.client
-  ids = objects.map(object => object.id)
-  shared_state.change(Shared, (state, tx) => state.let_go(edit tx, client, ids))
+  for object in objects {
+    shared_state.change(Shared, (state, tx) => state.let_go(edit tx, client, object.id))
+  }
 }

@@ -46,8 +46,8 @@ pub type State {
     }
   }
 
-  // Nobody loses a hold, except by letting go or leaving.
-  claim every method except [let_go, leave] { keeps_holds(old @clients, @clients) }
+  // Nobody loses a hold, except by letting go.
+  claim every method except [let_go] { keeps_holds(old @clients, @clients) }
 
 fn State.visit_tables(edit self, edit visitor: Visitor) {
   @boards.visit_tables(edit visitor)
@@ -71,40 +71,48 @@ pub fn State.join(edit self) -> ClientId {
   client
 }
 
-// A cleanup may run twice, so this does nothing for a client that has left.
-pub fn State.leave(edit self, edit tx: Tx, client: ClientId) {
-  claim every other: ClientId {
-    every id: ObjectId {
-      holds(@clients, other, id) == (other != client and holds(old @clients, other, id))
-    }
+// Lets go of all that the client has. This has to work when memory is short, so each change is a
+// small one. A cleanup may run twice, and then it carries on from where it was stopped.
+pub fn leave(client: ClientId) {
+  // Nobody else loses anything.
+  claim before State.let_go(_, _, whose, _) { whose == client }
+
+  if not shared_state.read(Shared, state => state.clients.has(client)) { return }
+  for call in shared_state.read(Shared, state => state.waits.calls_of(client)) {
+    shared_state.change(Shared, (state, _) => state.stop_waiting(Waiter { client, call }))
   }
 
-  held = (@clients.get(client) else return).held_ids()
-  for at, id in held {
-    invariant is_counted(@boards, @holders)
-    invariant every each: ObjectId {
-      every other: ClientId {
-        holders_of(@holders, each).has(other)
-          == (holds(@clients, other, each) and not (other == client and held[..at].has(each)))
-      }
-    }
-
-    @holders = proof_only(without_holder(@holders, id, client))
-    @boards.let_go(id)
+  while shared_state.read(Shared, state => state.has_arrival(client)) {
+    _ = shared_state.change(Shared, (state, _) => state.take_arrival(client))
   }
 
-  @waits.remove_client(client)
-  @clients.remove(client)
-  if @boards.has_garbage() { tx.wake_all(garbage_added) }
+  while shared_state.read(Shared, state => state.clients.at(client).any_held()) is some(id) {
+    shared_state.change(Shared, (state, tx) => state.let_go(edit tx, client, id))
+    _ = tasks.yield_now()  // The client has no waits left, so nothing can be handed to it.
+  }
+
+  shared_state.change(Shared, (state, _) => state.remove_client(client))
 }
 
-fn Client.held_ids(self) -> List<ObjectId> {
-  claim every id: ObjectId { result.has(id) == @held.has(id) }
-  claim every i in 0..result.size {
-    every j in 0..i { result[j] != result[i] }
-  }
+data Found { id: ObjectId }
 
-  @held.keys()
+// There may be no room for a list of them all.
+fn Client.any_held(self) -> ObjectId? {
+  @held.each((id, _) => fail Found { id }) catch found { return found.id }
+  none
+}
+
+fn Client.holds_something(self) -> Bool {
+  claim every id: ObjectId { result or not @held.has(id) }
+
+  ids = @held.keys()  // A proof can follow this, and not `is_empty`.
+  prove every id: ObjectId { ids.has(id) == @held.has(id) }
+  not ids.is_empty()
+}
+
+fn State.remove_client(edit self, client: ClientId) {
+  if @clients.at(client).holds_something() { panic("a client lets go of everything first") }
+  @clients.remove(client)
 }
 
 // An object is held in the same change that finds it, so that nobody can free it in between.
@@ -122,39 +130,23 @@ fn State.hand_out(edit self, client: ClientId, id: ObjectId) -> Named {
   @boards.named(id)
 }
 
-// Call this with no arrival pending, since that may be for one of these objects.
-pub fn State.let_go(edit self, edit tx: Tx, client: ClientId, ids: [ObjectId]) {
+// Call this with no arrival pending, since that may be for this object. It takes just one, because
+// a change copies each row that it edits, and there may be no room for many.
+pub fn State.let_go(edit self, edit tx: Tx, client: ClientId, id: ObjectId) {
   require not @has_arrival(client)
   claim every other: ClientId {
-    every id: ObjectId {
-      holds(@clients, other, id)
-        == (holds(old @clients, other, id) and not (other == client and ids.has(id)))
+    every each: ObjectId {
+      holds(@clients, other, each)
+        == (holds(old @clients, other, each) and not (other == client and each == id))
     }
   }
 
-  for at, id in ids {
-    invariant is_counted(@boards, @holders)
-    invariant every each: ObjectId {
-      every other: ClientId {
-        holders_of(@holders, each).has(other) == holds(@clients, other, each)
-      }
-    }
-
-    invariant every other: ClientId {
-      every each: ObjectId {
-        holds(@clients, other, each)
-          == (holds(old @clients, other, each) and not (other == client and ids[..at].has(each)))
-      }
-    }
-
-    if not @clients.at(client).held.has(id) { panic("a client lets go of only what it holds") }
-    prove holds(@clients, client, id) and holders_of(@holders, id).has(client)
-    prove @boards.holders(id) > 0
-    @clients.at_to_edit(client).held.remove(id)
-    @holders = proof_only(without_holder(@holders, id, client))
-    @boards.let_go(id)
-  }
-
+  if not @clients.at(client).held.has(id) { panic("a client lets go of only what it holds") }
+  prove holds(@clients, client, id) and holders_of(@holders, id).has(client)
+  prove @boards.holders(id) > 0
+  @clients.at_to_edit(client).held.remove(id)
+  @holders = proof_only(without_holder(@holders, id, client))
+  @boards.let_go(id)
   if @boards.has_garbage() { tx.wake_all(garbage_added) }
 }
 

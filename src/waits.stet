@@ -42,7 +42,6 @@ pub fn Waits.take_waiters(edit self, sought: Sought) -> List<Waiter> {
   waiters
 }
 
-pub fn Waits.remove_client(edit self, client: ClientId) {
-  calls = @by_client.get(client)?.keys() else []
-  for call in calls { @remove(Waiter { client, call }) }
+pub fn Waits.calls_of(self, client: ClientId) -> List<CallId> {
+  @by_client.get(client)?.keys() else []
 }

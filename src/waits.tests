@@ -6,7 +6,7 @@ test "a wait leaves nothing behind, however it ends" {
   match each("found", "timed out", "left") {
     "found" => expect waits.take_waiters(sought) == [waiter]
     "timed out" => waits.remove(waiter)
-    else => waits.remove_client(waiter.client)
+    else => for call in waits.calls_of(waiter.client) { waits.remove(Waiter { ..waiter, call }) }
   }
 
   expect waits.by_sought.is_empty() and waits.by_client.is_empty()

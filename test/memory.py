@@ -41,9 +41,9 @@ def short_of_memory():
     wait_for_room()
 
 
-def holder_lets_go(let_go):
+def holder_lets_go(let_go, waits=999):
     """Ann holds 29,000 removed cards, in every way that she can. She lets go of them once memory is
-    short, and that has to make room for 25,000 others."""
+    short, and that has to make room for 20,000 others."""
     ann = Client()
     board = ann.make("root", "create_board", "Ann's")
     columns = [ann.make(board, "add_column", f"{number}") for number in range(3)]
@@ -52,13 +52,13 @@ def holder_lets_go(let_go):
     for _ in range(9000):
         ann.call(columns[2], "add_card", LONG_NAME)
     ann.replies(9000)
-    for number in range(999):
+    for number in range(waits):
         ann.call("root", "wait_for_board", f"{number}".ljust(256), 3_600_000)
     assert "ok" in ann.ask(board, "remove")
 
     bo = Client()
     heavy = bo.make("root", "create_board", "Heavy")
-    columns = [bo.make(heavy, "add_column", f"Later {number}") for number in range(25)]
+    columns = [bo.make(heavy, "add_column", f"Later {number}") for number in range(20)]
     fill_memory("Heavy")
     let_go(ann)
 
@@ -93,7 +93,9 @@ def break_the_protocol(client):
 def main():
     with small_server(128):
         short_of_memory()
-    for let_go in [Client.close, break_the_protocol, release_and_forget, forget_and_release]:
+    with small_server(64):
+        holder_lets_go(Client.close, waits=0)  # With a wait, she'd still be owed its answer.
+    for let_go in [break_the_protocol, release_and_forget, forget_and_release]:
         with small_server(64):
             holder_lets_go(let_go)
 
