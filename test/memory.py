@@ -41,6 +41,25 @@ def short_of_memory():
     wait_for_room()
 
 
+def names_get_longer():
+    """Memory is filled with short names, and then callers make every one of them long."""
+    ann = Client()
+    board = ann.make("root", "create_board", "Heavy")
+    for number in range(fill_memory("Heavy", "x")):
+        bo = Client()
+        column = bo.make(bo.make("root", "open_board", "Heavy"), "find_column", f"{number}")
+        for _ in range(2000):
+            bo.call(bo.call(column, "find_card", "x"), "rename", LONG_NAME)
+        errors = {reply["error"]["message"] for reply in bo.replies(4000) if "error" in reply}
+        assert errors <= {SHORT_OF_MEMORY}
+        bo.close()
+
+    assert ann.ask(board, "get_name")["ok"] == "Heavy"
+    ann.close()
+    remove_board("Heavy")
+    wait_for_room()
+
+
 def holder_lets_go(let_go, waits=999):
     """Ann holds 29,000 removed cards, in every way that she can. She lets go of them once memory is
     short, and that has to make room for 20,000 others."""
@@ -93,6 +112,8 @@ def break_the_protocol(client):
 def main():
     with small_server(128):
         short_of_memory()
+    with small_server(64):
+        names_get_longer()
     with small_server(64):
         holder_lets_go(Client.close, waits=0)  # With a wait, she'd still be owed its answer.
     for let_go in [break_the_protocol, release_and_forget, forget_and_release]:
