@@ -170,3 +170,37 @@ test "a removed board with many cards is freed while memory is short" {
   runtime.simulate_memory_shortage(true)
   expect object_count() == 0
 }
+
+// Counts the objects, the waits, and the bytes in the names of handles 1 to 5.
+fn Session.footprint(edit self) -> (Int, Int, Int) {
+  var bytes = 0
+  for number in 1..=5 {
+    [:answer(_, :text(name))] = @call(handle(number), :get_name) else panic("it has no name")
+    bytes += name.size
+  }
+
+  (object_count(), @runner.waits.size, bytes)
+}
+
+test "while memory is short, no call on any object makes the server keep more" {
+  var ann = with_card()
+  _ = ann.call(handle(3), :attach_checklist, [text("Steps")])
+  _ = ann.call(handle(4), :add_item, [text("Tag")])
+  before = ann.footprint()
+  runtime.simulate_memory_shortage(true)
+  name = text("x".repeat(256))
+  choices: List<List<Operand>> = [
+    [],
+    [name],
+    [name, :literal(:number(1000))],
+    [handle(2)],
+    [:literal(:flag(true))],
+  ]
+  method = each(Method.all)
+  for number in 0..=5 {
+    for args in choices {
+      _ = ann.call(if number == 0 { :root } else { handle(number) }, method, args)
+      expect ann.footprint() == before
+    }
+  }
+}
