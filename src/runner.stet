@@ -92,24 +92,23 @@ pub fn Runner.run(
   }
 }
 
-// A caller can always work with the objects that it has. When memory is short it can also find
-// more, one at a time, so as to remove them.
+// When memory is short, a caller can still find objects, one at a time, so as to remove them. At
+// its limit of handles, it can still work with the objects that it has.
 fn check_has_room(command: Command, handle_count: Size) fails Cause {
-  // Only the calls that add, wait or list depend on memory, and each of those does.
+  // Only the calls that add, rename, wait or list depend on memory, and each of those does.
   claim (config.has_memory_for_growth called)
-    == (command is :add(_, _, _) | :wait(_, _, _, _) | :list(_))
+    == (command is :add(_, _, _) | :rename(_, _) | :wait(_, _, _, _) | :list(_))
   claim (fails :out_of_memory) == (config.has_memory_for_growth returned false)
 
-  match command {
-    :read_name(_) | :rename(_, _) | :move(_, _) | :remove(_) | :read_done(_) | :set_done(_, _) =>
-      return
-    :add(_, _, _) | :wait(_, _, _, _) | :list(_) => if not config.has_memory_for_growth() {
-      fail :out_of_memory
-    }
-    :find(_, _, _) => {}
+  (needs_memory, needs_handles) = match command {
+    :read_name(_) | :move(_, _) | :remove(_) | :read_done(_) | :set_done(_, _) => (false, false)
+    :add(_, _, _) | :wait(_, _, _, _) | :list(_) => (true, true)
+    :rename(_, _) => (true, false)
+    :find(_, _, _) => (false, true)
   }
 
-  if handle_count >= Limit.handles.max { fail :over_limit(:handles) }
+  if needs_memory and not config.has_memory_for_growth() { fail :out_of_memory }
+  if needs_handles and handle_count >= Limit.handles.max { fail :over_limit(:handles) }
 }
 
 // Returns none if no wait has found its object or run out of time.
