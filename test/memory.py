@@ -1,6 +1,7 @@
 #!/usr/bin/env python3
 """Runs the built server out of memory."""
 import time
+from concurrent.futures import ThreadPoolExecutor
 
 from harness import Client, fill, running_server, wait_for_room
 
@@ -60,6 +61,28 @@ def names_get_longer():
     wait_for_room()
 
 
+def list_cards(client, column, count):
+    """Returns whether the list was given. If it's refused, the client's handle still works."""
+    reply = client.ask(column, "cards")
+    if "ok" in reply:
+        assert len(reply["ok"]) == count
+    else:
+        assert reply["error"]["message"] == SHORT_OF_MEMORY
+    assert "ok" in client.ask(column, "get_name")
+    return "ok" in reply
+
+
+def many_large_lists():
+    ann = Client()
+    column = ann.make(ann.make("root", "create_board", "Wide"), "add_column", "Full")
+    fill(ann, column, 10_000, '"' * 256)
+    clients = [Client() for _ in range(30)]
+    columns = [each.make(each.make("root", "open_board", "Wide"), "find_column", "Full")
+               for each in clients]
+    with ThreadPoolExecutor(30) as pool:
+        assert any(list(pool.map(list_cards, clients, columns, [10_000] * 30)))
+
+
 def holder_lets_go(let_go, waits=999):
     """Ann holds 29,000 removed cards, in every way that she can. She lets go of them once memory is
     short, and that has to make room for 20,000 others."""
@@ -112,6 +135,8 @@ def break_the_protocol(client):
 def main():
     with small_server(128):
         short_of_memory()
+    with small_server(128):
+        many_large_lists()
     with small_server(64):
         names_get_longer()
     with small_server(64):
