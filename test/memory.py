@@ -83,6 +83,32 @@ def many_large_lists():
         assert any(list(pool.map(list_cards, clients, columns, [10_000] * 30)))
 
 
+def lists_as_memory_fills(name, count):
+    """However much is in use, a list is given or refused, to a new caller or one that has them all."""
+    ann, hoarder = Client(), Client()
+    board = ann.make("root", "create_board", "Growing")
+    its_board = hoarder.make("root", "open_board", "Growing")
+    given = []
+    for number in range(50):
+        filler = Client()
+        column = filler.ask(filler.make("root", "open_board", "Growing"), "add_column", f"{number}")
+        if "error" in column:
+            break
+        replies = fill(filler, {"handle": column["ok"]["handle"]}, count, name)
+        filler.close()
+        added = sum("ok" in reply for reply in replies)
+        bo = Client()
+        column = bo.make(bo.make("root", "open_board", "Growing"), "find_column", f"{number}")
+        given.append(list_cards(bo, column, added))
+        bo.close()
+        if (number + 1) * count < 100_000:
+            list_cards(hoarder, hoarder.make(its_board, "find_column", f"{number}"), added)
+        if given[-3:] == [False] * 3:
+            break
+    assert given[0] and not given[-1]
+    assert "ok" in ann.ask(board, "get_name")
+
+
 def holder_lets_go(let_go, waits=999):
     """Ann holds 29,000 removed cards, in every way that she can. She lets go of them once memory is
     short, and that has to make room for 20,000 others."""
@@ -137,6 +163,9 @@ def main():
         short_of_memory()
     with small_server(128):
         many_large_lists()
+    for name, count in [("x", 10_000), (LONG_NAME, 3000), ('"' * 256, 10_000)]:
+        with small_server(64):
+            lists_as_memory_fills(name, count)
     with small_server(64):
         names_get_longer()
     with small_server(64):
