@@ -75,6 +75,16 @@ pub fn Boards.children(self, id: ObjectId) -> [ObjectId] {
   @rows.at(id).children
 }
 
+// The most bytes that it takes to hold each child and write it as JSON. These numbers were
+// measured, and test/memory.py checks them. A change needs room for about five copies of each row
+// that it edits.
+pub fn Boards.memory_to_list(self, id: ObjectId) -> Int {
+  @children(id).sum(child => {
+    row = @rows.at(child)
+    1400 + 10 * row.name.size + 40 * row.children.size
+  })
+}
+
 pub fn Boards.is_done(self, id: ObjectId) -> Bool { @rows.at(id).is_done }
 
 // Returns the first child that has this name.

@@ -170,6 +170,8 @@ fn has_garbage() -> Bool {
   shared_state.read(Shared, state => state.boards.has_garbage())
 }
 
+pub fn State.memory_to_list(self, parent: ObjectId) -> Int { @boards.memory_to_list(parent) }
+
 pub fn State.object_count(self) -> Int { @boards.size() }
 
 // A call that's `waiting` ends with an Arrival, or with `stop_waiting`.
