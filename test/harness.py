@@ -1,8 +1,10 @@
 """What the scripts share. PROGRAM has the server's path, and PORT a free port."""
 import contextlib
+import itertools
 import json
 import os
 import socket
+import struct
 import subprocess
 import time
 
@@ -42,6 +44,10 @@ class Client:
         self.lines.close()
         self.socket.close()
 
+    def reset(self):
+        self.socket.setsockopt(socket.SOL_SOCKET, socket.SO_LINGER, struct.pack("ii", 1, 0))
+        self.close()
+
     def replies(self, count):
         self.flush()
         return [json.loads(self.lines.readline()) for _ in range(count)]
@@ -61,6 +67,29 @@ def wait_for_room():
     client, deadline = Client(), time.monotonic() + 30
     while "error" in client.ask("root", "create_board", "Roomy"):
         assert time.monotonic() < deadline
+
+
+def waiting_client():
+    """Returns a client that has begun an hour's wait, or None if the server is full."""
+    client = Client()
+    client.call("root", "wait_for_board", "Never", 3_600_000)
+    return None if client.ask("root", "boards").get("closing") == "full" else client
+
+
+def take_every_place():
+    clients = list(itertools.islice(iter(waiting_client, None), 100))
+    assert 0 < len(clients) < 100
+    return clients
+
+
+def wait_for_places(count, seconds):
+    clients, deadline = [], time.monotonic() + seconds
+    while len(clients) < count:
+        assert time.monotonic() < deadline, "callers that have gone still have their places"
+        if client := waiting_client():
+            clients.append(client)
+        else:
+            time.sleep(0.2)
 
 
 @contextlib.contextmanager

@@ -1,8 +1,9 @@
 #!/usr/bin/env python3
 """Tries the built server, for what a simulation can't show: real sockets, speed and size."""
 import socket
+import time
 
-from harness import Client, fill, running_server, wait_for_room
+from harness import Client, fill, running_server, take_every_place, wait_for_places, wait_for_room
 
 
 def many_clients():
@@ -108,6 +109,18 @@ def shutdown_with_waiting_clients(server):
     assert server.wait(10) == 0
 
 
+def departed_callers():
+    """A caller's close looks like a half-close at first. Its system resets it a minute or two later,
+    which slow/departed.py waits for."""
+    clients = take_every_place()
+    for client in clients:
+        client.socket.shutdown(socket.SHUT_WR)
+    time.sleep(0.2)
+    for client in clients:
+        client.reset()
+    wait_for_places(len(clients), 15)
+
+
 def main():
     with running_server() as server:
         many_clients()
@@ -117,6 +130,8 @@ def main():
         largest_list()
         full_server()
         shutdown_with_waiting_clients(server)
+    with running_server(STET_MEMORY=str(64 << 20)):
+        departed_callers()
 
 
 main()

@@ -1,0 +1,16 @@
+#!/usr/bin/env python3
+"""Callers that close while they wait give their places back, once keepalive shows that they've gone.
+
+It takes a few minutes: PROGRAM=tmp/main PORT=9000 slow/departed.py
+"""
+import pathlib
+import sys
+
+sys.path.insert(0, str(pathlib.Path(__file__).parent.parent / "test"))
+from harness import running_server, take_every_place, wait_for_places
+
+with running_server(STET_MEMORY=str(64 << 20)):
+    clients = take_every_place()
+    for client in clients:
+        client.close()
+    wait_for_places(len(clients), 300)
