@@ -1,5 +1,6 @@
 #!/usr/bin/env python3
 """Tries the built server, for what a simulation can't show: real sockets, speed and size."""
+import itertools
 import socket
 import time
 
@@ -113,8 +114,12 @@ def departed_callers():
     """A caller's close looks like a half-close at first. Its system resets it a minute or two later,
     which slow/departed.py waits for."""
     clients = take_every_place()
-    for client in clients:
-        client.socket.shutdown(socket.SHUT_WR)
+    last_words = [b"", b'{"id":', b'{"forget":[1]}\n', b'{"id":9,"on":"root","method":"boards"}\n']
+    cases = itertools.cycle(itertools.product(last_words, [False, True]))
+    for client, (words, half_closes) in zip(clients, cases):
+        client.socket.sendall(words)
+        if half_closes:
+            client.socket.shutdown(socket.SHUT_WR)
     time.sleep(0.2)
     for client in clients:
         client.reset()
