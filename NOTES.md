@@ -42,7 +42,8 @@
   is closed after a minute, as is one that takes a minute to send a line or reads nothing for one.
 - A caller may send 4 MB ahead of the replies that it has read. Beyond that, it has to read.
 - After a caller closes its sending side, its calls still run and are answered. The server can't
-  tell that from a disconnect until it writes, so a departed caller's held calls may still run.
+  tell that from a disconnect until it writes, or for about two minutes. Until then, a departed
+  caller that's owed an answer keeps its place and its objects, and its held calls may still run.
 - A last line with no newline is ignored.
 - When the server closes a connection or shuts down, held calls are dropped unanswered. If a
   connection breaks or the server shuts down, a call that got no answer may or may not have run.

@@ -107,10 +107,12 @@ fn wait_for_work(edit connection: Connection, session: Session) {
   if event is :timed_out and session.is_empty() { fail EndReason.idle }
 }
 
-// A shutdown doesn't interrupt this wait, so it's kept short.
+// Neither a shutdown nor a reset interrupts this wait, so it's kept short. If the caller has gone
+// for good, a keepalive probe brings a reset.
 fn wait_without_input(edit connection: Connection, session: Session) {
   connection.mark_idle()
   if listener.is_draining() { fail EndReason.draining }
+  if Net.peek(connection.socket) is :broken { fail EndReason.aborted }
   timeout = min(time_to_deadline(session), 1s)
   _ = connection.wait_for(session.arrival_signal(), timeout, () => session.has_arrival())
 }
