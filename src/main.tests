@@ -278,6 +278,25 @@ test "a client that's owed many answers may read nothing for up to a minute" {
   })
 }
 
+test "a wait times out even if its caller is slow to read, and its chain doesn't run" {
+  name = json.quote("x".repeat(256))
+  with_server(() => {
+    var lines: List<Text> = [
+      call(1, root, "wait_for_board", `"Launch", 5000`),
+      call(2, result_of(1), "remove"),
+      call(3, root, "wait_for_board", name + ", 60000"),
+    ]
+    for id in 4..=1000 { lines.push(call(id, result_of(3), "get_name")) }
+    expect send("bo", lines.map(line => line[..])) == []
+    _ = send("cy", [call(1, root, "create_board", name)])
+    wait(20s)
+    set_up("ann")
+    replies = ask("bo", [])
+    expect replies.has("1 timed_out from 1") and replies.has("2 timed_out from 1")
+    expect ask("ann", [call(4, root, "open_board", `"Launch"`)]) == ["4 board Launch"]
+  })
+}
+
 test "a line that has only partly arrived doesn't delay an answer" {
   with_server(() => {
     _ = write_bytes("bo", call(1, root, "wait_for_board", `"Launch", 60000`) + "\n\{", 1s)
