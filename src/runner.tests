@@ -49,3 +49,33 @@ test "a wait that found its object in time succeeds, even if its connection was 
   expect ann.end_a_wait() is some((_, :answer(:object(named)))) and named.name == "Launch"
   expect ann.end_a_wait() is none
 }
+
+test "a wait succeeds exactly if its object comes in time, whenever its connection looks" {
+  sim.set_max_delay(0ms)
+  var ann = Runner.new(), bo = Runner.new()
+  board = ann.make(1, :create_board, :object(root), "Launch")
+  done = ann.make(2, :add_column, board, "Done")
+  draft = ann.make(3, :add_card, done, "Draft")
+  card = ann.make(5, :add_card, ann.make(4, :add_column, board, "To do"), "Ship")
+  its_done = bo.make(2, :find_column, bo.make(1, :open_board, :object(root), "Launch"), "Done")
+
+  // Bo has two waits for the same card, and one of them may be over when the other isn't.
+  timeouts = [each(1, 1000, 2000), 1500]
+  for at, ms in timeouts {
+    expect bo.run(CallId(3 + at), :wait_for_card, its_done, [:text("Ship"), :number(ms)], 0) is none
+  }
+
+  comes_at = each(0, 999, 1000, 1001, 1500, 60_000)
+  _ = tasks.sleep(Duration.from_ms(comes_at))
+  (method, target, arg): (Method, Value, Value) =
+    each((:add_card, done, :text("Ship")), (:rename, draft, :text("Ship")), (:move_to, card, done))
+  expect ann.run(CallId(6), method, target, [arg], 0) is some(:answer(_))
+  _ = tasks.sleep(each(0s, 1m))
+
+  for _ in timeouts {
+    (id, ending) = bo.end_a_wait() else panic("both waits are over")
+    expect (ending is :answer(_)) == (comes_at < timeouts[Int(id) - 3])
+  }
+
+  expect bo.waits.is_empty() and not bo.has_arrival()
+}
