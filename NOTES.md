@@ -29,7 +29,7 @@
   returns the first. Names are compared byte for byte.
 - A new or moved object goes last, and a card may move to another board.
 - A wait ends at once if the object is there, or when one is added, moved or renamed to match. Its
-  time counts from when it begins.
+  time counts from when it begins. What comes later is too late, even if the caller is slow to read.
 - A removed object still works, with all that's in it, for anyone who has a handle, a result or an
   unanswered call that names it. `move_to` puts a removed card back. Once nobody has any of those,
   it's freed, and its children that are still held no longer have a parent.

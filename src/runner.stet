@@ -91,9 +91,9 @@ pub fn Runner.run(
 
   match progress {
     :done(answer) => :answer(answer)
-    :waiting(kind, timeout) => {
+    :waiting(kind, deadline) => {
       :object(parent) = target else panic("only an object has methods")
-      wait = Wait { id, target: parent, kind, deadline: Clock.monotonic() + timeout }
+      wait = Wait { id, target: parent, kind, deadline }
       @waits.insert(@waits.partition_point(other => other.deadline <= wait.deadline), wait)
       none
     }

@@ -175,7 +175,7 @@ pub fn State.memory_to_list(self, parent: ObjectId) -> Int { @boards.memory_to_l
 pub fn State.object_count(self) -> Int { @boards.size() }
 
 // A call that's `waiting` ends with an Arrival, or with `stop_waiting`.
-pub type Progress = done(Answer<Named>) | waiting(kind: Kind, timeout: Duration)
+pub type Progress = done(Answer<Named>) | waiting(kind: Kind, deadline: MonotonicTime)
 
 // A method that changes its target returns it, so that a chain can go on from there.
 pub fn State.perform(edit self, edit tx: Tx, caller: Waiter, command: Command) -> Progress
@@ -200,8 +200,9 @@ pub fn State.perform(edit self, edit tx: Tx, caller: Waiter, command: Command) -
     :read_done(id) => return :done(:flag(@boards.is_done(id)))
     :find(parent, kind, name) => @boards.find(parent, name) else fail :not_found(kind)
     :wait(parent, kind, name, timeout) => @boards.find(parent, name) else {
-      @waits.add(caller, Sought { parent, name })
-      return :waiting(kind, timeout)
+      deadline = Clock.monotonic() + timeout
+      @waits.add(caller, Sought { parent, name }, deadline)
+      return :waiting(kind, deadline)
     }
     :add(parent, kind, name) => {
       child = @boards.add(parent, kind, name)

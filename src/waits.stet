@@ -7,9 +7,11 @@ pub data Sought { parent: ObjectId, name: Text }
 
 pub data Waiter { client: ClientId, call: CallId }
 
+data Wanted { sought: Sought, deadline: MonotonicTime }
+
 pub type Waits {
   by_sought: Table<Sought, KeyQueue<Waiter>> = Table(),
-  by_client: Table<ClientId, Table<CallId, Sought>> = Table(),
+  by_client: Table<ClientId, Table<CallId, Wanted>> = Table(),
 }
 
 pub fn Waits.new() -> Waits { Waits {} }
@@ -19,13 +21,17 @@ pub fn Waits.visit_tables(edit self, edit visitor: Visitor) {
   @by_client.visit_with_rows(edit visitor, (calls, inner) => calls.visit(edit inner))
 }
 
-pub fn Waits.add(edit self, waiter: Waiter, sought: Sought) {
+pub fn Waits.add(edit self, waiter: Waiter, sought: Sought, deadline: MonotonicTime) {
   @by_sought.get_or_insert(sought, KeyQueue()).push_back(waiter)
-  @by_client.get_or_insert(waiter.client, Table()).put(waiter.call, sought)
+  @by_client.get_or_insert(waiter.client, Table()).put(waiter.call, Wanted { sought, deadline })
+}
+
+fn Waits.wanted_by(self, waiter: Waiter) -> read Wanted {
+  @by_client.at(waiter.client).at(waiter.call)
 }
 
 pub fn Waits.remove(edit self, waiter: Waiter) {
-  sought = @by_client.at(waiter.client).at(waiter.call)
+  sought = @wanted_by(waiter).sought
   edit waiters = @by_sought.at_to_edit(sought)
   waiters.remove(waiter)
   if waiters.is_empty() { @by_sought.remove(sought) }
@@ -35,9 +41,12 @@ pub fn Waits.remove(edit self, waiter: Waiter) {
   if calls.is_empty() { @by_client.remove(waiter.client) }
 }
 
-// Removes and returns the calls that are waiting for this.
+// Removes and returns the calls that are waiting for this. One that's out of time stays until its
+// connection ends it, which may be much later if that's busy writing.
 pub fn Waits.take_waiters(edit self, sought: Sought) -> List<Waiter> {
-  waiters = @by_sought.get(sought)?.keys() else []
+  all = @by_sought.get(sought)?.keys() else return []
+  now = Clock.monotonic()
+  waiters = all.filter(waiter => now < @wanted_by(waiter).deadline)
   for waiter in waiters { @remove(waiter) }
   waiters
 }
