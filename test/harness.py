@@ -12,8 +12,13 @@ PORT = int(os.environ["PORT"])
 
 
 class Client:
-    def __init__(self):
-        self.socket = socket.create_connection(("127.0.0.1", PORT), timeout=60)
+    def __init__(self, buffer_size=None):
+        self.socket = socket.socket()
+        if buffer_size:
+            self.socket.setsockopt(socket.SOL_SOCKET, socket.SO_RCVBUF, buffer_size)
+            self.socket.setsockopt(socket.SOL_SOCKET, socket.SO_SNDBUF, buffer_size)
+        self.socket.settimeout(60)
+        self.socket.connect(("127.0.0.1", PORT))
         self.lines = self.socket.makefile("rb")
         self.last_id = 0
         self.unsent = []

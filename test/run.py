@@ -67,6 +67,23 @@ def largest_list():
     assert "ok" in bo.ask(bo.make("root", "open_board", "Wide"), "remove")
 
 
+def refused_while_still_sending():
+    """A client writes under 4 MB before it reads, and one of its lines is bad. Whether the goodbye
+    has to wait depends on how full the socket is by then, so this tries many amounts."""
+    name = "r" * 256
+    Client().make("root", "create_board", name)
+    for count in range(100, 2000, 50):
+        ann = Client(buffer_size=64 << 10)
+        board = ann.make("root", "open_board", name)
+        for _ in range(count):
+            ann.call(board, "get_name")
+        ann.unsent += ["oops"] + [" " * 8000] * 300
+        ann.socket.settimeout(20)
+        *answers, goodbye = ann.replies(count + 1)
+        assert all(answer["ok"] == name for answer in answers)
+        assert goodbye["closing"] == "bad_message"
+
+
 def full_server():
     ann = Client()
     board = ann.make("root", "create_board", "Huge")
@@ -133,6 +150,7 @@ def main():
         longest_held_chain()
         many_waiters()
         largest_list()
+        refused_while_still_sending()
         full_server()
         shutdown_with_waiting_clients(server)
     with running_server(STET_MEMORY=str(64 << 20)):
