@@ -23,7 +23,7 @@ pub fn handle_connection(edit connection: Connection) {
   var session = Session.new(), has_input_ended = false
   loop {
     catch_up(edit connection, edit session) catch Refused(refused) {
-      return connection.send(refused.goodbye)
+      return connection.send_while_reading(refused.goodbye, max_read_ahead)
     }
 
     // A caller that closes its sending side is still owed the answers to what it has sent.
