@@ -15,8 +15,8 @@ test "a card moves only to a column" {
 }
 
 test "a name has 1 to 256 bytes and no control characters" {
-  _ = check_call(:rename, object(:card), [:text(each("a", "é".repeat(128)))])
-  name = each("", "a".repeat(257), "a\nb", "\x7f")
+  _ = check_call(:rename, object(:card), [:text(each("a", "é".repeat(128), "\u{a0}", "€"))])
+  name = each("", "a".repeat(257), "a\nb", "\x7f", "\u{80}", "a\u{85}b", "\u{9b}31m", "é\u{9f}")
   expect check_call(:rename, object(:card), [:text(name)]) fails :bad_name
 }
 
