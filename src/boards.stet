@@ -9,9 +9,7 @@ import ./values { Cause, Kind, Limit, Named, Object, ObjectId, root }
 pub const max_name_size = 256
 const steps_per_batch = 1000
 
-pub type Name = Text where 1 <= it.size <= max_name_size and not has_control_character(it)
-
-fn has_control_character(text: Str) -> Bool { text.bytes.any(byte => byte < ' ' or byte == 127) }
+pub type Name = Text where 1 <= it.size <= max_name_size and not it.has_controls()
 
 data Row {
   kind: Kind,

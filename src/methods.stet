@@ -124,7 +124,7 @@ spec fn accepts(action: Action, args: [Value]) -> Bool {
 }
 
 spec fn is_name(text: [u8]) -> Bool {
-  1 <= text.size <= 256 and every byte in text { byte >= ' ' and byte != 127 }
+  1 <= text.size <= 256 and every point in utf8_chars(text) { 32 <= point < 127 or point >= 160 }
 }
 
 fn Method.belongs_to(self, kind: Kind) -> Bool {
