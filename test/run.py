@@ -67,6 +67,26 @@ def largest_list():
     assert "ok" in bo.ask(bo.make("root", "open_board", "Wide"), "remove")
 
 
+def long_batch_takes_turns():
+    """Bo acts between the first and last calls of Ann's batch, whose replies all go in one write."""
+    ann, bo = Client(), Client()
+    column = ann.make(ann.make("root", "create_board", "Busy"), "add_column", "Full")
+    fill(ann, column, 10_000, "x" * 256)
+    board = ann.call("root", "wait_for_board", "Go", 60000)
+    ann.call(board, "add_column", "Started")
+    name = ann.call(board, "get_name")
+    for _ in range(500):
+        ann.call(column, "find_card", name)
+    ann.call(board, "find_column", "Seen")
+    assert "ok" in ann.ask("root", "open_board", "Busy")
+
+    started = bo.call(bo.call("root", "create_board", "Go"), "wait_for_column", "Started", 60000)
+    bo.call(started, "rename", "Seen")
+    bo.flush()
+    assert ann.replies(504)[-1]["ok"]["name"] == "Seen"
+    assert "ok" in ann.ask(ann.make("root", "open_board", "Busy"), "remove")
+
+
 def refused_while_still_sending():
     """A client writes under 4 MB before it reads, and one of its lines is bad. Whether the goodbye
     has to wait depends on how full the socket is by then, so this tries many amounts."""
@@ -150,6 +170,7 @@ def main():
         longest_held_chain()
         many_waiters()
         largest_list()
+        long_batch_takes_turns()
         refused_while_still_sending()
         full_server()
         shutdown_with_waiting_clients(server)
