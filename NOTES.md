@@ -6,6 +6,17 @@
 - **Does a call that waits hold up later calls on its object?** "Run in the order sent" is taken to
   mean that they begin in that order. A `wait_for_…` call begins in its turn, changes nothing, and
   then lets later calls pass. Otherwise it would block the very call that it's waiting for.
+- **Should calls on the root keep their order?** They do, as on any object, so rule 2 wins over rule
+  4. An `open_board` whose name is still to come holds up that connection's later calls on the root,
+  even the `create_board` that it's waiting for. The root could be exempt.
+- **Should it be an error to put something in a removed object?** It succeeds, since a handle has to
+  stay usable. So a card that's moved to a column which someone has just removed is lost with that
+  column, and the caller isn't told. The move could fail, or answers could say what's removed.
+- **Should a departed caller's held calls run?** They may, for about two minutes, because a caller
+  that only closed its sending side looks the same. They could be dropped at once, for both.
+- **How much memory may one connection use?** Only the quotas limit it. They allow some 30 MB, where
+  the number of connections assumes 1 MB each. So on a 128 MB server, a dozen callers that each hold
+  1,000 calls of 8 KB can get other connections reset. A quota in bytes would refuse those callers.
 
 ## Rules that must always hold
 1. My call doesn't run until all of its inputs exist, and never runs on an input of the wrong type.
@@ -26,10 +37,10 @@
 - Types are checked when the call's turn comes. A list can't be a target or an argument.
 - A chain isn't a transaction: if a later call fails, the earlier ones stay done.
 - Boards have different names, and so do a board's columns. Other names may repeat, and `find_…`
-  returns the first. Names are compared byte for byte.
+  returns the first. Names are compared byte for byte. Half of a JSON surrogate pair becomes U+FFFD.
 - A new or moved object goes last, and a card may move to another board.
 - A wait ends at once if the object is there, or when one is added, moved or renamed to match. Its
-  time counts from when it begins. What comes later is too late, even if the caller is slow to read.
+  time counts from when it begins, and runs out even if the caller is slow to read.
 - A removed object still works, with all that's in it, for anyone who has a handle, a result or an
   unanswered call that names it. `move_to` puts a removed card back. Once nobody has any of those,
   it's freed, and its children that are still held no longer have a parent.
@@ -40,6 +51,7 @@
   A list is refused sooner if there's no room to build its answer, which can take 40 MB.
 - A connection that holds a handle, a result or an unanswered call may be silent forever. Any other
   is closed after a minute, as is one that takes a minute to send a line or reads nothing for one.
+  When memory is short, a caller may pause for only two seconds in reading a large reply.
 - A caller may send 4 MB ahead of the replies that it has read. Beyond that, it has to read.
 - After a caller closes its sending side, its calls still run and are answered. The server can't
   tell that from a disconnect until it writes, or for about two minutes. Until then, a departed
