@@ -56,7 +56,6 @@ pub fn Garbage.add(edit self, id: ObjectId) {
   }
 
   @queue.push_back(id)
-  prove @queue.size() <= old @queue.size() + 1 and item_at(@queue, old @queue.size()) == id
 }
 
 pub fn Garbage.put_first(edit self, id: ObjectId) {

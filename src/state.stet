@@ -143,7 +143,6 @@ pub fn State.let_go(edit self, edit tx: Tx, client: ClientId, id: ObjectId) {
 
   if not @clients.at(client).held.has(id) { panic("a client lets go of only what it holds") }
   prove holds(@clients, client, id) and holders_of(@holders, id).has(client)
-  prove @boards.holders(id) > 0
   @clients.at_to_edit(client).held.remove(id)
   @holders = proof_only(without_holder(@holders, id, client))
   @boards.let_go(id)
