@@ -48,7 +48,7 @@
   closes the connection. At 100,000 handles only the calls that add, find, wait or list are refused,
   so the calls that were let in can take a connection past that number.
 - When memory is short, calls that add, rename, wait or list are refused, and the others still work.
-  A list is refused sooner if there's no room to build its answer, which can take 40 MB.
+  A list is refused sooner if there's no room to build its answer, which can take 30 MB.
 - A connection that holds a handle, a result or an unanswered call may be silent forever. Any other
   is closed after a minute, as is one that takes a minute to send a line or reads nothing for one.
   When memory is short, a caller may pause for only two seconds in reading a large reply.

@@ -1,5 +1,5 @@
 #!/usr/bin/env python3
-"""Callers that close while they wait give their places back, once keepalive shows that they've gone.
+"""Callers that close while they wait give their places back, once keepalive shows they've gone.
 
 It takes a few minutes: PROGRAM=tmp/main PORT=9000 slow/departed.py
 """

@@ -84,7 +84,7 @@ def many_large_lists():
 
 
 def lists_as_memory_fills(name, count):
-    """However much is in use, a list is given or refused, to a new caller or one that has them all."""
+    """However much is in use, a list is given or refused, even to a caller with many handles."""
     ann, hoarder = Client(), Client()
     board = ann.make("root", "create_board", "Growing")
     its_board = hoarder.make("root", "open_board", "Growing")

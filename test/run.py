@@ -68,7 +68,7 @@ def largest_list():
 
 
 def long_batch_takes_turns():
-    """Bo acts between the first and last calls of Ann's batch, whose replies all go in one write."""
+    """Bo acts between the first and last calls of Ann's batch, whose replies fit in one write."""
     ann, bo = Client(), Client()
     column = ann.make(ann.make("root", "create_board", "Busy"), "add_column", "Full")
     fill(ann, column, 10_000, "x" * 256)
@@ -148,8 +148,8 @@ def shutdown_with_waiting_clients(server):
 
 
 def departed_callers():
-    """A caller's close looks like a half-close at first. Its system resets it a minute or two later,
-    which slow/departed.py waits for."""
+    """A caller's close looks like a half-close at first. Its system resets it a minute or two
+    later, which slow/departed.py waits for."""
     clients = take_every_place()
     last_words = [b"", b'{"id":', b'{"forget":[1]}\n', b'{"id":9,"on":"root","method":"boards"}\n']
     cases = itertools.cycle(itertools.product(last_words, [False, True]))
