@@ -4,6 +4,7 @@ import serving
 import shared_state
 import tasks
 import server/config
+import server/listener
 import ./methods { Command, Method }
 import ./state { Shared }
 import ./values {
@@ -15,7 +16,12 @@ const small_memory = 64 << 10  // A connection can have this much even when memo
 const memory_per_handle = 160  // what it takes to move a handle to a larger table
 
 // However the connection ends, even in a panic, this is dropped, and that runs the cleanup.
-unique type Membership { client: ClientId } cleanup state.leave(client)
+unique type Membership { client: ClientId } cleanup leave(client)
+
+// At a shutdown everything is about to go, and letting go of it would use up the time for goodbyes.
+fn leave(client: ClientId) {
+  if not listener.is_draining() { state.leave(client) }
+}
 
 // A call that has begun, and is waiting for an object to appear.
 pub data Wait { id: CallId, target: Object, kind: Kind, deadline: MonotonicTime }
