@@ -519,3 +519,79 @@ test "a removed board is freed once its last holder has left" {
     expect is_board_freed(4)
   })
 }
+
+fn remove_done(connection: Str) {
+  expect ask(connection, [
+    call(1, root, "open_board", `"Launch"`),
+    call(2, result_of(1), "find_column", `"Done"`),
+    call(3, result_of(2), "remove"),
+  ]) == ["1 board Launch", "2 column Done", "3 column Done"]
+}
+
+// Makes one call that returns a list, and returns the names in it.
+fn names(connection: Str, line: Str) -> List<Text> {
+  json.parse(send(connection, [line])[0]).at("ok").list(f: item => "{item.at("name").text()}")
+}
+
+test "a card can't be moved to a removed column, and stays where it was" {
+  with_server(() => {
+    set_up("ann")
+    expect ask("ann", [
+      call(4, handle(2), "add_card", `"Ship"`),
+      call(5, handle(2), "add_card", `"Test"`),
+    ]) == ["4 card Ship", "5 card Test"]
+    remove_done("bo")
+    expect ask("ann", [
+      call(20, handle(4), "move_to", handle(3)),
+      call(21, result_of(20), "attach_checklist", `"Steps"`),
+      call(22, handle(4), "get_name"),
+    ]) == ["20 removed from 20", "21 removed from 20", `22 "Ship"`]
+    expect names("ann", call(23, handle(2), "cards")) == ["Ship", "Test"]
+    expect names("ann", call(24, handle(4), "checklists")) == []
+  })
+}
+
+test "a card can be added to a removed board, or moved out of it, but not moved to it" {
+  with_server(() => {
+    _ = send("ann", [
+      call(1, root, "create_board", `"A"`),
+      call(2, handle(1), "add_column", `"To do"`),
+      call(3, handle(2), "add_card", `"Ship"`),
+      call(4, root, "create_board", `"B"`),
+      call(5, handle(4), "add_column", `"Old"`),
+      call(6, handle(5), "add_card", `"Keep"`),
+      call(7, handle(4), "add_column", `"Older"`),
+    ])
+    expect ask("bo", [call(1, root, "open_board", `"B"`), call(2, result_of(1), "remove")])
+      == ["1 board B", "2 board B"]
+    expect ask("ann", [
+      call(8, handle(3), "move_to", handle(5)),
+      call(9, handle(6), "move_to", handle(7)),
+      call(10, handle(6), "move_to", handle(5)),
+      call(11, handle(5), "add_card", `"New"`),
+      call(12, handle(6), "move_to", handle(2)),
+    ])
+      == [
+        "8 removed from 8", "9 removed from 9", "10 removed from 10", "11 card New", "12 card Keep",
+      ]
+    expect names("ann", call(13, handle(2), "cards")) == ["Ship", "Keep"]
+    expect names("ann", call(14, handle(5), "cards")) == ["New"]
+  })
+}
+
+test "a held move fails if its column is removed before it runs" {
+  with_server(() => {
+    set_up("ann")
+    expect ask("ann", [
+      call(10, handle(2), "wait_for_card", `"Late", 20000`),
+      call(11, result_of(10), "move_to", handle(3)),
+    ]) == []
+    remove_done("bo")
+    expect ask("bo", [
+      call(4, result_of(1), "find_column", `"To do"`),
+      call(5, result_of(4), "add_card", `"Late"`),
+    ]) == ["4 column To do", "5 card Late"]
+    expect ask("ann", []) == ["10 card Late", "11 removed from 11"]
+    expect names("ann", call(12, handle(2), "cards")) == ["Late"]
+  })
+}
