@@ -40,6 +40,13 @@ pub type Boards {
     }
   }
 
+  // An object's parent lists it, and just the boards are in the root.
+  claim every id: ObjectId {
+    if @rows.get(id) is some(row) and row.parent is some(parent) {
+      is_in(@rows, id, parent) and (parent == root.id) == (row.kind is :board)
+    }
+  }
+
   claim is_all_garbage(@garbage, @rows)
 
 pub fn Boards.new() -> Boards {
@@ -64,6 +71,8 @@ pub fn Boards.named(self, id: ObjectId) -> Named {
   row = @rows.at(id)
   Named { object: Object { id, kind: row.kind }, name: row.name }
 }
+
+fn Boards.kind(self, id: ObjectId) -> Kind { @rows.at(id).kind }
 
 pub fn Boards.parent(self, id: ObjectId) -> ObjectId? { @rows.at(id).parent }
 
@@ -93,6 +102,7 @@ pub fn Boards.find(self, parent: ObjectId, name: Str) -> ObjectId? {
 }
 
 pub fn Boards.add(edit self, parent: ObjectId, kind: Kind, name: Name) -> ObjectId fails Cause {
+  require (parent == root.id) == (kind is :board)
   claim @keeps_all_of(old self)
   claim if fails { identical(self, old self) }
   claim if succeeds { @size() <= 1_000_000 }
@@ -127,9 +137,13 @@ pub fn Boards.set_done(edit self, id: ObjectId, is_done: Bool) {
 
 // Puts the card last in the column, even if it's in that column already.
 pub fn Boards.move(edit self, card: ObjectId, column: ObjectId) fails Cause {
-  proved require @holders(card) > 0 and card != root.id
+  proved require @holders(card) > 0 and card != root.id and column != root.id
+  require @kind(card) is :card and @kind(column) is :column
   claim @keeps_all_of(old self)
   claim if fails { identical(self, old self) }
+
+  // A card that has moved is where anyone can find it.
+  claim if succeeds { is_in(@rows, card, column) and @is_on_a_board(column) }
 
   if @parent(card) != column { @check_has_room(column) }
   @detach(card)
@@ -138,6 +152,7 @@ pub fn Boards.move(edit self, card: ObjectId, column: ObjectId) fails Cause {
 
 fn Boards.attach(edit self, card: ObjectId, column: ObjectId) {
   proved require @holders(card) > 0 and card != root.id and @rows.at(card).parent is none
+  proved require @kind(card) is :card and column != root.id
   claim @keeps_all_of(old self)
 
   @rows.at_to_edit(column).children.push(card)

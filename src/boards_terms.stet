@@ -14,6 +14,15 @@ spec fn is_unreachable(id: ObjectId, row: Row) -> Bool {
   id != root.id and row.parent is none and row.holders == 0
 }
 
+spec fn is_in(rows: Table<ObjectId, Row>, child: ObjectId, parent: ObjectId) -> Bool {
+  rows.get(parent) is some(row) and row.children.has(child)
+}
+
+// Whether anyone can get to it, by opening a board and listing its columns.
+spec fn Boards.is_on_a_board(self, column: ObjectId) -> Bool {
+  any board: ObjectId { is_in(@rows, board, root.id) and is_in(@rows, column, board) }
+}
+
 spec fn is_all_garbage(garbage: Garbage, rows: Table<ObjectId, Row>) -> Bool {
   every id: ObjectId {
     if garbage.has(id) { rows.get(id) is some(row) and is_unreachable(id, row) }

@@ -199,6 +199,8 @@ fn Model.apply(edit self, method: Str, data: [Datum], id: Int) -> Stage {
       @things[target].name = name
     }
     ("card", "move_to", [:thing(column)]) if @things[column].kind == "column" => {
+      is_on_a_board = @things[0].children.any(board => @things[board].children.has(column))
+      if not is_on_a_board { return failed("removed", id) }
       @take_out(target)
       @things[column].children.push(target)
     }
