@@ -9,9 +9,6 @@
 - **Should calls on the root keep their order?** They do, as on any object, so rule 2 wins over rule
   4. An `open_board` whose name is still to come holds up that connection's later calls on the root,
   even the `create_board` that it's waiting for. The root could be exempt.
-- **Should it be an error to put something in a removed object?** It succeeds, since a handle has to
-  stay usable. So a card that's moved to a column which someone has just removed is lost with that
-  column, and the caller isn't told. The move could fail, or answers could say what's removed.
 - **Should a departed caller's held calls run?** They may, for about two minutes, because a caller
   that only closed its sending side looks the same. They could be dropped at once, for both.
 - **How much memory may one connection use?** Only the quotas limit it. They allow some 30 MB, where
@@ -27,6 +24,7 @@
 5. My handle works, and means the same object, until I've released every reference that I was given
    for it, whatever anyone else does.
 6. While I'm connected, each of my calls gets exactly one answer.
+7. When `move_to` succeeds, the card is at that moment on a board that anyone can open.
 
 ## Other rules that a user would notice
 - Order is kept per connection. It covers calls that name one object in different ways, from the
@@ -42,8 +40,11 @@
 - A wait ends at once if the object is there, or when one is added, moved or renamed to match. Its
   time counts from when it begins, and runs out even if the caller is slow to read.
 - A removed object still works, with all that's in it, for anyone who has a handle, a result or an
-  unanswered call that names it. `move_to` puts a removed card back. Once nobody has any of those,
-  it's freed, and its children that are still held no longer have a parent.
+  unanswered call that names it. Once nobody has any of those, it's freed, and its children that
+  are still held no longer have a parent.
+- A card can be added to a removed column, or moved out of one, and `move_to` puts a removed card
+  back. But no card can be moved to a removed column, even one that's in it already. That's judged
+  after the check of types, and before the limit on a column's cards.
 - A call that's over a quota fails with `over_limit`, but one that would be the 10,001st kept result
   closes the connection. At 100,000 handles only the calls that add, find, wait or list are refused,
   so the calls that were let in can take a connection past that number.

@@ -144,16 +144,20 @@ pub fn Boards.move(edit self, card: ObjectId, column: ObjectId) fails Cause {
 
   // A card that has moved is where anyone can find it.
   claim if succeeds { is_in(@rows, card, column) and @is_on_a_board(column) }
+  claim (fails :removed) == not (old self).is_on_a_board(column)
 
+  board = @parent(column) else fail :removed
+  if @parent(board) != root.id { fail :removed }
   if @parent(card) != column { @check_has_room(column) }
   @detach(card)
   @attach(card, column)
+  prove is_in(@rows, board, root.id) and is_in(@rows, column, board)
 }
 
 fn Boards.attach(edit self, card: ObjectId, column: ObjectId) {
   proved require @holders(card) > 0 and card != root.id and @rows.at(card).parent is none
   proved require @kind(card) is :card and column != root.id
-  claim @keeps_all_of(old self)
+  claim @keeps_all_of(old self) and @moves_only(card, old self) and @parent(card) == column
 
   @rows.at_to_edit(column).children.push(card)
   @rows.at_to_edit(card).parent = column
@@ -171,6 +175,7 @@ fn Boards.check_has_room(self, parent: ObjectId) fails Cause {
 // Takes the object out of its parent, if it has one.
 pub fn Boards.detach(edit self, id: ObjectId) {
   claim @keeps_all_of(old self) and @rows.get(id) is some(row) and row.parent is none
+  claim @moves_only(id, old self)
 
   parent = @rows.at_to_edit(id).parent.take() else return
   @rows.at_to_edit(parent).children.retain(child => child != id)

@@ -35,3 +35,12 @@ pub spec fn Boards.keeps_all_of(self, before: Boards) -> Bool {
     @holders(id) == before.holders(id) and (@has(id) or not before.has(id))
   }
 }
+
+// Every other object is where it was.
+spec fn Boards.moves_only(self, moved: ObjectId, before: Boards) -> Bool {
+  every id: ObjectId {
+    if id != moved and before.rows.get(id) is some(was) {
+      @rows.get(id) is some(row) and row.parent == was.parent
+    }
+  }
+}

@@ -150,6 +150,11 @@ test "a full column takes no more cards, and a card that can't move stays where 
   expect is_over(ann.call(handle(3), :move_to, [handle(4)]), :children)
   expect ann.call(handle(2), :find_card, [text("Ship")]) is [:answer(_, _)]
   expect ann.call(handle(5), :move_to, [handle(4)]) is [:answer(_, _)]
+
+  // That it has been removed is judged before whether it's full.
+  _ = ann.call(handle(4), :remove)
+  expect ann.call(handle(3), :move_to, [handle(4)]) is [:failure(_, failure)]
+    and failure.cause is :removed
 }
 
 test "a caller has to forget results before it has too many" {

@@ -55,6 +55,7 @@ pub type Cause =
   | name_taken(Kind)
   | not_found(Kind)
   | timed_out(Kind)
+  | removed
   | over_limit(Limit)
   | out_of_memory
 

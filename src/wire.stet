@@ -117,6 +117,7 @@ fn explain(cause: Cause) -> (Text, Text) {
     :name_taken(kind) => ("name_taken", "another {kind.name} has that name")
     :not_found(kind) => ("not_found", "no {kind.name} has that name")
     :timed_out(kind) => ("timed_out", "no {kind.name} with that name appeared in time")
+    :removed => ("removed", "that column or its board has been removed")
     :over_limit(limit) => ("over_limit", describe_limit(limit))
     :out_of_memory => ("over_limit", "the server is short of memory")
   }
