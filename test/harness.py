@@ -9,6 +9,7 @@ import subprocess
 import time
 
 PORT = int(os.environ["PORT"])
+LONG_NAME = "x" * 256
 
 
 class Client:
@@ -107,3 +108,7 @@ def running_server(**settings):
     finally:
         server.kill()
         server.wait()
+
+
+def small_server(megabytes):
+    return running_server(STET_MEMORY=str(megabytes << 20))

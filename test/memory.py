@@ -3,14 +3,9 @@
 import time
 from concurrent.futures import ThreadPoolExecutor
 
-from harness import Client, fill, running_server, wait_for_room
+from harness import LONG_NAME, Client, fill, small_server, wait_for_room
 
-LONG_NAME = "x" * 256
 SHORT_OF_MEMORY = "the server is short of memory"
-
-
-def small_server(megabytes):
-    return running_server(STET_MEMORY=str(megabytes << 20))
 
 
 def fill_memory(board, name=LONG_NAME):

@@ -1,0 +1,82 @@
+#!/usr/bin/env python3
+"""Callers fill the built server's memory with what they hold, and none of them is reset."""
+import json
+import socket
+
+from harness import LONG_NAME, Client, small_server
+
+
+def open_together(count, name):
+    Client().make("root", "create_board", name)
+    clients = [Client() for _ in range(count)]
+    return [(client, client.make("root", "open_board", name)) for client in clients]
+
+
+def outcome(reply):
+    return reply["error"]["code"] if "error" in reply else reply["ok"]
+
+
+def replies_until_closed(client, count):
+    """Returns fewer than `count` only if the server closed the connection, as over a limit."""
+    client.flush()
+    replies = []
+    while len(replies) < count:
+        reply = json.loads(client.lines.readline())
+        if "closing" in reply:
+            assert reply["closing"] == "over_limit"
+            client.socket.shutdown(socket.SHUT_WR)
+            assert client.lines.read() == b""
+            client.close()
+            break
+        replies.append(reply)
+    return replies
+
+
+def held_calls_with_long_texts():
+    callers = open_together(20, "Launch")
+    for client, _ in callers:
+        board = client.call("root", "wait_for_board", "Never", 5000)
+        for _ in range(998):
+            client.call(board, "rename", "y" * 8000)
+        client.flush()
+
+    for client, board in callers:
+        replies = client.replies(999)
+        assert sorted(reply["id"] for reply in replies) == list(range(2, 1001))
+        assert {outcome(reply) for reply in replies} <= {"timed_out", "over_limit"}
+        client.forget_since(1)
+        assert client.ask(board, "get_name")["ok"] == "Launch"
+
+
+def kept_names():
+    callers = open_together(40, LONG_NAME)
+    for client, board in callers:
+        for _ in range(9990):
+            client.call(board, "get_name")
+        replies = replies_until_closed(client, 9990)
+        assert [reply["id"] for reply in replies] == list(range(2, 2 + len(replies)))
+        assert {outcome(reply) for reply in replies} <= {LONG_NAME, "over_limit"}
+
+    first, board = callers[0]
+    first.forget_since(1)
+    assert first.ask(board, "get_name")["ok"] == LONG_NAME
+
+
+def quotas_in_full():
+    [(ann, board)] = open_together(1, LONG_NAME)
+    for _ in range(9000):
+        ann.call(board, "get_name")
+    column = ann.call(board, "wait_for_column", "Done", 20000)
+    for _ in range(990):
+        ann.call(column, "add_card", LONG_NAME)
+    ann.call(board, "add_column", "Done")
+    assert all("ok" in reply for reply in ann.replies(9992))
+
+
+def main():
+    for case in [held_calls_with_long_texts, kept_names, quotas_in_full]:
+        with small_server(128):
+            case()
+
+
+main()
