@@ -69,6 +69,18 @@ def fill(client, column, count, name):
     return client.replies(count)
 
 
+def is_closing_line(client, line):
+    """If it is, it has to be for a limit, and the connection has to end cleanly after it."""
+    assert line, "the connection ended without a closing line"
+    if not line.startswith(b'{"closing"'):
+        return False
+    assert json.loads(line)["closing"] == "over_limit"
+    client.socket.shutdown(socket.SHUT_WR)
+    assert client.lines.read() == b""
+    client.close()
+    return True
+
+
 def wait_for_room():
     client, deadline = Client(), time.monotonic() + 30
     while "error" in client.ask("root", "create_board", "Roomy"):

@@ -1,9 +1,8 @@
 #!/usr/bin/env python3
 """Callers fill the built server's memory with what they hold, and none of them is reset."""
 import json
-import socket
 
-from harness import LONG_NAME, Client, small_server
+from harness import LONG_NAME, Client, is_closing_line, small_server
 
 
 def open_together(count, name):
@@ -20,15 +19,8 @@ def replies_until_closed(client, count):
     """Returns fewer than `count` only if the server closed the connection, as over a limit."""
     client.flush()
     replies = []
-    while len(replies) < count:
-        reply = json.loads(client.lines.readline())
-        if "closing" in reply:
-            assert reply["closing"] == "over_limit"
-            client.socket.shutdown(socket.SHUT_WR)
-            assert client.lines.read() == b""
-            client.close()
-            break
-        replies.append(reply)
+    while len(replies) < count and not is_closing_line(client, line := client.lines.readline()):
+        replies.append(json.loads(line))
     return replies
 
 
