@@ -1,20 +1,33 @@
 // One connection's handles. Each time an answer mentions an object, the caller is issued one more
 // reference to that object's handle. Counting them makes it safe for a release to cross an answer
 // on the wire: the answer's reference keeps the handle alive.
-import ./values { HandleId, Object }
+import sorted { SortedMap }
+import ./values { HandleId, Object, ObjectId }
 
 pub type Count = Int where it >= 1
 
 data Entry { object: Object, references: Count }
 
+// Objects have no order of their own.
+type ObjectKey = (ObjectId, Int)
+
+fn key(object: Object) -> ObjectKey { (object.id, Int(object.kind)) }
+
+// A SortedMap's memory follows its size, where a Map's doubles at one call and never shrinks.
 pub type Handles {
-  entries: Map<HandleId, Entry> = Map(),
-  by_object: Map<Object, HandleId> = Map(),
+  entries: SortedMap<HandleId, Entry> = SortedMap.new(),
+  by_object: SortedMap<ObjectKey, HandleId> = SortedMap.new(),
   pub readonly last: Int = 0,  // Numbers aren't reused, so a stale handle can't reach an object.
 }
-  claim every handle, _ in @entries { Int(handle) <= @last }
-  claim every object, handle in @by_object { @entries.get(handle)?.object == object }
-  claim every handle, entry in @entries { @by_object.get(entry.object) == handle }
+  claim @entries.is_valid() and @by_object.is_valid()
+  claim every handle: HandleId {
+    if @entries.get(handle) is some(entry) {
+      Int(handle) <= @last and @by_object.get(key(entry.object)) == handle
+    }
+  }
+  claim every object: Object {
+    if @by_object.get(key(object)) is some(handle) { @entries.get(handle)?.object == object }
+  }
 
 pub fn Handles.new() -> Handles {
   claim result.size() == 0
@@ -34,7 +47,7 @@ pub fn Handles.object(self, handle: HandleId) -> Object? {
 pub fn Handles.has(self, object: Object) -> Bool {
   claim result == any handle: HandleId { @object(handle) == object }
 
-  @by_object.has(object)
+  @by_object.has(key(object))
 }
 
 pub fn Handles.references(self, handle: HandleId) -> Int { @entries.get(handle)?.references else 0 }
@@ -57,15 +70,15 @@ pub fn Handles.issue(edit self, object: Object) -> HandleId {
   claim (old self).object(result) == object or Int(result) > old @last
   claim @last >= old @last
 
-  handle = @by_object.get(object) else {
+  handle = @by_object.get(key(object)) else {
     @last += 1
     handle = HandleId(@last)
-    @by_object[object] = handle
-    @entries[handle] = Entry { object, references: 1 }
+    _ = @by_object.put(key(object), handle)
+    _ = @entries.put(handle, Entry { object, references: 1 })
     return handle
   }
 
-  @entries[handle] = Entry { object, references: @references(handle) + 1 }
+  _ = @entries.put(handle, Entry { object, references: @references(handle) + 1 })
   handle
 }
 
@@ -85,10 +98,10 @@ pub fn Handles.release(edit self, handle: HandleId, count: Count) -> Bool {
   Entry { object, references } = @entries.get(handle) else return false
   if count > references { return false }
   if count < references {
-    @entries[handle] = Entry { object, references: references - count }
+    _ = @entries.put(handle, Entry { object, references: references - count })
   } else {
-    @entries.swap_remove(handle)
-    @by_object.swap_remove(object)
+    _ = @entries.remove(handle)
+    _ = @by_object.remove(key(object))
   }
 
   true

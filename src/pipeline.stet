@@ -2,6 +2,7 @@
 // call with `next`, and reports how it ended with `settle`, at once or much later.
 part pipeline_terms
 
+import sorted { SortedMap }
 import ./methods { Method }
 import ./values { CallId, Failure, Object, Value }
 
@@ -19,7 +20,9 @@ pub type Turn =
 pub type Pipeline {
   pub readonly held: List<Call> = [],  // the calls that haven't begun, in the order sent
   pub readonly unanswered: Set<CallId> = Set(),
-  pub readonly results: Map<CallId, Input> = Map(),  // what later calls may still name
+
+  // What later calls may still name. As with handles, this mustn't double, or keep its room.
+  pub readonly results: SortedMap<CallId, Input> = SortedMap.new(),
   pub readonly last_id: CallId = CallId(0),
 }
   claim every i in 0..@held.size {
@@ -30,8 +33,9 @@ pub type Pipeline {
 
   // A call waits only for earlier calls that are still to be answered, so it can't be stranded.
   claim every call in @held { call.is_backed_by(@unanswered) }
-  claim every id, input in @results {
-    if input is :promised(its) { its == id and @unanswered.has(id) }
+  claim @results.is_valid()
+  claim every id: CallId {
+    if @results.get(id) is some(:promised(its)) { its == id and @unanswered.has(id) }
   }
 
 pub fn Pipeline.new() -> Pipeline { Pipeline {} }
@@ -51,7 +55,7 @@ pub fn Pipeline.submit(edit self, take call: Call) {
 
   @last_id = call.id
   @unanswered.add(call.id)
-  @results[call.id] = :promised(call.id)
+  _ = @results.put(call.id, :promised(call.id))
   @held.push(call)
 }
 
@@ -177,7 +181,7 @@ pub fn Pipeline.settle(edit self, id: CallId, outcome: Outcome) {
   }
 
   @unanswered.swap_remove(id)
-  if @results.has(id) { @results[id] = :settled(outcome) }
+  if @results.has(id) { _ = @results.put(id, :settled(outcome)) }
   for at, edit call in @held {
     invariant @held.size == (old @held).size
     invariant every i in 0..at { @held[i].is_filled_from((old @held)[i], id, outcome) }
@@ -206,7 +210,7 @@ pub fn Pipeline.forget(edit self, id: CallId) {
     other == id or @results.get(other) == (old @results).get(other)
   }
 
-  @results.swap_remove(id)
+  _ = @results.remove(id)
 }
 
 // Leaves only the objects that no held call or kept result names.
@@ -215,7 +219,18 @@ pub fn Pipeline.remove_named(self, edit objects: Set<Object>) {
     objects.has(object) == ((old objects).has(object) and not @names(object))
   }
 
-  for _, input in @results { input.remove_named(edit objects) }
+  for entry in @results.iter() {
+    invariant every object: Object {
+      objects.has(object)
+        == ((old objects).has(object) and not any at in 0..@results.size - _rest.entries().size {
+          @results.entries()[at].value == :settled(:value(:object(object)))
+        })
+    }
+
+    entry.value.remove_named(edit objects)
+  }
+
+  prove every entry in @results.entries() { @results.get(entry.key) == entry.value }
   for call in @held { call.remove_named(edit objects) }
 }
 

@@ -7,7 +7,7 @@ pub spec fn Pipeline.holds(self, id: CallId) -> Bool {
 
 // Whether a kept result or a held call has this object.
 pub spec fn Pipeline.names(self, object: Object) -> Bool {
-  (any _, input in @results { input == :settled(:value(:object(object))) })
+  (any id: CallId { @results.get(id) == :settled(:value(:object(object))) })
     or any call in @held { call.names(object) }
 }
 
