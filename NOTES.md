@@ -11,9 +11,6 @@
   even the `create_board` that it's waiting for. The root could be exempt.
 - **Should a departed caller's held calls run?** They may, for about two minutes, because a caller
   that only closed its sending side looks the same. They could be dropped at once, for both.
-- **How much memory may one connection use?** Only the quotas limit it. They allow some 30 MB, where
-  the number of connections assumes 1 MB each. So on a 128 MB server, a dozen callers that each hold
-  1,000 calls of 8 KB can get other connections reset. A quota in bytes would refuse those callers.
 
 ## Rules that must always hold
 1. My call doesn't run until all of its inputs exist, and never runs on an input of the wrong type.
@@ -25,6 +22,8 @@
    for it, whatever anyone else does.
 6. While I'm connected, each of my calls gets exactly one answer.
 7. When `move_to` succeeds, the card is at that moment on a board that anyone can open.
+8. While I keep to the protocol and read my replies, what other callers hold may get my call
+   refused, but never gets my connection reset.
 
 ## Other rules that a user would notice
 - Order is kept per connection. It covers calls that name one object in different ways, from the
@@ -48,8 +47,9 @@
 - A call that's over a quota fails with `over_limit`, but one that would be the 10,001st kept result
   closes the connection. At 100,000 handles only the calls that add, find, wait or list are refused,
   so the calls that were let in can take a connection past that number.
-- When memory is short, calls that add, rename, wait or list are refused, and the others still work.
-  A list is refused sooner if there's no room to build its answer, which can take 30 MB.
+- README.md says which calls are refused when memory is short. Even then, a call whose input has
+  already failed fails with that cause. No share is kept for each caller, so a few can use up the
+  room, and have everyone's additions refused until they let go.
 - A connection that holds a handle, a result or an unanswered call may be silent forever. Any other
   is closed after a minute, as is one that takes a minute to send a line or reads nothing for one.
   When memory is short, a caller may pause for only two seconds in reading a large reply.

@@ -122,7 +122,7 @@ fn Trial.send_chain(edit self, who: Int) {
 }
 
 fn Trial.send(edit self, who: Int, line: Str) -> Text? {
-  wire.encode(try @clients[who].session.receive(wire.parse(line)))
+  wire.encode(try @clients[who].session.receive(wire.parse(line), :roomy))
 }
 
 // Asks to release `extra` more references than the client has, or fewer if that's negative.
@@ -148,7 +148,7 @@ fn Trial.forget(edit self, who: Int, one_in: u8) {
 // The client has exactly the answers that the model gives it, each of them once.
 fn Trial.compare(edit self, who: Int) {
   @model.run(who)
-  while @clients[who].session.next_reply() is some(reply) {
+  while @clients[who].session.next_reply(:roomy) is some(reply) {
     message = json.parse(wire.encode(reply))
     id = message.at("id").int()
     expect @clients[who].answered.add(id)

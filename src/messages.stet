@@ -15,7 +15,7 @@ pub data Call { id: CallId, target: Operand, method: Method?, args: List<Operand
 pub type Request = call(Call) | release(HandleId, Count) | forget(List<CallId>)
 
 // A request that can't be answered, and so ends its connection.
-pub type Violation = id_not_increasing | too_many_results
+pub type Violation = id_not_increasing | too_many_results | out_of_memory
 
 // One reference to an object.
 pub data Issued { handle: HandleId, kind: Kind, name: Text }

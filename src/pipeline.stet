@@ -63,6 +63,16 @@ pub fn Pipeline.can_supply(self, input: Input) -> Bool {
   if input is :promised(id) { @unanswered.has(id) } else { true }
 }
 
+// Whether this call, if it were submitted now, would have to wait for an input or for its turn.
+pub fn Pipeline.would_hold(self, call: Call) -> Bool {
+  claim result == not is_due(@held + [call], @held.size)
+
+  if call.first_failure() is not none { return false }
+  call.target is :promised(_)
+    or call.args.any(arg => arg is :promised(_))
+    or (call.target.object() is not none and @held.any(earlier => earlier.target == call.target))
+}
+
 // Takes the earliest call that may begin or has to fail.
 pub fn Pipeline.next(edit self) -> Turn? {
   claim if result is some(turn) {

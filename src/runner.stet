@@ -3,8 +3,8 @@ import runtime
 import serving
 import shared_state
 import tasks
-import server/config
 import server/listener
+import ./memory { Room }
 import ./methods { Command, Method }
 import ./state { Shared }
 import ./values {
@@ -67,7 +67,7 @@ pub fn Runner.run(
   method: Method?,
   target: Value,
   args: [Value],
-  handle_count: Size,
+  room: Room,
 ) -> Ending? {
   proved require not @is_waiting(id)
   claim every other: CallId {
@@ -88,8 +88,8 @@ pub fn Runner.run(
   caller = Waiter { client: @member.client, call: id }
   progress = {
     command = methods.check_call(method, target, args)
-    check_has_room(command, handle_count)
-    if command is :list(parent) { check_has_room_to_list(parent, handle_count) }
+    check_has_room(id, command, room)
+    if command is :list(parent) { check_has_room_to_list(parent, room.handle_count) }
     shared_state.change(Shared, (state, tx) => state.perform(edit tx, caller, command))
   } catch cause {
     return :failure(Failure { origin: id, cause })
@@ -108,21 +108,34 @@ pub fn Runner.run(
 
 // When memory is short, a caller can still find objects, one at a time, so as to remove them. At
 // its limit of handles, it can still work with the objects that it has.
-fn check_has_room(command: Command, handle_count: Size) fails Cause {
-  // Only the calls that add, rename, wait or list depend on memory, and each of those does.
-  claim (config.has_memory_for_growth called)
-    == (command is :add(_, _, _) | :rename(_, _) | :wait(_, _, _, _) | :list(_))
-  claim (fails :out_of_memory) == (config.has_memory_for_growth returned false)
-
-  (needs_memory, needs_handles) = match command {
-    :read_name(_) | :move(_, _) | :remove(_) | :read_done(_) | :set_done(_, _) => (false, false)
-    :add(_, _, _) | :wait(_, _, _, _) | :list(_) => (true, true)
-    :rename(_, _) => (true, false)
-    :find(_, _, _) => (false, true)
+fn check_has_room(id: CallId, command: Command, room: Room) fails Cause {
+  // No call adds, renames, waits or lists once memory is short.
+  claim if command is :add(_, _, _) | :rename(_, _) | :wait(_, _, _, _) | :list(_) {
+    (fails :out_of_memory) == (room.level is not :roomy)
   }
 
-  if needs_memory and not config.has_memory_for_growth() { fail :out_of_memory }
-  if needs_handles and handle_count >= Limit.handles.max { fail :over_limit(:handles) }
+  // Any other is refused only if memory is short, and its result is beyond the caller's allowance.
+  claim if fails :out_of_memory {
+    room.level is not :roomy and match command {
+      :add(_, _, _) | :rename(_, _) | :wait(_, _, _, _) | :list(_) => true
+      :read_name(_) => room.allowed_result != id
+      :find(_, _, _) => room.level is :full and not room.is_handle_allowed
+      else => false
+    }
+  }
+
+  is_roomy = room.level is :roomy
+  (has_memory, needs_handles) = match command {
+    // These return a boolean or their target, which takes no more room than a failure would.
+    :move(_, _) | :remove(_) | :read_done(_) | :set_done(_, _) => (true, false)
+    :add(_, _, _) | :wait(_, _, _, _) | :list(_) => (is_roomy, true)
+    :rename(_, _) => (is_roomy, false)
+    :read_name(_) => (is_roomy or room.allowed_result == id, false)
+    :find(_, _, _) => (room.level is not :full or room.is_handle_allowed, true)
+  }
+
+  if not has_memory { fail :out_of_memory }
+  if needs_handles and room.handle_count >= Limit.handles.max { fail :over_limit(:handles) }
 }
 
 // A list can take 30 MB to answer, and a connection that runs out of memory partway is reset. So

@@ -4,8 +4,8 @@ import ./values { root }
 with Shared = state.new()
 
 fn Runner.make(edit self, id: Int, method: Method, target: Value, name: Str) -> Value {
-  some(:answer(:object(named))) =
-    @run(CallId(id), method, target, [:text(name)], 0) else panic("the call returns an object")
+  some(:answer(:object(named))) = @run(CallId(id), method, target, [:text(name)], Room {})
+    else panic("the call returns an object")
   :object(named.object)
 }
 
@@ -29,7 +29,7 @@ test "at 100,000 handles, only the calls that add, find, wait or list are refuse
   ]
   (method, target, args, is_refused) = calls[each(0..10)]
   handle_count = each(99_999, 100_000)
-  ending = ann.run(CallId(6), method, target, args, handle_count)
+  ending = ann.run(CallId(6), method, target, args, Room { handle_count })
   if is_refused and handle_count == 100_000 {
     expect ending == :failure(Failure { origin: CallId(6), cause: :over_limit(:handles) })
   } else {
@@ -41,7 +41,7 @@ test "a wait that found its object in time succeeds, even if its connection was 
   sim.set_max_delay(0ms)
   var ann = Runner.new(), bo = Runner.new()
   args: List<Value> = [:text("Launch"), :number(1000)]
-  expect ann.run(CallId(1), :wait_for_board, :object(root), args, 0) is none
+  expect ann.run(CallId(1), :wait_for_board, :object(root), args, Room {}) is none
   _ = tasks.sleep(999ms)
   expect ann.end_a_wait() is none
   _ = bo.make(1, :create_board, :object(root), "Launch")
@@ -62,14 +62,15 @@ test "a wait succeeds exactly if its object comes in time, whenever its connecti
   // Bo has two waits for the same card, and one of them may be over when the other isn't.
   timeouts = [each(1, 1000, 2000), 1500]
   for at, ms in timeouts {
-    expect bo.run(CallId(3 + at), :wait_for_card, its_done, [:text("Ship"), :number(ms)], 0) is none
+    expect bo.run(CallId(3 + at), :wait_for_card, its_done, [:text("Ship"), :number(ms)], Room {})
+      is none
   }
 
   comes_at = each(0, 999, 1000, 1001, 1500, 60_000)
   _ = tasks.sleep(Duration.from_ms(comes_at))
   (method, target, arg): (Method, Value, Value) =
     each((:add_card, done, :text("Ship")), (:rename, draft, :text("Ship")), (:move_to, card, done))
-  expect ann.run(CallId(6), method, target, [arg], 0) is some(:answer(_))
+  expect ann.run(CallId(6), method, target, [arg], Room {}) is some(:answer(_))
   _ = tasks.sleep(each(0s, 1m))
 
   for _ in timeouts {

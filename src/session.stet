@@ -3,6 +3,7 @@ part session_terms
 
 import tasks
 import ./handles { Count, Handles }
+import ./memory { allowance, Level, Room }
 import ./messages { Call, Issued, Operand, Reply, Request, Violation }
 import ./pipeline { Input, is_due, Outcome, Pipeline, Turn }
 import ./runner { Ending, Runner }
@@ -12,7 +13,9 @@ pub unique type Session {
   runner: Runner,
   pipeline: Pipeline = Pipeline.new(),
   handles: Handles = Handles.new(),
-  released: Set<Object> = Set(),  // objects that are still held, though they've lost a handle
+  released: Set<Object> = Set(),      // objects that are still held, though they've lost a handle
+  last_roomy_id: CallId = CallId(0),  // the last call that came when there was memory to spare
+  handle_ceiling: Int? = none,        // how many handles it may have, while memory is full
 }
   // No call is lost.
   claim tracks_calls(@pipeline, @runner, none)
@@ -47,7 +50,7 @@ pub fn Session.has_arrival(self) -> Bool { @runner.has_arrival() }
 pub fn Session.next_deadline(self) -> MonotonicTime? { @runner.waits.first()?.deadline }
 
 // A call's reply comes from `next_reply`.
-pub fn Session.receive(edit self, request: Request) -> Reply? fails Violation {
+pub fn Session.receive(edit self, request: Request, level: Level) -> Reply? fails Violation {
   // A call that's taken in is owed an answer, under an id that no call has had. Nothing else is.
   claim if succeeds and request is :call(call) {
     call.id > old @pipeline.last_id and @pipeline.last_id == call.id
@@ -67,7 +70,7 @@ pub fn Session.receive(edit self, request: Request) -> Reply? fails Violation {
   claim if succeeds and request is :call(call) {
     @pipeline.held.last() is some(last)
       and @pipeline.held == old @pipeline.held + [last]
-      and (old self).takes_in(call, last)
+      and (old self).takes_in(call, last, level)
   } else {
     @pipeline.held == old @pipeline.held
   }
@@ -96,10 +99,12 @@ pub fn Session.receive(edit self, request: Request) -> Reply? fails Violation {
   // Nothing else ends the connection.
   claim fails
     == (request is :call(call)
-      and (call.id <= old @pipeline.last_id or (old @pipeline.results).size >= 10_000))
+      and (call.id <= old @pipeline.last_id
+        or (old @pipeline.results).size >= 10_000
+        or (level is :full and (old self).results_while_short() >= 100)))
 
   match request {
-    :call(call) => @submit(call)
+    :call(call) => @submit(call, level)
     :forget(ids) => for id in ids { @pipeline.forget(id) }
     :release(handle, count) => return @release(handle, count)
   }
@@ -148,26 +153,60 @@ pub fn Session.sweep(edit self) {
   @runner.let_go(unused)
 }
 
-fn Session.submit(edit self, call: Call) fails Violation {
-  Call { id, target, method, args } = call
+fn Session.submit(edit self, call: Call, level: Level) fails Violation {
+  id = call.id
   if id <= @pipeline.last_id { fail :id_not_increasing }
 
-  // This can't be an ordinary failure, since there's no room to keep it for the calls that follow.
+  // These can't be ordinary failures, since there's no room to keep one for the calls that follow.
   if @pipeline.results.size >= Limit.results.max { fail :too_many_results }
+  if level is :full and @results_while_short() >= allowance { fail :out_of_memory }
 
   // allow(slow-guard): it goes through at most `Limit.arguments` inputs.
-  @pipeline.submit(
-    if @limit_on_submitting(call) is some(limit) {
-      pipeline.Call { id, method, target: broken(id, :over_limit(limit)), args: [] }
-    } else {
-      pipeline.Call {
-        id,
-        method,
-        target: @resolve(id, target),
-        args: args.map(arg => @resolve(id, arg)),
-      }
-    }
-  )
+  @pipeline.submit(@take_in(call, level))
+  if level is :roomy { @last_roomy_id = id }
+  ceiling = @handles.size() + allowance
+  @handle_ceiling = if level is :full { min(@handle_ceiling else ceiling, ceiling) } else { none }
+}
+
+fn Session.take_in(self, call: Call, level: Level) -> pipeline.Call {
+  Call { id, target, method, args } = call
+  if @limit_on_submitting(call) is some(limit) { return refused(call, :over_limit(limit)) }
+  resolved = pipeline.Call {
+    id,
+    method,
+    target: @resolve(id, target),
+    args: args.map(arg => @resolve(id, arg)),
+  }
+
+  if level is not :roomy and @pipeline.would_hold(resolved) { return refused(call, :out_of_memory) }
+  resolved
+}
+
+// The call keeps none of its inputs, and fails in its own name.
+fn refused(call: Call, cause: Cause) -> pipeline.Call {
+  pipeline.Call { id: call.id, method: call.method, target: broken(call.id, cause), args: [] }
+}
+
+// Counts the kept results of the calls that came since memory ran short, to one past the allowance.
+fn Session.results_while_short(self) -> Int {
+  var count = 0
+  for _ in @pipeline.results.iter().greater_than(@last_roomy_id) {
+    count += 1
+    if count > allowance { break }
+  }
+
+  count
+}
+
+// Only the newest call's result can be allowed, since an older one is copied to each call that's
+// held for it.
+fn Session.room(self, level: Level) -> Room {
+  Room {
+    level,
+    handle_count: @handles.size(),
+    allowed_result: if @results_while_short() <= allowance { @pipeline.last_id } else { none },
+    is_handle_allowed: not (@handle_ceiling is some(ceiling) and @handles.size() >= ceiling),
+  }
 }
 
 fn Session.limit_on_submitting(self, call: Call) -> Limit? {
@@ -192,7 +231,7 @@ fn Session.resolve(self, id: CallId, operand: Operand) -> Input {
 fn broken(id: CallId, cause: Cause) -> Input { :settled(:failure(Failure { origin: id, cause })) }
 
 // Runs the calls that are due until one ends, and returns its reply. Returns none if none can.
-pub fn Session.next_reply(edit self) -> Reply? {
+pub fn Session.next_reply(edit self, level: Level) -> Reply? {
   // Only a call that's owed an answer gets one, and only then does it stop being owed one.
   claim if result is not none {
     call_of(result) is some(id) and (old @pipeline.unanswered).has(id)
@@ -254,7 +293,7 @@ pub fn Session.next_reply(edit self) -> Reply? {
   // No answer is kept back, unless some call is waiting for an object, and so has a deadline.
   claim if result is none and @owes_answers() { @next_deadline() is not none }
 
-  (id, ending) = try next_ending(edit @pipeline, edit @runner, @handles.size())
+  (id, ending) = try next_ending(edit @pipeline, edit @runner, @room(level))
   @pipeline.settle(id, as_outcome(ending))
   reply: Reply = match ending {
     :failure(failure) => :failure(id, failure)
@@ -266,11 +305,7 @@ pub fn Session.next_reply(edit self) -> Reply? {
   reply
 }
 
-fn next_ending(
-  edit pipeline: Pipeline,
-  edit runner: Runner,
-  handle_count: Size,
-) -> (CallId, Ending)? {
+fn next_ending(edit pipeline: Pipeline, edit runner: Runner, room: Room) -> (CallId, Ending)? {
   proved require tracks_calls(pipeline, runner, none)
   claim identical(pipeline.unanswered, old pipeline.unanswered)
   claim identical(pipeline.results, old pipeline.results)
@@ -307,7 +342,7 @@ fn next_ending(
     match try pipeline.next() {
       :reject(id, failure) => return (id, :failure(failure))
       :run(id, method, target, args) => {
-        ending = runner.run(id, method, target, args, handle_count) else continue
+        ending = runner.run(id, method, target, args, room) else continue
         return (id, ending)
       }
     }

@@ -17,17 +17,23 @@ fn result_of(id: Int) -> Operand { :result(CallId(id)) }
 fn handle(number: Int) -> Operand { :handle(HandleId(number)) }
 
 // Handles the request as a connection does, and returns the replies.
-fn Session.ask(edit self, request: Request) -> List<Reply> {
+fn Session.ask(edit self, request: Request, level: Level = :roomy) -> List<Reply> {
   var replies = List<Reply>()
-  if @receive(request) is some(reply) { replies.push(reply) }
-  while @next_reply() is some(reply) { replies.push(reply) }
+  if @receive(request, level) is some(reply) { replies.push(reply) }
+  while @next_reply(level) is some(reply) { replies.push(reply) }
   @sweep()
   replies
 }
 
-fn Session.call(edit self, target: Operand, method: Method, args: [Operand] = []) -> List<Reply> {
+fn Session.call(
+  edit self,
+  target: Operand,
+  method: Method,
+  args: [Operand] = [],
+  level: Level = :roomy,
+) -> List<Reply> {
   id = CallId(Int(@pipeline.last_id) + 1)
-  @ask(:call(Call { id, target, method, args: copy args }))
+  @ask(:call(Call { id, target, method, args: copy args }), level)
 }
 
 fn Session.drop_handle(edit self, number: Int, count: Count = 1) {
@@ -101,7 +107,7 @@ test "an object that a wait has found is kept until its answer is made" {
   var ann = with_card()
   _ = ann.call(handle(2), :wait_for_card, [text("Test"), :literal(:number(1000))])
   ann.forget_all()
-  _ = ann.receive(:release(HandleId(3), 1))
+  _ = ann.receive(:release(HandleId(3), 1), :roomy)
   {
     var bo = Session.new()
     _ = bo.call(:root, :open_board, [text("Launch")])
@@ -112,7 +118,7 @@ test "an object that a wait has found is kept until its answer is made" {
   }
 
   ann.sweep()
-  expect ann.next_reply() is some(:answer(_, :object(_)))
+  expect ann.next_reply(:roomy) is some(:answer(_, :object(_)))
   expect is_text(ann.call(handle(4), :get_name), "Test")
 }
 
@@ -204,8 +210,108 @@ test "while memory is short, no call on any object makes the server keep more" {
   method = each(Method.all)
   for number in 0..=5 {
     for args in choices {
-      _ = ann.call(if number == 0 { :root } else { handle(number) }, method, args)
+      _ = ann.call(if number == 0 { :root } else { handle(number) }, method, args, :short)
       expect ann.footprint() == before
     }
   }
+}
+
+fn out_of_memory(id: Int, origin: Int) -> Reply {
+  :failure(CallId(id), Failure { origin: CallId(origin), cause: :out_of_memory })
+}
+
+// Call 4 waits for the column Doing.
+fn with_wait() -> Session {
+  var session = with_card()
+  _ = session.call(handle(1), :wait_for_column, [text("Doing"), :literal(:number(1000))])
+  session
+}
+
+fn add_doing() {
+  var bo = Session.new()
+  _ = bo.call(:root, :open_board, [text("Launch")])
+  _ = bo.call(result_of(1), :add_column, [text("Doing")])
+}
+
+test "while memory is short, a call that would be held fails, with just the calls that name it" {
+  var ann = with_wait()
+  expect ann.call(handle(3), :move_to, [result_of(4)]).is_empty()
+  (target, method, args): (Operand, Method, List<Operand>) = each(
+    (result_of(4), :remove, []),
+    (handle(2), :find_card, [result_of(4)]),
+    (handle(3), :remove, []),
+  )
+  level = each(Level.short, :full)
+  expect ann.call(target, method, args, level) == [out_of_memory(6, 6)]
+  expect ann.call(result_of(6), :get_name, [], level) == [out_of_memory(7, 6)]
+  expect ann.call(result_of(4), :rename, [result_of(6)], level) == [out_of_memory(8, 6)]
+  expect is_text(ann.call(handle(2), :get_name, [], level), "To do")
+
+  add_doing()
+  expect ann.ask(:forget([]), level) is [:answer(_, _), :answer(_, _)]
+  expect ann.call(result_of(4), :find_card, [text("Ship")], level) is [:answer(_, _)]
+}
+
+test "while memory is short, a name isn't copied to the calls that are held for it" {
+  var ann = with_wait()
+  _ = ann.call(result_of(4), :get_name)
+  _ = ann.call(handle(2), :find_card, [result_of(5)])
+  add_doing()
+  expect ann.ask(:forget([]), :short)[1..] == [out_of_memory(5, 5), out_of_memory(6, 5)]
+}
+
+test "a caller may keep 100 more results, then gets failures, and is closed if memory is full" {
+  var ann = with_card()
+  for _ in 4..=500 { _ = ann.call(handle(1), :get_name) }
+  level = each(Level.short, :full)
+  for _ in 501..=600 {
+    expect is_text(ann.call(handle(1), :get_name, [], level), "Launch")
+  }
+
+  expect ann.call(handle(1), :get_name, [], :short) == [out_of_memory(601, 601)]
+  expect ann.call(handle(3), :move_to, [handle(2)], :short) is [:answer(_, _)]
+
+  // Only forgetting the results that it was allowed makes up for them.
+  _ = ann.ask(:forget([4, 5, 6, 601, 602].map(id => CallId(id))), :full)
+  expect ann.call(handle(3), :remove, [], :full) fails :out_of_memory
+  expect ann.call(handle(2), :find_card, [text("Ship")]) is [:answer(_, _)]
+}
+
+test "while memory is full, a caller that forgets as it goes can find and change things" {
+  var ann = with_card()
+  _ = ann.call(handle(3), :attach_checklist, [text("Steps")])
+  _ = ann.call(handle(4), :add_item, [text("Tag")])
+  for _ in 0..500 { _ = ann.call(handle(1), :get_name) }
+  (target, method, args): (Operand, Method, List<Operand>) = each(
+    (:root, :open_board, [text("Launch")]),
+    (handle(3), :get_name, []),
+    (handle(3), :move_to, [handle(2)]),
+    (handle(3), :remove, []),
+    (handle(5), :is_done, []),
+    (handle(5), :set_done, [:literal(:flag(true))]),
+  )
+  for _ in 0..300 {
+    expect ann.call(target, method, args, :full) is [:answer(_, _)]
+    _ = ann.ask(:forget([ann.pipeline.last_id]), :full)
+  }
+}
+
+test "while memory is full, a caller gets 100 more handles, and another for each that it releases" {
+  var ann = with_card(), bo = Session.new()
+  _ = bo.call(:root, :open_board, [text("Launch")])
+  _ = bo.call(result_of(1), :find_column, [text("To do")])
+  for number in 0..200 { _ = ann.call(handle(2), :add_card, [text("{number}")]) }
+  for number in 0..100 { expect bo.finds_card(number, :full) }
+  expect not bo.finds_card(100, :full)
+  expect bo.ask(:release(HandleId(3), 1), :full) == [:released(HandleId(3), 0)]
+  expect bo.finds_card(100, :full) and not bo.finds_card(101, :full)
+  expect bo.finds_card(101, :short)
+}
+
+fn Session.finds_card(edit self, number: Int, level: Level) -> Bool {
+  replies = @call(handle(2), :find_card, [text("{number}")], level)
+  @forget_all()
+  id = Int(@pipeline.last_id)
+  expect replies is [:answer(_, _)] or replies == [out_of_memory(id, id)]
+  replies is [:answer(_, _)]
 }

@@ -59,14 +59,24 @@ spec fn has_overtaken(call: pipeline.Call, before: [pipeline.Call], after: Pipel
   }
 }
 
-// `held` is the call as it was sent, with its names looked up, unless it's over a quota.
-spec fn Session.takes_in(self, sent: Call, held: pipeline.Call) -> Bool {
+// `held` is the call as it was sent, with its names looked up, unless it's over a quota, or it
+// would have to be held while memory is short.
+spec fn Session.takes_in(self, sent: Call, held: pipeline.Call, level: Level) -> Bool {
+  meant = pipeline.Call {
+    id: sent.id,
+    method: sent.method,
+    target: @meaning(sent.id, sent.target),
+    args: sent.args.map(arg => @meaning(sent.id, arg)),
+  }
+
   held.id == sent.id
     and held.method == sent.method
     and if sent.args.size > 8 {
       held.target == own_failure(sent.id, :over_limit(:arguments)) and held.args.is_empty()
     } else if @pipeline.unanswered.size >= 1000 {
       held.target == own_failure(sent.id, :over_limit(:unanswered)) and held.args.is_empty()
+    } else if level is not :roomy and not is_due(@pipeline.held + [meant], @pipeline.held.size) {
+      held.target == own_failure(sent.id, :out_of_memory) and held.args.is_empty()
     } else {
       held.target == @meaning(sent.id, sent.target)
         and held.args.size == sent.args.size

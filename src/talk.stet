@@ -2,6 +2,7 @@
 import net
 import tasks
 import server/listener { Connection, EndReason }
+import ./memory
 import ./session { Session }
 import ./wire
 
@@ -60,7 +61,8 @@ fn fill_batch(edit connection: Connection, edit session: Session, edit output: T
     fails Refused {
   while output.size < batch_size {
     _ = tasks.yield_now()  // A long batch mustn't hold up other callers.
-    if session.next_reply() is some(reply) {
+    level = memory.level()
+    if session.next_reply(level) is some(reply) {
       output.add(wire.encode(reply))
       continue
     }
@@ -70,7 +72,7 @@ fn fill_batch(edit connection: Connection, edit session: Session, edit output: T
       fail Refused { goodbye: wire.encode_goodbye("bad_message", "{e}") }
     }
 
-    receipt = session.receive(request) catch violation {
+    receipt = session.receive(request, level) catch violation {
       fail Refused { goodbye: wire.encode_violation(violation) }
     }
 

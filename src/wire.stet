@@ -9,6 +9,8 @@ import ./values { Answer, CallId, Cause, Failure, HandleId, Limit }
 // JavaScript reads any integer up to this one exactly.
 const max_number = (1 << 53) - 1
 
+const short_of_memory = "the server is short of memory"
+
 pub fn parse(line: [u8]) -> Request fails json.Error {
   document = json.parse(line)
   message = document.root()
@@ -81,6 +83,7 @@ pub fn encode_violation(violation: Violation) -> Text {
   match violation {
     :id_not_increasing => encode_goodbye("bad_message", "a call's id must be larger than the last")
     :too_many_results => encode_goodbye("over_limit", describe_limit(:results))
+    :out_of_memory => encode_goodbye("over_limit", short_of_memory)
   }
 }
 
@@ -119,7 +122,7 @@ fn explain(cause: Cause) -> (Text, Text) {
     :timed_out(kind) => ("timed_out", "no {kind.name} with that name appeared in time")
     :removed => ("removed", "that column or its board has been removed")
     :over_limit(limit) => ("over_limit", describe_limit(limit))
-    :out_of_memory => ("over_limit", "the server is short of memory")
+    :out_of_memory => ("over_limit", short_of_memory)
   }
 }
 

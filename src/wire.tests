@@ -58,3 +58,4 @@ test code_of {
 }
 
 expect encode_violation(:too_many_results).starts_with(`{"closing":"over_limit"`)
+expect encode_violation(:out_of_memory).starts_with(`{"closing":"over_limit"`)

@@ -54,6 +54,16 @@ def kept_names():
     assert first.ask(board, "get_name")["ok"] == LONG_NAME
 
 
+def forgetting_makes_room():
+    """Each caller forgets all but one of its results. There's no room for all that they had."""
+    for client, board in open_together(60, "Launch"):
+        for _ in range(9990):
+            client.call(board, "is_done")
+        assert len(replies_until_closed(client, 9990)) == 9990
+        client.forget_since(3)
+        assert "ok" in client.ask(board, "columns")
+
+
 def quotas_in_full():
     [(ann, board)] = open_together(1, LONG_NAME)
     for _ in range(9000):
@@ -66,7 +76,7 @@ def quotas_in_full():
 
 
 def main():
-    for case in [held_calls_with_long_texts, kept_names, quotas_in_full]:
+    for case in [held_calls_with_long_texts, kept_names, forgetting_makes_room, quotas_in_full]:
         with small_server(128):
             case()
 

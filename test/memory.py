@@ -158,7 +158,7 @@ def main():
         short_of_memory()
     with small_server(128):
         many_large_lists()
-    for name, count in [("x", 10_000), (LONG_NAME, 3000), ('"' * 256, 10_000)]:
+    for name, count in [("x", 10_000), (LONG_NAME, 4000), ('"' * 256, 10_000)]:
         with small_server(64):
             lists_as_memory_fills(name, count)
     with small_server(64):

@@ -1,0 +1,33 @@
+// Decides what there's room for. Past three quarters of the memory limit, the runtime resets any
+// large connection that allocates, whoever filled it. So the server stops growing well before that.
+import runtime
+import ./values { CallId }
+
+// - `short`: nothing is added, and no call is held. What's left is for failures and handles.
+// - `full`: a connection has only its allowance.
+pub type Level = roomy | short | full
+
+// How many more results and handles a connection may take on, however little memory is left. That's
+// about 64 KB, and lets a caller that forgets and releases as it goes carry on.
+pub const allowance = 100
+
+// This counts what connections hold, as well as the boards.
+pub fn level() -> Level {
+  limit = runtime.read(:memory_limit) else return :roomy
+  in_use = runtime.read(:memory) else return :roomy
+  level_at(in_use * 100 / limit)
+}
+
+table level_at(percent: Int) -> Level {
+  0..=59  => :roomy
+  60..=65 => :short
+  else    => :full
+}
+
+// What one connection has room for, as its next call begins.
+pub data Room {
+  level: Level = :roomy,
+  handle_count: Size = 0,
+  allowed_result: CallId? = none,  // the call whose result would be within the allowance
+  is_handle_allowed: Bool = true,  // whether one more handle would be
+}
