@@ -72,9 +72,17 @@ pub fn Boards.named(self, id: ObjectId) -> Named {
   Named { object: Object { id, kind: row.kind }, name: row.name }
 }
 
+pub fn Boards.name(self, id: ObjectId) -> Str { @rows.at(id).name }
+
 fn Boards.kind(self, id: ObjectId) -> Kind { @rows.at(id).kind }
 
 pub fn Boards.parent(self, id: ObjectId) -> ObjectId? { @rows.at(id).parent }
+
+// Returns none if the column has been removed, or its board has.
+pub fn Boards.board_of(self, column: ObjectId) -> ObjectId? {
+  board = try @parent(column)
+  if @parent(board) == root.id { board } else { none }
+}
 
 pub fn Boards.children(self, id: ObjectId) -> [ObjectId] {
   claim every child in result { @is_in_use(child) and child != root.id }
@@ -146,8 +154,7 @@ pub fn Boards.move(edit self, card: ObjectId, column: ObjectId) fails Cause {
   claim if succeeds { is_in(@rows, card, column) and @is_on_a_board(column) }
   claim (fails :removed) == not (old self).is_on_a_board(column)
 
-  board = @parent(column) else fail :removed
-  if @parent(board) != root.id { fail :removed }
+  board = @board_of(column) else fail :removed
   if @parent(card) != column { @check_has_room(column) }
   @detach(card)
   @attach(card, column)

@@ -1,6 +1,7 @@
 // Decides what there's room for. Past three quarters of the memory limit, the runtime resets any
 // large connection that allocates, whoever filled it. So the server stops growing well before that.
 import runtime
+import serving
 import ./values { CallId }
 
 // - `short`: nothing is added, and no call is held. What's left is for failures and handles.
@@ -10,6 +11,8 @@ pub type Level = roomy | short | full
 // How many more results and handles a connection may take on, however little memory is left. That's
 // about 64 KB, and lets a caller that forgets and releases as it goes carry on.
 pub const allowance = 100
+
+const small_memory = 64 << 10  // A call can use this much even when memory is short.
 
 // This counts what connections hold, as well as the boards.
 pub fn level() -> Level {
@@ -22,6 +25,15 @@ table level_at(percent: Int) -> Level {
   0..=59  => :roomy
   60..=65 => :short
   else    => :full
+}
+
+// Whether a call can use this much while it runs. What's in use includes the replies that other
+// callers have yet to read.
+pub fn has_room_to_use(bytes: Int) -> Bool {
+  if bytes <= small_memory { return true }
+  limit = runtime.read(:memory_limit) else return true
+  in_use = runtime.read(:memory) else return true
+  in_use + bytes <= serving.Split.large.of(limit)
 }
 
 // What one connection has room for, as its next call begins.

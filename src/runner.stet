@@ -1,19 +1,14 @@
 // Runs one connection's calls on the shared state, and keeps those that have begun to wait.
-import runtime
-import serving
 import shared_state
 import tasks
 import server/listener
 import ./memory { Room }
 import ./methods { Command, Method }
 import ./state { Shared }
-import ./values {
-  Answer, CallId, Cause, ClientId, Failure, Kind, Limit, Named, Object, ObjectId, Value,
-}
+import ./values { Answer, CallId, Cause, ClientId, Failure, Kind, Limit, Named, Object, Value }
 import ./waits { Waiter }
 
-const small_memory = 64 << 10  // A connection can have this much even when memory is short.
-const memory_per_handle = 160  // what it takes to move a handle to a larger table
+const memory_per_handle = 160  // what it takes to move a held object to a larger table
 
 // However the connection ends, even in a panic, this is dropped, and that runs the cleanup.
 unique type Membership { client: ClientId } cleanup leave(client)
@@ -89,7 +84,7 @@ pub fn Runner.run(
   progress = {
     command = methods.check_call(method, target, args)
     check_has_room(id, command, room)
-    if command is :list(parent) { check_has_room_to_list(parent, room.handle_count) }
+    check_has_room_to_perform(command, room.handle_count)
     shared_state.change(Shared, (state, tx) => state.perform(edit tx, caller, command))
   } catch cause {
     return :failure(Failure { origin: id, cause })
@@ -138,16 +133,12 @@ fn check_has_room(id: CallId, command: Command, room: Room) fails Cause {
   if needs_handles and room.handle_count >= Limit.handles.max { fail :over_limit(:handles) }
 }
 
-// A list can take 30 MB to answer, and a connection that runs out of memory partway is reset. So
-// this counts all that's in use, including the replies that other callers have yet to read.
-fn check_has_room_to_list(parent: ObjectId, handle_count: Size) fails Cause {
-  limit = runtime.read(:memory_limit) else return
-  in_use = runtime.read(:memory) else return
-  needed = shared_state.read(Shared, state => state.memory_to_list(parent))
-    + handle_count * memory_per_handle
-  if needed > small_memory and in_use + needed > serving.Split.large.of(limit) {
-    fail :out_of_memory
-  }
+// Answering a list, or ending everyone's waits, can take tens of megabytes for a moment. A
+// connection that runs out of memory partway is reset.
+fn check_has_room_to_perform(command: Command, handle_count: Size) fails Cause {
+  needed = shared_state.read(Shared, state => state.memory_to_perform(command))
+    + if command is :list(_) { handle_count * memory_per_handle } else { 0 }
+  if not memory.has_room_to_use(needed) { fail :out_of_memory }
 }
 
 // Returns none if no wait has found its object or run out of time.

@@ -169,7 +169,19 @@ fn has_garbage() -> Bool {
   shared_state.read(Shared, state => state.boards.has_garbage())
 }
 
-pub fn State.memory_to_list(self, parent: ObjectId) -> Int { @boards.memory_to_list(parent) }
+// The most bytes that it takes to answer a list, or to tell the waiters of an object.
+pub fn State.memory_to_perform(self, command: Command) -> Int {
+  (parent, name): (ObjectId, Str) = match command {
+    :list(parent) => return @boards.memory_to_list(parent)
+    :add(parent, _, name) => (parent, name)
+    :rename(id, name) => (@boards.parent(id) else return 0, name)
+    :move(card, column) if @boards.board_of(column) is not none => (column, @boards.name(card))
+    else => return 0
+  }
+
+  // These numbers were measured, and test/crowd.py checks them.
+  @waits.count(Sought { parent, name }) * (600 + 2 * name.size)
+}
 
 pub fn State.object_count(self) -> Int { @boards.size() }
 

@@ -86,7 +86,7 @@ def catch_up(client):
     return True
 
 
-def take_turn(crowd, meanwhile):
+def take_turn(crowd, meanwhile=lambda: None):
     for client in crowd:
         client.unsent.append({"release": 10**9})
         client.flush()
@@ -135,12 +135,41 @@ def crowd_holds(*ways):
             crowd = take_turn(crowd, ann_works)
 
     # This ends all the waits for a card at once, and starts the calls that were held for them.
-    assert "ok" in ann.ask(card, "move_to", COLUMN)
+    reply = ann.ask(card, "move_to", COLUMN)
+    assert "ok" in reply or (waits in ways and reply["error"]["code"] == "over_limit")
     for _ in range(2):
         crowd = take_turn(crowd, ann_works)
 
 
+def waits_end_together(name):
+    """More and more callers wait for a card. It's moved there until there's no room for that, and
+    then the move changes nothing."""
+    ann, crowd = set_up()
+    elsewhere = ann.make(BOARD, "add_column", "Elsewhere")
+    card = ann.make(elsewhere, "add_card", name)
+    moves = []
+    for count in range(4, CROWD + 1, 4):
+        for client in crowd[:count]:
+            for _ in range(999):
+                client.call(COLUMN, "wait_for_card", name, HOUR)
+            client.forget_since(client.last_id - 998)
+        assert take_turn(crowd) == crowd
+        moves.append(ann.ask(card, "move_to", COLUMN))
+        if "error" in moves[-1]:
+            assert moves[-1]["error"]["code"] == "over_limit"
+            assert "ok" in ann.ask(elsewhere, "find_card", name)
+            assert "ok" in ann.ask(COLUMN, "remove")
+            assert ann.ask(card, "move_to", COLUMN)["error"]["code"] == "removed"
+            break
+        assert "ok" in ann.ask(card, "move_to", elsewhere)
+        assert take_turn(crowd) == crowd
+    assert "ok" in moves[0]
+
+
 def main():
+    for name in ["x", LONG_NAME]:
+        with small_server(64):
+            waits_end_together(name)
     for ways in [*zip(WAYS, WAYS), *zip(WAYS, WAYS[3:] + WAYS[:3])]:
         print(*[way.__name__ for way in ways], flush=True)
         with small_server(64):
