@@ -1,6 +1,7 @@
 #!/usr/bin/env python3
 """Callers fill the built server's memory with what they hold, and none of them is reset."""
 import json
+import time
 
 from harness import LONG_NAME, Client, is_closing_line, small_server
 
@@ -64,6 +65,34 @@ def forgetting_makes_room():
         assert "ok" in client.ask(board, "columns")
 
 
+def slow_readers():
+    """Once memory is full, callers pause before they read. They're owed different amounts, and
+    half of them a closing line too."""
+    holders = open_together(50, LONG_NAME)
+    board = holders[0][1]
+    readers = [Client(buffer_size=16 << 10) for _ in range(10)]
+    for reader in readers:
+        assert reader.make("root", "open_board", LONG_NAME) == board
+    for client, _ in holders:
+        for _ in range(9990):
+            client.call(board, "get_name")
+        if len(replies_until_closed(client, 9990)) < 9990:
+            break
+
+    counts = [300 * (1 + number) for number in range(10)]
+    for reader, count in zip(readers, counts):
+        for _ in range(count):
+            reader.call(board, "get_name")
+            reader.forget_since(reader.last_id)
+        reader.unsent += ["oops"] * (count % 600 == 0)
+        reader.flush()
+    time.sleep(9)
+    for reader, count in zip(readers, counts):
+        assert [outcome(reply) for reply in reader.replies(count)] == [LONG_NAME] * count
+        if count % 600 == 0:
+            assert reader.replies(1)[0]["closing"] == "bad_message"
+
+
 def quotas_in_full():
     [(ann, board)] = open_together(1, LONG_NAME)
     for _ in range(9000):
@@ -76,7 +105,8 @@ def quotas_in_full():
 
 
 def main():
-    for case in [held_calls_with_long_texts, kept_names, forgetting_makes_room, quotas_in_full]:
+    for case in [held_calls_with_long_texts, kept_names, forgetting_makes_room, slow_readers,
+                 quotas_in_full]:
         with small_server(128):
             case()
 
