@@ -52,7 +52,6 @@
   room, and have everyone's additions refused until they let go.
 - A connection that holds a handle, a result or an unanswered call may be silent forever. Any other
   is closed after a minute, as is one that takes a minute to send a line or reads nothing for one.
-  When memory is short, a caller may pause for only two seconds in reading a large reply.
 - A caller may send 4 MB ahead of the replies that it has read. Beyond that, it has to read.
 - After a caller closes its sending side, its calls still run and are answered. The server can't
   tell that from a disconnect until it writes, or for about two minutes. Until then, a departed

@@ -7,7 +7,8 @@ import ./session { Session }
 import ./wire
 
 const max_line_size = 8 << 10
-const batch_size = 64 << 10     // Replies are written once there are this many bytes, or no more.
+const max_write = 64 << 10
+const batch_size = 60 << 10     // Replies are written once there are this many bytes, or no more.
 const max_read_ahead = 4 << 20  // A caller may send this much before it reads any reply.
 
 pub const options: listener.Options = listener.Options {
@@ -24,7 +25,7 @@ pub fn handle_connection(edit connection: Connection) {
   var session = Session.new(), has_input_ended = false
   loop {
     catch_up(edit connection, edit session) catch Refused(refused) {
-      return connection.send_while_reading(refused.goodbye, max_read_ahead)
+      return send(edit connection, refused.goodbye)
     }
 
     // A caller that closes its sending side is still owed the answers to what it has sent.
@@ -52,7 +53,14 @@ fn catch_up(edit connection: Connection, edit session: Session) {
 
     session.sweep()
     if not filled { return }
-    connection.send_while_reading(output, max_read_ahead)
+    send(edit connection, output)
+  }
+}
+
+// When memory is short, the listener resets a caller that pauses for two seconds in a larger write.
+fn send(edit connection: Connection, output: Str) {
+  for piece in output.bytes.chunks(max_write) {
+    connection.send_while_reading(piece, max_read_ahead)
   }
 }
 
