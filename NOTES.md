@@ -1,23 +1,15 @@
 # Notes
 
 ## Open questions about the spec
-- **Should boards survive a restart?** The spec doesn't speak of saving, so they're kept in memory.
-- **Who may call?** The spec has no accounts, so anyone who can connect may use every board.
-- **Does a call that waits hold up later calls on its object?** "Run in the order sent" is taken to
-  mean that they begin in that order. A `wait_for_…` call begins in its turn, changes nothing, and
-  then lets later calls pass. Otherwise it would block the very call that it's waiting for.
-- **Should calls on the root keep their order?** They do, as on any object, so rule 2 wins over rule
-  4. An `open_board` whose name is still to come holds up that connection's later calls on the root,
-  even the `create_board` that it's waiting for. The root could be exempt.
-- **Should a departed caller's held calls run?** They may, for about two minutes, because a caller
-  that only closed its sending side looks the same. They could be dropped at once, for both.
+None.
 
 ## Rules that must always hold
 1. My call doesn't run until all of its inputs exist, and never runs on an input of the wrong type.
-2. My calls on the same promised object run in the order that I sent them.
+2. My calls on the same promised object begin in the order that I sent them, and the root is no
+   exception. A wait that has begun lets later calls pass.
 3. When a call fails, every call that's waiting on it fails with the original cause, and no other
    call does. A call that fails changes nothing.
-4. A chain that's waiting doesn't hold up my other chains, or anyone else's.
+4. A chain that's waiting doesn't hold up anyone else's chains, or mine, except as rule 2 requires.
 5. My handle works, and means the same object, until I've released every reference that I was given
    for it, whatever anyone else does.
 6. While I'm connected, each of my calls gets exactly one answer.
@@ -26,6 +18,9 @@
    refused, but never gets my connection reset.
 
 ## Other rules that a user would notice
+- There's no sign-in, so anyone who can connect may use every board. Boards are kept only in memory.
+- An `open_board` whose name is still to come holds up that connection's later calls on the root,
+  even the `create_board` that it's waiting for.
 - Order is kept per connection. It covers calls that name one object in different ways, from the
   moment that the server knows it's the same one. So a call on a promise that's still open doesn't
   hold up a call on a handle, even if the promise later turns out to be that object.
