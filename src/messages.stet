@@ -4,7 +4,7 @@ import ./methods { Method }
 import ./values { Answer, CallId, Failure, HandleId, Kind, Value }
 
 // A caller can't make up an object. Apart from the root, it has only those that it was given.
-pub type Literal = Value where it is not :object(_)
+pub type Literal = Value where it is not :object(_) | :list(_)
 
 // A call's target, or one of its arguments.
 pub type Operand = root | literal(Literal) | handle(HandleId) | result(CallId)

@@ -67,6 +67,14 @@ pub const levels: List<Level> = [
 
 pub fn indexes(size: Size) -> List<Int> { List.filled_by(size, at => at) }
 
+fn Datum.all_things(self) -> List<Int> {
+  match self {
+    :thing(thing) => [thing]
+    :things(things) => things
+    else => []
+  }
+}
+
 // Runs one caller's calls as far as they can go.
 pub fn Model.run(edit self, who: Int) {
   for at, sent in copy @callers[who].calls {
@@ -119,13 +127,8 @@ fn Model.try_call(edit self, who: Int, at: Int) -> Bool {
 
 fn Model.end(edit self, who: Int, at: Int, ending: Ending) {
   @callers[who].calls[at].stage = :ended(ending)
-  given: List<Int> = match ending {
-    :ok(:thing(thing)) => [thing]
-    :ok(:things(things)) => things
-    else => []
-  }
-
-  for thing in given {
+  :ok(datum) = ending else return
+  for thing in datum.all_things() {
     @callers[who].references.increment(thing)
     @callers[who].calls[at].names.push(@things[thing].name)
   }
@@ -227,7 +230,9 @@ pub fn Model.collect(edit self) -> Int {
       }
 
       for ending in named {
-        if ending is some(:ok(:thing(thing))) { reached.push_unique(thing) }
+        if ending is some(:ok(datum)) {
+          for thing in datum.all_things() { reached.push_unique(thing) }
+        }
       }
     }
   }

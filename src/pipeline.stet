@@ -256,3 +256,15 @@ fn Call.remove_named(self, edit objects: Set<Object>) {
 fn Input.remove_named(self, edit objects: Set<Object>) {
   if @object() is some(object) { objects.swap_remove(object) }
 }
+
+// Leaves only the calls whose lists are no input of a held call.
+pub fn Pipeline.remove_held_lists(self, edit ids: Set<CallId>) {
+  for call in @held {
+    call.target.remove_list(edit ids)
+    for arg in call.args { arg.remove_list(edit ids) }
+  }
+}
+
+fn Input.remove_list(self, edit ids: Set<CallId>) {
+  if self is :settled(:value(:list(list))) { ids.swap_remove(list.made_by) }
+}

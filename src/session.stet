@@ -3,17 +3,21 @@ part session_terms
 
 import tasks
 import ./handles { Count, Handles }
+import ./lists { Lists }
 import ./memory { allowance, Level, Room }
 import ./messages { Call, Issued, Operand, Reply, Request, Violation }
 import ./pipeline { Input, is_due, Outcome, Pipeline, Turn }
 import ./runner { Ending, Runner }
-import ./values { Answer, CallId, Cause, Failure, HandleId, Limit, Named, Object, objects_in, root }
+import ./values {
+  Answer, CallId, Cause, Failure, HandleId, Limit, Named, Object, ObjectList, objects_in, root,
+}
 
 pub unique type Session {
   runner: Runner,
   pipeline: Pipeline = Pipeline.new(),
   handles: Handles = Handles.new(),
-  released: Set<Object> = Set(),      // objects that are still held, though they've lost a handle
+  lists: Lists = Lists.new(),
+  released: Set<Object> = Set(),      // objects that are still held, but have lost a handle or list
   last_roomy_id: CallId = CallId(0),  // the last call that came when there was memory to spare
   handle_ceiling: Int? = none,        // how many handles it may have, while memory is full
 }
@@ -105,7 +109,10 @@ pub fn Session.receive(edit self, request: Request, level: Level) -> Reply? fail
 
   match request {
     :call(call) => @submit(call, level)
-    :forget(ids) => for id in ids { @pipeline.forget(id) }
+    :forget(ids) => for id in ids {
+      @pipeline.forget(id)
+      @lists.forget(id)
+    }
     :release(handle, count) => return @release(handle, count)
   }
 
@@ -123,9 +130,30 @@ fn Session.release(edit self, handle: HandleId, count: Count) -> Reply {
   :released(handle, left)
 }
 
-// Lets go of the released objects that no handle, result or unanswered call names. That takes a
-// pass over those, so it's done once for a batch of requests.
-pub fn Session.sweep(edit self) {
+// Lets go of the objects that no handle, result or unanswered call names. That takes a pass over
+// those, so it's done once for a batch of requests. Returns true if it has left some for next time.
+pub fn Session.sweep(edit self) -> ignorable Bool {
+  if (@released.is_empty() and @lists.forgotten.is_empty()) or @has_arrival() { return false }
+  has_more = @drop_some_lists()
+  @let_go_of_released()
+  has_more
+}
+
+// Returns true if there are more that nothing names.
+fn Session.drop_some_lists(edit self) -> Bool {
+  var unused = copy @lists.forgotten
+  @pipeline.remove_held_lists(edit unused)
+  dropped = @lists.take_some(unused)
+  for list in dropped {
+    for object in list.objects.value {
+      if not @handles.has(object) { @released.add(object) }
+    }
+  }
+
+  dropped.size < unused.size
+}
+
+fn Session.let_go_of_released(edit self) {
   // It lets go of exactly the objects that it's done with. An arrival may be for one of those.
   claim before Runner.let_go(_, objects) {
     last Runner.has_arrival returned false
@@ -150,6 +178,10 @@ pub fn Session.sweep(edit self) {
   @pipeline.remove_named(edit unused)
   @runner.remove_targets(edit unused)
   @released.retain(object => not unused.has(object))
+  @released.shrink_to_fit()
+
+  // An object that's in a list isn't looked at again until that list is dropped.
+  @lists.remove_listed(edit unused)
   @runner.let_go(unused)
 }
 
@@ -294,14 +326,20 @@ pub fn Session.next_reply(edit self, level: Level) -> Reply? {
   claim if result is none and @owes_answers() { @next_deadline() is not none }
 
   (id, ending) = try next_ending(edit @pipeline, edit @runner, @room(level))
-  @pipeline.settle(id, as_outcome(ending))
+  outcome = as_outcome(id, ending)
+  @pipeline.settle(id, outcome)
+  if outcome is :value(:list(list)) {
+    @lists.add(list)
+    if not @pipeline.results.has(id) { @lists.forget(id) }
+  }
+
   reply: Reply = match ending {
     :failure(failure) => :failure(id, failure)
     :answer(answer) => :answer(id, issue_all(edit @handles, answer))
   }
 
   // The caller and the calls that were waiting are told the same thing.
-  prove call_of(reply) == id and @outcome_of(reply) == as_outcome(ending)
+  prove call_of(reply) == id and @outcome_of(reply) == outcome
   reply
 }
 
@@ -323,7 +361,7 @@ fn next_ending(edit pipeline: Pipeline, edit runner: Runner, room: Room) -> (Cal
 
   claim every call in pipeline.held { (old pipeline.held).has(call) }
   claim took_turns(old pipeline.held, pipeline, if result is some((id, _)) { id } else { none })
-  claim if result is some((id, ending)) { is_fair(as_outcome(ending), id, old pipeline.held) }
+  claim if result is some((id, ending)) { is_fair(as_outcome(id, ending), id, old pipeline.held) }
   claim if result is none {
     every at in 0..pipeline.held.size { not is_due(pipeline.held, at) }
   }
@@ -349,12 +387,15 @@ fn next_ending(edit pipeline: Pipeline, edit runner: Runner, room: Room) -> (Cal
   }
 }
 
-fn as_outcome(ending: Ending) -> Outcome {
+fn as_outcome(id: CallId, ending: Ending) -> Outcome {
   match ending {
     :answer(:text(text)) => :value(:text(text))
     :answer(:flag(flag)) => :value(:flag(flag))
     :answer(:object(named)) => :value(:object(named.object))
-    :answer(:list(_)) => :value(:other)
+    :answer(:list(found)) => {
+      objects = Set.of(found.map(named => named.object))
+      :value(:list(ObjectList { made_by: id, objects: Frozen.of(objects) }))
+    }
     :failure(failure) => :failure(failure)
   }
 }

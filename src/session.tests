@@ -21,7 +21,7 @@ fn Session.ask(edit self, request: Request, level: Level = :roomy) -> List<Reply
   var replies = List<Reply>()
   if @receive(request, level) is some(reply) { replies.push(reply) }
   while @next_reply(level) is some(reply) { replies.push(reply) }
-  @sweep()
+  while @sweep() {}
   replies
 }
 
@@ -80,6 +80,42 @@ test "a result keeps its object after the handle is released" {
   expect is_text(ann.call(result_of(3), :get_name), "Ship")
   ann.forget_all()
   expect object_count() == 2
+}
+
+test "a removed card is kept until the last list, result or handle that has it is gone" {
+  var ann = with_card()
+  _ = ann.call(handle(2), :cards)
+  _ = ann.call(handle(2), :cards)
+  _ = ann.call(handle(3), :remove)
+  _ = ann.ask(:forget([CallId(6)]))
+  var holds: List<Request> = [
+    :release(HandleId(3), 4),
+    :forget([CallId(3)]),
+    :forget([CallId(4)]),
+    :forget([CallId(5)]),
+  ]
+  while not holds.is_empty() {
+    expect object_count() == 3
+    _ = ann.ask(holds.remove(each(0..holds.size)))
+  }
+
+  expect object_count() == 2
+}
+
+test "large lists that are forgotten together are all let go of, a few at a time" {
+  var ann = with_card()
+  for _ in 0..5000 { _ = ann.call(handle(2), :add_card, [text("Filler")]) }
+  ann.forget_all()
+  for _ in 0..5 { _ = ann.call(handle(2), :cards) }
+  _ = ann.call(handle(2), :remove)
+  ann.drop_handle(2, 2)
+  for number in 3..=5003 { _ = ann.receive(:release(HandleId(number), 6), :roomy) }
+  ann.sweep()
+  expect object_count() == 5003
+
+  _ = ann.receive(:forget(ann.pipeline.results.keys()), :roomy)
+  expect ann.sweep() and ann.sweep() and not ann.sweep()
+  expect object_count() == 1
 }
 
 test "a held call keeps its object after the handle is released, and can put it back" {

@@ -24,7 +24,7 @@ spec fn Session.outcome_of(self, reply: Reply) -> Outcome? {
     :answer(_, :text(text)) => :value(:text(text))
     :answer(_, :flag(flag)) => :value(:flag(flag))
     :answer(_, :object(issued)) => :value(:object(try @handles.object(issued.handle)))
-    :answer(_, :list(_)) => :value(:other)
+    :answer(id, :list(_)) => :value(:list(try @lists.get(id)))
     :released(_, _) | :not_released(_, _) => none
   }
 }

@@ -51,7 +51,7 @@ fn catch_up(edit connection: Connection, edit session: Session) {
       fail Refused { goodbye: output + refused.goodbye }
     }
 
-    session.sweep()
+    while session.sweep() { _ = tasks.yield_now() }
     if not filled { return }
     send(edit connection, output)
   }

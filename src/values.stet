@@ -18,8 +18,12 @@ pub data Object { id: ObjectId, kind: Kind }
 
 pub const root = Object { id: ObjectId(0), kind: :root }
 
-// `other` is anything that no method takes, such as a list or a null.
-pub type Value = text(Text) | number(Int) | flag(Bool) | object(Object) | other
+// The objects in a call's answer, in order. None is there twice, since each has just one parent.
+// All the calls that name the list share them.
+pub data ObjectList { made_by: CallId, objects: Frozen<Set<Object>> }
+
+// `other` is anything that no call can use, such as a null.
+pub type Value = text(Text) | number(Int) | flag(Bool) | object(Object) | list(ObjectList) | other
 
 pub data Named { object: Object, name: Text }
 
