@@ -28,7 +28,9 @@ fn result_of(id: Int) -> Text { json.object().put("result", id).finish() }
 
 fn handle(number: Int) -> Text { json.object().put("handle", number).finish() }
 
-// Shortens an answer to `3 card Ship`, `4 "Ship"` or `5 not_found from 2`.
+fn each_of(id: Int) -> Text { json.object().put("each", id).finish() }
+
+// Shortens an answer to `3 card Ship`, `4 "Ship"`, `5 not_found from 2` or `6 [Ship, Test]`.
 fn outline(line: Str) -> Text {
   message = json.parse(line)
   id = message.at("id").as_int() else return line
@@ -37,8 +39,14 @@ fn outline(line: Str) -> Text {
   }
 
   value = message.at("ok")
-  kind = value.at("type").as_text() else return "{id} {value.json()}"
+  kind = value.at("type").as_text() else return "{id} {outline_entry(value)}"
   "{id} {kind} {value.at("name").text()}"
+}
+
+fn outline_entry(value: json.Node) -> Text {
+  if value.at("name").as_text() is some(name) { return name }
+  if not value.json().starts_with("[") { return value.json() }
+  "[{value.list(f: outline_entry).join(", ")}]"
 }
 
 fn ask(connection: Str, lines: [Str]) -> List<Text> {
@@ -593,5 +601,184 @@ test "a held move fails if its column is removed before it runs" {
     ]) == ["4 column To do", "5 card Late"]
     expect ask("ann", []) == ["10 card Late", "11 removed from 11"]
     expect names("ann", call(12, handle(2), "cards")) == ["Late"]
+  })
+}
+
+// The board Launch has the columns To do, with Ship and Test; Doing; and Done, with Plan. Ship has
+// Steps, with Tag, which is done, and Push. Plan has Notes, with Draft. The callers who are named
+// have the board and its columns as results and handles 1 to 4.
+fn set_up_launch(callers: [Str]) {
+  _ = send("owner", [
+    call(1, root, "create_board", `"Launch"`),
+    call(2, result_of(1), "add_column", `"To do"`),
+    call(3, result_of(1), "add_column", `"Doing"`),
+    call(4, result_of(1), "add_column", `"Done"`),
+    call(5, result_of(2), "add_card", `"Ship"`),
+    call(6, result_of(2), "add_card", `"Test"`),
+    call(7, result_of(4), "add_card", `"Plan"`),
+    call(8, result_of(5), "attach_checklist", `"Steps"`),
+    call(9, result_of(8), "add_item", `"Tag"`),
+    call(10, result_of(9), "set_done", "true"),
+    call(11, result_of(8), "add_item", `"Push"`),
+    call(12, result_of(7), "attach_checklist", `"Notes"`),
+    call(13, result_of(12), "add_item", `"Draft"`),
+  ])
+  scenarios.close("owner")
+  for caller in callers {
+    expect ask(caller, [
+      call(1, root, "open_board", `"Launch"`),
+      call(2, result_of(1), "find_column", `"To do"`),
+      call(3, result_of(1), "find_column", `"Doing"`),
+      call(4, result_of(1), "find_column", `"Done"`),
+    ]) == ["1 board Launch", "2 column To do", "3 column Doing", "4 column Done"]
+  }
+}
+
+test "a whole board is read with one write" {
+  with_server(() => {
+    set_up_launch([])
+    expect ask("ann", [
+      call(1, root, "open_board", `"Launch"`),
+      call(2, result_of(1), "columns"),
+      call(3, each_of(2), "cards"),
+      call(4, each_of(3), "checklists"),
+      call(5, each_of(4), "items"),
+      call(6, each_of(5), "is_done"),
+      call(7, each_of(6), "get_name"),
+      call(8, each_of(1), "get_name"),
+      call(9, result_of(2), "get_name"),
+    ])
+      == [
+        "1 board Launch",
+        "2 [To do, Doing, Done]",
+        "3 [[Ship, Test], [], [Plan]]",
+        "4 [[Steps], [], [Notes]]",
+        "5 [[Tag, Push], [Draft]]",
+        "6 [true, false, false]",
+        "7 wrong_type from 7",
+        "8 wrong_type from 8",
+        "9 wrong_type from 9",
+      ]
+  })
+}
+
+test "a chain changes each card of a column, and each object in an answer is a reference" {
+  with_server(() => {
+    set_up_launch(["ann", "bo"])
+    expect ask("ann", [
+      call(10, handle(2), "cards"),
+      call(11, each_of(10), "move_to", handle(4)),
+      call(12, each_of(11), "attach_checklist", `"Review"`),
+      call(13, each_of(12), "add_item", `"Sign"`),
+    ]) == ["10 [Ship, Test]", "11 [Ship, Test]", "12 [Review, Review]", "13 [Sign, Sign]"]
+    expect ask("bo", [call(5, handle(4), "cards"), call(6, handle(2), "cards")])
+      == ["5 [Plan, Ship, Test]", "6 []"]
+    expect send("ann", [`{"release":5,"count":2}`]) == [`{"released":5,"left":0}`]
+  })
+}
+
+test "a call that fails on one object changes none, gives no reference and ends no wait" {
+  with_server(() => {
+    set_up_launch(["bo"])
+    expect ask("bo", [call(5, handle(1), "wait_for_column", `"Same", 2000`)]) == []
+    expect ask("ann", [
+      call(1, root, "open_board", `"Launch"`),
+      call(10, handle(1), "columns"),
+      call(11, each_of(10), "rename", `"Same"`),
+      call(12, each_of(11), "get_name"),
+      call(13, each_of(10), "get_name"),
+      `{"release":2}`,
+    ])
+      == [
+        "1 board Launch",
+        "10 [To do, Doing, Done]",
+        "11 name_taken from 11",
+        "12 name_taken from 11",
+        `13 ["To do", "Doing", "Done"]`,
+        `{"released":2,"left":0}`,
+      ]
+    expect ask("bo", []) == ["5 timed_out from 5"]
+  })
+}
+
+test "a list keeps its objects, though they're released and removed, until it's forgotten" {
+  with_server(() => {
+    set_up_launch(["ann", "bo"])
+    expect ask("ann", [call(10, handle(2), "cards"), `{"release":5}`, `{"release":6}`])
+      == ["10 [Ship, Test]", `{"released":5,"left":0}`, `{"released":6,"left":0}`]
+    expect ask("bo", [
+      call(5, handle(2), "find_card", `"Ship"`),
+      call(6, result_of(5), "remove"),
+      call(7, handle(2), "add_card", `"New"`),
+    ]) == ["5 card Ship", "6 card Ship", "7 card New"]
+    scenarios.close("bo")
+    wait(2s)
+    expect ask("ann", [call(11, each_of(10), "checklists")]) == ["11 [[Steps], []]"]
+    expect send("ann", [call(12, each_of(10), "move_to", handle(3))]) == [
+      `{"id":12,"ok":[{"handle":8,"type":"card","name":"Ship"},{"handle":9,"type":"card","name":"Test"}]}`,
+    ]
+    expect ask("ann", [
+      call(13, handle(3), "cards"),
+      call(14, handle(2), "cards"),
+      `{"forget":[10]}`,
+      call(15, each_of(10), "get_name"),
+    ]) == ["13 [Ship, Test]", "14 [New]", "15 no_such_result from 15"]
+  })
+}
+
+test "any call on no objects gives an empty list, and otherwise types are checked" {
+  with_server(() => {
+    set_up_launch(["ann"])
+    expect ask("ann", [
+      call(10, handle(3), "cards"),
+      call(11, handle(1), "columns"),
+      call(12, each_of(10), "rename", "5"),
+      call(13, each_of(11), "rename", "5"),
+      call(14, each_of(11), "wait_for_card", `"Ship", 0`),
+      call(15, each_of(11), "find_card", `"Ship"`),
+      `{"release":5}`,
+      call(16, each_of(12), "wait_for_card", `"Ship", 0`),
+      call(17, each_of(16), "fly"),
+      call(18, each_of(10), "move_to", result_of(15)),
+      call(19, each_of(11), "wait_for_card", "5"),
+    ])
+      == [
+        "10 []",
+        "11 [To do, Doing, Done]",
+        "12 []",
+        "13 wrong_type from 13",
+        "14 no_such_method from 14",
+        "15 not_found from 15",
+        `{"not_released":5,"left":0}`,
+        "16 []",
+        "17 []",
+        "18 not_found from 15",
+        "19 no_such_method from 19",
+      ]
+  })
+}
+
+test "of callers who move and list the same cards at once, none sees a move half done" {
+  with_server(() => {
+    callers: List<Str> = ["ann", "bo", "cy"]
+    set_up_launch(callers)
+    for caller in callers {
+      _ = ask(caller, [call(5, handle(2), "cards"), call(6, handle(1), "columns")])
+    }
+
+    replies = simulate(only: [], () => tasks.map_index(3, i => ask(callers[i], [
+      call(7, each_of(6), "cards"),
+      call(8, each_of(5), "move_to", handle(2 + i)),
+      call(9, each_of(6), "cards"),
+    ])))
+
+    whole: List<Str> = [
+      "[[Ship, Test], [], [Plan]]",
+      "[[], [Ship, Test], [Plan]]",
+      "[[], [], [Plan, Ship, Test]]",
+    ]
+    for lines in replies {
+      expect whole.has(lines[0][2..]) and lines[1] == "8 [Ship, Test]" and whole.has(lines[2][2..])
+    }
   })
 }

@@ -6,8 +6,8 @@ import ./values { Answer, CallId, Failure, HandleId, Kind, Value }
 // A caller can't make up an object. Apart from the root, it has only those that it was given.
 pub type Literal = Value where it is not :object(_) | :list(_)
 
-// A call's target, or one of its arguments.
-pub type Operand = root | literal(Literal) | handle(HandleId) | result(CallId)
+// A call's target, or one of its arguments. Only a target can be `each`.
+pub type Operand = root | literal(Literal) | handle(HandleId) | result(CallId) | each(CallId)
 
 // `method` is none if no object has a method of the name that was sent.
 pub data Call { id: CallId, target: Operand, method: Method?, args: List<Operand> }

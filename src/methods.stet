@@ -95,6 +95,12 @@ pub fn check_call(method: Method?, target: Value, args: [Value]) -> Command fail
   }
 }
 
+// Checks a call with `each` for one of its objects.
+pub fn check_one_of_each(method: Method?, object: Object, args: [Value]) -> Command fails Cause {
+  if method is some(known) and known.action is :wait(_) { fail :wait_on_each }
+  check_call(method, :object(object), args)
+}
+
 // The command does what the action says, to this object, with exactly these arguments.
 spec fn is_well_typed(command: Command, action: Action, on: ObjectId, args: [Value]) -> Bool {
   match command {

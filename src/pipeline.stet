@@ -11,10 +11,16 @@ pub type Outcome = value(Value) | failure(Failure)
 // A call's target, or one of its arguments.
 pub type Input = promised(CallId) | settled(Outcome)
 
-pub data Call { id: CallId, method: Method?, target: Input, args: List<Input> }
+pub data Call {
+  id: CallId,
+  method: Method?,
+  target: Input,
+  args: List<Input>,
+  is_each: Bool = false,  // whether it's aimed at each object in its target
+}
 
 pub type Turn =
-  | run(id: CallId, method: Method?, target: Value, args: List<Value>)
+  | run(id: CallId, method: Method?, target: Value, args: List<Value>, is_each: Bool)
   | reject(id: CallId, failure: Failure)
 
 pub type Pipeline {
@@ -97,13 +103,13 @@ pub fn Pipeline.next(edit self) -> Turn? {
   claim every call in @held { (old @held).has(call) }
 
   // No call overtakes an earlier one on its object, and no call is given out twice.
-  claim if result is some(:run(id, _, :object(object), _)) {
+  claim if result is some(:run(id, _, :object(object), _, _)) {
     every call in @held {
       if call.target == :settled(:value(:object(object))) { call.id > id }
     }
   }
 
-  claim if result is some(:run(id, _, _, _) | :reject(id, _)) {
+  claim if result is some(:run(id, _, _, _, _) | :reject(id, _)) {
     every call in @held { call.id != id }
   }
 
@@ -144,7 +150,7 @@ fn Call.turn(self, busy: Set<Object>) -> Turn? {
   :settled(:value(target)) = @target else return none
   if target is :object(object) and busy.has(object) { return none }
   if @args.any(arg => arg is :promised(_)) { return none }
-  :run(@id, @method, target, @args.filter_map(arg => arg.value()))
+  :run(@id, @method, target, @args.filter_map(arg => arg.value()), @is_each)
 }
 
 fn Call.first_failure(self) -> Failure? {

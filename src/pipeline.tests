@@ -14,7 +14,7 @@ fn Pipeline.send(edit self, id: Int, target: Input, args: [Input] = []) {
 fn Pipeline.begin_all(edit self) -> List<Int> {
   var ids = List<Int>()
   while @next() is some(turn) {
-    :run(id, _, _, _) = turn else panic("a call was rejected")
+    :run(id, _, _, _, _) = turn else panic("a call was rejected")
     ids.push(Int(id))
   }
 
@@ -38,7 +38,7 @@ test "a call is held until all of its inputs exist, and other chains go on" {
   pipeline.settle(CallId(1), card(1))
   expect pipeline.begin_all() == []
   pipeline.settle(CallId(2), :value(:text("Ship")))
-  expect pipeline.next() is some(:run(_, _, _, args)) and args == [:text("Ship")]
+  expect pipeline.next() is some(:run(_, _, _, args, _)) and args == [:text("Ship")]
 }
 
 test "a call waits behind an earlier one on its object, however each of them named it" {
@@ -61,7 +61,7 @@ test "a failure reaches the calls that need it, and not those that are just behi
   pipeline.settle(CallId(1), :failure(failure))
   expect pipeline.next() == :reject(CallId(3), failure)
   pipeline.settle(CallId(3), :failure(failure))
-  expect pipeline.next() is some(:run(id, _, _, _)) and id == CallId(4)
+  expect pipeline.next() is some(:run(id, _, _, _, _)) and id == CallId(4)
   expect pipeline.next() == :reject(CallId(5), failure)
 }
 

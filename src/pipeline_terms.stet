@@ -17,7 +17,7 @@ spec fn Call.names(self, object: Object) -> Bool {
 
 spec fn Turn.id(self) -> CallId {
   match self {
-    :run(id, _, _, _) | :reject(id, _) => id
+    :run(id, _, _, _, _) | :reject(id, _) => id
   }
 }
 
@@ -61,7 +61,8 @@ pub spec fn is_due(held: [Call], at: Int) -> Bool {
 pub spec fn Turn.is_for(self, call: Call) -> Bool {
   match self {
     :reject(id, failure) => id == call.id and call.has_input_that_failed_with(failure)
-    :run(id, method, target, args) => id == call.id
+    :run(id, method, target, args, is_each) => id == call.id
+      and is_each == call.is_each
       and method == call.method
       and call.target == :settled(:value(target))
       and args.size == call.args.size
@@ -77,6 +78,7 @@ spec fn Input.is_filled_from(self, before: Input, id: CallId, outcome: Outcome) 
 pub spec fn Call.is_filled_from(self, before: Call, id: CallId, outcome: Outcome) -> Bool {
   @id == before.id
     and @method == before.method
+    and @is_each == before.is_each
     and @args.size == before.args.size
     and @target.is_filled_from(before.target, id, outcome)
     and every at in 0..@args.size { @args[at].is_filled_from(before.args[at], id, outcome) }

@@ -4,7 +4,7 @@ import tasks
 import server/listener
 import ./memory { Room }
 import ./methods { Command, Method }
-import ./state { Shared }
+import ./state { EachCall, Progress, Shared }
 import ./values { Answer, CallId, Cause, ClientId, Failure, Kind, Limit, Named, Object, Value }
 import ./waits { Waiter }
 
@@ -63,6 +63,7 @@ pub fn Runner.run(
   target: Value,
   args: [Value],
   room: Room,
+  is_each: Bool = false,
 ) -> Ending? {
   proved require not @is_waiting(id)
   claim every other: CallId {
@@ -82,10 +83,11 @@ pub fn Runner.run(
 
   caller = Waiter { client: @member.client, call: id }
   progress = {
-    command = methods.check_call(method, target, args)
-    check_has_room(id, command, room)
-    check_has_room_to_perform(command, room.handle_count)
-    shared_state.change(Shared, (state, tx) => state.perform(edit tx, caller, command))
+    if is_each {
+      perform_each(caller, method, target, args)
+    } else {
+      perform(caller, method, target, args, room)
+    }
   } catch cause {
     return :failure(Failure { origin: id, cause })
   }
@@ -99,6 +101,23 @@ pub fn Runner.run(
       none
     }
   }
+}
+
+fn perform(caller: Waiter, method: Method?, target: Value, args: [Value], room: Room) -> Progress
+    fails Cause {
+  command = methods.check_call(method, target, args)
+  check_has_room(caller.call, command, room)
+  check_has_room_to_perform(command, room.handle_count)
+  shared_state.change(Shared, (state, tx) => state.perform(edit tx, caller, command))
+}
+
+// It's a single change, so it happens to all of the objects or to none, with nothing in between.
+fn perform_each(caller: Waiter, method: Method?, target: Value, args: [Value]) -> Progress
+    fails Cause {
+  :list(list) = target else fail :not_a_list
+  call = EachCall { method, objects: list.objects.value, args }
+  entries = shared_state.change(Shared, (state, tx) => state.perform_each(edit tx, caller, call))
+  :done(:each(entries))
 }
 
 // When memory is short, a caller can still find objects, one at a time, so as to remove them. At

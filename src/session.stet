@@ -208,6 +208,7 @@ fn Session.take_in(self, call: Call, level: Level) -> pipeline.Call {
     method,
     target: @resolve(id, target),
     args: args.map(arg => @resolve(id, arg)),
+    is_each: target is :each(_),
   }
 
   if level is not :roomy and @pipeline.would_hold(resolved) { return refused(call, :out_of_memory) }
@@ -252,7 +253,8 @@ fn Session.resolve(self, id: CallId, operand: Operand) -> Input {
   match operand {
     :root => :settled(:value(:object(root)))
     :literal(value) => :settled(:value(value))
-    :result(earlier) => @pipeline.results.get(earlier) else broken(id, :no_such_result(earlier))
+    :result(earlier) | :each(earlier) =>
+      @pipeline.results.get(earlier) else broken(id, :no_such_result(earlier))
     :handle(handle) => {
       object = @handles.object(handle) else return broken(id, :no_such_handle(handle))
       :settled(:value(:object(object)))
@@ -276,8 +278,8 @@ pub fn Session.next_reply(edit self, level: Level) -> Reply? {
   claim @pipeline.last_id == old @pipeline.last_id and identical(@released, old @released)
 
   // A call runs only on the values of its inputs, and never ahead of an earlier one on its object.
-  claim before Runner.run(_, id, method, target, args, _) {
-    any call in old @pipeline.held { Turn.run(id, method, target, args).is_for(call) }
+  claim before Runner.run(_, id, method, target, args, _, is_each) {
+    any call in old @pipeline.held { Turn.run(id, method, target, args, is_each).is_for(call) }
   }
 
   claim took_turns(old @pipeline.held, @pipeline, call_of(result))
@@ -379,8 +381,8 @@ fn next_ending(edit pipeline: Pipeline, edit runner: Runner, room: Room) -> (Cal
     if runner.end_a_wait() is some(ended) { return ended }
     match try pipeline.next() {
       :reject(id, failure) => return (id, :failure(failure))
-      :run(id, method, target, args) => {
-        ending = runner.run(id, method, target, args, room) else continue
+      :run(id, method, target, args, is_each) => {
+        ending = runner.run(id, method, target, args, room, is_each) else continue
         return (id, ending)
       }
     }
@@ -392,12 +394,27 @@ fn as_outcome(id: CallId, ending: Ending) -> Outcome {
     :answer(:text(text)) => :value(:text(text))
     :answer(:flag(flag)) => :value(:flag(flag))
     :answer(:object(named)) => :value(:object(named.object))
-    :answer(:list(found)) => {
-      objects = Set.of(found.map(named => named.object))
+    :answer(answer) => {
+      var objects = Set<Object>()
+      if not gather(edit objects, answer) { return :value(:other) }
       :value(:list(ObjectList { made_by: id, objects: Frozen.of(objects) }))
     }
     :failure(failure) => :failure(failure)
   }
+}
+
+// Adds the answer's objects, from first to last. Returns false if it has a text or a boolean.
+fn gather(edit objects: Set<Object>, answer: Answer<Named>) -> Bool {
+  match answer {
+    :text(_) | :flag(_) => return false
+    :object(named) => objects.add(named.object)
+    :list(found) => for named in found { objects.add(named.object) }
+    :each(entries) => for entry in entries {
+      if not gather(edit objects, entry) { return false }
+    }
+  }
+
+  true
 }
 
 fn issue_all(edit handles: Handles, answer: Answer<Named>) -> Answer<Issued> {
@@ -431,6 +448,12 @@ fn issue_all(edit handles: Handles, answer: Answer<Named>) -> Answer<Issued> {
       }
 
       :list(issued)
+    }
+    :each(entries) => {
+      var issued = List<Answer<Issued>>()
+      issued.reserve(entries.size)
+      for entry in entries { issued.push(issue_all(edit handles, entry)) }
+      :each(issued)
     }
   }
 }

@@ -24,7 +24,8 @@ spec fn Session.outcome_of(self, reply: Reply) -> Outcome? {
     :answer(_, :text(text)) => :value(:text(text))
     :answer(_, :flag(flag)) => :value(:flag(flag))
     :answer(_, :object(issued)) => :value(:object(try @handles.object(issued.handle)))
-    :answer(id, :list(_)) => :value(:list(try @lists.get(id)))
+    :answer(id, :list(_) | :each(_)) =>
+      :value(if @lists.get(id) is some(list) { :list(list) } else { :other })
     :released(_, _) | :not_released(_, _) => none
   }
 }
@@ -67,6 +68,7 @@ spec fn Session.takes_in(self, sent: Call, held: pipeline.Call, level: Level) ->
     method: sent.method,
     target: @meaning(sent.id, sent.target),
     args: sent.args.map(arg => @meaning(sent.id, arg)),
+    is_each: sent.target is :each(_),
   }
 
   held.id == sent.id
@@ -79,6 +81,7 @@ spec fn Session.takes_in(self, sent: Call, held: pipeline.Call, level: Level) ->
       held.target == own_failure(sent.id, :out_of_memory) and held.args.is_empty()
     } else {
       held.target == @meaning(sent.id, sent.target)
+        and held.is_each == (sent.target is :each(_))
         and held.args.size == sent.args.size
         and every at in 0..sent.args.size { held.args[at] == @meaning(sent.id, sent.args[at]) }
     }
@@ -88,8 +91,8 @@ spec fn Session.meaning(self, id: CallId, operand: Operand) -> Input {
   match operand {
     :root => :settled(:value(:object(root)))
     :literal(value) => :settled(:value(value))
-    :result(earlier) if @pipeline.results.get(earlier) is some(input) => input
-    :result(earlier) => own_failure(id, :no_such_result(earlier))
+    :result(earlier) | :each(earlier) if @pipeline.results.get(earlier) is some(input) => input
+    :result(earlier) | :each(earlier) => own_failure(id, :no_such_result(earlier))
     :handle(handle) if @handles.object(handle) is some(object) => :settled(:value(:object(object)))
     :handle(handle) => own_failure(id, :no_such_handle(handle))
   }

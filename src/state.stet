@@ -5,8 +5,10 @@ part state_terms
 import shared_state { Queue, SharedState, Table, Tx, Visitor }
 import tasks
 import ./boards { Boards }
-import ./methods { Command }
-import ./values { Answer, CallId, Cause, ClientId, Kind, Named, ObjectId, objects_in, root }
+import ./methods { Command, Method }
+import ./values {
+  Answer, CallId, Cause, ClientId, Kind, Named, Object, ObjectId, objects_in, root, Value,
+}
 import ./waits { Sought, Waiter, Waits }
 
 const arrival_added = tasks.Notify.new()
@@ -241,6 +243,27 @@ pub fn State.perform(edit self, edit tx: Tx, caller: Waiter, command: Command) -
   }
 
   :done(:object(@hand_out(caller.client, id)))
+}
+
+// One call of a method on each of these objects.
+pub data EachCall { method: Method?, objects: read Set<Object>, args: [Value] }
+
+// If this fails partway, it's the dropping of the change's draft that undoes the earlier objects.
+pub fn State.perform_each(
+  edit self,
+  edit tx: Tx,
+  caller: Waiter,
+  call: EachCall,
+) -> List<Answer<Named>> fails Cause {
+  var entries = List<Answer<Named>>()
+  entries.reserve(call.objects.size)
+  for object in call.objects {
+    command = methods.check_one_of_each(call.method, object, call.args)
+    :done(entry) = @perform(edit tx, caller, command) else panic("no call with each waits")
+    entries.push(entry)
+  }
+
+  entries
 }
 
 // Whether the client holds each object in the command. Anyone may look in the root, or add to it.

@@ -27,13 +27,14 @@ pub type Value = text(Text) | number(Int) | flag(Bool) | object(Object) | list(O
 
 pub data Named { object: Object, name: Text }
 
-// What a method returns. `T` stands for an object.
-pub type Answer<T> = text(Text) | flag(Bool) | object(T) | list(List<T>)
+// What a call returns. `T` stands for an object, and `each` has an entry for each object of a list.
+pub type Answer<T> = text(Text) | flag(Bool) | object(T) | list(List<T>) | each(List<Answer<T>>)
 
 pub spec fn objects_in<T>(answer: Answer<T>) -> [T] {
   match answer {
     :object(object) => [object]
     :list(objects) => objects
+    :each(entries) => entries.flat_map(entry => objects_in(entry))
     :text(_) | :flag(_) => []
   }
 }
@@ -52,7 +53,9 @@ pub type Cause =
   | no_such_handle(HandleId)
   | no_such_result(CallId)
   | not_an_object
+  | not_a_list
   | no_such_method(Kind)
+  | wait_on_each
   | wrong_arguments(signature: Text)
   | bad_name
   | bad_timeout

@@ -39,8 +39,16 @@ fn parse_call_id(node: json.Node) -> CallId fails json.Error { CallId(node.int(1
 fn parse_handle(node: json.Node) -> HandleId fails json.Error { HandleId(node.int(1, max_number)) }
 
 fn parse_target(node: json.Node) -> Operand fails json.Error {
+  if node.get("each") is some(id) {
+    node.deny_unknown_names(["each"])
+    return :each(parse_call_id(id))
+  }
+
   if node.value() is :object(_) { return parse_reference(node) }
-  if node.as_text() != "root" { fail node.error("must be \"root\", a result or a handle") }
+  if node.as_text() != "root" {
+    fail node.error("must be \"root\", a result, a handle or each")
+  }
+
   :root
 }
 
@@ -93,6 +101,7 @@ fn encode_answer(answer: Answer<Issued>) -> Text {
     :flag(flag) => json.encode(flag)
     :object(issued) => encode_object(issued)
     :list(objects) => "[{objects.map(encode_object).join(",")}]"
+    :each(entries) => "[{entries.map(encode_answer).join(",")}]"
   }
 }
 
@@ -113,7 +122,9 @@ fn explain(cause: Cause) -> (Text, Text) {
     :no_such_result(id) =>
       ("no_such_result", "call {Int(id)} wasn't sent earlier, or was forgotten")
     :not_an_object => ("wrong_type", "the target isn't an object")
+    :not_a_list => ("wrong_type", "the target isn't a list of objects")
     :no_such_method(kind) => ("no_such_method", "this {kind.name} has no such method")
+    :wait_on_each => ("no_such_method", "a wait can't be aimed at each object in a list")
     :wrong_arguments(signature) => ("wrong_type", "the arguments must be {signature}")
     :bad_name => ("bad_value", "a name has 1 to {max_name_size} bytes and no control characters")
     :bad_timeout => ("bad_value", "a timeout is 0 to {max_timeout.ms()} milliseconds")

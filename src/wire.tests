@@ -13,6 +13,10 @@ test "what isn't a message is refused" {
     `{"id":1,"on":"root","method":"boards","arguments":[]}`,
     `{"id":1,"on":"root","method":"open_board","args":"Launch"}`,
     `{"id":1,"on":"root","method":"open_board","args":[{"name":"Launch"}]}`,
+    `{"id":2,"on":{"each":1,"result":1},"method":"get_name"}`,
+    `{"id":2,"on":{"each":0},"method":"get_name"}`,
+    `{"id":2,"on":{"each":{"result":1}},"method":"get_name"}`,
+    `{"id":2,"on":"root","method":"open_board","args":[{"each":1}]}`,
     `{"release":1,"count":0}`,
     `{"release":1,"count":-1}`,
     `{"release":1,"forget":[1]}`,
