@@ -701,6 +701,35 @@ test "a call that fails on one object changes none, gives no reference and ends 
   })
 }
 
+test "a held call on a list holds up the later calls on its objects, and no others" {
+  is_added = each(true, false)
+  with_server(() => {
+    set_up_launch(["ann", "bo"])
+    _ = ask("ann", [
+      call(5, handle(2), "find_card", `"Test"`),
+      call(6, handle(4), "find_card", `"Plan"`),
+    ])
+    first = ask("ann", [
+      call(10, handle(2), "cards"),
+      call(11, handle(1), "wait_for_column", `"Later", ` + if is_added { "20000" } else { "500" }),
+      call(12, each_of(10), "move_to", result_of(11)),
+      call(13, handle(5), "rename", `"Tested"`),
+      call(14, handle(6), "get_name"),
+    ])
+    expect first[..2] == ["10 [Ship, Test]", `14 "Plan"`]
+    if is_added {
+      expect first.size == 2
+      expect ask("bo", [call(5, handle(1), "add_column", `"Later"`)]) == ["5 column Later"]
+      expect ask("ann", []) == ["11 column Later", "12 [Ship, Test]", "13 card Tested"]
+      expect ask("bo", [call(6, result_of(5), "cards")]) == ["6 [Ship, Tested]"]
+    } else {
+      expect first[2..] + ask("ann", [])
+        == ["11 timed_out from 11", "12 timed_out from 11", "13 card Tested"]
+      expect ask("bo", [call(5, handle(2), "cards")]) == ["5 [Ship, Tested]"]
+    }
+  })
+}
+
 test "a list keeps its objects, though they're released and removed, until it's forgotten" {
   with_server(() => {
     set_up_launch(["ann", "bo"])

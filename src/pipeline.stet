@@ -27,6 +27,10 @@ pub type Pipeline {
   pub readonly held: List<Call> = [],  // the calls that haven't begun, in the order sent
   pub readonly unanswered: Set<CallId> = Set(),
 
+  // How many of the first held calls are known not to be due. Comparing lists is too slow to do
+  // again for every request.
+  stuck: Size = 0,
+
   // What later calls may still name. As with handles, this mustn't double, or keep its room.
   pub readonly results: SortedMap<CallId, Input> = SortedMap.new(),
   pub readonly last_id: CallId = CallId(0),
@@ -36,6 +40,7 @@ pub type Pipeline {
   }
   claim every call in @held { call.id <= @last_id and @unanswered.has(call.id) }
   claim every id in @unanswered { id <= @last_id }
+  claim @stuck <= @held.size and every at in 0..@stuck { not is_due(@held, at) }
 
   // A call waits only for earlier calls that are still to be answered, so it can't be stranded.
   claim every call in @held { call.is_backed_by(@unanswered) }
@@ -76,7 +81,7 @@ pub fn Pipeline.would_hold(self, call: Call) -> Bool {
   if call.first_failure() is not none { return false }
   call.target is :promised(_)
     or call.args.any(arg => arg is :promised(_))
-    or (call.target.object() is not none and @held.any(earlier => earlier.target == call.target))
+    or call.is_behind_any(@held)
 }
 
 // Takes the earliest call that may begin or has to fail.
@@ -94,7 +99,7 @@ pub fn Pipeline.next(edit self) -> Turn? {
     @held == old @held and every at in 0..@held.size { not is_due(@held, at) }
   }
 
-  claim identical(self, Pipeline { ..old self, held: @held })
+  claim identical(self, Pipeline { ..old self, held: @held, stuck: @stuck })
   claim if result is some(turn) {
     (old self).holds(turn.id())
       and every id: CallId { @holds(id) == ((old self).holds(id) and id != turn.id()) }
@@ -103,9 +108,11 @@ pub fn Pipeline.next(edit self) -> Turn? {
   claim every call in @held { (old @held).has(call) }
 
   // No call overtakes an earlier one on its object, and no call is given out twice.
-  claim if result is some(:run(id, _, :object(object), _, _)) {
-    every call in @held {
-      if call.target == :settled(:value(:object(object))) { call.id > id }
+  claim if result is some(:run(id, _, _, _, _)) {
+    every begun in old @held {
+      every call in @held {
+        if begun.id == id and share_an_object(call, begun) { call.id > id }
+      }
     }
   }
 
@@ -120,37 +127,60 @@ pub fn Pipeline.next(edit self) -> Turn? {
     }
   }
 
-  var busy = Set<Object>()  // the targets of the earlier calls, which are all still held
-  for at, call in @held {
-    invariant every object: Object {
-      busy.has(object) == any j in 0..at { @held[j].target == :settled(:value(:object(object))) }
-    }
-
-    invariant every j in 0..at { not is_due(@held, j) }
-
-    if call.turn(busy) is some(turn) {
-      _ = @held.remove(at)
+  while @stuck < @held.size {
+    if @held[@stuck].turn(@held[..@stuck]) is some(turn) {
+      _ = @held.remove(@stuck)
       return turn
     }
 
-    if call.target.object() is some(object) { busy.add(object) }
+    @stuck += 1
   }
 
   none
 }
 
 // A call fails as soon as one input has, since it will never run. So it needn't wait in line.
-fn Call.turn(self, busy: Set<Object>) -> Turn? {
+fn Call.turn(self, earlier: [Call]) -> Turn? {
   claim if result is some(turn) { turn.is_for(self) }
   claim (result is not none)
     == (@has_failed_input()
-      or (@has_all_inputs() and not (@target.object() is some(object) and busy.has(object))))
+      or (@has_all_inputs() and not any other in earlier { share_an_object(other, self) }))
 
   if @first_failure() is some(failure) { return :reject(@id, failure) }
   :settled(:value(target)) = @target else return none
-  if target is :object(object) and busy.has(object) { return none }
-  if @args.any(arg => arg is :promised(_)) { return none }
+  if @args.any(arg => arg is :promised(_)) or @is_behind_any(earlier) { return none }
   :run(@id, @method, target, @args.filter_map(arg => arg.value()), @is_each)
+}
+
+fn Call.is_behind_any(self, earlier: [Call]) -> Bool {
+  claim result == any other in earlier { share_an_object(other, self) }
+
+  match @target {
+    :settled(:value(:object(object))) if not @is_each => earlier.any(other => other.is_on(object))
+    :settled(:value(:list(list))) if @is_each and not list.objects.is_empty() => {
+      // Calls in line are usually on the same list, and one object is enough to find those.
+      first = list.objects.key_at(0)
+      earlier.any(other => other.is_on(first))
+        or earlier.any(other => other.is_on_any(list.objects.value))
+    }
+    else => false
+  }
+}
+
+fn Call.is_on(self, object: Object) -> Bool {
+  match @target {
+    :settled(:value(:object(its))) if not @is_each => its == object
+    :settled(:value(:list(list))) if @is_each => list.objects.has(object)
+    else => false
+  }
+}
+
+fn Call.is_on_any(self, objects: Set<Object>) -> Bool {
+  match @target {
+    :settled(:value(:object(its))) if not @is_each => objects.has(its)
+    :settled(:value(:list(list))) if @is_each => objects.has_any(list.objects.value)
+    else => false
+  }
 }
 
 fn Call.first_failure(self) -> Failure? {
@@ -198,6 +228,7 @@ pub fn Pipeline.settle(edit self, id: CallId, outcome: Outcome) {
 
   @unanswered.swap_remove(id)
   if @results.has(id) { _ = @results.put(id, :settled(outcome)) }
+  if @held[..@stuck].find_where(call => call.waits_for(id)) is some(first) { @stuck = first }
   for at, edit call in @held {
     invariant @held.size == (old @held).size
     invariant every i in 0..at { @held[i].is_filled_from((old @held)[i], id, outcome) }
@@ -206,6 +237,8 @@ pub fn Pipeline.settle(edit self, id: CallId, outcome: Outcome) {
     call.fill(id, outcome)
   }
 }
+
+fn Call.waits_for(self, id: CallId) -> Bool { @target == :promised(id) or @args.has(:promised(id)) }
 
 fn Call.fill(edit self, id: CallId, outcome: Outcome) {
   claim @is_filled_from(old self, id, outcome)

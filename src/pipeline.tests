@@ -1,4 +1,4 @@
-import ./values { ObjectId }
+import ./values { ObjectId, ObjectList }
 
 fn card(number: Int) -> Outcome {
   :value(:object(Object { id: ObjectId(number), kind: :card }))
@@ -72,4 +72,51 @@ test "forgetting a result doesn't keep it from the calls that have named it" {
   pipeline.settle(CallId(1), card(1))
   expect pipeline.begin_all() == [3]
   expect not pipeline.results.has(CallId(1))
+}
+
+fn cards(numbers: [Int]) -> Outcome {
+  objects = Set.of(numbers.map(number => Object { id: ObjectId(number), kind: :card }))
+  :value(:list(ObjectList { made_by: CallId(1), objects: Frozen.of(objects) }))
+}
+
+fn Pipeline.send_each(edit self, id: Int, target: Input, args: [Input] = []) {
+  @submit(Call { id: CallId(id), method: :rename, target, args: copy args, is_each: true })
+}
+
+test "a call on a list is in line for each of its objects, and for no others" {
+  var pipeline = with_two_running()
+  pipeline.send(3, :settled(card(2)), [promise(2)])
+  pipeline.send_each(4, :settled(cards([1, 2, 3])))
+  pipeline.send_each(5, :settled(cards([4, 3])))
+  pipeline.send(6, :settled(card(4)))
+  pipeline.send_each(7, :settled(cards([5, 6])))
+  pipeline.send_each(8, :settled(cards([])))
+  pipeline.send(9, :settled(card(5)))
+  expect pipeline.begin_all() == [7, 8, 9]
+  pipeline.settle(CallId(2), card(2))
+  expect pipeline.begin_all() == [3, 4, 5, 6]
+}
+
+test "a call on a list holds up later calls from the moment that the list is known" {
+  var pipeline = with_two_running()
+  pipeline.send_each(3, promise(1), [promise(2)])
+  pipeline.send(4, :settled(card(1)))
+  expect pipeline.begin_all() == [4]
+  pipeline.settle(CallId(1), cards([1]))
+  pipeline.send(5, :settled(card(1)))
+  expect pipeline.begin_all() == []
+  pipeline.settle(CallId(2), card(2))
+  expect pipeline.begin_all() == [3, 5]
+}
+
+test "a call with each on an object, or without it on a list, is in line for nothing" {
+  var pipeline = with_two_running()
+  pipeline.send_each(3, :settled(card(1)), [promise(2)])
+  pipeline.send(4, :settled(cards([1])), [promise(2)])
+  pipeline.send_each(5, :settled(cards([1])))
+  pipeline.send(6, :settled(card(1)))
+  pipeline.send(7, :settled(card(1)), [promise(2)])
+  pipeline.send_each(8, :settled(card(1)))
+  pipeline.send(9, :settled(cards([1])))
+  expect pipeline.begin_all() == [5, 6, 8, 9]
 }

@@ -47,10 +47,22 @@ pub spec fn Call.has_all_inputs(self) -> Bool {
   @target is :settled(:value(_)) and every arg in @args { arg is :settled(:value(_)) }
 }
 
-// Whether a call that was sent earlier, to the same object, has yet to begin.
+// Whether this is known to be a call on the object, alone or through a list.
+spec fn Call.reaches(self, object: Object) -> Bool {
+  if @is_each {
+    @target is :settled(:value(:list(list))) and list.objects.has(object)
+  } else {
+    @target == :settled(:value(:object(object)))
+  }
+}
+
+pub spec fn share_an_object(one: Call, other: Call) -> Bool {
+  any object: Object { one.reaches(object) and other.reaches(object) }
+}
+
+// Whether a call that was sent earlier, to one of the same objects, has yet to begin.
 spec fn is_behind(held: [Call], at: Int) -> Bool {
-  held[at].target is :settled(:value(:object(_)))
-    and any earlier in 0..at { held[earlier].target == held[at].target }
+  any earlier in 0..at { share_an_object(held[earlier], held[at]) }
 }
 
 pub spec fn is_due(held: [Call], at: Int) -> Bool {

@@ -14,6 +14,8 @@ fn text(value: Str) -> Operand { :literal(:text(value)) }
 
 fn result_of(id: Int) -> Operand { :result(CallId(id)) }
 
+fn each_of(id: Int) -> Operand { :each(CallId(id)) }
+
 fn handle(number: Int) -> Operand { :handle(HandleId(number)) }
 
 // Handles the request as a connection does, and returns the replies.
@@ -127,6 +129,19 @@ test "a held call keeps its object after the handle is released, and can put it 
   ann.drop_handle(3, 2)
   _ = ann.call(handle(1), :add_column, [text("Doing")])
   expect ann.call(result_of(7), :find_card, [text("Ship")]) is [:answer(_, _)]
+}
+
+test "a held call keeps its list's objects after they're released and the list is forgotten" {
+  var ann = with_card()
+  _ = ann.call(handle(2), :cards)
+  _ = ann.call(handle(3), :remove)
+  _ = ann.call(handle(1), :wait_for_column, [text("Doing"), :literal(:number(1000))])
+  _ = ann.call(each_of(4), :move_to, [result_of(6)])
+  ann.forget_all()
+  ann.drop_handle(3, 3)
+  expect object_count() == 3
+  _ = ann.call(handle(1), :add_column, [text("Doing")])
+  expect ann.call(result_of(8), :find_card, [text("Ship")]) is [:answer(_, _)]
 }
 
 test "a wait keeps its target after the handle is released" {

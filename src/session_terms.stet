@@ -55,8 +55,8 @@ spec fn took_turns(before: [pipeline.Call], after: Pipeline, ended: CallId?) -> 
 }
 
 spec fn has_overtaken(call: pipeline.Call, before: [pipeline.Call], after: Pipeline) -> Bool {
-  call.target is :settled(:value(:object(_))) and any other in before {
-    other.id < call.id and other.target == call.target and after.holds(other.id)
+  any other in before {
+    other.id < call.id and pipeline.share_an_object(other, call) and after.holds(other.id)
   }
 }
 
