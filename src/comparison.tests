@@ -25,7 +25,7 @@ fn new_client() -> Client { Client { session: Session.new() } }
 unique type Trial { rng: random.Rng, model: Model = Model {}, clients: List<Client> }
 
 // An operand, as it's sent and as the model sees it.
-data Choice { json: Text, source: Source }
+data Choice { json: Text, source: Source, is_each: Bool = false }
 
 fn literal(json: Str, datum: Datum) -> Choice { Choice { json, source: :given(datum) } }
 
@@ -53,13 +53,19 @@ fn Trial.choose(edit self, who: Int, kind: Str) -> Choice? {
     return Choice { json: json.object().put("handle", handle).finish(), source }
   }
 
+  @choose_result(who, "result", kind, is_wild)
+}
+
+// `word` is "result" or "each".
+fn Trial.choose_result(edit self, who: Int, word: Str, kind: Str, is_wild: Bool) -> Choice? {
+  client = @clients[who]
   calls = @model.callers[who].calls
   is_worth_naming = indexes(calls.size).filter(
     at => is_wild or (client.guesses[at] == kind and calls[at].stage is not :ended(:failed(_, _)))
   )
   at = try @rng.choice(is_worth_naming.last_items(4))
   source: Source = if calls[at].is_kept { :call(at + 1) } else { :missing("no_such_result") }
-  Choice { json: json.object().put("result", at + 1).finish(), source }
+  Choice { json: json.object().put(word, at + 1).finish(), source, is_each: word == "each" }
 }
 
 fn Trial.choose_name(edit self, who: Int) -> Choice {
@@ -73,18 +79,23 @@ fn Trial.make_call(edit self, who: Int) -> Text? {
   level = levels[@rng.below(levels.size)]
   ms = 500 + 1000 * @rng.below(4)
   name = @choose_name(who)
-  (kind, method, args, guess): (Text, Text, List<Choice>, Text) = match @rng.below(20) {
+  (kind, method, args, guess): (Text, Text, List<Choice>, Text) = match @rng.below(23) {
     0..=3 => (level.kind, level.add, [name], level.child)
     4 | 5 => (level.kind, level.find, [name], level.child)
     6 | 7 if level.wait != "" =>
       (level.kind, level.wait, [name, literal("{ms}", :number(ms))], level.child)
-    8 => (level.kind, level.list, [], "list")
+    8 | 20..=22 => (level.kind, level.list, [], "list of {level.child}")
     9 | 10 => (level.child, "rename", [name], level.child)
     11 | 15 | 16 => (level.child, "remove", [], level.child)
     12 | 17 | 18 => ("card", "move_to", [try @choose(who, "column")], "card")
     13 => ("item", "set_done", [@choose(who, "flag") else literal("true", :flag(true))], "item")
     14 => ("item", "is_done", [], "flag")
     else => (level.child, "get_name", [], "text")
+  }
+
+  if @rng.below(2) == 0
+      and @choose_result(who, "each", "list of {kind}", @rng.below(12) == 0) is some(list) {
+    return @record_call(who, list, method, args, "list of {guess.trim_prefix("list of ")}")
   }
 
   @record_call(who, try @choose(who, kind), method, args, guess)
@@ -99,7 +110,8 @@ fn Trial.record_call(
   guess: Str,
 ) -> Text {
   edit calls = @model.callers[who].calls
-  calls.push(model.Sent { method, sources: [target.source] + args.map(arg => arg.source) })
+  sources = [target.source] + args.map(arg => arg.source)
+  calls.push(model.Sent { method, sources, is_each: target.is_each })
   @clients[who].guesses.push(guess)
   message = json.object().put("id", calls.size).raw("on", target.json).text("method", method)
   message.raw_list("args", args.map(arg => arg.json)).finish()
@@ -118,6 +130,18 @@ fn Trial.send_chain(edit self, who: Int) {
 
     id = @model.callers[who].calls.size
     target = Choice { json: json.object().put("result", id).finish(), source: :call(id) }
+  }
+}
+
+// Lists all that's on the boards. Single calls at random seldom make a list of several objects.
+fn Trial.send_lists(edit self, who: Int) {
+  var target = literal(`"root"`, :thing(0))
+  for level in levels {
+    expect @send(who, @record_call(who, target, level.list, [], "list of {level.child}")) is none
+    @compare_both(who)
+    id = @model.callers[who].calls.size
+    each_of = json.object().put("each", id).finish()
+    target = Choice { json: each_of, source: :call(id), is_each: true }
   }
 }
 
@@ -154,7 +178,6 @@ fn Trial.compare(edit self, who: Int) {
     expect @clients[who].answered.add(id)
     model.Sent { stage, names, .. } = copy @model.callers[who].calls[id - 1]
     :ended(ending) = stage else panic("{id} ended too soon")
-    value = message.at("ok")
     match ending {
       :failed(code, origin) => {
         error = message.at("error")
@@ -163,13 +186,9 @@ fn Trial.compare(edit self, who: Int) {
         @clients[who].errors[id] = error.json()
         expect @clients[who].errors.get(origin) == error.json()
       }
-      :ok(:text(text)) => expect value.text() == text
-      :ok(:flag(flag)) => expect value.bool() == flag
-      :ok(:number(_)) => panic("no method returns a number")
-      :ok(:thing(thing)) => @compare_object(who, value, thing, names[0])
-      :ok(:things(things)) => {
-        expect value.items().count() == things.size
-        for at, thing in things { @compare_object(who, value.item(at), thing, names[at]) }
+      :ok(datum) => {
+        var names_left = names.reversed()
+        @compare_value(who, message.at("ok"), datum, edit names_left)
       }
     }
   }
@@ -178,6 +197,26 @@ fn Trial.compare(edit self, who: Int) {
     == @model.callers[who].calls.count(sent => sent.stage is :ended(_))
   expect @clients[who].session.is_empty() == @model.callers[who].has_nothing()
   @clients[who].session.sweep()
+}
+
+// `names` has the names of the objects that are still to come, with the next one last.
+fn Trial.compare_value(
+  edit self,
+  who: Int,
+  value: json.Node,
+  datum: Datum,
+  edit names: List<Text>,
+) {
+  match datum {
+    :text(text) => expect value.text() == text
+    :flag(flag) => expect value.bool() == flag
+    :number(_) => panic("no method returns a number")
+    :thing(thing) => @compare_object(who, value, thing, names.pop() else panic("it has a name"))
+    :list(entries) => {
+      expect value.json().starts_with("[") and value.items().count() == entries.size
+      for at, entry in entries { @compare_value(who, value.item(at), entry, edit names) }
+    }
+  }
 }
 
 fn Trial.compare_object(edit self, who: Int, value: json.Node, thing: Int, name: Str) {
@@ -232,6 +271,7 @@ test "sessions agree with the model" (seed: u64) {
         trial.release(who, handle, 1 - trial.rng.below(4))
       }
       16..=17 => trial.send_chain(who)
+      18 => trial.send_lists(who)
       else => if trial.make_call(who) is some(line) { expect trial.send(who, line) is none }
     }
 

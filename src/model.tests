@@ -4,7 +4,7 @@
 // An object is its position in `things`, and the root is 0.
 pub data Thing { kind: Text, name: Text, is_done: Bool = false, children: List<Int> = [] }
 
-pub type Datum = text(Text) | number(Int) | flag(Bool) | thing(Int) | things(List<Int>)
+pub type Datum = text(Text) | number(Int) | flag(Bool) | thing(Int) | list(List<Datum>)
 pub type Ending = ok(Datum) | failed(code: Text, origin: Int)
 
 // A call is its position in `calls`, plus one.
@@ -15,6 +15,7 @@ pub type Stage = sent | waiting(parent: Int, name: Text, until: Int) | ended(End
 pub data Sent {
   method: Text,
   sources: List<Source>,  // The first is the target.
+  is_each: Bool,
   stage: Stage = :sent,
   names: List<Text> = [],  // what the objects in its answer were called, as it ended
   is_kept: Bool = true,
@@ -70,9 +71,13 @@ pub fn indexes(size: Size) -> List<Int> { List.filled_by(size, at => at) }
 fn Datum.all_things(self) -> List<Int> {
   match self {
     :thing(thing) => [thing]
-    :things(things) => things
+    :list(entries) => entries.flat_map(entry => entry.all_things())
     else => []
   }
+}
+
+fn Datum.has_only_things(self) -> Bool {
+  self is :thing(_) or (self is :list(entries) and entries.all(entry => entry.has_only_things()))
 }
 
 // Runs one caller's calls as far as they can go.
@@ -94,6 +99,12 @@ fn Caller.inputs(self, at: Int) -> List<Ending?> {
   })
 }
 
+// The objects that a call is known to be on.
+fn Caller.targets(self, at: Int) -> List<Int> {
+  some(:ok(datum)) = @inputs(at)[0] else return []
+  if @calls[at].is_each == (datum is :list(_)) { datum.all_things() } else { [] }
+}
+
 fn Model.try_call(edit self, who: Int, at: Int) -> Bool {
   if @callers[who].calls[at].stage is not :sent { return false }
   caller = copy @callers[who]
@@ -113,10 +124,13 @@ fn Model.try_call(edit self, who: Int, at: Int) -> Bool {
 
   for earlier in 0..at {
     is_held = caller.calls[earlier].stage is :sent
-    if is_held and data[0] is :thing(_) and caller.inputs(earlier)[0] == inputs[0] { return false }
+    if is_held and caller.targets(earlier).any(thing => caller.targets(at).has(thing)) {
+      return false
+    }
   }
 
-  match @apply(caller.calls[at].method, data, at + 1) {
+  Sent { method, is_each, .. } = caller.calls[at]
+  match if is_each { @apply_to_each(method, data, at + 1) } else { @apply(method, data, at + 1) } {
     :ended(ending) => @end(who, at, ending)
     stage => @callers[who].calls[at].stage = stage
   }
@@ -161,13 +175,33 @@ fn failed(code: Str, id: Int) -> Stage { :ended(:failed(code, id)) }
 
 fn ok(datum: Datum) -> Stage { :ended(:ok(datum)) }
 
+fn Model.apply_to_each(edit self, method: Str, data: [Datum], id: Int) -> Stage {
+  if data[0] is not :list(_) or not data[0].has_only_things() { return failed("wrong_type", id) }
+  before = copy self
+  var entries = List<Datum>()
+  for thing in data[0].all_things() {
+    if method.starts_with("wait_for_") { return failed("no_such_method", id) }
+    stage = @apply(method, [Datum.thing(thing)] + data[1..], id)
+    :ended(:ok(entry)) = stage else {
+      self = before
+      return stage
+    }
+
+    entries.push(entry)
+    @end_satisfied_waits()
+  }
+
+  ok(:list(entries))
+}
+
 fn Model.apply(edit self, method: Str, data: [Datum], id: Int) -> Stage {
   :thing(target) = data[0] else return failed("wrong_type", id)
   Thing { kind, name: old_name, is_done, children } = copy @things[target]
   args = data[1..]
   if levels.first_where(level => level.kind == kind) is some(level) {
     if method == level.list {
-      return if args.is_empty() { ok(:things(children)) } else { failed("wrong_type", id) }
+      if not args.is_empty() { return failed("wrong_type", id) }
+      return ok(:list(children.map(child => Datum.thing(child))))
     }
 
     if method == level.wait {
