@@ -84,7 +84,7 @@ pub fn Runner.run(
   caller = Waiter { client: @member.client, call: id }
   progress = {
     if is_each {
-      perform_each(caller, method, target, args)
+      perform_each(caller, method, target, args, room)
     } else {
       perform(caller, method, target, args, room)
     }
@@ -112,10 +112,21 @@ fn perform(caller: Waiter, method: Method?, target: Value, args: [Value], room: 
 }
 
 // It's a single change, so it happens to all of the objects or to none, with nothing in between.
-fn perform_each(caller: Waiter, method: Method?, target: Value, args: [Value]) -> Progress
-    fails Cause {
+fn perform_each(
+  caller: Waiter,
+  method: Method?,
+  target: Value,
+  args: [Value],
+  room: Room,
+) -> Progress fails Cause {
   :list(list) = target else fail :not_a_list
   call = EachCall { method, objects: list.objects.value, args }
+
+  // That checks the types too, which are judged before the limits.
+  answer_size = shared_state.read(Shared, state => state.answer_size(call))
+  if room.level is not :roomy { fail :out_of_memory }
+  if room.handle_count >= Limit.handles.max { fail :over_limit(:handles) }
+  if answer_size > Limit.answer.max { fail :over_limit(:answer) }
   entries = shared_state.change(Shared, (state, tx) => state.perform_each(edit tx, caller, call))
   :done(:each(entries))
 }

@@ -1,5 +1,6 @@
 import sim
-import ./values { root }
+import ./memory { Level }
+import ./values { ObjectList, root }
 
 with Shared = state.new()
 
@@ -34,6 +35,30 @@ test "at 100,000 handles, only the calls that add, find, wait or list are refuse
     expect ending == :failure(Failure { origin: CallId(6), cause: :over_limit(:handles) })
   } else {
     expect ending is some(:answer(_))
+  }
+}
+
+test "a call with each is refused when a list would be, whatever its method and however few objects" {
+  var ann = Runner.new()
+  column = ann.make(2, :add_column, ann.make(1, :create_board, :object(root), "Launch"), "To do")
+  :object(card) = ann.make(3, :add_card, column, "Ship") else panic("it's an object")
+  objects = Set.of([card].first_items(each(0, 1)))
+  list: Value = :list(ObjectList { made_by: CallId(4), objects: Frozen.of(objects) })
+  method = each(Method.get_name, :remove, :checklists)
+  room = Room { level: each(Level.all), handle_count: each(99_999, 100_000) }
+  ending = ann.run(CallId(5), method, list, [], room, is_each: true)
+  if room.level is not :roomy {
+    expect ending == :failure(Failure { origin: CallId(5), cause: :out_of_memory })
+  } else if room.handle_count == 100_000 {
+    expect ending == :failure(Failure { origin: CallId(5), cause: :over_limit(:handles) })
+  } else {
+    expect ending is some(:answer(:each(entries))) and entries.size == objects.size
+  }
+
+  // Types are judged first.
+  if not objects.is_empty() {
+    expect ann.run(CallId(6), method, list, [:other], room, is_each: true)
+      == :failure(Failure { origin: CallId(6), cause: :wrong_arguments("()") })
   }
 }
 

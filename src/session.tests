@@ -214,6 +214,26 @@ test "a full column takes no more cards, and a card that can't move stays where 
     and failure.cause is :removed
 }
 
+test "an answer has up to 10,000 objects, and cards that don't all fit in a column all stay" {
+  var ann = with_card()
+  _ = ann.call(handle(2), :add_card, [text("Test")])
+  _ = ann.call(handle(1), :add_column, [text("Doing")])
+  for _ in 0..9999 {
+    _ = ann.call(handle(5), :add_card, [text("Filler")])
+    ann.forget_all()
+  }
+
+  _ = ann.call(handle(2), :cards)
+  _ = ann.call(handle(1), :columns)
+  (cards, columns) = (each_of(10_005), each_of(10_006))
+  expect is_over(ann.call(cards, :move_to, [handle(5)]), :children)
+  expect ann.call(handle(2), :cards) is [:answer(_, :list([_, _]))]
+  expect is_over(ann.call(columns, :cards), :answer)
+  _ = ann.call(handle(3), :remove)
+  expect ann.call(columns, :cards) is [:answer(_, :each([:list([_]), :list(fillers)]))]
+    and fillers.size == 9999
+}
+
 test "a caller has to forget results before it has too many" {
   var ann = with_card()
   for _ in 3..10_000 { _ = ann.call(handle(1), :get_name) }
@@ -301,6 +321,15 @@ test "while memory is short, a call that would be held fails, with just the call
   add_doing()
   expect ann.ask(:forget([]), level) is [:answer(_, _), :answer(_, _)]
   expect ann.call(result_of(4), :find_card, [text("Ship")], level) is [:answer(_, _)]
+}
+
+test "while memory is short, a call that would be held behind a list fails, as does the list's" {
+  var ann = with_wait()
+  _ = ann.call(handle(2), :cards)
+  expect ann.call(each_of(5), :move_to, [result_of(4)]).is_empty()
+  expect ann.call(handle(3), :remove, [], :short) == [out_of_memory(7, 7)]
+  add_doing()
+  expect ann.ask(:forget([]), :short)[1..] == [out_of_memory(6, 6)]
 }
 
 test "while memory is short, a name isn't copied to the calls that are held for it" {

@@ -248,6 +248,25 @@ pub fn State.perform(edit self, edit tx: Tx, caller: Waiter, command: Command) -
 // One call of a method on each of these objects.
 pub data EachCall { method: Method?, objects: read Set<Object>, args: [Value] }
 
+// There may be no room to keep the commands for all of the objects at once.
+pub fn EachCall.command(self, object: Object) -> Command fails Cause {
+  methods.check_one_of_each(@method, object, @args)
+}
+
+// How many objects there are in the answer, if the call succeeds.
+pub fn State.answer_size(self, call: EachCall) -> Int fails Cause {
+  var size = 0
+  for object in call.objects {
+    size += match call.command(object) {
+      :list(parent) => @boards.children(parent).size
+      :read_name(_) | :read_done(_) => 0
+      else => 1
+    }
+  }
+
+  size
+}
+
 // If this fails partway, it's the dropping of the change's draft that undoes the earlier objects.
 pub fn State.perform_each(
   edit self,
@@ -258,7 +277,7 @@ pub fn State.perform_each(
   var entries = List<Answer<Named>>()
   entries.reserve(call.objects.size)
   for object in call.objects {
-    command = methods.check_one_of_each(call.method, object, call.args)
+    command = call.command(object)
     :done(entry) = @perform(edit tx, caller, command) else panic("no call with each waits")
     entries.push(entry)
   }

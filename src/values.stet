@@ -47,6 +47,7 @@ pub table Limit | max: Int  | what: Str {
   unanswered    | 1_000     | "unanswered calls on a connection"
   results       | 10_000    | "results that haven't been forgotten"
   arguments     | 8         | "arguments in a call"
+  answer        | 10_000    | "objects in an answer"
 }
 
 pub type Cause =
