@@ -123,13 +123,8 @@ fn Trial.send_chain(edit self, who: Int) {
   for level in levels {
     name = ["a", "b", "c"][@rng.below(3)]
     args = [literal(json.quote(name), :text(name))]
-    for method in [level.add, level.find] {
-      expect @send(who, @record_call(who, target, method, args, level.child)) is none
-      @compare_both(who)
-    }
-
-    id = @model.callers[who].calls.size
-    target = Choice { json: json.object().put("result", id).finish(), source: :call(id) }
+    for method in [level.add, level.find] { @call(who, target, method, args, level.child) }
+    target = @last_result(who, "result")
   }
 }
 
@@ -137,12 +132,44 @@ fn Trial.send_chain(edit self, who: Int) {
 fn Trial.send_lists(edit self, who: Int) {
   var target = literal(`"root"`, :thing(0))
   for level in levels {
-    expect @send(who, @record_call(who, target, level.list, [], "list of {level.child}")) is none
-    @compare_both(who)
-    id = @model.callers[who].calls.size
-    each_of = json.object().put("each", id).finish()
-    target = Choice { json: each_of, source: :call(id), is_each: true }
+    @call(who, target, level.list, [], "list of {level.child}")
+    target = @last_result(who, "each")
   }
+}
+
+// Renames objects, alone and through lists, once a board has come. Single calls at random seldom
+// have to wait in line for an object of a list.
+fn Trial.send_held_renames(edit self, who: Int) {
+  name = ["c", "d"][@rng.below(2)]
+  args = [literal(json.quote(name), :text(name)), literal("1500", :number(1500))]
+  @call(who, literal(`"root"`, :thing(0)), "wait_for_board", args, "board")
+  @call(who, @last_result(who, "result"), "get_name", [], "text")
+  late_name = @last_result(who, "result")
+  level = levels[@rng.below(3)]
+  for _ in 0..4 {
+    if @choose(who, level.kind) is some(parent) {
+      @call(who, parent, level.list, [], "list of {level.child}")
+    }
+
+    target = if @rng.below(2) == 0 {
+      @choose(who, level.child)
+    } else {
+      @choose_result(who, "each", "list of {level.child}", false)
+    }
+
+    new_name = if @rng.below(2) == 0 { late_name } else { @choose_name(who) }
+    if target is some(chosen) { @call(who, chosen, "rename", [new_name], "unknown") }
+  }
+}
+
+fn Trial.call(edit self, who: Int, target: Choice, method: Str, args: [Choice], guess: Str) {
+  expect @send(who, @record_call(who, target, method, args, guess)) is none
+  @compare_both(who)
+}
+
+fn Trial.last_result(self, who: Int, word: Str) -> Choice {
+  id = @model.callers[who].calls.size
+  Choice { json: json.object().put(word, id).finish(), source: :call(id), is_each: word == "each" }
 }
 
 fn Trial.send(edit self, who: Int, line: Str) -> Text? {
@@ -272,6 +299,7 @@ test "sessions agree with the model" (seed: u64) {
       }
       16..=17 => trial.send_chain(who)
       18 => trial.send_lists(who)
+      19..=20 => trial.send_held_renames(who)
       else => if trial.make_call(who) is some(line) { expect trial.send(who, line) is none }
     }
 

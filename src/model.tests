@@ -156,7 +156,9 @@ pub fn Caller.has_nothing(self) -> Bool {
 fn Model.end_satisfied_waits(edit self) {
   for who, caller in copy @callers {
     for at, sent in caller.calls {
-      if sent.stage is :waiting(parent, name, _) and @child(parent, name) is some(child) {
+      if sent.stage is :waiting(parent, name, until)
+          and @now_ms < until
+          and @child(parent, name) is some(child) {
         @end(who, at, :ok(:thing(child)))
       }
     }
