@@ -8,8 +8,6 @@ import ./state { EachCall, Progress, Shared }
 import ./values { Answer, CallId, Cause, ClientId, Failure, Kind, Limit, Named, Object, Value }
 import ./waits { Waiter }
 
-const memory_per_handle = 160  // what it takes to move a held object to a larger table
-
 // However the connection ends, even in a panic, this is dropped, and that runs the cleanup.
 unique type Membership { client: ClientId } cleanup leave(client)
 
@@ -107,7 +105,9 @@ fn perform(caller: Waiter, method: Method?, target: Value, args: [Value], room: 
     fails Cause {
   command = methods.check_call(method, target, args)
   check_has_room(caller.call, command, room)
-  check_has_room_to_perform(command, room.handle_count)
+  check_has_memory(
+    shared_state.read(Shared, state => state.memory_to_perform(caller.client, command))
+  )
   shared_state.change(Shared, (state, tx) => state.perform(edit tx, caller, command))
 }
 
@@ -127,6 +127,9 @@ fn perform_each(
   if room.level is not :roomy { fail :out_of_memory }
   if room.handle_count >= Limit.handles.max { fail :over_limit(:handles) }
   if answer_size > Limit.answer.max { fail :over_limit(:answer) }
+  check_has_memory(
+    shared_state.read(Shared, state => state.memory_to_perform_each(caller.client, call))
+  )
   entries = shared_state.change(Shared, (state, tx) => state.perform_each(edit tx, caller, call))
   :done(:each(entries))
 }
@@ -163,11 +166,9 @@ fn check_has_room(id: CallId, command: Command, room: Room) fails Cause {
   if needs_handles and room.handle_count >= Limit.handles.max { fail :over_limit(:handles) }
 }
 
-// Answering a list, or ending everyone's waits, can take tens of megabytes for a moment. A
-// connection that runs out of memory partway is reset.
-fn check_has_room_to_perform(command: Command, handle_count: Size) fails Cause {
-  needed = shared_state.read(Shared, state => state.memory_to_perform(command))
-    + if command is :list(_) { handle_count * memory_per_handle } else { 0 }
+// Answering a list, a call on each of its objects, or ending everyone's waits can take tens of
+// megabytes for a moment. A connection that runs out of memory partway is reset.
+fn check_has_memory(needed: Int) fails Cause {
   if not memory.has_room_to_use(needed) { fail :out_of_memory }
 }
 

@@ -4,12 +4,15 @@ part state_terms
 
 import shared_state { Queue, SharedState, Table, Tx, Visitor }
 import tasks
-import ./boards { Boards }
+import ./boards { Boards, memory_for_name, memory_per_object }
 import ./methods { Command, Method }
 import ./values {
   Answer, CallId, Cause, ClientId, Kind, Named, Object, ObjectId, objects_in, root, Value,
 }
 import ./waits { Sought, Waiter, Waits }
+
+const memory_per_hold = 160   // what it takes to move a held object to a larger table
+const memory_per_entry = 300  // what an answer takes for each object of a list, even a boolean
 
 const arrival_added = tasks.Notify.new()
 const garbage_added = tasks.Notify.new()
@@ -172,17 +175,75 @@ fn has_garbage() -> Bool {
 }
 
 // The most bytes that it takes to answer a list, or to tell the waiters of an object.
-pub fn State.memory_to_perform(self, command: Command) -> Int {
-  (parent, name): (ObjectId, Str) = match command {
-    :list(parent) => return @boards.memory_to_list(parent)
-    :add(parent, _, name) => (parent, name)
-    :rename(id, name) => (@boards.parent(id) else return 0, name)
-    :move(card, column) if @boards.board_of(column) is not none => (column, @boards.name(card))
-    else => return 0
+pub fn State.memory_to_perform(self, client: ClientId, command: Command) -> Int {
+  if command is :list(parent) {
+    return @boards.memory_to_list(parent) + @memory_to_hold_more(client)
   }
 
-  // These numbers were measured, and test/crowd.py checks them.
-  @waits.count(Sought { parent, name }) * (600 + 2 * name.size)
+  @memory_to_tell(@brought_about_by(command) else return 0)
+}
+
+// The most bytes that it takes to carry out the call and answer it. test/each.py checks that.
+pub fn State.memory_to_perform_each(self, client: ClientId, call: EachCall) -> Int fails Cause {
+  var bytes = @memory_to_hold_more(client) + memory_per_entry * call.objects.size
+
+  // However many objects share a parent or a name, that row is copied once, and those waits end
+  // once.
+  var parents = Set<ObjectId>(), awaited = Set<Sought>()
+  for object in call.objects {
+    command = call.command(object)
+    bytes += @memory_for_entry(command)
+    if command is :move(_, column) { parents.add(column) }
+    if command is :move(_, _) | :remove(_) and @boards.parent(object.id) is some(parent) {
+      parents.add(parent)
+    }
+
+    if @brought_about_by(command) is some(sought)
+        and @waits.count(sought) > 0
+        and awaited.add(sought) {
+      bytes += @memory_to_tell(sought)
+    }
+  }
+
+  for parent in parents { bytes += @boards.memory_to_edit(parent) }
+  bytes
+}
+
+fn State.memory_for_entry(self, command: Command) -> Int {
+  match command {
+    :list(parent) => @boards.memory_to_list(parent)
+    :find(parent, _, name) | :wait(parent, _, name, _) =>
+      @boards.memory_to_edit(@boards.find(parent, name) else return 0)
+    :add(parent, _, name) =>
+      @boards.memory_to_edit(parent) + memory_per_object + memory_for_name(name)
+    :rename(id, name) => @boards.memory_to_edit(id) + memory_for_name(name)
+    :move(id, _) | :remove(id) | :set_done(id, _) => @boards.memory_to_edit(id)
+    :read_name(id) => memory_for_name(@boards.name(id))
+    :read_done(_) => 0
+  }
+}
+
+// Lists let a client hold many more objects than it has handles.
+fn State.memory_to_hold_more(self, client: ClientId) -> Int {
+  memory_per_hold * @clients.at(client).held.size()
+}
+
+// What the waits that this command would end are waiting for.
+fn State.brought_about_by(self, command: Command) -> Sought? {
+  match command {
+    :add(parent, _, name) => Sought { parent, name }
+    :rename(id, name) => Sought { parent: try @boards.parent(id), name }
+    :move(card, column) if @boards.board_of(column) is not none => Sought {
+      parent: column,
+      name: @boards.name(card),
+    }
+    else => none
+  }
+}
+
+// These numbers were measured, and test/crowd.py checks them.
+fn State.memory_to_tell(self, sought: Sought) -> Int {
+  @waits.count(sought) * (600 + 2 * sought.name.size)
 }
 
 pub fn State.object_count(self) -> Int { @boards.size() }

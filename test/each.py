@@ -1,0 +1,146 @@
+#!/usr/bin/env python3
+"""Aims calls at the largest lists of the built server, with room to spare and without."""
+import time
+
+from harness import LONG_NAME, Client, fill, running_server, small_server
+
+HOUR = 3_600_000
+WORST_NAME = '"' * 256  # It's twice as long in JSON.
+SHORT_OF_MEMORY = "the server is short of memory"
+
+
+def each(result):
+    return {"each": result["result"]}
+
+
+def keep(client, on, method, *args):
+    """Makes a call whose result isn't forgotten. Returns `each` of that, and the reply."""
+    return each(client.call(on, method, *args)), client.replies(1)[0]
+
+
+def is_given(reply, size):
+    """If it isn't, it has to have been refused for a lack of memory."""
+    if "ok" in reply:
+        assert len(reply["ok"]) == size
+    else:
+        assert reply["error"]["message"] == SHORT_OF_MEMORY
+    return "ok" in reply
+
+
+def launch(doing_count, name="x"):
+    """Returns a caller with the board Launch, and its columns To do, Doing and Done."""
+    bo = Client()
+    board = bo.make("root", "create_board", "Launch")
+    columns = [bo.make(board, "add_column", column) for column in ["To do", "Doing", "Done"]]
+    for column, card in [(0, "Ship"), (0, "Test"), (2, "Plan")]:
+        bo.make(columns[column], "add_card", card)
+    assert all("ok" in reply for reply in fill(bo, columns[1], doing_count, name))
+    bo.close()
+    return open_launch()
+
+
+def open_launch():
+    client = Client()
+    board = client.make("root", "open_board", "Launch")
+    columns = [client.make(board, "find_column", name) for name in ["To do", "Doing", "Done"]]
+    return client, board, *columns
+
+
+def largest_answer():
+    ann, board, to_do, doing, _ = launch(9999)
+    cards, _ = keep(ann, to_do, "cards")
+    columns, _ = keep(ann, board, "columns")
+    assert ann.ask(cards, "move_to", doing)["error"]["code"] == "over_limit"
+    assert [card["name"] for card in ann.ask(to_do, "cards")["ok"]] == ["Ship", "Test"]
+    assert ann.ask(columns, "cards")["error"]["code"] == "over_limit"
+    assert "ok" in ann.ask(cards, "remove")
+    every_card, reply = keep(ann, columns, "cards")
+    assert [len(entry) for entry in reply["ok"]] == [0, 9999, 1]
+
+    started = time.monotonic()
+    assert len(ann.ask(every_card, "remove")["ok"]) == 10_000
+    assert time.monotonic() - started < 1
+    assert ann.ask(columns, "cards")["ok"] == [[], [], []]
+
+
+def nobody_forgets():
+    launch(10_000)
+    given = []
+    for client, _, _, doing, _ in [open_launch() for _ in range(20)]:
+        for _ in range(20):
+            client.call(each(client.call(doing, "cards")), "rename", "x")
+            given += [is_given(reply, 10_000) for reply in client.replies(2)]
+    assert given[:2] == [True, True]
+
+
+def many_calls_in_line():
+    """Calls on three large lists are held, in as little memory as calls on one card, and they don't
+    slow down a call on anything else."""
+    ann, board, *columns = launch(10_000)
+    lists = []
+    for column in columns:
+        fill(ann, column, 9998, "x")
+        lists.append(keep(ann, column, "cards")[0])
+    never = ann.call(board, "wait_for_column", "Never", HOUR)
+    for cards in lists:
+        ann.call(cards, "move_to", never)
+    for number in range(990):
+        ann.call(lists[number % 3], "get_name")
+    started = time.monotonic()
+    for _ in range(1000):
+        assert ann.ask(board, "get_name")["ok"] == "Launch"
+    assert time.monotonic() - started < 10
+
+
+def waits_are_counted_once():
+    """Every card has the name that 999 calls are waiting for, but only the first ends them."""
+    ann, board, _, doing, _ = launch(10_000)
+    later = ann.make(board, "add_column", "Later")
+    bo, its_board, *_ = open_launch()
+    its_later = bo.make(its_board, "find_column", "Later")
+    for _ in range(999):
+        bo.call(its_later, "wait_for_card", "x", HOUR)
+    assert "ok" in bo.ask(its_board, "get_name")
+    assert is_given(ann.ask(keep(ann, doing, "cards")[0], "move_to", later), 10_000)
+    assert len({reply["ok"]["handle"] for reply in bo.replies(999)}) == 1
+
+
+def calls_as_memory_fills(name, count):
+    """However much is in use, each method is carried out or refused, and nobody is reset."""
+    ann, board, _, doing, _ = launch(count, name)
+    ballast, later = Client(), ann.make(board, "add_column", "Later")
+    heavy = ballast.make("root", "create_board", "Heavy")
+    cards, reply = keep(ann, doing, "cards")
+    assert is_given(reply, count)
+    moves = []
+    for number in range(100):
+        added, reply = keep(ann, cards, "attach_checklist", name)
+        if is_given(reply, count):
+            for call in [(cards, "checklists"), (cards, "find_checklist", name), (added, "remove")]:
+                is_given(ann.ask(*call), count)
+            ann.unsent += [{"release": entry["handle"]} for entry in reply["ok"]]
+            ann.replies(count)
+        ann.forget_since(added["each"])
+        for call in [("get_name",), ("rename", WORST_NAME), ("rename", name), ("remove",)]:
+            is_given(ann.ask(cards, *call), count)
+        moves.append(is_given(ann.ask(cards, "move_to", later), count))
+        column = ballast.ask(heavy, "add_column", f"{number}")
+        if "error" in column:
+            break
+        fill(ballast, {"handle": column["ok"]["handle"]}, 3000, LONG_NAME)
+    assert moves[0] and not moves[-1]
+    assert ann.ask(board, "get_name")["ok"] == "Launch"
+
+
+def main():
+    with running_server():
+        largest_answer()
+    for case in [nobody_forgets, many_calls_in_line, waits_are_counted_once]:
+        with small_server(128):
+            case()
+    for name, count in [("x", 10_000), (WORST_NAME, 5000)]:
+        with small_server(64):
+            calls_as_memory_fills(name, count)
+
+
+main()
