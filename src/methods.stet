@@ -97,6 +97,17 @@ pub fn check_call(method: Method?, target: Value, args: [Value]) -> Command fail
 
 // Checks a call with `each` for one of its objects.
 pub fn check_one_of_each(method: Method?, object: Object, args: [Value]) -> Command fails Cause {
+  claim if succeeds {
+    result is not :wait(_, _, _, _)
+      and check_call(method, :object(object), args) returns checked
+      and result == checked
+  }
+
+  // Only the waits are refused here that wouldn't be on their own.
+  claim if method is some(known) and known.belongs_to(object.kind) {
+    succeeds == (accepts(known.action, args) and known.action is not :wait(_))
+  }
+
   if method is some(known) and known.action is :wait(_) { fail :wait_on_each }
   check_call(method, :object(object), args)
 }

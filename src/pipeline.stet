@@ -54,14 +54,14 @@ pub fn Pipeline.new() -> Pipeline { Pipeline {} }
 pub fn Pipeline.submit(edit self, take call: Call) {
   require call.id > @last_id
   require @can_supply(call.target) and call.args.all(arg => @can_supply(arg))
-  claim @held == old @held + [old call] and @last_id == old call.id
+  claim identical(@held, old @held + [old call]) and @last_id == old call.id
   claim every id: CallId {
     @unanswered.has(id) == (id == old call.id or (old @unanswered).has(id))
   }
 
   claim @results.get(old call.id) == :promised(old call.id)
   claim every id: CallId {
-    id == old call.id or @results.get(id) == (old @results).get(id)
+    id == old call.id or identical(@results.get(id), (old @results).get(id))
   }
 
   @last_id = call.id
@@ -91,12 +91,12 @@ pub fn Pipeline.next(edit self) -> Turn? {
       turn.is_for((old @held)[at])
         and is_due(old @held, at)
         and (every earlier in 0..at { not is_due(old @held, earlier) })
-        and @held == (old @held)[..at] + (old @held)[at + 1..]
+        and identical(@held[..], (old @held)[..at] + (old @held)[at + 1..])
     }
   }
 
   claim if result is none {
-    @held == old @held and every at in 0..@held.size { not is_due(@held, at) }
+    identical(@held, old @held) and every at in 0..@held.size { not is_due(@held, at) }
   }
 
   claim identical(self, Pipeline { ..old self, held: @held, stuck: @stuck })
@@ -105,7 +105,7 @@ pub fn Pipeline.next(edit self) -> Turn? {
       and every id: CallId { @holds(id) == ((old self).holds(id) and id != turn.id()) }
   }
 
-  claim every call in @held { (old @held).has(call) }
+  claim are_among(@held, old @held)
 
   // No call overtakes an earlier one on its object, and no call is given out twice.
   claim if result is some(:run(id, _, _, _, _)) {
@@ -211,11 +211,11 @@ pub fn Pipeline.settle(edit self, id: CallId, outcome: Outcome) {
   }
 
   claim every other: CallId {
-    other == id or @results.get(other) == (old @results).get(other)
+    other == id or identical(@results.get(other), (old @results).get(other))
   }
 
   claim if (old @results).has(id) {
-    @results.get(id) == :settled(outcome)
+    identical(@results.get(id), some(Input.settled(outcome)))
   } else {
     not @results.has(id)
   }
@@ -232,7 +232,7 @@ pub fn Pipeline.settle(edit self, id: CallId, outcome: Outcome) {
   for at, edit call in @held {
     invariant @held.size == (old @held).size
     invariant every i in 0..at { @held[i].is_filled_from((old @held)[i], id, outcome) }
-    invariant every i in at..@held.size { @held[i] == (old @held)[i] }
+    invariant every i in at..@held.size { identical(@held[i], (old @held)[i]) }
 
     call.fill(id, outcome)
   }
@@ -256,7 +256,7 @@ pub fn Pipeline.forget(edit self, id: CallId) {
   claim not @results.has(id)
   claim identical(self, Pipeline { ..old self, results: @results })
   claim every other: CallId {
-    other == id or @results.get(other) == (old @results).get(other)
+    other == id or identical(@results.get(other), (old @results).get(other))
   }
 
   _ = @results.remove(id)
@@ -279,7 +279,7 @@ pub fn Pipeline.remove_named(self, edit objects: Set<Object>) {
     entry.value.remove_named(edit objects)
   }
 
-  prove every entry in @results.entries() { @results.get(entry.key) == entry.value }
+  prove every entry in @results.entries() { identical(@results.get(entry.key), some(entry.value)) }
   for call in @held { call.remove_named(edit objects) }
 }
 
@@ -298,10 +298,20 @@ fn Input.remove_named(self, edit objects: Set<Object>) {
 
 // Leaves only the calls whose lists are no input of a held call.
 pub fn Pipeline.remove_held_lists(self, edit ids: Set<CallId>) {
-  for call in @held {
-    call.target.remove_list(edit ids)
-    for arg in call.args { arg.remove_list(edit ids) }
+  claim every id: CallId {
+    ids.has(id) == ((old ids).has(id) and not any call in @held { call.has_list_from(id) })
   }
+
+  for call in @held { call.remove_lists(edit ids) }
+}
+
+fn Call.remove_lists(self, edit ids: Set<CallId>) {
+  claim every id: CallId {
+    ids.has(id) == ((old ids).has(id) and not @has_list_from(id))
+  }
+
+  @target.remove_list(edit ids)
+  for arg in @args { arg.remove_list(edit ids) }
 }
 
 fn Input.remove_list(self, edit ids: Set<CallId>) {

@@ -5,6 +5,12 @@ pub spec fn Pipeline.holds(self, id: CallId) -> Bool {
   any call in @held { call.id == id }
 }
 
+pub spec fn are_among(calls: [Call], others: [Call]) -> Bool {
+  every call in calls {
+    any other in others { identical(other, call) }
+  }
+}
+
 // Whether a kept result or a held call has this object.
 pub spec fn Pipeline.names(self, object: Object) -> Bool {
   (any id: CallId { @results.get(id) == :settled(:value(:object(object))) })
@@ -13,6 +19,14 @@ pub spec fn Pipeline.names(self, object: Object) -> Bool {
 
 spec fn Call.names(self, object: Object) -> Bool {
   @target == :settled(:value(:object(object))) or @args.has(:settled(:value(:object(object))))
+}
+
+pub spec fn Call.has_list_from(self, id: CallId) -> Bool {
+  @target.is_list_from(id) or any arg in @args { arg.is_list_from(id) }
+}
+
+spec fn Input.is_list_from(self, id: CallId) -> Bool {
+  self is :settled(:value(:list(list))) and list.made_by == id
 }
 
 spec fn Turn.id(self) -> CallId {
@@ -76,14 +90,14 @@ pub spec fn Turn.is_for(self, call: Call) -> Bool {
     :run(id, method, target, args, is_each) => id == call.id
       and is_each == call.is_each
       and method == call.method
-      and call.target == :settled(:value(target))
+      and identical(call.target, Input.settled(:value(target)))
       and args.size == call.args.size
-      and every at in 0..args.size { call.args[at] == :settled(:value(args[at])) }
+      and every at in 0..args.size { identical(call.args[at], Input.settled(:value(args[at]))) }
   }
 }
 
 spec fn Input.is_filled_from(self, before: Input, id: CallId, outcome: Outcome) -> Bool {
-  if before == :promised(id) { self == :settled(outcome) } else { self == before }
+  identical(self, if before == :promised(id) { Input.settled(outcome) } else { before })
 }
 
 // The inputs that named call `id` now have its outcome, and nothing else has changed.

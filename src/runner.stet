@@ -76,8 +76,17 @@ pub fn Runner.run(
 
   // Only a call that has passed the type check gets to the boards.
   claim before state.State.perform(_, _, _, command) {
-    methods.check_call(method, target, args) returns checked and command == checked
+    if is_each {
+      target is :list(list) and any object in list.objects.value {
+        methods.check_call(method, :object(object), args) returns checked and command == checked
+      }
+    } else {
+      methods.check_call(method, target, args) returns checked and command == checked
+    }
   }
+
+  // All that a call does is in one change, which nobody sees until it has succeeded.
+  claim shared_state.change.calls.size <= 1
 
   caller = Waiter { client: @member.client, call: id }
   progress = {
@@ -119,6 +128,9 @@ fn perform_each(
   args: [Value],
   room: Room,
 ) -> Progress fails Cause {
+  claim if succeeds { room.level is :roomy and room.handle_count < 100_000 }
+  claim if succeeds { result is :done(_) }
+
   :list(list) = target else fail :not_a_list
   call = EachCall { method, objects: list.objects.value, args }
 

@@ -6,10 +6,11 @@ import ./handles { Count, Handles }
 import ./lists { Lists }
 import ./memory { allowance, Level, Room }
 import ./messages { Call, Issued, Operand, Reply, Request, Violation }
-import ./pipeline { Input, is_due, Outcome, Pipeline, Turn }
+import ./pipeline { are_among, Input, is_due, Outcome, Pipeline, Turn }
 import ./runner { Ending, Runner }
 import ./values {
-  Answer, CallId, Cause, Failure, HandleId, Limit, Named, Object, ObjectList, objects_in, root,
+  Answer, CallId, Cause, Failure, HandleId, Limit, Named, Object, ObjectList, objects_in,
+  objects_in_all, root,
 }
 
 pub unique type Session {
@@ -27,9 +28,12 @@ pub unique type Session {
   // Whatever a result or an unanswered call names is kept, even once its handle is gone.
   claim every object: Object {
     if object != root and is_in_use(object, @pipeline, @runner) {
-      is_kept(object, @handles, @released)
+      is_kept(object, @handles, @released) or @lists.has_object(object)
     }
   }
+
+  // So is each list that a result or a held call names, with all of its objects.
+  claim keeps_lists(@lists, @pipeline)
 
 pub fn Session.new() -> Session { Session { runner: Runner.new() } }
 
@@ -73,19 +77,19 @@ pub fn Session.receive(edit self, request: Request, level: Level) -> Reply? fail
   // A call joins the end of the line, and no request changes the calls that were sent before it.
   claim if succeeds and request is :call(call) {
     @pipeline.held.last() is some(last)
-      and @pipeline.held == old @pipeline.held + [last]
+      and identical(@pipeline.held, old @pipeline.held + [last])
       and (old self).takes_in(call, last, level)
   } else {
-    @pipeline.held == old @pipeline.held
+    identical(@pipeline.held, old @pipeline.held)
   }
 
   // A result can be named from when its call is sent until it's forgotten.
   claim every id: CallId {
-    @pipeline.results.get(id) == match request {
+    identical(@pipeline.results.get(id), match request {
       :call(call) if succeeds and call.id == id => some(Input.promised(id))
       :forget(ids) if ids.has(id) => none
       else => (old @pipeline.results).get(id)
-    }
+    })
   }
 
   // Only a release takes references away, and only those that it names.
@@ -100,6 +104,8 @@ pub fn Session.receive(edit self, request: Request, level: Level) -> Reply? fail
     is_kept(object, @handles, @released) == is_kept(object, old @handles, old @released)
   }
 
+  claim every id: CallId { identical(@lists.get(id), (old @lists).get(id)) }
+
   // Nothing else ends the connection.
   claim fails
     == (request is :call(call)
@@ -109,14 +115,27 @@ pub fn Session.receive(edit self, request: Request, level: Level) -> Reply? fail
 
   match request {
     :call(call) => @submit(call, level)
-    :forget(ids) => for id in ids {
-      @pipeline.forget(id)
-      @lists.forget(id)
-    }
+    :forget(ids) => forget_all(edit @pipeline, edit @lists, ids)
     :release(handle, count) => return @release(handle, count)
   }
 
   none
+}
+
+fn forget_all(edit pipeline: Pipeline, edit lists: Lists, ids: [CallId]) {
+  proved require keeps_lists(lists, pipeline)
+  claim keeps_lists(lists, pipeline)
+  claim has_forgotten(old pipeline, pipeline, ids)
+  claim every id: CallId { identical(lists.get(id), (old lists).get(id)) }
+
+  for at, id in ids {
+    invariant keeps_lists(lists, pipeline)
+    invariant has_forgotten(old pipeline, pipeline, ids[..at])
+    invariant every other: CallId { identical(lists.get(other), (old lists).get(other)) }
+
+    pipeline.forget(id)
+    lists.forget(id)
+  }
 }
 
 fn Session.release(edit self, handle: HandleId, count: Count) -> Reply {
@@ -133,6 +152,18 @@ fn Session.release(edit self, handle: HandleId, count: Count) -> Reply {
 // Lets go of the objects that no handle, result or unanswered call names. That takes a pass over
 // those, so it's done once for a batch of requests. Returns true if it has left some for next time.
 pub fn Session.sweep(edit self) -> ignorable Bool {
+  // It never lets go of an object that the caller could still name, alone or through a list.
+  claim before Runner.let_go(_, objects) {
+    every object in objects { not (old self).can_name(object) }
+  }
+
+  claim Session.let_go_of_released called
+    or Runner.has_arrival returned true
+    or ((old @released).is_empty() and (old @lists).forgotten.is_empty())
+
+  claim identical(@pipeline, old @pipeline) and identical(@handles, old @handles)
+  claim @runner.waits == old @runner.waits
+
   if (@released.is_empty() and @lists.forgotten.is_empty()) or @has_arrival() { return false }
   has_more = @drop_some_lists()
   @let_go_of_released()
@@ -141,16 +172,31 @@ pub fn Session.sweep(edit self) -> ignorable Bool {
 
 // Returns true if there are more that nothing names.
 fn Session.drop_some_lists(edit self) -> Bool {
+  claim identical(@pipeline, old @pipeline) and identical(@handles, old @handles)
+  claim @runner.waits == old @runner.waits
+
+  // An object that loses its list is left for `let_go_of_released`.
+  claim every object: Object { @keeps(object) == (old self).keeps(object) }
+
   var unused = copy @lists.forgotten
   @pipeline.remove_held_lists(edit unused)
   dropped = @lists.take_some(unused)
-  for list in dropped {
-    for object in list.objects.value {
-      if not @handles.has(object) { @released.add(object) }
-    }
+  add_unhandled(edit @released, dropped, @handles)
+  dropped.size < unused.size
+}
+
+fn add_unhandled(edit released: Set<Object>, lists: [ObjectList], handles: Handles) {
+  claim every object: Object {
+    released.has(object)
+      == ((old released).has(object)
+        or (not handles.has(object) and any list in lists { list.objects.has(object) }))
   }
 
-  dropped.size < unused.size
+  for list in lists {
+    for object in list.objects.value {
+      if not handles.has(object) { released.add(object) }
+    }
+  }
 }
 
 fn Session.let_go_of_released(edit self) {
@@ -164,8 +210,8 @@ fn Session.let_go_of_released(edit self) {
 
   // It keeps all the others, and nothing else changes.
   claim every object: Object {
-    is_kept(object, @handles, @released)
-      == (is_kept(object, old @handles, old @released)
+    @keeps(object)
+      == ((old self).keeps(object)
         and not (Runner.let_go called and (old self).is_done_with(object)))
   }
 
@@ -299,14 +345,14 @@ pub fn Session.next_reply(edit self, level: Level) -> Reply? {
       any before in old @pipeline.held { call.is_filled_from(before, id, outcome) }
     })
       and if (old @pipeline.results).has(id) {
-        @pipeline.results.get(id) == :settled(outcome)
+        identical(@pipeline.results.get(id), some(Input.settled(outcome)))
       } else {
         not @pipeline.results.has(id)
       }
   }
 
   claim every id: CallId {
-    id == call_of(result) or @pipeline.results.get(id) == (old @pipeline.results).get(id)
+    id == call_of(result) or identical(@pipeline.results.get(id), (old @pipeline.results).get(id))
   }
 
   // Each object in an answer is exactly one more reference, to the object that the call returned.
@@ -318,9 +364,19 @@ pub fn Session.next_reply(edit self, level: Level) -> Reply? {
     identical(@handles, old @handles)
   }
 
+  // A list's objects are exactly those in its answer.
+  claim if result is some(:answer(id, answer)) and answer is :list(_) | :each(_) {
+    last next_ending returned some((_, :answer(found)))
+      and if @lists.get(id) is some(list) {
+        has_only_objects(found) and lists_exactly(list.objects.value, objects_in(found))
+      } else {
+        not has_only_objects(found)
+      }
+  }
+
   // If there's no reply, no call is left that could begin or has to fail.
   claim if result is none {
-    (every call in @pipeline.held { (old @pipeline.held).has(call) })
+    are_among(@pipeline.held, old @pipeline.held)
       and every at in 0..@pipeline.held.size { not is_due(@pipeline.held, at) }
   }
 
@@ -331,8 +387,7 @@ pub fn Session.next_reply(edit self, level: Level) -> Reply? {
   outcome = as_outcome(id, ending)
   @pipeline.settle(id, outcome)
   if outcome is :value(:list(list)) {
-    @lists.add(list)
-    if not @pipeline.results.has(id) { @lists.forget(id) }
+    @lists.add(list, is_forgotten: not @pipeline.results.has(id))
   }
 
   reply: Reply = match ending {
@@ -341,7 +396,7 @@ pub fn Session.next_reply(edit self, level: Level) -> Reply? {
   }
 
   // The caller and the calls that were waiting are told the same thing.
-  prove call_of(reply) == id and @outcome_of(reply) == outcome
+  prove call_of(reply) == id and identical(@outcome_of(reply), some(outcome))
   reply
 }
 
@@ -361,7 +416,7 @@ fn next_ending(edit pipeline: Pipeline, edit runner: Runner, room: Room) -> (Cal
     if is_in_use(object, pipeline, runner) { is_in_use(object, old pipeline, old runner) }
   }
 
-  claim every call in pipeline.held { (old pipeline.held).has(call) }
+  claim are_among(pipeline.held, old pipeline.held)
   claim took_turns(old pipeline.held, pipeline, if result is some((id, _)) { id } else { none })
   claim if result is some((id, ending)) { is_fair(as_outcome(id, ending), id, old pipeline.held) }
   claim if result is none {
@@ -370,7 +425,7 @@ fn next_ending(edit pipeline: Pipeline, edit runner: Runner, room: Room) -> (Cal
 
   loop {
     invariant tracks_calls(pipeline, runner, none)
-    invariant every call in pipeline.held { (old pipeline.held).has(call) }
+    invariant are_among(pipeline.held, old pipeline.held)
     invariant every object: Object {
       if runner.waits_on(object) { is_in_use(object, old pipeline, old runner) }
     }
@@ -390,6 +445,17 @@ fn next_ending(edit pipeline: Pipeline, edit runner: Runner, room: Room) -> (Cal
 }
 
 fn as_outcome(id: CallId, ending: Ending) -> Outcome {
+  claim match ending {
+    :answer(:text(text)) => result == :value(:text(text))
+    :answer(:flag(flag)) => result == :value(:flag(flag))
+    :answer(:object(named)) => result == :value(:object(named.object))
+    :answer(answer) if has_only_objects(answer) => result is :value(:list(list))
+      and list.made_by == id
+      and lists_exactly(list.objects.value, objects_in(answer))
+    :answer(_) => result is :value(:other)
+    :failure(failure) => result == :failure(failure)
+  }
+
   match ending {
     :answer(:text(text)) => :value(:text(text))
     :answer(:flag(flag)) => :value(:flag(flag))
@@ -405,11 +471,24 @@ fn as_outcome(id: CallId, ending: Ending) -> Outcome {
 
 // Adds the answer's objects, from first to last. Returns false if it has a text or a boolean.
 fn gather(edit objects: Set<Object>, answer: Answer<Named>) -> Bool {
+  claim result == has_only_objects(answer)
+  claim if result {
+    every object: Object {
+      objects.has(object) == ((old objects).has(object) or is_among(object, objects_in(answer)))
+    }
+  }
+
   match answer {
     :text(_) | :flag(_) => return false
     :object(named) => objects.add(named.object)
     :list(found) => for named in found { objects.add(named.object) }
-    :each(entries) => for entry in entries {
+    :each(entries) => for at, entry in entries {
+      invariant every i in 0..at { has_only_objects(entries[i]) }
+      invariant every object: Object {
+        objects.has(object)
+          == ((old objects).has(object) or is_among(object, objects_in_all(entries[..at])))
+      }
+
       if not gather(edit objects, entry) { return false }
     }
   }
@@ -422,6 +501,14 @@ fn issue_all(edit handles: Handles, answer: Answer<Named>) -> Answer<Issued> {
   claim refer_to(objects_in(result), objects_in(answer), handles)
   claim every object: Object {
     if (old handles).has(object) { handles.has(object) }
+  }
+
+  claim match answer {
+    :text(text) => result == :text(text)
+    :flag(flag) => result == :flag(flag)
+    :object(_) => result is :object(_)
+    :list(_) => result is :list(_)
+    :each(entries) => result is :each(issued) and issued.size == entries.size
   }
 
   claim if answer is :object(named) {
@@ -452,7 +539,16 @@ fn issue_all(edit handles: Handles, answer: Answer<Named>) -> Answer<Issued> {
     :each(entries) => {
       var issued = List<Answer<Issued>>()
       issued.reserve(entries.size)
-      for entry in entries { issued.push(issue_all(edit handles, entry)) }
+      for at, entry in entries {
+        invariant has_issued(old handles, handles, objects_in_all(issued))
+        invariant refer_to(objects_in_all(issued), objects_in_all(entries[..at]), handles)
+        invariant every object: Object {
+          if (old handles).has(object) { handles.has(object) }
+        }
+
+        issued.push(issue_all(edit handles, entry))
+      }
+
       :each(issued)
     }
   }

@@ -80,10 +80,12 @@ spec fn Session.takes_in(self, sent: Call, held: pipeline.Call, level: Level) ->
     } else if level is not :roomy and not is_due(@pipeline.held + [meant], @pipeline.held.size) {
       held.target == own_failure(sent.id, :out_of_memory) and held.args.is_empty()
     } else {
-      held.target == @meaning(sent.id, sent.target)
+      identical(held.target, @meaning(sent.id, sent.target))
         and held.is_each == (sent.target is :each(_))
         and held.args.size == sent.args.size
-        and every at in 0..sent.args.size { held.args[at] == @meaning(sent.id, sent.args[at]) }
+        and every at in 0..sent.args.size {
+          identical(held.args[at], @meaning(sent.id, sent.args[at]))
+        }
     }
 }
 
@@ -152,12 +154,77 @@ spec fn is_in_use(object: Object, pipeline: Pipeline, runner: Runner) -> Bool {
   pipeline.names(object) or runner.waits_on(object)
 }
 
+// Each list that can still be used is kept as it was made, and a kept result's isn't forgotten.
+spec fn keeps_lists(lists: Lists, pipeline: Pipeline) -> Bool {
+  (every id: CallId {
+    if pipeline.results.get(id) is some(:settled(:value(:list(list)))) {
+      list.made_by == id and identical(lists.get(id), some(list)) and not lists.forgotten.has(id)
+    }
+  })
+    and (every call in pipeline.held {
+      if call.target is :settled(:value(:list(list))) {
+        identical(lists.get(list.made_by), some(list))
+      }
+    })
+    and every id: CallId {
+      if lists.get(id) is not none { id <= pipeline.last_id and not pipeline.unanswered.has(id) }
+    }
+}
+
+// These results are gone, and nothing else has changed.
+spec fn has_forgotten(before: Pipeline, after: Pipeline, ids: [CallId]) -> Bool {
+  identical(after.held, before.held)
+    and identical(after.unanswered, before.unanswered)
+    and after.last_id == before.last_id
+    and every id: CallId {
+      identical(after.results.get(id), if ids.has(id) { none } else { before.results.get(id) })
+    }
+}
+
+spec fn has_only_objects(answer: Answer<Named>) -> Bool {
+  match answer {
+    :text(_) | :flag(_) => false
+    :object(_) | :list(_) => true
+    :each(entries) => every entry in entries { has_only_objects(entry) }
+  }
+}
+
+spec fn is_among(object: Object, found: [Named]) -> Bool {
+  any named in found { named.object == object }
+}
+
+spec fn lists_exactly(objects: Set<Object>, found: [Named]) -> Bool {
+  every object: Object { objects.has(object) == is_among(object, found) }
+}
+
+// Whether the caller can still get a call to run on this, or has already sent one.
+spec fn Session.can_name(self, object: Object) -> Bool {
+  @handles.has(object)
+    or is_in_use(object, @pipeline, @runner)
+    or (any id: CallId {
+      @pipeline.results.get(id) is some(input) and is_list_with(input, object)
+    })
+    or any call in @pipeline.held { is_list_with(call.target, object) }
+}
+
+spec fn is_list_with(input: Input, object: Object) -> Bool {
+  input is :settled(:value(:list(list))) and list.objects.has(object)
+}
+
 // Whether this was handed out to the session, which hasn't let go of it.
+spec fn Session.keeps(self, object: Object) -> Bool {
+  is_kept(object, @handles, @released) or @lists.has_object(object)
+}
+
+// Whether the session keeps this apart from any list.
 spec fn is_kept(object: Object, handles: Handles, released: Set<Object>) -> Bool {
   handles.has(object) or released.has(object)
 }
 
 // Whether the session keeps this, though its caller has no way left to name it.
 spec fn Session.is_done_with(self, object: Object) -> Bool {
-  @released.has(object) and not @handles.has(object) and not is_in_use(object, @pipeline, @runner)
+  @released.has(object)
+    and not @handles.has(object)
+    and not is_in_use(object, @pipeline, @runner)
+    and not @lists.has_object(object)
 }

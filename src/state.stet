@@ -335,6 +335,18 @@ pub fn State.perform_each(
   caller: Waiter,
   call: EachCall,
 ) -> List<Answer<Named>> fails Cause {
+  // It succeeds only if it has been through every object, and none of them has failed.
+  claim if succeeds {
+    result.size == call.objects.size and State.perform never failed
+  }
+
+  // The caller holds each object that it's told of.
+  claim if succeeds {
+    every entry in result {
+      every named in objects_in(entry) { holds(@clients, caller.client, named.object.id) }
+    }
+  }
+
   var entries = List<Answer<Named>>()
   entries.reserve(call.objects.size)
   for object in call.objects {

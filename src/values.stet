@@ -34,9 +34,14 @@ pub spec fn objects_in<T>(answer: Answer<T>) -> [T] {
   match answer {
     :object(object) => [object]
     :list(objects) => objects
-    :each(entries) => entries.flat_map(entry => objects_in(entry))
+    :each(entries) => objects_in_all(entries)
     :text(_) | :flag(_) => []
   }
+}
+
+pub spec fn objects_in_all<T>(entries: [Answer<T>]) -> [T] {
+  if entries.is_empty() { return [] }
+  objects_in_all(entries[..entries.size - 1]) + objects_in(entries[entries.size - 1])
 }
 
 // The server's quotas. The first two are shared by everyone, and the rest are each connection's.
