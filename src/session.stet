@@ -462,6 +462,7 @@ fn as_outcome(id: CallId, ending: Ending) -> Outcome {
     :answer(:object(named)) => :value(:object(named.object))
     :answer(answer) => {
       var objects = Set<Object>()
+      if answer is :list(found) { objects.reserve(found.size) }
       if not gather(edit objects, answer) { return :value(:other) }
       :value(:list(ObjectList { made_by: id, objects: Frozen.of(objects) }))
     }

@@ -67,6 +67,14 @@ def listed_handles(client):
             yield
 
 
+def kept_lists(client):
+    columns = client.call(BOARD, "columns")
+    for _ in range(9):
+        every_card = client.call({"each": columns["result"]}, "cards")
+        client.call({"each": every_card["result"]}, "get_name")
+        yield
+
+
 def cards(client):
     for _ in range(9):
         for _ in range(500):
@@ -170,7 +178,8 @@ def main():
     for name in ["x", LONG_NAME]:
         with small_server(64):
             waits_end_together(name)
-    for ways in [*zip(WAYS, WAYS), *zip(WAYS, WAYS[3:] + WAYS[:3])]:
+    for ways in [*zip(WAYS, WAYS), *zip(WAYS, WAYS[3:] + WAYS[:3]),
+                 (kept_lists, names), (found_handles, kept_lists)]:
         print(*[way.__name__ for way in ways], flush=True)
         with small_server(64):
             crowd_holds(*ways)

@@ -2,7 +2,7 @@
 """Aims calls at the largest lists of the built server, with room to spare and without."""
 import time
 
-from harness import LONG_NAME, Client, fill, running_server, small_server
+from harness import LONG_NAME, Client, fill, running_server, small_server, wait_for_room
 
 HOUR = 3_600_000
 WORST_NAME = '"' * 256  # It's twice as long in JSON.
@@ -132,6 +132,33 @@ def calls_as_memory_fills(name, count):
     assert ann.ask(board, "get_name")["ok"] == "Launch"
 
 
+def forgetting_lists_makes_room():
+    """Only Ann's lists keep the cards that have filled memory. She forgets them all at once."""
+    ann = Client()
+    board = ann.make("root", "create_board", "Heavy")
+    lists = []
+    while "ok" in (reply := ann.ask(board, "add_column", f"{len(lists)}")):
+        column = {"handle": reply["ok"]["handle"]}
+        filler = Client()
+        its_board = filler.make("root", "open_board", "Heavy")
+        fill(filler, filler.make(its_board, "find_column", f"{len(lists)}"), 500, "x")
+        filler.close()
+        cards, reply = keep(ann, column, "cards")
+        if "error" in reply:
+            break
+        lists.append(cards)
+        ann.unsent += [{"release": card["handle"]} for card in reply["ok"]]
+        ann.call(column, "remove")
+        ann.forget_since(ann.last_id)
+        ann.unsent.append({"release": column["handle"], "count": 2})
+        ann.replies(len(reply["ok"]) + 2)
+    assert len(lists) > 100
+    ann.forget_since(1)
+    assert ann.ask(board, "get_name")["ok"] == "Heavy"
+    wait_for_room()
+    assert ann.ask(board, "get_name")["ok"] == "Heavy"
+
+
 def main():
     with running_server():
         largest_answer()
@@ -141,6 +168,8 @@ def main():
     for name, count in [("x", 10_000), (WORST_NAME, 5000)]:
         with small_server(64):
             calls_as_memory_fills(name, count)
+    with small_server(64):
+        forgetting_lists_makes_room()
 
 
 main()
