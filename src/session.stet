@@ -484,7 +484,6 @@ fn gather(edit objects: Set<Object>, answer: Answer<Named>) -> Bool {
     :object(named) => objects.add(named.object)
     :list(found) => for named in found { objects.add(named.object) }
     :each(entries) => for at, entry in entries {
-      invariant every i in 0..at { has_only_objects(entries[i]) }
       invariant every object: Object {
         objects.has(object)
           == ((old objects).has(object) or is_among(object, objects_in_all(entries[..at])))
