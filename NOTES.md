@@ -1,11 +1,12 @@
 # Notes
 
 ## Open questions about the spec
-1. Is a call with `each` on a list with no objects refused at 100,000 handles, or when memory is
-   short? The ticket says both that it gives `[]` and that it's refused when a list would be. It's
-   refused, as `cards` on an empty column is.
-2. If such a call has a wrong type or method too, which failure comes first? The type's does, as for
-   any other call.
+1. `get_parent` on each of two cards in one column gives that column twice. Does a call with `each`
+   on that list run once or twice? It runs twice, so that its entries line up with the list's, and
+   `add_card` adds a card beside each of the two.
+2. Should holding a card keep its removed column, now that `get_parent` could lead there? It doesn't,
+   since the ticket leaves the rest as it is. So `get_parent` gives that column while anyone holds
+   it, and then fails with `removed`.
 
 ## Rules that must always hold
 1. My call doesn't run until all of its inputs exist, and never runs on an input of the wrong type.
@@ -24,6 +25,8 @@
 9. A call with `each` happens to all of its objects or to none, and no caller ever sees it half done.
 10. While I can name a list, or have an unanswered call on it, its objects work, whatever anyone
     else does.
+11. When `get_parent` succeeds, the object that it gives has my target in it at that moment.
+12. Asking for a parent changes nothing on any board.
 
 ## Other rules that a user would notice
 - There's no sign-in, so anyone who can connect may use every board. Boards are kept only in memory.
@@ -39,7 +42,10 @@
   be an argument. A call with `each` on a single object, or without it on a list, is a call on no
   object: it waits for its arguments and then fails, and holds up nothing.
 - A call with `each` on no objects still waits for its arguments, and fails if one of them does. Its
-  `[]` is a list with no objects, whatever the method was.
+  `[]` is a list with no objects, whatever the method was. It's refused when a list would be, at
+  100,000 handles or when memory is short.
+- A wrong type or method is reported before the limits on handles and memory, with `each` or
+  without. Those limits come before `get_parent`'s `removed`, as they do before `not_found`.
 - A chain isn't a transaction: if a later call fails, the earlier ones stay done.
 - Boards have different names, and so do a board's columns. Other names may repeat, and `find_…`
   returns the first. Names are compared byte for byte. Half of a JSON surrogate pair becomes U+FFFD.
@@ -48,13 +54,15 @@
   time counts from when it begins, and runs out even if the caller is slow to read.
 - A removed object still works, with all that's in it, for anyone who has a handle, a result or an
   unanswered call that names it, alone or in a list. Once nobody has any of those, it's freed, and
-  its children that are still held no longer have a parent.
+  its children that are still held no longer have a parent. What's in it and isn't held goes with
+  it. `get_parent` never gives any of that, even if the server has yet to free it. But a release or
+  a forget may not count until the requests that arrived with it have run.
 - A card can be added to a removed column, or moved out of one, and `move_to` puts a removed card
   back. But no card can be moved to a removed column, even one that's in it already. That's judged
   after the check of types, and before the limit on a column's cards.
 - A call that's over a quota fails with `over_limit`, but one that would be the 10,001st kept result
-  closes the connection. At 100,000 handles only the calls that add, find, wait, list or have `each`
-  are refused, so the calls that were let in can take a connection past that number.
+  closes the connection. At 100,000 handles only the calls that add, find, wait, list, get a parent
+  or have `each` are refused, so the calls that were let in can take a connection past that number.
 - README.md says which calls are refused when memory is short. Even then, a call whose input has
   already failed fails with that cause. No share is kept for each caller, so a few can use up the
   room, and have everyone's additions refused until they let go.
