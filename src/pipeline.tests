@@ -75,8 +75,8 @@ test "forgetting a result doesn't keep it from the calls that have named it" {
 }
 
 fn cards(numbers: [Int]) -> Outcome {
-  objects = Set.of(numbers.map(number => Object { id: ObjectId(number), kind: :card }))
-  :value(:list(ObjectList { made_by: CallId(1), objects: Frozen.of(objects) }))
+  objects = numbers.map(number => Object { id: ObjectId(number), kind: :card })
+  :value(:list(ObjectList(CallId(1), objects)))
 }
 
 fn Pipeline.send_each(edit self, id: Int, target: Input, args: [Input] = []) {

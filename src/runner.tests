@@ -42,8 +42,8 @@ test "a call with each is refused when a list would be, whatever its method and 
   var ann = Runner.new()
   column = ann.make(2, :add_column, ann.make(1, :create_board, :object(root), "Launch"), "To do")
   :object(card) = ann.make(3, :add_card, column, "Ship") else panic("it's an object")
-  objects = Set.of([card].first_items(each(0, 1)))
-  list: Value = :list(ObjectList { made_by: CallId(4), objects: Frozen.of(objects) })
+  objects = List.filled(each(0, 1), card)
+  list: Value = :list(ObjectList(CallId(4), objects))
   method = each(Method.get_name, :remove, :checklists)
   room = Room { level: each(Level.all), handle_count: each(99_999, 100_000) }
   ending = ann.run(CallId(5), method, list, [], room, is_each: true)
@@ -60,6 +60,19 @@ test "a call with each is refused when a list would be, whatever its method and 
     expect ann.run(CallId(6), method, list, [:other], room, is_each: true)
       == :failure(Failure { origin: CallId(6), cause: :wrong_arguments("()") })
   }
+}
+
+test "a call with each runs on an object as often as its list has it" {
+  var ann = Runner.new()
+  board = ann.make(1, :create_board, :object(root), "Launch")
+  :object(to_do) = ann.make(2, :add_column, board, "To do") else panic("it's an object")
+  :object(done) = ann.make(3, :add_column, board, "Done") else panic("it's an object")
+  list: Value = :list(ObjectList(CallId(4), [to_do, done, to_do]))
+  _ = ann.run(CallId(5), :add_card, list, [:text("Ship")], Room {}, is_each: true)
+  expect ann.run(CallId(6), :cards, list, [], Room {}, is_each: true)
+      is some(:answer(:each([:list(first), :list([_]), :list(last)])))
+    and first.size == 2
+    and first == last
 }
 
 test "a wait that found its object in time succeeds, even if its connection was busy until later" {

@@ -461,17 +461,17 @@ fn as_outcome(id: CallId, ending: Ending) -> Outcome {
     :answer(:flag(flag)) => :value(:flag(flag))
     :answer(:object(named)) => :value(:object(named.object))
     :answer(answer) => {
-      var objects = Set<Object>()
+      var objects = List<Object>()
       if answer is :list(found) { objects.reserve(found.size) }
       if not gather(edit objects, answer) { return :value(:other) }
-      :value(:list(ObjectList { made_by: id, objects: Frozen.of(objects) }))
+      :value(:list(ObjectList(id, objects)))
     }
     :failure(failure) => :failure(failure)
   }
 }
 
 // Adds the answer's objects, from first to last. Returns false if it has a text or a boolean.
-fn gather(edit objects: Set<Object>, answer: Answer<Named>) -> Bool {
+fn gather(edit objects: List<Object>, answer: Answer<Named>) -> Bool {
   claim result == has_only_objects(answer)
   claim if result {
     every object: Object {
@@ -481,8 +481,8 @@ fn gather(edit objects: Set<Object>, answer: Answer<Named>) -> Bool {
 
   match answer {
     :text(_) | :flag(_) => return false
-    :object(named) => objects.add(named.object)
-    :list(found) => for named in found { objects.add(named.object) }
+    :object(named) => objects.push(named.object)
+    :list(found) => for named in found { objects.push(named.object) }
     :each(entries) => for at, entry in entries {
       invariant every object: Object {
         objects.has(object)

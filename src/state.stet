@@ -306,8 +306,8 @@ pub fn State.perform(edit self, edit tx: Tx, caller: Waiter, command: Command) -
   :done(:object(@hand_out(caller.client, id)))
 }
 
-// One call of a method on each of these objects.
-pub data EachCall { method: Method?, objects: read Set<Object>, args: [Value] }
+// One call of a method on each of these objects, which may repeat.
+pub data EachCall { method: Method?, objects: [Object], args: [Value] }
 
 // There may be no room to keep the commands for all of the objects at once.
 pub fn EachCall.command(self, object: Object) -> Command fails Cause {

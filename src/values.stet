@@ -18,9 +18,31 @@ pub data Object { id: ObjectId, kind: Kind }
 
 pub const root = Object { id: ObjectId(0), kind: :root }
 
-// The objects in a call's answer, in order. None is there twice, since each has just one parent.
-// All the calls that name the list share them.
-pub data ObjectList { made_by: CallId, objects: Frozen<Set<Object>> }
+// The objects in a call's answer. All the calls that name the list share them.
+pub type ObjectList {
+  pub readonly made_by: CallId,
+  pub readonly objects: Frozen<Set<Object>>,
+
+  // Siblings' parents are one object several times. For any other list, the set has the order.
+  with_repeats: Frozen<List<Object>>?,
+}
+
+pub fn ObjectList.new(made_by: CallId, in_order: [Object]) -> ObjectList {
+  var objects = Set<Object>()
+  objects.reserve(in_order.size)
+  for object in in_order { objects.add(object) }
+  if objects.size == in_order.size {
+    return ObjectList { made_by, objects: Frozen.of(objects), with_repeats: none }
+  }
+
+  objects.shrink_to_fit()
+  ObjectList { made_by, objects: Frozen.of(objects), with_repeats: Frozen.of(copy in_order) }
+}
+
+// From first to last, with each object as often as the answer had it.
+pub fn ObjectList.in_order(self) -> List<Object> {
+  if @with_repeats is some(objects) { objects.value } else { @objects.keys() }
+}
 
 // `other` is anything that no call can use, such as a null.
 pub type Value = text(Text) | number(Int) | flag(Bool) | object(Object) | list(ObjectList) | other
