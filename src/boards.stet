@@ -79,6 +79,17 @@ fn Boards.kind(self, id: ObjectId) -> Kind { @rows.at(id).kind }
 
 pub fn Boards.parent(self, id: ObjectId) -> ObjectId? { @rows.at(id).parent }
 
+// Returns none if the object is in nothing, or in something that's only waiting to be freed, which
+// may have lost some of its children already.
+pub fn Boards.living_parent(self, id: ObjectId) -> ObjectId? {
+  require @kind(id) is not :board
+
+  parent = try @parent(id)
+  var above = parent
+  while above != root.id and @rows.at(above).holders == 0 { above = try @parent(above) }
+  parent
+}
+
 // Returns none if the column has been removed, or its board has.
 pub fn Boards.board_of(self, column: ObjectId) -> ObjectId? {
   board = try @parent(column)
@@ -217,7 +228,7 @@ pub fn Boards.let_go(edit self, id: ObjectId) {
   if row.is_garbage() { @garbage.add(id) }
 }
 
-// No method leads from a child to its parent, so such an object can never be found again.
+// Such an object can never be found again, since `living_parent` leaves it out.
 fn Row.is_garbage(self) -> Bool { @parent is none and @holders == 0 }
 
 pub fn Boards.has_garbage(self) -> Bool { not @garbage.is_empty() }

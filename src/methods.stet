@@ -10,6 +10,7 @@ pub type Action =
   | find(Kind)
   | wait(Kind)
   | list
+  | parent
   | read_name
   | rename
   | move
@@ -17,7 +18,8 @@ pub type Action =
   | read_done
   | set_done
 
-// A method without a receiver belongs to every object but the root.
+// A method without a receiver belongs to every object but the root, except that a board has no
+// `get_parent`.
 pub table Method   | receiver: Kind? | action: Action {
   create_board     | :root           | :add(:board)
   open_board       | :root           | :find(:board)
@@ -40,6 +42,7 @@ pub table Method   | receiver: Kind? | action: Action {
   items            | :checklist      | :list
   is_done          | :item           | :read_done
   set_done         | :item           | :set_done
+  get_parent       | none            | :parent
   get_name         | none            | :read_name
   rename           | none            | :rename
   remove           | none            | :remove
@@ -51,6 +54,7 @@ pub type Command =
   | find(parent: ObjectId, kind: Kind, name: Name)
   | wait(parent: ObjectId, kind: Kind, name: Name, timeout: Duration)
   | list(parent: ObjectId)
+  | parent(child: ObjectId)
   | read_name(ObjectId)
   | rename(ObjectId, Name)
   | move(card: ObjectId, column: ObjectId)
@@ -85,6 +89,7 @@ pub fn check_call(method: Method?, target: Value, args: [Value]) -> Command fail
     (:wait(child), [:text(name), :number(ms)]) =>
       :wait(id, child, check_name(name), check_timeout(ms))
     (:list, []) => :list(id)
+    (:parent, []) => :parent(id)
     (:read_name, []) => :read_name(id)
     (:rename, [:text(name)]) => :rename(id, check_name(name))
     (:move, [:object(column)]) if column.kind is :column => :move(id, column.id)
@@ -120,6 +125,7 @@ spec fn is_well_typed(command: Command, action: Action, on: ObjectId, args: [Val
     :wait(id, kind, name, timeout) =>
       id == on and action == :wait(kind) and args == [:text(name), :number(timeout.ms())]
     :list(id) => id == on and action is :list and args.is_empty()
+    :parent(id) => id == on and action is :parent and args.is_empty()
     :read_name(id) => id == on and action is :read_name and args.is_empty()
     :rename(id, name) => id == on and action is :rename and args == [:text(name)]
     :move(id, column) =>
@@ -134,7 +140,7 @@ spec fn accepts(action: Action, args: [Value]) -> Bool {
   match action {
     :add(_) | :find(_) | :rename => args is [:text(name)] and is_name(name)
     :wait(_) => args is [:text(name), :number(ms)] and is_name(name) and 0 <= ms <= 3_600_000
-    :list | :remove | :read_name | :read_done => args.is_empty()
+    :list | :parent | :remove | :read_name | :read_done => args.is_empty()
     :move => args is [:object(column)] and column.kind is :column
     :set_done => args is [:flag(_)]
   }
@@ -145,6 +151,7 @@ spec fn is_name(text: [u8]) -> Bool {
 }
 
 fn Method.belongs_to(self, kind: Kind) -> Bool {
+  if @action is :parent and kind is :board { return false }
   if @receiver is some(receiver) { kind == receiver } else { kind is not :root }
 }
 
@@ -156,9 +163,9 @@ fn check_timeout(ms: Int) -> Duration fails Cause {
 }
 
 table signature(action: Action) -> Str {
-  :add(_) or :find(_) or :rename               => "(text)"
-  :wait(_)                                     => "(text, integer)"
-  :list or :remove or :read_name or :read_done => "()"
-  :move                                        => "(column)"
-  :set_done                                    => "(boolean)"
+  :add(_) or :find(_) or :rename => "(text)"
+  :wait(_)                       => "(text, integer)"
+  :list or :parent or :remove or :read_name or :read_done => "()"
+  :move                          => "(column)"
+  :set_done                      => "(boolean)"
 }

@@ -14,6 +14,16 @@ test "a card moves only to a column" {
   expect check_call(:move_to, object(:card), [object(kind)]) fails :wrong_arguments("(column)")
 }
 
+test "everything that's inside a board has get_parent, which takes no arguments" {
+  kind = each(Kind.all)
+  if kind is :root | :board {
+    expect check_call(:get_parent, object(kind), each([], [:other])) fails :no_such_method(_)
+  } else {
+    expect check_call(:get_parent, object(kind), []) == :parent(ObjectId(1))
+    expect check_call(:get_parent, object(kind), [:other]) fails :wrong_arguments("()")
+  }
+}
+
 test "a name has 1 to 256 bytes and no control characters" {
   _ = check_call(:rename, object(:card), [:text(each("a", "é".repeat(128), "\u{a0}", "€"))])
   name = each("", "a".repeat(257), "a\nb", "\x7f", "\u{80}", "a\u{85}b", "\u{9b}31m", "é\u{9f}")

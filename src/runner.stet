@@ -160,7 +160,7 @@ fn check_has_room(id: CallId, command: Command, room: Room) fails Cause {
     room.level is not :roomy and match command {
       :add(_, _, _) | :rename(_, _) | :wait(_, _, _, _) | :list(_) => true
       :read_name(_) => room.allowed_result != id
-      :find(_, _, _) => room.level is :full and not room.is_handle_allowed
+      :find(_, _, _) | :parent(_) => room.level is :full and not room.is_handle_allowed
       else => false
     }
   }
@@ -172,7 +172,7 @@ fn check_has_room(id: CallId, command: Command, room: Room) fails Cause {
     :add(_, _, _) | :wait(_, _, _, _) | :list(_) => (is_roomy, true)
     :rename(_, _) => (is_roomy, false)
     :read_name(_) => (is_roomy or room.allowed_result == id, false)
-    :find(_, _, _) => (room.level is not :full or room.is_handle_allowed, true)
+    :find(_, _, _) | :parent(_) => (room.level is not :full or room.is_handle_allowed, true)
   }
 
   if not has_memory { fail :out_of_memory }

@@ -10,7 +10,7 @@ fn Runner.make(edit self, id: Int, method: Method, target: Value, name: Str) -> 
   :object(named.object)
 }
 
-test "at 100,000 handles, only the calls that add, find, wait or list are refused" {
+test "at 100,000 handles, only the calls that add, find, wait, list or get a parent are refused" {
   var ann = Runner.new()
   board = ann.make(1, :create_board, :object(root), "Launch")
   column = ann.make(2, :add_column, board, "To do")
@@ -21,6 +21,7 @@ test "at 100,000 handles, only the calls that add, find, wait or list are refuse
     (:find_card, column, [:text("Ship")], true),
     (:wait_for_card, column, [:text("Ship"), :number(0)], true),
     (:cards, column, [], true),
+    (:get_parent, card, [], true),
     (:get_name, card, [], false),
     (:rename, card, [:text("Plan")], false),
     (:move_to, card, [column], false),
@@ -28,7 +29,7 @@ test "at 100,000 handles, only the calls that add, find, wait or list are refuse
     (:is_done, item, [], false),
     (:set_done, item, [:flag(true)], false),
   ]
-  (method, target, args, is_refused) = calls[each(0..10)]
+  (method, target, args, is_refused) = calls[each(0..calls.size)]
   handle_count = each(99_999, 100_000)
   ending = ann.run(CallId(6), method, target, args, Room { handle_count })
   if is_refused and handle_count == 100_000 {

@@ -173,6 +173,42 @@ test "an object that a wait has found is kept until its answer is made" {
   expect is_text(ann.call(handle(4), :get_name), "Test")
 }
 
+// Bo removes the board or the column of `with_card`, and holds nothing else.
+fn with_removed(kind: Str) -> Session {
+  var bo = Session.new()
+  _ = bo.call(:root, :open_board, [text("Launch")])
+  if kind == "column" { _ = bo.call(result_of(1), :find_column, [text("To do")]) }
+  _ = bo.call(:result(bo.pipeline.last_id), :remove)
+  bo
+}
+
+// The card is handle 3, and nothing keeps its column or its board.
+fn with_only_card() -> Session {
+  var session = with_card()
+  session.forget_all()
+  for number in [1, 2] { session.drop_handle(number) }
+  session
+}
+
+test "a removed parent that someone still holds is given, and works after they've left" {
+  var ann = with_only_card()
+  {
+    _bo = with_removed(each("board", "column"))
+    expect ann.call(handle(3), :get_parent) is [:answer(_, :object(_))]
+  }
+
+  state.free_garbage()
+  expect ann.call(handle(4), :cards) is [:answer(_, :list([card]))] and card.handle == HandleId(3)
+  expect ann.call(handle(4), :get_parent) is [:failure(_, failure)] and failure.cause is :no_parent
+}
+
+test "a parent that nobody can reach isn't given, whether or not it has been freed yet" {
+  var ann = with_only_card()
+  _ = with_removed(each("board", "column"))
+  if each(true, false) { state.free_garbage() }
+  expect ann.call(handle(3), :get_parent) is [:failure(_, failure)] and failure.cause is :no_parent
+}
+
 test "what's on a board stays when everyone has left" {
   _ = with_card()
   expect object_count() == 3
@@ -364,6 +400,7 @@ test "while memory is full, a caller that forgets as it goes can find and change
   for _ in 0..500 { _ = ann.call(handle(1), :get_name) }
   (target, method, args): (Operand, Method, List<Operand>) = each(
     (:root, :open_board, [text("Launch")]),
+    (handle(3), :get_parent, []),
     (handle(3), :get_name, []),
     (handle(3), :move_to, [handle(2)]),
     (handle(3), :remove, []),
@@ -385,6 +422,11 @@ test "while memory is full, a caller gets 100 more handles, and another for each
   expect not bo.finds_card(100, :full)
   expect bo.ask(:release(HandleId(3), 1), :full) == [:released(HandleId(3), 0)]
   expect bo.finds_card(100, :full) and not bo.finds_card(101, :full)
+
+  // A parent is refused as a find is, even though he has a handle for it.
+  expect bo.call(handle(4), :get_parent, [], :full) is [:failure(_, failure)]
+    and failure.cause is :out_of_memory
+  expect bo.call(handle(4), :get_parent, [], :short) is [:answer(_, _)]
   expect bo.finds_card(101, :short)
 }
 

@@ -214,6 +214,7 @@ fn State.memory_for_entry(self, command: Command) -> Int {
     :list(parent) => @boards.memory_to_list(parent)
     :find(parent, _, name) | :wait(parent, _, name, _) =>
       @boards.memory_to_edit(@boards.find(parent, name) else return 0)
+    :parent(child) => @boards.memory_to_edit(@boards.parent(child) else return 0)
     :add(parent, _, name) =>
       @boards.memory_to_edit(parent) + memory_per_object + memory_for_name(name)
     :rename(id, name) => @boards.memory_to_edit(id) + memory_for_name(name)
@@ -273,6 +274,7 @@ pub fn State.perform(edit self, edit tx: Tx, caller: Waiter, command: Command) -
     :read_name(id) => return :done(:text(@boards.named(id).name))
     :read_done(id) => return :done(:flag(@boards.is_done(id)))
     :find(parent, kind, name) => @boards.find(parent, name) else fail :not_found(kind)
+    :parent(child) => @boards.living_parent(child) else fail :no_parent
     :wait(parent, kind, name, timeout) => @boards.find(parent, name) else {
       deadline = Clock.monotonic() + timeout
       @waits.add(caller, Sought { parent, name }, deadline)
@@ -364,8 +366,12 @@ fn State.may_use(self, client: ClientId, command: Command) -> Bool {
   match command {
     :add(id, _, _) | :find(id, _, _) | :wait(id, _, _, _) | :list(id) =>
       id == root.id or held.has(id)
-    :read_name(id) | :rename(id, _) | :remove(id) | :read_done(id) | :set_done(id, _) =>
-      held.has(id)
+    :parent(id)
+      | :read_name(id)
+      | :rename(id, _)
+      | :remove(id)
+      | :read_done(id)
+      | :set_done(id, _) => held.has(id)
     :move(card, column) => held.has(card) and held.has(column)
   }
 }

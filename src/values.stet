@@ -91,6 +91,7 @@ pub type Cause =
   | not_found(Kind)
   | timed_out(Kind)
   | removed
+  | no_parent
   | over_limit(Limit)
   | out_of_memory
 

@@ -132,6 +132,7 @@ fn explain(cause: Cause) -> (Text, Text) {
     :not_found(kind) => ("not_found", "no {kind.name} has that name")
     :timed_out(kind) => ("timed_out", "no {kind.name} with that name appeared in time")
     :removed => ("removed", "that column or its board has been removed")
+    :no_parent => ("removed", "the target isn't in anything")
     :over_limit(limit) => ("over_limit", describe_limit(limit))
     :out_of_memory => ("over_limit", short_of_memory)
   }
