@@ -79,7 +79,7 @@ fn Trial.make_call(edit self, who: Int) -> Text? {
   level = levels[@rng.below(levels.size)]
   ms = 500 + 1000 * @rng.below(4)
   name = @choose_name(who)
-  (kind, method, args, guess): (Text, Text, List<Choice>, Text) = match @rng.below(23) {
+  (kind, method, args, guess): (Text, Text, List<Choice>, Text) = match @rng.below(26) {
     0..=3 => (level.kind, level.add, [name], level.child)
     4 | 5 => (level.kind, level.find, [name], level.child)
     6 | 7 if level.wait != "" =>
@@ -90,6 +90,7 @@ fn Trial.make_call(edit self, who: Int) -> Text? {
     12 | 17 | 18 => ("card", "move_to", [try @choose(who, "column")], "card")
     13 => ("item", "set_done", [@choose(who, "flag") else literal("true", :flag(true))], "item")
     14 => ("item", "is_done", [], "flag")
+    23..=25 => (level.child, "get_parent", [], level.kind)
     else => (level.child, "get_name", [], "text")
   }
 
@@ -135,6 +136,18 @@ fn Trial.send_lists(edit self, who: Int) {
     @call(who, target, level.list, [], "list of {level.child}")
     target = @last_result(who, "each")
   }
+}
+
+// Lists some children and goes back up. Single calls at random seldom make a list with repeats.
+fn Trial.send_parents(edit self, who: Int) {
+  level = levels[1 + @rng.below(levels.size - 1)]
+  parent = @choose(who, level.kind) else return
+  @call(who, parent, level.list, [], "list of {level.child}")
+  @call(who, @last_result(who, "each"), "get_parent", [], "list of {level.kind}")
+  parents = @last_result(who, "each")
+  method = if @rng.below(2) == 0 { level.find } else { level.add }
+  name = @choose_name(who)
+  @call(who, parents, method, [name], "list of {level.child}")
 }
 
 // Renames objects, alone and through lists, once a board has come. Single calls at random seldom
@@ -300,6 +313,7 @@ test "sessions agree with the model" (seed: u64) {
       16..=17 => trial.send_chain(who)
       18 => trial.send_lists(who)
       19..=20 => trial.send_held_renames(who)
+      21 => trial.send_parents(who)
       else => if trial.make_call(who) is some(line) { expect trial.send(who, line) is none }
     }
 

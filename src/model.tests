@@ -21,7 +21,11 @@ pub data Sent {
   is_kept: Bool = true,
 }
 
-pub data Caller { calls: List<Sent> = [], references: Map<Int, Int> = Map() }
+pub data Caller {
+  calls: List<Sent> = [],
+  references: Map<Int, Int> = Map(),
+  held: List<Int> = [],  // what it could name after its last run, and what it's been given since
+}
 
 pub data Model {
   things: List<Thing> = [Thing { kind: "root", name: "" }],
@@ -80,7 +84,7 @@ fn Datum.has_only_things(self) -> Bool {
   self is :thing(_) or (self is :list(entries) and entries.all(entry => entry.has_only_things()))
 }
 
-// Runs one caller's calls as far as they can go.
+// Runs one caller's calls as far as they can go, and lets go of what it can no longer name.
 pub fn Model.run(edit self, who: Int) {
   for at, sent in copy @callers[who].calls {
     if sent.stage is :waiting(_, _, until) and until <= @now_ms {
@@ -89,6 +93,7 @@ pub fn Model.run(edit self, who: Int) {
   }
 
   while indexes(@callers[who].calls.size).any(at => @try_call(who, at)) {}
+  @callers[who].held = @callers[who].nameable()
 }
 
 fn Caller.inputs(self, at: Int) -> List<Ending?> {
@@ -144,6 +149,7 @@ fn Model.end(edit self, who: Int, at: Int, ending: Ending) {
   :ok(datum) = ending else return
   for thing in datum.all_things() {
     @callers[who].references.increment(thing)
+    @callers[who].held.push(thing)
     @callers[who].calls[at].names.push(@things[thing].name)
   }
 }
@@ -227,6 +233,11 @@ fn Model.apply(edit self, method: Str, data: [Datum], id: Int) -> Stage {
 
   if kind == "root" { return failed("no_such_method", id) }
   match (kind[..], method, args) {
+    ("board", "get_parent", _) => return failed("no_such_method", id)
+    (_, "get_parent", []) => {
+      parent = @reached().first_where(other => @things[other].children.has(target))
+      return ok(:thing(parent else return failed("removed", id)))
+    }
     (_, "get_name", []) => return ok(:text(old_name))
     ("item", "is_done", []) => return ok(:flag(is_done))
     ("item", "set_done", [:flag(flag)]) => @things[target].is_done = flag
@@ -243,7 +254,7 @@ fn Model.apply(edit self, method: Str, data: [Datum], id: Int) -> Stage {
       @take_out(target)
       @things[column].children.push(target)
     }
-    (_, "get_name" | "remove" | "rename", _) => return failed("wrong_type", id)
+    (_, "get_name" | "get_parent" | "remove" | "rename", _) => return failed("wrong_type", id)
     ("item", "is_done" | "set_done", _) | ("card", "move_to", _) => return failed("wrong_type", id)
     else => return failed("no_such_method", id)
   }
@@ -251,26 +262,32 @@ fn Model.apply(edit self, method: Str, data: [Datum], id: Int) -> Stage {
   ok(:thing(target))
 }
 
-// Empties the objects that nobody can reach, and counts the rest, apart from the root.
-pub fn Model.collect(edit self) -> Int {
+// The objects that its handles, its results and its unanswered calls name.
+fn Caller.nameable(self) -> List<Int> {
+  var things = List<Int>()
+  for thing, count in @references {
+    if count > 0 { things.push(thing) }
+  }
+
+  for at, sent in @calls {
+    named = match sent.stage {
+      :ended(ending) => if sent.is_kept { List.filled(1, some(ending)) } else { [] }
+      else => @inputs(at)
+    }
+
+    for ending in named {
+      if ending is some(:ok(datum)) { things.append(datum.all_things()) }
+    }
+  }
+
+  things
+}
+
+// The root, what callers hold, and all that's in those.
+fn Model.reached(self) -> List<Int> {
   var reached: List<Int> = [0]
   for caller in @callers {
-    for thing, count in caller.references {
-      if count > 0 { reached.push_unique(thing) }
-    }
-
-    for at, sent in caller.calls {
-      named = match sent.stage {
-        :ended(ending) => if sent.is_kept { List.filled(1, some(ending)) } else { [] }
-        else => caller.inputs(at)
-      }
-
-      for ending in named {
-        if ending is some(:ok(datum)) {
-          for thing in datum.all_things() { reached.push_unique(thing) }
-        }
-      }
-    }
+    for thing in caller.held { reached.push_unique(thing) }
   }
 
   var next = 0
@@ -279,6 +296,12 @@ pub fn Model.collect(edit self) -> Int {
     next += 1
   }
 
+  reached
+}
+
+// Empties the objects that nobody can reach, and counts the rest, apart from the root.
+pub fn Model.collect(edit self) -> Int {
+  reached = @reached()
   for at, edit thing in @things {
     if not reached.has(at) { thing.children.clear() }
   }
