@@ -7,7 +7,7 @@ import ./garbage { Garbage }
 import ./values { Cause, Kind, Limit, Named, Object, ObjectId, root }
 
 pub const max_name_size = 256
-pub const memory_per_object = 1400
+const memory_per_object = 1400
 const steps_per_batch = 1000
 
 pub type Name = Text where 1 <= it.size <= max_name_size and not it.has_controls()
@@ -102,17 +102,19 @@ pub fn Boards.children(self, id: ObjectId) -> [ObjectId] {
   @rows.at(id).children
 }
 
-pub fn Boards.memory_to_list(self, id: ObjectId) -> Int {
-  @children(id).sum(child => @memory_to_edit(child))
+pub fn Boards.memory_to_list(self, id: ObjectId, times: Int = 1) -> Int {
+  @children(id).sum(child => @memory_to_edit(child, times))
 }
 
 // The most bytes that it takes to change or hold an object, and write it as JSON. These numbers
 // were measured, and test/memory.py checks them. A change needs room for about five copies of each
-// row that it edits.
-pub fn Boards.memory_to_edit(self, id: ObjectId) -> Int {
+// row that it edits, however many times it does.
+pub fn Boards.memory_to_edit(self, id: ObjectId, times: Int = 1) -> Int {
   row = @rows.at(id)
-  memory_per_object + memory_for_name(row.name) + 40 * row.children.size
+  times * memory_for_object(row.name) + 40 * row.children.size
 }
+
+pub fn memory_for_object(name: Str) -> Int { memory_per_object + memory_for_name(name) }
 
 pub fn memory_for_name(name: Str) -> Int { 10 * name.size }
 

@@ -4,7 +4,7 @@ part state_terms
 
 import shared_state { Queue, SharedState, Table, Tx, Visitor }
 import tasks
-import ./boards { Boards, memory_for_name, memory_per_object }
+import ./boards { Boards, memory_for_name, memory_for_object }
 import ./methods { Command, Method }
 import ./values {
   Answer, CallId, Cause, ClientId, Kind, Named, Object, ObjectId, objects_in, root, Value,
@@ -186,15 +186,18 @@ pub fn State.memory_to_perform(self, client: ClientId, command: Command) -> Int 
 // The most bytes that it takes to carry out the call and answer it. test/each.py checks that.
 pub fn State.memory_to_perform_each(self, client: ClientId, call: EachCall) -> Int fails Cause {
   var bytes = @memory_to_hold_more(client) + memory_per_entry * call.objects.size
+  var counts = Map<Object, Int>()
+  for object in call.objects { counts.increment(object) }
 
   // However many objects share a parent or a name, that row is copied once, and those waits end
   // once.
   var parents = Set<ObjectId>(), awaited = Set<Sought>()
-  for object in call.objects {
+  for object, times in counts {
     command = call.command(object)
-    bytes += @memory_for_entry(command)
+    bytes += @memory_for_entries(command, times)
     if command is :move(_, column) { parents.add(column) }
-    if command is :move(_, _) | :remove(_) and @boards.parent(object.id) is some(parent) {
+    if command is :move(_, _) | :remove(_) | :parent(_)
+        and @boards.parent(object.id) is some(parent) {
       parents.add(parent)
     }
 
@@ -209,17 +212,17 @@ pub fn State.memory_to_perform_each(self, client: ClientId, call: EachCall) -> I
   bytes
 }
 
-fn State.memory_for_entry(self, command: Command) -> Int {
+// This is for an object that's in the list so many times.
+fn State.memory_for_entries(self, command: Command, times: Int) -> Int {
   match command {
-    :list(parent) => @boards.memory_to_list(parent)
+    :list(parent) => @boards.memory_to_list(parent, times)
     :find(parent, _, name) | :wait(parent, _, name, _) =>
-      @boards.memory_to_edit(@boards.find(parent, name) else return 0)
-    :parent(child) => @boards.memory_to_edit(@boards.parent(child) else return 0)
-    :add(parent, _, name) =>
-      @boards.memory_to_edit(parent) + memory_per_object + memory_for_name(name)
-    :rename(id, name) => @boards.memory_to_edit(id) + memory_for_name(name)
-    :move(id, _) | :remove(id) | :set_done(id, _) => @boards.memory_to_edit(id)
-    :read_name(id) => memory_for_name(@boards.name(id))
+      @boards.memory_to_edit(@boards.find(parent, name) else return 0, times)
+    :parent(child) => times * memory_for_object(@boards.name(@boards.parent(child) else return 0))
+    :add(parent, _, name) => @boards.memory_to_edit(parent) + times * memory_for_object(name)
+    :rename(id, name) => @boards.memory_to_edit(id, times) + times * memory_for_name(name)
+    :move(id, _) | :remove(id) | :set_done(id, _) => @boards.memory_to_edit(id, times)
+    :read_name(id) => times * memory_for_name(@boards.name(id))
     :read_done(_) => 0
   }
 }
@@ -351,9 +354,18 @@ pub fn State.perform_each(
 
   var entries = List<Answer<Named>>()
   entries.reserve(call.objects.size)
+
+  // Where each search's entry is. Searching a full column 10,000 times would take seconds.
+  var searched = Map<Object, Int>()
   for object in call.objects {
+    if searched.get(object) is some(at) {
+      entries.push(entries[at])
+      continue
+    }
+
     command = call.command(object)
     :done(entry) = @perform(edit tx, caller, command) else panic("no call with each waits")
+    if command is :find(_, _, _) { searched[object] = entries.size }
     entries.push(entry)
   }
 

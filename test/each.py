@@ -105,6 +105,25 @@ def waits_are_counted_once():
     assert len({reply["ok"]["handle"] for reply in bo.replies(999)}) == 1
 
 
+def one_parent_many_times():
+    """A list has a full column 10,000 times. It's searched once, and counted as copied once."""
+    ann = Client()
+    column = ann.make(ann.make("root", "create_board", "Wide"), "add_column", "Full")
+    fill(ann, column, 9999, "x")
+    last = ann.make(column, "add_card", "Last")
+    columns, reply = keep(ann, keep(ann, column, "cards")[0], "get_parent")
+    assert [entry["handle"] for entry in reply["ok"]] == [column["handle"]] * 10_000
+    boards, _ = keep(ann, columns, "get_parent")
+    assert [len(entry) for entry in ann.ask(boards, "columns")["ok"]] == [1] * 10_000
+    for call, found in [((columns, "find_card", "Last"), last), ((columns, "rename", "x"), column),
+                        ((boards, "find_column", "x"), column), ((columns, "remove"), column)]:
+        started = time.monotonic()
+        assert [entry["handle"] for entry in ann.ask(*call)["ok"]] == [found["handle"]] * 10_000
+        assert time.monotonic() - started < 1
+    assert "10000 objects in an answer" in ann.ask(columns, "cards")["error"]["message"]
+    assert "directly in one object" in ann.ask(columns, "add_card", "x")["error"]["message"]
+
+
 def calls_as_memory_fills(name, count):
     """However much is in use, each method is carried out or refused, and nobody is reset."""
     ann, board, _, doing, _ = launch(count, name)
@@ -130,6 +149,28 @@ def calls_as_memory_fills(name, count):
         fill(ballast, {"handle": column["ok"]["handle"]}, 3000, LONG_NAME)
     assert moves[0] and not moves[-1]
     assert ann.ask(board, "get_name")["ok"] == "Launch"
+
+
+def repeats_as_memory_fills(name, count):
+    """The same goes for a list that has one column many times, whose name is in every entry."""
+    ann, _, _, doing, _ = launch(count)
+    assert "ok" in ann.ask(doing, "rename", name)
+    ballast = Client()
+    heavy = ballast.make("root", "create_board", "Heavy")
+    cards, _ = keep(ann, doing, "cards")
+    columns, _ = keep(ann, cards, "get_parent")
+    boards, _ = keep(ann, columns, "get_parent")
+    given = []
+    for number in range(100):
+        calls = [(cards, "get_parent"), (columns, "get_name"), (columns, "rename", name),
+                 (columns, "find_card", "x"), (boards, "find_column", name)]
+        given.append([is_given(ann.ask(*call), count) for call in calls])
+        column = ballast.ask(heavy, "add_column", f"{number}")
+        if "error" in column:
+            break
+        fill(ballast, {"handle": column["ok"]["handle"]}, 3000, LONG_NAME)
+    assert all(given[0]) and not given[-1][0]  # A small call may be given right up to 60%.
+    assert ann.ask(doing, "get_name")["ok"] == name
 
 
 def forgetting_lists_makes_room():
@@ -162,12 +203,13 @@ def forgetting_lists_makes_room():
 def main():
     with running_server():
         largest_answer()
-    for case in [nobody_forgets, many_calls_in_line, waits_are_counted_once]:
+    for case in [nobody_forgets, many_calls_in_line, waits_are_counted_once, one_parent_many_times]:
         with small_server(128):
             case()
     for name, count in [("x", 10_000), (WORST_NAME, 5000)]:
-        with small_server(64):
-            calls_as_memory_fills(name, count)
+        for case in [calls_as_memory_fills, repeats_as_memory_fills]:
+            with small_server(64):
+                case(name, count)
     with small_server(64):
         forgetting_lists_makes_room()
 
