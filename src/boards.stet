@@ -83,10 +83,25 @@ pub fn Boards.parent(self, id: ObjectId) -> ObjectId? { @rows.at(id).parent }
 // may have lost some of its children already.
 pub fn Boards.living_parent(self, id: ObjectId) -> ObjectId? {
   require @kind(id) is not :board
+  claim if result is some(parent) {
+    @is_directly_in(id, parent) and @is_in_use(parent) and parent != root.id
+  }
+
+  // Any parent that a caller could get to from above is given. A checklist is four steps down.
+  claim every parent: ObjectId {
+    if @is_directly_in(id, parent) and @is_reachable(parent, 4) { result == parent }
+  }
 
   parent = try @parent(id)
   var above = parent
-  while above != root.id and @rows.at(above).holders == 0 { above = try @parent(above) }
+  spec var steps = 4
+  while above != root.id and @rows.at(above).holders == 0 {
+    invariant if @is_reachable(parent, 4) { @is_reachable(above, steps) }
+
+    above = try @parent(above)
+    spec steps -= 1
+  }
+
   parent
 }
 
@@ -213,6 +228,7 @@ pub fn Boards.hold(edit self, id: ObjectId) {
   }
 
   claim every other: ObjectId { @is_in_use(other) == (old self).is_in_use(other) }
+  claim @looks_like(old self)
 
   @rows.at_to_edit(id).holders += 1
 }

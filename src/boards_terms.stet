@@ -18,6 +18,19 @@ spec fn is_in(rows: Table<ObjectId, Row>, child: ObjectId, parent: ObjectId) -> 
   rows.get(parent) is some(row) and row.children.has(child)
 }
 
+pub spec fn Boards.is_directly_in(self, child: ObjectId, parent: ObjectId) -> Bool {
+  is_in(@rows, child, parent)
+}
+
+// Whether it's at most so many steps below the root, or below something that's held.
+spec fn Boards.is_reachable(self, id: ObjectId, steps: Int) -> Bool {
+  if id == root.id or @holders(id) > 0 { return true }
+  steps > 0
+    and @rows.get(id) is some(row)
+    and row.parent is some(parent)
+    and @is_reachable(parent, steps - 1)
+}
+
 // Whether anyone can get to it, by opening a board and listing its columns.
 spec fn Boards.is_on_a_board(self, column: ObjectId) -> Bool {
   any board: ObjectId { is_in(@rows, board, root.id) and is_in(@rows, column, board) }
@@ -33,6 +46,17 @@ spec fn is_all_garbage(garbage: Garbage, rows: Table<ObjectId, Row>) -> Bool {
 pub spec fn Boards.keeps_all_of(self, before: Boards) -> Bool {
   every id: ObjectId {
     @holders(id) == before.holders(id) and (@has(id) or not before.has(id))
+  }
+}
+
+// There are the same objects, and nothing about them has changed except who holds them.
+pub spec fn Boards.looks_like(self, before: Boards) -> Bool {
+  every id: ObjectId {
+    if @rows.get(id) is some(row) {
+      before.rows.get(id) is some(was) and Row { ..row, holders: was.holders } == was
+    } else {
+      not before.has(id)
+    }
   }
 }
 

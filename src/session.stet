@@ -364,11 +364,11 @@ pub fn Session.next_reply(edit self, level: Level) -> Reply? {
     identical(@handles, old @handles)
   }
 
-  // A list's objects are exactly those in its answer.
+  // A list's objects are exactly those in its answer, in order, and as often.
   claim if result is some(:answer(id, answer)) and answer is :list(_) | :each(_) {
     last next_ending returned some((_, :answer(found)))
       and if @lists.get(id) is some(list) {
-        has_only_objects(found) and lists_exactly(list.objects.value, objects_in(found))
+        has_only_objects(found) and lists_exactly(list, objects_in(found))
       } else {
         not has_only_objects(found)
       }
@@ -451,7 +451,7 @@ fn as_outcome(id: CallId, ending: Ending) -> Outcome {
     :answer(:object(named)) => result == :value(:object(named.object))
     :answer(answer) if has_only_objects(answer) => result is :value(:list(list))
       and list.made_by == id
-      and lists_exactly(list.objects.value, objects_in(answer))
+      and lists_exactly(list, objects_in(answer))
     :answer(_) => result is :value(:other)
     :failure(failure) => result == :failure(failure)
   }
@@ -473,21 +473,14 @@ fn as_outcome(id: CallId, ending: Ending) -> Outcome {
 // Adds the answer's objects, from first to last. Returns false if it has a text or a boolean.
 fn gather(edit objects: List<Object>, answer: Answer<Named>) -> Bool {
   claim result == has_only_objects(answer)
-  claim if result {
-    every object: Object {
-      objects.has(object) == ((old objects).has(object) or is_among(object, objects_in(answer)))
-    }
-  }
+  claim if result { objects == old objects + without_names(objects_in(answer)) }
 
   match answer {
     :text(_) | :flag(_) => return false
     :object(named) => objects.push(named.object)
     :list(found) => for named in found { objects.push(named.object) }
     :each(entries) => for at, entry in entries {
-      invariant every object: Object {
-        objects.has(object)
-          == ((old objects).has(object) or is_among(object, objects_in_all(entries[..at])))
-      }
+      invariant objects == old objects + without_names(objects_in_all(entries[..at]))
 
       if not gather(edit objects, entry) { return false }
     }

@@ -193,8 +193,11 @@ spec fn is_among(object: Object, found: [Named]) -> Bool {
   any named in found { named.object == object }
 }
 
-spec fn lists_exactly(objects: Set<Object>, found: [Named]) -> Bool {
-  every object: Object { objects.has(object) == is_among(object, found) }
+spec fn without_names(found: [Named]) -> [Object] { found.map(named => named.object) }
+
+spec fn lists_exactly(list: ObjectList, found: [Named]) -> Bool {
+  list.in_order() == without_names(found)
+    and every object: Object { list.objects.has(object) == is_among(object, found) }
 }
 
 // Whether the caller can still get a call to run on this, or has already sent one.

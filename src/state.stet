@@ -125,6 +125,7 @@ fn State.hand_out(edit self, client: ClientId, id: ObjectId) -> Named {
   proved require @boards.is_in_use(id) and id != root.id
   claim result.object.id == id and holds(@clients, client, id)
   claim every other: ObjectId { @boards.is_in_use(other) == (old @boards).is_in_use(other) }
+  claim @boards.looks_like(old @boards)
 
   if not @clients.at(client).held.has(id) {
     @clients.at_to_edit(client).held.put(id, ())
@@ -268,6 +269,12 @@ pub fn State.perform(edit self, edit tx: Tx, caller: Waiter, command: Command) -
     every named in objects_in(answer) { holds(@clients, caller.client, named.object.id) }
   }
 
+  // A parent has the target in it, and asking for one changes nothing on any board.
+  claim if command is :parent(child) {
+    @boards.looks_like(old @boards)
+      and (fails or (result is :done(answer) and gives_parent(answer, child, @boards)))
+  }
+
   prove every id: ObjectId {
     if holds(@clients, caller.client, id) { @boards.holders(id) > 0 and id != root.id }
   }
@@ -352,20 +359,33 @@ pub fn State.perform_each(
     }
   }
 
+  // Each object's entry is its own parent, and asking for those changes nothing on any board.
+  claim if succeeds and call.method == :get_parent {
+    @boards.looks_like(old @boards)
+      and every at, object in call.objects { gives_parent(result[at], object.id, @boards) }
+  }
+
   var entries = List<Answer<Named>>()
   entries.reserve(call.objects.size)
 
   // Where each search's entry is. Searching a full column 10,000 times would take seconds.
   var searched = Map<Object, Int>()
-  for object in call.objects {
-    if searched.get(object) is some(at) {
-      entries.push(entries[at])
+  for at, object in call.objects {
+    invariant entries.size == at
+    invariant if call.method == :get_parent {
+      searched.is_empty() and @boards.looks_like(old @boards) and every done in 0..at {
+        gives_parent(entries[done], call.objects[done].id, old @boards)
+      }
+    }
+
+    if searched.get(object) is some(first) {
+      entries.push(entries[first])
       continue
     }
 
     command = call.command(object)
     :done(entry) = @perform(edit tx, caller, command) else panic("no call with each waits")
-    if command is :find(_, _, _) { searched[object] = entries.size }
+    if command is :find(_, _, _) { searched[object] = at }
     entries.push(entry)
   }
 

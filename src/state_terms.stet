@@ -13,6 +13,10 @@ spec fn keeps_holds(before: Table<ClientId, Client>, after: Table<ClientId, Clie
   }
 }
 
+spec fn gives_parent(answer: Answer<Named>, child: ObjectId, boards: Boards) -> Bool {
+  answer is :object(parent) and boards.is_directly_in(child, parent.object.id)
+}
+
 // The clients that hold each object. The code keeps only their number.
 type Holders = SpecMap<ObjectId, SpecSet<ClientId>>
 

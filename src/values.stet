@@ -26,11 +26,22 @@ pub type ObjectList {
   // Siblings' parents are one object several times. For any other list, the set has the order.
   with_repeats: Frozen<List<Object>>?,
 }
+  claim if @with_repeats is some(all) {
+    every object: Object { all.has(object) == @objects.has(object) }
+  }
 
 pub fn ObjectList.new(made_by: CallId, in_order: [Object]) -> ObjectList {
+  claim result.made_by == made_by and result.in_order() == in_order
+  claim every object: Object { result.objects.has(object) == in_order.has(object) }
+
   var objects = Set<Object>()
   objects.reserve(in_order.size)
-  for object in in_order { objects.add(object) }
+  for at, object in in_order {
+    invariant objects.size <= at and (objects.size < at or objects.keys() == in_order[..at])
+
+    objects.add(object)
+  }
+
   if objects.size == in_order.size {
     return ObjectList { made_by, objects: Frozen.of(objects), with_repeats: none }
   }
