@@ -4,9 +4,9 @@
 1. `get_parent` on each of two cards in one column gives that column twice. Does a call with `each`
    on that list run once or twice? It runs twice, so that its entries line up with the list's, and
    `add_card` adds a card beside each of the two.
-2. Should holding a card keep its removed column, now that `get_parent` could lead there? It doesn't,
-   since the ticket leaves the rest as it is. So `get_parent` gives that column while anyone holds
-   it, and then fails with `removed`.
+2. Should holding a card keep its removed column, now that `get_parent` could lead there? It
+   doesn't, since the ticket leaves the rest as it is. So `get_parent` gives that column while
+   anyone holds it, and then fails with `removed`.
 
 ## Rules that must always hold
 1. My call doesn't run until all of its inputs exist, and never runs on an input of the wrong type.
