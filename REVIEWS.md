@@ -1,0 +1,83 @@
+# Reviews
+
+## 2027-01-06, at 9d3958a: three bugs
+I read the code and its claims, and ran the built server. These showed nothing wrong:
+- Odd JSON, names, ids and timeouts, and a web request.
+- Callers that were silent, half closed, or streaming split lines, each for over a minute.
+- Six callers at once, who sent 2.6 million random chained calls, with waits, `each`, `get_parent`,
+  removals, releases and resets. I checked that each had one answer, and checked the order on each
+  target, the causes passed on, the types and the releases.
+- Boards of 990,000 cards, filling memory with cards at limits from 16 to 120 MB, and a shutdown
+  during a wait, with a restart.
+
+### 1. Callers are reset because of what others hold, and then nobody can connect
+**Input.** Run with `STET_MEMORY=128M`. A board has 32 columns of cards named "x", with 1,022 in one
+and 1,023 in each of the others, and an empty column Extra. Ann holds just the board and one card.
+Each of 34 other callers opens the board, finds the 32 columns, and calls `cards` on each. It keeps
+the lists, and releases the cards' handles. Memory isn't short yet, as a `rename` succeeds. Then:
+- (a) each of the 34 sends `wait_for_column("New", 3600000)`, and Bo adds that column; or
+- (b) each of the 34 in turn sends `find_column("Extra")`.
+
+**Right answer.** Each call succeeds or fails with `over_limit`, and nobody is reset, since all keep
+to the protocol and read their replies (NOTES.md, rule 8). A newcomer is served, or is told `full`.
+
+**What it did.** In (a), the add and the waits succeeded. Twenty seconds later, Ann's `get_parent`
+on her card got her reset with no closing line, so she lost her handles. A new connection was reset
+too, and one got in after three holders had left. In (b), two of the 34 were reset. For each reset,
+the server logged the panic "the shared state can't grow, because the process is near its memory
+limit". It also happened at 256 MB, when a move ended 75 callers' waits.
+
+The size matters. Each caller above holds 32,768 objects, and with 1,000 cards in a column, (b) went
+well.
+
+### 2. Held calls on different lists take minutes, and can stop everyone for ten seconds
+**Input (a).** A board has 330 columns of 3,000 cards. Ann keeps each column's list, and a handle to
+its last card. For each column she sends a `wait_for_column` with a new name, `move_to` with that
+result on the last card, and `get_name` on each of the list. That's 990 calls. Bo adds the awaited
+columns in order, each after Ann has read the three answers for the one before.
+
+**Input (b).** Columns A and B have 10,000 cards each. Ann lists A once. She lists B 500 times,
+removes its first card after each, and keeps all the lists. Then she sends these 985 calls:
+- `wait_for_column("Soon", 3600000)`, `get_name` on its result, and the same wait for "Never";
+- `move_to` with Never's result on each of A's list, and `get_name` on each of that list 480 times;
+- `move_to` with Never's result on B's last card, and `get_name` on each of B's 500 lists, newest
+  first.
+
+Last, she adds the column Soon.
+
+**Right answer.** It's all within the quotas, so it should be answered in a second or two. With each
+column's first card in place of its last, (a) takes 0.7 s. A waiting chain holds up nobody else, and
+every call gets an answer (NOTES.md, rules 4 and 6).
+
+**What it did.** (a) took 122 s, and a bystander's `get_name` took up to 1.3 s. With 300 columns of
+300 cards it took 8.6 s, against 0.2 s. In (b), taking in the calls took 18 s. Adding Soon then held
+up the bystander for 10 s, until Ann was reset for her processor time, with no closing line.
+
+### 3. When others have made memory short, a caller that sends 2 MB ahead is reset
+**Input.** Run with `STET_MEMORY=128M`. Other callers hold calls of `rename`, with 8,000 bytes of
+text each, on the result of a long wait, until one is refused. Ann has set her socket's send and
+receive buffers to 64 KB, and holds a column with a 256-byte name. In one blocking write of 1.9 MB,
+she sends 22,000 calls of `get_name` on it, each followed by its `forget`. Then she reads.
+
+**Right answer.** She gets 22,000 names. NOTES.md says, with no exception, that "a caller may send
+4 MB ahead of the replies that it has read", and that what others hold never gets her reset. Without
+the other callers, a write of 3.98 MB is answered in under a second.
+
+**What it did.** Her write never finished, and she was reset after 61 s. The same happened to 3.5 MB
+with buffers of 256 KB. A write of 1 MB went through, as did 3.5 MB with the system's own buffer
+sizes, which may grow to 32 MB here.
+
+### For the owner to decide
+README.md or NOTES.md allows each of these. I saw each one, and it could hurt a user.
+- **A card added beside another can vanish, though every call says `ok`.** Bo removes a column and
+  still holds it. Ann, who holds one of its cards, sends README.md's `get_parent` and `add_card`.
+  Both succeed, but the new card is on no board, and goes when they let go. Once they have, the same
+  `get_parent` fails with `removed`. So her answer depends on what Bo holds, which she can't see.
+  This is NOTES.md's second open question.
+- **A call with `each` on parents runs once for each child.** `add_card` on the parents of two cards
+  in one column added two cards there. This is the first open question.
+- **A caller that has gone can still remove a board.** One sent `wait_for_board("Later", 60000)` and
+  `remove` on its result, and closed. Three seconds later Ann made that board, and it was removed at
+  once. An earlier ticket accepted this, and that there's no sign-in and a restart loses everything.
+- **A caller with 1,000 unanswered calls can't send the call that they're waiting for.** It fails
+  with `over_limit`, and there's no way to cancel a wait.
