@@ -81,3 +81,41 @@ README.md or NOTES.md allows each of these. I saw each one, and it could hurt a 
   once. An earlier ticket accepted this, and that there's no sign-in and a restart loses everything.
 - **A caller with 1,000 unanswered calls can't send the call that they're waiting for.** It fails
   with `over_limit`, and there's no way to cancel a wait.
+
+## 2027-01-06, at ba28730: two more bugs
+The code is the same as above. I read it, and ran the built server where that review hadn't, mostly
+on what happens after callers let go. These showed nothing wrong:
+- First lines with names that look like HTTP, and lines that end in CRLF.
+- 25,000 calls sent ahead through small buffers, and then a half close, half a line or a bad line.
+- 40,000 connections that each began a wait and were reset, and one that left holding 900,000 cards.
+- Waits of 55 to 130 s, some for a slow reader. All ended on time.
+- Filling memory with cards at limits from 128 to 200 MB, and removing the board to make room.
+
+### 1. Callers that have released and forgotten everything keep memory short for everyone
+**Input.** The limit is 128 MB. A board has 60 columns of 1,000 cards named "x", and the server uses
+11 MB. Callers connect one after another. Each opens the board, finds each column and calls `cards`
+on it, forgetting every result at once. Then it releases all the cards and columns, and is told that
+0 are left of each. It stays connected, with just the board's handle.
+
+**Right answer.** Each caller reads the board as the first did, since the earlier ones hold one
+handle each. NOTES.md says that callers can have additions refused "until they let go", and
+README.md that what's freed counts in "a second or two".
+
+**What it did.** Each caller left about 1.5 MB in use. The 40th had 27 of its 60 lists refused with
+`over_limit`, and the 42nd to the 58th had all of them refused. After 30 s of silence, the server
+still used 73 MB, and refused `add_card` and all of a newcomer's lists. Once the idle callers had
+disconnected, it used 11 MB and the lists worked. At 64 MB, refusals began with the 16th caller. If
+each caller disconnects when it's done, nothing is refused at 128 MB.
+
+### 2. Forgetting lists can take minutes, if their handles were released first
+**Input.** No memory limit is set. Columns A and B have 10,000 cards each. Ann calls `cards` on A
+1,000 times, and then on B 1,000 times. She releases all her references to the cards. Then she
+forgets the 2,000 results, oldest first and 1,000 to a line, and calls `get_name` on the board. No
+call is ever held, so this isn't the earlier review's second bug.
+
+**Right answer.** The name, in a second or two. It's all within the quotas, and making and sending
+all of those lists took only 14 s.
+
+**What it did.** The name came after 121 s. Ten columns of 1,000 cards, each listed 990 times in a
+row, took 50 s. With 500 lists each of A and B it took 39 s, but just 1.2 s if she forgot before she
+released, or had listed A and B by turns. A bystander was held up for 0.2 s at most.
