@@ -119,3 +119,76 @@ all of those lists took only 14 s.
 **What it did.** The name came after 121 s. Ten columns of 1,000 cards, each listed 990 times in a
 row, took 50 s. With 500 lists each of A and B it took 39 s, but just 1.2 s if she forgot before she
 released, or had listed A and B by turns. A bystander was held up for 0.2 s at most.
+
+## 2027-01-07, at dd9744d: two more bugs, and two small ones
+The code is still the same. I read it, and ran the built server where those reviews hadn't. These
+showed nothing wrong:
+- Calls on each of 10,000 cards that fail near the end, at the limit on a column or on the server,
+  or on a find. They changed nothing, ended none of 900 waits, and left nothing behind.
+- One `create_board` that ends the waits of 10,000 callers, or 999 waits each of 1,000 callers.
+- Freeing a board of 990,000 cards while others list cards, and a smaller one while its columns are
+  held and memory is short.
+- Filling the server and emptying it, at 23 limits from 16 to 256 MB. It could always add again,
+  though see the first bug.
+- One caller's large lists beside another's batches, and 40 callers that each sent 3.5 MB ahead.
+- Readers that take 4 KB a second, a server that's paused during a wait, and bad options.
+
+### 1. Removing cards gives back little of their memory, even once the server is empty
+**Input.** Run with `STET_MEMORY=128M`. Callers add columns of 1,000 cards named "x" to one board,
+until a card is refused, at about 589,000. One removes the board, and everyone disconnects. Two
+minutes later, `boards` gives `[]`. Ann makes a new board, with a column of 10,000 cards that have
+256-byte names, and calls `cards` on it. Then more such cards are added, until one is refused.
+
+**Right answer.** What a fresh server does, since nothing is left and nobody holds anything. It
+gives the list, and takes 192,000 of those cards. README.md says that a caller can "remove things,
+and make room", and that what's freed counts in "a second or two".
+
+**What it did.** The empty server still used 61 MB, where a fresh one uses 3 MB. Ann's `cards`
+failed with `over_limit`, "the server is short of memory", though hers was the only column. It took
+just 45,000 of the cards. With 400,000 cards on the first board, so that memory was never short, it
+took 106,000. No caller stays connected, so this isn't the last review's first bug.
+
+### 2. Slow readers' expired waits can stop everyone for ten seconds, and get another caller reset
+**Input.** No memory limit is set. Column A has 10,000 cards named "x", and Done is empty. Ann keeps
+A's list. Each of 80 other callers, with 16 KB socket buffers, sends `wait_for_card("x", 5000)` on
+Done 990 times, and then `cards` on A twice. They all read steadily, at 16 KB a second. Eight
+seconds later, Ann sends `move_to` with Done on each of her list.
+
+**Right answer.** The cards move at once. Everyone is within the quotas and is reading, and what
+others hold never gets Ann reset or holds up her chains (NOTES.md, rules 4 and 8). If the waits are
+for 60,000 ms, and so haven't run out, the move takes 0.1 s.
+
+**What it did.** A bystander's `get_name` was held up for 10 s. Then Ann was reset for her processor
+time, with no closing line, and no card had moved. With 30 such callers the move took 5.4 s, and
+with 10 it took 1.6 s, and the bystander waited as long. No call is held, so this isn't the first
+review's second bug.
+
+### 3. When memory is full, a caller that releases 300 objects can then find only 100
+**Input.** Run with `STET_MEMORY=64M`. Ann holds a column and 300 of its cards. Others fill memory
+with cards and then with handles, until their finds are refused. Ann calls `get_name`, releases her
+300 cards, and finds 400 others one at a time, forgetting each result.
+
+**Right answer.** She finds 400, as README.md allows "100 more objects than it releases".
+
+**What it did.** She found 100, and the rest were refused.
+
+### 4. A call with nine arguments fails with the wrong code
+**Input.** `get_parent(1,1,1,1,1,1,1,1,1)` on a card. Also, `rename` with those arguments on the
+result of a `find_card` that has failed.
+
+**Right answer.** `wrong_type`, which the ticket asks for "with any arguments". The second call
+fails with the find's `not_found` and origin (NOTES.md, rule 3). No document gives a quota on
+arguments.
+
+**What it did.** Each failed with `over_limit`, "the limit is 8 arguments in a call", as its own
+origin. With eight arguments, `get_parent` fails with `wrong_type`.
+
+### For whoever fixes the last review's second bug
+Releasing is slow too, with no forget at all. Ann lists 9,000 columns of 100 cards in turn, and
+releases each list's cards before the next. That took 42 s of the server's time if she kept the
+results, and 7 s if she forgot each one.
+
+### For the owner to decide
+- **A caller that reads very slowly is reset as if it read nothing.** One that took 1 KB a second of
+  a large list, with the system's own buffer sizes, was reset. With a 4 KB buffer it wasn't. The
+  server library sees progress only in steps of up to 360 KB, and wants one every minute.
