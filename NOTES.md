@@ -1,13 +1,5 @@
 # Notes
 
-## Open questions about the spec
-1. `get_parent` on each of two cards in one column gives that column twice. Does a call with `each`
-   on that list run once or twice? It runs twice, so that its entries line up with the list's, and
-   `add_card` adds a card beside each of the two.
-2. Should holding a card keep its removed column, now that `get_parent` could lead there? It
-   doesn't, since the ticket leaves the rest as it is. So `get_parent` gives that column while
-   anyone holds it, and then fails with `removed`.
-
 ## Rules that must always hold
 1. My call doesn't run until all of its inputs exist, and never runs on an input of the wrong type.
 2. My calls on the same promised object begin in the order that I sent them, whether I reach it
@@ -44,6 +36,8 @@
 - A call with `each` on no objects still waits for its arguments, and fails if one of them does. Its
   `[]` is a list with no objects, whatever the method was. It's refused when a list would be, at
   100,000 handles or when memory is short.
+- A call with `each` runs once for every time that an object is in the list. So `add_card` on the
+  parents of two cards in one column adds two cards there.
 - A wrong type or method is reported before the limits on handles and memory, with `each` or
   without. Those limits come before `get_parent`'s `removed`, as they do before `not_found`.
 - A chain isn't a transaction: if a later call fails, the earlier ones stay done.
@@ -55,11 +49,13 @@
 - A removed object still works, with all that's in it, for anyone who has a handle, a result or an
   unanswered call that names it, alone or in a list. Once nobody has any of those, it's freed, and
   its children that are still held no longer have a parent. What's in it and isn't held goes with
-  it. `get_parent` never gives any of that, even if the server has yet to free it. But a release or
-  a forget may not count until the requests that arrived with it have run.
-- A card can be added to a removed column, or moved out of one, and `move_to` puts a removed card
-  back. But no card can be moved to a removed column, even one that's in it already. That's judged
-  after the check of types, and before the limit on a column's cards.
+  it. `get_parent` never gives any of that, even if the server has yet to free it. But a release, a
+  forget or the end of a call may not count until that connection has run the requests that have
+  arrived and the calls that are due. Until then, `get_parent` may give the object, with all in it.
+- Holding an object doesn't keep its removed parent.
+- A card can be added to a removed column, even one that `get_parent` gave, or moved out of one, and
+  `move_to` puts a removed card back. But no card can be moved to a removed column, even one that's
+  in it already. That's judged after the check of types, and before the limit on a column's cards.
 - A call that's over a quota fails with `over_limit`, but one that would be the 10,001st kept result
   closes the connection. At 100,000 handles only the calls that add, find, wait, list, get a parent
   or have `each` are refused, so the calls that were let in can take a connection past that number.

@@ -1001,3 +1001,37 @@ test "while others move two cards together, a caller always finds them in the sa
     }
   })
 }
+
+test "a removed board whose last holder, a call, has just ended is given whole or not at all" {
+  with_server(() => {
+    set_up("ann")
+    expect ask("ann", [call(4, handle(1), "remove")]) == ["4 board Launch"]
+    expect send("ann", [
+      call(10, root, "wait_for_board", `"Go", 5000`),
+      call(11, result_of(10), "get_name"),
+      call(12, handle(1), "add_column", result_of(11)),
+      call(13, result_of(12), "get_parent"),
+      call(14, result_of(13), "columns"),
+      `{"release":1,"count":2}`,
+      `{"forget":[1,4,13]}`,
+    ]) == [`{"released":1,"left":0}`]
+    expect ask("bo", [call(1, root, "create_board", `"Go"`)]) == ["1 board Go"]
+    replies = ask("ann", [])
+    expect replies[..3] == ["10 board Go", `11 "Go"`, "12 column Go"]
+    expect replies[3..] == ["13 board Launch", "14 [To do, Done, Go]"]
+      or replies[3..] == ["13 removed from 13", "14 removed from 13"]
+  })
+}
+
+test "a card can be added to a removed column that get_parent gave" {
+  with_server(() => {
+    set_up_launch(["ann"])
+    expect ask("ann", [
+      call(5, handle(2), "find_card", `"Ship"`),
+      call(6, handle(2), "remove"),
+      call(7, result_of(5), "get_parent"),
+      call(8, result_of(7), "add_card", `"Follow up"`),
+      call(9, result_of(7), "cards"),
+    ])[2..] == ["7 column To do", "8 card Follow up", "9 [Ship, Test, Follow up]"]
+  })
+}
