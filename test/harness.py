@@ -6,10 +6,12 @@ import os
 import socket
 import struct
 import subprocess
+import threading
 import time
 
 PORT = int(os.environ["PORT"])
 LONG_NAME = "x" * 256
+HOUR = 3_600_000
 
 
 class Client:
@@ -41,6 +43,15 @@ class Client:
     def make(self, on, method, name):
         return {"handle": self.ask(on, method, name)["ok"]["handle"]}
 
+    def keep(self, on, method, *args):
+        """Makes a call whose list isn't forgotten. Returns `each` of that, and its objects."""
+        return {"each": self.call(on, method, *args)["result"]}, self.replies(1)[0]["ok"]
+
+    def release(self, objects):
+        """Gives back one reference to each, and returns how many are left of each."""
+        self.unsent += [{"release": each["handle"]} for each in objects]
+        return [reply["left"] for reply in self.replies(len(objects))]
+
     def flush(self):
         if self.unsent:
             self.socket.sendall("".join(json.dumps(each) + "\n" for each in self.unsent).encode())
@@ -67,6 +78,50 @@ def fill(client, column, count, name):
             client.call(column, "add_card", name)
         client.forget_since(first_id)
     return client.replies(count)
+
+
+def make_board(sizes):
+    """Makes the board Launch, with a column of so many cards for each name, and disconnects."""
+    for number, (name, size) in enumerate(sizes.items()):
+        maker = Client()
+        board = maker.make("root", "open_board" if number else "create_board", "Launch")
+        column = maker.make(board, "add_column", name)
+        assert all("ok" in reply for reply in fill(maker, column, size, "x"))
+        maker.close()
+
+
+def open_board(buffer_size=None):
+    client = Client(buffer_size)
+    return client, client.make("root", "open_board", "Launch")
+
+
+@contextlib.contextmanager
+def within(seconds):
+    started = time.monotonic()
+    yield
+    assert (taken := time.monotonic() - started) < seconds, f"that took {taken:.1f} s"
+
+
+@contextlib.contextmanager
+def bystander():
+    """Asks for the board's name throughout, and mustn't have to wait as long as a second."""
+    (client, board), is_over, waits = open_board(), threading.Event(), []
+
+    def keep_asking():
+        while not is_over.wait(0.01):
+            waits.append(float("inf"))
+            started = time.monotonic()
+            assert client.ask(board, "get_name")["ok"] == "Launch"
+            waits[-1] = time.monotonic() - started
+
+    thread = threading.Thread(target=keep_asking)
+    thread.start()
+    try:
+        yield
+    finally:
+        is_over.set()
+        thread.join()
+    assert max(waits, default=0) < 1, f"a bystander waited for {max(waits):.1f} s"
 
 
 def is_closing_line(client, line):
