@@ -1,9 +1,11 @@
 #!/usr/bin/env python3
 """Callers of the built server have many waits, and those hold up nobody else."""
+import itertools
 import json
 import time
 
-from harness import bystander, make_board, open_board, running_server, within
+from harness import (HOUR, LONG_NAME, bystander, fill, make_board, open_board, running_server,
+                     within)
 
 
 def slow_readers_waits_have_run_out():
@@ -36,9 +38,66 @@ def slow_readers_waits_have_run_out():
         assert reader.ask(board, "get_name")["ok"] == "Launch"
 
 
+def cards_come(way, name, ms):
+    """However 10,000 cards come to a column, and whatever waits are there, it's quick."""
+    make_board({"A": 10_000, "Done": 0})
+    ann, board = open_board()
+    a, done = [ann.make(board, "find_column", column) for column in ["A", "Done"]]
+    cards, _ = ann.keep(a, "cards")
+    calls = {"renamed": (cards, "rename", "x"), "moved": (cards, "move_to", done)}
+    if way != "moved":
+        assert "ok" in ann.ask(cards, "rename", "y")
+        assert "ok" in ann.ask(cards, "move_to", done)
+    if way == "added":
+        calls[way] = (ann.keep(cards, "get_parent")[0], "add_card", "x")
+        assert "ok" in ann.ask(cards, "move_to", a)
+
+    # Each is busy writing a list that isn't read, so it can't end its waits.
+    readers = [open_board(buffer_size=16 << 10) for _ in range(20)]
+    for reader, its_board in readers:
+        its_done = reader.make(its_board, "find_column", "Done")
+        its_a = reader.make(its_board, "find_column", "Done" if way == "renamed" else "A")
+        for _ in range(990):
+            reader.call(its_done, "wait_for_card", name, ms)
+        for _ in range(2):
+            reader.call(its_a, "cards")
+        reader.flush()
+    for reader, _ in readers:
+        reader.lines.peek(1)
+    time.sleep(0 if ms == HOUR else ms / 1000)
+    with bystander(), within(2):
+        assert len(ann.ask(*calls[way])["ok"]) == 10_000
+
+
+def waits_begin_together():
+    """One new column lets thousands of held waits begin, and each searches a full column."""
+    make_board({"A": 0})
+    ann, board = open_board()
+    fill(ann, ann.make(board, "find_column", "A"), 10_000, LONG_NAME)
+    callers = [open_board() for _ in range(16)]
+    for caller, its_board in callers:
+        its_a = caller.make(its_board, "find_column", "A")
+        name = caller.call(caller.call(its_board, "wait_for_column", LONG_NAME[1:] + "y", HOUR),
+                           "get_name")
+        for _ in range(997):
+            caller.call(its_a, "wait_for_card", name, HOUR)
+        assert "ok" in caller.ask(its_board, "get_name")
+    with bystander():
+        ann.make(board, "add_column", LONG_NAME[1:] + "y")
+        for caller, its_board in callers:
+            caller.call(its_board, "get_name")
+            assert caller.replies(3)[-1]["ok"] == "Launch"
+
+
 def main():
-    with running_server():
-        slow_readers_waits_have_run_out()
+    for case in [slow_readers_waits_have_run_out, waits_begin_together]:
+        with running_server():
+            case()
+    for way, (name, ms) in itertools.product(["added", "renamed", "moved"],
+                                             [("x", HOUR), ("z", HOUR), ("x", 2000)]):
+        print(way, name, ms, flush=True)
+        with running_server():
+            cards_come(way, name, ms)
 
 
 main()
