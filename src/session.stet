@@ -423,6 +423,7 @@ fn next_ending(edit pipeline: Pipeline, edit runner: Runner, room: Room) -> (Cal
     every at in 0..pipeline.held.size { not is_due(pipeline.held, at) }
   }
 
+  var level = room.level
   loop {
     invariant tracks_calls(pipeline, runner, none)
     invariant are_among(pipeline.held, old pipeline.held)
@@ -437,10 +438,15 @@ fn next_ending(edit pipeline: Pipeline, edit runner: Runner, room: Room) -> (Cal
     match try pipeline.next() {
       :reject(id, failure) => return (id, :failure(failure))
       :run(id, method, target, args, is_each) => {
-        ending = runner.run(id, method, target, args, room, is_each) else continue
-        return (id, ending)
+        ending = runner.run(id, method, target, args, Room { ..room, level }, is_each)
+        if ending is some(ended) { return (id, ended) }
       }
     }
+
+    // A wait has begun, after a search, and hundreds may follow. Others may use up memory
+    // meanwhile.
+    _ = tasks.yield_now()
+    if level is :roomy { level = memory.level() }
   }
 }
 

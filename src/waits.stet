@@ -32,22 +32,28 @@ fn Waits.wanted_by(self, waiter: Waiter) -> read Wanted {
 
 pub fn Waits.remove(edit self, waiter: Waiter) {
   sought = @wanted_by(waiter).sought
-  edit waiters = @by_sought.at_to_edit(sought)
-  waiters.remove(waiter)
-  if waiters.is_empty() { @by_sought.remove(sought) }
+  if edit @by_sought.get_to_edit(sought) is some(waiters) {
+    waiters.remove(waiter)
+    if waiters.is_empty() { @by_sought.remove(sought) }
+  }
 
+  @remove_call(waiter)
+}
+
+fn Waits.remove_call(edit self, waiter: Waiter) {
   edit calls = @by_client.at_to_edit(waiter.client)
   calls.remove(waiter.call)
   if calls.is_empty() { @by_client.remove(waiter.client) }
 }
 
-// Removes and returns the calls that are waiting for this. One that's out of time stays until its
-// connection ends it, which may be much later if that's busy writing.
+// Removes and returns the calls that are waiting for this. One that's out of time is no longer
+// looked for, but it's left to its connection to end, which may be much later if that's writing.
 pub fn Waits.take_waiters(edit self, sought: Sought) -> List<Waiter> {
   all = @by_sought.get(sought)?.keys() else return []
+  @by_sought.remove(sought)
   now = Clock.monotonic()
   waiters = all.filter(waiter => now < @wanted_by(waiter).deadline)
-  for waiter in waiters { @remove(waiter) }
+  for waiter in waiters { @remove_call(waiter) }
   waiters
 }
 
