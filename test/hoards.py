@@ -1,0 +1,62 @@
+#!/usr/bin/env python3
+"""Callers of the built server hold many objects through lists, and nobody is reset for that."""
+import time
+
+from harness import HOUR, Client, make_board, open_board, small_server
+
+
+def is_given(reply):
+    assert "ok" in reply or reply["error"]["code"] == "over_limit"
+    return "ok" in reply
+
+
+def hoard(columns):
+    """Returns a caller that keeps the list of each of these columns, but none of the handles."""
+    client, board = open_board()
+    for name in columns:
+        client.release(client.keep(client.make(board, "find_column", name), "cards")[1])
+    return client, board
+
+
+def small_holder():
+    """Returns a caller that holds just the board and a card."""
+    ann, board = open_board()
+    column = ann.make(board, "find_column", "0")
+    card = ann.make(column, "find_card", "x")
+    assert ann.release([column]) == [0]
+    return ann, card
+
+
+def others_are_served(ann, card):
+    reply = ann.ask(card, "get_parent")
+    assert not is_given(reply) or reply["ok"]["name"] == "0"
+    reply = Client().ask("root", "open_board", "Launch")
+    assert reply.get("closing") == "full" or "ok" in reply or not is_given(reply)
+
+
+def each_gets_one_more(is_waiting):
+    columns = {f"{number}": 1023 if number else 1022 for number in range(32)}
+    make_board({**columns, "Extra": 0})
+    ann, card = small_holder()
+    hoarders = [hoard(columns) for _ in range(34)]
+    if is_waiting:
+        for client, board in hoarders:
+            client.call(board, "wait_for_column", "New", HOUR)
+            assert client.ask(board, "get_name")["ok"] == "Launch"
+        bo, board = open_board()
+        assert "ok" in bo.ask(board, "add_column", "New")
+        assert all("ok" in client.replies(1)[0] for client, _ in hoarders)
+    else:
+        for client, board in hoarders:
+            is_given(client.ask(board, "find_column", "Extra"))
+    time.sleep(1)
+    others_are_served(ann, card)
+
+
+def main():
+    for is_waiting in [True, False]:
+        with small_server(128):
+            each_gets_one_more(is_waiting)
+
+
+main()
