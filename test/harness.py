@@ -136,6 +136,44 @@ def is_closing_line(client, line):
     return True
 
 
+def hold_long_texts(count):
+    """Returns a caller that holds up to so many calls of 8 KB each, and how many were let in."""
+    client = Client()
+    never = client.call("root", "wait_for_board", "Never", HOUR)
+    for _ in range(count):
+        client.call(never, "rename", "y" * 8000)
+        client.forget_since(client.last_id)
+    client.unsent.append({"release": 1})
+    refused = 0
+    while "error" in (reply := client.replies(1)[0]):
+        assert reply["error"]["code"] == "over_limit"
+        refused += 1
+    return client, max(count - refused, 0)
+
+
+def make_memory_short():
+    """Returns the callers that hold the memory, and how many calls of 8 KB there was room for."""
+    clients, total = [], 0
+    while total == 998 * len(clients):
+        client, count = hold_long_texts(998)
+        clients.append(client)
+        total += count
+    return clients, total
+
+
+def make_memory_full():
+    """Once memory is short, callers keep failures until there's no room for any more."""
+    clients = []
+    while True:
+        clients.append(client := Client())
+        for _ in range(190):
+            for _ in range(50):
+                client.call("root", "is_done")
+            client.flush()
+            if any(is_closing_line(client, client.lines.readline()) for _ in range(50)):
+                return clients
+
+
 def wait_for_room():
     client, deadline = Client(), time.monotonic() + 30
     while "error" in client.ask("root", "create_board", "Roomy"):

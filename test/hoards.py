@@ -1,8 +1,10 @@
 #!/usr/bin/env python3
 """Callers of the built server hold many objects through lists, and nobody is reset for that."""
+import itertools
 import time
 
-from harness import HOUR, Client, make_board, open_board, small_server
+from harness import (HOUR, Client, make_board, make_memory_full, make_memory_short, open_board,
+                     small_server)
 
 
 def is_given(reply):
@@ -11,10 +13,14 @@ def is_given(reply):
 
 
 def hoard(columns):
-    """Returns a caller that keeps the list of each of these columns, but none of the handles."""
+    """Returns a caller that keeps the list of each of these columns, but none of the handles, or
+    None if there's no room for that."""
     client, board = open_board()
     for name in columns:
-        client.release(client.keep(client.make(board, "find_column", name), "cards")[1])
+        client.call(client.make(board, "find_column", name), "cards")
+        if not is_given(reply := client.replies(1)[0]):
+            return None
+        client.release(reply["ok"])
     return client, board
 
 
@@ -39,6 +45,7 @@ def each_gets_one_more(is_waiting):
     make_board({**columns, "Extra": 0})
     ann, card = small_holder()
     hoarders = [hoard(columns) for _ in range(34)]
+    assert all(hoarders)
     if is_waiting:
         for client, board in hoarders:
             client.call(board, "wait_for_column", "New", HOUR)
@@ -53,10 +60,27 @@ def each_gets_one_more(is_waiting):
     others_are_served(ann, card)
 
 
+def all_grow_when_memory_is_short(count):
+    """However many objects callers hold, there's room for the 100 more that each may find. Tables
+    tend to double at a power of two, so they begin just below one."""
+    columns = {f"{number}": count // 32 - 2 for number in range(32)}
+    make_board({**columns, **{f"Extra {number}": 0 for number in range(100)}})
+    ann, card = small_holder()
+    hoarders = list(itertools.islice(iter(lambda: hoard(columns), None), 16))
+    _ballast = make_memory_short(), make_memory_full()
+    for number in range(100):
+        for client, board in hoarders:
+            is_given(client.ask(board, "find_column", f"Extra {number}"))
+    others_are_served(ann, card)
+
+
 def main():
     for is_waiting in [True, False]:
         with small_server(128):
             each_gets_one_more(is_waiting)
+    for count in [16_384, 32_768, 65_536]:
+        with small_server(64):
+            all_grow_when_memory_is_short(count)
 
 
 main()
