@@ -20,6 +20,8 @@
 11. When `get_parent` succeeds, the object that it gives has my target in it at that moment.
 12. Asking for a parent changes nothing on any board.
 13. Nobody's waits or held calls hold up another caller for seconds.
+14. Once I've released and forgotten something, it doesn't get anyone's call refused for more than a
+    second or two, though I stay connected.
 
 ## Other rules that a user would notice
 - There's no sign-in, so anyone who can connect may use every board. Boards are kept only in memory.

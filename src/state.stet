@@ -5,13 +5,13 @@ part state_terms
 import shared_state { Queue, SharedState, Table, Tx, Visitor }
 import tasks
 import ./boards { Boards, memory_for_name, memory_for_object }
+import ./id_table { IdTable }
 import ./methods { Command, Method }
 import ./values {
   Answer, CallId, Cause, ClientId, Kind, Named, Object, ObjectId, objects_in, root, Value,
 }
 import ./waits { Sought, Waiter, Waits }
 
-const memory_per_hold = 160   // what it takes to move a held object to a larger table
 const memory_per_entry = 300  // what an answer takes for each object of a list, even a boolean
 
 const arrival_added = tasks.Notify.new()
@@ -23,7 +23,7 @@ pub shared port Shared = SharedState<State>
 pub data Arrival { call: CallId, found: Named }
 
 // `held` has every object that the connection can still name, by a handle or by a result.
-data Client { arrivals: Queue<Arrival> = Queue(), held: Table<ObjectId, ()> = Table() }
+data Client { arrivals: Queue<Arrival> = Queue(), held: IdTable = IdTable.new() }
 
 pub type State {
   boards: Boards = Boards.new(),
@@ -61,10 +61,10 @@ fn State.visit_tables(edit self, edit visitor: Visitor) {
 }
 
 fn Client.visit_tables(edit self, edit visitor: Visitor) {
-  claim every id: ObjectId { @held.has(id) == (old @held).has(id) }
+  claim every id: ObjectId { @held.contains(id) == (old @held).contains(id) }
 
   @arrivals.visit(edit visitor)
-  @held.visit(edit visitor)
+  @held.visit_tables(edit visitor)
 }
 
 pub fn new() -> SharedState<State> { shared_state.new(State {}, State.visit_tables) }
@@ -91,7 +91,7 @@ pub fn leave(client: ClientId) {
     _ = shared_state.change(Shared, (state, _) => state.take_arrival(client))
   }
 
-  while shared_state.read(Shared, state => state.clients.at(client).any_held()) is some(id) {
+  while shared_state.read(Shared, state => state.clients.at(client).held.any_one()) is some(id) {
     shared_state.change(Shared, (state, tx) => state.let_go(edit tx, client, id))
     _ = tasks.yield_now()  // The client has no waits left, so nothing can be handed to it.
   }
@@ -99,24 +99,11 @@ pub fn leave(client: ClientId) {
   shared_state.change(Shared, (state, _) => state.remove_client(client))
 }
 
-data Found { id: ObjectId }
-
-// There may be no room for a list of them all.
-fn Client.any_held(self) -> ObjectId? {
-  @held.each((id, _) => fail Found { id }) catch found { return found.id }
-  none
-}
-
-fn Client.holds_something(self) -> Bool {
-  claim every id: ObjectId { result or not @held.has(id) }
-
-  ids = @held.keys()  // A proof can follow this, and not `is_empty`.
-  prove every id: ObjectId { ids.has(id) == @held.has(id) }
-  not ids.is_empty()
-}
-
 fn State.remove_client(edit self, client: ClientId) {
-  if @clients.at(client).holds_something() { panic("a client lets go of everything first") }
+  if not @clients.at(client).held.has_only_empty_rows() {
+    panic("a client lets go of everything first")
+  }
+
   @clients.remove(client)
 }
 
@@ -128,7 +115,7 @@ fn State.hand_out(edit self, client: ClientId, id: ObjectId) -> Named {
   claim @boards.looks_like(old @boards)
 
   if not @clients.at(client).held.has(id) {
-    @clients.at_to_edit(client).held.put(id, ())
+    @clients.at_to_edit(client).held.add(id)
     @holders = proof_only(with_holder(@holders, id, client))
     @boards.hold(id)
   }
@@ -228,9 +215,8 @@ fn State.memory_for_entries(self, command: Command, times: Int) -> Int {
   }
 }
 
-// Lists let a client hold many more objects than it has handles.
 fn State.memory_to_hold_more(self, client: ClientId) -> Int {
-  memory_per_hold * @clients.at(client).held.size()
+  @clients.at(client).held.memory_to_edit()
 }
 
 // What the waits that this command would end are waiting for.

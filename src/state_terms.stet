@@ -2,7 +2,7 @@
 part of state
 
 spec fn holds(clients: Table<ClientId, Client>, client: ClientId, id: ObjectId) -> Bool {
-  clients.get(client) is some(row) and row.held.has(id)
+  clients.get(client) is some(row) and row.held.contains(id)
 }
 
 spec fn keeps_holds(before: Table<ClientId, Client>, after: Table<ClientId, Client>) -> Bool {

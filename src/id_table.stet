@@ -1,0 +1,97 @@
+// A set of objects' ids in the shared state. A Table with a row for each would double at a single
+// call, which may come when memory is short, and would keep its room until it was quite empty.
+import shared_state { Table, Visitor }
+import ./id_set { block_of, IdSet }
+import ./values { ObjectId }
+
+// A change copies each row that it edits, so a million ids are spread over this many.
+const max_rows = 256
+
+fn row_of(id: ObjectId) -> Int { block_of(id).floor_mod(max_rows) }
+
+pub type IdTable { rows: Table<Int, IdSet> = Table(), size: Size = 0 }
+
+pub spec fn IdTable.contains(self, id: ObjectId) -> Bool {
+  @rows.get(row_of(id)) is some(ids) and ids.contains(id)
+}
+
+pub spec fn IdTable.row_count(self) -> Int { @rows.size() }
+
+pub fn IdTable.new() -> IdTable {
+  claim every id: ObjectId { not result.contains(id) }
+
+  IdTable {}
+}
+
+// The shared state takes no more rows when memory is short, and this one will never need any.
+pub fn IdTable.with_all_rows() -> IdTable {
+  claim every id: ObjectId { not result.contains(id) }
+
+  var ids = IdTable {}
+  for row in 0..max_rows {
+    invariant every id: ObjectId { not ids.contains(id) }
+
+    ids.rows.put(row, IdSet.new())
+  }
+
+  ids
+}
+
+pub fn IdTable.visit_tables(edit self, edit visitor: Visitor) {
+  claim every id: ObjectId { @contains(id) == (old self).contains(id) }
+
+  @rows.visit(edit visitor)
+}
+
+pub fn IdTable.has(self, id: ObjectId) -> Bool {
+  claim result == @contains(id)
+
+  @rows.get(row_of(id)) is some(ids) and ids.has(id)
+}
+
+pub fn IdTable.is_empty(self) -> Bool { @size == 0 }
+
+// A proof can follow this, and not `is_empty`.
+pub fn IdTable.has_only_empty_rows(self) -> Bool {
+  claim every id: ObjectId { not (result and @contains(id)) }
+
+  rows = @rows.keys()
+  prove every row: Int { rows.has(row) == @rows.has(row) }
+  rows.all(row => @rows.at(row).is_empty())
+}
+
+data Found { id: ObjectId }
+
+pub fn IdTable.any_one(self) -> ObjectId? {
+  @rows.each((_, ids) => {
+    if ids.first() is some(id) { fail Found { id } }
+  }) catch found {
+    return found.id
+  }
+
+  none
+}
+
+pub fn IdTable.add(edit self, id: ObjectId) {
+  proved require not @contains(id)
+  claim every other: ObjectId {
+    @contains(other) == (other == id or (old self).contains(other))
+  }
+
+  @rows.get_or_insert(row_of(id), IdSet.new()).add(id)
+  @size += 1
+}
+
+pub fn IdTable.remove(edit self, id: ObjectId) {
+  require @has(id)
+  claim (old self).contains(id) and @row_count() == (old self).row_count()
+  claim every other: ObjectId {
+    @contains(other) == (other != id and (old self).contains(other))
+  }
+
+  @rows.at_to_edit(row_of(id)).remove(id)
+  @size -= 1
+}
+
+// A change needs room for about five copies of each row that it edits.
+pub fn IdTable.memory_to_edit(self) -> Int { 5 * @rows.keys().sum(row => @rows.at(row).bytes()) }
