@@ -5,7 +5,7 @@ import ./id_set { block_of, IdSet }
 import ./values { ObjectId }
 
 // A change copies each row that it edits, so a million ids are spread over this many.
-const max_rows = 256
+const max_rows = 64
 
 fn row_of(id: ObjectId) -> Int { block_of(id).floor_mod(max_rows) }
 
@@ -83,12 +83,12 @@ pub fn IdTable.add(edit self, id: ObjectId) {
 }
 
 pub fn IdTable.remove(edit self, id: ObjectId) {
-  require @has(id)
   claim (old self).contains(id) and @row_count() == (old self).row_count()
   claim every other: ObjectId {
     @contains(other) == (other != id and (old self).contains(other))
   }
 
+  if not @has(id) { panic("only an id that's there is removed") }
   @rows.at_to_edit(row_of(id)).remove(id)
   @size -= 1
 }

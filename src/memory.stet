@@ -36,6 +36,9 @@ pub fn has_room_to_use(bytes: Int) -> Bool {
   in_use + bytes <= serving.Split.large.of(limit)
 }
 
+// A List or a Set keeps its room, so one that loses an item at a time gives that back now and then.
+pub fn is_time_to_shrink(size: Size) -> Bool { size % 64 == 63 }
+
 // What one connection has room for, as its next call begins.
 pub data Room {
   level: Level = :roomy,

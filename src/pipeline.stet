@@ -3,6 +3,7 @@
 part pipeline_terms
 
 import sorted { SortedMap }
+import ./memory { is_time_to_shrink }
 import ./methods { Method }
 import ./values { CallId, Failure, Object, Value }
 
@@ -130,6 +131,7 @@ pub fn Pipeline.next(edit self) -> Turn? {
   while @stuck < @held.size {
     if @held[@stuck].turn(@held[..@stuck]) is some(turn) {
       _ = @held.remove(@stuck)
+      if is_time_to_shrink(@held.size) { @held.shrink_to_fit() }
       return turn
     }
 
@@ -227,6 +229,7 @@ pub fn Pipeline.settle(edit self, id: CallId, outcome: Outcome) {
   }
 
   @unanswered.swap_remove(id)
+  if is_time_to_shrink(@unanswered.size) { @unanswered.shrink_to_fit() }
   if @results.has(id) { _ = @results.put(id, :settled(outcome)) }
   if @held[..@stuck].find_where(call => call.waits_for(id)) is some(first) { @stuck = first }
   for at, edit call in @held {

@@ -2,7 +2,7 @@
 import shared_state
 import tasks
 import server/listener
-import ./memory { Room }
+import ./memory { is_time_to_shrink, Room }
 import ./methods { Command, Method }
 import ./state { EachCall, Progress, Shared }
 import ./values { Answer, CallId, Cause, ClientId, Failure, Kind, Limit, Named, Object, Value }
@@ -117,6 +117,8 @@ fn perform(caller: Waiter, method: Method?, target: Value, args: [Value], room: 
   check_has_memory(
     shared_state.read(Shared, state => state.memory_to_perform(caller.client, command))
   )
+
+  // allow(slow-guard): it's a binary search or two.
   shared_state.change(Shared, (state, tx) => state.perform(edit tx, caller, command))
 }
 
@@ -198,6 +200,7 @@ pub fn Runner.end_a_wait(edit self) -> (CallId, Ending)? {
   claim every wait in @waits { (old @waits).has(wait) }
 
   Wait { id, kind, deadline, .. } = try @waits.first()
+  if is_time_to_shrink(@waits.size) { @waits.shrink_to_fit() }
   client = @member.client
   if @has_arrival() {
     arrival = shared_state.change(Shared, (state, _) => state.take_arrival(client))

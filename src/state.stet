@@ -6,6 +6,7 @@ import shared_state { Queue, SharedState, Table, Tx, Visitor }
 import tasks
 import ./boards { Boards, memory_for_name, memory_for_object }
 import ./id_table { IdTable }
+import ./memory
 import ./methods { Command, Method }
 import ./values {
   Answer, CallId, Cause, ClientId, Kind, Named, Object, ObjectId, objects_in, root, Value,
@@ -142,13 +143,37 @@ pub fn State.let_go(edit self, edit tx: Tx, client: ClientId, id: ObjectId) {
   if @boards.has_garbage() { tx.wake_all(garbage_added) }
 }
 
-// Frees the objects that nobody can reach, until it's canceled.
+// Frees the objects that nobody can reach, and the room that tables no longer need, until it's
+// canceled.
 pub fn keep_freeing_garbage() {
-  while not tasks.is_canceled() and garbage_added.wait_until(forever, has_garbage) {
-    // A panic or a lack of memory in this task itself would end the server.
-    tasks.isolated(free_garbage) catch _ { _ = tasks.sleep(1s) }
+  _ = tasks.all(
+    () => while not tasks.is_canceled() and garbage_added.wait_until(forever, has_garbage) {
+      run_apart(free_garbage)
+    },
+    () => while tasks.sleep(1s) is :woke { run_apart(shrink_tables) },
+  )
+}
+
+// A panic or a lack of memory in a background task itself would end the server.
+fn run_apart(work: fn()) {
+  tasks.isolated(work) catch _ { _ = tasks.sleep(1s) }
+}
+
+fn shrink_tables() {
+  if shared_state.read(Shared, state => state.waits.memory_to_shrink()) is some(bytes)
+      and memory.has_room_to_use(bytes) {
+    shared_state.change(Shared, (state, _) => state.shrink_waits())
+  }
+
+  if shared_state.read(Shared, state => state.boards.memory_to_shrink()) is some(bytes)
+      and memory.has_room_to_use(bytes) {
+    shared_state.change(Shared, (state, _) => state.shrink_boards())
   }
 }
+
+fn State.shrink_waits(edit self) { @waits.shrink() }
+
+fn State.shrink_boards(edit self) { @boards.shrink() }
 
 pub fn free_garbage() {
   while has_garbage() and tasks.yield_now() {
@@ -370,6 +395,8 @@ pub fn State.perform_each(
     }
 
     command = call.command(object)
+
+    // allow(slow-guard): it's a binary search or two.
     :done(entry) = @perform(edit tx, caller, command) else panic("no call with each waits")
     if command is :find(_, _, _) { searched[object] = at }
     entries.push(entry)

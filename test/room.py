@@ -69,11 +69,13 @@ def removed_cards(client, board):
 
 
 def room_after(way):
-    make_board({"A": 10_000, "B": 10_000})
+    make_board({"A": 10_000, "B": 10_000, "Few": 1000})
     callers = [open_board() for _ in range(CALLERS)]
     for client, board in callers:
         client.call(board, "wait_for_column", "Kept", HOUR)  # So nothing is ever quite empty.
-        client.call(board, "wait_for_column", "Kept", HOUR)
+
+        # A connection keeps the first block of each of its maps, however little is in it.
+        client.release(client.ask(client.make(board, "find_column", "Few"), "cards")["ok"])
     for let_go in [way(*caller) for caller in callers]:
         if let_go:
             let_go()
@@ -90,7 +92,7 @@ def main():
                 removed_cards]:
         with small_server(64):
             rooms[way.__name__] = room_after(way)
-    assert min(rooms.values()) > rooms["nothing"] - 2, rooms
+    assert min(rooms.values()) > rooms["nothing"] - 1.5, rooms
 
 
 main()
