@@ -83,3 +83,28 @@ pub fn IdSet.remove(edit self, id: ObjectId) {
   @words[at].bits &= ~(u64(1) << bit_of(id))
   if @words[at].bits == 0 { _ = @words.remove(at) }
 }
+
+pub fn IdSet.overlaps(self, other: IdSet) -> Bool {
+  claim result == any id: ObjectId { @contains(id) and other.contains(id) }
+
+  var i = 0, j = 0
+  while i < @words.size and j < other.words.size {
+    invariant every a, mine in @words {
+      every b, its in other.words {
+        if (a < i or b < j) and mine.block == its.block { mine.bits & its.bits == 0 }
+      }
+    }
+
+    (mine, its) = (@words[i], other.words[j])
+    if mine.block == its.block and mine.bits & its.bits != 0 {
+      spec common = Word { block: mine.block, bits: mine.bits & its.bits }.lowest()
+      prove mine.contains(common) and its.contains(common)
+      return true
+    }
+
+    i += Int(mine.block <= its.block)
+    j += Int(its.block <= mine.block)
+  }
+
+  false
+}

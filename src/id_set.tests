@@ -19,3 +19,10 @@ test "a set has what was added and hasn't been removed" (steps: List<(Bool, u8)>
     expect ids.has(id) == plain.has(id)
   }
 }
+
+test "two sets overlap exactly if they share an id" (ones: List<u8>, others: List<u8>, stride: u8) {
+  var one = IdSet.new(), other = IdSet.new()
+  for number in ones { one.add(ObjectId(Int(number) * (1 + Int(stride)))) }
+  for number in others { other.add(ObjectId(Int(number) * (1 + Int(stride)))) }
+  expect one.overlaps(other) == ones.any(number => others.has(number))
+}

@@ -106,19 +106,19 @@ pub fn Lists.remove_listed(self, edit objects: Set<Object>) {
     }
 
     if objects.is_empty() { return }
-    subtract(edit objects, entry.value.objects.value)
+    subtract(edit objects, entry.value)
   }
 }
 
 // This goes through the smaller of the two.
-fn subtract(edit objects: Set<Object>, others: Set<Object>) {
+fn subtract(edit objects: Set<Object>, list: ObjectList) {
   claim every object: Object {
-    objects.has(object) == ((old objects).has(object) and not others.has(object))
+    objects.has(object) == ((old objects).has(object) and not list.objects.has(object))
   }
 
-  if objects.size <= others.size {
-    objects.remove_all(others)
+  if objects.size <= list.objects.size {
+    objects.retain(object => not list.has(object))
   } else {
-    for object in others { objects.swap_remove(object) }
+    for object in list.objects.value { objects.swap_remove(object) }
   }
 }

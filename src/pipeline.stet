@@ -1,6 +1,6 @@
 // Decides when each of one connection's calls may begin. It runs nothing itself: the caller takes a
 // call with `next`, and reports how it ended with `settle`, at once or much later.
-part pipeline_terms
+part pipeline_line, pipeline_terms
 
 import sorted { SortedMap }
 import ./memory { is_time_to_shrink }
@@ -28,9 +28,8 @@ pub type Pipeline {
   pub readonly held: List<Call> = [],  // the calls that haven't begun, in the order sent
   pub readonly unanswered: Set<CallId> = Set(),
 
-  // How many of the first held calls are known not to be due. Comparing lists is too slow to do
-  // again for every request.
-  stuck: Size = 0,
+  ahead: List<Int> = [],  // for each held call, how many earlier ones are on one of its objects
+  stuck: Size = 0,        // how many of the first held calls are known not to be due
 
   // What later calls may still name. As with handles, this mustn't double, or keep its room.
   pub readonly results: SortedMap<CallId, Input> = SortedMap.new(),
@@ -41,6 +40,7 @@ pub type Pipeline {
   }
   claim every call in @held { call.id <= @last_id and @unanswered.has(call.id) }
   claim every id in @unanswered { id <= @last_id }
+  claim is_counted(@held, @ahead)
   claim @stuck <= @held.size and every at in 0..@stuck { not is_due(@held, at) }
 
   // A call waits only for earlier calls that are still to be answered, so it can't be stranded.
@@ -68,7 +68,7 @@ pub fn Pipeline.submit(edit self, take call: Call) {
   @last_id = call.id
   @unanswered.add(call.id)
   _ = @results.put(call.id, :promised(call.id))
-  @held.push(call)
+  join_line(edit @held, edit @ahead, call)
 }
 
 pub fn Pipeline.can_supply(self, input: Input) -> Bool {
@@ -82,7 +82,7 @@ pub fn Pipeline.would_hold(self, call: Call) -> Bool {
   if call.first_failure() is not none { return false }
   call.target is :promised(_)
     or call.args.any(arg => arg is :promised(_))
-    or call.is_behind_any(@held)
+    or count_sharing(@held, call) > 0
 }
 
 // Takes the earliest call that may begin or has to fail.
@@ -100,7 +100,7 @@ pub fn Pipeline.next(edit self) -> Turn? {
     identical(@held, old @held) and every at in 0..@held.size { not is_due(@held, at) }
   }
 
-  claim identical(self, Pipeline { ..old self, held: @held, stuck: @stuck })
+  claim identical(self, Pipeline { ..old self, held: @held, ahead: @ahead, stuck: @stuck })
   claim if result is some(turn) {
     (old self).holds(turn.id())
       and every id: CallId { @holds(id) == ((old self).holds(id) and id != turn.id()) }
@@ -129,9 +129,8 @@ pub fn Pipeline.next(edit self) -> Turn? {
   }
 
   while @stuck < @held.size {
-    if @held[@stuck].turn(@held[..@stuck]) is some(turn) {
-      _ = @held.remove(@stuck)
-      if is_time_to_shrink(@held.size) { @held.shrink_to_fit() }
+    if @held[@stuck].turn(is_behind: @ahead[@stuck] > 0) is some(turn) {
+      leave_line(edit @held, edit @ahead, @stuck)
       return turn
     }
 
@@ -142,47 +141,14 @@ pub fn Pipeline.next(edit self) -> Turn? {
 }
 
 // A call fails as soon as one input has, since it will never run. So it needn't wait in line.
-fn Call.turn(self, earlier: [Call]) -> Turn? {
+fn Call.turn(self, is_behind: Bool) -> Turn? {
   claim if result is some(turn) { turn.is_for(self) }
-  claim (result is not none)
-    == (@has_failed_input()
-      or (@has_all_inputs() and not any other in earlier { share_an_object(other, self) }))
+  claim (result is not none) == (@has_failed_input() or (@has_all_inputs() and not is_behind))
 
   if @first_failure() is some(failure) { return :reject(@id, failure) }
   :settled(:value(target)) = @target else return none
-  if @args.any(arg => arg is :promised(_)) or @is_behind_any(earlier) { return none }
+  if @args.any(arg => arg is :promised(_)) or is_behind { return none }
   :run(@id, @method, target, @args.filter_map(arg => arg.value()), @is_each)
-}
-
-fn Call.is_behind_any(self, earlier: [Call]) -> Bool {
-  claim result == any other in earlier { share_an_object(other, self) }
-
-  match @target {
-    :settled(:value(:object(object))) if not @is_each => earlier.any(other => other.is_on(object))
-    :settled(:value(:list(list))) if @is_each and not list.objects.is_empty() => {
-      // Calls in line are usually on the same list, and one object is enough to find those.
-      first = list.objects.key_at(0)
-      earlier.any(other => other.is_on(first))
-        or earlier.any(other => other.is_on_any(list.objects.value))
-    }
-    else => false
-  }
-}
-
-fn Call.is_on(self, object: Object) -> Bool {
-  match @target {
-    :settled(:value(:object(its))) if not @is_each => its == object
-    :settled(:value(:list(list))) if @is_each => list.objects.has(object)
-    else => false
-  }
-}
-
-fn Call.is_on_any(self, objects: Set<Object>) -> Bool {
-  match @target {
-    :settled(:value(:object(its))) if not @is_each => objects.has(its)
-    :settled(:value(:list(list))) if @is_each => objects.has_any(list.objects.value)
-    else => false
-  }
 }
 
 fn Call.first_failure(self) -> Failure? {
@@ -232,6 +198,7 @@ pub fn Pipeline.settle(edit self, id: CallId, outcome: Outcome) {
   if is_time_to_shrink(@unanswered.size) { @unanswered.shrink_to_fit() }
   if @results.has(id) { _ = @results.put(id, :settled(outcome)) }
   if @held[..@stuck].find_where(call => call.waits_for(id)) is some(first) { @stuck = first }
+  count_again(@held, edit @ahead, id, outcome)
   for at, edit call in @held {
     invariant @held.size == (old @held).size
     invariant every i in 0..at { @held[i].is_filled_from((old @held)[i], id, outcome) }

@@ -120,3 +120,55 @@ test "a call with each on an object, or without it on a list, is in line for not
   pipeline.send(9, :settled(cards([1])))
   expect pipeline.begin_all() == [5, 6, 8, 9]
 }
+
+// Each step sends a call on some of four cards or on a promise, or else ends a call that has begun.
+test "each call knows how many are ahead of it" (steps: List<(u8, u8, u8)>) {
+  var pipeline = with_two_running(), begun: List<CallId> = [CallId(1), CallId(2)]
+  for at, (choice, which, bits) in steps {
+    numbers: List<Int> = [0, 1, 2, 3].filter(number => (bits >> number) & 1 == 1)
+    outcome = if bits >= 160 { card(bits % 4) } else { cards(numbers) }
+    open = pipeline.unanswered.keys()
+    input = if open.is_empty() {
+      Input.settled(outcome)
+    } else {
+      :promised(open[which % open.size])
+    }
+
+    match choice % 4 {
+      0 | 1 => {
+        (target, args): (Input, List<Input>) = if choice % 4 == 0 {
+          (input, [])
+        } else {
+          (:settled(outcome), [input])
+        }
+
+        pipeline.submit(Call {
+          id: CallId(3 + at),
+          method: none,
+          target,
+          args,
+          is_each: choice >= 100,
+        })
+      }
+      2 => if pipeline.next() is some(:run(id, _, _, _, _) | :reject(id, _)) { begun.push(id) }
+      else => if not begun.is_empty() {
+        id = begun.remove(which % begun.size)
+        failure = Failure { origin: id, cause: :removed }
+        pipeline.settle(id, if bits % 7 == 6 { :failure(failure) } else { outcome })
+      }
+    }
+
+    targets = pipeline.held.map(call => call.plain_targets())
+    expect pipeline.ahead == List.filled_by(targets.size, i => {
+      targets[..i].count(earlier => earlier.any(object => targets[i].has(object)))
+    })
+  }
+}
+
+fn Call.plain_targets(self) -> List<Object> {
+  match @target {
+    :settled(:value(:object(object))) if not @is_each => [object]
+    :settled(:value(:list(list))) if @is_each => list.objects.value
+    else => []
+  }
+}

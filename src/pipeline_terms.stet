@@ -109,3 +109,13 @@ pub spec fn Call.is_filled_from(self, before: Call, id: CallId, outcome: Outcome
     and @target.is_filled_from(before.target, id, outcome)
     and every at in 0..@args.size { @args[at].is_filled_from(before.args[at], id, outcome) }
 }
+
+// How many of the first `end` calls are on one of this call's objects.
+spec fn sharing(calls: [Call], call: Call, end: Int) -> Int {
+  if end <= 0 or end > calls.size { return 0 }
+  sharing(calls, call, end - 1) + Int(share_an_object(calls[end - 1], call))
+}
+
+spec fn is_counted(held: [Call], ahead: [Int]) -> Bool {
+  ahead.size == held.size and every at in 0..held.size { ahead[at] == sharing(held, held[at], at) }
+}

@@ -134,8 +134,7 @@ fn perform_each(
   claim if succeeds { result is :done(_) }
 
   :list(list) = target else fail :not_a_list
-  objects = list.in_order()
-  call = EachCall { method, objects, args }
+  call = EachCall { method, objects: list.objects.value, args }
 
   // That checks the types too, which are judged before the limits.
   answer_size = shared_state.read(Shared, state => state.answer_size(call))

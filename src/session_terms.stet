@@ -196,7 +196,7 @@ spec fn is_among(object: Object, found: [Named]) -> Bool {
 spec fn without_names(found: [Named]) -> [Object] { found.map(named => named.object) }
 
 spec fn lists_exactly(list: ObjectList, found: [Named]) -> Bool {
-  list.in_order() == without_names(found)
+  list.objects.value == without_names(found)
     and every object: Object { list.objects.has(object) == is_among(object, found) }
 }
 

@@ -1,4 +1,5 @@
 // What calls take and return, and why they fail.
+import ./id_set { IdSet }
 
 // The caller numbers its calls, and each has a larger number than the one before.
 pub type CallId = distinct Int
@@ -21,42 +22,62 @@ pub const root = Object { id: ObjectId(0), kind: :root }
 // The objects in a call's answer. All the calls that name the list share them.
 pub type ObjectList {
   pub readonly made_by: CallId,
-  pub readonly objects: Frozen<Set<Object>>,
-
-  // Siblings' parents are one object several times. For any other list, the set has the order.
-  with_repeats: Frozen<List<Object>>?,
+  pub readonly objects: Frozen<List<Object>>,  // in order, and as often as the answer had them
+  ids: Frozen<IdSet>,
 }
-  claim if @with_repeats is some(all) {
-    every object: Object { all.has(object) == @objects.has(object) }
+  claim every object in @objects.value { object.kind == @objects[0].kind }
+  claim every id: ObjectId {
+    @ids.contains(id) == any object in @objects.value { object.id == id }
   }
 
 pub fn ObjectList.new(made_by: CallId, in_order: [Object]) -> ObjectList {
-  claim result.made_by == made_by and result.in_order() == in_order
-  claim every object: Object { result.objects.has(object) == in_order.has(object) }
+  claim result.made_by == made_by and result.objects.value == in_order
 
-  var objects = Set<Object>()
-  objects.reserve(in_order.size)
+  var ids = IdSet.new()
   for at, object in in_order {
-    invariant objects.size <= at and (objects.size < at or objects.keys() == in_order[..at])
+    invariant every earlier in in_order[..at] { earlier.kind == in_order[0].kind }
+    invariant every id: ObjectId {
+      ids.contains(id) == any earlier in in_order[..at] { earlier.id == id }
+    }
 
-    objects.add(object)
+    if object.kind != in_order[0].kind { panic("a list's objects are all of one kind") }
+    ids.add(object.id)
   }
 
-  if objects.size == in_order.size {
-    return ObjectList { made_by, objects: Frozen.of(objects), with_repeats: none }
-  }
-
-  objects.shrink_to_fit()
-  ObjectList { made_by, objects: Frozen.of(objects), with_repeats: Frozen.of(copy in_order) }
+  ObjectList { made_by, objects: Frozen.of(copy in_order), ids: Frozen.of(ids) }
 }
 
-// From first to last, with each object as often as the answer had it.
-pub fn ObjectList.in_order(self) -> List<Object> {
-  if @with_repeats is some(objects) { objects.value } else { @objects.keys() }
+// This is quick, where `objects.has` goes through them all.
+pub fn ObjectList.has(self, object: Object) -> Bool {
+  claim result == @objects.has(object)
+
+  @ids.has(object.id) and object.kind == @objects[0].kind
+}
+
+fn ObjectList.overlaps(self, other: ObjectList) -> Bool {
+  claim result == any object: Object { @objects.has(object) and other.objects.has(object) }
+
+  @ids.overlaps(other.ids.value) and @objects[0].kind == other.objects[0].kind
 }
 
 // `other` is anything that no call can use, such as a null.
 pub type Value = text(Text) | number(Int) | flag(Bool) | object(Object) | list(ObjectList) | other
+
+pub spec fn Value.includes(self, object: Object) -> Bool {
+  self == :object(object) or (self is :list(list) and list.objects.has(object))
+}
+
+pub fn Value.overlaps(self, other: Value) -> Bool {
+  claim result == any object: Object { @includes(object) and other.includes(object) }
+
+  match self {
+    :object(mine) if other is :object(its) => mine == its
+    :object(mine) if other is :list(its) => its.has(mine)
+    :list(mine) if other is :object(its) => mine.has(its)
+    :list(mine) if other is :list(its) => mine.overlaps(its)
+    else => false
+  }
+}
 
 pub data Named { object: Object, name: Text }
 
