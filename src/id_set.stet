@@ -96,14 +96,20 @@ pub fn IdSet.overlaps(self, other: IdSet) -> Bool {
     }
 
     (mine, its) = (@words[i], other.words[j])
-    if mine.block == its.block and mine.bits & its.bits != 0 {
-      spec common = Word { block: mine.block, bits: mine.bits & its.bits }.lowest()
-      prove mine.contains(common) and its.contains(common)
-      return true
-    }
+    if mine.block == its.block {
+      if mine.bits & its.bits != 0 {
+        spec common = Word { block: mine.block, bits: mine.bits & its.bits }.lowest()
+        prove mine.contains(common) and its.contains(common)
+        return true
+      }
 
-    i += Int(mine.block <= its.block)
-    j += Int(its.block <= mine.block)
+      i += 1
+      j += 1
+    } else if mine.block < its.block {
+      i += 1
+    } else {
+      j += 1
+    }
   }
 
   false

@@ -28,8 +28,8 @@ pub type Pipeline {
   pub readonly held: List<Call> = [],  // the calls that haven't begun, in the order sent
   pub readonly unanswered: Set<CallId> = Set(),
 
-  ahead: List<Int> = [],  // for each held call, how many earlier ones are on one of its objects
-  stuck: Size = 0,        // how many of the first held calls are known not to be due
+  lookbacks: List<Lookback> = [],  // one for each held call
+  stuck: Size = 0,                 // how many of the first held calls are known not to be due
 
   // What later calls may still name. As with handles, this mustn't double, or keep its room.
   pub readonly results: SortedMap<CallId, Input> = SortedMap.new(),
@@ -40,7 +40,7 @@ pub type Pipeline {
   }
   claim every call in @held { call.id <= @last_id and @unanswered.has(call.id) }
   claim every id in @unanswered { id <= @last_id }
-  claim is_counted(@held, @ahead)
+  claim are_right(@lookbacks, @held)
   claim @stuck <= @held.size and every at in 0..@stuck { not is_due(@held, at) }
 
   // A call waits only for earlier calls that are still to be answered, so it can't be stranded.
@@ -68,7 +68,8 @@ pub fn Pipeline.submit(edit self, take call: Call) {
   @last_id = call.id
   @unanswered.add(call.id)
   _ = @results.put(call.id, :promised(call.id))
-  join_line(edit @held, edit @ahead, call)
+  @lookbacks.push(Lookback { start: @held.size })
+  @held.push(call)
 }
 
 pub fn Pipeline.can_supply(self, input: Input) -> Bool {
@@ -80,9 +81,22 @@ pub fn Pipeline.would_hold(self, call: Call) -> Bool {
   claim result == not is_due(@held + [call], @held.size)
 
   if call.first_failure() is not none { return false }
-  call.target is :promised(_)
-    or call.args.any(arg => arg is :promised(_))
-    or count_sharing(@held, call) > 0
+  not call.has_inputs() or @held.any(other => other.shares_with(call))
+}
+
+// Moves on past one call that isn't due, and returns false if there's no such call before the next
+// one that is. `next` does this too, but for all of them at once, which may take a while.
+pub fn Pipeline.pass_a_stuck_call(edit self) -> Bool {
+  claim identical(self, Pipeline { ..old self, lookbacks: @lookbacks, stuck: @stuck })
+  claim result or @stuck == @held.size or is_due(@held, @stuck)
+
+  if @stuck == @held.size or @held[@stuck].first_failure() is not none { return false }
+  if @held[@stuck].has_inputs() and not @lookbacks[@stuck].look_further(@held, @stuck) {
+    return false
+  }
+
+  @stuck += 1
+  true
 }
 
 // Takes the earliest call that may begin or has to fail.
@@ -100,7 +114,7 @@ pub fn Pipeline.next(edit self) -> Turn? {
     identical(@held, old @held) and every at in 0..@held.size { not is_due(@held, at) }
   }
 
-  claim identical(self, Pipeline { ..old self, held: @held, ahead: @ahead, stuck: @stuck })
+  claim identical(self, Pipeline { ..old self, held: @held, lookbacks: @lookbacks, stuck: @stuck })
   claim if result is some(turn) {
     (old self).holds(turn.id())
       and every id: CallId { @holds(id) == ((old self).holds(id) and id != turn.id()) }
@@ -128,27 +142,25 @@ pub fn Pipeline.next(edit self) -> Turn? {
     }
   }
 
-  while @stuck < @held.size {
-    if @held[@stuck].turn(is_behind: @ahead[@stuck] > 0) is some(turn) {
-      leave_line(edit @held, edit @ahead, @stuck)
-      return turn
-    }
-
-    @stuck += 1
-  }
-
-  none
+  while @pass_a_stuck_call() {}
+  turn = (try @held.get(@stuck)).turn()
+  leave_line(edit @held, edit @lookbacks, @stuck)
+  turn
 }
 
 // A call fails as soon as one input has, since it will never run. So it needn't wait in line.
-fn Call.turn(self, is_behind: Bool) -> Turn? {
-  claim if result is some(turn) { turn.is_for(self) }
-  claim (result is not none) == (@has_failed_input() or (@has_all_inputs() and not is_behind))
+fn Call.turn(self) -> Turn {
+  proved require @has_failed_input() or @has_all_inputs()
+  claim result.is_for(self)
 
   if @first_failure() is some(failure) { return :reject(@id, failure) }
-  :settled(:value(target)) = @target else return none
-  if @args.any(arg => arg is :promised(_)) or is_behind { return none }
+  target = @target.value() else panic("a call that's due has its target")
   :run(@id, @method, target, @args.filter_map(arg => arg.value()), @is_each)
+}
+
+// Whether none is still promised.
+fn Call.has_inputs(self) -> Bool {
+  @target is :settled(_) and @args.all(arg => arg is :settled(_))
 }
 
 fn Call.first_failure(self) -> Failure? {
@@ -198,7 +210,7 @@ pub fn Pipeline.settle(edit self, id: CallId, outcome: Outcome) {
   if is_time_to_shrink(@unanswered.size) { @unanswered.shrink_to_fit() }
   if @results.has(id) { _ = @results.put(id, :settled(outcome)) }
   if @held[..@stuck].find_where(call => call.waits_for(id)) is some(first) { @stuck = first }
-  count_again(@held, edit @ahead, id, outcome)
+  join_line(@held, edit @lookbacks, id, outcome)
   for at, edit call in @held {
     invariant @held.size == (old @held).size
     invariant every i in 0..at { @held[i].is_filled_from((old @held)[i], id, outcome) }

@@ -122,7 +122,9 @@ test "a call with each on an object, or without it on a list, is in line for not
 }
 
 // Each step sends a call on some of four cards or on a promise, or else ends a call that has begun.
-test "each call knows how many are ahead of it" (steps: List<(u8, u8, u8)>) {
+test "the call that goes next is the first that has failed or is behind no other" (
+  steps: List<(u8, u8, u8)>,
+) {
   var pipeline = with_two_running(), begun: List<CallId> = [CallId(1), CallId(2)]
   for at, (choice, which, bits) in steps {
     numbers: List<Int> = [0, 1, 2, 3].filter(number => (bits >> number) & 1 == 1)
@@ -150,7 +152,15 @@ test "each call knows how many are ahead of it" (steps: List<(u8, u8, u8)>) {
           is_each: choice >= 100,
         })
       }
-      2 => if pipeline.next() is some(:run(id, _, _, _, _) | :reject(id, _)) { begun.push(id) }
+      2 => {
+        expected = pipeline.plain_next()
+        id = pipeline.next().map(turn => match turn {
+          :run(its, _, _, _, _) | :reject(its, _) => its
+        })
+
+        expect id == expected
+        if id is some(its) { begun.push(its) }
+      }
       else => if not begun.is_empty() {
         id = begun.remove(which % begun.size)
         failure = Failure { origin: id, cause: :removed }
@@ -159,10 +169,24 @@ test "each call knows how many are ahead of it" (steps: List<(u8, u8, u8)>) {
     }
 
     targets = pipeline.held.map(call => call.plain_targets())
-    expect pipeline.ahead == List.filled_by(targets.size, i => {
-      targets[..i].count(earlier => earlier.any(object => targets[i].has(object)))
-    })
+    for i, seen in pipeline.lookbacks {
+      expect seen.ahead
+        == targets[seen.start..i].count(earlier => earlier.any(object => targets[i].has(object)))
+    }
   }
+}
+
+fn Pipeline.plain_next(self) -> CallId? {
+  var taken = List<Object>()
+  for call in @held {
+    inputs = [call.target] + call.args
+    if inputs.any(input => input is :settled(:failure(_))) { return call.id }
+    is_free = not call.plain_targets().any(object => taken.has(object))
+    if is_free and inputs.all(input => input is :settled(_)) { return call.id }
+    taken.append(call.plain_targets())
+  }
+
+  none
 }
 
 fn Call.plain_targets(self) -> List<Object> {

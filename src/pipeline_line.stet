@@ -1,7 +1,9 @@
-// Counts, for each held call, the earlier ones that are on one of its objects. Two calls are
-// compared only when one of them joins the line, leaves it or learns its target. So no step does
-// more than compare one target with all of the others.
+// Says whether a held call is behind an earlier one. Comparing two lists can be slow, so a call
+// looks back only as far as it has to, and never looks at the same calls again.
 part of pipeline
+
+// What a held call has seen: `ahead` of the calls from `start` up to it are on one of its objects.
+data Lookback { start: Size, ahead: Int = 0 }
 
 // The object or the list that this call is known to be on.
 fn Call.aim(self) -> read Value? {
@@ -19,61 +21,64 @@ fn Call.is_on_any_of(self, value: Value) -> Bool {
   @aim() is some(aim) and aim.overlaps(value)
 }
 
-fn count_sharing(earlier: [Call], call: Call) -> Int {
-  claim result == sharing(earlier, call, earlier.size)
+fn Call.shares_with(self, other: Call) -> Bool {
+  claim result == share_an_object(self, other)
 
-  aim = call.aim() else return 0
-  var count = 0
-  for at, other in earlier {
-    invariant count == sharing(earlier, call, at)
+  other.aim() is some(aim) and @is_on_any_of(aim)
+}
 
-    if other.is_on_any_of(aim) { count += 1 }
+// Returns whether the call at `at` is behind an earlier one.
+fn Lookback.look_further(edit self, held: [Call], at: Size) -> Bool {
+  proved require at < held.size and @is_right(held, at)
+  claim @is_right(held, at) and result == is_behind(held, at)
+
+  while @ahead == 0 and @start > 0 {
+    invariant @is_right(held, at)
+
+    @start -= 1
+    if held[@start].shares_with(held[at]) { @ahead += 1 }
   }
 
-  count
+  @ahead > 0
 }
 
-fn join_line(edit held: List<Call>, edit ahead: List<Int>, take call: Call) {
-  proved require is_counted(held, ahead)
-  claim is_counted(held, ahead) and identical(held, old held + [old call])
+fn leave_line(edit held: List<Call>, edit lookbacks: List<Lookback>, at: Size) {
+  proved require are_right(lookbacks, held) and at < held.size
+  claim are_right(lookbacks, held)
+  claim identical(held[..], (old held)[..at] + (old held)[at + 1..])
 
-  ahead.push(count_sharing(held, call))
-  held.push(call)
-}
-
-fn leave_line(edit held: List<Call>, edit ahead: List<Int>, at: Size) {
-  proved require is_counted(held, ahead) and at < held.size
-  claim is_counted(held, ahead) and identical(held[..], (old held)[..at] + (old held)[at + 1..])
-
-  if held[at].aim() is some(aim) {
-    for later in at + 1..held.size {
-      if held[later].is_on_any_of(aim) { ahead[later] -= 1 }
+  for later in at + 1..held.size {
+    edit seen = lookbacks[later]
+    if seen.start > at {
+      seen.start -= 1
+    } else if held[at].shares_with(held[later]) {
+      seen.ahead -= 1
     }
   }
 
   _ = held.remove(at)
-  _ = ahead.remove(at)
+  _ = lookbacks.remove(at)
   if is_time_to_shrink(held.size) {
     held.shrink_to_fit()
-    ahead.shrink_to_fit()
+    lookbacks.shrink_to_fit()
   }
 }
 
-// Counts the line as it will be once the calls that name call `id` have this outcome.
-fn count_again(held: [Call], edit ahead: List<Int>, id: CallId, outcome: Outcome) {
+// Counts in the calls whose target is about to be this outcome of call `id`.
+fn join_line(held: [Call], edit lookbacks: List<Lookback>, id: CallId, outcome: Outcome) {
   :value(value) = outcome else return
-  if not held.any(call => call.target == :promised(id)) or not value.overlaps(value) { return }
-
-  // How many calls so far will be on one of its objects, and how many of those weren't before.
-  var on_it = 0, joining = 0
+  if not held.any(call => call.target == :promised(id)) { return }
   for at, call in held {
-    if call.target == :promised(id) and call.is_each == (value is :list(_)) {
-      ahead[at] = on_it
-      on_it += 1
-      joining += 1
-    } else if call.is_on_any_of(value) {
-      ahead[at] += joining
-      on_it += 1
+    edit seen = lookbacks[at]
+    if call.target == :promised(id) {
+      seen = Lookback { start: at }
+    } else {
+      joining = held[seen.start..at].count(other => other.will_be_on(id, value))
+      if joining > 0 and call.is_on_any_of(value) { seen.ahead += joining }
     }
   }
+}
+
+fn Call.will_be_on(self, id: CallId, value: Value) -> Bool {
+  @target == :promised(id) and @is_each == (value is :list(_))
 }

@@ -110,12 +110,16 @@ pub spec fn Call.is_filled_from(self, before: Call, id: CallId, outcome: Outcome
     and every at in 0..@args.size { @args[at].is_filled_from(before.args[at], id, outcome) }
 }
 
-// How many of the first `end` calls are on one of this call's objects.
-spec fn sharing(calls: [Call], call: Call, end: Int) -> Int {
-  if end <= 0 or end > calls.size { return 0 }
-  sharing(calls, call, end - 1) + Int(share_an_object(calls[end - 1], call))
+// How many of the calls from `start` up to `end` are on one of this call's objects.
+spec fn sharing(calls: [Call], call: Call, start: Int, end: Int) -> Int {
+  if not 0 <= start < end <= calls.size { return 0 }
+  Int(share_an_object(calls[start], call)) + sharing(calls, call, start + 1, end)
 }
 
-spec fn is_counted(held: [Call], ahead: [Int]) -> Bool {
-  ahead.size == held.size and every at in 0..held.size { ahead[at] == sharing(held, held[at], at) }
+spec fn Lookback.is_right(self, held: [Call], at: Int) -> Bool {
+  @start <= at and @ahead == sharing(held, held[at], @start, at)
+}
+
+spec fn are_right(lookbacks: [Lookback], held: [Call]) -> Bool {
+  lookbacks.size == held.size and every at in 0..held.size { lookbacks[at].is_right(held, at) }
 }

@@ -433,6 +433,9 @@ fn next_ending(edit pipeline: Pipeline, edit runner: Runner, room: Room) -> (Cal
 
     invariant took_turns(old pipeline.held, pipeline, none)
 
+    while pipeline.pass_a_stuck_call() { _ = tasks.yield_now() }
+    if level is :roomy { level = memory.level() }  // Others may have used up memory meanwhile.
+
     // Waits end first, so that the pipeline knows all that it can about which calls share a target.
     if runner.end_a_wait() is some(ended) { return ended }
     match try pipeline.next() {
@@ -443,10 +446,7 @@ fn next_ending(edit pipeline: Pipeline, edit runner: Runner, room: Room) -> (Cal
       }
     }
 
-    // A wait has begun, after a search, and hundreds may follow. Others may use up memory
-    // meanwhile.
-    _ = tasks.yield_now()
-    if level is :roomy { level = memory.level() }
+    _ = tasks.yield_now()  // A wait has begun, after a search, and hundreds may follow.
   }
 }
 
