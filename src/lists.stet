@@ -1,9 +1,11 @@
 // The lists that one connection's calls have returned. Each keeps its objects, whatever becomes of
 // their handles, until it has been forgotten and no held call names it.
 import sorted { SortedMap }
+import ./id_set { IdSet }
 import ./values { CallId, Object, ObjectList }
 
 const objects_per_batch = 10_000
+const few_objects = 100  // It's quicker to look these up in a list than to compare ids with it.
 
 pub type Lists {
   by_call: SortedMap<CallId, ObjectList> = SortedMap.new(),
@@ -96,6 +98,7 @@ pub fn Lists.remove_listed(self, edit objects: Set<Object>) {
     objects.has(object) == ((old objects).has(object) and not @has_object(object))
   }
 
+  ids = ids_of(objects)
   prove every entry in @by_call.entries() { identical(@get(entry.key), some(entry.value)) }
   for entry in @by_call.iter() {
     invariant every object: Object {
@@ -106,8 +109,18 @@ pub fn Lists.remove_listed(self, edit objects: Set<Object>) {
     }
 
     if objects.is_empty() { return }
-    subtract(edit objects, entry.value)
+    if objects.size <= few_objects or entry.value.has_any_of(ids) {
+      subtract(edit objects, entry.value)
+    }
   }
+}
+
+fn ids_of(objects: Set<Object>) -> IdSet {
+  claim every object in objects { result.contains(object.id) }
+
+  var ids = IdSet.new()
+  for object in objects { ids.add(object.id) }
+  ids
 }
 
 // This goes through the smaller of the two.

@@ -54,6 +54,12 @@ pub fn ObjectList.has(self, object: Object) -> Bool {
   @ids.has(object.id) and object.kind == @objects[0].kind
 }
 
+pub fn ObjectList.has_any_of(self, ids: IdSet) -> Bool {
+  claim result == any object in @objects.value { ids.contains(object.id) }
+
+  @ids.overlaps(ids)
+}
+
 fn ObjectList.overlaps(self, other: ObjectList) -> Bool {
   claim result == any object: Object { @objects.has(object) and other.objects.has(object) }
 
