@@ -210,14 +210,7 @@ pub fn Pipeline.settle(edit self, id: CallId, outcome: Outcome) {
   if is_time_to_shrink(@unanswered.size) { @unanswered.shrink_to_fit() }
   if @results.has(id) { _ = @results.put(id, :settled(outcome)) }
   if @held[..@stuck].find_where(call => call.waits_for(id)) is some(first) { @stuck = first }
-  join_line(@held, edit @lookbacks, id, outcome)
-  for at, edit call in @held {
-    invariant @held.size == (old @held).size
-    invariant every i in 0..at { @held[i].is_filled_from((old @held)[i], id, outcome) }
-    invariant every i in at..@held.size { identical(@held[i], (old @held)[i]) }
-
-    call.fill(id, outcome)
-  }
+  fill_line(edit @held, edit @lookbacks, id, outcome)
 }
 
 fn Call.waits_for(self, id: CallId) -> Bool { @target == :promised(id) or @args.has(:promised(id)) }

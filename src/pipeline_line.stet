@@ -48,6 +48,14 @@ fn leave_line(edit held: List<Call>, edit lookbacks: List<Lookback>, at: Size) {
   claim identical(held[..], (old held)[..at] + (old held)[at + 1..])
 
   for later in at + 1..held.size {
+    invariant lookbacks.size == held.size and every i in 0..held.size {
+      if at < i < later {
+        lookbacks[i].has_lost((old lookbacks)[i], at, share_an_object(held[at], held[i]))
+      } else {
+        lookbacks[i] == (old lookbacks)[i]
+      }
+    }
+
     edit seen = lookbacks[later]
     if seen.start > at {
       seen.start -= 1
@@ -58,23 +66,60 @@ fn leave_line(edit held: List<Call>, edit lookbacks: List<Lookback>, at: Size) {
 
   _ = held.remove(at)
   _ = lookbacks.remove(at)
+  prove every i in 0..held.size { lookbacks[i].is_right(held, i) } by {
+    was = if i < at { i } else { i + 1 }
+    sharing_without(old held, held, at, held[i], (old lookbacks)[was].start, was)
+  }
+
   if is_time_to_shrink(held.size) {
     held.shrink_to_fit()
     lookbacks.shrink_to_fit()
   }
 }
 
-// Counts in the calls whose target is about to be this outcome of call `id`.
-fn join_line(held: [Call], edit lookbacks: List<Lookback>, id: CallId, outcome: Outcome) {
-  :value(value) = outcome else return
+// Hands the outcome of call `id` to the inputs that name it. A call that learns its target from
+// that begins to look back afresh, and is counted by those that have looked past it.
+fn fill_line(edit held: List<Call>, edit lookbacks: List<Lookback>, id: CallId, outcome: Outcome) {
+  proved require are_right(lookbacks, held)
+  claim are_right(lookbacks, held) and are_filled_from(held, old held, id, outcome)
+
+  count_joining(held, edit lookbacks, id, outcome)
+  for at, edit call in held {
+    invariant held.size == (old held).size
+    invariant every i in 0..at { held[i].is_filled_from((old held)[i], id, outcome) }
+    invariant every i in at..held.size { identical(held[i], (old held)[i]) }
+
+    call.fill(id, outcome)
+  }
+
+  prove every i in 0..held.size { lookbacks[i].is_right(held, i) } by {
+    if (old held)[i].target != :promised(id) {
+      sharing_once_filled(old held, held, id, outcome, i, (old lookbacks)[i].start)
+    }
+  }
+}
+
+fn count_joining(held: [Call], edit lookbacks: List<Lookback>, id: CallId, outcome: Outcome) {
+  proved require are_right(lookbacks, held)
+  claim lookbacks.size == held.size and every i in 0..held.size {
+    lookbacks[i].has_gained((old lookbacks)[i], held, i, id, outcome)
+  }
+
   if not held.any(call => call.target == :promised(id)) { return }
   for at, call in held {
+    invariant lookbacks.size == held.size
+    invariant every i in 0..at {
+      lookbacks[i].has_gained((old lookbacks)[i], held, i, id, outcome)
+    }
+
+    invariant every i in at..held.size { lookbacks[i] == (old lookbacks)[i] }
+
     edit seen = lookbacks[at]
     if call.target == :promised(id) {
       seen = Lookback { start: at }
-    } else {
-      joining = held[seen.start..at].count(other => other.will_be_on(id, value))
-      if joining > 0 and call.is_on_any_of(value) { seen.ahead += joining }
+    } else if outcome is :value(value) {
+      count = held[seen.start..at].count(other => other.will_be_on(id, value))
+      if count > 0 and call.is_on_any_of(value) { seen.ahead += count }
     }
   }
 }

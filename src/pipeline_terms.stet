@@ -123,3 +123,77 @@ spec fn Lookback.is_right(self, held: [Call], at: Int) -> Bool {
 spec fn are_right(lookbacks: [Lookback], held: [Call]) -> Bool {
   lookbacks.size == held.size and every at in 0..held.size { lookbacks[at].is_right(held, at) }
 }
+
+// The call at `gone` has left the line.
+spec fn Lookback.has_lost(self, before: Lookback, gone: Int, was_ahead: Bool) -> Bool {
+  if before.start > gone {
+    @start == before.start - 1 and @ahead == before.ahead
+  } else {
+    @start == before.start and @ahead == before.ahead - Int(was_ahead)
+  }
+}
+
+proof fn sharing_without(
+  before: [Call],
+  after: [Call],
+  gone: Int,
+  call: Call,
+  start: Int,
+  end: Int,
+) {
+  require 0 <= gone < before.size and identical(after, before[..gone] + before[gone + 1..])
+  require 0 <= start <= end <= before.size
+  claim sharing(after, call, start - Int(start > gone), end - Int(end > gone))
+    == sharing(before, call, start, end)
+      - Int(start <= gone < end and share_an_object(before[gone], call))
+  decreases end - start
+
+  if start < end { sharing_without(before, after, gone, call, start + 1, end) }
+}
+
+spec fn are_filled_from(after: [Call], before: [Call], id: CallId, outcome: Outcome) -> Bool {
+  after.size == before.size
+    and every at in 0..after.size { after[at].is_filled_from(before[at], id, outcome) }
+}
+
+// How many calls, from `start` up to the one at `at`, this outcome will put ahead of that one.
+spec fn joining(held: [Call], start: Int, at: Int, id: CallId, outcome: Outcome) -> Int {
+  if not 0 <= start <= at < held.size { return 0 }
+  :value(value) = outcome else return 0
+  if not any object: Object { held[at].reaches(object) and value.includes(object) } { return 0 }
+  held[start..at].count(other => other.will_be_on(id, value))
+}
+
+spec fn Lookback.has_gained(
+  self,
+  before: Lookback,
+  held: [Call],
+  at: Int,
+  id: CallId,
+  outcome: Outcome,
+) -> Bool {
+  if held[at].target == :promised(id) {
+    @start == at and @ahead == 0
+  } else {
+    @start == before.start and @ahead == before.ahead + joining(held, @start, at, id, outcome)
+  }
+}
+
+proof fn sharing_once_filled(
+  before: [Call],
+  after: [Call],
+  id: CallId,
+  outcome: Outcome,
+  at: Int,
+  start: Int,
+) {
+  require are_filled_from(after, before, id, outcome)
+  require 0 <= start <= at < before.size and before[at].target != :promised(id)
+  claim sharing(after, after[at], start, at)
+    == sharing(before, before[at], start, at) + joining(before, start, at, id, outcome)
+  decreases at - start
+
+  if start < at {
+    sharing_once_filled(before, after, id, outcome, at, start + 1)
+  }
+}

@@ -418,7 +418,10 @@ fn next_ending(edit pipeline: Pipeline, edit runner: Runner, room: Room) -> (Cal
 
   claim are_among(pipeline.held, old pipeline.held)
   claim took_turns(old pipeline.held, pipeline, if result is some((id, _)) { id } else { none })
-  claim if result is some((id, ending)) { is_fair(as_outcome(id, ending), id, old pipeline.held) }
+  claim if result is some((id, ending)) and as_outcome(id, ending) returns outcome {
+    is_fair(outcome, id, old pipeline.held)
+  }
+
   claim if result is none {
     every at in 0..pipeline.held.size { not is_due(pipeline.held, at) }
   }

@@ -12,6 +12,15 @@ pub fn rebuilt<K: Key + Copy + Owned, V: Copy + Owned>(rows: Table<K, V>) -> Tab
   claim every key: K { identical(result.get(key), rows.get(key)) }
 
   var fresh = Table<K, V>()
-  for key in rows.keys() { fresh.put(key, rows.at(key)) }
+  keys = rows.keys()
+  prove every key: K { keys.has(key) or not rows.has(key) }
+  for at, key in keys {
+    invariant every other: K {
+      identical(fresh.get(other), if keys[..at].has(other) { rows.get(other) } else { none })
+    }
+
+    fresh.put(key, rows.at(key))
+  }
+
   fresh
 }

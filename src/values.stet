@@ -63,6 +63,8 @@ pub fn ObjectList.has_any_of(self, ids: IdSet) -> Bool {
 fn ObjectList.overlaps(self, other: ObjectList) -> Bool {
   claim result == any object: Object { @objects.has(object) and other.objects.has(object) }
 
+  prove every object in @objects.value { @ids.contains(object.id) }
+  prove every object in other.objects.value { other.ids.contains(object.id) }
   @ids.overlaps(other.ids.value) and @objects[0].kind == other.objects[0].kind
 }
 
