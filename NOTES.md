@@ -13,7 +13,7 @@
 6. While I'm connected, each of my calls gets exactly one answer.
 7. When `move_to` succeeds, the card is at that moment on a board that anyone can open.
 8. While I keep to the protocol and read my replies, what other callers hold may get my call
-   refused, but never gets my connection reset.
+   refused, but never gets my connection reset. I may always be 64 KB ahead of what I've read.
 9. A call with `each` happens to all of its objects or to none, and no caller ever sees it half done.
 10. While I can name a list, or have an unanswered call on it, its objects work, whatever anyone
     else does.
@@ -67,7 +67,6 @@
   room, and have everyone's additions refused until they let go.
 - A connection that holds a handle, a result or an unanswered call may be silent forever. Any other
   is closed after a minute, as is one that takes a minute to send a line or reads nothing for one.
-- A caller may send 4 MB ahead of the replies that it has read. Beyond that, it has to read.
 - After a caller closes its sending side, its calls still run and are answered. The server can't
   tell that from a disconnect until it writes, or for about two minutes. Until then, a departed
   caller that's owed an answer keeps its place and its objects, and its held calls may still run.

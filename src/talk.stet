@@ -8,8 +8,11 @@ import ./wire
 
 const max_line_size = 8 << 10
 const max_write = 64 << 10
-const batch_size = 60 << 10     // Replies are written once there are this many bytes, or no more.
-const max_read_ahead = 4 << 20  // A caller may send this much before it reads any reply.
+const batch_size = 60 << 10  // Replies are written once there are this many bytes, or no more.
+
+// A caller may send this much before it reads any reply. There's no room to promise it to everyone,
+// and from 60% of the memory limit, the listener stops at 64 KB.
+const max_read_ahead = 4 << 20
 
 pub const options: listener.Options = listener.Options {
   shutdown_timeout: 4s,

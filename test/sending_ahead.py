@@ -6,7 +6,7 @@ from harness import (LONG_NAME, hold_long_texts, make_board, make_memory_full, m
                      open_board, small_server)
 
 # What a caller is promised.
-ALWAYS = 4 << 20
+ALWAYS = 64 << 10
 WITH_ROOM = 4 << 20
 
 
