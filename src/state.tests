@@ -28,3 +28,33 @@ test "a client leaves nothing behind, and takes nothing from others if its clean
   free_garbage()
   expect shared_state.read(Shared, state => state.object_count() == 0 and state.clients.is_empty())
 }
+
+test "once most of their rows have gone, the tables shrink, and lose nothing" {
+  ann = join()
+  bo = join()
+  :done(:object(board)) =
+    perform(ann, :add(root.id, :board, "Launch")) else panic("no board was made")
+  _ = perform(ann, :wait(board.object.id, :column, "Done", 1m))
+  for number in 0..1100 {
+    caller = Waiter { ..bo, call: CallId(number) }
+    :done(:object(other)) = perform(bo, :add(root.id, :board, "Other")) else panic("none was made")
+    _ = perform(caller, :wait(other.object.id, :column, "Done", 1m))
+    _ = perform(bo, :remove(other.object.id))
+  }
+
+  leave(bo.client)
+  free_garbage()
+  expect sparse_tables() == 2
+  shrink_tables()
+  expect sparse_tables() == 0
+  expect perform(ann, :find(root.id, :board, "Launch")) == :done(:object(board))
+  _ = perform(ann, :add(board.object.id, :column, "Done"))
+  expect shared_state.read(Shared, state => state.has_arrival(ann.client))
+}
+
+fn sparse_tables() -> Int {
+  shared_state.read(Shared, state => {
+    Int(state.boards.memory_to_shrink() is not none)
+      + Int(state.waits.memory_to_shrink() is not none)
+  })
+}
