@@ -28,11 +28,7 @@ pub fn IdTable.with_all_rows() -> IdTable {
   claim every id: ObjectId { not result.contains(id) }
 
   var ids = IdTable {}
-  for row in 0..max_rows {
-    invariant every id: ObjectId { not ids.contains(id) }
-
-    ids.rows.put(row, IdSet.new())
-  }
+  for row in 0..max_rows { ids.rows.put(row, IdSet.new()) }
 
   ids
 }

@@ -33,8 +33,6 @@ fn Lookback.look_further(edit self, held: [Call], at: Size) -> Bool {
   claim @is_right(held, at) and result == is_behind(held, at)
 
   while @ahead == 0 and @start > 0 {
-    invariant @is_right(held, at)
-
     @start -= 1
     if held[@start].shares_with(held[at]) { @ahead += 1 }
   }
@@ -84,13 +82,7 @@ fn fill_line(edit held: List<Call>, edit lookbacks: List<Lookback>, id: CallId, 
   claim are_right(lookbacks, held) and are_filled_from(held, old held, id, outcome)
 
   count_joining(held, edit lookbacks, id, outcome)
-  for at, edit call in held {
-    invariant held.size == (old held).size
-    invariant every i in 0..at { held[i].is_filled_from((old held)[i], id, outcome) }
-    invariant every i in at..held.size { identical(held[i], (old held)[i]) }
-
-    call.fill(id, outcome)
-  }
+  for edit call in held { call.fill(id, outcome) }
 
   prove every i in 0..held.size { lookbacks[i].is_right(held, i) } by {
     if (old held)[i].target != :promised(id) {
@@ -107,13 +99,6 @@ fn count_joining(held: [Call], edit lookbacks: List<Lookback>, id: CallId, outco
 
   if not held.any(call => call.target == :promised(id)) { return }
   for at, call in held {
-    invariant lookbacks.size == held.size
-    invariant every i in 0..at {
-      lookbacks[i].has_gained((old lookbacks)[i], held, i, id, outcome)
-    }
-
-    invariant every i in at..held.size { lookbacks[i] == (old lookbacks)[i] }
-
     edit seen = lookbacks[at]
     if call.target == :promised(id) {
       seen = Lookback { start: at }

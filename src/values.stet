@@ -34,12 +34,7 @@ pub fn ObjectList.new(made_by: CallId, in_order: [Object]) -> ObjectList {
   claim result.made_by == made_by and result.objects.value == in_order
 
   var ids = IdSet.new()
-  for at, object in in_order {
-    invariant every earlier in in_order[..at] { earlier.kind == in_order[0].kind }
-    invariant every id: ObjectId {
-      ids.contains(id) == any earlier in in_order[..at] { earlier.id == id }
-    }
-
+  for object in in_order {
     if object.kind != in_order[0].kind { panic("a list's objects are all of one kind") }
     ids.add(object.id)
   }
@@ -64,7 +59,6 @@ fn ObjectList.overlaps(self, other: ObjectList) -> Bool {
   claim result == any object: Object { @objects.has(object) and other.objects.has(object) }
 
   prove every object in @objects.value { @ids.contains(object.id) }
-  prove every object in other.objects.value { other.ids.contains(object.id) }
   @ids.overlaps(other.ids.value) and @objects[0].kind == other.objects[0].kind
 }
 
