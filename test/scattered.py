@@ -1,0 +1,69 @@
+#!/usr/bin/env python3
+"""Callers of the built server hold objects that were made far apart, which takes the most memory."""
+import time
+
+from harness import (HOUR, hold_long_texts, make_board, make_memory_short, open_board,
+                     small_server)
+
+
+def scatter(name, count):
+    """Makes a column of so many cards, with 63 others made and removed between each two."""
+    ann, board = open_board()
+    others = ann.make("root", "create_board", "Others")
+    for number in range(63):
+        ann.make(others, "add_column", f"{number}")
+    ann.make(board, "add_column", name)
+    for _ in range(count // 1000):
+        bo, its_board = open_board()
+        column = bo.make(its_board, "find_column", name)
+        columns, _ = bo.keep(bo.make("root", "open_board", "Others"), "columns")
+        for _ in range(1000):
+            bo.call(column, "add_card", "x")
+            bo.call(columns, "add_card", "x")
+        bo.flush()
+        assert all(b'"ok"' in bo.lines.readline() for _ in range(2000))
+        bo.close()
+    assert "ok" in ann.ask(others, "remove")
+    ann.close()
+    time.sleep(1)
+
+
+def one_call_ends_everyones_waits(is_nearly_short):
+    """It hands each of them many objects, and is carried out or refused."""
+    make_board({"Done": 0})
+    for name in "ABCDE":
+        scatter(name, 3000 if name != "E" else 1000)
+    ann, board = open_board()
+    done = ann.make(board, "find_column", "Done")
+    cards, found = ann.keep(ann.make(board, "find_column", "E"), "cards")
+    for number, card in enumerate(found[:64]):
+        assert "ok" in ann.ask({"handle": card["handle"]}, "rename", f"{number}")
+
+    hoarders = [open_board() for _ in range(24)]
+    for client, its_board in hoarders:
+        for name in "ABCD":
+            client.release(client.keep(client.make(its_board, "find_column", name), "cards")[1])
+        its_done = client.make(its_board, "find_column", "Done")
+        for number in range(64):
+            client.call(its_done, "wait_for_card", f"{number}", HOUR)
+        assert client.ask(its_board, "get_name")["ok"] == "Launch"
+
+    if is_nearly_short:
+        (spare, _), _others = hold_long_texts(300), make_memory_short()
+        spare.reset()
+        time.sleep(1)
+        assert "ok" in ann.ask(done, "rename", "Done")
+    reply = ann.ask(cards, "move_to", done)
+    assert "ok" in reply or (is_nearly_short and reply["error"]["code"] == "over_limit")
+    for client, its_board in hoarders:
+        assert all("ok" in each for each in client.replies(64 if "ok" in reply else 0))
+        assert client.ask(its_board, "get_name")["ok"] == "Launch"
+
+
+def main():
+    for is_nearly_short in [True, False]:
+        with small_server(64):
+            one_call_ends_everyones_waits(is_nearly_short)
+
+
+main()
