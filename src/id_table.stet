@@ -89,5 +89,8 @@ pub fn IdTable.remove(edit self, id: ObjectId) {
   @size -= 1
 }
 
-// A change needs room for about five copies of each row that it edits.
-pub fn IdTable.memory_to_edit(self) -> Int { 5 * @rows.keys().sum(row => @rows.at(row).bytes()) }
+// About what it takes to add so many ids. A change needs room for five copies of each row that it
+// edits.
+pub fn IdTable.memory_to_add(self, count: Size) -> Int {
+  5 * @rows.keys().sum(row => @rows.at(row).bytes()) * min(count, max_rows) / max_rows
+}

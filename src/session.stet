@@ -385,6 +385,8 @@ pub fn Session.next_reply(edit self, level: Level) -> Reply? {
 
   (id, ending) = try next_ending(edit @pipeline, edit @runner, @room(level))
   outcome = as_outcome(id, ending)
+
+  // allow(slow-guard): settling goes through the held calls anyway.
   @pipeline.settle(id, outcome)
   if outcome is :value(:list(list)) {
     @lists.add(list, is_forgotten: not @pipeline.results.has(id))

@@ -9,7 +9,7 @@ import ./id_table { IdTable }
 import ./memory
 import ./methods { Command, Method }
 import ./values {
-  Answer, CallId, Cause, ClientId, Kind, Named, Object, ObjectId, objects_in, root, Value,
+  Answer, CallId, Cause, ClientId, Kind, Limit, Named, Object, ObjectId, objects_in, root, Value,
 }
 import ./waits { Sought, Waiter, Waits }
 
@@ -190,7 +190,7 @@ fn has_garbage() -> Bool {
 // The most bytes that it takes to answer a list, or to tell the waiters of an object.
 pub fn State.memory_to_perform(self, client: ClientId, command: Command) -> Int {
   if command is :list(parent) {
-    return @boards.memory_to_list(parent) + @memory_to_hold_more(client)
+    return @boards.memory_to_list(parent) + @memory_to_hold(client, Limit.children.max)
   }
 
   @memory_to_tell(@brought_about_by(command) else return 0)
@@ -198,13 +198,13 @@ pub fn State.memory_to_perform(self, client: ClientId, command: Command) -> Int 
 
 // The most bytes that it takes to carry out the call and answer it. test/each.py checks that.
 pub fn State.memory_to_perform_each(self, client: ClientId, call: EachCall) -> Int fails Cause {
-  var bytes = @memory_to_hold_more(client) + memory_per_entry * call.objects.size
+  var bytes = @memory_to_hold(client, Limit.answer.max) + memory_per_entry * call.objects.size
   var counts = Map<Object, Int>()
   for object in call.objects { counts.increment(object) }
 
   // However many objects share a parent or a name, that row is copied once, and those waits end
   // once.
-  var parents = Set<ObjectId>(), awaited = Set<Sought>()
+  var parents = Set<ObjectId>(), awaited = Set<Sought>(), told = Set<ClientId>()
   for object, times in counts {
     command = call.command(object)
     bytes += @memory_for_entries(command, times)
@@ -218,9 +218,11 @@ pub fn State.memory_to_perform_each(self, client: ClientId, call: EachCall) -> I
         and @waits.count(sought) > 0
         and awaited.add(sought) {
       bytes += @memory_to_tell(sought)
+      for waiter in @waits.waiters(sought) { told.add(waiter.client) }
     }
   }
 
+  for other in told { bytes += @memory_to_hold(other, awaited.size) }
   for parent in parents { bytes += @boards.memory_to_edit(parent) }
   bytes
 }
@@ -240,8 +242,8 @@ fn State.memory_for_entries(self, command: Command, times: Int) -> Int {
   }
 }
 
-fn State.memory_to_hold_more(self, client: ClientId) -> Int {
-  @clients.at(client).held.memory_to_edit()
+fn State.memory_to_hold(self, client: ClientId, count: Size) -> Int {
+  @clients.at(client).held.memory_to_add(count)
 }
 
 // What the waits that this command would end are waiting for.

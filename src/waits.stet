@@ -66,6 +66,10 @@ pub fn Waits.take_waiters(edit self, sought: Sought) -> List<Waiter> {
 
 pub fn Waits.count(self, sought: Sought) -> Int { @by_sought.get(sought)?.size() else 0 }
 
+pub fn Waits.waiters(self, sought: Sought) -> List<Waiter> {
+  @by_sought.get(sought)?.keys() else []
+}
+
 pub fn Waits.calls_of(self, client: ClientId) -> List<CallId> {
   @by_client.get(client)?.keys() else []
 }
