@@ -1,4 +1,6 @@
 # Reviews
+Each review describes the code as it was then. Of their bugs, the third review's last two are still
+open, and its first is mended only as far as README.md says, under "When memory is short".
 
 ## 2027-01-06, at 9d3958a: three bugs
 I read the code and its claims, and ran the built server. These showed nothing wrong:

@@ -1,5 +1,5 @@
 #!/usr/bin/env python3
-"""Callers of the built server hold objects that were made far apart, which takes the most memory."""
+"""The built server's callers hold objects that were made far apart, which takes more memory."""
 import time
 
 from harness import (HOUR, hold_long_texts, make_board, make_memory_short, open_board,
