@@ -21,7 +21,8 @@ def scatter(name, count):
             bo.call(column, "add_card", "x")
             bo.call(columns, "add_card", "x")
         bo.flush()
-        assert all(b'"ok"' in bo.lines.readline() for _ in range(2000))
+        for _ in range(2000):
+            assert b'"ok"' in (line := bo.lines.readline()), line
         bo.close()
     assert "ok" in ann.ask(others, "remove")
     ann.close()
@@ -31,17 +32,17 @@ def scatter(name, count):
 def one_call_ends_everyones_waits(is_nearly_short):
     """It hands each of them many objects, and is carried out or refused."""
     make_board({"Done": 0})
-    for name in "ABCDE":
-        scatter(name, 3000 if name != "E" else 1000)
+    for name in "ABCDEFG":
+        scatter(name, 2000 if name != "G" else 1000)
     ann, board = open_board()
     done = ann.make(board, "find_column", "Done")
-    cards, found = ann.keep(ann.make(board, "find_column", "E"), "cards")
+    cards, found = ann.keep(ann.make(board, "find_column", "G"), "cards")
     for number, card in enumerate(found[:64]):
         assert "ok" in ann.ask({"handle": card["handle"]}, "rename", f"{number}")
 
     hoarders = [open_board() for _ in range(24)]
     for client, its_board in hoarders:
-        for name in "ABCD":
+        for name in "ABCDEF":
             client.release(client.keep(client.make(its_board, "find_column", name), "cards")[1])
         its_done = client.make(its_board, "find_column", "Done")
         for number in range(64):
