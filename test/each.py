@@ -131,7 +131,7 @@ def calls_as_memory_fills(name, count):
     heavy = ballast.make("root", "create_board", "Heavy")
     cards, reply = keep(ann, doing, "cards")
     assert is_given(reply, count)
-    moves = []
+    handles, moves = [{"handle": card["handle"]} for card in reply["ok"]], []
     for number in range(100):
         added, reply = keep(ann, cards, "attach_checklist", name)
         if is_given(reply, count):
@@ -140,8 +140,12 @@ def calls_as_memory_fills(name, count):
             ann.unsent += [{"release": entry["handle"]} for entry in reply["ok"]]
             ann.replies(count)
         ann.forget_since(added["each"])
-        for call in [("get_name",), ("rename", WORST_NAME), ("rename", name), ("remove",)]:
-            is_given(ann.ask(cards, *call), count)
+        is_given(ann.ask(cards, "get_name"), count)
+        renames = [is_given(ann.ask(cards, "rename", new), count) for new in [WORST_NAME, name]]
+        if renames == [True, False] and name != WORST_NAME:
+            # The long names may leave no room to undo that in one call.
+            assert all("ok" in ann.ask(card, "rename", name) for card in handles)
+        is_given(ann.ask(cards, "remove"), count)
         moves.append(is_given(ann.ask(cards, "move_to", later), count))
         column = ballast.ask(heavy, "add_column", f"{number}")
         if "error" in column:
