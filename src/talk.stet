@@ -19,6 +19,10 @@ pub const options: listener.Options = listener.Options {
   request_read_timeout: 60s,
   files_per_connection: 0,
   memory_per_connection: 1 << 20,  // enough for a busy caller, though not for one at every quota
+
+  // By default, busy callers run one after another, so one that needs a second turn would wait for
+  // all of the others to finish.
+  queues_new_callers: false,
 }
 
 // The caller broke the protocol. It may be speaking some other one, so its later lines mustn't run.

@@ -73,7 +73,8 @@ def waits_begin_together():
     """One new column lets thousands of held waits begin, and each searches a full column."""
     make_board({"A": 0})
     ann, board = open_board()
-    fill(ann, ann.make(board, "find_column", "A"), 10_000, LONG_NAME)
+    column = ann.make(board, "find_column", "A")
+    fill(ann, column, 10_000, LONG_NAME)
     callers = [open_board() for _ in range(16)]
     for caller, its_board in callers:
         its_a = caller.make(its_board, "find_column", "A")
@@ -84,6 +85,11 @@ def waits_begin_together():
         assert "ok" in caller.ask(its_board, "get_name")
     with bystander():
         ann.make(board, "add_column", LONG_NAME[1:] + "y")
+        time.sleep(0.2)
+        with within(1):  # Ann's batch needs several turns, and gets them while the others are busy.
+            for _ in range(20):
+                ann.call(column, "find_card", LONG_NAME[1:] + "z")
+            assert all(reply["error"]["code"] == "not_found" for reply in ann.replies(20))
         for caller, its_board in callers:
             caller.call(its_board, "get_name")
             assert caller.replies(3)[-1]["ok"] == "Launch"
