@@ -7,9 +7,9 @@ import pathlib
 import sys
 
 sys.path.insert(0, str(pathlib.Path(__file__).parent.parent / "test"))
-from harness import running_server, take_every_place, wait_for_places
+from harness import small_server, take_every_place, wait_for_places
 
-with running_server(STET_MEMORY=str(64 << 20)):
+with small_server(64):
     clients = take_every_place()
     for client in clients:
         client.close()

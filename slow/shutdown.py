@@ -13,7 +13,7 @@ with running_server() as server:
     ann = Client()
     board = ann.make("root", "create_board", "Wide")
     for number in range(9):
-        fill(ann, ann.make(board, "add_column", f"{number}"), 10_000, "x")
+        fill(ann, ann.make(board, "add_column", f"{number}"), ["x"] * 10_000)
 
     clients = [Client() for _ in range(60)]
     for client in clients:

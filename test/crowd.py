@@ -1,12 +1,11 @@
 #!/usr/bin/env python3
 """A crowd fills the built server's memory in each way that the protocol allows, and in pairs of
 ways. Nobody is reset, and a bystander who holds a lot, but forgets as she goes, is still served."""
-from harness import LONG_NAME, Client, is_closing_line, small_server
+from harness import HOUR, LONG_NAME, Client, each, is_closing_line, is_given, small_server
 
 CROWD = 28  # A 64 MB server has places for few more.
 COLUMNS, CARDS = 100, 90
 BOARD, COLUMN = {"handle": 1}, {"handle": 2}
-HOUR = 3_600_000
 
 
 # Each way to hold memory yields whenever it's the others' turn, so they all grow in step. Taken
@@ -70,8 +69,8 @@ def listed_handles(client):
 def kept_lists(client):
     columns = client.call(BOARD, "columns")
     for _ in range(9):
-        every_card = client.call({"each": columns["result"]}, "cards")
-        client.call({"each": every_card["result"]}, "get_name")
+        every_card = client.call(each(columns), "cards")
+        client.call(each(every_card), "get_name")
         yield
 
 
@@ -144,7 +143,7 @@ def crowd_holds(*ways):
 
     # This ends all the waits for a card at once, and starts the calls that were held for them.
     reply = ann.ask(card, "move_to", COLUMN)
-    assert "ok" in reply or (waits in ways and reply["error"]["code"] == "over_limit")
+    assert is_given(reply) or waits in ways
     for _ in range(2):
         crowd = take_turn(crowd, ann_works)
 
@@ -163,8 +162,7 @@ def waits_end_together(name):
             client.forget_since(client.last_id - 998)
         assert take_turn(crowd) == crowd
         moves.append(ann.ask(card, "move_to", COLUMN))
-        if "error" in moves[-1]:
-            assert moves[-1]["error"]["code"] == "over_limit"
+        if not is_given(moves[-1]):
             assert "ok" in ann.ask(elsewhere, "find_card", name)
             assert "ok" in ann.ask(COLUMN, "remove")
             assert ann.ask(card, "move_to", COLUMN)["error"]["code"] == "removed"

@@ -5,7 +5,7 @@ from harness import make_board, open_board, running_server, within
 
 def many_lists_are_forgotten(order, releases_first):
     """In whatever order 500 large lists were made and are let go of, that's soon over."""
-    make_board({"A": 10_000, "B": 10_000})
+    make_board({"A": ["x"] * 10_000, "B": ["x"] * 10_000})
     ann, board = open_board()
     columns = {name: ann.make(board, "find_column", name) for name in "AB"}
     for name in order:

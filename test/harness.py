@@ -10,8 +10,11 @@ import threading
 import time
 
 PORT = int(os.environ["PORT"])
-LONG_NAME = "x" * 256
 HOUR = 3_600_000
+LONG_NAME = "x" * 256
+WORST_NAME = '"' * 256  # It's twice as long in JSON.
+SHORT_OF_MEMORY = "the server is short of memory"
+USUAL_COLUMNS = ["To do", "Doing", "Done"]
 
 
 class Client:
@@ -43,18 +46,21 @@ class Client:
     def make(self, on, method, name):
         return {"handle": self.ask(on, method, name)["ok"]["handle"]}
 
+    def find_columns(self, board, names):
+        return [self.make(board, "find_column", name) for name in names]
+
     def keep(self, on, method, *args):
         """Makes a call whose list isn't forgotten. Returns `each` of that, and its objects."""
-        return {"each": self.call(on, method, *args)["result"]}, self.replies(1)[0]["ok"]
+        return each(self.call(on, method, *args)), self.replies(1)[0]["ok"]
 
     def release(self, objects):
         """Gives back one reference to each, and returns how many are left of each."""
-        self.unsent += [{"release": each["handle"]} for each in objects]
+        self.unsent += [{"release": one["handle"]} for one in objects]
         return [reply["left"] for reply in self.replies(len(objects))]
 
     def flush(self):
         if self.unsent:
-            self.socket.sendall("".join(json.dumps(each) + "\n" for each in self.unsent).encode())
+            self.socket.sendall("".join(json.dumps(one) + "\n" for one in self.unsent).encode())
         self.unsent = []
 
     def close(self):
@@ -70,29 +76,49 @@ class Client:
         return [json.loads(self.lines.readline()) for _ in range(count)]
 
 
-def fill(client, column, count, name):
+def each(result):
+    return {"each": result["result"]}
+
+
+def is_given(reply, size=None):
+    """If it isn't, it has to have been refused for a lack of memory. `size` is a list's length."""
+    if "ok" in reply:
+        assert size is None or len(reply["ok"]) == size
+    else:
+        assert reply["error"]["code"] == "over_limit"
+        assert reply["error"]["message"] == SHORT_OF_MEMORY
+    return "ok" in reply
+
+
+def fill(client, column, names):
     """Adds cards in batches, and sends them all before it reads any reply."""
-    for start in range(0, count, 1000):
+    for start in range(0, len(names), 1000):
         first_id = client.last_id + 1
-        for _ in range(min(1000, count - start)):
+        for name in names[start:start + 1000]:
             client.call(column, "add_card", name)
         client.forget_since(first_id)
-    return client.replies(count)
+    return client.replies(len(names))
 
 
-def make_board(sizes):
-    """Makes the board Launch, with a column of so many cards for each name, and disconnects."""
-    for number, (name, size) in enumerate(sizes.items()):
-        maker = Client()
-        board = maker.make("root", "open_board" if number else "create_board", "Launch")
-        column = maker.make(board, "add_column", name)
-        assert all("ok" in reply for reply in fill(maker, column, size, "x"))
+def make_board(columns, name="Launch"):
+    """Makes a board that nobody holds. `columns` has the names of each column's cards."""
+    maker = Client()
+    maker.make("root", "create_board", name)
+    maker.close()
+    for column, cards in columns.items():
+        maker, board = open_board(name)
+        replies = fill(maker, maker.make(board, "add_column", column), cards)
+        assert all("ok" in reply for reply in replies)
         maker.close()
 
 
-def open_board(buffer_size=None):
+def usual_columns(doing):
+    return dict(zip(USUAL_COLUMNS, [["Ship", "Test"], doing, ["Plan"]]))
+
+
+def open_board(name="Launch", buffer_size=None):
     client = Client(buffer_size)
-    return client, client.make("root", "open_board", "Launch")
+    return client, client.make("root", "open_board", name)
 
 
 @contextlib.contextmanager
@@ -183,7 +209,7 @@ def wait_for_room():
 def waiting_client():
     """Returns a client that has begun an hour's wait, or None if the server is full."""
     client = Client()
-    client.call("root", "wait_for_board", "Never", 3_600_000)
+    client.call("root", "wait_for_board", "Never", HOUR)
     return None if client.ask("root", "boards").get("closing") == "full" else client
 
 

@@ -4,7 +4,7 @@ from harness import HOUR, bystander, make_board, open_board, running_server, wit
 
 
 def each_column_waits_for_its_last_card(columns, size):
-    make_board({f"{number}": size for number in range(columns)})
+    make_board({f"{number}": ["x"] * size for number in range(columns)})
     (ann, board), (bo, its_board), kept = open_board(), open_board(), []
     for number in range(columns):
         cards, found = ann.keep(ann.make(board, "find_column", f"{number}"), "cards")
@@ -25,7 +25,7 @@ def each_column_waits_for_its_last_card(columns, size):
 
 
 def two_long_lines():
-    make_board({"A": 10_000, "B": 10_000})
+    make_board({"A": ["x"] * 10_000, "B": ["x"] * 10_000})
     ann, board = open_board()
     a, _ = ann.keep(ann.make(board, "find_column", "A"), "cards")
     column, lists = ann.make(board, "find_column", "B"), []

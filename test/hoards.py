@@ -3,13 +3,8 @@
 import itertools
 import time
 
-from harness import (HOUR, Client, make_board, make_memory_full, make_memory_short, open_board,
-                     small_server)
-
-
-def is_given(reply):
-    assert "ok" in reply or reply["error"]["code"] == "over_limit"
-    return "ok" in reply
+from harness import (HOUR, Client, is_given, make_board, make_memory_full, make_memory_short,
+                     open_board, small_server)
 
 
 def hoard(columns):
@@ -41,8 +36,8 @@ def others_are_served(ann, card):
 
 
 def each_gets_one_more(is_waiting):
-    columns = {f"{number}": 1023 if number else 1022 for number in range(32)}
-    make_board({**columns, "Extra": 0})
+    columns = {f"{number}": ["x"] * (1023 if number else 1022) for number in range(32)}
+    make_board({**columns, "Extra": []})
     ann, card = small_holder()
     hoarders = [hoard(columns) for _ in range(34)]
     assert all(hoarders)
@@ -63,8 +58,8 @@ def each_gets_one_more(is_waiting):
 def all_grow_when_memory_is_short(count):
     """However many objects callers hold, there's room for the 100 more that each may find. Tables
     tend to double at a power of two, so they begin just below one."""
-    columns = {f"{number}": count // 32 - 2 for number in range(32)}
-    make_board({**columns, **{f"Extra {number}": 0 for number in range(100)}})
+    columns = {f"{number}": ["x"] * (count // 32 - 2) for number in range(32)}
+    make_board({**columns, **{f"Extra {number}": [] for number in range(100)}})
     ann, card = small_holder()
     hoarders = list(itertools.islice(iter(lambda: hoard(columns), None), 16))
     _ballast = make_memory_short(), make_memory_full()

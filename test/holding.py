@@ -3,13 +3,7 @@
 import json
 import time
 
-from harness import LONG_NAME, Client, is_closing_line, small_server
-
-
-def open_together(count, name):
-    Client().make("root", "create_board", name)
-    clients = [Client() for _ in range(count)]
-    return [(client, client.make("root", "open_board", name)) for client in clients]
+from harness import LONG_NAME, Client, is_closing_line, make_board, open_board, small_server
 
 
 def outcome(reply):
@@ -26,7 +20,8 @@ def replies_until_closed(client, count):
 
 
 def held_calls_with_long_texts():
-    callers = open_together(20, "Launch")
+    make_board({})
+    callers = [open_board() for _ in range(20)]
     for client, _ in callers:
         board = client.call("root", "wait_for_board", "Never", 5000)
         for _ in range(998):
@@ -42,7 +37,8 @@ def held_calls_with_long_texts():
 
 
 def kept_names():
-    callers = open_together(40, LONG_NAME)
+    make_board({}, LONG_NAME)
+    callers = [open_board(LONG_NAME) for _ in range(40)]
     for client, board in callers:
         for _ in range(9990):
             client.call(board, "get_name")
@@ -57,7 +53,8 @@ def kept_names():
 
 def forgetting_makes_room():
     """Each caller forgets all but one of its results. There's no room for all that they had."""
-    for client, board in open_together(60, "Launch"):
+    make_board({})
+    for client, board in [open_board() for _ in range(60)]:
         for _ in range(9990):
             client.call(board, "is_done")
         assert len(replies_until_closed(client, 9990)) == 9990
@@ -68,7 +65,8 @@ def forgetting_makes_room():
 def slow_readers():
     """Once memory is full, callers pause before they read. They're owed different amounts, and
     half of them a closing line too."""
-    holders = open_together(50, LONG_NAME)
+    make_board({}, LONG_NAME)
+    holders = [open_board(LONG_NAME) for _ in range(50)]
     board = holders[0][1]
     readers = [Client(buffer_size=16 << 10) for _ in range(10)]
     for reader in readers:
@@ -94,7 +92,8 @@ def slow_readers():
 
 
 def quotas_in_full():
-    [(ann, board)] = open_together(1, LONG_NAME)
+    make_board({}, LONG_NAME)
+    ann, board = open_board(LONG_NAME)
     for _ in range(9000):
         ann.call(board, "get_name")
     column = ann.call(board, "wait_for_column", "Done", 20000)

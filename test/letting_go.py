@@ -4,13 +4,13 @@ from harness import make_board, open_board, small_server
 
 
 def callers_read_a_board_in_turn():
-    columns = {f"{number}": 1000 for number in range(60)}
+    columns = {f"{number}": ["x"] * 1000 for number in range(60)}
     make_board(columns)
     callers = []
     for _ in range(60):
         callers.append(open_board())
         client, board = callers[-1]
-        held = [client.make(board, "find_column", name) for name in columns]
+        held = client.find_columns(board, columns)
         held += [card for column in held[:] for card in client.ask(column, "cards")["ok"]]
         assert client.release(held) == [0] * 60_060
 

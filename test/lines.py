@@ -10,7 +10,7 @@ COLUMNS, CARDS = 240, 300
 
 def set_up(are_mixed):
     """Cards are made a column at a time, or else one for each column in turn."""
-    make_board({f"{number}": 0 if are_mixed else CARDS for number in range(COLUMNS)})
+    make_board({f"{number}": [] if are_mixed else ["x"] * CARDS for number in range(COLUMNS)})
     ann, board = open_board()
     every_column, columns = ann.keep(board, "columns")
     for _ in range(CARDS if are_mixed else 0):

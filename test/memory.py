@@ -3,9 +3,8 @@
 import time
 from concurrent.futures import ThreadPoolExecutor
 
-from harness import LONG_NAME, Client, fill, small_server, wait_for_room
-
-SHORT_OF_MEMORY = "the server is short of memory"
+from harness import (HOUR, LONG_NAME, SHORT_OF_MEMORY, WORST_NAME, Client, fill, is_given,
+                     open_board, small_server, wait_for_room)
 
 
 def fill_memory(board, name=LONG_NAME):
@@ -14,18 +13,12 @@ def fill_memory(board, name=LONG_NAME):
         filler = Client()
         column = filler.call(filler.call("root", "open_board", board), "add_column", f"{number}")
         filler.replies(2)
-        refusal = fill(filler, column, 2000, name)[-1].get("error")
+        refusal = fill(filler, column, [name] * 2000)[-1].get("error")
         filler.close()
         if refusal:
             assert refusal["message"] == SHORT_OF_MEMORY
             return number
     raise AssertionError("memory never ran short")
-
-
-def remove_board(name):
-    client = Client()
-    assert "ok" in client.ask(client.make("root", "open_board", name), "remove")
-    client.close()
 
 
 def short_of_memory():
@@ -42,8 +35,8 @@ def names_get_longer():
     ann = Client()
     board = ann.make("root", "create_board", "Heavy")
     for number in range(fill_memory("Heavy", "x")):
-        bo = Client()
-        column = bo.make(bo.make("root", "open_board", "Heavy"), "find_column", f"{number}")
+        bo, its_board = open_board("Heavy")
+        column = bo.make(its_board, "find_column", f"{number}")
         for _ in range(2000):
             bo.call(bo.call(column, "find_card", "x"), "rename", LONG_NAME)
         errors = {reply["error"]["message"] for reply in bo.replies(4000) if "error" in reply}
@@ -52,48 +45,45 @@ def names_get_longer():
 
     assert ann.ask(board, "get_name")["ok"] == "Heavy"
     ann.close()
-    remove_board("Heavy")
+    remover, its_board = open_board("Heavy")
+    assert "ok" in remover.ask(its_board, "remove")
+    remover.close()
     wait_for_room()
 
 
 def list_cards(client, column, count):
     """Returns whether the list was given. If it's refused, the client's handle still works."""
-    reply = client.ask(column, "cards")
-    if "ok" in reply:
-        assert len(reply["ok"]) == count
-    else:
-        assert reply["error"]["message"] == SHORT_OF_MEMORY
+    was_given = is_given(client.ask(column, "cards"), count)
     assert "ok" in client.ask(column, "get_name")
-    return "ok" in reply
+    return was_given
 
 
 def many_large_lists():
     ann = Client()
     column = ann.make(ann.make("root", "create_board", "Wide"), "add_column", "Full")
-    fill(ann, column, 10_000, '"' * 256)
-    clients = [Client() for _ in range(30)]
-    columns = [each.make(each.make("root", "open_board", "Wide"), "find_column", "Full")
-               for each in clients]
+    fill(ann, column, [WORST_NAME] * 10_000)
+    clients, boards = zip(*[open_board("Wide") for _ in range(30)])
+    columns = [client.make(board, "find_column", "Full") for client, board in zip(clients, boards)]
     with ThreadPoolExecutor(30) as pool:
         assert any(list(pool.map(list_cards, clients, columns, [10_000] * 30)))
 
 
 def lists_as_memory_fills(name, count):
     """However much is in use, a list is given or refused, even to a caller with many handles."""
-    ann, hoarder = Client(), Client()
+    ann = Client()
     board = ann.make("root", "create_board", "Growing")
-    its_board = hoarder.make("root", "open_board", "Growing")
+    hoarder, its_board = open_board("Growing")
     given = []
     for number in range(50):
-        filler = Client()
-        column = filler.ask(filler.make("root", "open_board", "Growing"), "add_column", f"{number}")
+        filler, fillers_board = open_board("Growing")
+        column = filler.ask(fillers_board, "add_column", f"{number}")
         if "error" in column:
             break
-        replies = fill(filler, {"handle": column["ok"]["handle"]}, count, name)
+        replies = fill(filler, {"handle": column["ok"]["handle"]}, [name] * count)
         filler.close()
         added = sum("ok" in reply for reply in replies)
-        bo = Client()
-        column = bo.make(bo.make("root", "open_board", "Growing"), "find_column", f"{number}")
+        bo, bos_board = open_board("Growing")
+        column = bo.make(bos_board, "find_column", f"{number}")
         given.append(list_cards(bo, column, added))
         bo.close()
         if (number + 1) * count < 100_000:
@@ -111,12 +101,12 @@ def holder_lets_go(let_go, waits=999):
     board = ann.make("root", "create_board", "Ann's")
     columns = [ann.make(board, "add_column", f"{number}") for number in range(3)]
     for column in columns[:2]:
-        fill(ann, column, 10_000, LONG_NAME)
+        fill(ann, column, [LONG_NAME] * 10_000)
     for _ in range(9000):
         ann.call(columns[2], "add_card", LONG_NAME)
     ann.replies(9000)
     for number in range(waits):
-        ann.call("root", "wait_for_board", f"{number}".ljust(256), 3_600_000)
+        ann.call("root", "wait_for_board", f"{number}".ljust(256), HOUR)
     assert "ok" in ann.ask(board, "remove")
 
     bo = Client()
@@ -130,7 +120,7 @@ def holder_lets_go(let_go, waits=999):
         added = 0
         while added < 1000:
             assert time.monotonic() < deadline, "Ann's cards weren't freed"
-            added += sum("ok" in reply for reply in fill(bo, column, 1000 - added, LONG_NAME))
+            added += sum("ok" in reply for reply in fill(bo, column, [LONG_NAME] * (1000 - added)))
             time.sleep(0.05)
     if let_go in (release_and_forget, forget_and_release):
         assert "ok" in ann.ask("root", "open_board", "Heavy")
@@ -158,7 +148,7 @@ def main():
         short_of_memory()
     with small_server(128):
         many_large_lists()
-    for name, count in [("x", 10_000), (LONG_NAME, 4000), ('"' * 256, 10_000)]:
+    for name, count in [("x", 10_000), (LONG_NAME, 4000), (WORST_NAME, 10_000)]:
         with small_server(64):
             lists_as_memory_fills(name, count)
     with small_server(64):

@@ -3,8 +3,7 @@
 let go, it has the room that it would have had anyway, though they're still connected."""
 import time
 
-from harness import (HOUR, LONG_NAME, fill, make_board, make_memory_short, open_board,
-                     small_server)
+from harness import HOUR, LONG_NAME, fill, make_board, make_memory_short, open_board, small_server
 
 CALLERS = 16
 CALLS_PER_MEGABYTE = 128  # Room is counted in held calls of 8 KB.
@@ -64,12 +63,12 @@ def sending_ahead(client, board):
 def removed_cards(client, board):
     """They all stay until every caller has added its own."""
     column = client.make(board, "add_column", f"{id(client)}")
-    client.release([reply["ok"] for reply in fill(client, column, 10_000, "x")])
+    client.release([reply["ok"] for reply in fill(client, column, ["x"] * 10_000)])
     return lambda: client.release([column, client.ask(column, "remove")["ok"]])
 
 
 def room_after(way):
-    make_board({"A": 10_000, "B": 10_000, "Few": 1000})
+    make_board({"A": ["x"] * 10_000, "B": ["x"] * 10_000, "Few": ["x"] * 1000})
     callers = [open_board() for _ in range(CALLERS)]
     for client, board in callers:
         client.call(board, "wait_for_column", "Kept", HOUR)  # So nothing is ever quite empty.

@@ -4,7 +4,8 @@ import itertools
 import socket
 import time
 
-from harness import Client, fill, running_server, take_every_place, wait_for_places, wait_for_room
+from harness import (LONG_NAME, Client, fill, make_board, open_board, running_server, small_server,
+                     take_every_place, wait_for_places, wait_for_room)
 
 
 def many_clients():
@@ -55,8 +56,8 @@ def largest_list():
     board = ann.make("root", "create_board", "Wide")
     column = ann.make(board, "add_column", "Full")
     name = '"' * 128 + "x" * 128
-    assert all("ok" in reply for reply in fill(ann, column, 3000, name))
-    assert all("ok" in reply for reply in fill(ann, column, 7000, name))
+    assert all("ok" in reply for reply in fill(ann, column, [name] * 3000))
+    assert all("ok" in reply for reply in fill(ann, column, [name] * 7000))
     assert ann.ask(column, "add_card", name)["error"]["code"] == "over_limit"
     assert [card["name"] for card in ann.ask(column, "cards")["ok"]] == [name] * 10_000
 
@@ -71,7 +72,7 @@ def long_batch_takes_turns():
     """Bo acts between the first and last calls of Ann's batch, whose replies fit in one write."""
     ann, bo = Client(), Client()
     column = ann.make(ann.make("root", "create_board", "Busy"), "add_column", "Full")
-    fill(ann, column, 10_000, "x" * 256)
+    fill(ann, column, [LONG_NAME] * 10_000)
     board = ann.call("root", "wait_for_board", "Go", 60000)
     ann.call(board, "add_column", "Started")
     name = ann.call(board, "get_name")
@@ -91,10 +92,9 @@ def refused_while_still_sending():
     """A client writes under 4 MB before it reads, and one of its lines is bad. Whether the goodbye
     has to wait depends on how full the socket is by then, so this tries many amounts."""
     name = "r" * 256
-    Client().make("root", "create_board", name)
+    make_board({}, name)
     for count in range(100, 2000, 50):
-        ann = Client(buffer_size=64 << 10)
-        board = ann.make("root", "open_board", name)
+        ann, board = open_board(name, buffer_size=64 << 10)
         for _ in range(count):
             ann.call(board, "get_name")
         ann.unsent += ["oops"] + [" " * 8000] * 300
@@ -110,9 +110,9 @@ def full_server():
     filler, added, refusal = None, 0, None
     for number in range(100):
         if number % 9 == 0:
-            filler = Client()  # The last one's handles go with its connection.
-            its_board = filler.make("root", "open_board", "Huge")
-        replies = fill(filler, filler.make(its_board, "add_column", f"{number}"), 10_000, "x" * 256)
+            filler, its_board = open_board("Huge")  # The last one's handles go with its connection.
+        column = filler.make(its_board, "add_column", f"{number}")
+        replies = fill(filler, column, [LONG_NAME] * 10_000)
         added += sum("ok" in reply for reply in replies)
         refusal = replies[-1].get("error")
         if refusal:
@@ -120,14 +120,14 @@ def full_server():
     assert added > 980_000 and refusal["message"] == "the limit is 1000000 objects on the server"
     filler.close()
 
-    columns = [{"handle": each["handle"]} for each in ann.ask(board, "columns")["ok"]]
+    columns = [{"handle": one["handle"]} for one in ann.ask(board, "columns")["ok"]]
     for column in columns[:10]:
         cards = ann.ask(column, "cards")["ok"]
     assert "100000 handles" in ann.ask(columns[10], "cards")["error"]["message"]
 
     # Handles still work at the limit, and releasing a removed board makes room again.
     assert "ok" in ann.ask(board, "remove")
-    assert ann.ask({"handle": cards[0]["handle"]}, "get_name")["ok"] == "x" * 256
+    assert ann.ask({"handle": cards[0]["handle"]}, "get_name")["ok"] == LONG_NAME
     ann.close()
     wait_for_room()
 
@@ -174,7 +174,7 @@ def main():
         refused_while_still_sending()
         full_server()
         shutdown_with_waiting_clients(server)
-    with running_server(STET_MEMORY=str(64 << 20)):
+    with small_server(64):
         departed_callers()
 
 

@@ -2,7 +2,7 @@
 """The built server's callers hold objects that were made far apart, which takes more memory."""
 import time
 
-from harness import (HOUR, hold_long_texts, make_board, make_memory_short, open_board,
+from harness import (HOUR, hold_long_texts, is_given, make_board, make_memory_short, open_board,
                      small_server)
 
 
@@ -31,7 +31,7 @@ def scatter(name, count):
 
 def one_call_ends_everyones_waits(is_nearly_short):
     """It hands each of them many objects, and is carried out or refused."""
-    make_board({"Done": 0})
+    make_board({"Done": []})
     for name in "ABCDEFG":
         scatter(name, 2000 if name != "G" else 1000)
     ann, board = open_board()
@@ -55,9 +55,9 @@ def one_call_ends_everyones_waits(is_nearly_short):
         time.sleep(1)
         assert "ok" in ann.ask(done, "rename", "Done")
     reply = ann.ask(cards, "move_to", done)
-    assert "ok" in reply or (is_nearly_short and reply["error"]["code"] == "over_limit")
+    assert is_given(reply) or is_nearly_short
     for client, its_board in hoarders:
-        assert all("ok" in each for each in client.replies(64 if "ok" in reply else 0))
+        assert all("ok" in ending for ending in client.replies(64 if "ok" in reply else 0))
         assert client.ask(its_board, "get_name")["ok"] == "Launch"
 
 

@@ -11,7 +11,7 @@ WITH_ROOM = 4 << 20
 
 
 def open_column(buffer_size):
-    client, board = open_board(buffer_size)
+    client, board = open_board(buffer_size=buffer_size)
     client.socket.settimeout(20)
     return client, client.make(board, "find_column", LONG_NAME)
 
@@ -86,7 +86,7 @@ def main():
     for case, *args in [(with_room_to_spare,), (with_and_without_others,),
                         *[(everyone_sends_ahead, way) for way in [short, full, crowd_sends_ahead]]]:
         with small_server(128):
-            make_board({LONG_NAME: 0})
+            make_board({LONG_NAME: []})
             case(*args)
 
 

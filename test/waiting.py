@@ -4,18 +4,17 @@ import itertools
 import json
 import time
 
-from harness import (HOUR, LONG_NAME, bystander, fill, make_board, open_board, running_server,
-                     within)
+from harness import HOUR, LONG_NAME, bystander, fill, make_board, open_board, running_server, within
 
 
 def slow_readers_waits_have_run_out():
-    make_board({"A": 10_000, "Done": 0})
+    make_board({"A": ["x"] * 10_000, "Done": []})
     ann, board = open_board()
     cards, _ = ann.keep(ann.make(board, "find_column", "A"), "cards")
     done = ann.make(board, "find_column", "Done")
     readers = [open_board(buffer_size=16 << 10) for _ in range(80)]
     for reader, its_board in readers:
-        its_a, its_done = [reader.make(its_board, "find_column", name) for name in ["A", "Done"]]
+        its_a, its_done = reader.find_columns(its_board, ["A", "Done"])
         for _ in range(990):
             reader.call(its_done, "wait_for_card", "x", 5000)
         for _ in range(2):
@@ -25,7 +24,7 @@ def slow_readers_waits_have_run_out():
     received = [b""] * len(readers)
     for _ in range(8):
         time.sleep(1)
-        received = [got + each.lines.read(16 << 10) for got, (each, _) in zip(received, readers)]
+        received = [got + one.lines.read(16 << 10) for got, (one, _) in zip(received, readers)]
     with bystander(), within(2):
         assert len(ann.ask(cards, "move_to", done)["ok"]) == 10_000
     assert len(ann.ask(done, "cards")["ok"]) == 10_000
@@ -40,9 +39,9 @@ def slow_readers_waits_have_run_out():
 
 def cards_come(way, name, ms):
     """However 10,000 cards come to a column, and whatever waits are there, it's quick."""
-    make_board({"A": 10_000, "Done": 0})
+    make_board({"A": ["x"] * 10_000, "Done": []})
     ann, board = open_board()
-    a, done = [ann.make(board, "find_column", column) for column in ["A", "Done"]]
+    a, done = ann.find_columns(board, ["A", "Done"])
     cards, _ = ann.keep(a, "cards")
     calls = {"renamed": (cards, "rename", "x"), "moved": (cards, "move_to", done)}
     if way != "moved":
@@ -71,10 +70,10 @@ def cards_come(way, name, ms):
 
 def waits_begin_together():
     """One new column lets thousands of held waits begin, and each searches a full column."""
-    make_board({"A": 0})
+    make_board({"A": []})
     ann, board = open_board()
     column = ann.make(board, "find_column", "A")
-    fill(ann, column, 10_000, LONG_NAME)
+    fill(ann, column, [LONG_NAME] * 10_000)
     callers = [open_board() for _ in range(16)]
     for caller, its_board in callers:
         its_a = caller.make(its_board, "find_column", "A")
