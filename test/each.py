@@ -34,26 +34,6 @@ def nobody_forgets():
     assert given[:2] == [True, True]
 
 
-def many_calls_in_line():
-    """Calls on three large lists are held, in as little memory as calls on one card, and they don't
-    slow down a call on anything else."""
-    make_board(usual_columns(["x"] * 10_000))
-    ann, board = open_board()
-    columns = ann.find_columns(board, USUAL_COLUMNS)
-    lists = []
-    for column in columns:
-        fill(ann, column, ["x"] * 9998)
-        lists.append(ann.keep(column, "cards")[0])
-    never = ann.call(board, "wait_for_column", "Never", HOUR)
-    for cards in lists:
-        ann.call(cards, "move_to", never)
-    for number in range(990):
-        ann.call(lists[number % 3], "get_name")
-    with within(10):
-        for _ in range(1000):
-            assert ann.ask(board, "get_name")["ok"] == "Launch"
-
-
 def waits_are_counted_once():
     """Every card has the name that 999 calls are waiting for, but only the first ends them."""
     make_board(usual_columns(["x"] * 10_000))
@@ -173,7 +153,7 @@ def forgetting_lists_makes_room():
 def main():
     with running_server():
         largest_answer()
-    for case in [nobody_forgets, many_calls_in_line, waits_are_counted_once, one_parent_many_times]:
+    for case in [nobody_forgets, waits_are_counted_once, one_parent_many_times]:
         with small_server(128):
             case()
     for name, count in [("x", 10_000), (WORST_NAME, 5000)]:

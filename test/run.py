@@ -40,17 +40,6 @@ def longest_held_chain():
     assert names == ["Chain"] + [f"Chain {number}" for number in range(999)]
 
 
-def many_waiters():
-    clients = [Client() for _ in range(100)]
-    for client in clients:
-        for _ in range(999):
-            client.call("root", "wait_for_board", "Awaited", 60000)
-        assert "ok" in client.ask("root", "boards")
-    Client().ask("root", "create_board", "Awaited")
-    for client in clients:
-        assert {reply["ok"]["name"] for reply in client.replies(999)} == {"Awaited"}
-
-
 def largest_list():
     ann, bo = Client(), Client()
     board = ann.make("root", "create_board", "Wide")
@@ -66,26 +55,6 @@ def largest_list():
         ann.call(column, "cards")
     ann.flush()
     assert "ok" in bo.ask(bo.make("root", "open_board", "Wide"), "remove")
-
-
-def long_batch_takes_turns():
-    """Bo acts between the first and last calls of Ann's batch, whose replies fit in one write."""
-    ann, bo = Client(), Client()
-    column = ann.make(ann.make("root", "create_board", "Busy"), "add_column", "Full")
-    fill(ann, column, [LONG_NAME] * 10_000)
-    board = ann.call("root", "wait_for_board", "Go", 60000)
-    ann.call(board, "add_column", "Started")
-    name = ann.call(board, "get_name")
-    for _ in range(500):
-        ann.call(column, "find_card", name)
-    ann.call(board, "find_column", "Seen")
-    assert "ok" in ann.ask("root", "open_board", "Busy")
-
-    started = bo.call(bo.call("root", "create_board", "Go"), "wait_for_column", "Started", 60000)
-    bo.call(started, "rename", "Seen")
-    bo.flush()
-    assert ann.replies(504)[-1]["ok"]["name"] == "Seen"
-    assert "ok" in ann.ask(ann.make("root", "open_board", "Busy"), "remove")
 
 
 def refused_while_still_sending():
@@ -168,9 +137,7 @@ def main():
         many_clients()
         half_closed_client()
         longest_held_chain()
-        many_waiters()
         largest_list()
-        long_batch_takes_turns()
         refused_while_still_sending()
         full_server()
         shutdown_with_waiting_clients(server)

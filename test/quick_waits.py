@@ -1,13 +1,27 @@
 #!/usr/bin/env python3
-"""Callers of the built server have many waits, and those hold up nobody else."""
+"""However many waits callers have, those hold up nobody else."""
 import itertools
 import json
 import time
 
-from harness import HOUR, LONG_NAME, bystander, fill, make_board, open_board, running_server, within
+from harness import (HOUR, LONG_NAME, Client, bystander, fill, make_board, open_board,
+                     running_server, within)
+
+
+def many_waiters():
+    """One new board ends nearly 100,000 waits."""
+    clients = [Client() for _ in range(100)]
+    for client in clients:
+        for _ in range(999):
+            client.call("root", "wait_for_board", "Awaited", 60000)
+        assert "ok" in client.ask("root", "boards")
+    Client().ask("root", "create_board", "Awaited")
+    for client in clients:
+        assert {reply["ok"]["name"] for reply in client.replies(999)} == {"Awaited"}
 
 
 def slow_readers_waits_have_run_out():
+    """Their connections are too busy writing to end those waits, and then the cards come."""
     make_board({"A": ["x"] * 10_000, "Done": []})
     ann, board = open_board()
     cards, _ = ann.keep(ann.make(board, "find_column", "A"), "cards")
@@ -69,7 +83,7 @@ def cards_come(way, name, ms):
 
 
 def waits_begin_together():
-    """One new column lets thousands of held waits begin, and each searches a full column."""
+    """One new column lets thousands of queued waits begin, and each searches a full column."""
     make_board({"A": []})
     ann, board = open_board()
     column = ann.make(board, "find_column", "A")
@@ -95,7 +109,7 @@ def waits_begin_together():
 
 
 def main():
-    for case in [slow_readers_waits_have_run_out, waits_begin_together]:
+    for case in [many_waiters, slow_readers_waits_have_run_out, waits_begin_together]:
         with running_server():
             case()
     for way, (name, ms) in itertools.product(["added", "renamed", "moved"],
