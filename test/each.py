@@ -1,8 +1,7 @@
 #!/usr/bin/env python3
 """Aims calls at the largest lists of the built server, with room to spare and without."""
 from harness import (HOUR, LONG_NAME, USUAL_COLUMNS, WORST_NAME, Client, each, fill, is_given,
-                     make_board, open_board, running_server, small_server, usual_columns,
-                     wait_for_room, within)
+                     make_board, open_board, running_server, small_server, usual_columns, within)
 
 
 def largest_answer():
@@ -124,32 +123,6 @@ def repeats_as_memory_fills(name, count):
     assert ann.ask(doing, "get_name")["ok"] == name
 
 
-def forgetting_lists_makes_room():
-    """Only Ann's lists keep the cards that have filled memory. She forgets them all at once."""
-    ann = Client()
-    board = ann.make("root", "create_board", "Heavy")
-    lists = []
-    while "ok" in (reply := ann.ask(board, "add_column", f"{len(lists)}")):
-        column = {"handle": reply["ok"]["handle"]}
-        filler, its_board = open_board("Heavy")
-        fill(filler, filler.make(its_board, "find_column", f"{len(lists)}"), ["x"] * 500)
-        filler.close()
-        cards = each(ann.call(column, "cards"))
-        if "error" in (reply := ann.replies(1)[0]):
-            break
-        lists.append(cards)
-        ann.unsent += [{"release": card["handle"]} for card in reply["ok"]]
-        ann.call(column, "remove")
-        ann.forget_since(ann.last_id)
-        ann.unsent.append({"release": column["handle"], "count": 2})
-        ann.replies(len(reply["ok"]) + 2)
-    assert len(lists) > 100
-    ann.forget_since(1)
-    assert ann.ask(board, "get_name")["ok"] == "Heavy"
-    wait_for_room()
-    assert ann.ask(board, "get_name")["ok"] == "Heavy"
-
-
 def main():
     with running_server():
         largest_answer()
@@ -160,8 +133,6 @@ def main():
         for case in [calls_as_memory_fills, repeats_as_memory_fills]:
             with small_server(64):
                 case(name, count)
-    with small_server(64):
-        forgetting_lists_makes_room()
 
 
 main()

@@ -162,6 +162,29 @@ def is_closing_line(client, line):
     return True
 
 
+def replies_until_closed(client, count):
+    """Returns fewer than `count` only if the server closed the connection, as over a limit."""
+    client.flush()
+    replies = []
+    while len(replies) < count and not is_closing_line(client, line := client.lines.readline()):
+        replies.append(json.loads(line))
+    return replies
+
+
+def fill_memory_with_cards(board, name=LONG_NAME):
+    """Adds columns of 2,000 cards until the server refuses, and returns how many are full."""
+    for number in range(500):
+        filler = Client()
+        column = filler.call(filler.call("root", "open_board", board), "add_column", f"{number}")
+        filler.replies(2)
+        refusal = fill(filler, column, [name] * 2000)[-1].get("error")
+        filler.close()
+        if refusal:
+            assert refusal["message"] == SHORT_OF_MEMORY
+            return number
+    raise AssertionError("memory never ran short")
+
+
 def hold_long_texts(count):
     """Returns a caller that holds up to so many calls of 8 KB each, and how many were let in."""
     client = Client()

@@ -1,22 +1,12 @@
 #!/usr/bin/env python3
 """Callers fill the built server's memory with what they hold, and none of them is reset."""
-import json
 import time
 
-from harness import LONG_NAME, Client, is_closing_line, make_board, open_board, small_server
+from harness import LONG_NAME, Client, make_board, open_board, replies_until_closed, small_server
 
 
 def outcome(reply):
     return reply["error"]["code"] if "error" in reply else reply["ok"]
-
-
-def replies_until_closed(client, count):
-    """Returns fewer than `count` only if the server closed the connection, as over a limit."""
-    client.flush()
-    replies = []
-    while len(replies) < count and not is_closing_line(client, line := client.lines.readline()):
-        replies.append(json.loads(line))
-    return replies
 
 
 def held_calls_with_long_texts():
@@ -49,17 +39,6 @@ def kept_names():
     first, board = callers[0]
     first.forget_since(1)
     assert first.ask(board, "get_name")["ok"] == LONG_NAME
-
-
-def forgetting_makes_room():
-    """Each caller forgets all but one of its results. There's no room for all that they had."""
-    make_board({})
-    for client, board in [open_board() for _ in range(60)]:
-        for _ in range(9990):
-            client.call(board, "is_done")
-        assert len(replies_until_closed(client, 9990)) == 9990
-        client.forget_since(3)
-        assert "ok" in client.ask(board, "columns")
 
 
 def slow_readers():
@@ -104,8 +83,7 @@ def quotas_in_full():
 
 
 def main():
-    for case in [held_calls_with_long_texts, kept_names, forgetting_makes_room, slow_readers,
-                 quotas_in_full]:
+    for case in [held_calls_with_long_texts, kept_names, slow_readers, quotas_in_full]:
         with small_server(128):
             case()
 

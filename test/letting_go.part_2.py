@@ -1,0 +1,5 @@
+#!/usr/bin/env python3
+"""Runs more of letting_go.py, which would take over a minute as one script."""
+from letting_go import part_2
+
+part_2()
