@@ -185,8 +185,8 @@ def fill_memory_with_cards(board, name=LONG_NAME):
     raise AssertionError("memory never ran short")
 
 
-def hold_long_texts(count):
-    """Returns a caller that holds up to so many calls of 8 KB each, and how many were let in."""
+def queue_long_texts(count):
+    """Returns a caller that has tried to queue so many calls of 8 KB, and how many were let in."""
     client = Client()
     never = client.call("root", "wait_for_board", "Never", HOUR)
     for _ in range(count):
@@ -201,10 +201,10 @@ def hold_long_texts(count):
 
 
 def make_memory_short():
-    """Returns the callers that hold the memory, and how many calls of 8 KB there was room for."""
+    """Returns the callers that use the memory, and how many calls of 8 KB there was room for."""
     clients, total = [], 0
     while total == 998 * len(clients):
-        client, count = hold_long_texts(998)
+        client, count = queue_long_texts(998)
         clients.append(client)
         total += count
     return clients, total

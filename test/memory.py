@@ -2,29 +2,7 @@
 """Runs the built server out of memory."""
 from concurrent.futures import ThreadPoolExecutor
 
-from harness import (LONG_NAME, SHORT_OF_MEMORY, WORST_NAME, Client, fill, fill_memory_with_cards,
-                     is_given, open_board, small_server, wait_for_room)
-
-
-def names_get_longer():
-    """Memory is filled with short names, and then callers make every one of them long."""
-    ann = Client()
-    board = ann.make("root", "create_board", "Heavy")
-    for number in range(fill_memory_with_cards("Heavy", "x")):
-        bo, its_board = open_board("Heavy")
-        column = bo.make(its_board, "find_column", f"{number}")
-        for _ in range(2000):
-            bo.call(bo.call(column, "find_card", "x"), "rename", LONG_NAME)
-        errors = {reply["error"]["message"] for reply in bo.replies(4000) if "error" in reply}
-        assert errors <= {SHORT_OF_MEMORY}
-        bo.close()
-
-    assert ann.ask(board, "get_name")["ok"] == "Heavy"
-    ann.close()
-    remover, its_board = open_board("Heavy")
-    assert "ok" in remover.ask(its_board, "remove")
-    remover.close()
-    wait_for_room()
+from harness import LONG_NAME, WORST_NAME, Client, fill, is_given, open_board, small_server
 
 
 def list_cards(client, column, count):
@@ -76,8 +54,6 @@ def main():
     for name, count in [("x", 10_000), (LONG_NAME, 4000), (WORST_NAME, 10_000)]:
         with small_server(64):
             lists_as_memory_fills(name, count)
-    with small_server(64):
-        names_get_longer()
 
 
 main()

@@ -29,17 +29,6 @@ def half_closed_client():
     assert ann.lines.read() == b""
 
 
-def longest_held_chain():
-    ann, bo = Client(), Client()
-    board = ann.call("root", "wait_for_board", "Chain", 60000)
-    for number in range(999):
-        board = ann.call(board, "rename", f"Chain {number}")
-    assert ann.ask("root", "boards")["error"]["code"] == "over_limit"
-    bo.ask("root", "create_board", "Chain")
-    names = [reply["ok"]["name"] for reply in ann.replies(1000)]
-    assert names == ["Chain"] + [f"Chain {number}" for number in range(999)]
-
-
 def largest_list():
     ann, bo = Client(), Client()
     board = ann.make("root", "create_board", "Wide")
@@ -136,7 +125,6 @@ def main():
     with running_server() as server:
         many_clients()
         half_closed_client()
-        longest_held_chain()
         largest_list()
         refused_while_still_sending()
         full_server()

@@ -2,7 +2,7 @@
 """The built server's callers hold objects that were made far apart, which takes more memory."""
 import time
 
-from harness import (HOUR, hold_long_texts, is_given, make_board, make_memory_short, open_board,
+from harness import (HOUR, is_given, make_board, make_memory_short, open_board, queue_long_texts,
                      small_server)
 
 
@@ -50,7 +50,7 @@ def one_call_ends_everyones_waits(is_nearly_short):
         assert client.ask(its_board, "get_name")["ok"] == "Launch"
 
     if is_nearly_short:
-        (spare, _), _others = hold_long_texts(300), make_memory_short()
+        (spare, _), _others = queue_long_texts(300), make_memory_short()
         spare.reset()
         time.sleep(1)
         assert "ok" in ann.ask(done, "rename", "Done")

@@ -2,8 +2,8 @@
 """Callers of the built server send as much as README.md allows before they read anything."""
 import json
 
-from harness import (LONG_NAME, hold_long_texts, make_board, make_memory_full, make_memory_short,
-                     open_board, small_server)
+from harness import (LONG_NAME, make_board, make_memory_full, make_memory_short, open_board,
+                     queue_long_texts, small_server)
 
 # What a caller is promised.
 ALWAYS = 64 << 10
@@ -77,7 +77,7 @@ def everyone_sends_ahead(fill_memory):
 
 def with_room_to_spare():
     """Others use nearly half of the memory."""
-    _others = [hold_long_texts(998) for _ in range(6)]
+    _others = [queue_long_texts(998) for _ in range(6)]
     ann, column = open_column(4 << 10)
     read_names(ann, send_names(ann, column, WITH_ROOM))
 

@@ -1,0 +1,5 @@
+#!/usr/bin/env python3
+"""Runs more of no_resets.py, which would take over a minute as one script."""
+from no_resets import part_3
+
+part_3()
