@@ -1,7 +1,5 @@
-#!/usr/bin/env python3
-"""A crowd fills the built server's memory in each way that the protocol allows, and in pairs of
-ways. Nobody is reset, and a bystander who holds a lot, but forgets as she goes, is still served."""
-from harness import HOUR, LONG_NAME, Client, is_closing_line, is_given, small_server
+"""A crowd of callers who take turns on a 64 MB server, for no_resets.py and large_calls.py."""
+from harness import LONG_NAME, Client, is_closing_line
 
 CROWD = 28  # A 64 MB server has places for few more.
 COLUMNS, CARDS = 100, 90
@@ -25,7 +23,7 @@ def take_turn(crowd, meanwhile=lambda: None):
 
 
 def set_up_crowd():
-    """Ann keeps 9,000 names and 9,000 handles."""
+    """Returns Ann, who keeps 9,000 names and 9,000 handles, and the crowd."""
     ann = Client()
     assert ann.make("root", "create_board", LONG_NAME) == BOARD
     assert ann.make(BOARD, "add_column", "Awaited") == COLUMN
@@ -44,37 +42,3 @@ def set_up_crowd():
         client.make(client.make("root", "open_board", LONG_NAME), "find_column", "Awaited")
         client.own_column = client.make(BOARD, "add_column", f"Own {number}")
     return ann, crowd
-
-
-def waits_end_together(name):
-    """More and more callers wait for a card. It's moved there until there's no room for that, and
-    then the move changes nothing."""
-    ann, crowd = set_up_crowd()
-    elsewhere = ann.make(BOARD, "add_column", "Elsewhere")
-    card = ann.make(elsewhere, "add_card", name)
-    moves = []
-    for count in range(4, CROWD + 1, 4):
-        for client in crowd[:count]:
-            for _ in range(999):
-                client.call(COLUMN, "wait_for_card", name, HOUR)
-            client.forget_since(client.last_id - 998)
-        assert take_turn(crowd) == crowd
-        moves.append(ann.ask(card, "move_to", COLUMN))
-        if not is_given(moves[-1]):
-            assert "ok" in ann.ask(elsewhere, "find_card", name)
-            assert "ok" in ann.ask(COLUMN, "remove")
-            assert ann.ask(card, "move_to", COLUMN)["error"]["code"] == "removed"
-            break
-        assert "ok" in ann.ask(card, "move_to", elsewhere)
-        assert take_turn(crowd) == crowd
-    assert "ok" in moves[0]
-
-
-def main():
-    for name in ["x", LONG_NAME]:
-        with small_server(64):
-            waits_end_together(name)
-
-
-if __name__ == "__main__":
-    main()
