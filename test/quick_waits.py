@@ -119,4 +119,5 @@ def main():
             cards_come(way, name, ms)
 
 
-main()
+if __name__ == "__main__":
+    main()

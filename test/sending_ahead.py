@@ -90,4 +90,5 @@ def main():
             case(*args)
 
 
-main()
+if __name__ == "__main__":
+    main()

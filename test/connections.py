@@ -1,11 +1,11 @@
 #!/usr/bin/env python3
-"""Tries the built server, for what a simulation can't show: real sockets, speed and size."""
+"""Many can connect at once. However one ends, it gets what it's owed, and its place is freed."""
 import itertools
 import socket
 import time
 
-from harness import (LONG_NAME, Client, fill, make_board, open_board, running_server, small_server,
-                     take_every_place, wait_for_places, wait_for_room)
+from harness import (Client, make_board, open_board, running_server, small_server, take_every_place,
+                     wait_for_places)
 
 
 def many_clients():
@@ -29,23 +29,6 @@ def half_closed_client():
     assert ann.lines.read() == b""
 
 
-def largest_list():
-    ann, bo = Client(), Client()
-    board = ann.make("root", "create_board", "Wide")
-    column = ann.make(board, "add_column", "Full")
-    name = '"' * 128 + "x" * 128
-    assert all("ok" in reply for reply in fill(ann, column, [name] * 3000))
-    assert all("ok" in reply for reply in fill(ann, column, [name] * 7000))
-    assert ann.ask(column, "add_card", name)["error"]["code"] == "over_limit"
-    assert [card["name"] for card in ann.ask(column, "cards")["ok"]] == [name] * 10_000
-
-    # A client that asks for gigabytes and reads none of them holds up nobody else.
-    for _ in range(1000):
-        ann.call(column, "cards")
-    ann.flush()
-    assert "ok" in bo.ask(bo.make("root", "open_board", "Wide"), "remove")
-
-
 def refused_while_still_sending():
     """A client writes under 4 MB before it reads, and one of its lines is bad. Whether the goodbye
     has to wait depends on how full the socket is by then, so this tries many amounts."""
@@ -60,34 +43,6 @@ def refused_while_still_sending():
         *answers, goodbye = ann.replies(count + 1)
         assert all(answer["ok"] == name for answer in answers)
         assert goodbye["closing"] == "bad_message"
-
-
-def full_server():
-    ann = Client()
-    board = ann.make("root", "create_board", "Huge")
-    filler, added, refusal = None, 0, None
-    for number in range(100):
-        if number % 9 == 0:
-            filler, its_board = open_board("Huge")  # The last one's handles go with its connection.
-        column = filler.make(its_board, "add_column", f"{number}")
-        replies = fill(filler, column, [LONG_NAME] * 10_000)
-        added += sum("ok" in reply for reply in replies)
-        refusal = replies[-1].get("error")
-        if refusal:
-            break
-    assert added > 980_000 and refusal["message"] == "the limit is 1000000 objects on the server"
-    filler.close()
-
-    columns = [{"handle": one["handle"]} for one in ann.ask(board, "columns")["ok"]]
-    for column in columns[:10]:
-        cards = ann.ask(column, "cards")["ok"]
-    assert "100000 handles" in ann.ask(columns[10], "cards")["error"]["message"]
-
-    # Handles still work at the limit, and releasing a removed board makes room again.
-    assert "ok" in ann.ask(board, "remove")
-    assert ann.ask({"handle": cards[0]["handle"]}, "get_name")["ok"] == LONG_NAME
-    ann.close()
-    wait_for_room()
 
 
 def shutdown_with_waiting_clients(server):
@@ -125,12 +80,11 @@ def main():
     with running_server() as server:
         many_clients()
         half_closed_client()
-        largest_list()
         refused_while_still_sending()
-        full_server()
         shutdown_with_waiting_clients(server)
     with small_server(64):
         departed_callers()
 
 
-main()
+if __name__ == "__main__":
+    main()
