@@ -29,6 +29,16 @@ def half_closed_client():
     assert ann.lines.read() == b""
 
 
+def last_line_has_no_newline():
+    make_board({"To do": ["Ship"], "Done": []})
+    bo = Client()
+    bo.socket.sendall(b'{"id":1,"on":"root","method":"create_board","args":["A"]}\n'
+                      b'{"id":2,"on":"root","method":"create_board","args":["B"]}')
+    bo.socket.shutdown(socket.SHUT_WR)
+    assert bo.lines.read() == b'{"id":1,"ok":{"handle":1,"type":"board","name":"A"}}\n'
+    assert [board["name"] for board in Client().ask("root", "boards")["ok"]] == ["Launch", "A"]
+
+
 def refused_while_still_sending():
     """A client writes under 4 MB before it reads, and one of its lines is bad. Whether the goodbye
     has to wait depends on how full the socket is by then, so this tries many amounts."""
@@ -82,6 +92,8 @@ def main():
         half_closed_client()
         refused_while_still_sending()
         shutdown_with_waiting_clients(server)
+    with running_server():
+        last_line_has_no_newline()
     with small_server(64):
         departed_callers()
 
