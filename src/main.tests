@@ -30,6 +30,18 @@ fn handle(number: Int) -> Text { json.object().put("handle", number).finish() }
 
 fn each_of(id: Int) -> Text { json.object().put("each", id).finish() }
 
+fn forget(ids: [Int]) -> Text { json.object().ints("forget", ids).finish() }
+
+fn release(number: Int, count: Int? = none) -> Text {
+  message = json.object().put("release", number)
+  if count is some(given) { message.put("count", given).finish() } else { message.finish() }
+}
+
+// The reply to a release that leaves no reference.
+fn released(number: Int) -> Text {
+  json.object().put("released", number).put("left", 0).finish()
+}
+
 // Shortens an answer to `3 card Ship`, `4 "Ship"`, `5 not_found from 2` or `6 [Ship, Test]`.
 fn outline(line: Str) -> Text {
   message = json.parse(line)
@@ -53,7 +65,15 @@ fn ask(connection: Str, lines: [Str]) -> List<Text> {
   send(connection, lines).map(line => outline(line))
 }
 
-// Makes a board with two columns. They are results and handles 1, 2 and 3.
+// Every setup gives a caller these objects under the same numbers, as results and as handles. A
+// test names any other handle itself. They're numbered in the order that the caller first gets
+// them.
+const launch = 1
+const to_do = 2
+const done = 3
+const doing = 4
+
+// The caller makes a board with two empty columns, and has `launch`, `to_do` and `done`.
 fn set_up(connection: Str) {
   expect ask(connection, [
     call(1, root, "create_board", `"Launch"`),
@@ -78,8 +98,8 @@ test "an object, a text or a boolean that a call returns can be an argument" {
   with_server(() => {
     set_up("ann")
     expect ask("ann", [
-      call(4, result_of(2), "add_card", `"Ship"`),
-      call(5, result_of(4), "move_to", result_of(3)),
+      call(4, result_of(to_do), "add_card", `"Ship"`),
+      call(5, result_of(4), "move_to", result_of(done)),
       call(6, result_of(5), "get_name"),
       call(7, result_of(5), "attach_checklist", result_of(6)),
       call(8, result_of(7), "add_item", `"Tag"`),
@@ -110,10 +130,10 @@ test "a failure reaches the calls that need its result, with its cause, and no o
   with_server(() => {
     set_up("ann")
     expect ask("ann", [
-      call(4, result_of(1), "find_column", `"Doing"`),
+      call(4, result_of(launch), "find_column", `"Doing"`),
       call(5, result_of(4), "add_card", `"Ship"`),
       call(6, result_of(5), "attach_checklist", `"Steps"`),
-      call(7, result_of(2), "add_card", `"Plan"`),
+      call(7, result_of(to_do), "add_card", `"Plan"`),
       call(8, result_of(7), "move_to", result_of(4)),
       call(9, result_of(7), "rename", `"Plan more"`),
     ])
@@ -128,11 +148,11 @@ test "a result's type is checked where it's used" {
   with_server(() => {
     set_up("ann")
     expect ask("ann", [
-      call(4, result_of(1), "add_card", `"Ship"`),
-      call(5, result_of(2), "add_card", result_of(3)),
-      call(6, result_of(2), "cards"),
+      call(4, result_of(launch), "add_card", `"Ship"`),
+      call(5, result_of(to_do), "add_card", result_of(done)),
+      call(6, result_of(to_do), "cards"),
       call(7, result_of(6), "get_name"),
-      call(8, result_of(2), "add_card", "null"),
+      call(8, result_of(to_do), "add_card", "null"),
     ])
       == [
         "4 no_such_method from 4",
@@ -144,7 +164,7 @@ test "a result's type is checked where it's used" {
   })
 }
 
-test "a chain is held until what it waits for appears, while other chains run" {
+test "a chain is queued until what it waits for appears, while other chains run" {
   with_server(() => {
     set_up("ann")
     expect ask("bo", [
@@ -154,25 +174,26 @@ test "a chain is held until what it waits for appears, while other chains run" {
       call(4, result_of(3), "attach_checklist", `"Steps"`),
       call(5, result_of(1), "find_column", `"Done"`),
       call(6, result_of(5), "add_card", `"Plan"`),
-      `{"forget":[1,2,3,4,5,6]}`,
+      forget([1, 2, 3, 4, 5, 6]),
     ]) == ["1 board Launch", "5 column Done", "6 card Plan"]
-    expect ask("ann", [call(4, result_of(1), "add_column", `"Doing"`)]) == ["4 column Doing"]
+    expect ask("ann", [call(4, result_of(launch), "add_column", `"Doing"`)]) == ["4 column Doing"]
     expect ask("bo", []) == ["2 column Doing", "3 card Ship", "4 checklist Steps"]
   })
 }
 
-test "a call on a handle doesn't overtake a held call on the promise that it came from" {
+test "a call on a handle doesn't overtake a queued call on the promise that it came from" {
   with_server(() => {
     set_up("ann")
     expect ask("ann", [
-      call(4, result_of(2), "wait_for_card", `"Ship", 60000`),
-      call(5, result_of(1), "wait_for_column", `"Doing", 60000`),
+      call(4, result_of(to_do), "wait_for_card", `"Ship", 60000`),
+      call(5, result_of(launch), "wait_for_column", `"Doing", 60000`),
       call(6, result_of(5), "get_name"),
       call(7, result_of(4), "rename", result_of(6)),
-      call(8, result_of(2), "add_card", `"Ship"`),
+      call(8, result_of(to_do), "add_card", `"Ship"`),
     ]) == ["8 card Ship", "4 card Ship"]
-    expect ask("ann", [call(9, handle(4), "get_name")]) == []
-    expect ask("ann", [call(10, result_of(3), "rename", `"Doing"`)])
+    ship = 4
+    expect ask("ann", [call(9, handle(ship), "get_name")]) == []
+    expect ask("ann", [call(10, result_of(done), "rename", `"Doing"`)])
       == ["10 column Doing", "5 column Doing", `6 "Doing"`, "7 card Doing", `9 "Doing"`]
   })
 }
@@ -181,9 +202,9 @@ test "a wait that times out fails its chain, and lets the calls behind it run" {
   with_server(() => {
     set_up("ann")
     expect ask("ann", [
-      call(4, result_of(1), "wait_for_column", `"Later", 60000`),
-      call(5, result_of(1), "wait_for_column", `"Doing", 5000`),
-      call(6, result_of(2), "add_card", `"Ship"`),
+      call(4, result_of(launch), "wait_for_column", `"Later", 60000`),
+      call(5, result_of(launch), "wait_for_column", `"Doing", 5000`),
+      call(6, result_of(to_do), "add_card", `"Ship"`),
       call(7, result_of(6), "move_to", result_of(5)),
       call(8, result_of(7), "get_name"),
       call(9, result_of(6), "get_name"),
@@ -193,7 +214,7 @@ test "a wait that times out fails its chain, and lets the calls behind it run" {
     wait(1s)
     expect ask("ann", [])
       == ["5 timed_out from 5", "7 timed_out from 5", "8 timed_out from 5", `9 "Ship"`]
-    expect ask("ann", [call(10, result_of(1), "add_column", `"Doing"`)]) == ["10 column Doing"]
+    expect ask("ann", [call(10, result_of(launch), "add_column", `"Doing"`)]) == ["10 column Doing"]
   })
 }
 
@@ -210,9 +231,9 @@ test "every waiter sees a card that's there only for a moment" {
 
     scenarios.close("gone")
     _ = ask("ann", [
-      call(4, result_of(2), "add_card", `"Ship"`),
-      call(5, result_of(4), "move_to", result_of(3)),
-      call(6, result_of(4), "move_to", result_of(2)),
+      call(4, result_of(to_do), "add_card", `"Ship"`),
+      call(5, result_of(4), "move_to", result_of(done)),
+      call(6, result_of(4), "move_to", result_of(to_do)),
     ])
     expect ask("bo", []) == ["3 card Ship"] and ask("cy", []) == ["3 card Ship"]
   })
@@ -221,26 +242,26 @@ test "every waiter sees a card that's there only for a moment" {
 test "a silent client keeps its handles, but one that holds nothing is closed" {
   with_server(() => {
     set_up("ann")
-    _ = send("ann", [`{"forget":[1,2,3]}`])
-    _ = send("bo", [`{"forget":[]}`])
+    _ = send("ann", [forget([launch, to_do, done])])
+    _ = send("bo", [forget([])])
     wait(3h, jumps: 10)
-    expect ask("ann", [call(4, handle(1), "get_name")]) == [`4 "Launch"`]
+    expect ask("ann", [call(4, handle(launch), "get_name")]) == [`4 "Launch"`]
     expect send("bo", [])[0].starts_with(`{"closing":"idle"`)
   })
 }
 
 test "a silent client keeps a result after it has released its handles" {
   with_server(() => {
-    expect ask("ann", [call(1, root, "create_board", `"Launch"`), `{"release":1}`])
-      == ["1 board Launch", `{"released":1,"left":0}`]
+    expect ask("ann", [call(1, root, "create_board", `"Launch"`), release(launch)])
+      == ["1 board Launch", released(launch)]
     wait(3h, jumps: 10)
-    expect ask("ann", [call(2, result_of(1), "get_name")]) == [`2 "Launch"`]
+    expect ask("ann", [call(2, result_of(launch), "get_name")]) == [`2 "Launch"`]
   })
 }
 
 test "a silent client that has only an unanswered call gets its answer" {
   with_server(() => {
-    expect ask("bo", [call(1, root, "wait_for_board", `"Launch", 3600000`), `{"forget":[1]}`]) == []
+    expect ask("bo", [call(1, root, "wait_for_board", `"Launch", 3600000`), forget([1])]) == []
     wait(50m, jumps: 10)
     set_up("ann")
     expect ask("bo", []) == ["1 board Launch"]
@@ -251,7 +272,7 @@ test "a client is closed a minute after it has let go of everything" {
   with_server(() => {
     _ = send("ann", [call(1, root, "create_board", `"Launch"`)])
     wait(5m, jumps: 10)
-    _ = send("ann", [`{"forget":[1]}`, `{"release":1}`])
+    _ = send("ann", [forget([launch]), release(launch)])
     wait(57s)
     expect send("ann", []) == []
     wait(3s)
@@ -331,9 +352,9 @@ test "a call can't name itself, a later call, a forgotten one or another client'
       call(4, result_of(4), "get_name"),
       call(5, result_of(6), "get_name"),
       call(6, result_of(5), "get_name"),
-      `{"forget":[1,2]}`,
-      call(7, result_of(2), "get_name"),
-      call(8, handle(2), "get_name"),
+      forget([launch, to_do]),
+      call(7, result_of(to_do), "get_name"),
+      call(8, handle(to_do), "get_name"),
     ])
       == [
         "4 no_such_result from 4",
@@ -383,11 +404,11 @@ test "chains that wait for each other's cards all finish, while their board is r
     }
 
     replies = simulate(only: [], () => tasks.map_index(4, i => {
-      if i == 3 { return ask("ann", [call(4, result_of(1), "remove")]) }
+      if i == 3 { return ask("ann", [call(4, result_of(launch), "remove")]) }
       first = ask("client-{i}", [
-        call(3, result_of(2), "wait_for_card", json.quote("card {(i + 1) % 3}") + ", 60000"),
+        call(3, result_of(to_do), "wait_for_card", json.quote("card {(i + 1) % 3}") + ", 60000"),
         call(4, result_of(3), "attach_checklist", json.quote("by {i}")),
-        call(5, result_of(2), "add_card", json.quote("card {i}")),
+        call(5, result_of(to_do), "add_card", json.quote("card {i}")),
       ])
       (first + ask("client-{i}", [])).sorted()
     }))
@@ -471,36 +492,35 @@ test "a shutdown doesn't wait for an idle client" {
   })
 }
 
-// Ann has removed the board, and Bo holds only a column of it, which is his result 2.
+// Ann has removed the board, and Bo holds only its column To do.
 fn set_up_removed_board() {
   set_up("ann")
   expect ask("bo", [
     call(1, root, "open_board", `"Launch"`),
-    call(2, result_of(1), "find_column", `"To do"`),
-    `{"forget":[1]}`,
-    `{"release":1}`,
-  ]) == ["1 board Launch", "2 column To do", `{"released":1,"left":0}`]
-  expect ask("ann", [call(4, result_of(1), "remove")]) == ["4 board Launch"]
+    call(2, result_of(launch), "find_column", `"To do"`),
+    forget([launch]),
+    release(launch),
+  ]) == ["1 board Launch", "2 column To do", released(launch)]
+  expect ask("ann", [call(4, result_of(launch), "remove")]) == ["4 board Launch"]
 }
 
 // A caller can tell, since a column can take another's name only once their board is gone.
 fn is_board_freed(id: Int) -> Bool {
-  replies = ask("bo", [call(id, result_of(2), "rename", `"Done"`)])
+  replies = ask("bo", [call(id, result_of(to_do), "rename", `"Done"`)])
   expect replies == ["{id} column Done"] or replies == ["{id} name_taken from {id}"]
   replies == ["{id} column Done"]
 }
 
 test "a removed board is freed once a caller that stays connected has released and forgotten it" {
-  release = `{"release":1,"count":2}`
-  forget = `{"forget":[1,4]}`
-  (first, second) = each((release, forget), (forget, release))
+  (releasing, forgetting) = (release(launch, 2), forget([launch, 4]))
+  (first, second) = each((releasing, forgetting), (forgetting, releasing))
   with_server(() => {
     set_up_removed_board()
     _ = send("ann", [first])
     expect not is_board_freed(3)
     _ = send("ann", [second])
     expect is_board_freed(4)
-    expect ask("ann", [call(5, handle(3), "get_name")]) == [`5 "Done"`]
+    expect ask("ann", [call(5, handle(done), "get_name")]) == [`5 "Done"`]
   })
 }
 
@@ -508,10 +528,10 @@ test "a removed board is freed once the last call that names it has timed out" {
   with_server(() => {
     set_up_removed_board()
     expect send("ann", [
-      call(5, handle(1), "wait_for_column", `"Doing", 5000`),
-      `{"forget":[1,4,5]}`,
-      `{"release":1,"count":2}`,
-    ]) == [`{"released":1,"left":0}`]
+      call(5, handle(launch), "wait_for_column", `"Doing", 5000`),
+      forget([launch, 4, 5]),
+      release(launch, 2),
+    ]) == [released(launch)]
     expect not is_board_freed(3)
     wait(5s)
     expect is_board_freed(4)
@@ -545,68 +565,70 @@ test "a card can't be moved to a removed column, and stays where it was" {
   with_server(() => {
     set_up("ann")
     expect ask("ann", [
-      call(4, handle(2), "add_card", `"Ship"`),
-      call(5, handle(2), "add_card", `"Test"`),
+      call(4, handle(to_do), "add_card", `"Ship"`),
+      call(5, handle(to_do), "add_card", `"Test"`),
     ]) == ["4 card Ship", "5 card Test"]
+    ship = 4
     remove_done("bo")
     expect ask("ann", [
-      call(20, handle(4), "move_to", handle(3)),
+      call(20, handle(ship), "move_to", handle(done)),
       call(21, result_of(20), "attach_checklist", `"Steps"`),
-      call(22, handle(4), "get_name"),
+      call(22, handle(ship), "get_name"),
     ]) == ["20 removed from 20", "21 removed from 20", `22 "Ship"`]
-    expect names("ann", call(23, handle(2), "cards")) == ["Ship", "Test"]
-    expect names("ann", call(24, handle(4), "checklists")) == []
+    expect names("ann", call(23, handle(to_do), "cards")) == ["Ship", "Test"]
+    expect names("ann", call(24, handle(ship), "checklists")) == []
   })
 }
 
 test "a card can be added to a removed board, or moved out of it, but not moved to it" {
   with_server(() => {
+    (a, its_to_do, ship, b, old_column, keep, older) = (1, 2, 3, 4, 5, 6, 7)
     _ = send("ann", [
       call(1, root, "create_board", `"A"`),
-      call(2, handle(1), "add_column", `"To do"`),
-      call(3, handle(2), "add_card", `"Ship"`),
+      call(2, handle(a), "add_column", `"To do"`),
+      call(3, handle(its_to_do), "add_card", `"Ship"`),
       call(4, root, "create_board", `"B"`),
-      call(5, handle(4), "add_column", `"Old"`),
-      call(6, handle(5), "add_card", `"Keep"`),
-      call(7, handle(4), "add_column", `"Older"`),
+      call(5, handle(b), "add_column", `"Old"`),
+      call(6, handle(old_column), "add_card", `"Keep"`),
+      call(7, handle(b), "add_column", `"Older"`),
     ])
     expect ask("bo", [call(1, root, "open_board", `"B"`), call(2, result_of(1), "remove")])
       == ["1 board B", "2 board B"]
     expect ask("ann", [
-      call(8, handle(3), "move_to", handle(5)),
-      call(9, handle(6), "move_to", handle(7)),
-      call(10, handle(6), "move_to", handle(5)),
-      call(11, handle(5), "add_card", `"New"`),
-      call(12, handle(6), "move_to", handle(2)),
+      call(8, handle(ship), "move_to", handle(old_column)),
+      call(9, handle(keep), "move_to", handle(older)),
+      call(10, handle(keep), "move_to", handle(old_column)),
+      call(11, handle(old_column), "add_card", `"New"`),
+      call(12, handle(keep), "move_to", handle(its_to_do)),
     ])
       == [
         "8 removed from 8", "9 removed from 9", "10 removed from 10", "11 card New", "12 card Keep",
       ]
-    expect names("ann", call(13, handle(2), "cards")) == ["Ship", "Keep"]
-    expect names("ann", call(14, handle(5), "cards")) == ["New"]
+    expect names("ann", call(13, handle(its_to_do), "cards")) == ["Ship", "Keep"]
+    expect names("ann", call(14, handle(old_column), "cards")) == ["New"]
   })
 }
 
-test "a held move fails if its column is removed before it runs" {
+test "a queued move fails if its column is removed before it runs" {
   with_server(() => {
     set_up("ann")
     expect ask("ann", [
-      call(10, handle(2), "wait_for_card", `"Late", 20000`),
-      call(11, result_of(10), "move_to", handle(3)),
+      call(10, handle(to_do), "wait_for_card", `"Late", 20000`),
+      call(11, result_of(10), "move_to", handle(done)),
     ]) == []
     remove_done("bo")
     expect ask("bo", [
-      call(4, result_of(1), "find_column", `"To do"`),
+      call(4, result_of(launch), "find_column", `"To do"`),
       call(5, result_of(4), "add_card", `"Late"`),
     ]) == ["4 column To do", "5 card Late"]
     expect ask("ann", []) == ["10 card Late", "11 removed from 11"]
-    expect names("ann", call(12, handle(2), "cards")) == ["Late"]
+    expect names("ann", call(12, handle(to_do), "cards")) == ["Late"]
   })
 }
 
 // The board Launch has the columns To do, with Ship and Test; Doing; and Done, with Plan. Ship has
 // Steps, with Tag, which is done, and Push. Plan has Notes, with Draft. The callers who are named
-// have the board and its columns as results and handles 1 to 4.
+// have `launch`, `to_do`, `done` and `doing`.
 fn set_up_launch(callers: [Str]) {
   _ = send("owner", [
     call(1, root, "create_board", `"Launch"`),
@@ -628,9 +650,9 @@ fn set_up_launch(callers: [Str]) {
     expect ask(caller, [
       call(1, root, "open_board", `"Launch"`),
       call(2, result_of(1), "find_column", `"To do"`),
-      call(3, result_of(1), "find_column", `"Doing"`),
-      call(4, result_of(1), "find_column", `"Done"`),
-    ]) == ["1 board Launch", "2 column To do", "3 column Doing", "4 column Done"]
+      call(3, result_of(1), "find_column", `"Done"`),
+      call(4, result_of(1), "find_column", `"Doing"`),
+    ]) == ["1 board Launch", "2 column To do", "3 column Done", "4 column Doing"]
   }
 }
 
@@ -666,28 +688,29 @@ test "a chain changes each card of a column, and each object in an answer is a r
   with_server(() => {
     set_up_launch(["ann", "bo"])
     expect ask("ann", [
-      call(10, handle(2), "cards"),
-      call(11, each_of(10), "move_to", handle(4)),
+      call(10, handle(to_do), "cards"),
+      call(11, each_of(10), "move_to", handle(done)),
       call(12, each_of(11), "attach_checklist", `"Review"`),
       call(13, each_of(12), "add_item", `"Sign"`),
     ]) == ["10 [Ship, Test]", "11 [Ship, Test]", "12 [Review, Review]", "13 [Sign, Sign]"]
-    expect ask("bo", [call(5, handle(4), "cards"), call(6, handle(2), "cards")])
+    ship = 5
+    expect ask("bo", [call(5, handle(done), "cards"), call(6, handle(to_do), "cards")])
       == ["5 [Plan, Ship, Test]", "6 []"]
-    expect send("ann", [`{"release":5,"count":2}`]) == [`{"released":5,"left":0}`]
+    expect send("ann", [release(ship, 2)]) == [released(ship)]
   })
 }
 
 test "a call that fails on one object changes none, gives no reference and ends no wait" {
   with_server(() => {
     set_up_launch(["bo"])
-    expect ask("bo", [call(5, handle(1), "wait_for_column", `"Same", 2000`)]) == []
+    expect ask("bo", [call(5, handle(launch), "wait_for_column", `"Same", 2000`)]) == []
     expect ask("ann", [
       call(1, root, "open_board", `"Launch"`),
-      call(10, handle(1), "columns"),
+      call(10, handle(launch), "columns"),
       call(11, each_of(10), "rename", `"Same"`),
       call(12, each_of(11), "get_name"),
       call(13, each_of(10), "get_name"),
-      `{"release":2}`,
+      release(to_do),
     ])
       == [
         "1 board Launch",
@@ -695,37 +718,43 @@ test "a call that fails on one object changes none, gives no reference and ends 
         "11 name_taken from 11",
         "12 name_taken from 11",
         `13 ["To do", "Doing", "Done"]`,
-        `{"released":2,"left":0}`,
+        released(to_do),
       ]
     expect ask("bo", []) == ["5 timed_out from 5"]
   })
 }
 
-test "a held call on a list holds up the later calls on its objects, and no others" {
+test "a queued call on a list holds up the later calls on its objects, and no others" {
   is_added = each(true, false)
   with_server(() => {
     set_up_launch(["ann", "bo"])
     _ = ask("ann", [
-      call(5, handle(2), "find_card", `"Test"`),
-      call(6, handle(4), "find_card", `"Plan"`),
+      call(5, handle(to_do), "find_card", `"Test"`),
+      call(6, handle(done), "find_card", `"Plan"`),
     ])
+    (test_card, plan) = (5, 6)
     first = ask("ann", [
-      call(10, handle(2), "cards"),
-      call(11, handle(1), "wait_for_column", `"Later", ` + if is_added { "20000" } else { "500" }),
+      call(10, handle(to_do), "cards"),
+      call(
+        11,
+        handle(launch),
+        "wait_for_column",
+        `"Later", ` + if is_added { "20000" } else { "500" },
+      ),
       call(12, each_of(10), "move_to", result_of(11)),
-      call(13, handle(5), "rename", `"Tested"`),
-      call(14, handle(6), "get_name"),
+      call(13, handle(test_card), "rename", `"Tested"`),
+      call(14, handle(plan), "get_name"),
     ])
     expect first[..2] == ["10 [Ship, Test]", `14 "Plan"`]
     if is_added {
       expect first.size == 2
-      expect ask("bo", [call(5, handle(1), "add_column", `"Later"`)]) == ["5 column Later"]
+      expect ask("bo", [call(5, handle(launch), "add_column", `"Later"`)]) == ["5 column Later"]
       expect ask("ann", []) == ["11 column Later", "12 [Ship, Test]", "13 card Tested"]
       expect ask("bo", [call(6, result_of(5), "cards")]) == ["6 [Ship, Tested]"]
     } else {
       expect first[2..] + ask("ann", [])
         == ["11 timed_out from 11", "12 timed_out from 11", "13 card Tested"]
-      expect ask("bo", [call(5, handle(2), "cards")]) == ["5 [Ship, Tested]"]
+      expect ask("bo", [call(5, handle(to_do), "cards")]) == ["5 [Ship, Tested]"]
     }
   })
 }
@@ -733,23 +762,24 @@ test "a held call on a list holds up the later calls on its objects, and no othe
 test "a list keeps its objects, though they're released and removed, until it's forgotten" {
   with_server(() => {
     set_up_launch(["ann", "bo"])
-    expect ask("ann", [call(10, handle(2), "cards"), `{"release":5}`, `{"release":6}`])
-      == ["10 [Ship, Test]", `{"released":5,"left":0}`, `{"released":6,"left":0}`]
+    (ship, test_card) = (5, 6)
+    expect ask("ann", [call(10, handle(to_do), "cards"), release(ship), release(test_card)])
+      == ["10 [Ship, Test]", released(ship), released(test_card)]
     expect ask("bo", [
-      call(5, handle(2), "find_card", `"Ship"`),
+      call(5, handle(to_do), "find_card", `"Ship"`),
       call(6, result_of(5), "remove"),
-      call(7, handle(2), "add_card", `"New"`),
+      call(7, handle(to_do), "add_card", `"New"`),
     ]) == ["5 card Ship", "6 card Ship", "7 card New"]
     scenarios.close("bo")
     wait(2s)
     expect ask("ann", [call(11, each_of(10), "checklists")]) == ["11 [[Steps], []]"]
-    expect send("ann", [call(12, each_of(10), "move_to", handle(3))]) == [
+    expect send("ann", [call(12, each_of(10), "move_to", handle(doing))]) == [
       `{"id":12,"ok":[{"handle":8,"type":"card","name":"Ship"},{"handle":9,"type":"card","name":"Test"}]}`,
     ]
     expect ask("ann", [
-      call(13, handle(3), "cards"),
-      call(14, handle(2), "cards"),
-      `{"forget":[10]}`,
+      call(13, handle(doing), "cards"),
+      call(14, handle(to_do), "cards"),
+      forget([10]),
       call(15, each_of(10), "get_name"),
     ]) == ["13 [Ship, Test]", "14 [New]", "15 no_such_result from 15"]
   })
@@ -758,14 +788,15 @@ test "a list keeps its objects, though they're released and removed, until it's 
 test "any call on no objects gives an empty list, and otherwise types are checked" {
   with_server(() => {
     set_up_launch(["ann"])
+    ship = 5  // the handle that it would have had
     expect ask("ann", [
-      call(10, handle(3), "cards"),
-      call(11, handle(1), "columns"),
+      call(10, handle(doing), "cards"),
+      call(11, handle(launch), "columns"),
       call(12, each_of(10), "rename", "5"),
       call(13, each_of(11), "rename", "5"),
       call(14, each_of(11), "wait_for_card", `"Ship", 0`),
       call(15, each_of(11), "find_card", `"Ship"`),
-      `{"release":5}`,
+      release(ship),
       call(16, each_of(12), "wait_for_card", `"Ship", 0`),
       call(17, each_of(16), "fly"),
       call(18, each_of(10), "move_to", result_of(15)),
@@ -792,12 +823,12 @@ test "of callers who move and list the same cards at once, none sees a move half
     callers: List<Str> = ["ann", "bo", "cy"]
     set_up_launch(callers)
     for caller in callers {
-      _ = ask(caller, [call(5, handle(2), "cards"), call(6, handle(1), "columns")])
+      _ = ask(caller, [call(5, handle(to_do), "cards"), call(6, handle(launch), "columns")])
     }
 
     replies = simulate(only: [], () => tasks.map_index(3, i => ask(callers[i], [
       call(7, each_of(6), "cards"),
-      call(8, each_of(5), "move_to", handle(2 + i)),
+      call(8, each_of(5), "move_to", handle([to_do, doing, done][i])),
       call(9, each_of(6), "cards"),
     ])))
 
@@ -812,13 +843,12 @@ test "of callers who move and list the same cards at once, none sees a move half
   })
 }
 
-// After `set_up_launch`, this leaves the caller with just Ship, as handle 5.
-fn hold_only_ship(caller: Str) {
-  expect ask(caller, [call(5, handle(2), "find_card", `"Ship"`)]) == ["5 card Ship"]
-  _ = send(caller, [`{"forget":[1,2,3,4,5]}`])
-  for number in 1..=4 {
-    _ = send(caller, [json.object().put("release", number).finish()])
-  }
+// After `set_up_launch`, this leaves the caller with just Ship, and returns its handle.
+fn hold_only_ship(caller: Str) -> Int {
+  expect ask(caller, [call(5, handle(to_do), "find_card", `"Ship"`)]) == ["5 card Ship"]
+  _ = send(caller, [forget([launch, to_do, done, doing, 5])])
+  for number in [launch, to_do, done, doing] { _ = send(caller, [release(number)]) }
+  5
 }
 
 test "a chain leads up from an item to its board, under the handles that the caller has" {
@@ -843,20 +873,20 @@ test "a chain leads up from an item to its board, under the handles that the cal
       `{"id":9,"ok":{"handle":1,"type":"board","name":"Launch"}}`,
     ]
     expect outline(replies[9]) == "10 no_such_method from 10"
-    expect send("ann", [`{"release":2,"count":2}`]) == [`{"released":2,"left":0}`]
+    expect send("ann", [release(to_do, 2)]) == [released(to_do)]
   })
 }
 
 test "a card says where someone else has moved it, and another is added beside it" {
   with_server(() => {
     set_up_launch(["ann", "bo"])
-    hold_only_ship("ann")
+    ship = hold_only_ship("ann")
     _ = ask("bo", [
-      call(5, handle(2), "find_card", `"Ship"`),
-      call(6, result_of(5), "move_to", handle(3)),
+      call(5, handle(to_do), "find_card", `"Ship"`),
+      call(6, result_of(5), "move_to", handle(doing)),
     ])
     expect ask("ann", [
-      call(10, handle(5), "get_parent"),
+      call(10, handle(ship), "get_parent"),
       call(11, result_of(10), "add_card", `"Follow up"`),
       call(12, result_of(10), "cards"),
     ]) == ["10 column Doing", "11 card Follow up", "12 [Ship, Follow up]"]
@@ -865,24 +895,30 @@ test "a card says where someone else has moved it, and another is added beside i
       call(8, result_of(7), "add_column", `"Inbox"`),
       call(9, result_of(5), "move_to", result_of(8)),
     ])
-    expect ask("ann", [call(13, handle(5), "get_parent"), call(14, result_of(13), "get_parent")])
+    expect ask("ann", [call(13, handle(ship), "get_parent"), call(14, result_of(13), "get_parent")])
       == ["13 column Inbox", "14 board Next"]
   })
 }
 
-test "get_parent waits its turn behind a held move" {
+test "get_parent waits its turn behind a queued move" {
   is_added = each(true, false)
   with_server(() => {
     set_up_launch(["ann", "bo"])
-    _ = ask("ann", [call(5, handle(2), "find_card", `"Ship"`)])
+    _ = ask("ann", [call(5, handle(to_do), "find_card", `"Ship"`)])
+    ship = 5
     first = ask("ann", [
-      call(10, handle(1), "wait_for_column", `"Later", ` + if is_added { "5000" } else { "500" }),
-      call(11, handle(5), "move_to", result_of(10)),
-      call(12, handle(5), "get_parent"),
+      call(
+        10,
+        handle(launch),
+        "wait_for_column",
+        `"Later", ` + if is_added { "5000" } else { "500" },
+      ),
+      call(11, handle(ship), "move_to", result_of(10)),
+      call(12, handle(ship), "get_parent"),
     ])
     if is_added {
       expect first == []
-      expect ask("bo", [call(5, handle(1), "add_column", `"Later"`)]) == ["5 column Later"]
+      expect ask("bo", [call(5, handle(launch), "add_column", `"Later"`)]) == ["5 column Later"]
       expect ask("ann", []) == ["10 column Later", "11 card Ship", "12 column Later"]
     } else {
       expect first + ask("ann", [])
@@ -895,15 +931,16 @@ test "a removed card has no parent, until it's put back beside another" {
   with_server(() => {
     set_up_launch(["ann", "bo"])
     _ = ask("ann", [
-      call(5, handle(2), "find_card", `"Ship"`),
-      call(6, handle(4), "find_card", `"Plan"`),
+      call(5, handle(to_do), "find_card", `"Ship"`),
+      call(6, handle(done), "find_card", `"Plan"`),
     ])
-    _ = ask("bo", [call(5, handle(2), "find_card", `"Ship"`), call(6, result_of(5), "remove")])
+    (ship, plan) = (5, 6)
+    _ = ask("bo", [call(5, handle(to_do), "find_card", `"Ship"`), call(6, result_of(5), "remove")])
     expect ask("ann", [
-      call(10, handle(5), "get_parent"),
+      call(10, handle(ship), "get_parent"),
       call(11, result_of(10), "cards"),
-      call(12, handle(6), "get_parent"),
-      call(13, handle(5), "move_to", result_of(12)),
+      call(12, handle(plan), "get_parent"),
+      call(13, handle(ship), "move_to", result_of(12)),
       call(14, result_of(13), "get_parent"),
       call(15, result_of(14), "cards"),
     ])
@@ -929,24 +966,25 @@ test "each object of a list gives its parent, or none does" {
       call(5, each_of(4), "get_parent"),
       call(6, each_of(5), "get_parent"),
     ])[4..] == ["5 [Ship, Plan]", "6 [To do, Done]"]
+    ship = 5
     _ = ask("bo", [
-      call(5, handle(4), "find_card", `"Plan"`),
+      call(5, handle(done), "find_card", `"Plan"`),
       call(6, result_of(5), "find_checklist", `"Notes"`),
       call(7, result_of(6), "remove"),
     ])
-    expect ask("ann", [call(7, each_of(4), "get_parent"), `{"release":5,"count":2}`])
-      == ["7 removed from 7", `{"released":5,"left":0}`]
+    expect ask("ann", [call(7, each_of(4), "get_parent"), release(ship, 2)])
+      == ["7 removed from 7", released(ship)]
   })
 }
 
 test "the root has no get_parent, which takes no arguments and needs an object" {
   with_server(() => {
     set_up_launch(["ann"])
-    hold_only_ship("ann")
+    ship = hold_only_ship("ann")
     expect ask("ann", [
       call(10, root, "get_parent"),
-      call(11, handle(5), "get_parent", "1"),
-      call(12, handle(5), "get_name"),
+      call(11, handle(ship), "get_parent", "1"),
+      call(12, handle(ship), "get_name"),
       call(13, result_of(12), "get_parent"),
     ])
       == [
@@ -962,15 +1000,15 @@ test "a parent is in a list once for each of its children, and each time is a re
   with_server(() => {
     set_up_launch(["ann"])
     expect ask("ann", [
-      call(10, handle(1), "columns"),
+      call(10, handle(launch), "columns"),
       call(11, each_of(10), "cards"),
       call(12, each_of(11), "get_parent"),
       call(13, each_of(12), "add_card", `"New"`),
       call(14, each_of(12), "cards"),
       call(15, each_of(12), "get_parent"),
       call(16, each_of(15), "add_column", `"Later"`),
-      call(17, handle(1), "columns"),
-      `{"release":2,"count":5}`,
+      call(17, handle(launch), "columns"),
+      release(to_do, 5),
     ])[2..]
       == [
         "12 [To do, To do, Done]",
@@ -979,7 +1017,7 @@ test "a parent is in a list once for each of its children, and each time is a re
         "15 [Launch, Launch, Launch]",
         "16 name_taken from 16",
         "17 [To do, Doing, Done]",
-        `{"released":2,"left":0}`,
+        released(to_do),
       ]
   })
 }
@@ -988,10 +1026,10 @@ test "while others move two cards together, a caller always finds them in the sa
   with_server(() => {
     callers: List<Str> = ["ann", "bo", "cy"]
     set_up_launch(callers)
-    for caller in callers { _ = ask(caller, [call(5, handle(2), "cards")]) }
+    for caller in callers { _ = ask(caller, [call(5, handle(to_do), "cards")]) }
     replies = simulate(only: [], () => tasks.map_index(3, i => ask(callers[i], [
       call(6, each_of(5), "get_parent"),
-      call(7, each_of(5), "move_to", handle(2 + i)),
+      call(7, each_of(5), "move_to", handle([to_do, doing, done][i])),
       call(8, each_of(5), "get_parent"),
     ])))
 
@@ -1005,16 +1043,16 @@ test "while others move two cards together, a caller always finds them in the sa
 test "a removed board whose last holder, a call, has just ended is given whole or not at all" {
   with_server(() => {
     set_up("ann")
-    expect ask("ann", [call(4, handle(1), "remove")]) == ["4 board Launch"]
+    expect ask("ann", [call(4, handle(launch), "remove")]) == ["4 board Launch"]
     expect send("ann", [
       call(10, root, "wait_for_board", `"Go", 5000`),
       call(11, result_of(10), "get_name"),
-      call(12, handle(1), "add_column", result_of(11)),
+      call(12, handle(launch), "add_column", result_of(11)),
       call(13, result_of(12), "get_parent"),
       call(14, result_of(13), "columns"),
-      `{"release":1,"count":2}`,
-      `{"forget":[1,4,13]}`,
-    ]) == [`{"released":1,"left":0}`]
+      release(launch, 2),
+      forget([launch, 4, 13]),
+    ]) == [released(launch)]
     expect ask("bo", [call(1, root, "create_board", `"Go"`)]) == ["1 board Go"]
     replies = ask("ann", [])
     expect replies[..3] == ["10 board Go", `11 "Go"`, "12 column Go"]
@@ -1027,8 +1065,8 @@ test "a card can be added to a removed column that get_parent gave" {
   with_server(() => {
     set_up_launch(["ann"])
     expect ask("ann", [
-      call(5, handle(2), "find_card", `"Ship"`),
-      call(6, handle(2), "remove"),
+      call(5, handle(to_do), "find_card", `"Ship"`),
+      call(6, handle(to_do), "remove"),
       call(7, result_of(5), "get_parent"),
       call(8, result_of(7), "add_card", `"Follow up"`),
       call(9, result_of(7), "cards"),
