@@ -3,128 +3,15 @@
 import json
 import tasks
 import server/scenarios { checkpoint, send_sigterm, wait, write_bytes }
+import ./scenes/helpers {
+  ask, call, each_of, forget, handle, names, outline, release, released, result_of, root, send,
+  with_server,
+}
+import ./scenes/setups { doing, done, launch, set_up, set_up_launch, to_do }
 
 with scenarios
 
-fn with_server(scenario: fn()) {
-  scenarios.run(main, settings: ["--listen", "127.0.0.1:8090"], scenario)
-}
-
-// Sends the lines in one write on the named connection, which stays open, and returns the lines
-// that arrive within a second.
-fn send(connection: Str, lines: [Str]) -> List<Text> {
-  reply = write_bytes(connection, lines.map(line => "{line}\n").join(""), 1s)
-  reply.bytes().utf8_lossy().lines().map(line => "{line}")
-}
-
-fn call(id: Int, on: Str, method: Str, args: Str = "") -> Text {
-  `{"id":` + "{id}" + `,"on":` + on + `,"method":"` + method + `","args":[` + args + "]}"
-}
-
-const root = `"root"`
 const idle = `{"closing":"idle","message":"the connection was silent for too long"}`
-
-fn result_of(id: Int) -> Text { json.object().put("result", id).finish() }
-
-fn handle(number: Int) -> Text { json.object().put("handle", number).finish() }
-
-fn each_of(id: Int) -> Text { json.object().put("each", id).finish() }
-
-fn forget(ids: [Int]) -> Text { json.object().ints("forget", ids).finish() }
-
-fn release(number: Int, count: Int? = none) -> Text {
-  message = json.object().put("release", number)
-  if count is some(given) { message.put("count", given).finish() } else { message.finish() }
-}
-
-// The reply to a release that leaves no reference.
-fn released(number: Int) -> Text {
-  json.object().put("released", number).put("left", 0).finish()
-}
-
-// Shortens an answer to `3 card Ship`, `4 "Ship"`, `5 not_found from 2` or `6 [Ship, Test]`.
-fn outline(line: Str) -> Text {
-  message = json.parse(line)
-  id = message.at("id").as_int() else return line
-  if message.root().get("error") is some(error) {
-    return "{id} {error.at("code").text()} from {error.at("origin").int()}"
-  }
-
-  value = message.at("ok")
-  kind = value.at("type").as_text() else return "{id} {outline_entry(value)}"
-  "{id} {kind} {value.at("name").text()}"
-}
-
-fn outline_entry(value: json.Node) -> Text {
-  if value.at("name").as_text() is some(name) { return name }
-  if not value.json().starts_with("[") { return value.json() }
-  "[{value.list(f: outline_entry).join(", ")}]"
-}
-
-fn ask(connection: Str, lines: [Str]) -> List<Text> {
-  send(connection, lines).map(line => outline(line))
-}
-
-// Every setup gives a caller these objects under the same numbers, as results and as handles. A
-// test names any other handle itself. They're numbered in the order that the caller first gets
-// them.
-const launch = 1
-const to_do = 2
-const done = 3
-const doing = 4
-
-// The caller makes a board with two empty columns, and has `launch`, `to_do` and `done`.
-fn set_up(connection: Str) {
-  expect ask(connection, [
-    call(1, root, "create_board", `"Launch"`),
-    call(2, result_of(1), "add_column", `"To do"`),
-    call(3, result_of(1), "add_column", `"Done"`),
-  ]) == ["1 board Launch", "2 column To do", "3 column Done"]
-}
-
-test "a chain of calls takes one round trip" {
-  with_server(() => {
-    set_up("ann")
-    expect ask("bo", [
-      call(1, root, "open_board", `"Launch"`),
-      call(2, result_of(1), "find_column", `"To do"`),
-      call(3, result_of(2), "add_card", `"Ship"`),
-      call(4, result_of(3), "attach_checklist", `"Steps"`),
-    ]) == ["1 board Launch", "2 column To do", "3 card Ship", "4 checklist Steps"]
-  })
-}
-
-test "an object, a text or a boolean that a call returns can be an argument" {
-  with_server(() => {
-    set_up("ann")
-    expect ask("ann", [
-      call(4, result_of(to_do), "add_card", `"Ship"`),
-      call(5, result_of(4), "move_to", result_of(done)),
-      call(6, result_of(5), "get_name"),
-      call(7, result_of(5), "attach_checklist", result_of(6)),
-      call(8, result_of(7), "add_item", `"Tag"`),
-      call(9, result_of(7), "add_item", `"Push"`),
-      call(10, result_of(8), "set_done", "true"),
-      call(11, result_of(10), "is_done"),
-      call(12, result_of(9), "is_done"),
-      call(13, result_of(9), "set_done", result_of(11)),
-      call(14, result_of(9), "is_done"),
-    ])
-      == [
-        "4 card Ship",
-        "5 card Ship",
-        `6 "Ship"`,
-        "7 checklist Ship",
-        "8 item Tag",
-        "9 item Push",
-        "10 item Tag",
-        "11 true",
-        "12 false",
-        "13 item Push",
-        "14 true",
-      ]
-  })
-}
 
 test "a failure reaches the calls that need its result, with its cause, and no others" {
   with_server(() => {
@@ -141,43 +28,6 @@ test "a failure reaches the calls that need its result, with its cause, and no o
         "4 not_found from 4", "5 not_found from 4", "6 not_found from 4", "7 card Plan",
         "8 not_found from 4", "9 card Plan more",
       ]
-  })
-}
-
-test "a result's type is checked where it's used" {
-  with_server(() => {
-    set_up("ann")
-    expect ask("ann", [
-      call(4, result_of(launch), "add_card", `"Ship"`),
-      call(5, result_of(to_do), "add_card", result_of(done)),
-      call(6, result_of(to_do), "cards"),
-      call(7, result_of(6), "get_name"),
-      call(8, result_of(to_do), "add_card", "null"),
-    ])
-      == [
-        "4 no_such_method from 4",
-        "5 wrong_type from 5",
-        "6 []",
-        "7 wrong_type from 7",
-        "8 wrong_type from 8",
-      ]
-  })
-}
-
-test "a chain is queued until what it waits for appears, while other chains run" {
-  with_server(() => {
-    set_up("ann")
-    expect ask("bo", [
-      call(1, root, "open_board", `"Launch"`),
-      call(2, result_of(1), "wait_for_column", `"Doing", 60000`),
-      call(3, result_of(2), "add_card", `"Ship"`),
-      call(4, result_of(3), "attach_checklist", `"Steps"`),
-      call(5, result_of(1), "find_column", `"Done"`),
-      call(6, result_of(5), "add_card", `"Plan"`),
-      forget([1, 2, 3, 4, 5, 6]),
-    ]) == ["1 board Launch", "5 column Done", "6 card Plan"]
-    expect ask("ann", [call(4, result_of(launch), "add_column", `"Doing"`)]) == ["4 column Doing"]
-    expect ask("bo", []) == ["2 column Doing", "3 card Ship", "4 checklist Steps"]
   })
 }
 
@@ -341,28 +191,6 @@ test "a line may have 8192 bytes, and a longer one closes the connection" {
       call(1, root, "boards").pad_end(8192),
       call(2, root, "boards").pad_end(8193),
     ]) == ["1 []", `{"closing":"too_long","message":"a line has at most 8192 bytes"}`]
-  })
-}
-
-test "a call can't name itself, a later call, a forgotten one or another client's" {
-  with_server(() => {
-    set_up("ann")
-    expect ask("bo", [call(2, result_of(1), "get_name")]) == ["2 no_such_result from 2"]
-    expect ask("ann", [
-      call(4, result_of(4), "get_name"),
-      call(5, result_of(6), "get_name"),
-      call(6, result_of(5), "get_name"),
-      forget([launch, to_do]),
-      call(7, result_of(to_do), "get_name"),
-      call(8, handle(to_do), "get_name"),
-    ])
-      == [
-        "4 no_such_result from 4",
-        "5 no_such_result from 5",
-        "6 no_such_result from 5",
-        "7 no_such_result from 7",
-        `8 "To do"`,
-      ]
   })
 }
 
@@ -556,11 +384,6 @@ fn remove_done(connection: Str) {
   ]) == ["1 board Launch", "2 column Done", "3 column Done"]
 }
 
-// Makes one call that returns a list, and returns the names in it.
-fn names(connection: Str, line: Str) -> List<Text> {
-  json.parse(send(connection, [line])[0]).at("ok").list(f: item => "{item.at("name").text()}")
-}
-
 test "a card can't be moved to a removed column, and stays where it was" {
   with_server(() => {
     set_up("ann")
@@ -624,36 +447,6 @@ test "a queued move fails if its column is removed before it runs" {
     expect ask("ann", []) == ["10 card Late", "11 removed from 11"]
     expect names("ann", call(12, handle(to_do), "cards")) == ["Late"]
   })
-}
-
-// The board Launch has the columns To do, with Ship and Test; Doing; and Done, with Plan. Ship has
-// Steps, with Tag, which is done, and Push. Plan has Notes, with Draft. The callers who are named
-// have `launch`, `to_do`, `done` and `doing`.
-fn set_up_launch(callers: [Str]) {
-  _ = send("owner", [
-    call(1, root, "create_board", `"Launch"`),
-    call(2, result_of(1), "add_column", `"To do"`),
-    call(3, result_of(1), "add_column", `"Doing"`),
-    call(4, result_of(1), "add_column", `"Done"`),
-    call(5, result_of(2), "add_card", `"Ship"`),
-    call(6, result_of(2), "add_card", `"Test"`),
-    call(7, result_of(4), "add_card", `"Plan"`),
-    call(8, result_of(5), "attach_checklist", `"Steps"`),
-    call(9, result_of(8), "add_item", `"Tag"`),
-    call(10, result_of(9), "set_done", "true"),
-    call(11, result_of(8), "add_item", `"Push"`),
-    call(12, result_of(7), "attach_checklist", `"Notes"`),
-    call(13, result_of(12), "add_item", `"Draft"`),
-  ])
-  scenarios.close("owner")
-  for caller in callers {
-    expect ask(caller, [
-      call(1, root, "open_board", `"Launch"`),
-      call(2, result_of(1), "find_column", `"To do"`),
-      call(3, result_of(1), "find_column", `"Done"`),
-      call(4, result_of(1), "find_column", `"Doing"`),
-    ]) == ["1 board Launch", "2 column To do", "3 column Done", "4 column Doing"]
-  }
 }
 
 test "a whole board is read with one write" {
