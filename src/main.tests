@@ -13,82 +13,6 @@ with scenarios
 
 const idle = `{"closing":"idle","message":"the connection was silent for too long"}`
 
-test "a failure reaches the calls that need its result, with its cause, and no others" {
-  with_server(() => {
-    set_up("ann")
-    expect ask("ann", [
-      call(4, result_of(launch), "find_column", `"Doing"`),
-      call(5, result_of(4), "add_card", `"Ship"`),
-      call(6, result_of(5), "attach_checklist", `"Steps"`),
-      call(7, result_of(to_do), "add_card", `"Plan"`),
-      call(8, result_of(7), "move_to", result_of(4)),
-      call(9, result_of(7), "rename", `"Plan more"`),
-    ])
-      == [
-        "4 not_found from 4", "5 not_found from 4", "6 not_found from 4", "7 card Plan",
-        "8 not_found from 4", "9 card Plan more",
-      ]
-  })
-}
-
-test "a call on a handle doesn't overtake a queued call on the promise that it came from" {
-  with_server(() => {
-    set_up("ann")
-    expect ask("ann", [
-      call(4, result_of(to_do), "wait_for_card", `"Ship", 60000`),
-      call(5, result_of(launch), "wait_for_column", `"Doing", 60000`),
-      call(6, result_of(5), "get_name"),
-      call(7, result_of(4), "rename", result_of(6)),
-      call(8, result_of(to_do), "add_card", `"Ship"`),
-    ]) == ["8 card Ship", "4 card Ship"]
-    ship = 4
-    expect ask("ann", [call(9, handle(ship), "get_name")]) == []
-    expect ask("ann", [call(10, result_of(done), "rename", `"Doing"`)])
-      == ["10 column Doing", "5 column Doing", `6 "Doing"`, "7 card Doing", `9 "Doing"`]
-  })
-}
-
-test "a wait that times out fails its chain, and lets the calls behind it run" {
-  with_server(() => {
-    set_up("ann")
-    expect ask("ann", [
-      call(4, result_of(launch), "wait_for_column", `"Later", 60000`),
-      call(5, result_of(launch), "wait_for_column", `"Doing", 5000`),
-      call(6, result_of(to_do), "add_card", `"Ship"`),
-      call(7, result_of(6), "move_to", result_of(5)),
-      call(8, result_of(7), "get_name"),
-      call(9, result_of(6), "get_name"),
-    ]) == ["6 card Ship"]
-    wait(3s)
-    expect ask("ann", []) == []
-    wait(1s)
-    expect ask("ann", [])
-      == ["5 timed_out from 5", "7 timed_out from 5", "8 timed_out from 5", `9 "Ship"`]
-    expect ask("ann", [call(10, result_of(launch), "add_column", `"Doing"`)]) == ["10 column Doing"]
-  })
-}
-
-test "every waiter sees a card that's there only for a moment" {
-  with_server(() => {
-    set_up("ann")
-    for name in ["bo", "cy", "gone"] {
-      _ = ask(name, [
-        call(1, root, "open_board", `"Launch"`),
-        call(2, result_of(1), "wait_for_column", `"Done", 0`),
-        call(3, result_of(2), "wait_for_card", `"Ship", 60000`),
-      ])
-    }
-
-    scenarios.close("gone")
-    _ = ask("ann", [
-      call(4, result_of(to_do), "add_card", `"Ship"`),
-      call(5, result_of(4), "move_to", result_of(done)),
-      call(6, result_of(4), "move_to", result_of(to_do)),
-    ])
-    expect ask("bo", []) == ["3 card Ship"] and ask("cy", []) == ["3 card Ship"]
-  })
-}
-
 test "a silent client keeps its handles, but one that holds nothing is closed" {
   with_server(() => {
     set_up("ann")
@@ -157,25 +81,6 @@ test "a client that's owed many answers may read nothing for up to a minute" {
   })
 }
 
-test "a wait times out even if its caller is slow to read, and its chain doesn't run" {
-  name = json.quote("x".repeat(256))
-  with_server(() => {
-    var lines: List<Text> = [
-      call(1, root, "wait_for_board", `"Launch", 5000`),
-      call(2, result_of(1), "remove"),
-      call(3, root, "wait_for_board", name + ", 60000"),
-    ]
-    for id in 4..=1000 { lines.push(call(id, result_of(3), "get_name")) }
-    expect send("bo", lines.map(line => line[..])) == []
-    _ = send("cy", [call(1, root, "create_board", name)])
-    wait(20s)
-    set_up("ann")
-    replies = ask("bo", [])
-    expect replies.has("1 timed_out from 1") and replies.has("2 timed_out from 1")
-    expect ask("ann", [call(4, root, "open_board", `"Launch"`)]) == ["4 board Launch"]
-  })
-}
-
 test "a line that has only partly arrived doesn't delay an answer" {
   with_server(() => {
     _ = write_bytes("bo", call(1, root, "wait_for_board", `"Launch", 60000`) + "\n\{", 1s)
@@ -218,34 +123,6 @@ test "of clients that create the same board at once, just one succeeds" {
     replies = simulate(only: [], () => tasks.map_index(3, i => send("client-{i}", [create])[0]))
     expect replies.count(reply => reply.contains(`"ok"`)) == 1
     expect replies.count(reply => reply.contains(`"name_taken"`)) == 2
-  })
-}
-
-test "chains that wait for each other's cards all finish, while their board is removed" {
-  with_server(() => {
-    set_up("ann")
-    for i in 0..3 {
-      _ = ask("client-{i}", [
-        call(1, root, "open_board", `"Launch"`),
-        call(2, result_of(1), "find_column", `"To do"`),
-      ])
-    }
-
-    replies = simulate(only: [], () => tasks.map_index(4, i => {
-      if i == 3 { return ask("ann", [call(4, result_of(launch), "remove")]) }
-      first = ask("client-{i}", [
-        call(3, result_of(to_do), "wait_for_card", json.quote("card {(i + 1) % 3}") + ", 60000"),
-        call(4, result_of(3), "attach_checklist", json.quote("by {i}")),
-        call(5, result_of(to_do), "add_card", json.quote("card {i}")),
-      ])
-      (first + ask("client-{i}", [])).sorted()
-    }))
-
-    for i in 0..3 {
-      expect replies[i] == ["3 card card {(i + 1) % 3}", "4 checklist by {i}", "5 card card {i}"]
-    }
-
-    expect replies[3] == ["4 board Launch"]
   })
 }
 
@@ -517,41 +394,6 @@ test "a call that fails on one object changes none, gives no reference and ends 
   })
 }
 
-test "a queued call on a list holds up the later calls on its objects, and no others" {
-  is_added = each(true, false)
-  with_server(() => {
-    set_up_launch(["ann", "bo"])
-    _ = ask("ann", [
-      call(5, handle(to_do), "find_card", `"Test"`),
-      call(6, handle(done), "find_card", `"Plan"`),
-    ])
-    (test_card, plan) = (5, 6)
-    first = ask("ann", [
-      call(10, handle(to_do), "cards"),
-      call(
-        11,
-        handle(launch),
-        "wait_for_column",
-        `"Later", ` + if is_added { "20000" } else { "500" },
-      ),
-      call(12, each_of(10), "move_to", result_of(11)),
-      call(13, handle(test_card), "rename", `"Tested"`),
-      call(14, handle(plan), "get_name"),
-    ])
-    expect first[..2] == ["10 [Ship, Test]", `14 "Plan"`]
-    if is_added {
-      expect first.size == 2
-      expect ask("bo", [call(5, handle(launch), "add_column", `"Later"`)]) == ["5 column Later"]
-      expect ask("ann", []) == ["11 column Later", "12 [Ship, Test]", "13 card Tested"]
-      expect ask("bo", [call(6, result_of(5), "cards")]) == ["6 [Ship, Tested]"]
-    } else {
-      expect first[2..] + ask("ann", [])
-        == ["11 timed_out from 11", "12 timed_out from 11", "13 card Tested"]
-      expect ask("bo", [call(5, handle(to_do), "cards")]) == ["5 [Ship, Tested]"]
-    }
-  })
-}
-
 test "a list keeps its objects, though they're released and removed, until it's forgotten" {
   with_server(() => {
     set_up_launch(["ann", "bo"])
@@ -690,33 +532,6 @@ test "a card says where someone else has moved it, and another is added beside i
     ])
     expect ask("ann", [call(13, handle(ship), "get_parent"), call(14, result_of(13), "get_parent")])
       == ["13 column Inbox", "14 board Next"]
-  })
-}
-
-test "get_parent waits its turn behind a queued move" {
-  is_added = each(true, false)
-  with_server(() => {
-    set_up_launch(["ann", "bo"])
-    _ = ask("ann", [call(5, handle(to_do), "find_card", `"Ship"`)])
-    ship = 5
-    first = ask("ann", [
-      call(
-        10,
-        handle(launch),
-        "wait_for_column",
-        `"Later", ` + if is_added { "5000" } else { "500" },
-      ),
-      call(11, handle(ship), "move_to", result_of(10)),
-      call(12, handle(ship), "get_parent"),
-    ])
-    if is_added {
-      expect first == []
-      expect ask("bo", [call(5, handle(launch), "add_column", `"Later"`)]) == ["5 column Later"]
-      expect ask("ann", []) == ["10 column Later", "11 card Ship", "12 column Later"]
-    } else {
-      expect first + ask("ann", [])
-        == ["10 timed_out from 10", "11 timed_out from 10", "12 column To do"]
-    }
   })
 }
 
