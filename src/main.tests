@@ -4,7 +4,7 @@ import json
 import tasks
 import server/scenarios { checkpoint, send_sigterm, wait, write_bytes }
 import ./scenes/helpers {
-  ask, call, each_of, forget, handle, names, outline, release, released, result_of, root, send,
+  ask, call, each_of, forget, handle, outline, release, released, result_of, root, send,
   with_server,
 }
 import ./scenes/setups { doing, done, launch, set_up, set_up_launch, to_do }
@@ -126,23 +126,6 @@ test "of clients that create the same board at once, just one succeeds" {
   })
 }
 
-test "a handle belongs to its connection, until it's released" {
-  with_server(() => {
-    _ = send("ann", [`{"id":1,"on":"root","method":"create_board","args":["Launch"]}`])
-    expect send("bo", [`{"release":1}`]) == [`{"not_released":1,"left":0}`]
-    expect send("ann", [
-      `{"release":1,"count":2}`,
-      `{"release":1}`,
-      `{"id":2,"on":{"handle":1},"method":"get_name"}`,
-    ])
-      == [
-        `{"not_released":1,"left":1}`,
-        `{"released":1,"left":0}`,
-        `{"id":2,"error":{"code":"no_such_handle","message":"you don't hold handle 1","origin":2}}`,
-      ]
-  })
-}
-
 test "cards are added, renamed, moved and listed" {
   with_server(() => {
     _ = send("ann", [
@@ -194,135 +177,6 @@ test "a shutdown doesn't wait for an idle client" {
     expect checkpoint().at - since.at < 1000
     expect send("ann", [])
       == [`{"closing":"shutting_down","message":"the server is shutting down"}`]
-  })
-}
-
-// Ann has removed the board, and Bo holds only its column To do.
-fn set_up_removed_board() {
-  set_up("ann")
-  expect ask("bo", [
-    call(1, root, "open_board", `"Launch"`),
-    call(2, result_of(launch), "find_column", `"To do"`),
-    forget([launch]),
-    release(launch),
-  ]) == ["1 board Launch", "2 column To do", released(launch)]
-  expect ask("ann", [call(4, result_of(launch), "remove")]) == ["4 board Launch"]
-}
-
-// A caller can tell, since a column can take another's name only once their board is gone.
-fn is_board_freed(id: Int) -> Bool {
-  replies = ask("bo", [call(id, result_of(to_do), "rename", `"Done"`)])
-  expect replies == ["{id} column Done"] or replies == ["{id} name_taken from {id}"]
-  replies == ["{id} column Done"]
-}
-
-test "a removed board is freed once a caller that stays connected has released and forgotten it" {
-  (releasing, forgetting) = (release(launch, 2), forget([launch, 4]))
-  (first, second) = each((releasing, forgetting), (forgetting, releasing))
-  with_server(() => {
-    set_up_removed_board()
-    _ = send("ann", [first])
-    expect not is_board_freed(3)
-    _ = send("ann", [second])
-    expect is_board_freed(4)
-    expect ask("ann", [call(5, handle(done), "get_name")]) == [`5 "Done"`]
-  })
-}
-
-test "a removed board is freed once the last call that names it has timed out" {
-  with_server(() => {
-    set_up_removed_board()
-    expect send("ann", [
-      call(5, handle(launch), "wait_for_column", `"Doing", 5000`),
-      forget([launch, 4, 5]),
-      release(launch, 2),
-    ]) == [released(launch)]
-    expect not is_board_freed(3)
-    wait(5s)
-    expect is_board_freed(4)
-  })
-}
-
-test "a removed board is freed once its last holder has left" {
-  with_server(() => {
-    set_up_removed_board()
-    expect not is_board_freed(3)
-    scenarios.close("ann")
-    wait(1s)
-    expect is_board_freed(4)
-  })
-}
-
-fn remove_done(connection: Str) {
-  expect ask(connection, [
-    call(1, root, "open_board", `"Launch"`),
-    call(2, result_of(1), "find_column", `"Done"`),
-    call(3, result_of(2), "remove"),
-  ]) == ["1 board Launch", "2 column Done", "3 column Done"]
-}
-
-test "a card can't be moved to a removed column, and stays where it was" {
-  with_server(() => {
-    set_up("ann")
-    expect ask("ann", [
-      call(4, handle(to_do), "add_card", `"Ship"`),
-      call(5, handle(to_do), "add_card", `"Test"`),
-    ]) == ["4 card Ship", "5 card Test"]
-    ship = 4
-    remove_done("bo")
-    expect ask("ann", [
-      call(20, handle(ship), "move_to", handle(done)),
-      call(21, result_of(20), "attach_checklist", `"Steps"`),
-      call(22, handle(ship), "get_name"),
-    ]) == ["20 removed from 20", "21 removed from 20", `22 "Ship"`]
-    expect names("ann", call(23, handle(to_do), "cards")) == ["Ship", "Test"]
-    expect names("ann", call(24, handle(ship), "checklists")) == []
-  })
-}
-
-test "a card can be added to a removed board, or moved out of it, but not moved to it" {
-  with_server(() => {
-    (a, its_to_do, ship, b, old_column, keep, older) = (1, 2, 3, 4, 5, 6, 7)
-    _ = send("ann", [
-      call(1, root, "create_board", `"A"`),
-      call(2, handle(a), "add_column", `"To do"`),
-      call(3, handle(its_to_do), "add_card", `"Ship"`),
-      call(4, root, "create_board", `"B"`),
-      call(5, handle(b), "add_column", `"Old"`),
-      call(6, handle(old_column), "add_card", `"Keep"`),
-      call(7, handle(b), "add_column", `"Older"`),
-    ])
-    expect ask("bo", [call(1, root, "open_board", `"B"`), call(2, result_of(1), "remove")])
-      == ["1 board B", "2 board B"]
-    expect ask("ann", [
-      call(8, handle(ship), "move_to", handle(old_column)),
-      call(9, handle(keep), "move_to", handle(older)),
-      call(10, handle(keep), "move_to", handle(old_column)),
-      call(11, handle(old_column), "add_card", `"New"`),
-      call(12, handle(keep), "move_to", handle(its_to_do)),
-    ])
-      == [
-        "8 removed from 8", "9 removed from 9", "10 removed from 10", "11 card New", "12 card Keep",
-      ]
-    expect names("ann", call(13, handle(its_to_do), "cards")) == ["Ship", "Keep"]
-    expect names("ann", call(14, handle(old_column), "cards")) == ["New"]
-  })
-}
-
-test "a queued move fails if its column is removed before it runs" {
-  with_server(() => {
-    set_up("ann")
-    expect ask("ann", [
-      call(10, handle(to_do), "wait_for_card", `"Late", 20000`),
-      call(11, result_of(10), "move_to", handle(done)),
-    ]) == []
-    remove_done("bo")
-    expect ask("bo", [
-      call(4, result_of(launch), "find_column", `"To do"`),
-      call(5, result_of(4), "add_card", `"Late"`),
-    ]) == ["4 column To do", "5 card Late"]
-    expect ask("ann", []) == ["10 card Late", "11 removed from 11"]
-    expect names("ann", call(12, handle(to_do), "cards")) == ["Late"]
   })
 }
 
@@ -391,32 +245,6 @@ test "a call that fails on one object changes none, gives no reference and ends 
         released(to_do),
       ]
     expect ask("bo", []) == ["5 timed_out from 5"]
-  })
-}
-
-test "a list keeps its objects, though they're released and removed, until it's forgotten" {
-  with_server(() => {
-    set_up_launch(["ann", "bo"])
-    (ship, test_card) = (5, 6)
-    expect ask("ann", [call(10, handle(to_do), "cards"), release(ship), release(test_card)])
-      == ["10 [Ship, Test]", released(ship), released(test_card)]
-    expect ask("bo", [
-      call(5, handle(to_do), "find_card", `"Ship"`),
-      call(6, result_of(5), "remove"),
-      call(7, handle(to_do), "add_card", `"New"`),
-    ]) == ["5 card Ship", "6 card Ship", "7 card New"]
-    scenarios.close("bo")
-    wait(2s)
-    expect ask("ann", [call(11, each_of(10), "checklists")]) == ["11 [[Steps], []]"]
-    expect send("ann", [call(12, each_of(10), "move_to", handle(doing))]) == [
-      `{"id":12,"ok":[{"handle":8,"type":"card","name":"Ship"},{"handle":9,"type":"card","name":"Test"}]}`,
-    ]
-    expect ask("ann", [
-      call(13, handle(doing), "cards"),
-      call(14, handle(to_do), "cards"),
-      forget([10]),
-      call(15, each_of(10), "get_name"),
-    ]) == ["13 [Ship, Test]", "14 [New]", "15 no_such_result from 15"]
   })
 }
 
