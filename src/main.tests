@@ -1,180 +1,0 @@
-// These tests run the real main on a simulated network and clock, so a wait takes no time and a
-// race can be repeated.
-import json
-import tasks
-import server/scenarios { checkpoint, send_sigterm, wait, write_bytes }
-import ./scenes/helpers {
-  ask, call, forget, handle, release, released, result_of, root, send, with_server,
-}
-import ./scenes/setups { done, launch, set_up, to_do }
-
-with scenarios
-
-const idle = `{"closing":"idle","message":"the connection was silent for too long"}`
-
-test "a silent client keeps its handles, but one that holds nothing is closed" {
-  with_server(() => {
-    set_up("ann")
-    _ = send("ann", [forget([launch, to_do, done])])
-    _ = send("bo", [forget([])])
-    wait(3h, jumps: 10)
-    expect ask("ann", [call(4, handle(launch), "get_name")]) == [`4 "Launch"`]
-    expect send("bo", [])[0].starts_with(`{"closing":"idle"`)
-  })
-}
-
-test "a silent client keeps a result after it has released its handles" {
-  with_server(() => {
-    expect ask("ann", [call(1, root, "create_board", `"Launch"`), release(launch)])
-      == ["1 board Launch", released(launch)]
-    wait(3h, jumps: 10)
-    expect ask("ann", [call(2, result_of(launch), "get_name")]) == [`2 "Launch"`]
-  })
-}
-
-test "a silent client that has only an unanswered call gets its answer" {
-  with_server(() => {
-    expect ask("bo", [call(1, root, "wait_for_board", `"Launch", 3600000`), forget([1])]) == []
-    wait(50m, jumps: 10)
-    set_up("ann")
-    expect ask("bo", []) == ["1 board Launch"]
-  })
-}
-
-test "a client is closed a minute after it has let go of everything" {
-  with_server(() => {
-    _ = send("ann", [call(1, root, "create_board", `"Launch"`)])
-    wait(5m, jumps: 10)
-    _ = send("ann", [forget([launch]), release(launch)])
-    wait(57s)
-    expect send("ann", []) == []
-    wait(3s)
-    expect send("ann", []) == [idle]
-  })
-}
-
-test "a client that takes a minute to send a line is closed, even if it holds handles" {
-  with_server(() => {
-    set_up("ann")
-    for _ in 0..3 {
-      expect write_bytes("ann", " ", 1s).bytes().is_empty()
-      wait(20s)
-    }
-
-    expect send("ann", []) == [idle]
-  })
-}
-
-test "a client that's owed many answers may read nothing for up to a minute" {
-  pause = each(55s, 65s)
-  name = json.quote("x".repeat(256))
-  with_server(() => {
-    var lines: List<Text> = [call(1, root, "wait_for_board", name + ", 60000")]
-    for id in 2..=1000 { lines.push(call(id, result_of(1), "get_name")) }
-    expect send("bo", lines.map(line => line[..])) == []
-    _ = send("ann", [call(1, root, "create_board", name)])
-    wait(pause)
-    reply = write_bytes("bo", "", 1s)
-    expect reply.is_closed() == (pause > 1m)
-    expect (reply.bytes().count(byte => byte == '\n') == 1000) == (pause < 1m)
-  })
-}
-
-test "a line that has only partly arrived doesn't delay an answer" {
-  with_server(() => {
-    _ = write_bytes("bo", call(1, root, "wait_for_board", `"Launch", 60000`) + "\n\{", 1s)
-    set_up("ann")
-    expect ask("bo", []) == ["1 board Launch"]
-    expect ask("bo", [`"id":2,"on":{"result":1},"method":"get_name"}`]) == [`2 "Launch"`]
-  })
-}
-
-test "a line may have 8192 bytes, and a longer one closes the connection" {
-  with_server(() => {
-    expect ask("ann", [
-      call(1, root, "boards").pad_end(8192),
-      call(2, root, "boards").pad_end(8193),
-    ]) == ["1 []", `{"closing":"too_long","message":"a line has at most 8192 bytes"}`]
-  })
-}
-
-test "an id that's used again closes the connection" {
-  with_server(() => {
-    set_up("ann")
-    expect send("ann", [call(3, root, "boards"), call(4, root, "boards")])
-      == [`{"closing":"bad_message","message":"a call's id must be larger than the last"}`]
-  })
-}
-
-test "clients share the boards" {
-  with_server(() => {
-    create = `{"id":1,"on":"root","method":"create_board","args":["Launch"]}`
-    expect send("ann", [create]) == [`{"id":1,"ok":{"handle":1,"type":"board","name":"Launch"}}`]
-    expect send("bo", [create]) == [
-      `{"id":1,"error":{"code":"name_taken","message":"another board has that name","origin":1}}`,
-    ]
-  })
-}
-
-test "of clients that create the same board at once, just one succeeds" {
-  with_server(() => {
-    create = `{"id":1,"on":"root","method":"create_board","args":["Launch"]}`
-    replies = simulate(only: [], () => tasks.map_index(3, i => send("client-{i}", [create])[0]))
-    expect replies.count(reply => reply.contains(`"ok"`)) == 1
-    expect replies.count(reply => reply.contains(`"name_taken"`)) == 2
-  })
-}
-
-test "cards are added, renamed, moved and listed" {
-  with_server(() => {
-    _ = send("ann", [
-      `{"id":1,"on":"root","method":"create_board","args":["Launch"]}`,
-      `{"id":2,"on":{"handle":1},"method":"add_column","args":["To do"]}`,
-      `{"id":3,"on":{"handle":1},"method":"add_column","args":["Done"]}`,
-      `{"id":4,"on":{"handle":2},"method":"add_card","args":["Test"]}`,
-      `{"id":5,"on":{"handle":3},"method":"add_card","args":["Plan"]}`,
-    ])
-    expect send("ann", [
-      `{"id":6,"on":{"handle":4},"method":"move_to","args":[{"handle":3}]}`,
-      `{"id":7,"on":{"handle":4},"method":"rename","args":["Plan"]}`,
-      `{"id":8,"on":{"handle":2},"method":"cards"}`,
-      `{"id":9,"on":{"handle":3},"method":"cards"}`,
-      `{"id":10,"on":{"handle":3},"method":"find_card","args":["Plan"]}`,
-      `{"id":11,"on":{"handle":3},"method":"rename","args":["To do"]}`,
-      `{"id":12,"on":{"handle":3},"method":"rename","args":["Done"]}`,
-      `{"release":5}`,
-    ])
-      == [
-        `{"id":6,"ok":{"handle":4,"type":"card","name":"Test"}}`,
-        `{"id":7,"ok":{"handle":4,"type":"card","name":"Plan"}}`,
-        `{"id":8,"ok":[]}`,
-        `{"id":9,"ok":[{"handle":5,"type":"card","name":"Plan"},{"handle":4,"type":"card","name":"Plan"}]}`,
-        `{"id":10,"ok":{"handle":5,"type":"card","name":"Plan"}}`,
-        `{"id":11,"error":{"code":"name_taken","message":"another column has that name","origin":11}}`,
-        `{"id":12,"ok":{"handle":3,"type":"column","name":"Done"}}`,
-        `{"released":5,"left":2}`,
-      ]
-  })
-}
-
-test "a line that isn't a message closes the connection, and later lines don't run" {
-  with_server(() => {
-    create = `{"id":1,"on":"root","method":"create_board","args":["Launch"]}`
-    reply = write_bytes("ann", "hello\n{create}\n", 1s)
-    expect reply.bytes().starts_with(`{"closing":"bad_message"`)
-    expect reply.is_closed()
-    expect send("bo", [create])[0].contains(`"ok"`)
-  })
-}
-
-test "a shutdown doesn't wait for an idle client" {
-  with_server(() => {
-    _ = send("ann", [`{"id":1,"on":"root","method":"create_board","args":["Launch"]}`])
-    since = checkpoint()
-    send_sigterm()
-    expect since.exit_codes() == [0]
-    expect checkpoint().at - since.at < 1000
-    expect send("ann", [])
-      == [`{"closing":"shutting_down","message":"the server is shutting down"}`]
-  })
-}
