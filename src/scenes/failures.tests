@@ -1,7 +1,7 @@
 // A failure reaches the calls that need its result, with its cause, and no others.
 import server/scenarios { wait }
-import ./helpers { ask, call, result_of, with_server }
-import ./setups { launch, set_up, to_do }
+import ./helpers { ask, call, handle, result_of, with_server }
+import ./setups { launch, set_up, set_up_with_ship, to_do }
 
 with scenarios
 
@@ -40,5 +40,41 @@ test "a wait that times out fails its chain, and lets the calls behind it run" {
     expect ask("ann", [])
       == ["5 timed_out from 5", "7 timed_out from 5", "8 timed_out from 5", `9 "Ship"`]
     expect ask("ann", [call(10, result_of(launch), "add_column", `"Doing"`)]) == ["10 column Doing"]
+  })
+}
+
+test "a call with nine arguments fails in its own name, even if its target has failed" {
+  (eight, nine) = ("1,1,1,1,1,1,1,1", "1,1,1,1,1,1,1,1,1")
+  with_server(() => {
+    ship = set_up_with_ship("ann")
+    expect ask("ann", [
+      call(8, handle(ship), "get_parent", eight),
+      call(9, handle(ship), "get_parent", nine),
+      call(10, handle(to_do), "find_card", `"Nope"`),
+      call(11, result_of(10), "rename", nine),
+      call(12, result_of(11), "get_name"),
+    ])
+      == [
+        "8 wrong_type from 8",
+        "9 over_limit from 9",
+        "10 not_found from 10",
+        "11 over_limit from 11",
+        "12 over_limit from 11",
+      ]
+  })
+}
+
+test "of several failed inputs, the cause is the target's, or else the first argument's" {
+  with_server(() => {
+    _ = set_up_with_ship("ann")
+    expect ask("ann", [
+      call(10, handle(launch), "find_column", `"Nope"`),
+      call(11, handle(to_do), "find_card", `"Nope"`),
+    ]) == ["10 not_found from 10", "11 not_found from 11"]
+    expect ask("ann", [
+      call(12, result_of(11), "move_to", result_of(10)),
+      call(13, handle(to_do), "wait_for_card", "{result_of(11)}, {result_of(10)}"),
+      call(14, handle(to_do), "wait_for_card", "{result_of(10)}, {result_of(11)}"),
+    ]) == ["12 not_found from 11", "13 not_found from 11", "14 not_found from 10"]
   })
 }

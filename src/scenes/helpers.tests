@@ -49,6 +49,8 @@ pub fn released(number: Int) -> Text {
   json.object().put("released", number).put("left", 0).finish()
 }
 
+pub fn handle_in(reply: Str) -> Int { json.parse(reply).at("ok").at("handle").int() }
+
 // Shortens an answer to `3 card Ship`, `4 "Ship"`, `5 not_found from 2` or `6 [Ship, Test]`.
 pub fn outline(line: Str) -> Text {
   message = json.parse(line)

@@ -1,7 +1,9 @@
 // Calls on one object begin in the order sent, however each of them names it.
-import server/scenarios
-import ./helpers { ask, call, each_of, handle, result_of, with_server }
-import ./setups { done, launch, set_up, set_up_launch, to_do }
+import server/scenarios { write_bytes }
+import ./helpers {
+  ask, call, each_of, handle, handle_in, outline, result_of, root, send, with_server,
+}
+import ./setups { done, launch, set_up, set_up_launch, set_up_with_ship, to_do }
 
 with scenarios
 
@@ -73,5 +75,34 @@ test "get_parent waits its turn behind a queued move" {
       expect first + ask("ann", [])
         == ["10 timed_out from 10", "11 timed_out from 10", "12 column To do"]
     }
+  })
+}
+
+test "a queued call on the root holds up even the call that it's waiting for" {
+  with_server(() => {
+    _ = set_up_with_ship("ann")
+    lines: List<Text> = [
+      call(10, root, "wait_for_board", `"Go", 500`),
+      call(11, result_of(10), "get_name"),
+      call(12, root, "open_board", result_of(11)),
+      call(13, root, "create_board", `"Go"`),
+    ]
+    expect write_bytes("ann", lines.join("\n") + "\n", 490ms).bytes().is_empty()
+    expect ask("ann", [])
+      == ["10 timed_out from 10", "11 timed_out from 10", "12 timed_out from 10", "13 board Go"]
+  })
+}
+
+test "a call on a promise that's still open doesn't hold up a call on that object's handle" {
+  with_server(() => {
+    ship = set_up_with_ship("ann")
+    expect ask("ann", [
+      call(10, handle(done), "wait_for_card", `"Ship", 5000`),
+      call(11, result_of(10), "rename", `"Late"`),
+      call(12, handle(ship), "get_name"),
+    ]) == [`12 "Ship"`]
+    replies = send("ann", [call(13, handle(ship), "move_to", handle(done))])
+    expect replies.map(reply => outline(reply)) == ["13 card Ship", "10 card Ship", "11 card Late"]
+    expect replies.all(reply => handle_in(reply) == ship)
   })
 }

@@ -1,8 +1,8 @@
 // The exact JSON of the messages, and what becomes of a line that breaks the protocol.
 import tasks
 import server/scenarios { write_bytes }
-import ./helpers { ask, call, root, send, with_server }
-import ./setups { set_up }
+import ./helpers { ask, call, handle_in, outline, root, send, with_server }
+import ./setups { set_up, set_up_with_ship }
 
 with scenarios
 
@@ -90,5 +90,20 @@ test "an id that's used again closes the connection" {
     set_up("ann")
     expect send("ann", [call(3, root, "boards"), call(4, root, "boards")])
       == [`{"closing":"bad_message","message":"a call's id must be larger than the last"}`]
+  })
+}
+
+test "names are compared byte for byte, and half of a surrogate pair becomes U+FFFD" {
+  with_server(() => {
+    _ = set_up_with_ship("ann")
+    replies = send("ann", [
+      call(10, root, "create_board", `"\u00e9"`),
+      call(11, root, "create_board", `"e\u0301"`),
+      call(12, root, "create_board", `"\ud800"`),
+      call(13, root, "open_board", `"\ufffd"`),
+    ])
+    expect replies.map(reply => outline(reply))
+      == ["10 board \u{e9}", "11 board e\u{301}", "12 board \u{fffd}", "13 board \u{fffd}"]
+    expect handle_in(replies[2]) == handle_in(replies[3])
   })
 }

@@ -1,6 +1,6 @@
 // The boards that scenes begin with.
 import server/scenarios
-import ./helpers { ask, call, result_of, root, send }
+import ./helpers { ask, call, handle, result_of, root, send }
 
 // Every setup gives a caller these objects under the same numbers, as results and as handles. A
 // test names any other handle itself. They're numbered in the order that the caller first gets
@@ -17,6 +17,13 @@ pub fn set_up(connection: Str) {
     call(2, result_of(1), "add_column", `"To do"`),
     call(3, result_of(1), "add_column", `"Done"`),
   ]) == ["1 board Launch", "2 column To do", "3 column Done"]
+}
+
+// The same, with the card Ship in To do. Returns Ship's handle.
+pub fn set_up_with_ship(connection: Str) -> Int {
+  set_up(connection)
+  expect ask(connection, [call(4, handle(to_do), "add_card", `"Ship"`)]) == ["4 card Ship"]
+  4
 }
 
 // The board Launch has the columns To do, with Ship and Test; Doing; and Done, with Plan. Ship has

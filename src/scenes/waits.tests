@@ -2,8 +2,8 @@
 import json
 import tasks
 import server/scenarios { wait }
-import ./helpers { ask, call, result_of, root, send, with_server }
-import ./setups { done, launch, set_up, to_do }
+import ./helpers { ask, call, handle, handle_in, outline, result_of, root, send, with_server }
+import ./setups { done, launch, set_up, set_up_with_ship, to_do }
 
 with scenarios
 
@@ -72,5 +72,19 @@ test "chains that wait for each other's cards all finish, while their board is r
     }
 
     expect replies[3] == ["4 board Launch"]
+  })
+}
+
+test "a wait on a removed column isn't ended by a refused move, but is by a new card" {
+  with_server(() => {
+    ship = set_up_with_ship("ann")
+    expect ask("ann", [call(5, handle(done), "remove")]) == ["5 column Done"]
+    expect ask("ann", [
+      call(10, handle(done), "wait_for_card", `"Ship", 5000`),
+      call(11, handle(ship), "move_to", handle(done)),
+    ]) == ["11 removed from 11"]
+    replies = send("ann", [call(12, handle(done), "add_card", `"Ship"`)])
+    expect replies.map(reply => outline(reply)) == ["12 card Ship", "10 card Ship"]
+    expect handle_in(replies[0]) == handle_in(replies[1]) and handle_in(replies[0]) != ship
   })
 }
