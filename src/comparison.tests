@@ -151,8 +151,8 @@ fn Trial.send_parents(edit self, who: Int) {
 }
 
 // Renames objects, alone and through lists, once a board has come. Single calls at random seldom
-// have to wait in line for an object of a list.
-fn Trial.send_held_renames(edit self, who: Int) {
+// have to queue for an object of a list.
+fn Trial.send_queued_renames(edit self, who: Int) {
   name = ["c", "d"][@rng.below(2)]
   args = [literal(json.quote(name), :text(name)), literal("1500", :number(1500))]
   @call(who, literal(`"root"`, :thing(0)), "wait_for_board", args, "board")
@@ -312,7 +312,7 @@ test "sessions agree with the model" (seed: u64) {
       }
       16..=17 => trial.send_chain(who)
       18 => trial.send_lists(who)
-      19..=20 => trial.send_held_renames(who)
+      19..=20 => trial.send_queued_renames(who)
       21 => trial.send_parents(who)
       else => if trial.make_call(who) is some(line) { expect trial.send(who, line) is none }
     }

@@ -1,5 +1,5 @@
 // The lists that one connection's calls have returned. Each keeps its objects, whatever becomes of
-// their handles, until it has been forgotten and no held call names it.
+// their handles, until it has been forgotten and no queued call names it.
 import sorted { SortedMap }
 import ./id_set { IdSet }
 import ./values { CallId, Object, ObjectList }
@@ -9,7 +9,7 @@ const few_objects = 100  // It's quicker to look these up in a list than to comp
 
 pub type Lists {
   by_call: SortedMap<CallId, ObjectList> = SortedMap.new(),
-  pub readonly forgotten: Set<CallId> = Set(),  // those that only a held call could still name
+  pub readonly forgotten: Set<CallId> = Set(),  // those that only a queued call could still name
 }
   claim @by_call.is_valid()
   claim every id in @forgotten { @get(id) is not none }

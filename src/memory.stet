@@ -4,7 +4,7 @@ import runtime
 import serving
 import ./values { CallId }
 
-// - `short`: nothing is added, and no call is held. What's left is for failures and handles.
+// - `short`: nothing is added, and no call is queued. What's left is for failures and handles.
 // - `full`: a connection has only its allowance.
 pub type Level = roomy | short | full
 

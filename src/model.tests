@@ -128,8 +128,8 @@ fn Model.try_call(edit self, who: Int, at: Int) -> Bool {
   }
 
   for earlier in 0..at {
-    is_held = caller.calls[earlier].stage is :sent
-    if is_held and caller.targets(earlier).any(thing => caller.targets(at).has(thing)) {
+    is_queued = caller.calls[earlier].stage is :sent
+    if is_queued and caller.targets(earlier).any(thing => caller.targets(at).has(thing)) {
       return false
     }
   }

@@ -1,6 +1,6 @@
 // Decides when each of one connection's calls may begin. It runs nothing itself: the caller takes a
 // call with `next`, and reports how it ended with `settle`, at once or much later.
-part pipeline_line, pipeline_terms
+part pipeline_queue, pipeline_terms
 
 import sorted { SortedMap }
 import ./memory { is_time_to_shrink }
@@ -25,26 +25,26 @@ pub type Turn =
   | reject(id: CallId, failure: Failure)
 
 pub type Pipeline {
-  pub readonly held: List<Call> = [],  // the calls that haven't begun, in the order sent
+  pub readonly queued: List<Call> = [],  // the calls that haven't begun, in the order sent
   pub readonly unanswered: Set<CallId> = Set(),
 
-  lookbacks: List<Lookback> = [],  // one for each held call
-  stuck: Size = 0,                 // how many of the first held calls are known not to be due
+  lookbacks: List<Lookback> = [],  // one for each queued call
+  stuck: Size = 0,                 // how many of the first queued calls are known not to be due
 
   // What later calls may still name. As with handles, this mustn't double, or keep its room.
   pub readonly results: SortedMap<CallId, Input> = SortedMap.new(),
   pub readonly last_id: CallId = CallId(0),
 }
-  claim every i in 0..@held.size {
-    every j in 0..i { @held[j].id < @held[i].id }
+  claim every i in 0..@queued.size {
+    every j in 0..i { @queued[j].id < @queued[i].id }
   }
-  claim every call in @held { call.id <= @last_id and @unanswered.has(call.id) }
+  claim every call in @queued { call.id <= @last_id and @unanswered.has(call.id) }
   claim every id in @unanswered { id <= @last_id }
-  claim are_right(@lookbacks, @held)
-  claim @stuck <= @held.size and every at in 0..@stuck { not is_due(@held, at) }
+  claim are_right(@lookbacks, @queued)
+  claim @stuck <= @queued.size and every at in 0..@stuck { not is_due(@queued, at) }
 
   // A call waits only for earlier calls that are still to be answered, so it can't be stranded.
-  claim every call in @held { call.is_backed_by(@unanswered) }
+  claim every call in @queued { call.is_backed_by(@unanswered) }
   claim @results.is_valid()
   claim every id: CallId {
     if @results.get(id) is some(:promised(its)) { its == id and @unanswered.has(id) }
@@ -55,7 +55,7 @@ pub fn Pipeline.new() -> Pipeline { Pipeline {} }
 pub fn Pipeline.submit(edit self, take call: Call) {
   require call.id > @last_id
   require @can_supply(call.target) and call.args.all(arg => @can_supply(arg))
-  claim identical(@held, old @held + [old call]) and @last_id == old call.id
+  claim identical(@queued, old @queued + [old call]) and @last_id == old call.id
   claim every id: CallId {
     @unanswered.has(id) == (id == old call.id or (old @unanswered).has(id))
   }
@@ -68,8 +68,8 @@ pub fn Pipeline.submit(edit self, take call: Call) {
   @last_id = call.id
   @unanswered.add(call.id)
   _ = @results.put(call.id, :promised(call.id))
-  @lookbacks.push(Lookback { start: @held.size })
-  @held.push(call)
+  @lookbacks.push(Lookback { start: @queued.size })
+  @queued.push(call)
 }
 
 pub fn Pipeline.can_supply(self, input: Input) -> Bool {
@@ -77,21 +77,21 @@ pub fn Pipeline.can_supply(self, input: Input) -> Bool {
 }
 
 // Whether this call, if it were submitted now, would have to wait for an input or for its turn.
-pub fn Pipeline.would_hold(self, call: Call) -> Bool {
-  claim result == not is_due(@held + [call], @held.size)
+pub fn Pipeline.would_queue(self, call: Call) -> Bool {
+  claim result == not is_due(@queued + [call], @queued.size)
 
   if call.first_failure() is not none { return false }
-  not call.has_inputs() or @held.any(other => other.shares_with(call))
+  not call.has_inputs() or @queued.any(other => other.shares_with(call))
 }
 
 // Moves on past one call that isn't due, and returns false if there's no such call before the next
 // one that is. `next` does this too, but for all of them at once, which may take a while.
 pub fn Pipeline.pass_a_stuck_call(edit self) -> Bool {
   claim identical(self, Pipeline { ..old self, lookbacks: @lookbacks, stuck: @stuck })
-  claim result or @stuck == @held.size or is_due(@held, @stuck)
+  claim result or @stuck == @queued.size or is_due(@queued, @stuck)
 
-  if @stuck == @held.size or @held[@stuck].first_failure() is not none { return false }
-  if @held[@stuck].has_inputs() and not @lookbacks[@stuck].look_further(@held, @stuck) {
+  if @stuck == @queued.size or @queued[@stuck].first_failure() is not none { return false }
+  if @queued[@stuck].has_inputs() and not @lookbacks[@stuck].look_further(@queued, @stuck) {
     return false
   }
 
@@ -102,53 +102,60 @@ pub fn Pipeline.pass_a_stuck_call(edit self) -> Bool {
 // Takes the earliest call that may begin or has to fail.
 pub fn Pipeline.next(edit self) -> Turn? {
   claim if result is some(turn) {
-    any at in 0..(old @held).size {
-      turn.is_for((old @held)[at])
-        and is_due(old @held, at)
-        and (every earlier in 0..at { not is_due(old @held, earlier) })
-        and identical(@held[..], (old @held)[..at] + (old @held)[at + 1..])
+    any at in 0..(old @queued).size {
+      turn.is_for((old @queued)[at])
+        and is_due(old @queued, at)
+        and (every earlier in 0..at { not is_due(old @queued, earlier) })
+        and identical(@queued[..], (old @queued)[..at] + (old @queued)[at + 1..])
     }
   }
 
   claim if result is none {
-    identical(@held, old @held) and every at in 0..@held.size { not is_due(@held, at) }
+    identical(@queued, old @queued) and every at in 0..@queued.size { not is_due(@queued, at) }
   }
 
-  claim identical(self, Pipeline { ..old self, held: @held, lookbacks: @lookbacks, stuck: @stuck })
+  claim identical(self, Pipeline {
+    ..old self,
+    queued: @queued,
+    lookbacks: @lookbacks,
+    stuck: @stuck,
+  })
+
   claim if result is some(turn) {
-    (old self).holds(turn.id())
-      and every id: CallId { @holds(id) == ((old self).holds(id) and id != turn.id()) }
+    (old self).is_queued(turn.id()) and every id: CallId {
+      @is_queued(id) == ((old self).is_queued(id) and id != turn.id())
+    }
   }
 
-  claim are_among(@held, old @held)
+  claim are_among(@queued, old @queued)
 
   // No call overtakes an earlier one on its object, and no call is given out twice.
   claim if result is some(:run(id, _, _, _, _)) {
-    every begun in old @held {
-      every call in @held {
+    every begun in old @queued {
+      every call in @queued {
         if begun.id == id and share_an_object(call, begun) { call.id > id }
       }
     }
   }
 
   claim if result is some(:run(id, _, _, _, _) | :reject(id, _)) {
-    every call in @held { call.id != id }
+    every call in @queued { call.id != id }
   }
 
   // Held calls never just wait for each other. If none can go, some call has begun and not ended.
-  claim if result is none and not @held.is_empty() {
+  claim if result is none and not @queued.is_empty() {
     any id in @unanswered {
-      every call in @held { call.id != id }
+      every call in @queued { call.id != id }
     }
   }
 
   while @pass_a_stuck_call() {}
-  turn = (try @held.get(@stuck)).turn()
-  leave_line(edit @held, edit @lookbacks, @stuck)
+  turn = (try @queued.get(@stuck)).turn()
+  leave_queue(edit @queued, edit @lookbacks, @stuck)
   turn
 }
 
-// A call fails as soon as one input has, since it will never run. So it needn't wait in line.
+// A call fails as soon as one input has, since it will never run. So it needn't wait its turn.
 fn Call.turn(self) -> Turn {
   proved require @has_failed_input() or @has_all_inputs()
   claim result.is_for(self)
@@ -182,10 +189,10 @@ fn Input.object(self) -> Object? {
 
 // Hands the outcome of a call that `next` gave out to everything that names it.
 pub fn Pipeline.settle(edit self, id: CallId, outcome: Outcome) {
-  require @held.all(call => call.id != id)
-  claim every other: CallId { @holds(other) == (old self).holds(other) }
-  claim @held.size == (old @held).size and @last_id == old @last_id
-  claim every at in 0..@held.size { @held[at].is_filled_from((old @held)[at], id, outcome) }
+  require @queued.all(call => call.id != id)
+  claim every other: CallId { @is_queued(other) == (old self).is_queued(other) }
+  claim @queued.size == (old @queued).size and @last_id == old @last_id
+  claim every at in 0..@queued.size { @queued[at].is_filled_from((old @queued)[at], id, outcome) }
   claim every other: CallId {
     @unanswered.has(other) == (other != id and (old @unanswered).has(other))
   }
@@ -209,8 +216,8 @@ pub fn Pipeline.settle(edit self, id: CallId, outcome: Outcome) {
   @unanswered.swap_remove(id)
   if is_time_to_shrink(@unanswered.size) { @unanswered.shrink_to_fit() }
   if @results.has(id) { _ = @results.put(id, :settled(outcome)) }
-  if @held[..@stuck].find_where(call => call.waits_for(id)) is some(first) { @stuck = first }
-  fill_line(edit @held, edit @lookbacks, id, outcome)
+  if @queued[..@stuck].find_where(call => call.waits_for(id)) is some(first) { @stuck = first }
+  fill_queue(edit @queued, edit @lookbacks, id, outcome)
 }
 
 fn Call.waits_for(self, id: CallId) -> Bool { @target == :promised(id) or @args.has(:promised(id)) }
@@ -237,7 +244,7 @@ pub fn Pipeline.forget(edit self, id: CallId) {
   _ = @results.remove(id)
 }
 
-// Leaves only the objects that no held call or kept result names.
+// Leaves only the objects that no queued call or kept result names.
 pub fn Pipeline.remove_named(self, edit objects: Set<Object>) {
   claim every object: Object {
     objects.has(object) == ((old objects).has(object) and not @names(object))
@@ -255,7 +262,7 @@ pub fn Pipeline.remove_named(self, edit objects: Set<Object>) {
   }
 
   prove every entry in @results.entries() { identical(@results.get(entry.key), some(entry.value)) }
-  for call in @held { call.remove_named(edit objects) }
+  for call in @queued { call.remove_named(edit objects) }
 }
 
 fn Call.remove_named(self, edit objects: Set<Object>) {
@@ -271,13 +278,13 @@ fn Input.remove_named(self, edit objects: Set<Object>) {
   if @object() is some(object) { objects.swap_remove(object) }
 }
 
-// Leaves only the calls whose lists are no input of a held call.
-pub fn Pipeline.remove_held_lists(self, edit ids: Set<CallId>) {
+// Leaves only the calls whose lists are no input of a queued call.
+pub fn Pipeline.remove_queued_lists(self, edit ids: Set<CallId>) {
   claim every id: CallId {
-    ids.has(id) == ((old ids).has(id) and not any call in @held { call.has_list_from(id) })
+    ids.has(id) == ((old ids).has(id) and not any call in @queued { call.has_list_from(id) })
   }
 
-  for call in @held { call.remove_lists(edit ids) }
+  for call in @queued { call.remove_lists(edit ids) }
 }
 
 fn Call.remove_lists(self, edit ids: Set<CallId>) {

@@ -30,7 +30,7 @@ fn with_two_running() -> Pipeline {
   pipeline
 }
 
-test "a call is held until all of its inputs exist, and other chains go on" {
+test "a call is queued until all of its inputs exist, and other chains go on" {
   var pipeline = with_two_running()
   pipeline.send(3, promise(1), [promise(2)])
   pipeline.send(4, :settled(card(4)))
@@ -168,7 +168,7 @@ test "the call that goes next is the first that has failed or is behind no other
       }
     }
 
-    targets = pipeline.held.map(call => call.plain_targets())
+    targets = pipeline.queued.map(call => call.plain_targets())
     for i, seen in pipeline.lookbacks {
       expect seen.ahead
         == targets[seen.start..i].count(earlier => earlier.any(object => targets[i].has(object)))
@@ -178,7 +178,7 @@ test "the call that goes next is the first that has failed or is behind no other
 
 fn Pipeline.plain_next(self) -> CallId? {
   var taken = List<Object>()
-  for call in @held {
+  for call in @queued {
     inputs = [call.target] + call.args
     if inputs.any(input => input is :settled(:failure(_))) { return call.id }
     is_free = not call.plain_targets().any(object => taken.has(object))

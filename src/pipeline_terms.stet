@@ -1,8 +1,8 @@
 // The terms in which the pipeline's claims are stated. None of this is built into the server.
 part of pipeline
 
-pub spec fn Pipeline.holds(self, id: CallId) -> Bool {
-  any call in @held { call.id == id }
+pub spec fn Pipeline.is_queued(self, id: CallId) -> Bool {
+  any call in @queued { call.id == id }
 }
 
 pub spec fn are_among(calls: [Call], others: [Call]) -> Bool {
@@ -11,10 +11,10 @@ pub spec fn are_among(calls: [Call], others: [Call]) -> Bool {
   }
 }
 
-// Whether a kept result or a held call has this object.
+// Whether a kept result or a queued call has this object.
 pub spec fn Pipeline.names(self, object: Object) -> Bool {
   (any id: CallId { @results.get(id) == :settled(:value(:object(object))) })
-    or any call in @held { call.names(object) }
+    or any call in @queued { call.names(object) }
 }
 
 spec fn Call.names(self, object: Object) -> Bool {
@@ -75,12 +75,12 @@ pub spec fn share_an_object(one: Call, other: Call) -> Bool {
 }
 
 // Whether a call that was sent earlier, to one of the same objects, has yet to begin.
-spec fn is_behind(held: [Call], at: Int) -> Bool {
-  any earlier in 0..at { share_an_object(held[earlier], held[at]) }
+spec fn is_behind(queued: [Call], at: Int) -> Bool {
+  any earlier in 0..at { share_an_object(queued[earlier], queued[at]) }
 }
 
-pub spec fn is_due(held: [Call], at: Int) -> Bool {
-  held[at].has_failed_input() or (held[at].has_all_inputs() and not is_behind(held, at))
+pub spec fn is_due(queued: [Call], at: Int) -> Bool {
+  queued[at].has_failed_input() or (queued[at].has_all_inputs() and not is_behind(queued, at))
 }
 
 // A call fails only with the very failure of one of its inputs, and runs only on their values.
@@ -116,15 +116,16 @@ spec fn sharing(calls: [Call], call: Call, start: Int, end: Int) -> Int {
   Int(share_an_object(calls[start], call)) + sharing(calls, call, start + 1, end)
 }
 
-spec fn Lookback.is_right(self, held: [Call], at: Int) -> Bool {
-  @start <= at and @ahead == sharing(held, held[at], @start, at)
+spec fn Lookback.is_right(self, queued: [Call], at: Int) -> Bool {
+  @start <= at and @ahead == sharing(queued, queued[at], @start, at)
 }
 
-spec fn are_right(lookbacks: [Lookback], held: [Call]) -> Bool {
-  lookbacks.size == held.size and every at in 0..held.size { lookbacks[at].is_right(held, at) }
+spec fn are_right(lookbacks: [Lookback], queued: [Call]) -> Bool {
+  lookbacks.size == queued.size
+    and every at in 0..queued.size { lookbacks[at].is_right(queued, at) }
 }
 
-// The call at `gone` has left the line.
+// The call at `gone` has left the queue.
 spec fn Lookback.has_lost(self, before: Lookback, gone: Int, was_ahead: Bool) -> Bool {
   if before.start > gone {
     @start == before.start - 1 and @ahead == before.ahead
@@ -157,25 +158,25 @@ spec fn are_filled_from(after: [Call], before: [Call], id: CallId, outcome: Outc
 }
 
 // How many calls, from `start` up to the one at `at`, this outcome will put ahead of that one.
-spec fn joining(held: [Call], start: Int, at: Int, id: CallId, outcome: Outcome) -> Int {
-  if not 0 <= start <= at < held.size { return 0 }
+spec fn joining(queued: [Call], start: Int, at: Int, id: CallId, outcome: Outcome) -> Int {
+  if not 0 <= start <= at < queued.size { return 0 }
   :value(value) = outcome else return 0
-  if not any object: Object { held[at].reaches(object) and value.includes(object) } { return 0 }
-  held[start..at].count(other => other.will_be_on(id, value))
+  if not any object: Object { queued[at].reaches(object) and value.includes(object) } { return 0 }
+  queued[start..at].count(other => other.will_be_on(id, value))
 }
 
 spec fn Lookback.has_gained(
   self,
   before: Lookback,
-  held: [Call],
+  queued: [Call],
   at: Int,
   id: CallId,
   outcome: Outcome,
 ) -> Bool {
-  if held[at].target == :promised(id) {
+  if queued[at].target == :promised(id) {
     @start == at and @ahead == 0
   } else {
-    @start == before.start and @ahead == before.ahead + joining(held, @start, at, id, outcome)
+    @start == before.start and @ahead == before.ahead + joining(queued, @start, at, id, outcome)
   }
 }
 

@@ -32,7 +32,7 @@ pub unique type Session {
     }
   }
 
-  // So is each list that a result or a held call names, with all of its objects.
+  // So is each list that a result or a queued call names, with all of its objects.
   claim keeps_lists(@lists, @pipeline)
 
 pub fn Session.new() -> Session { Session { runner: Runner.new() } }
@@ -74,13 +74,13 @@ pub fn Session.receive(edit self, request: Request, level: Level) -> Reply? fail
 
   claim if succeeds { call_of(result) is none }
 
-  // A call joins the end of the line, and no request changes the calls that were sent before it.
+  // A call joins the end of the queue, and no request changes the calls that were sent before it.
   claim if succeeds and request is :call(call) {
-    @pipeline.held.last() is some(last)
-      and identical(@pipeline.held, old @pipeline.held + [last])
+    @pipeline.queued.last() is some(last)
+      and identical(@pipeline.queued, old @pipeline.queued + [last])
       and (old self).takes_in(call, last, level)
   } else {
-    identical(@pipeline.held, old @pipeline.held)
+    identical(@pipeline.queued, old @pipeline.queued)
   }
 
   // A result can be named from when its call is sent until it's forgotten.
@@ -179,7 +179,7 @@ fn Session.drop_some_lists(edit self) -> Bool {
   claim every object: Object { @keeps(object) == (old self).keeps(object) }
 
   var unused = copy @lists.forgotten
-  @pipeline.remove_held_lists(edit unused)
+  @pipeline.remove_queued_lists(edit unused)
   dropped = @lists.take_some(unused)
   add_unhandled(edit @released, dropped, @handles)
   dropped.size < unused.size
@@ -257,7 +257,10 @@ fn Session.take_in(self, call: Call, level: Level) -> pipeline.Call {
     is_each: target is :each(_),
   }
 
-  if level is not :roomy and @pipeline.would_hold(resolved) { return refused(call, :out_of_memory) }
+  if level is not :roomy and @pipeline.would_queue(resolved) {
+    return refused(call, :out_of_memory)
+  }
+
   resolved
 }
 
@@ -278,7 +281,7 @@ fn Session.results_while_short(self) -> Int {
 }
 
 // Only the newest call's result can be allowed, since an older one is copied to each call that's
-// held for it.
+// queued for it.
 fn Session.room(self, level: Level) -> Room {
   Room {
     level,
@@ -325,24 +328,24 @@ pub fn Session.next_reply(edit self, level: Level) -> Reply? {
 
   // A call runs only on the values of its inputs, and never ahead of an earlier one on its object.
   claim before Runner.run(_, id, method, target, args, _, is_each) {
-    any call in old @pipeline.held { Turn.run(id, method, target, args, is_each).is_for(call) }
+    any call in old @pipeline.queued { Turn.run(id, method, target, args, is_each).is_for(call) }
   }
 
-  claim took_turns(old @pipeline.held, @pipeline, call_of(result))
+  claim took_turns(old @pipeline.queued, @pipeline, call_of(result))
 
   // A failure is passed on as it was, and no call fails with a cause that none of its inputs had.
   claim if result is some(reply) {
     call_of(reply) is some(id)
       and @outcome_of(reply) is some(outcome)
-      and is_fair(outcome, id, old @pipeline.held)
+      and is_fair(outcome, id, old @pipeline.queued)
   }
 
   // What the caller is told goes to exactly the inputs that named this call, and to its result.
   claim if result is some(reply)
       and call_of(reply) is some(id)
       and @outcome_of(reply) is some(outcome) {
-    (every call in @pipeline.held {
-      any before in old @pipeline.held { call.is_filled_from(before, id, outcome) }
+    (every call in @pipeline.queued {
+      any before in old @pipeline.queued { call.is_filled_from(before, id, outcome) }
     })
       and if (old @pipeline.results).has(id) {
         identical(@pipeline.results.get(id), some(Input.settled(outcome)))
@@ -376,8 +379,8 @@ pub fn Session.next_reply(edit self, level: Level) -> Reply? {
 
   // If there's no reply, no call is left that could begin or has to fail.
   claim if result is none {
-    are_among(@pipeline.held, old @pipeline.held)
-      and every at in 0..@pipeline.held.size { not is_due(@pipeline.held, at) }
+    are_among(@pipeline.queued, old @pipeline.queued)
+      and every at in 0..@pipeline.queued.size { not is_due(@pipeline.queued, at) }
   }
 
   // No answer is kept back, unless some call is waiting for an object, and so has a deadline.
@@ -386,7 +389,7 @@ pub fn Session.next_reply(edit self, level: Level) -> Reply? {
   (id, ending) = try next_ending(edit @pipeline, edit @runner, @room(level))
   outcome = as_outcome(id, ending)
 
-  // allow(slow-guard): settling goes through the held calls anyway.
+  // allow(slow-guard): settling goes through the queued calls anyway.
   @pipeline.settle(id, outcome)
   if outcome is :value(:list(list)) {
     @lists.add(list, is_forgotten: not @pipeline.results.has(id))
@@ -418,25 +421,25 @@ fn next_ending(edit pipeline: Pipeline, edit runner: Runner, room: Room) -> (Cal
     if is_in_use(object, pipeline, runner) { is_in_use(object, old pipeline, old runner) }
   }
 
-  claim are_among(pipeline.held, old pipeline.held)
-  claim took_turns(old pipeline.held, pipeline, if result is some((id, _)) { id } else { none })
+  claim are_among(pipeline.queued, old pipeline.queued)
+  claim took_turns(old pipeline.queued, pipeline, if result is some((id, _)) { id } else { none })
   claim if result is some((id, ending)) and as_outcome(id, ending) returns outcome {
-    is_fair(outcome, id, old pipeline.held)
+    is_fair(outcome, id, old pipeline.queued)
   }
 
   claim if result is none {
-    every at in 0..pipeline.held.size { not is_due(pipeline.held, at) }
+    every at in 0..pipeline.queued.size { not is_due(pipeline.queued, at) }
   }
 
   var level = room.level
   loop {
     invariant tracks_calls(pipeline, runner, none)
-    invariant are_among(pipeline.held, old pipeline.held)
+    invariant are_among(pipeline.queued, old pipeline.queued)
     invariant every object: Object {
       if runner.waits_on(object) { is_in_use(object, old pipeline, old runner) }
     }
 
-    invariant took_turns(old pipeline.held, pipeline, none)
+    invariant took_turns(old pipeline.queued, pipeline, none)
 
     while pipeline.pass_a_stuck_call() { _ = tasks.yield_now() }
     if level is :roomy { level = memory.level() }  // Others may have used up memory meanwhile.

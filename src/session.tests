@@ -120,7 +120,7 @@ test "large lists that are forgotten together are all let go of, a few at a time
   expect object_count() == 1
 }
 
-test "a held call keeps its object after the handle is released, and can put it back" {
+test "a queued call keeps its object after the handle is released, and can put it back" {
   var ann = with_card()
   _ = ann.call(handle(3), :remove)
   _ = ann.call(handle(1), :wait_for_column, [text("Doing"), :literal(:number(1000))])
@@ -131,7 +131,7 @@ test "a held call keeps its object after the handle is released, and can put it 
   expect ann.call(result_of(7), :find_card, [text("Ship")]) is [:answer(_, _)]
 }
 
-test "a held call keeps its list's objects after they're released and the list is forgotten" {
+test "a queued call keeps its list's objects after they're released and the list is forgotten" {
   var ann = with_card()
   _ = ann.call(handle(2), :cards)
   _ = ann.call(handle(3), :remove)
@@ -218,7 +218,7 @@ fn is_over(replies: [Reply], limit: Limit) -> Bool {
   replies is [:failure(_, failure)] and failure.cause == :over_limit(limit)
 }
 
-test "a call that's over a quota fails, and the calls that were already held still run" {
+test "a call that's over a quota fails, and the calls that were already queued still run" {
   var ann = with_card(), bo = Session.new()
   expect is_over(ann.call(handle(1), :rename, List.filled(9, text("a"))), :arguments)
   _ = ann.call(:root, :wait_for_board, [text("Next"), :literal(:number(1000))])
@@ -340,7 +340,7 @@ fn add_doing() {
   _ = bo.call(result_of(1), :add_column, [text("Doing")])
 }
 
-test "while memory is short, a call that would be held fails, with just the calls that name it" {
+test "while memory is short, a call that would be queued fails, with just the calls that name it" {
   var ann = with_wait()
   expect ann.call(handle(3), :move_to, [result_of(4)]).is_empty()
   (target, method, args): (Operand, Method, List<Operand>) = each(
@@ -359,7 +359,7 @@ test "while memory is short, a call that would be held fails, with just the call
   expect ann.call(result_of(4), :find_card, [text("Ship")], level) is [:answer(_, _)]
 }
 
-test "while memory is short, a call that would be held behind a list fails, as does the list's" {
+test "while memory is short, a call that would be queued behind a list fails, as does the list's" {
   var ann = with_wait()
   _ = ann.call(handle(2), :cards)
   expect ann.call(each_of(5), :move_to, [result_of(4)]).is_empty()
@@ -368,7 +368,7 @@ test "while memory is short, a call that would be held behind a list fails, as d
   expect ann.ask(:forget([]), :short)[1..] == [out_of_memory(6, 6)]
 }
 
-test "while memory is short, a name isn't copied to the calls that are held for it" {
+test "while memory is short, a name isn't copied to the calls that are queued for it" {
   var ann = with_wait()
   _ = ann.call(result_of(4), :get_name)
   _ = ann.call(handle(2), :find_card, [result_of(5)])

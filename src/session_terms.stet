@@ -6,13 +6,13 @@ spec fn call_of(reply: Reply?) -> CallId? {
   if reply is some(:answer(id, _) | :failure(id, _)) { id } else { none }
 }
 
-// Each unanswered call, apart from the one that's `ending`, is either held or waiting.
+// Each unanswered call, apart from the one that's `ending`, is either queued or waiting.
 spec fn tracks_calls(pipeline: Pipeline, runner: Runner, ending: CallId?) -> Bool {
   every id: CallId {
     if pipeline.unanswered.has(id) and id != ending {
-      pipeline.holds(id) != runner.is_waiting(id)
+      pipeline.is_queued(id) != runner.is_waiting(id)
     } else {
-      not pipeline.holds(id) and not runner.is_waiting(id)
+      not pipeline.is_queued(id) and not runner.is_waiting(id)
     }
   }
 }
@@ -31,20 +31,20 @@ spec fn Session.outcome_of(self, reply: Reply) -> Outcome? {
 }
 
 // A call with a failed input ends with that same failure. Any other can fail only in its own name.
-spec fn is_fair(outcome: Outcome, id: CallId, held: [pipeline.Call]) -> Bool {
-  if any call in held { call.id == id and call.has_failed_input() } {
+spec fn is_fair(outcome: Outcome, id: CallId, queued: [pipeline.Call]) -> Bool {
+  if any call in queued { call.id == id and call.has_failed_input() } {
     outcome is :failure(failure)
-      and any call in held { call.id == id and call.has_input_that_failed_with(failure) }
+      and any call in queued { call.id == id and call.has_input_that_failed_with(failure) }
   } else {
     if outcome is :failure(failure) { failure.origin == id }
   }
 }
 
-// A call that's no longer held had all its inputs, and no earlier call on its object is still held.
-// Or else one of its inputs had failed, and it's the call that has just `ended`.
+// A call that's no longer queued had all its inputs, and no earlier call on its object is still
+// queued. Or else one of its inputs had failed, and it's the call that has just `ended`.
 spec fn took_turns(before: [pipeline.Call], after: Pipeline, ended: CallId?) -> Bool {
   every call in before {
-    if not after.holds(call.id) {
+    if not after.is_queued(call.id) {
       if call.has_failed_input() {
         call.id == ended
       } else {
@@ -56,13 +56,13 @@ spec fn took_turns(before: [pipeline.Call], after: Pipeline, ended: CallId?) -> 
 
 spec fn has_overtaken(call: pipeline.Call, before: [pipeline.Call], after: Pipeline) -> Bool {
   any other in before {
-    other.id < call.id and pipeline.share_an_object(other, call) and after.holds(other.id)
+    other.id < call.id and pipeline.share_an_object(other, call) and after.is_queued(other.id)
   }
 }
 
-// `held` is the call as it was sent, with its names looked up, unless it's over a quota, or it
-// would have to be held while memory is short.
-spec fn Session.takes_in(self, sent: Call, held: pipeline.Call, level: Level) -> Bool {
+// `queued` is the call as it was sent, with its names looked up, unless it's over a quota, or it
+// would have to be queued while memory is short.
+spec fn Session.takes_in(self, sent: Call, queued: pipeline.Call, level: Level) -> Bool {
   meant = pipeline.Call {
     id: sent.id,
     method: sent.method,
@@ -71,22 +71,23 @@ spec fn Session.takes_in(self, sent: Call, held: pipeline.Call, level: Level) ->
     is_each: sent.target is :each(_),
   }
 
-  held.id == sent.id
-    and held.method == sent.method
+  queued.id == sent.id
+    and queued.method == sent.method
     and if sent.args.size > 8 {
-      held.target == own_failure(sent.id, :over_limit(:arguments)) and held.args.is_empty()
+      queued.target == own_failure(sent.id, :over_limit(:arguments)) and queued.args.is_empty()
     } else if @pipeline.unanswered.size >= 1000 {
-      held.target == own_failure(sent.id, :over_limit(:unanswered)) and held.args.is_empty()
-    } else if level is not :roomy and not is_due(@pipeline.held + [meant], @pipeline.held.size) {
-      held.target == own_failure(sent.id, :out_of_memory) and held.args.is_empty()
-    } else {
-      identical(held.target, @meaning(sent.id, sent.target))
-        and held.is_each == (sent.target is :each(_))
-        and held.args.size == sent.args.size
-        and every at in 0..sent.args.size {
-          identical(held.args[at], @meaning(sent.id, sent.args[at]))
+      queued.target == own_failure(sent.id, :over_limit(:unanswered)) and queued.args.is_empty()
+    } else if level is not :roomy
+        and not is_due(@pipeline.queued + [meant], @pipeline.queued.size) {
+          queued.target == own_failure(sent.id, :out_of_memory) and queued.args.is_empty()
+        } else {
+          identical(queued.target, @meaning(sent.id, sent.target))
+            and queued.is_each == (sent.target is :each(_))
+            and queued.args.size == sent.args.size
+            and every at in 0..sent.args.size {
+              identical(queued.args[at], @meaning(sent.id, sent.args[at]))
+            }
         }
-    }
 }
 
 spec fn Session.meaning(self, id: CallId, operand: Operand) -> Input {
@@ -161,7 +162,7 @@ spec fn keeps_lists(lists: Lists, pipeline: Pipeline) -> Bool {
       list.made_by == id and identical(lists.get(id), some(list)) and not lists.forgotten.has(id)
     }
   })
-    and (every call in pipeline.held {
+    and (every call in pipeline.queued {
       if call.target is :settled(:value(:list(list))) {
         identical(lists.get(list.made_by), some(list))
       }
@@ -173,7 +174,7 @@ spec fn keeps_lists(lists: Lists, pipeline: Pipeline) -> Bool {
 
 // These results are gone, and nothing else has changed.
 spec fn has_forgotten(before: Pipeline, after: Pipeline, ids: [CallId]) -> Bool {
-  identical(after.held, before.held)
+  identical(after.queued, before.queued)
     and identical(after.unanswered, before.unanswered)
     and after.last_id == before.last_id
     and every id: CallId {
@@ -207,7 +208,7 @@ spec fn Session.can_name(self, object: Object) -> Bool {
     or (any id: CallId {
       @pipeline.results.get(id) is some(input) and is_list_with(input, object)
     })
-    or any call in @pipeline.held { is_list_with(call.target, object) }
+    or any call in @pipeline.queued { is_list_with(call.target, object) }
 }
 
 spec fn is_list_with(input: Input, object: Object) -> Bool {
