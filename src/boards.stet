@@ -154,7 +154,7 @@ pub fn Boards.add(edit self, parent: ObjectId, kind: Kind, name: Name) -> Object
   }
 
   @check_name_is_free(parent, kind, name)
-  @check_has_room(parent)
+  @check_child_quota(parent)
   if @size() >= Limit.objects.max { fail :over_limit(:objects) }
   @last_id += 1
   id = ObjectId(@last_id)
@@ -191,7 +191,7 @@ pub fn Boards.move(edit self, card: ObjectId, column: ObjectId) fails Cause {
   claim (fails :removed) == not (old self).is_on_a_board(column)
 
   board = @board_of(column) else fail :removed
-  if @parent(card) != column { @check_has_room(column) }
+  if @parent(card) != column { @check_child_quota(column) }
   @detach(card)
   @attach(card, column)
   prove is_in(@rows, board, root.id) and is_in(@rows, column, board)
@@ -211,7 +211,7 @@ fn Boards.check_name_is_free(self, parent: ObjectId, kind: Kind, name: Str) fail
   if kind is :board | :column and @find(parent, name) is not none { fail :name_taken(kind) }
 }
 
-fn Boards.check_has_room(self, parent: ObjectId) fails Cause {
+fn Boards.check_child_quota(self, parent: ObjectId) fails Cause {
   if @children(parent).size >= Limit.children.max { fail :over_limit(:children) }
 }
 

@@ -9,10 +9,10 @@ pub type Literal = Value where it is not :object(_) | :list(_)
 // A call's target, or one of its arguments. Only a target can be `each`.
 pub type Operand = root | literal(Literal) | handle(HandleId) | result(CallId) | each(CallId)
 
-// `method` is none if no object has a method of the name that was sent.
-pub data Call { id: CallId, target: Operand, method: Method?, args: List<Operand> }
+// A call as the caller wrote it. `method` is none if no object has a method of that name.
+pub data SentCall { id: CallId, target: Operand, method: Method?, args: List<Operand> }
 
-pub type Request = call(Call) | release(HandleId, Count) | forget(List<CallId>)
+pub type Request = call(SentCall) | release(HandleId, Count) | forget(List<CallId>)
 
 // A request that can't be answered, and so ends its connection.
 pub type Violation = id_not_increasing | too_many_results | out_of_memory

@@ -12,7 +12,8 @@ pub type Outcome = value(Value) | failure(Failure)
 // A call's target, or one of its arguments.
 pub type Input = promised(CallId) | settled(Outcome)
 
-pub data Call {
+// A call whose handles and results have been looked up, and which has yet to begin.
+pub data QueuedCall {
   id: CallId,
   method: Method?,
   target: Input,
@@ -25,7 +26,7 @@ pub type Turn =
   | reject(id: CallId, failure: Failure)
 
 pub type Pipeline {
-  pub readonly queued: List<Call> = [],  // the calls that haven't begun, in the order sent
+  pub readonly queued: List<QueuedCall> = [],  // the calls that haven't begun, in the order sent
   pub readonly unanswered: Set<CallId> = Set(),
 
   lookbacks: List<Lookback> = [],  // one for each queued call
@@ -52,7 +53,7 @@ pub type Pipeline {
 
 pub fn Pipeline.new() -> Pipeline { Pipeline {} }
 
-pub fn Pipeline.submit(edit self, take call: Call) {
+pub fn Pipeline.submit(edit self, take call: QueuedCall) {
   require call.id > @last_id
   require @can_supply(call.target) and call.args.all(arg => @can_supply(arg))
   claim identical(@queued, old @queued + [old call]) and @last_id == old call.id
@@ -77,11 +78,11 @@ pub fn Pipeline.can_supply(self, input: Input) -> Bool {
 }
 
 // Whether this call, if it were submitted now, would have to wait for an input or for its turn.
-pub fn Pipeline.would_queue(self, call: Call) -> Bool {
+pub fn Pipeline.would_queue(self, call: QueuedCall) -> Bool {
   claim result == not is_due(@queued + [call], @queued.size)
 
   if call.first_failure() is not none { return false }
-  not call.has_inputs() or @queued.any(other => other.shares_with(call))
+  not call.are_inputs_settled() or @queued.any(other => other.shares_with(call))
 }
 
 // Moves on past one call that isn't due, and returns false if there's no such call before the next
@@ -91,7 +92,7 @@ pub fn Pipeline.pass_a_stuck_call(edit self) -> Bool {
   claim result or @stuck == @queued.size or is_due(@queued, @stuck)
 
   if @stuck == @queued.size or @queued[@stuck].first_failure() is not none { return false }
-  if @queued[@stuck].has_inputs() and not @lookbacks[@stuck].look_further(@queued, @stuck) {
+  if @queued[@stuck].are_inputs_settled() and not @lookbacks[@stuck].look_further(@queued, @stuck) {
     return false
   }
 
@@ -156,8 +157,8 @@ pub fn Pipeline.next(edit self) -> Turn? {
 }
 
 // A call fails as soon as one input has, since it will never run. So it needn't wait its turn.
-fn Call.turn(self) -> Turn {
-  proved require @has_failed_input() or @has_all_inputs()
+fn QueuedCall.turn(self) -> Turn {
+  proved require @has_failed_input() or @has_all_values()
   claim result.is_for(self)
 
   if @first_failure() is some(failure) { return :reject(@id, failure) }
@@ -165,12 +166,12 @@ fn Call.turn(self) -> Turn {
   :run(@id, @method, target, @args.filter_map(arg => arg.value()), @is_each)
 }
 
-// Whether none is still promised.
-fn Call.has_inputs(self) -> Bool {
+// Whether each has a value or has failed, so that none is still promised.
+fn QueuedCall.are_inputs_settled(self) -> Bool {
   @target is :settled(_) and @args.all(arg => arg is :settled(_))
 }
 
-fn Call.first_failure(self) -> Failure? {
+fn QueuedCall.first_failure(self) -> Failure? {
   if @target is :settled(:failure(failure)) { return failure }
   for arg in @args {
     if arg is :settled(:failure(failure)) { return failure }
@@ -220,9 +221,11 @@ pub fn Pipeline.settle(edit self, id: CallId, outcome: Outcome) {
   fill_queue(edit @queued, edit @lookbacks, id, outcome)
 }
 
-fn Call.waits_for(self, id: CallId) -> Bool { @target == :promised(id) or @args.has(:promised(id)) }
+fn QueuedCall.waits_for(self, id: CallId) -> Bool {
+  @target == :promised(id) or @args.has(:promised(id))
+}
 
-fn Call.fill(edit self, id: CallId, outcome: Outcome) {
+fn QueuedCall.fill(edit self, id: CallId, outcome: Outcome) {
   claim @is_filled_from(old self, id, outcome)
 
   @target.fill(id, outcome)
@@ -265,7 +268,7 @@ pub fn Pipeline.remove_named(self, edit objects: Set<Object>) {
   for call in @queued { call.remove_named(edit objects) }
 }
 
-fn Call.remove_named(self, edit objects: Set<Object>) {
+fn QueuedCall.remove_named(self, edit objects: Set<Object>) {
   claim every object: Object {
     objects.has(object) == ((old objects).has(object) and not @names(object))
   }
@@ -287,7 +290,7 @@ pub fn Pipeline.remove_queued_lists(self, edit ids: Set<CallId>) {
   for call in @queued { call.remove_lists(edit ids) }
 }
 
-fn Call.remove_lists(self, edit ids: Set<CallId>) {
+fn QueuedCall.remove_lists(self, edit ids: Set<CallId>) {
   claim every id: CallId {
     ids.has(id) == ((old ids).has(id) and not @has_list_from(id))
   }

@@ -7,7 +7,7 @@ fn card(number: Int) -> Outcome {
 fn promise(id: Int) -> Input { :promised(CallId(id)) }
 
 fn Pipeline.send(edit self, id: Int, target: Input, args: [Input] = []) {
-  @submit(Call { id: CallId(id), method: :rename, target, args: copy args })
+  @submit(QueuedCall { id: CallId(id), method: :rename, target, args: copy args })
 }
 
 // Begins every call that may begin, and returns their ids.
@@ -52,7 +52,7 @@ test "a call waits behind an earlier one on its object, however each of them nam
   expect pipeline.begin_all() == [3, 4, 5]
 }
 
-test "a failure reaches the calls that need it, and not those that are just behind them in line" {
+test "a failure reaches the calls that need it, and not those that are just queued behind them" {
   var pipeline = with_two_running()
   failure = Failure { origin: CallId(1), cause: :not_found(:card) }
   pipeline.send(3, :settled(card(3)), [promise(2), promise(1)])
@@ -80,10 +80,10 @@ fn cards(numbers: [Int]) -> Outcome {
 }
 
 fn Pipeline.send_each(edit self, id: Int, target: Input, args: [Input] = []) {
-  @submit(Call { id: CallId(id), method: :rename, target, args: copy args, is_each: true })
+  @submit(QueuedCall { id: CallId(id), method: :rename, target, args: copy args, is_each: true })
 }
 
-test "a call on a list is in line for each of its objects, and for no others" {
+test "a call on a list is in the queue for each of its objects, and for no others" {
   var pipeline = with_two_running()
   pipeline.send(3, :settled(card(2)), [promise(2)])
   pipeline.send_each(4, :settled(cards([1, 2, 3])))
@@ -109,7 +109,7 @@ test "a call on a list holds up later calls from the moment that the list is kno
   expect pipeline.begin_all() == [3, 5]
 }
 
-test "a call with each on an object, or without it on a list, is in line for nothing" {
+test "a call with each on an object, or without it on a list, is in the queue for nothing" {
   var pipeline = with_two_running()
   pipeline.send_each(3, :settled(card(1)), [promise(2)])
   pipeline.send(4, :settled(cards([1])), [promise(2)])
@@ -144,7 +144,7 @@ test "the call that goes next is the first that has failed or is behind no other
           (:settled(outcome), [input])
         }
 
-        pipeline.submit(Call {
+        pipeline.submit(QueuedCall {
           id: CallId(3 + at),
           method: none,
           target,
@@ -189,7 +189,7 @@ fn Pipeline.plain_next(self) -> CallId? {
   none
 }
 
-fn Call.plain_targets(self) -> List<Object> {
+fn QueuedCall.plain_targets(self) -> List<Object> {
   match @target {
     :settled(:value(:object(object))) if not @is_each => [object]
     :settled(:value(:list(list))) if @is_each => list.objects.value

@@ -7,7 +7,7 @@ part of pipeline
 data Lookback { start: Size, ahead: Int = 0 }
 
 // The object or the list that this call is known to be on.
-fn Call.aim(self) -> read Value? {
+fn QueuedCall.aim(self) -> read Value? {
   claim every object: Object {
     @reaches(object) == (result is some(aim) and aim.includes(object))
   }
@@ -16,20 +16,20 @@ fn Call.aim(self) -> read Value? {
   if @is_each == (target is :list(_)) { target } else { none }
 }
 
-fn Call.is_on_any_of(self, value: Value) -> Bool {
+fn QueuedCall.is_on_any_of(self, value: Value) -> Bool {
   claim result == any object: Object { @reaches(object) and value.includes(object) }
 
   @aim() is some(aim) and aim.overlaps(value)
 }
 
-fn Call.shares_with(self, other: Call) -> Bool {
+fn QueuedCall.shares_with(self, other: QueuedCall) -> Bool {
   claim result == share_an_object(self, other)
 
   other.aim() is some(aim) and @is_on_any_of(aim)
 }
 
 // Returns whether the call at `at` is behind an earlier one.
-fn Lookback.look_further(edit self, queued: [Call], at: Size) -> Bool {
+fn Lookback.look_further(edit self, queued: [QueuedCall], at: Size) -> Bool {
   proved require at < queued.size and @is_right(queued, at)
   claim @is_right(queued, at) and result == is_behind(queued, at)
 
@@ -41,7 +41,7 @@ fn Lookback.look_further(edit self, queued: [Call], at: Size) -> Bool {
   @ahead > 0
 }
 
-fn leave_queue(edit queued: List<Call>, edit lookbacks: List<Lookback>, at: Size) {
+fn leave_queue(edit queued: List<QueuedCall>, edit lookbacks: List<Lookback>, at: Size) {
   proved require are_right(lookbacks, queued) and at < queued.size
   claim are_right(lookbacks, queued)
   claim identical(queued[..], (old queued)[..at] + (old queued)[at + 1..])
@@ -79,7 +79,7 @@ fn leave_queue(edit queued: List<Call>, edit lookbacks: List<Lookback>, at: Size
 // Hands the outcome of call `id` to the inputs that name it. A call that learns its target from
 // that begins to look back afresh, and is counted by those that have looked past it.
 fn fill_queue(
-  edit queued: List<Call>,
+  edit queued: List<QueuedCall>,
   edit lookbacks: List<Lookback>,
   id: CallId,
   outcome: Outcome,
@@ -97,7 +97,12 @@ fn fill_queue(
   }
 }
 
-fn count_joining(queued: [Call], edit lookbacks: List<Lookback>, id: CallId, outcome: Outcome) {
+fn count_joining(
+  queued: [QueuedCall],
+  edit lookbacks: List<Lookback>,
+  id: CallId,
+  outcome: Outcome,
+) {
   proved require are_right(lookbacks, queued)
   claim lookbacks.size == queued.size and every i in 0..queued.size {
     lookbacks[i].has_gained((old lookbacks)[i], queued, i, id, outcome)
@@ -115,6 +120,6 @@ fn count_joining(queued: [Call], edit lookbacks: List<Lookback>, id: CallId, out
   }
 }
 
-fn Call.will_be_on(self, id: CallId, value: Value) -> Bool {
+fn QueuedCall.will_be_on(self, id: CallId, value: Value) -> Bool {
   @target == :promised(id) and @is_each == (value is :list(_))
 }

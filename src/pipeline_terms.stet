@@ -5,7 +5,7 @@ pub spec fn Pipeline.is_queued(self, id: CallId) -> Bool {
   any call in @queued { call.id == id }
 }
 
-pub spec fn are_among(calls: [Call], others: [Call]) -> Bool {
+pub spec fn are_among(calls: [QueuedCall], others: [QueuedCall]) -> Bool {
   every call in calls {
     any other in others { identical(other, call) }
   }
@@ -17,11 +17,11 @@ pub spec fn Pipeline.names(self, object: Object) -> Bool {
     or any call in @queued { call.names(object) }
 }
 
-spec fn Call.names(self, object: Object) -> Bool {
+spec fn QueuedCall.names(self, object: Object) -> Bool {
   @target == :settled(:value(:object(object))) or @args.has(:settled(:value(:object(object))))
 }
 
-pub spec fn Call.has_list_from(self, id: CallId) -> Bool {
+pub spec fn QueuedCall.has_list_from(self, id: CallId) -> Bool {
   @target.is_list_from(id) or any arg in @args { arg.is_list_from(id) }
 }
 
@@ -43,26 +43,26 @@ spec fn Input.precedes(self, later: CallId) -> Bool {
   if self is :promised(id) { id < later }
 }
 
-spec fn Call.is_backed_by(self, unanswered: Set<CallId>) -> Bool {
+spec fn QueuedCall.is_backed_by(self, unanswered: Set<CallId>) -> Bool {
   @target.is_backed_by(unanswered)
     and @target.precedes(@id)
     and every arg in @args { arg.is_backed_by(unanswered) and arg.precedes(@id) }
 }
 
-pub spec fn Call.has_input_that_failed_with(self, failure: Failure) -> Bool {
+pub spec fn QueuedCall.has_input_that_failed_with(self, failure: Failure) -> Bool {
   @target == :settled(:failure(failure)) or @args.has(:settled(:failure(failure)))
 }
 
-pub spec fn Call.has_failed_input(self) -> Bool {
+pub spec fn QueuedCall.has_failed_input(self) -> Bool {
   @target is :settled(:failure(_)) or any arg in @args { arg is :settled(:failure(_)) }
 }
 
-pub spec fn Call.has_all_inputs(self) -> Bool {
+pub spec fn QueuedCall.has_all_values(self) -> Bool {
   @target is :settled(:value(_)) and every arg in @args { arg is :settled(:value(_)) }
 }
 
 // Whether this is known to be a call on the object, alone or through a list.
-spec fn Call.reaches(self, object: Object) -> Bool {
+spec fn QueuedCall.reaches(self, object: Object) -> Bool {
   if @is_each {
     @target is :settled(:value(:list(list))) and list.objects.has(object)
   } else {
@@ -70,21 +70,21 @@ spec fn Call.reaches(self, object: Object) -> Bool {
   }
 }
 
-pub spec fn share_an_object(one: Call, other: Call) -> Bool {
+pub spec fn share_an_object(one: QueuedCall, other: QueuedCall) -> Bool {
   any object: Object { one.reaches(object) and other.reaches(object) }
 }
 
 // Whether a call that was sent earlier, to one of the same objects, has yet to begin.
-spec fn is_behind(queued: [Call], at: Int) -> Bool {
+spec fn is_behind(queued: [QueuedCall], at: Int) -> Bool {
   any earlier in 0..at { share_an_object(queued[earlier], queued[at]) }
 }
 
-pub spec fn is_due(queued: [Call], at: Int) -> Bool {
-  queued[at].has_failed_input() or (queued[at].has_all_inputs() and not is_behind(queued, at))
+pub spec fn is_due(queued: [QueuedCall], at: Int) -> Bool {
+  queued[at].has_failed_input() or (queued[at].has_all_values() and not is_behind(queued, at))
 }
 
 // A call fails only with the very failure of one of its inputs, and runs only on their values.
-pub spec fn Turn.is_for(self, call: Call) -> Bool {
+pub spec fn Turn.is_for(self, call: QueuedCall) -> Bool {
   match self {
     :reject(id, failure) => id == call.id and call.has_input_that_failed_with(failure)
     :run(id, method, target, args, is_each) => id == call.id
@@ -101,7 +101,12 @@ spec fn Input.is_filled_from(self, before: Input, id: CallId, outcome: Outcome) 
 }
 
 // The inputs that named call `id` now have its outcome, and nothing else has changed.
-pub spec fn Call.is_filled_from(self, before: Call, id: CallId, outcome: Outcome) -> Bool {
+pub spec fn QueuedCall.is_filled_from(
+  self,
+  before: QueuedCall,
+  id: CallId,
+  outcome: Outcome,
+) -> Bool {
   @id == before.id
     and @method == before.method
     and @is_each == before.is_each
@@ -111,16 +116,16 @@ pub spec fn Call.is_filled_from(self, before: Call, id: CallId, outcome: Outcome
 }
 
 // How many of the calls from `start` up to `end` are on one of this call's objects.
-spec fn sharing(calls: [Call], call: Call, start: Int, end: Int) -> Int {
+spec fn sharing(calls: [QueuedCall], call: QueuedCall, start: Int, end: Int) -> Int {
   if not 0 <= start < end <= calls.size { return 0 }
   Int(share_an_object(calls[start], call)) + sharing(calls, call, start + 1, end)
 }
 
-spec fn Lookback.is_right(self, queued: [Call], at: Int) -> Bool {
+spec fn Lookback.is_right(self, queued: [QueuedCall], at: Int) -> Bool {
   @start <= at and @ahead == sharing(queued, queued[at], @start, at)
 }
 
-spec fn are_right(lookbacks: [Lookback], queued: [Call]) -> Bool {
+spec fn are_right(lookbacks: [Lookback], queued: [QueuedCall]) -> Bool {
   lookbacks.size == queued.size
     and every at in 0..queued.size { lookbacks[at].is_right(queued, at) }
 }
@@ -135,10 +140,10 @@ spec fn Lookback.has_lost(self, before: Lookback, gone: Int, was_ahead: Bool) ->
 }
 
 proof fn sharing_without(
-  before: [Call],
-  after: [Call],
+  before: [QueuedCall],
+  after: [QueuedCall],
   gone: Int,
-  call: Call,
+  call: QueuedCall,
   start: Int,
   end: Int,
 ) {
@@ -152,13 +157,18 @@ proof fn sharing_without(
   if start < end { sharing_without(before, after, gone, call, start + 1, end) }
 }
 
-spec fn are_filled_from(after: [Call], before: [Call], id: CallId, outcome: Outcome) -> Bool {
+spec fn are_filled_from(
+  after: [QueuedCall],
+  before: [QueuedCall],
+  id: CallId,
+  outcome: Outcome,
+) -> Bool {
   after.size == before.size
     and every at in 0..after.size { after[at].is_filled_from(before[at], id, outcome) }
 }
 
 // How many calls, from `start` up to the one at `at`, this outcome will put ahead of that one.
-spec fn joining(queued: [Call], start: Int, at: Int, id: CallId, outcome: Outcome) -> Int {
+spec fn joining(queued: [QueuedCall], start: Int, at: Int, id: CallId, outcome: Outcome) -> Int {
   if not 0 <= start <= at < queued.size { return 0 }
   :value(value) = outcome else return 0
   if not any object: Object { queued[at].reaches(object) and value.includes(object) } { return 0 }
@@ -168,7 +178,7 @@ spec fn joining(queued: [Call], start: Int, at: Int, id: CallId, outcome: Outcom
 spec fn Lookback.has_gained(
   self,
   before: Lookback,
-  queued: [Call],
+  queued: [QueuedCall],
   at: Int,
   id: CallId,
   outcome: Outcome,
@@ -181,8 +191,8 @@ spec fn Lookback.has_gained(
 }
 
 proof fn sharing_once_filled(
-  before: [Call],
-  after: [Call],
+  before: [QueuedCall],
+  after: [QueuedCall],
   id: CallId,
   outcome: Outcome,
   at: Int,

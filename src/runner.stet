@@ -113,8 +113,8 @@ pub fn Runner.run(
 fn perform(caller: Waiter, method: Method?, target: Value, args: [Value], room: Room) -> Progress
     fails Cause {
   command = methods.check_call(method, target, args)
-  check_has_room(caller.call, command, room)
-  check_has_memory(
+  check_is_allowed(caller.call, command, room)
+  check_can_borrow_memory(
     shared_state.read(Shared, state => state.memory_to_perform(caller.client, command))
   )
 
@@ -141,7 +141,7 @@ fn perform_each(
   if room.level is not :roomy { fail :out_of_memory }
   if room.handle_count >= Limit.handles.max { fail :over_limit(:handles) }
   if answer_size > Limit.answer.max { fail :over_limit(:answer) }
-  check_has_memory(
+  check_can_borrow_memory(
     shared_state.read(Shared, state => state.memory_to_perform_each(caller.client, call))
   )
   entries = shared_state.change(Shared, (state, tx) => state.perform_each(edit tx, caller, call))
@@ -150,7 +150,7 @@ fn perform_each(
 
 // When memory is short, a caller can still find objects, one at a time, so as to remove them. At
 // its limit of handles, it can still work with the objects that it has.
-fn check_has_room(id: CallId, command: Command, room: Room) fails Cause {
+fn check_is_allowed(id: CallId, command: Command, room: Room) fails Cause {
   // No call adds, renames, waits or lists once memory is short.
   claim if command is :add(_, _, _) | :rename(_, _) | :wait(_, _, _, _) | :list(_) {
     (fails :out_of_memory) == (room.level is not :roomy)
@@ -182,7 +182,7 @@ fn check_has_room(id: CallId, command: Command, room: Room) fails Cause {
 
 // Answering a list, a call on each of its objects, or ending everyone's waits can take tens of
 // megabytes for a moment. A connection that runs out of memory partway is reset.
-fn check_has_memory(needed: Int) fails Cause {
+fn check_can_borrow_memory(needed: Int) fails Cause {
   if not memory.has_room_to_use(needed) { fail :out_of_memory }
 }
 

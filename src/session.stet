@@ -5,8 +5,8 @@ import tasks
 import ./handles { Count, Handles }
 import ./lists { Lists }
 import ./memory { allowance, Level, Room }
-import ./messages { Call, Issued, Operand, Reply, Request, Violation }
-import ./pipeline { are_among, Input, is_due, Outcome, Pipeline, Turn }
+import ./messages { SentCall, Issued, Operand, Reply, Request, Violation }
+import ./pipeline { are_among, Input, is_due, Outcome, Pipeline, QueuedCall, Turn }
 import ./runner { Ending, Runner }
 import ./values {
   Answer, CallId, Cause, Failure, HandleId, Limit, Named, Object, ObjectList, objects_in,
@@ -25,14 +25,14 @@ pub unique type Session {
   // No call is lost.
   claim tracks_calls(@pipeline, @runner, none)
 
-  // Whatever a result or an unanswered call names is kept, even once its handle is gone.
+  // Whatever a result or an unanswered call names is held, even once its handle is gone.
   claim every object: Object {
     if object != root and is_in_use(object, @pipeline, @runner) {
-      is_kept(object, @handles, @released) or @lists.has_object(object)
+      is_held_singly(object, @handles, @released) or @lists.has_object(object)
     }
   }
 
-  // So is each list that a result or a queued call names, with all of its objects.
+  // Each list that a result or a queued call names is kept, with all of its objects.
   claim keeps_lists(@lists, @pipeline)
 
 pub fn Session.new() -> Session { Session { runner: Runner.new() } }
@@ -101,7 +101,8 @@ pub fn Session.receive(edit self, request: Request, level: Level) -> Reply? fail
 
   // An object that loses its handle is left for `sweep`.
   claim every object: Object {
-    is_kept(object, @handles, @released) == is_kept(object, old @handles, old @released)
+    is_held_singly(object, @handles, @released)
+      == is_held_singly(object, old @handles, old @released)
   }
 
   claim every id: CallId { identical(@lists.get(id), (old @lists).get(id)) }
@@ -176,7 +177,7 @@ fn Session.drop_some_lists(edit self) -> Bool {
   claim @runner.waits == old @runner.waits
 
   // An object that loses its list is left for `let_go_of_released`.
-  claim every object: Object { @keeps(object) == (old self).keeps(object) }
+  claim every object: Object { @holds(object) == (old self).holds(object) }
 
   var unused = copy @lists.forgotten
   @pipeline.remove_queued_lists(edit unused)
@@ -208,10 +209,10 @@ fn Session.let_go_of_released(edit self) {
 
   claim Runner.let_go called or Runner.has_arrival returned true or (old @released).is_empty()
 
-  // It keeps all the others, and nothing else changes.
+  // It still holds all the others, and nothing else changes.
   claim every object: Object {
-    @keeps(object)
-      == ((old self).keeps(object)
+    @holds(object)
+      == ((old self).holds(object)
         and not (Runner.let_go called and (old self).is_done_with(object)))
   }
 
@@ -231,7 +232,7 @@ fn Session.let_go_of_released(edit self) {
   @runner.let_go(unused)
 }
 
-fn Session.submit(edit self, call: Call, level: Level) fails Violation {
+fn Session.submit(edit self, call: SentCall, level: Level) fails Violation {
   id = call.id
   if id <= @pipeline.last_id { fail :id_not_increasing }
 
@@ -246,10 +247,10 @@ fn Session.submit(edit self, call: Call, level: Level) fails Violation {
   @handle_ceiling = if level is :full { min(@handle_ceiling else ceiling, ceiling) } else { none }
 }
 
-fn Session.take_in(self, call: Call, level: Level) -> pipeline.Call {
-  Call { id, target, method, args } = call
+fn Session.take_in(self, call: SentCall, level: Level) -> QueuedCall {
+  SentCall { id, target, method, args } = call
   if @limit_on_submitting(call) is some(limit) { return refused(call, :over_limit(limit)) }
-  resolved = pipeline.Call {
+  resolved = QueuedCall {
     id,
     method,
     target: @resolve(id, target),
@@ -265,8 +266,8 @@ fn Session.take_in(self, call: Call, level: Level) -> pipeline.Call {
 }
 
 // The call keeps none of its inputs, and fails in its own name.
-fn refused(call: Call, cause: Cause) -> pipeline.Call {
-  pipeline.Call { id: call.id, method: call.method, target: broken(call.id, cause), args: [] }
+fn refused(call: SentCall, cause: Cause) -> QueuedCall {
+  QueuedCall { id: call.id, method: call.method, target: broken(call.id, cause), args: [] }
 }
 
 // Counts the kept results of the calls that came since memory ran short, to one past the allowance.
@@ -291,7 +292,7 @@ fn Session.room(self, level: Level) -> Room {
   }
 }
 
-fn Session.limit_on_submitting(self, call: Call) -> Limit? {
+fn Session.limit_on_submitting(self, call: SentCall) -> Limit? {
   if call.args.size > Limit.arguments.max { return :arguments }
   if @pipeline.unanswered.size >= Limit.unanswered.max { return :unanswered }
   none

@@ -35,7 +35,7 @@ fn Session.call(
   level: Level = :roomy,
 ) -> List<Reply> {
   id = CallId(Int(@pipeline.last_id) + 1)
-  @ask(:call(Call { id, target, method, args: copy args }), level)
+  @ask(:call(SentCall { id, target, method, args: copy args }), level)
 }
 
 fn Session.drop_handle(edit self, number: Int, count: Count = 1) {

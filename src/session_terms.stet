@@ -31,7 +31,7 @@ spec fn Session.outcome_of(self, reply: Reply) -> Outcome? {
 }
 
 // A call with a failed input ends with that same failure. Any other can fail only in its own name.
-spec fn is_fair(outcome: Outcome, id: CallId, queued: [pipeline.Call]) -> Bool {
+spec fn is_fair(outcome: Outcome, id: CallId, queued: [QueuedCall]) -> Bool {
   if any call in queued { call.id == id and call.has_failed_input() } {
     outcome is :failure(failure)
       and any call in queued { call.id == id and call.has_input_that_failed_with(failure) }
@@ -42,19 +42,19 @@ spec fn is_fair(outcome: Outcome, id: CallId, queued: [pipeline.Call]) -> Bool {
 
 // A call that's no longer queued had all its inputs, and no earlier call on its object is still
 // queued. Or else one of its inputs had failed, and it's the call that has just `ended`.
-spec fn took_turns(before: [pipeline.Call], after: Pipeline, ended: CallId?) -> Bool {
+spec fn took_turns(before: [QueuedCall], after: Pipeline, ended: CallId?) -> Bool {
   every call in before {
     if not after.is_queued(call.id) {
       if call.has_failed_input() {
         call.id == ended
       } else {
-        call.has_all_inputs() and not has_overtaken(call, before, after)
+        call.has_all_values() and not has_overtaken(call, before, after)
       }
     }
   }
 }
 
-spec fn has_overtaken(call: pipeline.Call, before: [pipeline.Call], after: Pipeline) -> Bool {
+spec fn has_overtaken(call: QueuedCall, before: [QueuedCall], after: Pipeline) -> Bool {
   any other in before {
     other.id < call.id and pipeline.share_an_object(other, call) and after.is_queued(other.id)
   }
@@ -62,8 +62,8 @@ spec fn has_overtaken(call: pipeline.Call, before: [pipeline.Call], after: Pipel
 
 // `queued` is the call as it was sent, with its names looked up, unless it's over a quota, or it
 // would have to be queued while memory is short.
-spec fn Session.takes_in(self, sent: Call, queued: pipeline.Call, level: Level) -> Bool {
-  meant = pipeline.Call {
+spec fn Session.takes_in(self, sent: SentCall, queued: QueuedCall, level: Level) -> Bool {
+  meant = QueuedCall {
     id: sent.id,
     method: sent.method,
     target: @meaning(sent.id, sent.target),
@@ -215,17 +215,17 @@ spec fn is_list_with(input: Input, object: Object) -> Bool {
   input is :settled(:value(:list(list))) and list.objects.has(object)
 }
 
-// Whether this was handed out to the session, which hasn't let go of it.
-spec fn Session.keeps(self, object: Object) -> Bool {
-  is_kept(object, @handles, @released) or @lists.has_object(object)
+// Whether this was handed out to the session, alone or in a list, and it hasn't let go of it.
+spec fn Session.holds(self, object: Object) -> Bool {
+  is_held_singly(object, @handles, @released) or @lists.has_object(object)
 }
 
-// Whether the session keeps this apart from any list.
-spec fn is_kept(object: Object, handles: Handles, released: Set<Object>) -> Bool {
+// Whether the session holds this apart from any list.
+spec fn is_held_singly(object: Object, handles: Handles, released: Set<Object>) -> Bool {
   handles.has(object) or released.has(object)
 }
 
-// Whether the session keeps this, though its caller has no way left to name it.
+// Whether the session holds this, though its caller has no way left to name it.
 spec fn Session.is_done_with(self, object: Object) -> Bool {
   @released.has(object)
     and not @handles.has(object)

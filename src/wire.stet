@@ -2,7 +2,7 @@
 import json
 import ./boards { max_name_size }
 import ./handles { Count }
-import ./messages { Call, Issued, Operand, Reply, Request, Violation }
+import ./messages { SentCall, Issued, Operand, Reply, Request, Violation }
 import ./methods { max_timeout, Method }
 import ./values { Answer, CallId, Cause, Failure, HandleId, Limit }
 
@@ -26,7 +26,7 @@ pub fn parse(line: [u8]) -> Request fails json.Error {
   }
 
   message.deny_unknown_names(["id", "on", "method", "args"])
-  :call(Call {
+  :call(SentCall {
     id: parse_call_id(message.at("id")),
     target: parse_target(message.at("on")),
     method: Method.from_name(message.at("method").text()),
