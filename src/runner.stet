@@ -75,7 +75,7 @@ pub fn Runner.run(
   }
 
   // Only a call that has passed the type check gets to the boards.
-  claim before state.State.perform(_, _, _, command) {
+  claim before state.State.perform(_, _, _, _, command) {
     if is_each {
       target is :list(list) and any object in list.objects.value {
         methods.check_call(method, :object(object), args) returns checked and command == checked
@@ -88,12 +88,12 @@ pub fn Runner.run(
   // All that a call does is in one change, which nobody sees until it has succeeded.
   claim shared_state.change.calls.size <= 1
 
-  caller = Waiter { client: @member.client, call: id }
+  client = @member.client
   progress = {
     if is_each {
-      perform_each(caller, method, target, args, room)
+      perform_each(client, id, method, target, args, room)
     } else {
-      perform(caller, method, target, args, room)
+      perform(client, id, method, target, args, room)
     }
   } catch cause {
     return :failure(Failure { origin: id, cause })
@@ -110,21 +110,28 @@ pub fn Runner.run(
   }
 }
 
-fn perform(caller: Waiter, method: Method?, target: Value, args: [Value], room: Room) -> Progress
-    fails Cause {
+fn perform(
+  client: ClientId,
+  id: CallId,
+  method: Method?,
+  target: Value,
+  args: [Value],
+  room: Room,
+) -> Progress fails Cause {
   command = methods.check_call(method, target, args)
-  check_is_allowed(caller.call, command, room)
+  check_is_allowed(id, command, room)
   check_can_borrow_memory(
-    shared_state.read(Shared, state => state.memory_to_perform(caller.client, command))
+    shared_state.read(Shared, state => state.memory_to_perform(client, command))
   )
 
   // allow(slow-guard): it's a binary search or two.
-  shared_state.change(Shared, (state, tx) => state.perform(edit tx, caller, command))
+  shared_state.change(Shared, (state, tx) => state.perform(edit tx, client, id, command))
 }
 
 // It's a single change, so it happens to all of the objects or to none, with nothing in between.
 fn perform_each(
-  caller: Waiter,
+  client: ClientId,
+  id: CallId,
   method: Method?,
   target: Value,
   args: [Value],
@@ -142,9 +149,10 @@ fn perform_each(
   if room.handle_count >= Limit.handles.max { fail :over_limit(:handles) }
   if answer_size > Limit.answer.max { fail :over_limit(:answer) }
   check_can_borrow_memory(
-    shared_state.read(Shared, state => state.memory_to_perform_each(caller.client, call))
+    shared_state.read(Shared, state => state.memory_to_perform_each(client, call))
   )
-  entries = shared_state.change(Shared, (state, tx) => state.perform_each(edit tx, caller, call))
+  entries =
+    shared_state.change(Shared, (state, tx) => state.perform_each(edit tx, client, id, call))
   :done(:each(entries))
 }
 

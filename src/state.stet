@@ -270,16 +270,21 @@ pub fn State.object_count(self) -> Int { @boards.size() }
 pub type Progress = done(Answer<Named>) | waiting(kind: Kind, deadline: MonotonicTime)
 
 // A method that changes its target returns it, so that a chain can go on from there.
-pub fn State.perform(edit self, edit tx: Tx, caller: Waiter, command: Command) -> Progress
-    fails Cause {
-  require @may_use(caller.client, command)
+pub fn State.perform(
+  edit self,
+  edit tx: Tx,
+  client: ClientId,
+  call: CallId,
+  command: Command,
+) -> Progress fails Cause {
+  require @may_use(client, command)
 
   // A call that fails changes nothing.
   claim if fails { identical(self, old self) }
 
   // The caller holds each object that it's told of.
   claim if succeeds and result is :done(answer) {
-    every named in objects_in(answer) { holds(@clients, caller.client, named.object.id) }
+    every named in objects_in(answer) { holds(@clients, client, named.object.id) }
   }
 
   // A parent has the target in it, and asking for one changes nothing on any board.
@@ -289,18 +294,18 @@ pub fn State.perform(edit self, edit tx: Tx, caller: Waiter, command: Command) -
   }
 
   prove every id: ObjectId {
-    if holds(@clients, caller.client, id) { @boards.holders(id) > 0 and id != root.id }
+    if holds(@clients, client, id) { @boards.holders(id) > 0 and id != root.id }
   }
 
   id = match command {
-    :list(parent) => return :done(:list(@hand_out_children(caller.client, parent)))
+    :list(parent) => return :done(:list(@hand_out_children(client, parent)))
     :read_name(id) => return :done(:text(@boards.named(id).name))
     :read_done(id) => return :done(:flag(@boards.is_done(id)))
     :find(parent, kind, name) => @boards.find(parent, name) else fail :not_found(kind)
     :parent(child) => @boards.living_parent(child) else fail :no_parent
     :wait(parent, kind, name, timeout) => @boards.find(parent, name) else {
       deadline = Clock.monotonic() + timeout
-      @waits.add(caller, Sought { parent, name }, deadline)
+      @waits.add(Waiter { client, call }, Sought { parent, name }, deadline)
       return :waiting(kind, deadline)
     }
     :add(parent, kind, name) => {
@@ -328,7 +333,7 @@ pub fn State.perform(edit self, edit tx: Tx, caller: Waiter, command: Command) -
     }
   }
 
-  :done(:object(@hand_out(caller.client, id)))
+  :done(:object(@hand_out(client, id)))
 }
 
 // One call of a method on each of these objects, which may repeat.
@@ -357,7 +362,8 @@ pub fn State.answer_size(self, call: EachCall) -> Int fails Cause {
 pub fn State.perform_each(
   edit self,
   edit tx: Tx,
-  caller: Waiter,
+  client: ClientId,
+  id: CallId,
   call: EachCall,
 ) -> List<Answer<Named>> fails Cause {
   // It succeeds only if it has been through every object, and none of them has failed.
@@ -368,7 +374,7 @@ pub fn State.perform_each(
   // The caller holds each object that it's told of.
   claim if succeeds {
     every entry in result {
-      every named in objects_in(entry) { holds(@clients, caller.client, named.object.id) }
+      every named in objects_in(entry) { holds(@clients, client, named.object.id) }
     }
   }
 
@@ -399,7 +405,7 @@ pub fn State.perform_each(
     command = call.command(object)
 
     // allow(slow-guard): it's a binary search or two.
-    :done(entry) = @perform(edit tx, caller, command) else panic("no call with each waits")
+    :done(entry) = @perform(edit tx, client, id, command) else panic("no call with each waits")
     if command is :find(_, _, _) { searched[object] = at }
     entries.push(entry)
   }

@@ -9,6 +9,7 @@ const few_calls = 16  // A client's table is made again when it's down to this m
 // A child of `parent` that has this name.
 pub data Sought { parent: ObjectId, name: Text }
 
+// A call that has begun to wait.
 pub data Waiter { client: ClientId, call: CallId }
 
 data Wanted { sought: Sought, deadline: MonotonicTime }
