@@ -105,25 +105,6 @@ spec fn own_failure(origin: CallId, cause: Cause) -> Input {
   :settled(:failure(Failure { origin, cause }))
 }
 
-// `after` has one more reference for each that was `issued`, and no handle, whether it's live
-// or was released, has come to mean something else.
-spec fn has_issued(before: Handles, after: Handles, issued: [Issued]) -> Bool {
-  after.last >= before.last and every handle: HandleId {
-    after.references(handle)
-        == before.references(handle) + issued.count(each => each.handle == handle)
-      and (after.object(handle) == before.object(handle) or Int(handle) > before.last)
-  }
-}
-
-// Each reference has its object's type and name, and a handle that leads to that object.
-spec fn refer_to(issued: [Issued], found: [Named], handles: Handles) -> Bool {
-  issued.size == found.size and every at in 0..found.size {
-    handles.object(issued[at].handle) == found[at].object
-      and issued[at].kind == found[at].object.kind
-      and issued[at].name == found[at].name
-  }
-}
-
 // The reply says how many references are left, and the handle works for as long as any are.
 spec fn has_released(
   before: Handles,
@@ -180,25 +161,6 @@ spec fn has_forgotten(before: Pipeline, after: Pipeline, ids: [CallId]) -> Bool 
     and every id: CallId {
       identical(after.results.get(id), if ids.has(id) { none } else { before.results.get(id) })
     }
-}
-
-spec fn has_only_objects(answer: Answer<Named>) -> Bool {
-  match answer {
-    :text(_) | :flag(_) => false
-    :object(_) | :list(_) => true
-    :each(entries) => every entry in entries { has_only_objects(entry) }
-  }
-}
-
-spec fn is_among(object: Object, found: [Named]) -> Bool {
-  any named in found { named.object == object }
-}
-
-spec fn without_names(found: [Named]) -> [Object] { found.map(named => named.object) }
-
-spec fn lists_exactly(list: ObjectList, found: [Named]) -> Bool {
-  list.objects.value == without_names(found)
-    and every object: Object { list.objects.has(object) == is_among(object, found) }
 }
 
 // Whether the caller can still get a call to run on this, or has already sent one.
