@@ -2,15 +2,10 @@
 // large connection that allocates, whoever filled it. So the server stops growing well before that.
 import runtime
 import serving
-import ./values { CallId }
 
 // - `short`: nothing is added, and no call is queued. What's left is for failures and handles.
-// - `full`: a connection has only its allowance.
+// - `full`: a connection has only what allowance.stet gives it.
 pub type Level = roomy | short | full
-
-// How many more results and handles a connection may take on, however little memory is left. That's
-// about 64 KB, and lets a caller that forgets and releases as it goes carry on.
-pub const allowance = 100
 
 const small_memory = 64 << 10  // A call can use this much even when memory is short.
 
@@ -38,11 +33,3 @@ pub fn has_room_to_use(bytes: Int) -> Bool {
 
 // A List or a Set keeps its room, so one that loses an item at a time gives that back now and then.
 pub fn is_time_to_shrink(size: Size) -> Bool { size % 64 == 63 }
-
-// What one connection has room for, as its next call begins.
-pub data Room {
-  level: Level = :roomy,
-  handle_count: Size = 0,
-  allowed_result: CallId? = none,  // the call whose result would be within the allowance
-  is_handle_allowed: Bool = true,  // whether one more handle would be
-}

@@ -2,7 +2,8 @@
 import shared_state
 import tasks
 import server/listener
-import ./memory { is_time_to_shrink, Room }
+import ./allowance { Room }
+import ./memory { is_time_to_shrink }
 import ./methods { Command, Method }
 import ./state { EachCall, Progress, Shared }
 import ./values { Answer, CallId, Cause, ClientId, Failure, Kind, Limit, Named, Object, Value }
@@ -119,7 +120,7 @@ fn perform(
   room: Room,
 ) -> Progress fails Cause {
   command = methods.check_call(method, target, args)
-  check_is_allowed(id, command, room)
+  room.check_allows(id, command)
   check_can_borrow_memory(
     shared_state.read(Shared, state => state.memory_to_perform(client, command))
   )
@@ -145,8 +146,7 @@ fn perform_each(
 
   // That checks the types too, which are judged before the limits.
   answer_size = shared_state.read(Shared, state => state.answer_size(call))
-  if room.level is not :roomy { fail :out_of_memory }
-  if room.handle_count >= Limit.handles.max { fail :over_limit(:handles) }
+  room.check_allows_growth()
   if answer_size > Limit.answer.max { fail :over_limit(:answer) }
   check_can_borrow_memory(
     shared_state.read(Shared, state => state.memory_to_perform_each(client, call))
@@ -154,38 +154,6 @@ fn perform_each(
   entries =
     shared_state.change(Shared, (state, tx) => state.perform_each(edit tx, client, id, call))
   :done(:each(entries))
-}
-
-// When memory is short, a caller can still find objects, one at a time, so as to remove them. At
-// its limit of handles, it can still work with the objects that it has.
-fn check_is_allowed(id: CallId, command: Command, room: Room) fails Cause {
-  // No call adds, renames, waits or lists once memory is short.
-  claim if command is :add(_, _, _) | :rename(_, _) | :wait(_, _, _, _) | :list(_) {
-    (fails :out_of_memory) == (room.level is not :roomy)
-  }
-
-  // Any other is refused only if memory is short, and its result is beyond the caller's allowance.
-  claim if fails :out_of_memory {
-    room.level is not :roomy and match command {
-      :add(_, _, _) | :rename(_, _) | :wait(_, _, _, _) | :list(_) => true
-      :read_name(_) => room.allowed_result != id
-      :find(_, _, _) | :parent(_) => room.level is :full and not room.is_handle_allowed
-      else => false
-    }
-  }
-
-  is_roomy = room.level is :roomy
-  (has_memory, needs_handles) = match command {
-    // These return a boolean or their target, which takes no more room than a failure would.
-    :move(_, _) | :remove(_) | :read_done(_) | :set_done(_, _) => (true, false)
-    :add(_, _, _) | :wait(_, _, _, _) | :list(_) => (is_roomy, true)
-    :rename(_, _) => (is_roomy, false)
-    :read_name(_) => (is_roomy or room.allowed_result == id, false)
-    :find(_, _, _) | :parent(_) => (room.level is not :full or room.is_handle_allowed, true)
-  }
-
-  if not has_memory { fail :out_of_memory }
-  if needs_handles and room.handle_count >= Limit.handles.max { fail :over_limit(:handles) }
 }
 
 // Answering a list, a call on each of its objects, or ending everyone's waits can take tens of

@@ -2,10 +2,11 @@
 part session_sweep, session_terms
 
 import tasks
+import ./allowance { Allowance, Room }
 import ./answers { as_outcome, has_issued, has_only_objects, issue_all, lists_exactly, refer_to }
 import ./handles { Count, Handles }
 import ./lists { Lists }
-import ./memory { allowance, Level, Room }
+import ./memory { Level }
 import ./messages { SentCall, Issued, Operand, Reply, Request, Violation }
 import ./pipeline { are_among, Input, is_due, Outcome, Pipeline, QueuedCall, Turn }
 import ./runner { Ending, Runner }
@@ -19,9 +20,8 @@ pub unique type Session {
   pipeline: Pipeline = Pipeline.new(),
   handles: Handles = Handles.new(),
   lists: Lists = Lists.new(),
-  released: Set<Object> = Set(),      // objects that are still held, but have lost a handle or list
-  last_roomy_id: CallId = CallId(0),  // the last call that came when there was memory to spare
-  handle_ceiling: Int? = none,        // how many handles it may have, while memory is full
+  released: Set<Object> = Set(),  // objects that are still held, but have lost a handle or list
+  allowance: Allowance = Allowance.new(),
 }
   // No call is lost.
   claim tracks_calls(@pipeline, @runner, none)
@@ -113,7 +113,7 @@ pub fn Session.receive(edit self, request: Request, level: Level) -> Reply? fail
     == (request is :call(call)
       and (call.id <= old @pipeline.last_id
         or (old @pipeline.results).size >= 10_000
-        or (level is :full and (old self).results_while_short() >= 100)))
+        or (level is :full and (old @allowance).results_while_short(old @pipeline) >= 100)))
 
   match request {
     :call(call) => @submit(call, level)
@@ -157,13 +157,11 @@ fn Session.submit(edit self, call: SentCall, level: Level) fails Violation {
 
   // These can't be ordinary failures, since there's no room to keep one for the calls that follow.
   if @pipeline.results.size >= Limit.results.max { fail :too_many_results }
-  if level is :full and @results_while_short() >= allowance { fail :out_of_memory }
+  if level is :full and not @allowance.has_result_left(@pipeline) { fail :out_of_memory }
 
   // allow(slow-guard): it goes through at most `Limit.arguments` inputs.
   @pipeline.submit(@take_in(call, level))
-  if level is :roomy { @last_roomy_id = id }
-  ceiling = @handles.size() + allowance
-  @handle_ceiling = if level is :full { min(@handle_ceiling else ceiling, ceiling) } else { none }
+  @allowance.note_call(id, level, @handles.size())
 }
 
 fn Session.take_in(self, call: SentCall, level: Level) -> QueuedCall {
@@ -187,28 +185,6 @@ fn Session.take_in(self, call: SentCall, level: Level) -> QueuedCall {
 // The call keeps none of its inputs, and fails in its own name.
 fn refused(call: SentCall, cause: Cause) -> QueuedCall {
   QueuedCall { id: call.id, method: call.method, target: broken(call.id, cause), args: [] }
-}
-
-// Counts the kept results of the calls that came since memory ran short, to one past the allowance.
-fn Session.results_while_short(self) -> Int {
-  var count = 0
-  for _ in @pipeline.results.iter().greater_than(@last_roomy_id) {
-    count += 1
-    if count > allowance { break }
-  }
-
-  count
-}
-
-// Only the newest call's result can be allowed, since an older one is copied to each call that's
-// queued for it.
-fn Session.room(self, level: Level) -> Room {
-  Room {
-    level,
-    handle_count: @handles.size(),
-    allowed_result: if @results_while_short() <= allowance { @pipeline.last_id } else { none },
-    is_handle_allowed: not (@handle_ceiling is some(ceiling) and @handles.size() >= ceiling),
-  }
 }
 
 fn Session.limit_on_submitting(self, call: SentCall) -> Limit? {
@@ -306,7 +282,8 @@ pub fn Session.next_reply(edit self, level: Level) -> Reply? {
   // No answer is kept back, unless some call is waiting for an object, and so has a deadline.
   claim if result is none and @owes_answers() { @next_deadline() is not none }
 
-  (id, ending) = try next_ending(edit @pipeline, edit @runner, @room(level))
+  room = @allowance.room(level, @pipeline, @handles.size())
+  (id, ending) = try next_ending(edit @pipeline, edit @runner, room)
   outcome = as_outcome(id, ending)
 
   // allow(slow-guard): settling goes through the queued calls anyway.

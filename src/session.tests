@@ -430,6 +430,17 @@ test "while memory is full, a caller gets 100 more handles, and another for each
   expect bo.finds_card(101, :short)
 }
 
+test "while memory is full, releasing many handles together doesn't save up room for as many" {
+  var ann = with_card(), bo = Session.new()
+  _ = bo.call(:root, :open_board, [text("Launch")])
+  _ = bo.call(result_of(1), :find_column, [text("To do")])
+  for number in 0..500 { _ = ann.call(handle(2), :add_card, [text("{number}")]) }
+  for number in 0..300 { expect bo.finds_card(number, :roomy) }
+  expect is_text(bo.call(handle(2), :get_name, [], :full), "To do")
+  for number in 3..303 { _ = bo.ask(:release(HandleId(number), 1), :full) }
+  for number in 300..500 { expect bo.finds_card(number, :full) == (number < 400) }
+}
+
 fn Session.finds_card(edit self, number: Int, level: Level) -> Bool {
   replies = @call(handle(2), :find_card, [text("{number}")], level)
   @forget_all()
