@@ -8,7 +8,6 @@ import ./tables
 import ./values { Cause, Kind, Limit, Named, Object, ObjectId, root }
 
 pub const max_name_size = 256
-const memory_per_object = 1400
 const steps_per_batch = 1000
 
 pub type Name = Text where 1 <= it.size <= max_name_size and not it.has_controls()
@@ -119,21 +118,11 @@ pub fn Boards.children(self, id: ObjectId) -> [ObjectId] {
   @rows.at(id).children
 }
 
-pub fn Boards.memory_to_list(self, id: ObjectId, times: Int = 1) -> Int {
-  @children(id).sum(child => @memory_to_edit(child, times))
-}
-
-// The most bytes that it takes to change or hold an object, and write it as JSON. These numbers
-// were measured, and test/memory.py checks them. A change needs room for about five copies of each
-// row that it edits, however many times it does.
-pub fn Boards.memory_to_edit(self, id: ObjectId, times: Int = 1) -> Int {
+// This looks the object up once, since it's asked of every object in a list.
+pub fn Boards.name_and_child_count(self, id: ObjectId) -> (Str, Size) {
   row = @rows.at(id)
-  times * memory_for_object(row.name) + 40 * row.children.size
+  (row.name, row.children.size)
 }
-
-pub fn memory_for_object(name: Str) -> Int { memory_per_object + memory_for_name(name) }
-
-pub fn memory_for_name(name: Str) -> Int { 10 * name.size }
 
 pub fn Boards.is_done(self, id: ObjectId) -> Bool { @rows.at(id).is_done }
 

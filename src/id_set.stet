@@ -7,6 +7,8 @@ type Block = Int where -(1 << 57) <= it < 1 << 57
 // Each bit stands for one of the block's 64 ids.
 data Word { block: Block, bits: u64 }
 
+const bytes_per_word = 16  // Each of its two fields takes eight.
+
 pub fn block_of(id: ObjectId) -> Int { Int(id).floor_div(64) }
 
 fn bit_of(id: ObjectId) -> Int { Int(id).floor_mod(64) }
@@ -37,7 +39,7 @@ pub fn IdSet.new() -> IdSet {
   IdSet {}
 }
 
-pub fn IdSet.bytes(self) -> Int { 16 * @words.size }
+pub fn IdSet.bytes(self) -> Int { bytes_per_word * @words.size }
 
 pub fn IdSet.is_empty(self) -> Bool {
   claim every id: ObjectId { not (result and @contains(id)) }

@@ -5,7 +5,7 @@ import ./id_set { block_of, IdSet }
 import ./values { ObjectId }
 
 // A change copies each row that it edits, so a million ids are spread over this many.
-const max_rows = 64
+pub const max_rows = 64
 
 fn row_of(id: ObjectId) -> Int { block_of(id).floor_mod(max_rows) }
 
@@ -89,8 +89,4 @@ pub fn IdTable.remove(edit self, id: ObjectId) {
   @size -= 1
 }
 
-// About what it takes to add so many ids. A change needs room for five copies of each row that it
-// edits.
-pub fn IdTable.memory_to_add(self, count: Size) -> Int {
-  5 * @rows.keys().sum(row => @rows.at(row).bytes()) * min(count, max_rows) / max_rows
-}
+pub fn IdTable.bytes(self) -> Int { @rows.keys().sum(row => @rows.at(row).bytes()) }

@@ -2,6 +2,7 @@
 // large connection that allocates, whoever filled it. So the server stops growing well before that.
 import runtime
 import serving
+import ./values { Cause }
 
 // - `short`: nothing is added, and no call is queued. What's left is for failures and handles.
 // - `full`: a connection has only what allowance.stet gives it.
@@ -29,6 +30,12 @@ pub fn has_room_to_use(bytes: Int) -> Bool {
   limit = runtime.read(:memory_limit) else return true
   in_use = runtime.read(:memory) else return true
   in_use + bytes <= serving.Split.large.of(limit)
+}
+
+// Answering a list, a call on each of its objects, or ending everyone's waits can take tens of
+// megabytes for a moment. A connection that runs out of memory partway is reset.
+pub fn check_room_to_use(bytes: Int) fails Cause {
+  if not has_room_to_use(bytes) { fail :out_of_memory }
 }
 
 // A List or a Set keeps its room, so one that loses an item at a time gives that back now and then.

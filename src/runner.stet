@@ -3,6 +3,7 @@ import shared_state
 import tasks
 import server/listener
 import ./allowance { Room }
+import ./estimates
 import ./memory { is_time_to_shrink }
 import ./methods { Command, Method }
 import ./state { EachCall, Progress, Shared }
@@ -121,8 +122,8 @@ fn perform(
 ) -> Progress fails Cause {
   command = methods.check_call(method, target, args)
   room.check_allows(id, command)
-  check_can_borrow_memory(
-    shared_state.read(Shared, state => state.memory_to_perform(client, command))
+  memory.check_room_to_use(
+    shared_state.read(Shared, state => estimates.to_perform(state, client, command))
   )
 
   // allow(slow-guard): it's a binary search or two.
@@ -148,18 +149,12 @@ fn perform_each(
   answer_size = shared_state.read(Shared, state => state.answer_size(call))
   room.check_allows_growth()
   if answer_size > Limit.answer.max { fail :over_limit(:answer) }
-  check_can_borrow_memory(
-    shared_state.read(Shared, state => state.memory_to_perform_each(client, call))
+  memory.check_room_to_use(
+    shared_state.read(Shared, state => estimates.to_perform_each(state, client, call))
   )
   entries =
     shared_state.change(Shared, (state, tx) => state.perform_each(edit tx, client, id, call))
   :done(:each(entries))
-}
-
-// Answering a list, a call on each of its objects, or ending everyone's waits can take tens of
-// megabytes for a moment. A connection that runs out of memory partway is reset.
-fn check_can_borrow_memory(needed: Int) fails Cause {
-  if not memory.has_room_to_use(needed) { fail :out_of_memory }
 }
 
 // Returns none if no wait has found its object or run out of time.

@@ -4,7 +4,7 @@ part state_terms
 
 import shared_state { Queue, SharedState, Table, Tx, Visitor }
 import tasks
-import ./boards { Boards, memory_for_name, memory_for_object }
+import ./boards { Boards }
 import ./id_table { IdTable }
 import ./memory
 import ./methods { Command, Method }
@@ -12,8 +12,6 @@ import ./values {
   Answer, CallId, Cause, ClientId, Kind, Limit, Named, Object, ObjectId, objects_in, root, Value,
 }
 import ./waits { Sought, Waiter, Waits }
-
-const memory_per_entry = 300  // what an answer takes for each object of a list, even a boolean
 
 const arrival_added = tasks.Notify.new()
 const garbage_added = tasks.Notify.new()
@@ -27,8 +25,8 @@ pub data Arrival { call: CallId, found: Named }
 data Client { arrivals: Queue<Arrival> = Queue(), held: IdTable = IdTable.new() }
 
 pub type State {
-  boards: Boards = Boards.new(),
-  waits: Waits = Waits.new(),
+  pub readonly boards: Boards = Boards.new(),
+  pub readonly waits: Waits = Waits.new(),
   clients: Table<ClientId, Client> = Table(),
   last_client: Int = 0,
   holders: ProofOnly<Holders> = proof_only(SpecMap()),
@@ -187,82 +185,7 @@ fn has_garbage() -> Bool {
   shared_state.read(Shared, state => state.boards.has_garbage())
 }
 
-// The most bytes that it takes to answer a list, or to tell the waiters of an object.
-pub fn State.memory_to_perform(self, client: ClientId, command: Command) -> Int {
-  if command is :list(parent) {
-    return @boards.memory_to_list(parent) + @memory_to_hold(client, Limit.children.max)
-  }
-
-  @memory_to_tell(@brought_about_by(command) else return 0)
-}
-
-// The most bytes that it takes to carry out the call and answer it. test/each.py checks that.
-pub fn State.memory_to_perform_each(self, client: ClientId, call: EachCall) -> Int fails Cause {
-  var bytes = @memory_to_hold(client, Limit.answer.max) + memory_per_entry * call.objects.size
-  var counts = Map<Object, Int>()
-  for object in call.objects { counts.increment(object) }
-
-  // However many objects share a parent or a name, that row is copied once, and those waits end
-  // once.
-  var parents = Set<ObjectId>(), awaited = Set<Sought>(), told = Set<ClientId>()
-  for object, times in counts {
-    command = call.command(object)
-    bytes += @memory_for_entries(command, times)
-    if command is :move(_, column) { parents.add(column) }
-    if command is :move(_, _) | :remove(_) | :parent(_)
-        and @boards.parent(object.id) is some(parent) {
-      parents.add(parent)
-    }
-
-    if @brought_about_by(command) is some(sought)
-        and @waits.count(sought) > 0
-        and awaited.add(sought) {
-      bytes += @memory_to_tell(sought)
-      for waiter in @waits.waiters(sought) { told.add(waiter.client) }
-    }
-  }
-
-  for other in told { bytes += @memory_to_hold(other, awaited.size) }
-  for parent in parents { bytes += @boards.memory_to_edit(parent) }
-  bytes
-}
-
-// This is for an object that's in the list so many times.
-fn State.memory_for_entries(self, command: Command, times: Int) -> Int {
-  match command {
-    :list(parent) => @boards.memory_to_list(parent, times)
-    :find(parent, _, name) | :wait(parent, _, name, _) =>
-      @boards.memory_to_edit(@boards.find(parent, name) else return 0, times)
-    :parent(child) => times * memory_for_object(@boards.name(@boards.parent(child) else return 0))
-    :add(parent, _, name) => @boards.memory_to_edit(parent) + times * memory_for_object(name)
-    :rename(id, name) => @boards.memory_to_edit(id, times) + times * memory_for_name(name)
-    :move(id, _) | :remove(id) | :set_done(id, _) => @boards.memory_to_edit(id, times)
-    :read_name(id) => times * memory_for_name(@boards.name(id))
-    :read_done(_) => 0
-  }
-}
-
-fn State.memory_to_hold(self, client: ClientId, count: Size) -> Int {
-  @clients.at(client).held.memory_to_add(count)
-}
-
-// What the waits that this command would end are waiting for.
-fn State.brought_about_by(self, command: Command) -> Sought? {
-  match command {
-    :add(parent, _, name) => Sought { parent, name }
-    :rename(id, name) => Sought { parent: try @boards.parent(id), name }
-    :move(card, column) if @boards.board_of(column) is not none => Sought {
-      parent: column,
-      name: @boards.name(card),
-    }
-    else => none
-  }
-}
-
-// These numbers were measured, and test/crowd.py checks them.
-fn State.memory_to_tell(self, sought: Sought) -> Int {
-  @waits.count(sought) * (600 + 2 * sought.name.size)
-}
+pub fn State.held_by(self, client: ClientId) -> read IdTable { @clients.at(client).held }
 
 pub fn State.object_count(self) -> Int { @boards.size() }
 

@@ -1,7 +1,7 @@
 #!/usr/bin/env python3
 """A call that needs a lot of memory for a moment is carried out or refused, and harms nobody.
 
-This checks the estimates of what each call needs.
+This checks the numbers in src/estimates.stet.
 """
 import time
 from concurrent.futures import ThreadPoolExecutor
