@@ -4,7 +4,7 @@ part boards_terms
 
 import shared_state { Table, Visitor }
 import ./garbage { Garbage }
-import ./tables
+import ./shrinking { Peak }
 import ./values { Cause, Kind, Limit, Named, Object, ObjectId, root }
 
 pub const max_name_size = 256
@@ -25,7 +25,7 @@ pub type Boards {
   rows: Table<ObjectId, Row>,
   garbage: Garbage = Garbage.new(),  // objects that have no parent and no holder
   last_id: Size = 0,
-  peak_rows: Size = 0,
+  peak: Peak = Peak.new(),
 }
   claim @rows.get(root.id) is some(row) and row.parent is none
   claim every id: ObjectId {
@@ -149,7 +149,7 @@ pub fn Boards.add(edit self, parent: ObjectId, kind: Kind, name: Name) -> Object
   id = ObjectId(@last_id)
   @rows.at_to_edit(parent).children.push(id)
   @rows.put(id, Row { kind, name, parent })
-  @peak_rows = max(@peak_rows, @rows.size())
+  @peak.note(@rows.size())
   id
 }
 
@@ -273,15 +273,12 @@ fn Boards.free_a_step(edit self) {
   if row.is_garbage() { @garbage.put_first(child) }
 }
 
-// Returns none if there's too little to gain.
-pub fn Boards.memory_to_shrink(self) -> Int? {
-  if not tables.is_sparse(@rows.size(), @peak_rows) { return none }
-  @rows.keys().sum(id => tables.memory_per_row + 3 * @name(id).size)
-}
+pub fn Boards.name_bytes(self) -> Int { @rows.keys().sum(id => @name(id).size) }
+
+pub fn Boards.is_sparse(self) -> Bool { @peak.is_far_above(@rows.size()) }
 
 pub fn Boards.shrink(edit self) {
   claim @keeps_all_of(old self) and @looks_like(old self)
 
-  @rows = tables.rebuilt(@rows)
-  @peak_rows = @rows.size()
+  shrinking.shrink(edit @rows, edit @peak)
 }

@@ -1,21 +1,26 @@
-// The most bytes that a call is thought to need while it runs and is answered. memory.stet says
-// whether there's room for that. The numbers were measured, and test/large_calls.py checks them.
-import ./boards { Boards }
+// The most bytes that a call, or the shrinking of a table, is thought to need for a moment.
+// memory.stet says whether there's room for that. The calls' numbers were measured, and
+// test/large_calls.py checks them.
+import ./boards { Boards, max_name_size }
 import ./id_table { max_rows }
 import ./methods { Command }
-import ./state { EachCall, State }
+import ./state { EachCall, LargeTable, State }
 import ./values { Cause, ClientId, Limit, Object, ObjectId }
 import ./waits { Sought, Waits }
 
 // A change needs room for so many copies of each row that it edits, however many times it does.
 const copies_per_edit = 5
 
-const bytes_per_child = 8  // An object's row has the id of each of its children.
+const bytes_per_child = 8      // An object's row has the id of each of its children.
 const bytes_per_object = 1400  // to change or hold one, and write it as JSON, apart from its name
-const bytes_per_entry = 300  // what an answer takes for each object of a list, even a boolean
-const bytes_per_waiter = 600  // to end one wait and leave its arrival, apart from the name
-const copies_per_name = 10  // in its row and in the answer, where JSON can double its length
-const copies_per_awaited_name = 2  // Each wait has the name, and so does its arrival.
+const bytes_per_entry = 300    // what an answer takes for each object of a list, even a boolean
+const bytes_per_waiter = 600   // to end one wait and leave its arrival, apart from the name
+const bytes_per_new_row = 500  // to copy a row into a table that's made again, apart from its name
+
+// How many times its own size a name can take.
+const name_copies_to_answer = 10  // in its row's copies and the answer, where JSON can double it
+const name_copies_to_tell = 2     // in a wait, and in its arrival
+const name_copies_to_shrink = 3   // in the old table, the list of its keys and the new table
 
 // A call on one object needs little, unless it makes a list or ends waits.
 pub fn to_perform(state: State, client: ClientId, command: Command) -> Int {
@@ -56,6 +61,15 @@ pub fn to_perform_each(state: State, client: ClientId, call: EachCall) -> Int fa
   bytes
 }
 
+pub fn to_shrink(state: State, large: LargeTable) -> Int {
+  (rows, name_bytes) = match large {
+    :waits => (state.waits.sought_count(), state.waits.sought_count() * max_name_size)
+    :objects => (state.boards.size() + 1, state.boards.name_bytes())  // The root has a row too.
+  }
+
+  rows * bytes_per_new_row + name_copies_to_shrink * name_bytes
+}
+
 // This is for an object that's in the list so many times.
 fn for_entries(boards: Boards, command: Command, times: Int) -> Int {
   match command {
@@ -83,7 +97,7 @@ fn to_edit(boards: Boards, id: ObjectId, times: Int = 1) -> Int {
 
 fn for_object(name: Str) -> Int { bytes_per_object + for_name(name) }
 
-fn for_name(name: Str) -> Int { copies_per_name * name.size }
+fn for_name(name: Str) -> Int { name_copies_to_answer * name.size }
 
 // To note that the client holds so many more objects. Each may be in another row of its table.
 fn to_hold(state: State, client: ClientId, count: Size) -> Int {
@@ -92,7 +106,7 @@ fn to_hold(state: State, client: ClientId, count: Size) -> Int {
 
 // To end all of the waits for an object.
 fn to_tell(waits: Waits, sought: Sought) -> Int {
-  waits.count(sought) * (bytes_per_waiter + copies_per_awaited_name * sought.name.size)
+  waits.count(sought) * (bytes_per_waiter + name_copies_to_tell * sought.name.size)
 }
 
 // What the waits that this command would end are waiting for.

@@ -37,6 +37,3 @@ pub fn has_room_to_use(bytes: Int) -> Bool {
 pub fn check_room_to_use(bytes: Int) fails Cause {
   if not has_room_to_use(bytes) { fail :out_of_memory }
 }
-
-// A List or a Set keeps its room, so one that loses an item at a time gives that back now and then.
-pub fn is_time_to_shrink(size: Size) -> Bool { size % 64 == 63 }

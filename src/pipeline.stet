@@ -3,8 +3,8 @@
 part pipeline_queue, pipeline_terms
 
 import sorted { SortedMap }
-import ./memory { is_time_to_shrink }
 import ./methods { Method }
+import ./shrinking { should_trim_calls }
 import ./values { CallId, Failure, Object, Value }
 
 pub type Outcome = value(Value) | failure(Failure)
@@ -215,7 +215,7 @@ pub fn Pipeline.settle(edit self, id: CallId, outcome: Outcome) {
   }
 
   @unanswered.swap_remove(id)
-  if is_time_to_shrink(@unanswered.size) { @unanswered.shrink_to_fit() }
+  if should_trim_calls(@unanswered.size) { @unanswered.shrink_to_fit() }
   if @results.has(id) { _ = @results.put(id, :settled(outcome)) }
   if @queued[..@stuck].find_where(call => call.waits_for(id)) is some(first) { @stuck = first }
   fill_queue(edit @queued, edit @lookbacks, id, outcome)

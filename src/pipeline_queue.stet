@@ -70,7 +70,7 @@ fn leave_queue(edit queued: List<QueuedCall>, edit lookbacks: List<Lookback>, at
     sharing_without(old queued, queued, at, queued[i], (old lookbacks)[was].start, was)
   }
 
-  if is_time_to_shrink(queued.size) {
+  if should_trim_calls(queued.size) {
     queued.shrink_to_fit()
     lookbacks.shrink_to_fit()
   }

@@ -4,8 +4,9 @@ import tasks
 import server/listener
 import ./allowance { Room }
 import ./estimates
-import ./memory { is_time_to_shrink }
+import ./memory
 import ./methods { Command, Method }
+import ./shrinking { should_trim_calls }
 import ./state { EachCall, Progress, Shared }
 import ./values { Answer, CallId, Cause, ClientId, Failure, Kind, Limit, Named, Object, Value }
 import ./waits { Waiter }
@@ -170,7 +171,7 @@ pub fn Runner.end_a_wait(edit self) -> (CallId, Ending)? {
   claim every wait in @waits { (old @waits).has(wait) }
 
   Wait { id, kind, deadline, .. } = try @waits.first()
-  if is_time_to_shrink(@waits.size) { @waits.shrink_to_fit() }
+  if should_trim_calls(@waits.size) { @waits.shrink_to_fit() }
   client = @member.client
   if @has_arrival() {
     arrival = shared_state.change(Shared, (state, _) => state.take_arrival(client))

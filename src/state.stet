@@ -5,6 +5,7 @@ part state_terms
 import shared_state { Queue, SharedState, Table, Tx, Visitor }
 import tasks
 import ./boards { Boards }
+import ./estimates
 import ./id_table { IdTable }
 import ./memory
 import ./methods { Command, Method }
@@ -158,20 +159,31 @@ fn run_apart(work: fn()) {
 }
 
 fn shrink_tables() {
-  if shared_state.read(Shared, state => state.waits.memory_to_shrink()) is some(bytes)
-      and memory.has_room_to_use(bytes) {
-    shared_state.change(Shared, (state, _) => state.shrink_waits())
-  }
-
-  if shared_state.read(Shared, state => state.boards.memory_to_shrink()) is some(bytes)
-      and memory.has_room_to_use(bytes) {
-    shared_state.change(Shared, (state, _) => state.shrink_boards())
+  for large in LargeTable.all {
+    if not shared_state.read(Shared, state => state.is_sparse(large)) { continue }
+    bytes = shared_state.read(Shared, state => estimates.to_shrink(state, large))
+    if memory.has_room_to_use(bytes) {
+      shared_state.change(Shared, (state, _) => state.shrink(large))
+    }
   }
 }
 
-fn State.shrink_waits(edit self) { @waits.shrink() }
+// The tables that everyone adds to.
+pub type LargeTable = waits | objects
 
-fn State.shrink_boards(edit self) { @boards.shrink() }
+pub fn State.is_sparse(self, large: LargeTable) -> Bool {
+  match large {
+    :waits => @waits.is_sparse()
+    :objects => @boards.is_sparse()
+  }
+}
+
+pub fn State.shrink(edit self, large: LargeTable) {
+  match large {
+    :waits => @waits.shrink()
+    :objects => @boards.shrink()
+  }
+}
 
 pub fn free_garbage() {
   while has_garbage() and tasks.yield_now() {

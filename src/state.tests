@@ -50,8 +50,5 @@ test "once most of their rows have gone, the tables shrink, and lose nothing" {
 }
 
 fn sparse_tables() -> Int {
-  shared_state.read(Shared, state => {
-    Int(state.boards.memory_to_shrink() is not none)
-      + Int(state.waits.memory_to_shrink() is not none)
-  })
+  shared_state.read(Shared, state => LargeTable.all.count(large => state.is_sparse(large)))
 }

@@ -1,10 +1,7 @@
 // The calls, of all clients, that are waiting for an object to appear.
 import shared_state { KeyQueue, Table, Visitor }
-import ./boards { max_name_size }
-import ./tables
+import ./shrinking { Peak, should_rebuild_clients_waits }
 import ./values { CallId, ClientId, ObjectId }
-
-const few_calls = 16  // A client's table is made again when it's down to this many.
 
 // A child of `parent` that has this name.
 pub data Sought { parent: ObjectId, name: Text }
@@ -17,7 +14,7 @@ data Wanted { sought: Sought, deadline: MonotonicTime }
 pub type Waits {
   by_sought: Table<Sought, KeyQueue<Waiter>> = Table(),
   by_client: Table<ClientId, Table<CallId, Wanted>> = Table(),
-  peak_sought: Size = 0,
+  peak: Peak = Peak.new(),  // of `by_sought`
 }
 
 pub fn Waits.new() -> Waits { Waits {} }
@@ -30,7 +27,7 @@ pub fn Waits.visit_tables(edit self, edit visitor: Visitor) {
 pub fn Waits.add(edit self, waiter: Waiter, sought: Sought, deadline: MonotonicTime) {
   @by_sought.get_or_insert(sought, KeyQueue()).push_back(waiter)
   @by_client.get_or_insert(waiter.client, Table()).put(waiter.call, Wanted { sought, deadline })
-  @peak_sought = max(@peak_sought, @by_sought.size())
+  @peak.note(@by_sought.size())
 }
 
 fn Waits.wanted_by(self, waiter: Waiter) -> read Wanted {
@@ -50,7 +47,7 @@ pub fn Waits.remove(edit self, waiter: Waiter) {
 fn Waits.remove_call(edit self, waiter: Waiter) {
   edit calls = @by_client.at_to_edit(waiter.client)
   calls.remove(waiter.call)
-  if calls.size() == few_calls { calls = tables.rebuilt(calls) }
+  if should_rebuild_clients_waits(calls.size()) { calls = shrinking.rebuilt(calls) }
   if calls.is_empty() { @by_client.remove(waiter.client) }
 }
 
@@ -75,13 +72,8 @@ pub fn Waits.calls_of(self, client: ClientId) -> List<CallId> {
   @by_client.get(client)?.keys() else []
 }
 
-// Returns none if there's too little to gain.
-pub fn Waits.memory_to_shrink(self) -> Int? {
-  if not tables.is_sparse(@by_sought.size(), @peak_sought) { return none }
-  @by_sought.size() * (tables.memory_per_row + 3 * max_name_size)
-}
+pub fn Waits.sought_count(self) -> Size { @by_sought.size() }
 
-pub fn Waits.shrink(edit self) {
-  @by_sought = tables.rebuilt(@by_sought)
-  @peak_sought = @by_sought.size()
-}
+pub fn Waits.is_sparse(self) -> Bool { @peak.is_far_above(@by_sought.size()) }
+
+pub fn Waits.shrink(edit self) { shrinking.shrink(edit @by_sought, edit @peak) }
