@@ -7,6 +7,7 @@ import tasks
 import ./model { Caller, Datum, indexes, levels, Model, Source }
 import ./session { Session }
 import ./state { Shared }
+import ./upkeep
 import ./wire
 
 with Shared = state.new()
@@ -283,7 +284,7 @@ fn Trial.compare_both(edit self, first: Int) {
     @compare(woken)
   }
 
-  state.free_garbage()
+  upkeep.free_garbage()
   expect shared_state.read(Shared, state => state.object_count()) == @model.collect()
 }
 

@@ -10,6 +10,7 @@ import ./runner
 import ./session
 import ./state { Shared }
 import ./talk
+import ./upkeep
 
 // Nothing goes round the functions whose claims say when a call may run and an object may go.
 claim never uses state.State.perform except [runner.Runner.run]
@@ -32,7 +33,7 @@ fn main() {
       port => Console.line("listening on {address.line_with_port(port)}"),
       connection => talk.handle_connection(edit connection),
       talk.send_goodbye,
-      background: state.keep_freeing_garbage,
+      background: upkeep.run,
     )
     if not has_listened { tasks.quit(1) }
   }

@@ -2,11 +2,12 @@ import runtime
 import shared_state
 import ./methods { Method }
 import ./state { Shared }
+import ./upkeep
 
 with Shared = state.new()
 
 fn object_count() -> Int {
-  state.free_garbage()
+  upkeep.free_garbage()
   shared_state.read(Shared, state => state.object_count())
 }
 
@@ -197,7 +198,7 @@ test "a removed parent that someone still holds is given, and works after they'v
     expect ann.call(handle(3), :get_parent) is [:answer(_, :object(_))]
   }
 
-  state.free_garbage()
+  upkeep.free_garbage()
   expect ann.call(handle(4), :cards) is [:answer(_, :list([card]))] and card.handle == HandleId(3)
   expect ann.call(handle(4), :get_parent) is [:failure(_, failure)] and failure.cause is :no_parent
 }
@@ -205,7 +206,7 @@ test "a removed parent that someone still holds is given, and works after they'v
 test "a parent that nobody can reach isn't given, whether or not it has been freed yet" {
   var ann = with_only_card()
   _ = with_removed(each("board", "column"))
-  if each(true, false) { state.free_garbage() }
+  if each(true, false) { upkeep.free_garbage() }
   expect ann.call(handle(3), :get_parent) is [:failure(_, failure)] and failure.cause is :no_parent
 }
 

@@ -5,9 +5,7 @@ part state_terms
 import shared_state { Queue, SharedState, Table, Tx, Visitor }
 import tasks
 import ./boards { Boards }
-import ./estimates
 import ./id_table { IdTable }
-import ./memory
 import ./methods { Command, Method }
 import ./values {
   Answer, CallId, Cause, ClientId, Kind, Limit, Named, Object, ObjectId, objects_in, root, Value,
@@ -15,7 +13,7 @@ import ./values {
 import ./waits { Sought, Waiter, Waits }
 
 const arrival_added = tasks.Notify.new()
-const garbage_added = tasks.Notify.new()
+pub const garbage_added = tasks.Notify.new()
 
 pub shared port Shared = SharedState<State>
 
@@ -142,32 +140,6 @@ pub fn State.let_go(edit self, edit tx: Tx, client: ClientId, id: ObjectId) {
   if @boards.has_garbage() { tx.wake_all(garbage_added) }
 }
 
-// Frees the objects that nobody can reach, and the room that tables no longer need, until it's
-// canceled.
-pub fn keep_freeing_garbage() {
-  _ = tasks.all(
-    () => while not tasks.is_canceled() and garbage_added.wait_until(forever, has_garbage) {
-      run_apart(free_garbage)
-    },
-    () => while tasks.sleep(1s) is :woke { run_apart(shrink_tables) },
-  )
-}
-
-// A panic or a lack of memory in a background task itself would end the server.
-fn run_apart(work: fn()) {
-  tasks.isolated(work) catch _ { _ = tasks.sleep(1s) }
-}
-
-fn shrink_tables() {
-  for large in LargeTable.all {
-    if not shared_state.read(Shared, state => state.is_sparse(large)) { continue }
-    bytes = shared_state.read(Shared, state => estimates.to_shrink(state, large))
-    if memory.has_room_to_use(bytes) {
-      shared_state.change(Shared, (state, _) => state.shrink(large))
-    }
-  }
-}
-
 // The tables that everyone adds to.
 pub type LargeTable = waits | objects
 
@@ -185,17 +157,7 @@ pub fn State.shrink(edit self, large: LargeTable) {
   }
 }
 
-pub fn free_garbage() {
-  while has_garbage() and tasks.yield_now() {
-    shared_state.change(Shared, (state, _) => state.free_some_garbage())
-  }
-}
-
-fn State.free_some_garbage(edit self) { @boards.free_some_garbage() }
-
-fn has_garbage() -> Bool {
-  shared_state.read(Shared, state => state.boards.has_garbage())
-}
+pub fn State.free_some_garbage(edit self) { @boards.free_some_garbage() }
 
 pub fn State.held_by(self, client: ClientId) -> read IdTable { @clients.at(client).held }
 

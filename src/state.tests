@@ -1,3 +1,5 @@
+import ./upkeep { free_garbage, has_garbage, shrink_tables }
+
 with Shared = new()
 
 fn perform(client: ClientId, command: Command, call: Int = 1) -> Progress {
