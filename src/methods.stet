@@ -18,34 +18,36 @@ pub type Action =
   | read_done
   | set_done
 
-// A method without a receiver belongs to every object but the root, except that a board has no
-// `get_parent`.
-pub table Method   | receiver: Kind? | action: Action {
-  create_board     | :root           | :add(:board)
-  open_board       | :root           | :find(:board)
-  wait_for_board   | :root           | :wait(:board)
-  boards           | :root           | :list
-  add_column       | :board          | :add(:column)
-  find_column      | :board          | :find(:column)
-  wait_for_column  | :board          | :wait(:column)
-  columns          | :board          | :list
-  add_card         | :column         | :add(:card)
-  find_card        | :column         | :find(:card)
-  wait_for_card    | :column         | :wait(:card)
-  cards            | :column         | :list
-  attach_checklist | :card           | :add(:checklist)
-  find_checklist   | :card           | :find(:checklist)
-  checklists       | :card           | :list
-  move_to          | :card           | :move
-  add_item         | :checklist      | :add(:item)
-  find_item        | :checklist      | :find(:item)
-  items            | :checklist      | :list
-  is_done          | :item           | :read_done
-  set_done         | :item           | :set_done
-  get_parent       | none            | :parent
-  get_name         | none            | :read_name
-  rename           | none            | :rename
-  remove           | none            | :remove
+const below_root: [Kind] = [:board, :column, :card, :checklist, :item]
+const inside_board: [Kind] = [:column, :card, :checklist, :item]
+
+// A method's receivers are the kinds of object that have it.
+pub table Method   | receivers: [Kind] | action: Action {
+  create_board     | [:root]           | :add(:board)
+  open_board       | [:root]           | :find(:board)
+  wait_for_board   | [:root]           | :wait(:board)
+  boards           | [:root]           | :list
+  add_column       | [:board]          | :add(:column)
+  find_column      | [:board]          | :find(:column)
+  wait_for_column  | [:board]          | :wait(:column)
+  columns          | [:board]          | :list
+  add_card         | [:column]         | :add(:card)
+  find_card        | [:column]         | :find(:card)
+  wait_for_card    | [:column]         | :wait(:card)
+  cards            | [:column]         | :list
+  attach_checklist | [:card]           | :add(:checklist)
+  find_checklist   | [:card]           | :find(:checklist)
+  checklists       | [:card]           | :list
+  move_to          | [:card]           | :move
+  add_item         | [:checklist]      | :add(:item)
+  find_item        | [:checklist]      | :find(:item)
+  items            | [:checklist]      | :list
+  is_done          | [:item]           | :read_done
+  set_done         | [:item]           | :set_done
+  get_parent       | inside_board      | :parent
+  get_name         | below_root        | :read_name
+  rename           | below_root        | :rename
+  remove           | below_root        | :remove
 }
 
 // A call whose types have been checked.
@@ -150,10 +152,7 @@ spec fn is_name(text: [u8]) -> Bool {
   1 <= text.size <= 256 and every point in utf8_chars(text) { 32 <= point < 127 or point >= 160 }
 }
 
-fn Method.belongs_to(self, kind: Kind) -> Bool {
-  if @action is :parent and kind is :board { return false }
-  if @receiver is some(receiver) { kind == receiver } else { kind is not :root }
-}
+fn Method.belongs_to(self, kind: Kind) -> Bool { @receivers.has(kind) }
 
 fn check_name(text: Text) -> Name fails Cause { Name.of(text) else fail :bad_name }
 
