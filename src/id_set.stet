@@ -41,12 +41,6 @@ pub fn IdSet.new() -> IdSet {
 
 pub fn IdSet.bytes(self) -> Int { bytes_per_word * @words.size }
 
-pub fn IdSet.is_empty(self) -> Bool {
-  claim every id: ObjectId { not (result and @contains(id)) }
-
-  @words.is_empty()
-}
-
 pub fn IdSet.first(self) -> ObjectId? { @words.first().map(word => word.lowest()) }
 
 // Where the word for this id is, or would go.

@@ -10,7 +10,7 @@ test "a set has what was added and hasn't been removed" (steps: List<(Bool, u8)>
       plain.swap_remove(id)
     }
 
-    expect ids.first() == plain.keys().min() and ids.is_empty() == plain.is_empty()
+    expect ids.first() == plain.keys().min() and ids.words.is_empty() == plain.is_empty()
     expect ids.bytes() <= 16 * plain.size
   }
 

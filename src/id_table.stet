@@ -9,7 +9,14 @@ pub const max_rows = 64
 
 fn row_of(id: ObjectId) -> Int { block_of(id).floor_mod(max_rows) }
 
-pub type IdTable { rows: Table<Int, IdSet> = Table(), size: Size = 0 }
+pub type IdTable {
+  rows: Table<Int, IdSet> = Table(),
+  size: Size = 0,
+  counted: ProofOnly<SpecSet<ObjectId>> = proof_only(SpecSet()),
+}
+  // `size` is the number of ids in the rows.
+  claim @size == @counted.size()
+  claim every id: ObjectId { @counted.has(id) == @contains(id) }
 
 pub spec fn IdTable.contains(self, id: ObjectId) -> Bool {
   @rows.get(row_of(id)) is some(ids) and ids.contains(id)
@@ -45,27 +52,20 @@ pub fn IdTable.has(self, id: ObjectId) -> Bool {
   @rows.get(row_of(id)) is some(ids) and ids.has(id)
 }
 
-pub fn IdTable.is_empty(self) -> Bool { @size == 0 }
-
-// A proof can follow this, and not `is_empty`.
-pub fn IdTable.has_only_empty_rows(self) -> Bool {
+pub fn IdTable.is_empty(self) -> Bool {
   claim every id: ObjectId { not (result and @contains(id)) }
 
-  rows = @rows.keys()
-  prove every row: Int { rows.has(row) == @rows.has(row) }
-  rows.all(row => @rows.at(row).is_empty())
+  @size == 0
 }
 
-data Found { id: ObjectId }
-
 pub fn IdTable.any_one(self) -> ObjectId? {
-  @rows.each((_, ids) => {
-    if ids.first() is some(id) { fail Found { id } }
-  }) catch found {
-    return found.id
-  }
+  var found: ObjectId? = none
+  _ = @rows.any((_, ids) => {
+    found = ids.first()
+    found is not none
+  })
 
-  none
+  found
 }
 
 pub fn IdTable.add(edit self, id: ObjectId) {
@@ -76,6 +76,7 @@ pub fn IdTable.add(edit self, id: ObjectId) {
 
   @rows.get_or_insert(row_of(id), IdSet.new()).add(id)
   @size += 1
+  @counted = proof_only(@counted.with_key(id))
 }
 
 pub fn IdTable.remove(edit self, id: ObjectId) {
@@ -87,6 +88,7 @@ pub fn IdTable.remove(edit self, id: ObjectId) {
   if not @has(id) { panic("only an id that's there is removed") }
   @rows.at_to_edit(row_of(id)).remove(id)
   @size -= 1
+  @counted = proof_only(@counted.without(id))
 }
 
 pub fn IdTable.bytes(self) -> Int { @rows.keys().sum(row => @rows.at(row).bytes()) }

@@ -1,3 +1,5 @@
+fn IdTable.has_only_empty_rows(self) -> Bool { not @rows.any((_, ids) => ids.bytes() > 0) }
+
 test "a table gives back each id once, and takes a few rows however many there are" (
   numbers: List<u32>,
 ) {

@@ -98,9 +98,7 @@ pub fn leave(client: ClientId) {
 }
 
 fn State.remove_client(edit self, client: ClientId) {
-  if not @clients.at(client).held.has_only_empty_rows() {
-    panic("a client lets go of everything first")
-  }
+  if not @clients.at(client).held.is_empty() { panic("a client lets go of everything first") }
 
   @clients.remove(client)
 }
