@@ -28,13 +28,8 @@ pub spec fn has_only_objects(answer: Answer<Named>) -> Bool {
   }
 }
 
-spec fn is_among(object: Object, found: [Named]) -> Bool {
-  any named in found { named.object == object }
-}
-
 spec fn without_names(found: [Named]) -> [Object] { found.map(named => named.object) }
 
 pub spec fn lists_exactly(list: ObjectList, found: [Named]) -> Bool {
   list.objects.value == without_names(found)
-    and every object: Object { list.objects.has(object) == is_among(object, found) }
 }

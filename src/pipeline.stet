@@ -122,6 +122,7 @@ pub fn Pipeline.next(edit self) -> Turn? {
     stuck: @stuck,
   })
 
+  // No call is given out twice.
   claim if result is some(turn) {
     (old self).is_queued(turn.id()) and every id: CallId {
       @is_queued(id) == ((old self).is_queued(id) and id != turn.id())
@@ -130,7 +131,7 @@ pub fn Pipeline.next(edit self) -> Turn? {
 
   claim are_among(@queued, old @queued)
 
-  // No call overtakes an earlier one on its object, and no call is given out twice.
+  // No call overtakes an earlier one on its object.
   claim if result is some(:run(id, _, _, _, _)) {
     every begun in old @queued {
       every call in @queued {
@@ -139,11 +140,7 @@ pub fn Pipeline.next(edit self) -> Turn? {
     }
   }
 
-  claim if result is some(:run(id, _, _, _, _) | :reject(id, _)) {
-    every call in @queued { call.id != id }
-  }
-
-  // Held calls never just wait for each other. If none can go, some call has begun and not ended.
+  // Queued calls never just wait for each other. If none can go, some call has begun and not ended.
   claim if result is none and not @queued.is_empty() {
     any id in @unanswered {
       every call in @queued { call.id != id }
