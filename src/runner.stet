@@ -5,7 +5,7 @@ import server/listener
 import ./allowance { Room }
 import ./estimates
 import ./memory
-import ./methods { Command, Method }
+import ./methods { Method }
 import ./shrinking { should_trim_calls }
 import ./state { EachCall, Progress, Shared }
 import ./values { Answer, CallId, Cause, ClientId, Failure, Kind, Limit, Named, Object, Value }

@@ -7,13 +7,10 @@ import ./answers { as_outcome, has_issued, has_only_objects, issue_all, lists_ex
 import ./handles { Count, Handles }
 import ./lists { Lists }
 import ./memory { Level }
-import ./messages { SentCall, Issued, Operand, Reply, Request, Violation }
+import ./messages { Operand, Reply, Request, SentCall, Violation }
 import ./pipeline { are_among, Input, is_due, Outcome, Pipeline, QueuedCall, Turn }
 import ./runner { Ending, Runner }
-import ./values {
-  Answer, CallId, Cause, Failure, HandleId, Limit, Named, Object, ObjectList, objects_in,
-  objects_in_all, root,
-}
+import ./values { CallId, Cause, Failure, HandleId, Limit, Object, ObjectList, objects_in, root }
 
 pub unique type Session {
   runner: Runner,

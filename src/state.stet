@@ -8,7 +8,7 @@ import ./boards { Boards }
 import ./id_table { IdTable }
 import ./methods { Command, Method }
 import ./values {
-  Answer, CallId, Cause, ClientId, Kind, Limit, Named, Object, ObjectId, objects_in, root, Value,
+  Answer, CallId, Cause, ClientId, Kind, Named, Object, ObjectId, objects_in, root, Value,
 }
 import ./waits { Sought, Waiter, Waits }
 

@@ -2,7 +2,7 @@
 import json
 import ./boards { max_name_size }
 import ./handles { Count }
-import ./messages { SentCall, Issued, Operand, Reply, Request, Violation }
+import ./messages { Issued, Operand, Reply, Request, SentCall, Violation }
 import ./methods { max_timeout, Method }
 import ./values { Answer, CallId, Cause, Failure, HandleId, Limit }
 
