@@ -5,7 +5,7 @@ README.md explains the terms that are used here.
 1. My call doesn't run until all of its inputs exist, and never runs on an input of the wrong type.
 2. My calls on the same object, the root included, begin in the order that I sent them, whether I
    reach it alone or through a list. A wait that has begun lets later calls pass.
-3. When a call fails, every call that needs its result fails with the original cause, and no other
+3. When a call fails, every call that's waiting on it fails with the original cause, and no other
    call does.
 4. A call happens in full or not at all, even with `each`. One that fails changes nothing, and no
    caller ever sees one half done.
@@ -55,7 +55,8 @@ README.md explains the terms that are used here.
 - Once nobody holds a removed object, it's freed with whatever is in it and isn't held, and its
   children that are held no longer have a parent. `get_parent` never gives any of that, even if the
   server has yet to free it. But a release, a forget or the end of a call may not count until that
-  connection has run the requests that have arrived and the calls that are due.
+  connection has run the requests that have arrived and the calls that are due. Until then,
+  `get_parent` may give the object, with all that's in it.
 
 ### Limits and connections
 - A call that's over a quota fails with `over_limit`, but one that would be the 10,001st kept result
